@@ -1,0 +1,135 @@
+// Reads one line of an export. This doesn't use the csv library, which copies every cell, but the
+// tests compare the two.
+import time
+import ./payment { Currency, Micros, Money, Payment }
+
+must only panic explicitly
+
+pub type Column = reference | merchant | currency | amount | time
+
+// Says which of a line's cells hold the columns that matter. The others are none.
+pub type Layout { columns: List<Column?> }
+
+pub type BadHeader = bad_quotes | lacks(Column) | repeats(Column)
+
+BadHeader is Shown {
+  fn text(self) -> LogLine {
+    match self {
+      :bad_quotes => "the header has a stray or unclosed quote"
+      :lacks(column) => "the header has no {column} column"
+      :repeats(column) => "the header has more than one {column} column"
+    }
+  }
+}
+
+pub type Reason =
+  | blank_line
+  | bad_quotes
+  | wrong_cell_count
+  | bad_currency
+  | bad_amount
+  | bad_time
+  | no_merchant
+  | nul_byte
+
+// If a rejected line's money could be read, it still counts toward its currency's totals.
+pub data Rejection { reason: Reason, money: Money? = none }
+
+const ends_plain_cell = ascii_set(",\"")
+
+// Returns the cell that starts at `start`, without its outer quotes, and the offset of the comma or
+// the line's end after it. Returns none if a quote is stray or unclosed.
+inline fn cell_at(line: [u8], start: Size) -> ([u8], Size)? {
+  require start <= line.size
+  claim if result is some((_, end)) { start <= end <= line.size }
+
+  if line.get(start) != '"' {
+    end = start + line[start..].find_in_or_end(ends_plain_cell)
+    return if line.get(end) == '"' { none } else { (line[start..end], end) }
+  }
+
+  var at = start + 1
+  loop {
+    quote = at + try line[at..].find('"')
+    if quote + 1 == line.size or line[quote + 1] == ',' {
+      return (line[start + 1..quote], quote + 1)
+    }
+
+    if line[quote + 1] != '"' { return none }
+    at = quote + 2
+  }
+}
+
+pub fn Layout.of(header: [u8]) -> Layout {
+  names = header.strip_prefix("\u{feff}") else header
+  var columns = List<Column?>(), at = 0
+  while at <= names.size {
+    (name, end) = cell_at(names, at) else fail BadHeader.bad_quotes
+    columns.push(Column.from_name(name.trim().lower_ascii().utf8_lossy()))
+    at = end + 1
+  }
+
+  for column in Column.all {
+    count = columns.count(each => each == column)
+    if count == 0 { fail BadHeader.lacks(column) }
+    if count > 1 { fail BadHeader.repeats(column) }
+  }
+
+  Layout { columns }
+}
+
+// Reads a line that has no line ending.
+pub fn Layout.read(self, line: [u8], number: Size) -> Payment fails Rejection {
+  from line
+
+  if line.is_empty() { fail Rejection { reason: :blank_line } }
+  var reference = line[..0], merchant = line[..0], time_text = line[..0]
+  var currency_text = line[..0], amount_text = line[..0]
+  var at = 0
+  for column in @columns {
+    if at > line.size { fail Rejection { reason: :wrong_cell_count } }
+    (cell, end) = cell_at(line, at) else fail Rejection { reason: :bad_quotes }
+    match column {
+      some(:reference) => reference = cell
+      some(:merchant) => merchant = cell
+      some(:currency) => currency_text = cell
+      some(:amount) => amount_text = cell
+      some(:time) => time_text = cell
+      none => {}
+    }
+
+    at = end + 1
+  }
+
+  if at <= line.size { fail Rejection { reason: :wrong_cell_count } }
+  currency = parse_currency(currency_text) else fail Rejection { reason: :bad_currency }
+  cents = parse_cents(amount_text) else fail Rejection { reason: :bad_amount }
+  money = Money { currency, cents }
+  moment = time.parse(time_text) else fail Rejection { reason: :bad_time, money }
+  micros = Micros.of(moment.micros()) else panic("a parsed time is in the years 0 to 9999")
+  if merchant.is_empty() { fail Rejection { reason: :no_merchant, money } }
+  if reference.has(0) or merchant.has(0) { fail Rejection { reason: :nul_byte, money } }
+  Payment { line: number, reference, merchant, money, time: micros, time_text }
+}
+
+fn parse_currency(text: [u8]) -> Currency? {
+  [a, b, c] = text else return none
+  if not (a.is_letter() and b.is_letter() and c.is_letter()) { return none }
+  [a.upper_ascii(), b.upper_ascii(), c.upper_ascii()]
+}
+
+// Reads an amount such as 12, -0.5 or 12.3400. Returns none if it isn't a whole number of cents, or
+// doesn't fit in an Int.
+fn parse_cents(text: [u8]) -> Int? {
+  is_negative = text.first() == '-'
+  unsigned = if is_negative or text.first() == '+' { text[1..] } else { text }
+  (whole, fraction) = unsigned.cut('.')
+  var cents = i128(try whole.parse_digits(10)) * 100
+  if fraction is some(digits) {
+    hundredths = try digits.first_items(2).parse_digits_max(10, 99)
+    if digits.size > 2 and digits[2..].any(digit => digit != '0') { return none }
+    cents += if digits.size == 1 { hundredths * 10 } else { hundredths }
+  }
+
+  Int.of(if is_negative { -cents } else { cents })
+}

@@ -1,0 +1,23 @@
+// What the program knows about one payment.
+
+pub type Side = gateway | settlement
+
+// Three capital letters.
+pub type Currency = [u8; 3]
+
+// Microseconds since 1970, in a range that covers the years 0 to 9999.
+pub type Micros = Int where -(1 << 58) <= it <= 1 << 58
+
+pub data Money { currency: Currency, cents: Int }
+
+// The text fields are CSV cells without their outer quotes, so a quote in one is still doubled.
+// None of them has a NUL byte.
+pub data Payment {
+  line: Size,
+  reference: [u8],
+  merchant: [u8],
+  money: Money,
+  time: Micros,
+  time_text: [u8],
+  is_reference_in_other_file: Bool = false,
+}
