@@ -1,0 +1,109 @@
+// An external merge sort, for any number of records in a fixed amount of memory.
+import ./block { Block, header_size, record_at }
+import ./radix
+import ./runs { Merge, RunFile }
+
+// How much memory a sort may take. One record is always allowed, even if it's larger.
+pub data Limits {
+  batch_bytes: Size,   // for the records that are sorted at once
+  merge_bytes: Size,   // for all of a merge's read buffers
+  buffer_bytes: Size,  // for one read or write, if there's room
+}
+
+const prefetch_distance = 16
+
+pub type Sorter { limits: Limits, batch: Block, file: RunFile }
+
+// `folder` is where the scratch files go.
+pub fn Sorter.new(folder: Path, limits: Limits) -> Sorter {
+  Sorter { limits, batch: Block.new(), file: RunFile.create(folder) }
+}
+
+fn memory_to_sort(records: Block) -> Int {
+  records.bytes.size + records.count * radix.bytes_per_entry
+}
+
+pub fn Sorter.add(edit self, records: Block) {
+  if memory_to_sort(@batch) + memory_to_sort(records) > @limits.batch_bytes { @spill() }
+  @batch.add_all(records)
+}
+
+// Sorts the batch, and writes it as one run.
+fn Sorter.spill(edit self) {
+  entries = radix.sorted_entries(@batch)
+  var out = Block.new()
+  for index, entry in entries {
+    if entries.get(index + prefetch_distance) is some(later) {
+      @batch.bytes.prefetch(later.at)
+      @batch.bytes.prefetch(later.at + 64)
+    }
+
+    out.add(record_at(@batch.bytes, entry.at))
+    if out.bytes.size >= @limits.buffer_bytes { flush(edit out, edit @file) }
+  }
+
+  flush(edit out, edit @file)
+  @file.end_run()
+  @batch.clear()
+}
+
+fn flush(edit records: Block, edit file: RunFile) {
+  file.write(records)
+  records.clear()
+}
+
+// Records that are all on disk, in few enough runs to merge at once. It takes almost no memory.
+pub type Sorted { limits: Limits, file: RunFile }
+
+pub fn Sorter.finish(take self, folder: Path) -> Sorted {
+  @spill()
+  @batch = Block.new()
+  var file = take @file
+  fan_in = max(2, @limits.merge_bytes / smallest_buffer(file, @limits))
+  while file.runs.size > fan_in { file = merge_pass(file, fan_in, folder, @limits) }
+  Sorted { limits: @limits, file }
+}
+
+// Shorter reads save a pass over the data, but below this they'd cost more than they save.
+fn smallest_buffer(file: RunFile, limits: Limits) -> Size {
+  max(limits.buffer_bytes / 4, header_size + file.longest_record)
+}
+
+fn open_merge(file: RunFile, chosen: [runs.Run], limits: Limits) -> Merge {
+  share = min(limits.merge_bytes / max(chosen.size, 1), limits.buffer_bytes)
+  Merge.new(file, chosen, max(share, smallest_buffer(file, limits)))
+}
+
+// Merges each `fan_in` runs into one, in a new file.
+fn merge_pass(source: RunFile, fan_in: Size, folder: Path, limits: Limits) -> RunFile {
+  var target = RunFile.create(folder), out = Block.new()
+  for chosen in source.runs.chunks(fan_in) {
+    var merge = open_merge(source, chosen, limits)
+    while merge.peek() is some(record) {
+      out.add(record)
+      merge.advance(source)
+      if out.bytes.size >= limits.buffer_bytes { flush(edit out, edit target) }
+    }
+
+    flush(edit out, edit target)
+    target.end_run()
+  }
+
+  target
+}
+
+// Gives the records in order.
+pub type Stream { file: RunFile, merge: Merge }
+
+pub fn Sorted.into_stream(take self) -> Stream {
+  merge = open_merge(@file, @file.runs, @limits)
+  Stream { file: take @file, merge }
+}
+
+// Replaces `record` with the next one. Returns false, and empties it, at the end.
+pub inline fn Stream.read(edit self, edit record: List<u8>) -> Bool {
+  record.clear()
+  record.extend(@merge.peek() else return false)
+  @merge.advance(@file)
+  true
+}
