@@ -1,0 +1,37 @@
+fn usd(cents: Int) -> Money { Money { currency: ['U', 'S', 'D'], cents } }
+
+test "totals stay exact beyond 64 bits, and are listed by currency" {
+  var part = Totals.new(), totals = Totals.new(), text = List<u8>()
+  part.count_input(:settlement, usd(Int.max_value()))
+  part.count_result(:settlement, :missing, usd(Int.max_value()))
+  part.count_input(:gateway, none)
+  part.count_result(:gateway, :rejected, none)
+  for _ in 0..3 { totals.add_all(part) }
+
+  totals.write_csv(line => text.extend(line))
+  expect totals.is_balanced() and totals.lines(:settlement, :missing) == 3
+  expect text.utf8_lossy().lines().filter(line => not line.ends_with(",0,0")).join("\n") == """
+    currency,file,result,lines,cents
+    ,gateway,input,3,0
+    ,gateway,rejected,3,0
+    USD,settlement,input,3,27670116110564327421
+    USD,settlement,missing,3,27670116110564327421
+    """
+}
+
+test "a line that's lost, doubled, changed or moved unbalances the totals" {
+  euro = Money { currency: ['E', 'U', 'R'], cents: 0 }
+  wrong: List<List<(Side, Money)>> = [
+    [],
+    [(:gateway, usd(0)), (:gateway, usd(0))],
+    [(:gateway, usd(1))],
+    [(:gateway, euro)],
+    [(:settlement, usd(0))],
+  ]
+  for written in wrong {
+    var totals = Totals.new()
+    totals.count_input(:gateway, usd(0))
+    for (side, money) in written { totals.count_result(side, :exact, money) }
+    expect not totals.is_balanced()
+  }
+}
