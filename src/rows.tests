@@ -1,0 +1,44 @@
+import csv
+import ./payment { Money }
+
+const first = Payment {
+  line: 2,
+  reference: "r,1",
+  merchant: `Joe ""J""`,
+  money: Money { currency: ['U', 'S', 'D'], cents: -5 },
+  time: 0,
+  time_text: "noon",
+}
+
+fn second() -> Payment {
+  Payment { ..first, line: 9, reference: "", time_text: "dusk", is_reference_in_other_file: true }
+}
+
+test "each result has a cell for each column of its header" {
+  var rows = Rows.new()
+  rows.add_exact(first, second())
+  rows.add_probable(first, second())
+  rows.add_ambiguous(3, :close_in_time, :settlement, second())
+  rows.add_missing(:gateway, first)
+  rows.add_rejected(:gateway, 4, `a"b`, Rejection { reason: :bad_quotes })
+
+  expected: List<Text> = [
+    `"r,1","Joe ""J""",USD,-5,2,noon,9,dusk`,
+    `"Joe ""J""",USD,-5,2,noon,"r,1",no,9,dusk,,yes`,
+    `3,close_in_time,settlement,"Joe ""J""",USD,-5,9,dusk,,yes`,
+    `gateway,"Joe ""J""",USD,-5,2,noon,"r,1",no`,
+    `gateway,4,bad_quotes,"a""b"`,
+  ]
+  for outcome in Outcome.all {
+    text = rows.text(outcome).utf8_lossy()
+    expect text == "{expected[Int(outcome)]}\n"
+    expect csv.rows(text, ',')[0].size == header(outcome).split(',').count()
+  }
+}
+
+test "a rejected line reads back as it was" (text: Text) {
+  line = text.replace("\n", "")
+  var rows = Rows.new()
+  rows.add_rejected(:gateway, 4, line, Rejection { reason: :bad_quotes })
+  expect csv.rows(rows.text(:rejected).utf8_lossy(), ',')[0][3] == line
+}
