@@ -1,0 +1,66 @@
+// The folder of results. Rows go to drafts, which replace an earlier run's files only at the end.
+// totals.csv is removed first and written last, so it's there only if the folder holds one whole
+// run.
+import io
+import ./rows { Rows }
+import ./totals { Outcome, Totals }
+
+pub type Results { drafts: List<io.File> }
+
+fn result_path(folder: Path, outcome: Outcome) -> Path { "{folder}/{outcome.name}.csv" }
+fn draft_path(folder: Path, outcome: Outcome) -> Path { "{folder}/{outcome.name}.csv.partial" }
+fn totals_path(folder: Path) -> Path { "{folder}/totals.csv" }
+
+// Whether a run would replace or remove this file.
+pub fn would_overwrite(folder: Path, file: Path) -> Bool {
+  io.is_same_file(file, totals_path(folder)) or Outcome.all.any(outcome => {
+    io.is_same_file(file, result_path(folder, outcome))
+      or io.is_same_file(file, draft_path(folder, outcome))
+  })
+}
+
+pub type FolderInUse {}
+
+// Has `fill` write all the rows and return their totals, and then puts the files in place.
+pub fn save<E>(folder: Path, fill: fn(Results) -> Totals fails E | io.Error) -> Totals {
+  io.make_folders(folder)
+  _lock = io.lock("{folder}/", 0s) catch io.Error { reason: :busy, .. } { fail FolderInUse {} }
+  remove_drafts(folder)  // A run that was killed leaves them.
+  write_and_publish(folder, fill) catch failure {
+    // The first failure is the one to report, and the next run removes any drafts that stay.
+    remove_drafts(folder) catch _ {}
+    fail failure
+  }
+}
+
+fn remove_drafts(folder: Path) {
+  for outcome in Outcome.all { io.remove(draft_path(folder, outcome), durable: false) }
+}
+
+fn write_and_publish<E>(folder: Path, fill: fn(Results) -> Totals fails E | io.Error) -> Totals {
+  var results = Results { drafts: [] }
+  for outcome in Outcome.all {
+    draft = io.create_new(draft_path(folder, outcome), replacing: result_path(folder, outcome))
+    draft.add("{rows.header(outcome)}\n")
+    results.drafts.push(draft)
+  }
+
+  sums = fill(results)
+  if not sums.is_balanced() { panic("the results don't add back to the input") }
+  for draft in take results.drafts { draft.sync() }
+
+  io.remove(totals_path(folder))
+  for outcome in Outcome.all {
+    io.rename(draft_path(folder, outcome), result_path(folder, outcome))
+  }
+
+  io.save_with(totals_path(folder), add => sums.write_csv(add))
+  sums
+}
+
+pub fn Results.write(self, written: Rows) {
+  for outcome in Outcome.all {
+    text = written.text(outcome)
+    if not text.is_empty() { @drafts[Int(outcome)].add(text) }
+  }
+}

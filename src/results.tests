@@ -1,0 +1,56 @@
+import sim
+import system { FakeDisk }
+import tasks
+import ./lines { Rejection }
+
+with Fs, Disk, FileInfo, FileControl = FakeDisk.new()
+
+fn reject_line(results: Results, number: Size) -> Totals {
+  var written = Rows.new()
+  written.totals.count_input(:gateway, none)
+  written.add_rejected(:gateway, number, "", Rejection { reason: :blank_line })
+  results.write(written)
+  written.totals
+}
+
+const names: List<Text> = [
+  "ambiguous.csv", "exact.csv", "missing.csv", "probable.csv", "rejected.csv", "totals.csv",
+]
+
+test "a run replaces the last one's files, and any drafts that it left" {
+  _ = save("out", results => reject_line(results, 2))
+  io.save("out/rejected.csv.partial", "left by a run that was killed")
+  _ = save("out", results => reject_line(results, 3))
+  expect io.list_names("out") == names
+  expect io.read_text("out/rejected.csv") == "file,line,reason,text\ngateway,3,blank_line,\n"
+}
+
+test "a run that fails leaves the last one's files" {
+  _ = save("out", results => reject_line(results, 2))
+  expect save("out", results => {
+    Fs.free_bytes = 0
+    reject_line(results, 3)
+  }) fails io.Error { reason: :full, .. }
+
+  expect io.list_names("out") == names
+  expect io.read_text("out/rejected.csv") == "file,line,reason,text\ngateway,2,blank_line,\n"
+}
+
+test "results that don't add up are never published" {
+  sim.allow_panics(1)
+  expect tasks.isolated(
+    () => save("out", results => {
+      var sums = reject_line(results, 2)
+      sums.count_input(:gateway, none)
+      sums
+    }).is_balanced()
+  ) fails tasks.StopReport { .. }
+  expect not io.exists("out/totals.csv") and not io.exists("out/rejected.csv")
+}
+
+test "a folder takes one run at a time" {
+  _ = save("out", results => {
+    expect save("out", other => reject_line(other, 3)) fails FolderInUse {}
+    reject_line(results, 2)
+  })
+}
