@@ -77,3 +77,11 @@ pub fn decode(record: [u8], order: Order) -> Payment {
     is_reference_in_other_file: record[key_size + 16] == 1,
   }
 }
+
+// This and `share_reference` are for records in order by reference. An empty list is no record.
+pub inline fn lacks_reference(record: [u8]) -> Bool { record.first() == 0 }
+
+pub fn share_reference(record: [u8], other: [u8]) -> Bool {
+  (reference, _) = split_terminated(record)
+  not reference.is_empty() and other.starts_with(record[..reference.size + 1])
+}
