@@ -1,0 +1,253 @@
+// Compares whole runs with a slow model, which follows README.md's words and shares no code with
+// the program.
+import csv
+import io
+import random
+import system { FakeDisk }
+
+with Fs, Disk, FileInfo, FileControl = FakeDisk.new()
+
+// With so few values, payments often collide and tie.
+type Few = Int where 0 <= it <= 2
+type Minute = Int where 0 <= it <= 20
+data Line { is_gateway: Bool, reference: Few, kind: Int where 0 <= it <= 3, minute: Minute }
+
+fn Line.side(self) -> Str {
+  if @is_gateway { "gateway" } else { "settlement" }
+}
+
+fn Line.reference_text(self) -> Text { "r".repeat(@reference) }
+
+// Each later kind differs from the first in one way.
+fn Line.merchant(self) -> Str {
+  if @kind == 1 { "mm" } else { "m" }
+}
+
+fn Line.currency(self) -> Str {
+  if @kind == 2 { "EUR" } else { "USD" }
+}
+
+fn Line.dollars(self) -> Int {
+  if @kind == 3 { -7 } else { 7 }
+}
+
+fn Line.time(self) -> Text { "2027-01-05T12:{@minute.zero_pad(2)}:00Z" }
+
+fn Line.text(self) -> Text {
+  "{@reference_text()},{@merchant()},{@currency()},{@dollars()},{@time()}\n"
+}
+
+fn line_number(lines: [Line], index: Int) -> Int {
+  2 + lines[..index].count(line => line.is_gateway == lines[index].is_gateway)
+}
+
+// An outcome, and the indexes of the lines that share it, in order.
+data Group { outcome: Text, members: List<Int> }
+
+// Removes from `left` and returns each set of two or more that `is_linked` connects.
+fn take_connected(edit left: List<Int>, is_linked: fn(Int, Int) -> Bool) -> List<List<Int>> {
+  var sets = List<List<Int>>()
+  for start in copy left {
+    var members: List<Int> = [start]
+    while left.first_where(a => not members.has(a) and members.any(b => is_linked(a, b)))
+        is some(more) {
+      members.push(more)
+    }
+
+    if members.size > 1 {
+      left.retain(index => not members.has(index))
+      sets.push(members.sorted())
+    }
+  }
+
+  sets
+}
+
+fn are_alike(a: Line, b: Line) -> Bool { a.is_gateway != b.is_gateway and a.kind == b.kind }
+fn minutes_apart(a: Line, b: Line) -> Int { (a.minute - b.minute).abs() }
+
+fn single_closest(lines: [Line], left: [Int], of: Int, window: Int) -> Int? {
+  partners = left.filter(other => {
+    are_alike(lines[of], lines[other]) and minutes_apart(lines[of], lines[other]) <= window
+  })
+
+  best = try partners.map(other => minutes_apart(lines[of], lines[other])).min()
+  [only] = partners.filter(other => minutes_apart(lines[of], lines[other]) == best) else return none
+  only
+}
+
+fn model(lines: [Line], window: Int) -> List<Group> {
+  var left = List.filled_by(lines.size, index => index), groups = List<Group>()
+  for members in take_connected(edit left, (a, b) => {
+    are_alike(lines[a], lines[b])
+      and lines[a].reference == lines[b].reference
+      and lines[a].reference > 0
+  }) {
+    groups.push(Group {
+      outcome: if members.size == 2 { "exact" } else { "same_reference" },
+      members,
+    })
+  }
+
+  closest = List.filled_by(lines.size, index => if left.has(index) {
+    single_closest(lines, left, index, window)
+  } else {
+    none
+  })
+
+  for members in take_connected(edit left, (a, b) => closest[a] == b and closest[b] == a) {
+    groups.push(Group { outcome: "probable", members })
+  }
+
+  for members in take_connected(edit left, (a, b) => {
+    are_alike(lines[a], lines[b]) and minutes_apart(lines[a], lines[b]) <= window
+  }) {
+    groups.push(Group {
+      outcome: if members.size == 2 { "probable" } else { "close_in_time" },
+      members,
+    })
+  }
+
+  for index in left { groups.push(Group { outcome: "missing", members: [index] }) }
+  groups.sorted_by(group => group.members[0])
+}
+
+fn model_totals(lines: [Line], groups: [Group]) -> Text {
+  var text = "currency,file,result,lines,cents\n"
+  for currency in ["EUR", "USD"] {
+    if not lines.any(line => line.currency() == currency) { continue }
+    for side in ["gateway", "settlement"] {
+      for result in ["input", "exact", "probable", "ambiguous", "missing", "rejected"] {
+        counted = groups
+          .filter(group => {
+            is_ambiguous = group.outcome == "same_reference" or group.outcome == "close_in_time"
+            result == "input" or result == group.outcome or (result == "ambiguous" and is_ambiguous)
+          })
+          .flat_map(group => group.members.map(index => lines[index]))
+          .filter(line => line.currency() == currency and line.side() == side)
+        text.add(
+          "{currency},{side},{result},{counted.size},{counted.sum(line => line.dollars() * 100)}\n"
+        )
+      }
+    }
+  }
+
+  text
+}
+
+// Finds the line that a row names in the columns that begin with `prefix`, and checks its cells.
+fn line_in_row(lines: [Line], row: csv.Reader, side: Str, prefix: Str) -> Int {
+  [index] = List.filled_by(lines.size, i => i).filter(i => {
+    lines[i].side() == side and row.get("{prefix}line") == "{line_number(lines, i)}"
+  }) else panic("no such line")
+
+  line = lines[index]
+  expect row.get("merchant") == line.merchant() and row.get("currency") == line.currency()
+  expect row.get("cents") == "{line.dollars() * 100}" and row.get("{prefix}time") == line.time()
+  expect (row.get("{prefix}reference") else row.get("reference")) == line.reference_text()
+  if row.get("{prefix}reference_in_other_file") is some(flag) {
+    is_there = line.reference > 0
+      and lines.any(other => other.side() != side and other.reference == line.reference)
+    expect flag == if is_there { "yes" } else { "no" }
+  }
+
+  index
+}
+
+fn groups_in_files(lines: [Line]) -> List<Group> {
+  var groups = Map<Text, Group>()
+  for name in ["exact", "probable", "ambiguous", "missing"] {
+    text = io.read_text("out/{name}.csv")
+    var row = csv.named_reader(text, ',')
+    while row.next() {
+      id = "{name} {row.get("group") else "{row.line}"}"
+      edit group =
+        groups.get_or_insert(id, Group { outcome: row.get("reason") else name, members: [] })
+      if row.get("file") is some(side) {
+        group.members.push(line_in_row(lines, row, side, ""))
+      } else {
+        group.members.push(line_in_row(lines, row, "gateway", "gateway_"))
+        group.members.push(line_in_row(lines, row, "settlement", "settlement_"))
+      }
+
+      group.members.sort()
+    }
+  }
+
+  groups.values().sorted_by(group => group.members[0])
+}
+
+// This spills every few payments, and merges in several passes.
+const tiny = Budget {
+  sorting: sorter.Limits { batch_bytes: 200, merge_bytes: 100, buffer_bytes: 64 },
+  piece_bytes: 64,
+  max_line_bytes: 100,
+}
+
+fn run(lines: [Line], window: Int, limits: Budget) -> List<Group> {
+  header = "reference,merchant,currency,amount,time\n"
+  io.save("g", header + lines.filter(line => line.is_gateway).map(line => line.text()).join(""))
+  io.save("s", header + lines.filter(line => not line.is_gateway).map(line => line.text()).join(""))
+  _ = reconcile(Job {
+    gateway: "g",
+    settlement: "s",
+    folder: "out",
+    window: 1m * window,
+    budget: limits,
+  })
+
+  groups_in_files(lines)
+}
+
+fn expect_matches_model(lines: [Line], window: Int, limits: Budget) {
+  expected = model(lines, window)
+  expect run(lines, window, limits) == expected
+  expect io.read_text("out/totals.csv") == model_totals(lines, expected)
+}
+
+test "a run matches the model" (lines: List<Line>, window: Minute, is_tiny: Bool) {
+  expect_matches_model(lines, window, if is_tiny { tiny } else { Budget.of(budget.min_bytes) })
+}
+
+// Generated lists are short and varied, so this crowds leftovers of one kind together.
+fn crowd(seed: Int) -> List<Line> {
+  var rng = random.new(u64(seed))
+  List.filled_by(4 + rng.below(20), _ => Line {
+    is_gateway: rng.below(2) == 0,
+    reference: if rng.below(4) == 0 { rng.below(3) } else { 0 },
+    kind: if rng.below(6) == 0 { rng.below(4) } else { 0 },
+    minute: rng.below(21),
+  })
+}
+
+test "crowded leftovers match the model" {
+  seed = each(0..100)
+  expect_matches_model(crowd(seed), seed % 7, tiny)
+}
+
+// These look only at the files, and not at the model's rules.
+test "no line is lost or doubled, and no missing payment has a partner that's still free" {
+  seed = each(100..200)
+  (lines, window) = (crowd(seed), seed % 7)
+  groups = run(lines, window, tiny)
+  expect groups.flat_map(group => group.members).sorted() == List.filled_by(lines.size, i => i)
+
+  free = groups
+    .filter(group => group.outcome == "missing" or group.outcome == "close_in_time")
+    .flat_map(group => group.members)
+  for group in groups.filter(group => group.outcome == "missing") {
+    line = lines[group.members[0]]
+    expect not free.any(
+      other => are_alike(line, lines[other]) and minutes_apart(line, lines[other]) <= window
+    )
+  }
+}
+
+test "neither the window nor the order of the lines changes an exact match" (lines: List<Line>) {
+  exact =
+    run(lines, 0, tiny).filter(group => group.outcome == "exact").flat_map(group => group.members)
+  reversed = run(lines.reversed(), 20, tiny)
+    .filter(group => group.outcome == "exact")
+    .flat_map(group => group.members)
+  expect exact.sorted() == reversed.map(index => lines.size - 1 - index).sorted()
+}
