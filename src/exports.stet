@@ -2,7 +2,7 @@
 // of whole lines, and all of them parse those.
 import cores
 import io
-import ./block { Block }
+import ./block { Block, header_size }
 import ./budget { Budget }
 import ./lines { Layout, Rejection }
 import ./payment { Side }
@@ -109,23 +109,47 @@ inline fn Parsed.add_line(edit self, line: [u8], number: Size, side: Side, layou
   @payments.add_with((edit out) => records.encode(payment, :by_reference, edit out))
 }
 
+// Gives pieces until they'd about fill a sorter's batch.
+type Lap { source: LineSource, room: Int }
+
+fn Lap.next_piece(edit self) -> Piece? {
+  if @room <= 0 { return none }
+  piece = try @source.next_piece(@source.budget.piece_bytes.ceil_div(min_line_cost))
+  count = @source.next_line - piece.first_line
+  @room -= sorter.memory_to_sort(
+    piece.bytes.size + count * (header_size + records.max_growth),
+    count,
+  )
+  piece
+}
+
+type Collected { payments: Sorter, sums: Totals }
+
 // Writes the rejected lines to `results`, and counts all the lines in `sums`.
 pub fn Export.sort(take self, scratch: Path, results: Results, edit sums: Totals) -> Sorted {
-  Export { source, layout } = take self
-  (side, budget) = (source.side, source.budget)
-  ((payments, counted), _) = cores.fold_stream(
-    source,
-    (edit from) => from.next_piece(budget.piece_bytes.ceil_div(min_line_cost)),
-    :in_order,
-    (Sorter.new(scratch, budget.sorting), Totals.new()),
-    piece => parse(piece, side, layout),
-    (edit sink, take parsed) => {
-      results.write(parsed.rows)
-      sink.0.add(parsed.payments)
-      sink.1.add_all(parsed.rows.totals)
-    },
-  )
+  (side, limits, layout) = (@source.side, @source.budget.sorting, take @layout)
+  var lap = Lap { source: take @source, room: 0 }
+  var collected = Collected { payments: Sorter.new(scratch, limits), sums: Totals.new() }
 
-  sums.add_all(counted)
-  payments.finish(scratch)
+  // A lap that ends with room left has reached the end of the file.
+  while lap.room <= 0 {
+    lap.room = limits.lap_bytes()
+    (collected, lap) = cores.fold_stream(
+      lap,
+      Lap.next_piece,
+      :in_order,
+      collected,
+      piece => parse(piece, side, layout),
+      (edit sink, take parsed) => {
+        results.write(parsed.rows)
+        sink.payments.add(parsed.payments)
+        sink.sums.add_all(parsed.rows.totals)
+      },
+    )
+
+    collected.payments.spill()
+  }
+
+  sums.add_all(collected.sums)
+  (take collected.payments).finish(scratch)
 }

@@ -13,6 +13,10 @@ pub type Order = by_reference | by_amount
 const money_size = 3 + 8
 const time_line_and_flag_size = 8 + 8 + 1
 const trailer_size = 4
+
+// The most by which a record can be longer than the line that it came from.
+pub const max_growth = money_size + time_line_and_flag_size + trailer_size - ",,USD,1,".size + 2
+
 const sign_bit: u64 = 1 << 63
 
 fn to_sortable(number: Int) -> u64 {

@@ -50,27 +50,37 @@ fn run_round(
   drafts: Results,
   edit sums: Totals,
 ) -> Unsettled {
+  limits = job.budget.sorting
   piece_bytes = job.budget.piece_bytes
-  (collected, ended) = cores.fold_stream(
-    Walk.new(take input.gateway, take input.settlement, round, job.window, input.groups),
-    (edit walking) => walking.next_stretch(piece_bytes),
-    :in_order,
-    Collected {
-      gateway: Sorter.new(job.folder, job.budget.sorting),
-      settlement: Sorter.new(job.folder, job.budget.sorting),
-      sums: Totals.new(),
-    },
-    stretch => settle(stretch, round),
-    (edit sink, take settled) => {
-      drafts.write(settled.rows)
-      sink.sums.add_all(settled.rows.totals)
-      sink.gateway.add(settled.leftovers[Int(Side.gateway)])
-      sink.settlement.add(settled.leftovers[Int(Side.settlement)])
-    },
-  )
+  var walking = Walk.new(take input.gateway, take input.settlement, round, job.window, input.groups)
+  var collected = Collected {
+    gateway: Sorter.new(job.folder, limits),
+    settlement: Sorter.new(job.folder, limits),
+    sums: Totals.new(),
+  }
 
-  groups = ended.groups
-  _ = take ended  // This frees the round's scratch files and buffers before the next merge.
+  while not walking.is_done() {
+    walking.start_lap(limits.lap_bytes())
+    (collected, walking) = cores.fold_stream(
+      walking,
+      (edit source) => source.next_stretch(piece_bytes),
+      :in_order,
+      collected,
+      stretch => settle(stretch, round),
+      (edit sink, take settled) => {
+        drafts.write(settled.rows)
+        sink.sums.add_all(settled.rows.totals)
+        sink.gateway.add(settled.leftovers[Int(Side.gateway)])
+        sink.settlement.add(settled.leftovers[Int(Side.settlement)])
+      },
+    )
+
+    collected.gateway.spill()
+    collected.settlement.spill()
+  }
+
+  groups = walking.groups
+  _ = take walking  // This frees the round's scratch files and buffers before the next merge.
   sums.add_all(collected.sums)
   Unsettled {
     gateway: (take collected.gateway).finish(job.folder),

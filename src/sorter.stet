@@ -19,17 +19,22 @@ pub fn Sorter.new(folder: Path, limits: Limits) -> Sorter {
   Sorter { limits, batch: Block.new(), file: RunFile.create(folder) }
 }
 
-fn memory_to_sort(records: Block) -> Int {
-  records.bytes.size + records.count * radix.bytes_per_entry
+pub inline fn memory_to_sort(bytes: Int, count: Int) -> Int {
+  bytes + count * radix.bytes_per_entry
 }
 
+// A sort inside a fold gets just one core, and stalls the others. So a caller that adds from a fold
+// ends it after about this much, which leaves room for a last piece, and then calls `spill`.
+pub fn Limits.lap_bytes(self) -> Int { max(1, @batch_bytes / 16 * 15) }
+
 pub fn Sorter.add(edit self, records: Block) {
-  if memory_to_sort(@batch) + memory_to_sort(records) > @limits.batch_bytes { @spill() }
+  needed = memory_to_sort(@batch.bytes.size + records.bytes.size, @batch.count + records.count)
+  if needed > @limits.batch_bytes { @spill() }
   @batch.add_all(records)
 }
 
 // Sorts the batch, and writes it as one run.
-fn Sorter.spill(edit self) {
+pub fn Sorter.spill(edit self) {
   entries = radix.sorted_entries(@batch)
   var out = Block.new()
   for index, entry in entries {

@@ -1,6 +1,6 @@
 // Walks two sorted files together, and applies one round's rule at each step. Only one core can do
 // this at a time, so it just records its decisions, and leaves the others to act on them.
-import ./block { Block }
+import ./block { Block, header_size }
 import ./pairing { Spot, Step, View }
 import ./payment { Side }
 import ./records
@@ -50,6 +50,7 @@ pub type Walk {
   round: Round,
   window: Duration,
   pub readonly groups: Int,
+  lap_room: [Int; 2] = [Int.max_value(); 2],
 }
 
 // `groups` is how many groups the earlier rounds opened.
@@ -94,15 +95,25 @@ inline fn Walk.pass(edit self, side: Side, edit passed: Block) {
   @cursor(side).advance()
 }
 
-// Takes steps until it has passed `size` bytes of records. Returns none at the end of both files.
+pub fn Walk.is_done(self) -> Bool { @gateway.head.is_empty() and @settlement.head.is_empty() }
+
+// Has the walk pause once either file's payments that are left alone would take `bytes` to sort.
+pub fn Walk.start_lap(edit self, bytes: Int) { @lap_room = [bytes; 2] }
+
+// Takes steps until it has passed `size` bytes of records. Returns none at the end of a lap or of
+// both files.
 pub fn Walk.next_stretch(edit self, size: Size) -> Stretch? {
   require size > 0
 
+  if @is_done() or @lap_room.any(room => room <= 0) { return none }
   var stretch = Stretch { decisions: [], records: Block.new() }
-  while stretch.records.bytes.size < size
-      and not (@gateway.head.is_empty() and @settlement.head.is_empty()) {
+  while stretch.records.bytes.size < size and not @is_done() {
     step = @next_step()
     if step is :opens_group(_) { @groups += 1 }
+    if step is :alone(side) {
+      @lap_room[Int(side)] -= sorter.memory_to_sort(header_size + @cursor(side).head.size, 1)
+    }
+
     var is_reference_in_other_file = false
     match step {
       :pair => {
@@ -118,5 +129,5 @@ pub fn Walk.next_stretch(edit self, size: Size) -> Stretch? {
     stretch.decisions.push(Decision { step, group: @groups, is_reference_in_other_file })
   }
 
-  if stretch.decisions.is_empty() { none } else { stretch }
+  stretch
 }
