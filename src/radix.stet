@@ -10,22 +10,30 @@ pub type Entry { word: Int, pub readonly at: Size }
 // The memory that a record takes while it's sorted: its entry, and the sort's copy of that.
 pub const bytes_per_entry = 32
 
-const max_compared = 24      // Up to this many entries are quicker to sort by comparing records.
+const max_compared = 2       // Up to this many entries are quicker to sort by comparing records.
 const max_depth_bytes = 256  // This bounds the recursion, however long two records agree.
 const part_size = 1 << 14    // The entries that one core takes at a time.
 
+// How many entries ahead to ask for a record, so that it's in the cache when its turn comes.
+pub const prefetch_distance = 16
+
 pub fn sorted_entries(records: Block) -> List<Entry> {
   var entries = List<Entry>(), at = 0, is_sorted = true, previous = records.bytes[..0]
+  var shared = Int.max_value()  // The bytes with which every record begins needn't be sorted.
   entries.reserve_exact(records.count)
   while at < records.bytes.size {
     record = record_at(records.bytes, at)
     is_sorted = is_sorted and not record.less(previous)
+    if at > 0 {
+      shared = record.first_items(shared).common_prefix(previous).size
+    }
+
     entries.push(Entry { word: 0, at })
     previous = record
     at += header_size + record.size
   }
 
-  if not is_sorted { sort_from(edit entries, records.bytes, 0) }
+  if not is_sorted { sort_from(edit entries, records.bytes, shared) }
   entries
 }
 
@@ -46,7 +54,10 @@ fn sort_from(edit entries: [Entry], bytes: [u8], depth: Size) {
 }
 
 fn load_words(edit entries: [Entry], bytes: [u8], depth: Size) {
-  for edit entry in entries {
+  for index in 0..entries.size {
+    if entries.get(index + prefetch_distance) is some(later) { bytes.prefetch(later.at + depth) }
+    edit entry = entries[index]
+
     // Flipping the top bit makes the words sort as Ints the way they do unsigned.
     entry.word = Int.wrap(word_at(record_at(bytes, entry.at), depth) ^ (1 << 63))
   }

@@ -10,8 +10,6 @@ pub data Limits {
   buffer_bytes: Size,  // for one read or write, if there's room
 }
 
-const prefetch_distance = 16
-
 pub type Sorter { limits: Limits, batch: Block, file: RunFile }
 
 // `folder` is where the scratch files go.
@@ -38,7 +36,7 @@ pub fn Sorter.spill(edit self) {
   entries = radix.sorted_entries(@batch)
   var out = Block.new()
   for index, entry in entries {
-    if entries.get(index + prefetch_distance) is some(later) {
+    if entries.get(index + radix.prefetch_distance) is some(later) {
       @batch.bytes.prefetch(later.at)
       @batch.bytes.prefetch(later.at + 64)
     }
