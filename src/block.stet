@@ -9,7 +9,12 @@ pub type Block {
   pub readonly longest: Size = 0,
 }
 
-pub fn Block.new() -> Block { Block {} }
+// It has room for `capacity` bytes before it has to grow.
+pub fn Block.new(capacity: Size = 0) -> Block {
+  var bytes = List<u8>()
+  bytes.reserve_exact(capacity)
+  Block { bytes }
+}
 
 // Returns the record whose header is at offset `at`.
 pub inline fn record_at(bytes: [u8], at: Size) -> [u8] {

@@ -86,7 +86,7 @@ pub fn Export.open(path: Path, side: Side, budget: Budget) -> Export {
 data Parsed { payments: Block, rows: Rows }
 
 fn parse(piece: Piece, side: Side, layout: Layout) -> Parsed {
-  var parsed = Parsed { payments: Block.new(), rows: Rows.new() }
+  var parsed = Parsed { payments: Block.new(piece.bytes.size * 3 / 2), rows: Rows.new() }
   var rest = piece.bytes[..], number = piece.first_line
   while not rest.is_empty() {
     (line, after) = first_line(rest)

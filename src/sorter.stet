@@ -10,6 +10,8 @@ pub data Limits {
   buffer_bytes: Size,  // for one read or write, if there's room
 }
 
+const spill_buffers = 8
+
 pub type Sorter { limits: Limits, batch: Block, file: RunFile }
 
 // `folder` is where the scratch files go.
@@ -34,20 +36,41 @@ pub fn Sorter.add(edit self, records: Block) {
 // Sorts the batch, and writes it as one run.
 pub fn Sorter.spill(edit self) {
   entries = radix.sorted_entries(@batch)
-  var out = Block.new()
-  for index, entry in entries {
-    if entries.get(index + radix.prefetch_distance) is some(later) {
-      @batch.bytes.prefetch(later.at)
-      @batch.bytes.prefetch(later.at + 64)
-    }
+  (bytes, size) = (@batch.bytes[..], @limits.buffer_bytes)
+  edit file = @file
 
-    out.add(record_at(@batch.bytes, entry.at))
-    if out.bytes.size >= @limits.buffer_bytes { flush(edit out, edit @file) }
-  }
+  // One core gathers records in order, while another writes those that it has gathered.
+  var buffers = List.filled(spill_buffers, Block.new()), next = 0
+  _ = buffers.pipeline(
+    Int.max_value(),
+    (_, edit out) => gather(bytes, entries, edit next, size, edit out),
+    (_, edit out) => flush(edit out, edit file),
+  )
 
-  flush(edit out, edit @file)
   @file.end_run()
   @batch.clear()
+}
+
+// Copies about `size` bytes of records to `out`, from `entries[next]` on. Returns false at the end.
+fn gather(
+  bytes: [u8],
+  entries: [radix.Entry],
+  edit next: Int,
+  size: Size,
+  edit out: Block,
+) -> Bool {
+  for index in next..entries.size {
+    if entries.get(index + radix.prefetch_distance) is some(later) {
+      bytes.prefetch(later.at)
+      bytes.prefetch(later.at + 64)
+    }
+
+    out.add(record_at(bytes, entries[index].at))
+    if out.bytes.size >= size { break }
+  }
+
+  next += out.count
+  out.count > 0
 }
 
 fn flush(edit records: Block, edit file: RunFile) {

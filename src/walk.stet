@@ -106,7 +106,7 @@ pub fn Walk.next_stretch(edit self, size: Size) -> Stretch? {
   require size > 0
 
   if @is_done() or @lap_room.any(room => room <= 0) { return none }
-  var stretch = Stretch { decisions: [], records: Block.new() }
+  var stretch = Stretch { decisions: [], records: Block.new(size + size / 16) }
   while stretch.records.bytes.size < size and not @is_done() {
     step = @next_step()
     if step is :opens_group(_) { @groups += 1 }
