@@ -1,5 +1,5 @@
 // These tests run the real main on a simulated machine.
-import server/scenarios { CommandResult, read_file, run_command, write_file }
+import server/scenarios { CommandResult, check_concurrent, read_file, run_command, write_file }
 
 const gateway_sample: [u8] = embed "../sample/gateway.csv"
 const settlement_sample: [u8] = embed "../sample/settlement.csv"
@@ -108,5 +108,24 @@ test "an export is never overwritten" with scenarios {
     expect_refused("missing.csv s -o .", "would replace one of the exports")
     expect_refused("g missing.csv -o .", "would replace one of the exports")
     expect read_file("missing.csv") == gateway_sample.utf8_lossy()
+  })
+}
+
+test "two runs into one folder never mix their results" with scenarios {
+  with_samples(() => check_concurrent("g s -o out", "s g -o out", busy: ["another run is writing"]))
+}
+
+test "damage to a line after the header loses no line" (position: u16, new_byte: u8?)
+    with scenarios {
+  var damaged = copy gateway_sample
+  index = header.size + Int(position) % (damaged.size - header.size)
+  if new_byte is some(byte) { damaged[index] = byte } else { damaged.truncate(index) }
+  lines = damaged.count(byte => byte == '\n') + Int(damaged.last() != '\n') - 1
+  with_samples(() => {
+    write_file("g", damaged)
+    ended = run_command("g s -o out")
+    expect ended.exit_code == 1
+    expect ended.stdout.lines()[1..].sum(row => row.words().get(1)?.to_int() else panic("no count"))
+      == lines
   })
 }

@@ -251,3 +251,49 @@ test "neither the window nor the order of the lines changes an exact match" (lin
     .flat_map(group => group.members)
   expect exact.sorted() == reversed.map(index => lines.size - 1 - index).sorted()
 }
+
+fn saved_files() -> List<Text?> {
+  ["totals", "exact", "probable", "ambiguous", "missing", "rejected"].map(name => {
+    Fs.files.get("out/{name}.csv").map(bytes => bytes.utf8_lossy())
+  })
+}
+
+// Runs one job over another's results, after `arrange_fault`. Then, whatever has happened, a folder
+// with totals.csv has to hold one whole run, and running the job again has to finish it.
+fn expect_survives(arrange_fault: fn(), end_fault: fn()) -> Bool {
+  _ = run(crowd(1), 3, tiny)
+  before = saved_files()
+  _ = run(crowd(2), 3, tiny)
+  after = saved_files()
+  for index, name in ["totals", "exact", "probable", "ambiguous", "missing", "rejected"] {
+    io.save("out/{name}.csv", before[index] else panic("the run wrote every file"))
+  }
+
+  job = Job { gateway: "g", settlement: "s", folder: "out", window: 3m, budget: tiny }
+  arrange_fault()
+  has_succeeded = reconcile(job).is_balanced() catch _ { false }
+  end_fault()
+  left = saved_files()
+  expect left == after or (not has_succeeded and (left == before or left[0] is none))
+
+  _ = reconcile(job)
+  expect saved_files() == after
+  has_succeeded
+}
+
+// This is more than the changes that the run makes, as the tests check.
+const last_change = 200
+
+test "a disk that fails at any point never leaves results that look whole and aren't" {
+  change = each(0..=last_change)
+  has_succeeded =
+    expect_survives(() => { Fs.failing_changes = [change] }, () => { Fs.failing_changes = [] })
+  if change == 0 or change == last_change { expect has_succeeded == (change > 0) }
+}
+
+test "nor does a power cut" {
+  (change, loss) = (each(0..=last_change), each(0..3))
+  has_succeeded =
+    expect_survives(() => { Disk.power_loss_after = change }, () => Disk.restart(loss))
+  if change == 0 or change == last_change { expect has_succeeded == (change > 0) }
+}
