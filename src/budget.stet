@@ -6,18 +6,21 @@
 //   2 merges                  1/16 each
 //   the pieces under way      up to 3/16: four on each core, which can triple as they're formatted
 //
-// The rest is for the program itself, and for memory that's been freed and not yet reused.
+// The rest is for the program itself, the totals, and for memory that's been freed and not yet
+// reused.
 import ./sorter
 
 pub const min_bytes = 32 << 20
 
-// More cores would only wait for the merge, and each holds some pieces.
-pub const max_cores = 8
+// Each core holds some pieces, and more than eight would only wait for the merge.
+const bytes_per_core = 8 << 20
+const max_cores = 8
 
 pub data Budget {
   sorting: sorter.Limits,
   piece_bytes: Size,     // how much a core takes at a time
   max_line_bytes: Size,  // counting the line's ending
+  cores: Int = 1,
 } where 0 < piece_bytes <= max_line_bytes
 
 pub fn Budget.of(bytes: Int) -> Budget {
@@ -33,5 +36,6 @@ pub fn Budget.of(bytes: Int) -> Budget {
     },
     piece_bytes: min(max_line_bytes, 256 << 10),
     max_line_bytes,
+    cores: min(bytes / bytes_per_core, max_cores),
   }
 }

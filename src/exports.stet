@@ -100,12 +100,12 @@ fn parse(piece: Piece, side: Side, layout: Layout) -> Parsed {
 
 inline fn Parsed.add_line(edit self, line: [u8], number: Size, side: Side, layout: Layout) {
   payment = layout.read(line, number) catch Rejection(rejection) {
-    @rows.totals.count_input(side, rejection.money)
+    @rows.postings.count_input(side, rejection.money)
     @rows.add_rejected(side, number, line, rejection)
     return
   }
 
-  @rows.totals.count_input(side, payment.money)
+  @rows.postings.count_input(side, payment.money)
   @payments.add_with((edit out) => records.encode(payment, :by_reference, edit out))
 }
 
@@ -129,7 +129,10 @@ type Collected { payments: Sorter, sums: Totals }
 pub fn Export.sort(take self, scratch: Path, results: Results, edit sums: Totals) -> Sorted {
   (side, limits, layout) = (@source.side, @source.budget.sorting, take @layout)
   var lap = Lap { source: take @source, room: 0 }
-  var collected = Collected { payments: Sorter.new(scratch, limits), sums: Totals.new() }
+  var collected = Collected {
+    payments: Sorter.new(scratch, limits),
+    sums: replace(edit sums, Totals.new()),
+  }
 
   // A lap that ends with room left has reached the end of the file.
   while lap.room <= 0 {
@@ -143,13 +146,13 @@ pub fn Export.sort(take self, scratch: Path, results: Results, edit sums: Totals
       (edit sink, take parsed) => {
         results.write(parsed.rows)
         sink.payments.add(parsed.payments)
-        sink.sums.add_all(parsed.rows.totals)
+        sink.sums.add_all(parsed.rows.postings)
       },
     )
 
     collected.payments.spill()
   }
 
-  sums.add_all(collected.sums)
+  sums = take collected.sums
   (take collected.payments).finish(scratch)
 }

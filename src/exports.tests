@@ -11,15 +11,16 @@ fn sort_export(text: Str, piece_bytes: Size, max_line_bytes: Size = 200) -> List
   sorting = sorter.Limits { batch_bytes: 200, merge_bytes: 200, buffer_bytes: 50 }
   var found = List<Text>()
   _ = results.save("out", drafts => {
-    var sums = Totals.new(), record = List<u8>()
+    var sums = Totals.new(), postings = totals.Postings.new(), record = List<u8>()
     export = Export.open("in", :gateway, Budget { sorting, piece_bytes, max_line_bytes })
     var stream = export.sort("out", drafts, edit sums).into_stream()
     while stream.read(edit record) {
       payment = records.decode(record, :by_reference)
-      sums.count_result(:gateway, :missing, payment.money)
+      postings.count_result(:gateway, :missing, payment.money)
       found.push("{payment.reference.utf8_lossy()}:{payment.line}")
     }
 
+    sums.add_all(postings)
     sums
   })
 

@@ -76,7 +76,7 @@ fn is_all_exact(sums: Totals) -> Bool {
 
 fn run() -> u8 {
   job = job_of(cli.read<Options>("reconcile"))
-  cores.at_most(budget.max_cores)
+  cores.at_most(job.budget.cores)
   sums = rounds.reconcile(job)
   io.with_stdout(add => add(summary(sums)))
   if is_all_exact(sums) { 0 } else { 1 }

@@ -7,10 +7,12 @@ with Fs, Disk, FileInfo, FileControl = FakeDisk.new()
 
 fn reject_line(results: Results, number: Size) -> Totals {
   var written = Rows.new()
-  written.totals.count_input(:gateway, none)
+  written.postings.count_input(:gateway, none)
   written.add_rejected(:gateway, number, "", Rejection { reason: :blank_line })
   results.write(written)
-  written.totals
+  var sums = Totals.new()
+  sums.add_all(written.postings)
+  sums
 }
 
 const names: List<Text> = [
@@ -40,8 +42,9 @@ test "results that don't add up are never published" {
   sim.allow_panics(1)
   expect tasks.isolated(
     () => save("out", results => {
-      var sums = reject_line(results, 2)
-      sums.count_input(:gateway, none)
+      var sums = reject_line(results, 2), lost = totals.Postings.new()
+      lost.count_input(:gateway, none)
+      sums.add_all(lost)
       sums
     }).is_balanced()
   ) fails tasks.StopReport { .. }

@@ -56,7 +56,7 @@ fn run_round(
   var collected = Collected {
     gateway: Sorter.new(job.folder, limits),
     settlement: Sorter.new(job.folder, limits),
-    sums: Totals.new(),
+    sums: replace(edit sums, Totals.new()),
   }
 
   while not walking.is_done() {
@@ -69,7 +69,7 @@ fn run_round(
       stretch => settle(stretch, round),
       (edit sink, take settled) => {
         drafts.write(settled.rows)
-        sink.sums.add_all(settled.rows.totals)
+        sink.sums.add_all(settled.rows.postings)
         sink.gateway.add(settled.leftovers[Int(Side.gateway)])
         sink.settlement.add(settled.leftovers[Int(Side.settlement)])
       },
@@ -81,7 +81,7 @@ fn run_round(
 
   groups = walking.groups
   _ = take walking  // This frees the round's scratch files and buffers before the next merge.
-  sums.add_all(collected.sums)
+  sums = take collected.sums
   Unsettled {
     gateway: (take collected.gateway).finish(job.folder),
     settlement: (take collected.settlement).finish(job.folder),

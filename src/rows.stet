@@ -2,7 +2,7 @@
 // the totals describe the files.
 import ./lines { Rejection }
 import ./payment { Payment, Side }
-import ./totals { Outcome, Totals }
+import ./totals { Outcome, Postings }
 
 const exact_header =
   "reference,merchant,currency,cents," + "gateway_line,gateway_time,settlement_line,settlement_time"
@@ -24,15 +24,17 @@ pub table header(outcome: Outcome) -> Text {
 pub type Ambiguity = same_reference | close_in_time
 
 // Some rows for each outcome's file. Every cell is followed by a comma, until its row is ended.
-pub type Rows { texts: [List<u8>; 5], pub totals: Totals }
+pub type Rows { texts: [List<u8>; 5], pub postings: Postings }
 
-pub fn Rows.new() -> Rows { Rows { texts: [[], [], [], [], []], totals: Totals.new() } }
+pub fn Rows.new() -> Rows {
+  Rows { texts: [[], [], [], [], []], postings: Postings.new() }
+}
 
 pub fn Rows.text(self, outcome: Outcome) -> [u8] { @texts[Int(outcome)] }
 
 pub fn Rows.add_exact(edit self, gateway: Payment, settlement: Payment) {
-  @totals.count_result(:gateway, :exact, gateway.money)
-  @totals.count_result(:settlement, :exact, settlement.money)
+  @postings.count_result(:gateway, :exact, gateway.money)
+  @postings.count_result(:settlement, :exact, settlement.money)
   edit out = @texts[Int(Outcome.exact)]
   put_cell(edit out, gateway.reference)
   put_merchant_and_money(edit out, gateway)
@@ -42,8 +44,8 @@ pub fn Rows.add_exact(edit self, gateway: Payment, settlement: Payment) {
 }
 
 pub fn Rows.add_probable(edit self, gateway: Payment, settlement: Payment) {
-  @totals.count_result(:gateway, :probable, gateway.money)
-  @totals.count_result(:settlement, :probable, settlement.money)
+  @postings.count_result(:gateway, :probable, gateway.money)
+  @postings.count_result(:settlement, :probable, settlement.money)
   edit out = @texts[Int(Outcome.probable)]
   put_merchant_and_money(edit out, gateway)
   put_details(edit out, gateway)
@@ -63,7 +65,7 @@ pub fn Rows.add_missing(edit self, side: Side, payment: Payment) {
 }
 
 fn Rows.add_unpaired(edit self, outcome: Outcome, side: Side, payment: Payment) {
-  @totals.count_result(side, outcome, payment.money)
+  @postings.count_result(side, outcome, payment.money)
   edit out = @texts[Int(outcome)]
   put_word(edit out, side.name)
   put_merchant_and_money(edit out, payment)
@@ -72,7 +74,7 @@ fn Rows.add_unpaired(edit self, outcome: Outcome, side: Side, payment: Payment) 
 }
 
 pub fn Rows.add_rejected(edit self, side: Side, number: Size, line: [u8], rejection: Rejection) {
-  @totals.count_result(side, :rejected, rejection.money)
+  @postings.count_result(side, :rejected, rejection.money)
   edit out = @texts[Int(Outcome.rejected)]
   put_word(edit out, side.name)
   put_number(edit out, number)

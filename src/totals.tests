@@ -1,7 +1,7 @@
 fn usd(cents: Int) -> Money { Money { currency: ['U', 'S', 'D'], cents } }
 
 test "totals stay exact beyond 64 bits, and are listed by currency" {
-  var part = Totals.new(), totals = Totals.new(), text = List<u8>()
+  var part = Postings.new(), totals = Totals.new(), text = List<u8>()
   part.count_input(:settlement, usd(Int.max_value()))
   part.count_result(:settlement, :missing, usd(Int.max_value()))
   part.count_input(:gateway, none)
@@ -29,9 +29,18 @@ test "a line that's lost, doubled, changed or moved unbalances the totals" {
     [(:settlement, usd(0))],
   ]
   for written in wrong {
-    var totals = Totals.new()
-    totals.count_input(:gateway, usd(0))
-    for (side, money) in written { totals.count_result(side, :exact, money) }
+    var postings = Postings.new(), totals = Totals.new()
+    postings.count_input(:gateway, usd(0))
+    for (side, money) in written { postings.count_result(side, :exact, money) }
+    totals.add_all(postings)
     expect not totals.is_balanced()
+  }
+}
+
+test "every currency has a number of its own" {
+  expect currency_name(1) == "AAA" and currency_name(currency_count - 1) == "ZZZ"
+  for number in 1..currency_count {
+    name = currency_name(number)
+    expect currency_number([name[0], name[1], name[2]]) == number
   }
 }
