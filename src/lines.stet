@@ -10,12 +10,13 @@ pub type Column = reference | merchant | currency | amount | time
 // Says which of a line's cells hold the columns that matter. The others are none.
 pub type Layout { columns: List<Column?> }
 
-pub type BadHeader = bad_quotes | lacks(Column) | repeats(Column)
+pub type BadHeader = bad_quotes | bare_cr | lacks(Column) | repeats(Column)
 
 BadHeader is Shown {
   fn text(self) -> LogLine {
     match self {
       :bad_quotes => "the header has a stray or unclosed quote"
+      :bare_cr => "the header has a CR in it, and lines have to end with LF or CR LF"
       :lacks(column) => "the header has no {column} column"
       :repeats(column) => "the header has more than one {column} column"
     }
@@ -61,6 +62,8 @@ inline fn cell_at(line: [u8], start: Size) -> ([u8], Size)? {
 }
 
 pub fn Layout.of(header: [u8]) -> Layout {
+  // A file whose lines end with CR alone would otherwise pass for a long header and no payments.
+  if header.has('\r') { fail BadHeader.bare_cr }
   names = header.strip_prefix("\u{feff}") else header
   var columns = List<Column?>(), at = 0
   while at <= names.size {

@@ -26,6 +26,12 @@ test "a header needs each column once" {
   expect Layout.of("reference,\"merchant") fails BadHeader.bad_quotes
 }
 
+test "a file whose lines end with CR isn't taken for an empty one" {
+  expect Layout.of(
+    "reference,merchant,currency,amount,time,note\rr,m,USD,1,{noon},x"
+  ) fails BadHeader.bare_cr
+}
+
 test "a line that isn't a payment is rejected, with its money if that can be read" {
   dollar = Money { currency: ['U', 'S', 'D'], cents: 100 }
   cases: List<(Text, Rejection)> = [
