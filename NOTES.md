@@ -10,7 +10,8 @@ SPEC.md is a brief, so these were decided here. The owner may want them otherwis
   have to agree too. Otherwise both lines are leftovers, flagged as having their reference in the
   other file, and each may still become a probable match of another payment.
 - **What makes two partners equally good?** By reference, all copies are, whatever their times. Among
-  leftovers, the closer in time is better, and only an exact tie is equal.
+  leftovers, the closer in time is better, and only a tie to the microsecond is equal. A partner
+  that has been matched with a closer payment no longer counts toward a tie.
 - **What if a payment's closest partner is closer still to another?** It isn't given its second
   choice unless the two have no other partner left. If they do, they're all ambiguous.
 - **Where does a line go that isn't a payment?** Into a fifth result, rejected, so that it's still
@@ -22,6 +23,25 @@ SPEC.md is a brief, so these were decided here. The owner may want them otherwis
 3. A looser round never overrides an exact match.
 4. A payment with two equally good partners is marked ambiguous, and never guessed at.
 5. Payments are only matched if their merchant, currency and amount agree, and none is called missing
-   while an unmatched partner lies within the window.
+   while a leftover within the window could still be its partner.
 6. A run stays within its memory budget, and the budget never changes the results.
 7. A run that fails or is killed never leaves results that look complete and aren't.
+
+## Other rules
+- References and merchants are compared byte for byte, with their case and spaces. Currencies and the
+  header's names ignore case.
+- Copies of a payment that only one file has are leftovers. Copies that are ambiguous by reference
+  aren't, so they're nobody's partner in a later round.
+- The window includes its ends, and applies in both directions.
+- Lines end with LF or CR LF, and the header is line 1. A quoted cell can't span lines, so each line
+  of such a row is judged by itself. A blank line is rejected, and so is a NUL byte in a reference or
+  a merchant.
+- An amount's cents have to fit in 64 bits. Totals have no limit.
+- A rejected line counts toward its currency's totals if its cells, currency and amount could be read.
+  Otherwise it's counted under an empty currency, with no cents.
+- The budget is at least 32M. A line that's longer than 1/512 of it, or than 1 GiB, stops the run. It
+  isn't rejected, since then the budget would change the results.
+- Text and times are copied to the results as they were written. Nothing is escaped for a spreadsheet,
+  so import the files as text.
+- A run replaces the results in its folder. It refuses to start if that would replace an export, or if
+  another run is using the folder. One that's killed leaves .partial files, which the next removes.
