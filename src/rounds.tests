@@ -4,6 +4,8 @@ import csv
 import io
 import random
 import system { FakeDisk }
+import ./plain
+import ./samples
 
 with Fs, Disk, FileInfo, FileControl = FakeDisk.new()
 
@@ -250,6 +252,34 @@ test "neither the window nor the order of the lines changes an exact match" (lin
     .filter(group => group.outcome == "exact")
     .flat_map(group => group.members)
   expect exact.sorted() == reversed.map(index => lines.size - 1 - index).sorted()
+}
+
+fn expect_same_as_plain(gateway: [u8], settlement: [u8], window: Duration, limits: Budget) {
+  io.save("g", gateway)
+  io.save("s", settlement)
+  _ = reconcile(Job { gateway: "g", settlement: "s", folder: "out", window, budget: limits })
+  expected = plain.reconcile(gateway, settlement, window)
+  for index, name in ["exact", "probable", "ambiguous", "missing", "rejected", "totals"] {
+    expect io.read("out/{name}.csv") == expected[index]
+  }
+}
+
+// The first spills every few payments, and the last never has to.
+fn budget_for(seed: Int) -> Budget {
+  if seed % 2 == 0 { Budget { ..tiny, max_line_bytes: 1000 } } else { Budget.of(budget.min_bytes) }
+}
+
+const gateway_sample: [u8] = embed "../sample/gateway.csv"
+const settlement_sample: [u8] = embed "../sample/settlement.csv"
+
+test "the sample's files are the plain version's" {
+  expect_same_as_plain(gateway_sample, settlement_sample, 24h, budget_for(each(0..2)))
+}
+
+test "generated exports' files are the plain version's" (seed: u32, count: u8, window: Minute) {
+  set_time_limit(120s)
+  (gateway, settlement) = samples.exports(seed, count)
+  expect_same_as_plain(gateway, settlement, 1m * window, budget_for(seed))
 }
 
 fn saved_files() -> List<Text?> {

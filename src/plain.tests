@@ -1,0 +1,191 @@
+// The plain version of a whole run, which the tuned one has to agree with byte for byte. It keeps
+// everything in memory, and shares only the general line reader and the pairing rules.
+import ./lines { Layout, Rejection }
+import ./pairing { Spot, Step, View }
+import ./payment { Micros, Money, Side }
+import ./rows
+import ./totals { Outcome }
+
+data Line {
+  number: Int,
+  reference: List<u8>,
+  merchant: List<u8>,
+  money: Money,
+  time: Micros,
+  time_text: List<u8>,
+  key: List<u8> = [],
+}
+
+type Round = same_reference | closest_in_time | only_one_left
+
+type Run {
+  files: List<List<u8>>,
+  tallies: Map<(Text, Text, Text), (Int, i128)> = Map(),
+  references: Set<(Text, List<u8>)> = Set(),
+  groups: Int = 0,
+}
+
+fn cell(text: [u8]) -> List<u8> {
+  if text.has(',') or text.has('"') or text.has('\r') { concat(["\"", text, "\""]) } else { text }
+}
+
+fn Run.count(edit self, side: Side, heading: Str, money: Money?) {
+  currency = money.map(each => each.currency.utf8_lossy()) else ""
+  edit tally = @tallies.get_or_insert((currency, "{side}", "{heading}"), (0, 0))
+  tally = (tally.0 + 1, tally.1 + i128(money?.cents else 0))
+}
+
+fn Run.add_row(edit self, outcome: Outcome, row: [u8]) {
+  @files[Int(outcome)] += concat([row, "\n"])
+}
+
+fn Run.read(edit self, side: Side, export: [u8]) -> List<Line> {
+  texts = (export.strip_suffix("\n") else export).split('\n').list()
+  layout = Layout.of(texts[0].strip_suffix("\r") else texts[0])
+  var found = List<Line>()
+  for index in 1..texts.size {
+    text = texts[index].strip_suffix("\r") else texts[index]
+    read = layout.read(text, index + 1) catch Rejection(rejection) {
+      @count(side, "input", rejection.money)
+      @count(side, "rejected", rejection.money)
+      quoted = cell(text.replace("\"", "\"\""))
+      @add_row(:rejected, concat(["{side},{index + 1},{rejection.reason},", quoted]))
+      continue
+    }
+
+    @count(side, "input", read.money)
+    _ = @references.add(("{side}", copy read.reference))
+    found.push(Line {
+      number: read.line,
+      reference: read.reference,
+      merchant: read.merchant,
+      money: read.money,
+      time: read.time,
+      time_text: read.time_text,
+    })
+  }
+
+  found
+}
+
+fn in_order(file: [Line], round: Round) -> List<Line> {
+  keyed = file.map(line => {
+    reference = if round == :same_reference { line.reference[..] } else { line.reference[..0] }
+    cents = (u64.wrap(line.money.cents) ^ (1 << 63)).be_bytes()
+    Line { ..line, key: concat([reference, "\0", line.merchant, "\0", line.money.currency, cents]) }
+  })
+
+  keyed.sorted_by(line => (line.key, line.time, line.number))
+}
+
+fn spot(file: [Line], at: Int) -> Spot? {
+  line = try file.get(at)
+  Spot { key: line.key, time: line.time }
+}
+
+fn view(file: [Line], at: Int) -> View {
+  View { previous: spot(file, at - 1), head: spot(file, at), next: spot(file, at + 1) }
+}
+
+fn step(round: Round, gateway: [Line], g: Int, settlement: [Line], s: Int, window: Int) -> Step {
+  match round {
+    :same_reference => {
+      if g < gateway.size and gateway[g].reference.is_empty() { return :alone(:gateway) }
+      if s < settlement.size and settlement[s].reference.is_empty() { return :alone(:settlement) }
+      pairing.by_only_partner(view(gateway, g), view(settlement, s), Int.max_value())
+    }
+    :closest_in_time => pairing.by_closest_partner(view(gateway, g), view(settlement, s), window)
+    :only_one_left => pairing.by_only_partner(view(gateway, g), view(settlement, s), window)
+  }
+}
+
+fn Line.money_cells(self) -> List<u8> {
+  concat([cell(@merchant), ",", @money.currency, ",{@money.cents}"])
+}
+
+fn Line.place_cells(self) -> List<u8> { concat([",{@number},", @time_text]) }
+
+fn Run.details(self, side: Side, line: Line) -> List<u8> {
+  other: Text = if side == :gateway { "settlement" } else { "gateway" }
+  is_there = not line.reference.is_empty() and @references.has((other, line.reference))
+  concat([line.place_cells(), ",", cell(line.reference), if is_there { ",yes" } else { ",no" }])
+}
+
+fn Run.add_pair(edit self, outcome: Outcome, ours: Line, theirs: Line) {
+  @count(:gateway, outcome.name, ours.money)
+  @count(:settlement, outcome.name, theirs.money)
+  @add_row(
+    outcome,
+    if outcome == :exact {
+      concat([
+        cell(ours.reference),
+        ",",
+        ours.money_cells(),
+        ours.place_cells(),
+        theirs.place_cells(),
+      ])
+    } else {
+      concat([ours.money_cells(), @details(:gateway, ours), @details(:settlement, theirs)])
+    },
+  )
+}
+
+fn Run.add_unpaired(edit self, outcome: Outcome, start: Str, side: Side, line: Line) {
+  @count(side, outcome.name, line.money)
+  @add_row(outcome, concat(["{start}{side},", line.money_cells(), @details(side, line)]))
+}
+
+// Returns each file's leftovers.
+fn Run.walk(edit self, round: Round, files: [List<Line>], window: Int) -> List<List<Line>> {
+  (gateway, settlement) = (in_order(files[0], round), in_order(files[1], round))
+  var left: List<List<Line>> = [[], []], g = 0, s = 0
+  while g < gateway.size or s < settlement.size {
+    taken = step(round, gateway, g, settlement, s, window)
+    :alone(side) | :opens_group(side) | :joins_group(side) = taken else {
+      @add_pair(
+        if round == :same_reference { :exact } else { :probable },
+        gateway[g],
+        settlement[s],
+      )
+      (g, s) = (g + 1, s + 1)
+      continue
+    }
+
+    line = if side == :gateway { gateway[g] } else { settlement[s] }
+    if side == :gateway { g += 1 } else { s += 1 }
+    if taken is :opens_group(_) { @groups += 1 }
+    if taken is not :alone(_) {
+      reason = if round == :same_reference { "same_reference" } else { "close_in_time" }
+      @add_unpaired(:ambiguous, "{@groups},{reason},", side, line)
+    } else if round == :only_one_left {
+      @add_unpaired(:missing, "", side, line)
+    } else {
+      left[Int(side)].push(line)
+    }
+  }
+
+  left
+}
+
+fn Run.totals(self) -> List<u8> {
+  var text = "currency,file,result,lines,cents\n"
+  for currency in Set.of(@tallies.keys().map(key => key.0)).keys().sorted() {
+    for side in Side.all {
+      for heading in ["input", "exact", "probable", "ambiguous", "missing", "rejected"] {
+        (count, cents) = @tallies.get((currency, "{side}", "{heading}")) else (0, 0)
+        text.add("{currency},{side},{heading},{count},{cents}\n")
+      }
+    }
+  }
+
+  text.into_bytes()
+}
+
+// Returns each outcome's file, and then totals.csv.
+pub fn reconcile(gateway: [u8], settlement: [u8], window: Duration) -> List<List<u8>> {
+  var run = Run { files: Outcome.all.map(outcome => concat([rows.header(outcome), "\n"])) }
+  var files: List<List<Line>> = [run.read(:gateway, gateway)]
+  files.push(run.read(:settlement, settlement))
+  for round in Round.all { files = run.walk(round, files, window.micros()) }
+  run.files + [run.totals()]
+}
