@@ -1,0 +1,92 @@
+// Sorts a block of records in memory, on one core. Each record has an entry of 64 bits, with a few
+// of its bytes above its number. A vector sort orders those, then each set of ties by the next few
+// bytes, and so on, so it seldom has to follow an entry to its record.
+import sorted/numbers
+import ./block { record_at, size_at, word_at }
+import ./buffer { Buffer }
+
+// The memory that a record takes beside its bytes.
+pub const bytes_per_entry = 12
+
+const max_compared = 4       // Up to this many entries are quicker to sort by comparing records.
+const max_depth_bytes = 512  // This bounds the recursion, however long two records agree.
+
+// Fill `records`, and then call `sort` or `keep_order`.
+pub type Batch {
+  pub records: Buffer,
+  starts: List<u32> = [],  // where each record's header is
+  entries: List<u64> = [],
+  number_mask: u64 = 0,
+  depth: Size = 0,
+}
+
+pub fn Batch.new(room: Size = 0) -> Batch { Batch { records: Buffer.new(room) } }
+
+pub inline fn Batch.count(self) -> Size { @entries.size }
+
+// Returns the offset of the header of the record that's at `position` in the order.
+pub inline fn Batch.start(self, position: Size) -> Size {
+  @starts[Int(@entries[position] & @number_mask)]
+}
+
+pub inline fn Batch.record(self, position: Size) -> [u8] {
+  record_at(@records.bytes, @start(position))
+}
+
+// For records that are in order already, and agree on their first `depth` bytes.
+pub fn Batch.keep_order(edit self, depth: Size = 0) {
+  bytes = @records.filled()
+  @starts.clear()
+  @entries.clear()
+  var at = 0
+  while at < bytes.size {
+    @starts.push(u32(at))
+    @entries.push(word_at(record_at(bytes, at), depth))
+    at += size_at(bytes, at)
+  }
+
+  mask = (u64(1) << @entries.size.bit_width()) - 1
+  for number, edit entry in @entries { entry = (entry & ~mask) | u64(number) }
+  (@number_mask, @depth) = (mask, depth)
+}
+
+// Sorts records that agree on their first `depth` bytes.
+pub fn Batch.sort(edit self, depth: Size = 0) {
+  @keep_order(depth)
+  source = Source { bytes: @records.bytes, starts: @starts, mask: @number_mask }
+  source.sort_by_words(edit @entries, depth)
+}
+
+data Source { bytes: [u8], starts: [u32], mask: u64 }
+
+inline fn Source.record(self, entry: u64) -> [u8] { record_at(@bytes, @starts[Int(entry & @mask)]) }
+
+// Sorts entries that hold their records' bytes from `depth` on. They still hold those afterward.
+fn Source.sort_by_words(self, edit entries: [u64], depth: Size) {
+  numbers.sort_u64s(edit entries)
+  mask = @mask
+  var end = 1
+  while end < entries.size {
+    start = end - 1
+    word = entries[start] & ~mask
+    while end < entries.size and entries[end] & ~mask == word { end += 1 }
+    if end - start > 1 {
+      @sort_ties(edit entries[start..end], depth + mask.leading_zeros() / 8)
+      for edit entry in entries[start..end] { entry = word | (entry & mask) }
+    }
+
+    end += 1
+  }
+}
+
+fn Source.sort_ties(self, edit entries: [u64], depth: Size) {
+  if entries.size <= max_compared or depth >= max_depth_bytes {
+    return entries.sort_with((a, b) => @record(a).less(@record(b)))
+  }
+
+  for edit entry in entries {
+    entry = (word_at(@record(entry), depth) & ~@mask) | (entry & @mask)
+  }
+
+  @sort_by_words(edit entries, depth)
+}

@@ -1,0 +1,31 @@
+import random
+
+fn expect_sorts(strings: [List<u8>], depth: Size = 0) {
+  var batch = Batch.new()
+  for string in strings { block.add_record(edit batch.records, string) }
+  batch.sort(depth)
+  expect List.filled_by(batch.count(), position => copy batch.record(position)) == strings.sorted()
+}
+
+test "it sorts as std does" (strings: List<List<u8>>) { expect_sorts(strings) }
+
+// A NUL byte looks like the padding of a short word, and 255 has the top bit.
+fn strings_after(prefix_size: Size, count: Size) -> List<List<u8>> {
+  var rng = random.new(7)
+  alphabet: [u8; 3] = [0, 'a', 255]
+  List.filled_by(count, _ => {
+    List.filled(prefix_size, u8('p')) + List.filled_by(rng.below(14), _ => alphabet[rng.below(3)])
+  })
+}
+
+test "it sorts records that agree for a long way, whether or not it's told so" {
+  prefix_size = each(0, 7, 8, 250, 300, max_depth_bytes - 6, max_depth_bytes + 44)
+  expect_sorts(strings_after(prefix_size, each(25, 300)), each(0, prefix_size))
+}
+
+test "it sorts so many records that their numbers take a third byte of each entry" {
+  set_time_limit(120s)
+  expect_sorts(strings_after(each(0, 9), 1 << 16))
+}
+
+test "it leaves sorted records in order" { expect_sorts(strings_after(3, 100).sorted()) }

@@ -1,0 +1,39 @@
+// Bytes with spare room after them. Short texts can then be copied a whole vector at a time, with
+// no regard for where they end, and a file can be read into it without zeroing it first.
+import hint
+import io
+
+// How far past the end it's safe to read or write.
+pub const slack = 64
+
+// Only the first `size` bytes mean anything.
+pub type Buffer { pub bytes: List<u8>, pub size: Size = 0 }
+
+pub fn Buffer.new(room: Size = 0) -> Buffer { Buffer { bytes: List.filled(room + slack, u8(0)) } }
+
+pub inline fn Buffer.filled(self) -> [u8] { @bytes[..@size] }
+
+pub inline fn Buffer.clear(edit self) { @size = 0 }
+
+pub inline fn Buffer.make_room(edit self, more: Size) {
+  if @size + more + slack > @bytes.size { @grow(@size + more) }
+}
+
+// Zeroed bytes take memory whether or not they're used, so this adds few to spare.
+fn Buffer.grow(edit self, room: Int) {
+  hint.no_inline()
+  @bytes.grow_to(room + room / 16 + slack, 0)
+}
+
+pub fn Buffer.add(edit self, more: [u8]) {
+  @make_room(more.size)
+  @bytes[@size..@size + more.size].copy_from(more)
+  @size += more.size
+}
+
+// Adds `count` bytes from offset `at` of a file.
+pub fn Buffer.add_from(edit self, file: io.File, at: Size, count: Size) {
+  @make_room(count)
+  if file.read_at(at, edit @bytes[@size..@size + count]) < count { fail file.error(:changed) }
+  @size += count
+}
