@@ -1,0 +1,50 @@
+import file_changes
+import system { FakeDisk }
+import ./batch { Batch }
+
+with Fs, Disk, FileInfo, FileControl = FakeDisk.new()
+
+fn batch_of(strings: [List<u8>]) -> Batch {
+  var batch = Batch.new()
+  for string in strings { block.add_record(edit batch.records, string) }
+  batch
+}
+
+fn deal(
+  strings: [List<u8>],
+  splitters: Splitters,
+  file: io.File,
+  block_bytes: Size,
+  write_bytes: Size,
+) -> Pile {
+  var writer = Writer.new(file, write_bytes), dealer = Dealer.new(splitters, block_bytes)
+  var batch = batch_of(strings)
+  dealer.deal(edit batch.records, edit writer)
+  pile = dealer.finish(0, edit writer)
+  writer.finish()
+  pile
+}
+
+type WriteSize = Int where 1 <= it <= 300
+
+test "sorting each bucket sorts them all, and piles can share a file" (
+  strings: List<List<u8>>,
+  block_bytes: u8,
+  write_bytes: WriteSize,
+) {
+  io.make_folders("scratch")
+  file = file_changes.create_unnamed("scratch")
+  splitters = Splitters.of(batch_of(strings), 4)
+  for pile in List.filled_by(2, _ => deal(strings, splitters, file, block_bytes, write_bytes)) {
+    var sorted = List<List<u8>>()
+    for chain in pile.chains {
+      var bucket = Batch.new()
+      chain.read(file, edit bucket.records, _ => {})
+      bucket.sort()
+      expect chain.count == bucket.count() and chain.bytes == bucket.records.size
+      for position in 0..bucket.count() { sorted.push(bucket.record(position)) }
+    }
+
+    expect sorted == strings.sorted()
+  }
+}
