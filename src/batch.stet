@@ -8,6 +8,7 @@ import ./buffer { Buffer }
 // The memory that a record takes beside its bytes.
 pub const bytes_per_entry = 12
 
+const prefetch_distance = 8
 const max_compared = 4       // Up to this many entries are quicker to sort by comparing records.
 const max_depth_bytes = 512  // This bounds the recursion, however long two records agree.
 
@@ -31,6 +32,14 @@ pub inline fn Batch.start(self, position: Size) -> Size {
 
 pub inline fn Batch.record(self, position: Size) -> [u8] {
   record_at(@records.bytes, @start(position))
+}
+
+// Asks for a later record, so that it's in the cache when its turn comes.
+pub inline fn Batch.prefetch_after(self, position: Size) {
+  if position + prefetch_distance >= @count() { return }
+  start = @start(position + prefetch_distance)
+  @records.bytes.prefetch(start)
+  @records.bytes.prefetch(start + 63)
 }
 
 // For records that are in order already, and agree on their first `depth` bytes.

@@ -145,7 +145,7 @@ pub fn Export.sort(take self, scratch: Path, results: Results, edit sums: Totals
       piece => parse(piece, side, layout),
       (edit sink, take parsed) => {
         results.write(parsed.rows)
-        sink.payments.add(parsed.payments)
+        sink.payments.add(parsed.payments.bytes)
         sink.sums.add_all(parsed.rows.postings)
       },
     )

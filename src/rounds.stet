@@ -70,8 +70,8 @@ fn run_round(
       (edit sink, take settled) => {
         drafts.write(settled.rows)
         sink.sums.add_all(settled.rows.postings)
-        sink.gateway.add(settled.leftovers[Int(Side.gateway)])
-        sink.settlement.add(settled.leftovers[Int(Side.settlement)])
+        sink.gateway.add(settled.leftovers[Int(Side.gateway)].bytes)
+        sink.settlement.add(settled.leftovers[Int(Side.settlement)].bytes)
       },
     )
 

@@ -1,7 +1,8 @@
 // Sorted runs of records in a scratch file, and the merge that reads several as one.
 import file_changes
 import io
-import ./block { Block, header_size, word_at }
+import ./block { header_size, word_at }
+import ./buffer { Buffer }
 
 // A range of offsets in the file.
 pub data Run { start: Size, end: Size }
@@ -10,22 +11,31 @@ pub data Run { start: Size, end: Size }
 pub type RunFile {
   file: io.File,
   size: Size = 0,
+  unwritten: Buffer,
+  write_bytes: Size,
   pub readonly runs: List<Run> = [],
   pub readonly longest_record: Size = 0,
 }
 
-pub fn RunFile.create(folder: Path) -> RunFile {
-  RunFile { file: file_changes.create_unnamed(folder) }
+pub fn RunFile.create(folder: Path, write_bytes: Size) -> RunFile {
+  RunFile { file: file_changes.create_unnamed(folder), unwritten: Buffer.new(), write_bytes }
 }
 
-// Adds records to the run that's being written.
-pub fn RunFile.write(edit self, records: Block) {
-  @file.write_at(@size, records.bytes)
-  @size += records.bytes.size
-  @longest_record = max(@longest_record, records.longest)
+// Adds a record to the run that's being written.
+pub fn RunFile.add(edit self, record: [u8]) {
+  block.add_record(edit @unwritten, record)
+  @longest_record = max(@longest_record, record.size)
+  if @unwritten.size >= @write_bytes { @write() }
+}
+
+fn RunFile.write(edit self) {
+  @file.write_at(@size, @unwritten.filled())
+  @size += @unwritten.size
+  @unwritten.clear()
 }
 
 pub fn RunFile.end_run(edit self) {
+  if @unwritten.size > 0 { @write() }
   start = @runs.last()?.end else 0
   if start < @size { @runs.push(Run { start, end: @size }) }
 }

@@ -1,6 +1,7 @@
 import io
 import random
 import system { FakeDisk }
+import ./buffer { Buffer }
 
 with Fs, Disk, FileInfo, FileControl = FakeDisk.new()
 
@@ -8,9 +9,9 @@ fn sort_on_disk(strings: [List<u8>], limits: Limits) -> List<List<u8>> {
   io.make_folders("scratch")
   var sorter = Sorter.new("scratch", limits)
   for string in strings {
-    var records = Block.new()
-    records.add(string)
-    sorter.add(records)
+    var records = Buffer.new()
+    block.add_record(edit records, string)
+    sorter.add(records.filled())
   }
 
   var stream = sorter.finish("scratch").into_stream()

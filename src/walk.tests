@@ -17,7 +17,7 @@ fn sorted_by_reference(payments: [(Str, Int)]) -> Sorted {
 
   limits = sorter.Limits { batch_bytes: 1000, merge_bytes: 1000, buffer_bytes: 100 }
   var sorting = Sorter.new("scratch", limits)
-  sorting.add(all)
+  sorting.add(all.bytes)
   sorting.finish("scratch")
 }
 
