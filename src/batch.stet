@@ -6,7 +6,7 @@ import ./block { record_at, size_at, word_at }
 import ./buffer { Buffer }
 
 // The memory that a record takes beside its bytes.
-pub const bytes_per_entry = 12
+pub const bytes_per_entry = 20
 
 const prefetch_distance = 8
 const max_compared = 4       // Up to this many entries are quicker to sort by comparing records.
@@ -17,6 +17,7 @@ pub type Batch {
   pub records: Buffer,
   starts: List<u32> = [],  // where each record's header is
   entries: List<u64> = [],
+  kept: List<u64> = [],
   number_mask: u64 = 0,
   depth: Size = 0,
 }
@@ -42,11 +43,25 @@ pub inline fn Batch.prefetch_after(self, position: Size) {
   @records.bytes.prefetch(start + 63)
 }
 
+pub inline fn Batch.keep(edit self, position: Size) { @kept.push(@entries[position]) }
+
+pub fn Batch.each_kept<E>(self, visit: fn([u8]) fails E) {
+  for entry in @kept {
+    visit(record_at(@records.bytes, @starts[Int(entry & @number_mask)]))
+  }
+}
+
+pub fn Batch.drop_unkept(edit self) {
+  swap(edit @entries, edit @kept)
+  @kept.clear()
+}
+
 // For records that are in order already, and agree on their first `depth` bytes.
 pub fn Batch.keep_order(edit self, depth: Size = 0) {
   bytes = @records.filled()
   @starts.clear()
   @entries.clear()
+  @kept.clear()
   var at = 0
   while at < bytes.size {
     @starts.push(u32(at))

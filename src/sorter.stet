@@ -1,6 +1,7 @@
 // An external merge sort, for any number of records in a fixed amount of memory.
 import ./batch { Batch }
 import ./block { header_size, size_at }
+import ./buffer { Buffer }
 import ./runs { Merge, RunFile }
 
 // How much memory a sort may take. One record is always allowed, even if it's larger.
@@ -100,6 +101,15 @@ pub fn Sorted.into_stream(take self) -> Stream {
 pub inline fn Stream.read(edit self, edit record: List<u8>) -> Bool {
   record.clear()
   record.extend(@merge.peek() else return false)
+  @merge.advance(@file)
+  true
+}
+
+pub fn Stream.is_done(self) -> Bool { @merge.peek() is none }
+
+// Adds the next record to a block. Returns false at the end.
+pub inline fn Stream.move_to(edit self, edit records: Buffer) -> Bool {
+  block.add_record(edit records, @merge.peek() else return false)
   @merge.advance(@file)
   true
 }

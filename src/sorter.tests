@@ -1,7 +1,6 @@
 import io
 import random
 import system { FakeDisk }
-import ./buffer { Buffer }
 
 with Fs, Disk, FileInfo, FileControl = FakeDisk.new()
 

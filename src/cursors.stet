@@ -1,0 +1,126 @@
+// Steps through one file's records of a bucket, in order. A bucket usually fits in memory. One that
+// doesn't, as when millions of payments have one key, is merge sorted and seen a window at a time.
+import io
+import ./batch { Batch }
+import ./block
+import ./buffer { Buffer }
+import ./piles { Pile }
+import ./runs { RunFile }
+import ./sorter { Sorted, Sorter, Stream }
+
+// `kept` has the records of earlier windows that are wanted again.
+type OnDisk { stream: Stream, kept: RunFile }
+
+// `at` is the current record's position in the batch.
+pub type Cursor {
+  folder: Path,
+  limits: sorter.Limits,
+  pub readonly batch: Batch,
+  pub readonly at: Size = 0,
+  refill_at: Int = Int.max_value(),
+  on_disk: OnDisk? = none,
+}
+
+// `folder` is where any scratch files go.
+pub fn Cursor.new(folder: Path, limits: sorter.Limits) -> Cursor {
+  Cursor { folder, limits, batch: Batch.new() }
+}
+
+// Starts on a bucket, whose records agree on their first `depth` bytes. `files` has each lane's.
+pub fn Cursor.load(edit self, files: [io.File], piles: [Pile], bucket: Size, depth: Size) {
+  bytes = piles.sum(pile => pile.chains[bucket].bytes)
+  count = piles.sum(pile => pile.chains[bucket].count)
+  @on_disk = none
+  if sorter.memory_to_sort(bytes, count) > @limits.batch_bytes {
+    @batch = Batch.new()
+    return @start_on_disk(@sort_on_disk(files, piles, bucket))
+  }
+
+  @batch.records.clear()
+  @batch.records.make_room(bytes)
+  for pile in piles {
+    pile.chains[bucket].read(files[pile.lane], edit @batch.records, _ => {})
+  }
+
+  @batch.sort(depth)
+  (@at, @refill_at) = (0, Int.max_value())
+}
+
+fn Cursor.sort_on_disk(self, files: [io.File], piles: [Pile], bucket: Size) -> Sorted {
+  var sorting = Sorter.new(@folder, @limits), records = Buffer.new()
+  for pile in piles {
+    pile.chains[bucket].read(files[pile.lane], edit records, (edit more) => {
+      sorting.add(more.filled())
+      more.clear()
+    })
+  }
+
+  sorting.finish(@folder)
+}
+
+fn Cursor.start_on_disk(edit self, take sorted: Sorted) {
+  @on_disk = OnDisk {
+    stream: sorted.into_stream(),
+    kept: RunFile.create(@folder, @limits.buffer_bytes),
+  }
+
+  @batch = Batch.new()
+  (@at, @refill_at) = (0, 0)
+  @refill()
+}
+
+// Whether the batch lacks the record after the current one, though there is one.
+pub inline fn Cursor.needs_refill(self) -> Bool { @at >= @refill_at }
+
+// Moves the window on, if that's needed. It keeps the record before the current one.
+pub fn Cursor.refill(edit self) {
+  if not @needs_refill() { return }
+  edit on_disk = @on_disk else panic("only a bucket on disk needs refilling")
+  on_disk.save_kept(@batch)
+  first = max(@at - 1, 0)
+  staying = List.filled_by(@batch.count() - first, index => copy @batch.record(first + index))
+  edit records = @batch.records
+  records.clear()
+  for record in staying { block.add_record(edit records, record) }
+
+  var count = staying.size
+  while (count < 3 or records.size < @limits.buffer_bytes)
+      and on_disk.stream.move_to(edit records) {
+    count += 1
+  }
+
+  @batch.keep_order()
+  @at -= first
+  @refill_at = if on_disk.stream.is_done() { Int.max_value() } else { count - 1 }
+}
+
+fn OnDisk.save_kept(edit self, window: Batch) { window.each_kept(record => @kept.add(record)) }
+
+pub inline fn Cursor.is_done(self) -> Bool { @at == @batch.count() }
+
+// Returns the current record, or the one before or after it. It's empty if there's none.
+pub inline fn Cursor.record(self, offset: Int) -> [u8] {
+  position = @at + offset
+  if 0 <= position < @batch.count() { @batch.record(position) } else { @batch.records.bytes[..0] }
+}
+
+pub inline fn Cursor.advance(edit self) {
+  @batch.prefetch_after(@at)
+  @at += 1
+}
+
+// Keeps the current record for after `rewind`.
+pub inline fn Cursor.keep(edit self) { @batch.keep(@at) }
+
+// Starts again, with only the records that were kept.
+pub fn Cursor.rewind(edit self) {
+  var on_disk = @on_disk.take() else {
+    @batch.drop_unkept()
+    @at = 0
+    return
+  }
+
+  on_disk.save_kept(@batch)
+  on_disk.kept.end_run()
+  @start_on_disk(Sorted { limits: @limits, file: take on_disk.kept })
+}

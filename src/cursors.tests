@@ -1,0 +1,47 @@
+import file_changes
+import system { FakeDisk }
+import ./piles { Dealer, Writer }
+import ./splitters { Splitters }
+
+with Fs, Disk, FileInfo, FileControl = FakeDisk.new()
+
+// Keeps the records that have an even size.
+fn expect_steps_through(edit cursor: Cursor, expected: [List<u8>]) {
+  for at in 0..=expected.size {
+    cursor.refill()
+    for offset in -1..=1 {
+      expect cursor.record(offset) == (expected.get(at + offset) else [])
+    }
+
+    expect cursor.is_done() == (at == expected.size)
+    if cursor.is_done() { return }
+    if cursor.record(0).size % 2 == 0 { cursor.keep() }
+    cursor.advance()
+  }
+}
+
+test "it sees each record's neighbors, and then those that it kept, in memory or on disk" (
+  strings: List<List<u8>>,
+  batch_bytes: u8,
+  buffer_bytes: u8,
+) {
+  files: List<io.File> = [file_changes.create_unnamed(".")]
+  splitters = Splitters.of(Batch.new(), 1)
+  var writer = Writer.new(files[0], 64), dealer = Dealer.new(splitters, 32), records = Buffer.new()
+  for string in strings { block.add_record(edit records, string) }
+  dealer.deal(edit records, edit writer)
+  pile = dealer.finish(0, edit writer)
+  writer.finish()
+
+  limits = sorter.Limits {
+    batch_bytes: each(Int(batch_bytes), 1 << 20),
+    merge_bytes: 100,
+    buffer_bytes,
+  }
+
+  var cursor = Cursor.new(".", limits)
+  cursor.load(files, [pile], 0, 0)
+  expect_steps_through(edit cursor, strings.sorted())
+  cursor.rewind()
+  expect_steps_through(edit cursor, strings.filter(string => string.size % 2 == 0).sorted())
+}
