@@ -1,11 +1,13 @@
 // The folder of results. Rows go to drafts, which replace an earlier run's files only at the end.
 // totals.csv is removed first and written last, so it's there only if the folder holds one whole
 // run.
+import file_changes
 import io
 import ./rows { Rows }
 import ./totals { Outcome, Totals }
 
-pub type Results { drafts: List<io.File> }
+// `late` has the probable matches that go after all the others.
+pub type Results { drafts: List<io.File>, late: io.File }
 
 fn result_path(folder: Path, outcome: Outcome) -> Path { "{folder}/{outcome.name}.csv" }
 fn draft_path(folder: Path, outcome: Outcome) -> Path { "{folder}/{outcome.name}.csv.partial" }
@@ -38,7 +40,7 @@ fn remove_drafts(folder: Path) {
 }
 
 fn write_and_publish<E>(folder: Path, fill: fn(Results) -> Totals fails E | io.Error) -> Totals {
-  var results = Results { drafts: [] }
+  var results = Results { drafts: [], late: file_changes.create_unnamed(folder) }
   for outcome in Outcome.all {
     draft = io.create_new(draft_path(folder, outcome), replacing: result_path(folder, outcome))
     draft.add("{rows.header(outcome)}\n")
@@ -47,6 +49,7 @@ fn write_and_publish<E>(folder: Path, fill: fn(Results) -> Totals fails E | io.E
 
   sums = fill(results)
   if not sums.is_balanced() { panic("the results don't add back to the input") }
+  results.late.read_with(text => results.add(:probable, text))
   for draft in take results.drafts { draft.sync() }
 
   io.remove(totals_path(folder))
@@ -58,9 +61,17 @@ fn write_and_publish<E>(folder: Path, fill: fn(Results) -> Totals fails E | io.E
   sums
 }
 
-pub fn Results.write(self, written: Rows) {
+pub fn Results.add(self, outcome: Outcome, text: [u8]) { @drafts[Int(outcome)].add(text) }
+
+// `earlier_groups` is added to the number of each row's group.
+pub fn Results.write(self, written: Rows, earlier_groups: Int = 0, is_late: Bool = false) {
   for outcome in Outcome.all {
     text = written.text(outcome)
-    if not text.is_empty() { @drafts[Int(outcome)].add(text) }
+    if text.is_empty() { continue }
+    match outcome {
+      :ambiguous => @add(outcome, rows.renumbered(text, 0, earlier_groups))
+      :probable if is_late => @late.add(text)
+      else => @add(outcome, text)
+    }
   }
 }

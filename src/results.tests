@@ -2,6 +2,7 @@ import sim
 import system { FakeDisk }
 import tasks
 import ./lines { Rejection }
+import ./payment { Money, Payment }
 
 with Fs, Disk, FileInfo, FileControl = FakeDisk.new()
 
@@ -56,4 +57,21 @@ test "a folder takes one run at a time" {
     expect save("out", other => reject_line(other, 3)) fails FolderInUse {}
     reject_line(results, 2)
   })
+}
+
+test "late probable matches go after the others" {
+  _ = save("out", results => {
+    for merchant in ["late", "early"] {
+      money = Money { currency: ['U', 'S', 'D'], cents: 1 }
+      paid = Payment { line: 2, reference: "", merchant, money, time: 0, time_text: "noon" }
+      var written = Rows.new()
+      written.add_probable(paid, paid)
+      results.write(written, is_late: merchant == "late")
+    }
+
+    Totals.new()
+  })
+
+  text = io.read_text("out/probable.csv")
+  expect text.lines().map(row => row.cut(',').0) == ["merchant", "early", "late"]
 }

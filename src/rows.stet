@@ -83,6 +83,23 @@ pub fn Rows.add_rejected(edit self, side: Side, number: Size, line: [u8], reject
   end_row(edit out)
 }
 
+// Returns `rows` with `offset` added to the number that's `at` bytes into each. A lane numbers
+// lines and groups from the start of its own job, since it doesn't yet know how many came before.
+pub fn renumbered(rows: [u8], at: Size, offset: Int) -> List<u8> {
+  var out = List<u8>(), rest = rows
+  while not rest.is_empty() {
+    comma = at + rest[at..].find_or_end(',')
+    end = rest.find_or_end('\n') + 1
+    number = rest[at..comma].parse_digits(10) else panic("each row has a number there")
+    out.extend(rest[..at])
+    out.extend_number(offset + number, 10)
+    out.extend(rest[comma..end])
+    rest = rest[end..]
+  }
+
+  out
+}
+
 inline fn put_merchant_and_money(edit out: List<u8>, payment: Payment) {
   put_cell(edit out, payment.merchant)
   put_word(edit out, payment.money.currency)

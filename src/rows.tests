@@ -42,3 +42,6 @@ test "a rejected line reads back as it was" (text: Text) {
   rows.add_rejected(:gateway, 4, line, Rejection { reason: :bad_quotes })
   expect csv.rows(rows.text(:rejected).utf8_lossy(), ',')[0][3] == line
 }
+
+expect renumbered("1,a,2\n9,b\n", 0, 91) == "92,a,2\n100,b\n".bytes
+expect renumbered("gateway,0,blank_line,\n", 8, 2) == "gateway,2,blank_line,\n".bytes
