@@ -1,41 +1,58 @@
 // Divides the memory budget among the parts of a run.
 //
-// The peak is during a round, which merges two files while it collects both files' leftovers:
+// Each core works in a lane of its own, and the lanes share half of the budget. A lane's peak is in
+// the first round, when its share holds:
 //
-//   2 batches being sorted    3/16 each
-//   2 merges                  1/16 each
-//   the pieces under way      up to 3/16: four on each core, which can triple as they're formatted
+//   2 files' records of a bucket      1/4 each
+//   2 files' leftovers being dealt    1/8 each
+//   rows that wait for their turn     1/8, and as much again for the pieces under way
 //
-// The rest is for the program itself, the totals, and for memory that's been freed and not yet
-// reused.
+// The rest is for the program itself, the totals, the lists of buckets, and for memory that's been
+// freed and not yet reused. These are limits. Small buckets are the quickest, since they stay in
+// the processor's cache, so most runs take far less.
+import ./pieces
 import ./sorter
 
 pub const min_bytes = 32 << 20
 
-// Each core holds some pieces, and more than eight would only wait for the merge.
+// More than eight cores would only wait for their turn to write.
 const bytes_per_core = 8 << 20
 const max_cores = 8
 
+// How a lane deals records into buckets.
+pub data Dealing {
+  bucket_bytes: Size,  // how much of the two exports a bucket should stand for
+  memory_bytes: Size,  // for a block of each bucket
+}
+
 pub data Budget {
+  reading: pieces.Limits,
+  by_reference: Dealing,
+  by_amount: Dealing,
   sorting: sorter.Limits,
-  piece_bytes: Size,     // how much a core takes at a time
-  max_line_bytes: Size,  // counting the line's ending
+  sample_bytes: Size,  // how much of the exports may be read to choose the buckets
+  rows_bytes: Size,    // for rows that wait for their turn
   cores: Int = 1,
-} where 0 < piece_bytes <= max_line_bytes
+}
 
 pub fn Budget.of(bytes: Int) -> Budget {
   require bytes >= min_bytes
 
-  // A record has to fit its 32-bit size.
+  // A record has to fit its 32-bit size, and a batch its 32-bit offsets.
   max_line_bytes = min(bytes / 512, 1 << 30)
+  cores = min(bytes / bytes_per_core, max_cores)
+  share = min(bytes / 2 / cores, 1 << 32)
   Budget {
+    reading: pieces.Limits { piece_bytes: min(max_line_bytes, 128 << 10), max_line_bytes },
+    by_reference: Dealing { bucket_bytes: min(share / 4, 3 << 20), memory_bytes: share / 4 * 3 },
+    by_amount: Dealing { bucket_bytes: min(share / 4, 6 << 20), memory_bytes: share / 8 },
     sorting: sorter.Limits {
-      batch_bytes: min(bytes / 16 * 3, 1 << 48),
-      merge_bytes: min(bytes / 16, 1 << 48),
-      buffer_bytes: min(max_line_bytes, 128 << 10),
+      batch_bytes: share / 4,
+      merge_bytes: share / 8,
+      buffer_bytes: 32 << 10,
     },
-    piece_bytes: min(max_line_bytes, 256 << 10),
-    max_line_bytes,
-    cores: min(bytes / bytes_per_core, max_cores),
+    sample_bytes: min(bytes / 16, 1 << 30),
+    rows_bytes: share / 8,
+    cores,
   }
 }

@@ -1,16 +1,19 @@
-// Reads an export and sorts its payments by reference. One core at a time cuts the file into pieces
-// of whole lines, and all of them parse those.
+// Reads an export, and deals its payments into buckets. The lanes take a section of it at a time.
 import cores
+import file_changes
 import io
-import ./block { Block, header_size }
-import ./budget { Budget }
+import ./buckets { Plan }
+import ./buffer { Buffer }
+import ./ledger { Ledger }
 import ./lines { Layout, Rejection }
-import ./payment { Side }
+import ./payment { Payment, Side }
+import ./pieces { LineTooLong, Lines, Range }
+import ./piles { Dealer, Pile, Writer }
 import ./records
 import ./results { Results }
 import ./rows { Rows }
-import ./sorter { Sorted, Sorter }
-import ./totals { Totals }
+import ./turns { Turns }
+import ./block
 
 pub type BadExport { side: Side, problem: Problem }
 type Problem = bad_header(lines.BadHeader) | line_too_long(Size)
@@ -24,43 +27,27 @@ BadExport is Shown {
   }
 }
 
-// A shorter line is never a payment, but it still takes about this much as a rejected row.
-const min_line_cost = 32
-
-type LineSource { side: Side, reader: io.Reader, budget: Budget, next_line: Size = 1 }
-data Piece { first_line: Size, bytes: List<u8> }
-
-// Returns up to `max_lines` whole lines, or none at the end of the file.
-fn LineSource.next_piece(edit self, max_lines: Size) -> Piece? {
-  if @reader.fill(@budget.piece_bytes) == 0 { return none }
-  window = @reader.buffered().first_items(@budget.piece_bytes)
-  var size = 0, count = 0
-  while count < max_lines and window[size..].find('\n') is some(at) {
-    size += at + 1
-    count += 1
-  }
-
-  if count == 0 { (size, count) = (@size_of_next_line(), 1) }
-  piece = Piece { first_line: @next_line, bytes: copy @reader.buffered()[..size] }
-  @reader.skip(size)
-  @next_line += count
-  piece
+// An export whose header has been read.
+pub type Opened {
+  side: Side,
+  file: io.File,
+  reader: io.Reader,
+  layout: Layout,
+  limits: pieces.Limits,
 }
 
-// Buffers a line that's longer than a piece, or is the last and has no ending.
-fn LineSource.size_of_next_line(edit self) -> Size {
-  var wanted = @budget.piece_bytes
-  loop {
-    available = @reader.fill(wanted)
-    end = @reader.buffered().find('\n')
-    size = if end is some(at) { at + 1 } else { available }
-    if size > @budget.max_line_bytes {
-      fail BadExport { side: @side, problem: :line_too_long(@next_line) }
-    }
-
-    if end is not none or available < wanted { return size }
-    wanted = available + @budget.piece_bytes
+pub fn open(path: Path, side: Side, limits: pieces.Limits) -> Opened {
+  file = io.open(path)
+  var reader = file.reader()
+  header = pieces.first_line(edit reader, limits.max_line_bytes) catch LineTooLong(_) {
+    fail BadExport { side, problem: :line_too_long(1) }
   }
+
+  layout = Layout.of(first_line(header).0) catch reason {
+    fail BadExport { side, problem: :bad_header(reason) }
+  }
+
+  Opened { side, file, reader, layout, limits }
 }
 
 // Splits off the first line, and drops its LF or CR LF.
@@ -69,90 +56,201 @@ inline fn first_line(bytes: [u8]) -> ([u8], [u8]) {
   (line.strip_suffix("\r") else line, rest else bytes[..0])
 }
 
-// An export whose header has been read.
-pub type Export { source: LineSource, layout: Layout }
+// An export that can be read at any offset. `body` is its lines after the header.
+pub type Export { side: Side, file: io.File, body: Range, layout: Layout, limits: pieces.Limits }
 
-pub fn Export.open(path: Path, side: Side, budget: Budget) -> Export {
-  var source = LineSource { side, reader: io.reader(path), budget }
-  header = source.next_piece(1) else Piece { first_line: 1, bytes: [] }
-  layout = Layout.of(first_line(header.bytes).0) catch reason {
-    fail BadExport { side, problem: :bad_header(reason) }
+// A pipe is copied to a scratch file in `folder`.
+pub fn Opened.into_export(take self, folder: Path) -> Export {
+  if @reader.size() is some(end) {
+    body = Range { start: @reader.position(), end }
+    return Export { side: @side, file: take @file, body, layout: take @layout, limits: @limits }
   }
 
-  Export { source, layout }
+  file = pieces.copy_to_disk(edit @reader, folder, @limits.max_line_bytes)
+  body = Range { start: 0, end: file.size() }
+  Export { side: @side, file, body, layout: take @layout, limits: @limits }
 }
 
-// `rows` has the rejected lines, and counts every line as input.
-data Parsed { payments: Block, rows: Rows }
+pub fn Export.size(self) -> Size { @body.size() }
 
-fn parse(piece: Piece, side: Side, layout: Layout) -> Parsed {
-  var parsed = Parsed { payments: Block.new(piece.bytes.size * 3 / 2), rows: Rows.new() }
-  var rest = piece.bytes[..], number = piece.first_line
-  while not rest.is_empty() {
+// Returns the lines that begin from `start` up to `end` bytes into the body.
+fn Export.part(self, start: Size, end: Size, edit scratch: Buffer) -> Lines {
+  from self
+
+  Lines { file: @file, range: @body, limits: @limits }.part(start, end, edit scratch)
+}
+
+// Visits the payments that begin in the first `probe_bytes` of every `spacing` bytes.
+pub fn Export.sample(self, spacing: Size, probe_bytes: Size, visit: fn(Payment)) {
+  var piece = Buffer.new()
+  for probe in 0..@size().ceil_div(spacing) {
+    var part = @part(probe * spacing, probe * spacing + min(probe_bytes, spacing), edit piece)
+
+    // Bad lines are reported when the whole export is read.
+    while (part.read_piece(edit piece) catch LineTooLong(_) { return }) {
+      for line in piece.filled().lines() {
+        visit(@layout.read(line, 0) catch _ { continue })
+      }
+    }
+  }
+}
+
+// A lane doesn't know how many lines come before its section. So a payment holds its
+// line's *place*, which has the section's number above `section_bits`, and the line's within it
+// below.
+pub data Numbering { section_bits: Int where 0 <= it <= 56, first_lines: List<Size> }
+
+pub inline fn Numbering.line_at(self, place: Size) -> Size {
+  @first_lines[place >> @section_bits] + (place & ((1 << @section_bits) - 1))
+}
+
+// An export's payments. Those with no reference can't match by it, and are leftovers from the
+// start.
+pub data Dealt { by_reference: List<Pile>, by_amount: List<Pile>, numbering: Numbering }
+
+const max_sections = 1024
+
+// What a lane found in a section. `rejected` is where it put the rows of the lines that it
+// rejected.
+data Section { number: Size, lane: Size, lines: Size, rejected: Range, is_cut_short: Bool }
+
+data LaneReport { by_reference: Pile, by_amount: Pile, sections: List<Section> }
+
+// Deals the payments to `files`, which has one for each lane. Writes the rejected lines to
+// `results`, and counts all the lines as input.
+pub fn Export.deal(self, plan: Plan, files: [io.File], folder: Path, results: Results) -> Dealt {
+  section_bits = (max(@size() / max_sections, @limits.piece_bytes) - 1).bit_width()
+  rejected = files.map(_ => file_changes.create_unnamed(folder))
+  reports = with Turns = turns.Queue.new(@size().ceil_div(1 << section_bits)) {
+    cores.map(List.filled_by(files.size, lane => lane), lane => {
+      @read_sections(section_bits, plan, lane, files[lane], rejected[lane])
+    })
+  }
+
+  var first_lines = List<Size>(), next_line = 2
+  for section in reports.flat_map(report => report.sections).sorted_by(each => each.number) {
+    if section.is_cut_short {
+      fail BadExport { side: @side, problem: :line_too_long(next_line + section.lines) }
+    }
+
+    @write_rejected(rejected[section.lane], section.rejected, next_line, results)
+    first_lines.push(next_line)
+    next_line += section.lines
+  }
+
+  Dealt {
+    by_reference: reports.map(report => report.by_reference),
+    by_amount: reports.map(report => report.by_amount),
+    numbering: Numbering { section_bits, first_lines },
+  }
+}
+
+fn Export.write_rejected(self, file: io.File, range: Range, first_line: Size, results: Results) {
+  limits = pieces.Limits { ..@limits, max_line_bytes: max(range.size(), @limits.piece_bytes) }
+  var unwritten = Lines { file, range, limits }, piece = Buffer.new()
+  while (unwritten.read_piece(edit piece) catch LineTooLong(_) { panic("a row fits its range") }) {
+    results.add(:rejected, rows.renumbered(piece.filled(), @side.name.size + 1, first_line))
+  }
+}
+
+fn Export.read_sections(
+  self,
+  section_bits: Int,
+  plan: Plan,
+  lane: Size,
+  file: io.File,
+  rejected: io.File,
+) -> LaneReport {
+  var writer = Writer.new(file, @limits.piece_bytes), piece = Buffer.new(), parsed = Parsed.new()
+  var by_reference = plan.by_reference.dealer(), by_amount = plan.by_amount.dealer()
+  var sections = List<Section>(), rejected_bytes = 0
+  while Turns.draw() is some(number) {
+    (start, first_rejected) = (number << section_bits, rejected_bytes)
+    var part = @part(start, (number + 1) << section_bits, edit piece), is_cut_short = false
+    (parsed.first_place, parsed.place) = (start, start)
+    while (part.read_piece(edit piece) catch LineTooLong(_) {
+      is_cut_short = true
+      false
+    }) {
+      var at = 0
+      while at < piece.size {
+        at = parsed.add_lines(piece, at, @side, @layout)
+        by_reference.deal(edit parsed.by_reference, edit writer)
+        by_amount.deal(edit parsed.by_amount, edit writer)
+        text = parsed.rows.text(:rejected)
+        if not text.is_empty() { rejected.write_at(rejected_bytes, text) }
+        rejected_bytes += text.size
+        Ledger.post(parsed.rows.postings)
+        parsed.rows.clear()
+      }
+    }
+
+    if is_cut_short { Turns.stop() }
+    range = Range { start: first_rejected, end: rejected_bytes }
+    sections.push(Section {
+      number,
+      lane,
+      lines: parsed.place - start,
+      rejected: range,
+      is_cut_short,
+    })
+  }
+
+  report = LaneReport {
+    by_reference: by_reference.finish(lane, edit writer),
+    by_amount: by_amount.finish(lane, edit writer),
+    sections,
+  }
+
+  writer.finish()
+  report
+}
+
+// `rows` has the rejected lines, and counts every line as input. `place` is the next line's, and
+// `first_place` is that of its section's first.
+data Parsed {
+  by_reference: Buffer,
+  by_amount: Buffer,
+  rows: Rows,
+  first_place: Size = 0,
+  place: Size = 0,
+}
+
+fn Parsed.new() -> Parsed {
+  Parsed { by_reference: Buffer.new(), by_amount: Buffer.new(), rows: Rows.new() }
+}
+
+// Even a blank line takes some memory, as a rejected row.
+const lines_at_once = 2048
+
+// Parses some lines from offset `start`, and returns where it stopped.
+fn Parsed.add_lines(edit self, piece: Buffer, start: Size, side: Side, layout: Layout) -> Size {
+  var rest = piece.filled()[start..], record = List<u8>()
+  for _ in 0..lines_at_once {
+    if rest.is_empty() { break }
     (line, after) = first_line(rest)
-    parsed.add_line(line, number, side, layout)
+    @add_line(line, side, layout, edit record)
     rest = after
-    number += 1
+    @place += 1
   }
 
-  parsed
+  piece.size - rest.size
 }
 
-inline fn Parsed.add_line(edit self, line: [u8], number: Size, side: Side, layout: Layout) {
-  payment = layout.read(line, number) catch Rejection(rejection) {
+fn Parsed.add_line(edit self, line: [u8], side: Side, layout: Layout, edit record: List<u8>) {
+  payment = layout.read(line, @place) catch Rejection(rejection) {
     @rows.postings.count_input(side, rejection.money)
-    @rows.add_rejected(side, number, line, rejection)
+    @rows.add_rejected(side, @place - @first_place, line, rejection)
     return
   }
 
   @rows.postings.count_input(side, payment.money)
-  @payments.add_with((edit out) => records.encode(payment, :by_reference, edit out))
-}
-
-// Gives pieces until they'd about fill a sorter's batch.
-type Lap { source: LineSource, room: Int }
-
-fn Lap.next_piece(edit self) -> Piece? {
-  if @room <= 0 { return none }
-  piece = try @source.next_piece(@source.budget.piece_bytes.ceil_div(min_line_cost))
-  count = @source.next_line - piece.first_line
-  @room -= sorter.memory_to_sort(
-    piece.bytes.size + count * (header_size + records.max_growth),
-    count,
-  )
-  piece
-}
-
-type Collected { payments: Sorter, sums: Totals }
-
-// Writes the rejected lines to `results`, and counts all the lines in `sums`.
-pub fn Export.sort(take self, scratch: Path, results: Results, edit sums: Totals) -> Sorted {
-  (side, limits, layout) = (@source.side, @source.budget.sorting, take @layout)
-  var lap = Lap { source: take @source, room: 0 }
-  var collected = Collected {
-    payments: Sorter.new(scratch, limits),
-    sums: replace(edit sums, Totals.new()),
+  record.clear()
+  if payment.reference.is_empty() {
+    records.encode(payment, :by_amount, edit record)
+    block.add_record(edit @by_amount, record)
+  } else {
+    records.encode(payment, :by_reference, edit record)
+    block.add_record(edit @by_reference, record)
   }
-
-  // A lap that ends with room left has reached the end of the file.
-  while lap.room <= 0 {
-    lap.room = limits.lap_bytes()
-    (collected, lap) = cores.fold_stream(
-      lap,
-      Lap.next_piece,
-      :in_order,
-      collected,
-      piece => parse(piece, side, layout),
-      (edit sink, take parsed) => {
-        results.write(parsed.rows)
-        sink.payments.add(parsed.payments.bytes)
-        sink.sums.add_all(parsed.rows.postings)
-      },
-    )
-
-    collected.payments.spill()
-  }
-
-  sums = take collected.sums
-  (take collected.payments).finish(scratch)
 }

@@ -1,4 +1,7 @@
 import system { FakeDisk }
+import ./budget { Budget }
+import ./cursors { Cursor }
+import ./totals
 
 with Fs, Disk, FileInfo, FileControl = FakeDisk.new()
 
@@ -8,20 +11,31 @@ const rest = "m,USD,1,2027-01-05T12:00:00Z"
 // Returns each payment's reference and line, in sorted order.
 fn sort_export(text: Str, piece_bytes: Size, max_line_bytes: Size = 200) -> List<Text> {
   io.save("in", text)
-  sorting = sorter.Limits { batch_bytes: 200, merge_bytes: 200, buffer_bytes: 50 }
+  limits = Budget.of(budget.min_bytes)
   var found = List<Text>()
-  _ = results.save("out", drafts => {
-    var sums = Totals.new(), postings = totals.Postings.new(), record = List<u8>()
-    export = Export.open("in", :gateway, Budget { sorting, piece_bytes, max_line_bytes })
-    var stream = export.sort("out", drafts, edit sums).into_stream()
-    while stream.read(edit record) {
-      payment = records.decode(record, :by_reference)
-      postings.count_result(:gateway, :missing, payment.money)
-      found.push("{payment.reference.utf8_lossy()}:{payment.line}")
+  _ = results.save("out", drafts => with Ledger = ledger.Books.new() {
+    export = open("in", :gateway, pieces.Limits { piece_bytes, max_line_bytes }).into_export("out")
+    files = List.filled_by(2, _ => file_changes.create_unnamed("out"))
+    dealt = export.deal(Plan.of(export, export, limits), files, "out", drafts)
+    var cursor = Cursor.new("out", limits.sorting), postings = totals.Postings.new()
+    for order in records.Order.all {
+      cursor.load(
+        files,
+        if order == :by_reference { dealt.by_reference } else { dealt.by_amount },
+        0,
+        0,
+      )
+      while not cursor.is_done() {
+        payment = records.decode(cursor.record(0), order)
+        postings.count_result(:gateway, :missing, payment.money)
+        name = if order == :by_reference { payment.reference.utf8_lossy() } else { "leftover" }
+        found.push("{name}:{dealt.numbering.line_at(payment.line)}")
+        cursor.advance()
+      }
     }
 
-    sums.add_all(postings)
-    sums
+    Ledger.post(postings)
+    Ledger.close()
   })
 
   found
@@ -49,4 +63,9 @@ test "a line that the budget can't hold stops the run" {
     problem: :line_too_long(2),
     ..,
   }
+}
+
+test "payments with no reference are left over" {
+  expect sort_export("{header}\n,{rest}\na,{rest}\n,{rest}", 50)
+    == ["a:3", "leftover:2", "leftover:4"]
 }

@@ -8,6 +8,7 @@ import ./exports { BadExport }
 import ./results { FolderInUse }
 import ./rounds { Job }
 import ./totals { Outcome, Totals }
+import ./turns
 
 // Matches the payments in a gateway export with those in a settlement export. Both are CSV files
 // with the columns reference, merchant, currency, amount and time. Exits with 0 if every line
@@ -88,6 +89,7 @@ fn main() -> u8 {
       cli.Error(reason) => cli.report(reason)
       io.Error(reason) => io.report(2, "reconcile: {reason}")
       BadExport(reason) => io.report(2, "reconcile: {reason}")
+      turns.Abandoned(_) => panic("a lane only gives up after another has failed")
       FolderInUse(_) => io.report(2, "reconcile: another run is writing to the --out folder")
     }
   }

@@ -14,9 +14,6 @@ const money_size = 3 + 8
 const time_line_and_flag_size = 8 + 8 + 1
 const trailer_size = 4
 
-// The most by which a record can be longer than the line that it came from.
-pub const max_growth = money_size + time_line_and_flag_size + trailer_size - ",,USD,1,".size + 2
-
 const sign_bit: u64 = 1 << 63
 
 fn to_sortable(number: Int) -> u64 {
@@ -82,9 +79,18 @@ pub fn decode(record: [u8], order: Order) -> Payment {
   }
 }
 
-// This and `share_reference` are for records in order by reference. An empty list is no record.
-pub inline fn lacks_reference(record: [u8]) -> Bool { record.first() == 0 }
+// Payments that are compared with one another have to be in the same bucket, so their records all
+// begin with the same one of these.
+pub fn bucket_key(payment: Payment, order: Order) -> List<u8> {
+  var record = List<u8>()
+  encode(payment, order, edit record)
+  record.truncate(
+    if order == :by_reference { payment.reference.size + 1 } else { key_of(record).size }
+  )
+  record
+}
 
+// This is for records in order by reference. An empty list is no record.
 pub fn share_reference(record: [u8], other: [u8]) -> Bool {
   (reference, _) = split_terminated(record)
   not reference.is_empty() and other.starts_with(record[..reference.size + 1])

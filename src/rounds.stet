@@ -1,142 +1,144 @@
-// A whole reconciliation: sorts both exports, and puts their payments through the rounds.
+// A whole reconciliation. It sorts by distribution: both exports are dealt into the same ranges of
+// references on disk, and each lane then sorts and walks one such bucket at a time. The leftovers
+// are dealt into ranges of amounts, for the other two rounds.
 import cores
-import ./block { Block, header_size, record_at }
+import file_changes
+import io
+import ./buckets { Buckets, Plan }
 import ./budget { Budget }
-import ./exports { Export }
-import ./payment { Payment, Side }
-import ./records
+import ./cursors { Cursor }
+import ./exports { Dealt, Export, Opened }
+import ./ledger { Ledger }
+import ./piles { Pile, Writer }
 import ./results { Results }
 import ./rows { Rows }
-import ./sorter { Sorted, Sorter }
 import ./totals { Totals }
-import ./walk { Round, Stretch, Walk }
+import ./turns { Turns }
+import ./walk { Walk }
 
 // The scratch files go in `folder` too, since the system's temporary folder is often in memory.
 pub data Job { gateway: Path, settlement: Path, folder: Path, window: Duration, budget: Budget }
 
 pub fn reconcile(job: Job) -> Totals {
   // Both headers are read first, so that a wrong file is reported at once and nothing is created.
-  var opened: (Export, Export)? = (
-    Export.open(job.gateway, :gateway, job.budget),
-    Export.open(job.settlement, :settlement, job.budget),
+  var opened: (Opened, Opened)? = (
+    exports.open(job.gateway, :gateway, job.budget.reading),
+    exports.open(job.settlement, :settlement, job.budget.reading),
   )
 
-  results.save(job.folder, drafts => {
+  results.save(job.folder, drafts => with Ledger = ledger.Books.new() {
     (gateway, settlement) = opened.take() else panic("save calls this once")
-    var sums = Totals.new()
-    var unsettled = Unsettled {
-      gateway: gateway.sort(job.folder, drafts, edit sums),
-      settlement: settlement.sort(job.folder, drafts, edit sums),
-      groups: 0,
-    }
-
-    for round in Round.all {
-      unsettled = run_round(round, unsettled, job, drafts, edit sums)
-    }
-
-    sums
+    run_rounds(gateway.into_export(job.folder), settlement.into_export(job.folder), job, drafts)
+    Ledger.close()
   })
 }
 
-// The payments that have no result yet. A round is given nothing else, so it can't override one.
-type Unsettled { gateway: Sorted, settlement: Sorted, groups: Int }
+// What the lanes share. `files` has a scratch file for each lane, and `sides` each export's
+// payments.
+type Run {
+  job: read Job,
+  drafts: read Results,
+  plan: Plan,
+  files: List<io.File>,
+  sides: [Dealt; 2],
+}
 
-type Collected { gateway: Sorter, settlement: Sorter, sums: Totals }
+fn run_rounds(take gateway: Export, take settlement: Export, job: Job, drafts: Results) {
+  plan = Plan.of(gateway, settlement, job.budget)
+  pieces = 1 + (gateway.size() + settlement.size()) / job.budget.reading.piece_bytes
+  lanes = List.filled_by(min(pieces, min(job.budget.cores, cores.count())), lane => lane)
+  files = lanes.map(_ => file_changes.create_unnamed(job.folder))
+  sides = [
+    gateway.deal(plan, files, job.folder, drafts),
+    settlement.deal(plan, files, job.folder, drafts),
+  ]
 
-fn run_round(
-  round: Round,
-  take input: Unsettled,
-  job: Job,
-  drafts: Results,
-  edit sums: Totals,
-) -> Unsettled {
-  limits = job.budget.sorting
-  piece_bytes = job.budget.piece_bytes
-  var walking = Walk.new(take input.gateway, take input.settlement, round, job.window, input.groups)
-  var collected = Collected {
-    gateway: Sorter.new(job.folder, limits),
-    settlement: Sorter.new(job.folder, limits),
-    sums: replace(edit sums, Totals.new()),
+  _ = (take gateway, take settlement)  // This frees any copies of pipes.
+  var run = Run { job, drafts, plan, files, sides }
+  leftovers = with Turns = turns.Queue.new(run.plan.by_reference.splitters.buckets()) {
+    cores.map(lanes, lane => run.match_by_reference(lane))
   }
 
-  while not walking.is_done() {
-    walking.start_lap(limits.lap_bytes())
-    (collected, walking) = cores.fold_stream(
-      walking,
-      (edit source) => source.next_stretch(piece_bytes),
-      :in_order,
-      collected,
-      stretch => settle(stretch, round),
-      (edit sink, take settled) => {
-        drafts.write(settled.rows)
-        sink.sums.add_all(settled.rows.postings)
-        sink.gateway.add(settled.leftovers[Int(Side.gateway)].bytes)
-        sink.settlement.add(settled.leftovers[Int(Side.settlement)].bytes)
-      },
-    )
-
-    collected.gateway.spill()
-    collected.settlement.spill()
+  // The later rounds are given nothing but leftovers, so they can't override an exact match.
+  for side, edit dealt in run.sides {
+    dealt.by_reference = []
+    for piles in leftovers { dealt.by_amount.push(piles[side]) }
   }
 
-  groups = walking.groups
-  _ = take walking  // This frees the round's scratch files and buffers before the next merge.
-  sums = take collected.sums
-  Unsettled {
-    gateway: (take collected.gateway).finish(job.folder),
-    settlement: (take collected.settlement).finish(job.folder),
-    groups,
+  with Turns = turns.Queue.new(run.plan.by_amount.splitters.buckets()) {
+    _ = cores.map(lanes, _ => run.match_by_time())
   }
 }
 
-// `leftovers` has each side's payments for the next round.
-data Settled { rows: Rows, leftovers: [Block; 2] }
+fn Run.new_walk(self) -> Walk {
+  (folder, limits) = (@job.folder, @job.budget.sorting)
+  cursors = [Cursor.new(folder, limits), Cursor.new(folder, limits)]
+  Walk.new(cursors, [@sides[0].numbering, @sides[1].numbering], @job.window)
+}
 
-// Gives each payment of a stretch a row, or passes it on.
-fn settle(stretch: Stretch, round: Round) -> Settled {
-  var settled = Settled { rows: Rows.new(), leftovers: [Block.new(), Block.new()] }
-  var at = 0
-  for decision in stretch.decisions {
-    var payment = next_payment(stretch.records, edit at, round)
-    if decision.is_reference_in_other_file { payment.is_reference_in_other_file = true }
-    match decision.step {
-      :pair => settled.add_pair(round, payment, next_payment(stretch.records, edit at, round))
-      :alone(side) => settled.add_alone(round, side, payment)
-      :opens_group(side) | :joins_group(side) => {
-        reason: rows.Ambiguity = if round == :same_reference {
-          :same_reference
-        } else {
-          :close_in_time
-        }
-
-        settled.rows.add_ambiguous(decision.group, reason, side, payment)
-      }
+// Takes buckets through the first round, and returns each side's leftovers.
+fn Run.match_by_reference(self, lane: Size) -> [Pile; 2] {
+  piece_bytes = @job.budget.reading.piece_bytes
+  var walk = @new_walk(), rows = Rows.new(), writer = Writer.new(@files[lane], piece_bytes)
+  var dealers = [@plan.by_amount.dealer(), @plan.by_amount.dealer()]
+  while Turns.draw() is some(bucket) {
+    depth = @plan.by_reference.splitters.shared_bytes(bucket)
+    for side, edit cursor in walk.cursors {
+      cursor.load(@files, @sides[side].by_reference, bucket, depth)
     }
-  }
 
-  settled
-}
-
-inline fn next_payment(passed: Block, edit at: Int, round: Round) -> Payment {
-  from passed
-
-  record = record_at(passed.bytes, at)
-  at += header_size + record.size
-  records.decode(record, round.order)
-}
-
-fn Settled.add_pair(edit self, round: Round, gateway: Payment, settlement: Payment) {
-  match round {
-    :same_reference => @rows.add_exact(gateway, settlement)
-    :closest_in_time | :only_one_left => @rows.add_probable(gateway, settlement)
-  }
-}
-
-fn Settled.add_alone(edit self, round: Round, side: Side, payment: Payment) {
-  match round {
-    :same_reference | :closest_in_time => {
-      @leftovers[Int(side)].add_with((edit out) => records.encode(payment, :by_amount, edit out))
+    while not walk.is_done() {
+      walk.take_steps(:same_reference, piece_bytes, edit rows)
+      for side, edit dealer in dealers { dealer.deal(edit walk.leftovers[side], edit writer) }
+      if rows.size() >= @job.budget.rows_bytes { @write(bucket, edit rows) }
     }
-    :only_one_left => @rows.add_missing(side, payment)
+
+    @write(bucket, edit rows)
+    end_turn(edit walk)
   }
+
+  leftovers = [dealers[0].finish(lane, edit writer), dealers[1].finish(lane, edit writer)]
+  writer.finish()
+  leftovers
+}
+
+// Takes buckets through the second and third rounds.
+fn Run.match_by_time(self) {
+  (piece_bytes, rows_bytes) = (@job.budget.reading.piece_bytes, @job.budget.rows_bytes / 2)
+  var walk = @new_walk(), closest = Rows.new(), others = Rows.new()
+  while Turns.draw() is some(bucket) {
+    depth = @plan.by_amount.splitters.shared_bytes(bucket)
+    for side, edit cursor in walk.cursors {
+      cursor.load(@files, @sides[side].by_amount, bucket, depth)
+    }
+
+    while not walk.is_done() {
+      walk.take_steps(:closest_in_time, piece_bytes, edit closest)
+      if closest.size() >= rows_bytes { @write(bucket, edit closest) }
+    }
+
+    for edit cursor in walk.cursors { cursor.rewind() }
+    while not walk.is_done() {
+      walk.take_steps(:only_one_left, piece_bytes, edit others)
+      if others.size() >= rows_bytes { @write(bucket, edit others, is_late: true) }
+    }
+
+    @write(bucket, edit closest)
+    @write(bucket, edit others, is_late: true)
+    end_turn(edit walk)
+  }
+}
+
+// Writes and empties some of a bucket's rows, once the buckets before it have written all of
+// theirs.
+fn Run.write(self, bucket: Size, edit rows: Rows, is_late: Bool = false) {
+  Ledger.post(rows.postings)
+  turns.wait_for(bucket)
+  @drafts.write(rows, Ledger.groups(), is_late)
+  rows.clear()
+}
+
+fn end_turn(edit walk: Walk) {
+  Ledger.add_groups(replace(edit walk.groups, 0))
+  Turns.pass()
 }

@@ -4,8 +4,10 @@ import csv
 import io
 import random
 import system { FakeDisk }
+import ./pieces
 import ./plain
 import ./samples
+import ./sorter
 
 with Fs, Disk, FileInfo, FileControl = FakeDisk.new()
 
@@ -179,11 +181,15 @@ fn groups_in_files(lines: [Line]) -> List<Group> {
   groups.values().sorted_by(group => group.members[0])
 }
 
-// This spills every few payments, and merges in several passes.
+// This has a few payments in a bucket. It sorts any more on disk, and merges in several passes.
 const tiny = Budget {
+  reading: pieces.Limits { piece_bytes: 64, max_line_bytes: 1000 },
+  by_reference: budget.Dealing { bucket_bytes: 200, memory_bytes: 64 << 10 },
+  by_amount: budget.Dealing { bucket_bytes: 300, memory_bytes: 64 << 10 },
   sorting: sorter.Limits { batch_bytes: 200, merge_bytes: 100, buffer_bytes: 64 },
-  piece_bytes: 64,
-  max_line_bytes: 100,
+  sample_bytes: 64 << 10,
+  rows_bytes: 100,
+  cores: 3,
 }
 
 fn run(lines: [Line], window: Int, limits: Budget) -> List<Group> {
@@ -264,16 +270,18 @@ fn expect_same_as_plain(gateway: [u8], settlement: [u8], window: Duration, limit
   }
 }
 
-// The first spills every few payments, and the last never has to.
+// These sort most buckets on disk, several in memory, and just one.
 fn budget_for(seed: Int) -> Budget {
-  if seed % 2 == 0 { Budget { ..tiny, max_line_bytes: 1000 } } else { Budget.of(budget.min_bytes) }
+  least = Budget.of(budget.min_bytes)
+  roomy = budget.Dealing { bucket_bytes: 3000, memory_bytes: 8 << 10 }
+  [tiny, Budget { ..least, by_reference: roomy, by_amount: roomy }, least][seed % 3]
 }
 
 const gateway_sample: [u8] = embed "../sample/gateway.csv"
 const settlement_sample: [u8] = embed "../sample/settlement.csv"
 
 test "the sample's files are the plain version's" {
-  expect_same_as_plain(gateway_sample, settlement_sample, 24h, budget_for(each(0..2)))
+  expect_same_as_plain(gateway_sample, settlement_sample, 24h, budget_for(each(0..3)))
 }
 
 test "generated exports' files are the plain version's" (seed: u32, count: u8, window: Minute) {

@@ -32,6 +32,13 @@ pub fn Rows.new() -> Rows {
 
 pub fn Rows.text(self, outcome: Outcome) -> [u8] { @texts[Int(outcome)] }
 
+pub fn Rows.size(self) -> Int { @texts.sum(text => text.size) }
+
+pub fn Rows.clear(edit self) {
+  for edit text in @texts { text.clear() }
+  @postings.clear()
+}
+
 pub fn Rows.add_exact(edit self, gateway: Payment, settlement: Payment) {
   @postings.count_result(:gateway, :exact, gateway.money)
   @postings.count_result(:settlement, :exact, settlement.money)

@@ -22,10 +22,6 @@ pub inline fn memory_to_sort(bytes: Int, count: Int) -> Int {
   bytes + count * batch.bytes_per_entry
 }
 
-// A sort inside a fold gets just one core, and stalls the others. So a caller that adds from a fold
-// ends it after about this much, which leaves room for a last piece, and then calls `spill`.
-pub fn Limits.lap_bytes(self) -> Int { max(1, @batch_bytes / 16 * 15) }
-
 // Adds a block of records.
 pub fn Sorter.add(edit self, records: [u8]) {
   var at = 0
@@ -39,7 +35,7 @@ pub fn Sorter.add(edit self, records: [u8]) {
 }
 
 // Sorts the batch, and writes it as one run.
-pub fn Sorter.spill(edit self) {
+fn Sorter.spill(edit self) {
   @batch.sort()
   for position in 0..@count {
     @batch.prefetch_after(position)
@@ -95,14 +91,6 @@ pub type Stream { file: RunFile, merge: Merge }
 pub fn Sorted.into_stream(take self) -> Stream {
   merge = open_merge(@file, @file.runs, @limits)
   Stream { file: take @file, merge }
-}
-
-// Replaces `record` with the next one. Returns false, and empties it, at the end.
-pub inline fn Stream.read(edit self, edit record: List<u8>) -> Bool {
-  record.clear()
-  record.extend(@merge.peek() else return false)
-  @merge.advance(@file)
-  true
 }
 
 pub fn Stream.is_done(self) -> Bool { @merge.peek() is none }

@@ -14,8 +14,12 @@ fn sort_on_disk(strings: [List<u8>], limits: Limits) -> List<List<u8>> {
   }
 
   var stream = sorter.finish("scratch").into_stream()
-  var record = List<u8>(), sorted = List<List<u8>>()
-  while stream.read(edit record) { sorted.push(record) }
+  var next = Buffer.new(), sorted = List<List<u8>>()
+  while stream.move_to(edit next) {
+    sorted.push(block.record_at(next.bytes, 0))
+    next.clear()
+  }
+
   sorted
 }
 

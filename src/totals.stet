@@ -38,6 +38,8 @@ pub type Postings { items: List<Posting> }
 
 pub fn Postings.new() -> Postings { Postings { items: [] } }
 
+pub fn Postings.clear(edit self) { @items.clear() }
+
 inline fn Postings.add(edit self, side: Side, outcome: Outcome?, money: Money?) {
   currency = money.map(each => currency_number(each.currency)) else 0
   @items.push(Posting { currency, side, outcome, cents: money?.cents else 0 })

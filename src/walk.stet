@@ -1,10 +1,12 @@
-// Walks two sorted files together, and applies one round's rule at each step. Only one core can do
-// this at a time, so it just records its decisions, and leaves the others to act on them.
-import ./block { Block, header_size }
+// Walks both files' records of a bucket together, and applies one round's rule at each step.
+import ./buffer { Buffer }
+import ./cursors { Cursor }
+import ./exports { Numbering }
 import ./pairing { Spot, Step, View }
-import ./payment { Side }
+import ./payment { Payment, Side }
 import ./records
-import ./sorter { Sorted, Stream }
+import ./rows { Rows }
+import ./block
 
 // Each round gets only what the one before left alone.
 pub table Round   | order: records.Order {
@@ -14,120 +16,125 @@ pub table Round   | order: records.Order {
 }
 
 // An empty list stands for no record.
-type Cursor { stream: Stream, previous: List<u8> = [], head: List<u8> = [], next: List<u8> = [] }
-
-fn Cursor.new(take file: Sorted) -> Cursor {
-  var cursor = Cursor { stream: file.into_stream() }
-  cursor.advance()
-  cursor.advance()
-  cursor
-}
-
-fn Cursor.advance(edit self) {
-  swap(edit @previous, edit @head)
-  swap(edit @head, edit @next)
-  _ = @stream.read(edit @next)
-}
-
 inline fn spot(record: [u8]) -> Spot? {
   if record.is_empty() { return none }
   Spot { key: records.key_of(record), time: records.time_of(record) }
 }
 
-inline fn Cursor.view(self) -> View {
-  View { previous: spot(@previous), head: spot(@head), next: spot(@next) }
+inline fn view(cursor: Cursor) -> View {
+  View {
+    previous: spot(cursor.record(-1)),
+    head: spot(cursor.record(0)),
+    next: spot(cursor.record(1)),
+  }
 }
 
-// `group` is the number of the last group that was opened.
-pub data Decision { step: Step, group: Int, is_reference_in_other_file: Bool }
-
-// `records` has the payments that the steps passed, in order. A pair's gateway payment is first.
-pub data Stretch { decisions: List<Decision>, records: Block }
-
-pub type Walk {
-  gateway: Cursor,
-  settlement: Cursor,
-  round: Round,
+// Each array has an item for each side. `leftovers` has records that the first round left alone,
+// and the cursors keep those of the second. `groups` is how many have been opened in this bucket.
+pub data Walk {
+  cursors: [Cursor; 2],
+  numberings: [Numbering; 2],
   window: Duration,
-  pub readonly groups: Int,
-  lap_room: [Int; 2] = [Int.max_value(); 2],
+  leftovers: [Buffer; 2],
+  groups: Int = 0,
 }
 
-// `groups` is how many groups the earlier rounds opened.
 pub fn Walk.new(
-  take gateway: Sorted,
-  take settlement: Sorted,
-  round: Round,
+  take cursors: [Cursor; 2],
+  take numberings: [Numbering; 2],
   window: Duration,
-  groups: Int,
 ) -> Walk {
-  Walk { gateway: Cursor.new(gateway), settlement: Cursor.new(settlement), round, window, groups }
+  Walk { cursors, numberings, window, leftovers: [Buffer.new(), Buffer.new()] }
 }
 
-inline fn Walk.cursor(self, side: Side) -> edit Cursor {
-  if side == :gateway { @gateway } else { @settlement }
-}
+inline fn Walk.cursor(self, side: Side) -> edit Cursor { @cursors[Int(side)] }
 
-inline fn Walk.next_step(self) -> Step {
-  match @round {
-    :same_reference => {
-      // Payments with no reference sort first, and aren't copies of one another.
-      if records.lacks_reference(@gateway.head) { return :alone(:gateway) }
-      if records.lacks_reference(@settlement.head) { return :alone(:settlement) }
-      pairing.by_only_partner(@gateway.view(), @settlement.view(), Int.max_value())
-    }
-    :closest_in_time =>
-      pairing.by_closest_partner(@gateway.view(), @settlement.view(), @window.micros())
-    :only_one_left => pairing.by_only_partner(@gateway.view(), @settlement.view(), @window.micros())
+inline fn Walk.next_step(self, round: Round) -> Step {
+  (gateway, settlement) = (view(@cursor(:gateway)), view(@cursor(:settlement)))
+  match round {
+    :same_reference => pairing.by_only_partner(gateway, settlement, Int.max_value())
+    :closest_in_time => pairing.by_closest_partner(gateway, settlement, @window.micros())
+    :only_one_left => pairing.by_only_partner(gateway, settlement, @window.micros())
   }
 }
 
 // The head sorts between the other file's previous payment and its head, so if any payment there
 // has this reference, one of those two does.
 fn Walk.other_file_has_reference(self, side: Side) -> Bool {
-  head = @cursor(side).head
-  other = if side == :gateway { @settlement } else { @gateway }
-  records.share_reference(head, other.previous) or records.share_reference(head, other.head)
+  head = @cursor(side).record(0)
+  other = @cursors[1 - Int(side)]
+  records.share_reference(head, other.record(-1)) or records.share_reference(head, other.record(0))
 }
 
-inline fn Walk.pass(edit self, side: Side, edit passed: Block) {
-  passed.add(@cursor(side).head)
-  @cursor(side).advance()
+inline fn Walk.head(self, side: Side, round: Round) -> Payment {
+  payment = records.decode(@cursor(side).record(0), round.order)
+  Payment { ..payment, line: @numberings[Int(side)].line_at(payment.line) }
 }
 
-pub fn Walk.is_done(self) -> Bool { @gateway.head.is_empty() and @settlement.head.is_empty() }
+pub inline fn Walk.is_done(self) -> Bool {
+  @cursor(:gateway).is_done() and @cursor(:settlement).is_done()
+}
 
-// Has the walk pause once either file's payments that are left alone would take `bytes` to sort.
-pub fn Walk.start_lap(edit self, bytes: Int) { @lap_room = [bytes; 2] }
-
-// Takes steps until it has passed `size` bytes of records. Returns none at the end of a lap or of
-// both files.
-pub fn Walk.next_stretch(edit self, size: Size) -> Stretch? {
-  require size > 0
-
-  if @is_done() or @lap_room.any(room => room <= 0) { return none }
-  var stretch = Stretch { decisions: [], records: Block.new(size + size / 16) }
-  while stretch.records.bytes.size < size and not @is_done() {
-    step = @next_step()
-    if step is :opens_group(_) { @groups += 1 }
-    if step is :alone(side) {
-      @lap_room[Int(side)] -= sorter.memory_to_sort(header_size + @cursor(side).head.size, 1)
-    }
-
-    var is_reference_in_other_file = false
+// Takes steps until it has passed about `size` bytes of records.
+pub fn Walk.take_steps(edit self, round: Round, size: Size, edit rows: Rows) {
+  for edit cursor in @cursors { cursor.refill() }
+  var passed = 0
+  while passed < size and not @is_done() and not @cursors.any(cursor => cursor.needs_refill()) {
+    step = @next_step(round)
     match step {
       :pair => {
-        @pass(:gateway, edit stretch.records)
-        @pass(:settlement, edit stretch.records)
+        @add_pair(round, edit rows)
+        passed += @pass(:gateway) + @pass(:settlement)
       }
-      :alone(side) | :opens_group(side) | :joins_group(side) => {
-        is_reference_in_other_file = @round == :same_reference and @other_file_has_reference(side)
-        @pass(side, edit stretch.records)
+      :alone(side) => {
+        @add_alone(round, side, edit rows)
+        passed += @pass(side)
+      }
+      :opens_group(side) | :joins_group(side) => {
+        if step is :opens_group(_) { @groups += 1 }
+        @add_ambiguous(round, side, edit rows)
+        passed += @pass(side)
       }
     }
-
-    stretch.decisions.push(Decision { step, group: @groups, is_reference_in_other_file })
   }
+}
 
-  stretch
+// Returns the size of the record that it passed.
+inline fn Walk.pass(edit self, side: Side) -> Size {
+  size = @cursor(side).record(0).size
+  @cursor(side).advance()
+  size
+}
+
+fn Walk.add_pair(self, round: Round, edit rows: Rows) {
+  (gateway, settlement) = (@head(:gateway, round), @head(:settlement, round))
+  match round {
+    :same_reference => rows.add_exact(gateway, settlement)
+    :closest_in_time | :only_one_left => rows.add_probable(gateway, settlement)
+  }
+}
+
+fn Walk.add_alone(edit self, round: Round, side: Side, edit rows: Rows) {
+  match round {
+    :same_reference => {
+      var payment = records.decode(@cursor(side).record(0), :by_reference), record = List<u8>()
+      payment.is_reference_in_other_file = @other_file_has_reference(side)
+      records.encode(payment, :by_amount, edit record)
+      block.add_record(edit @leftovers[Int(side)], record)
+    }
+    :closest_in_time => @cursor(side).keep()
+    :only_one_left => rows.add_missing(side, @head(side, round))
+  }
+}
+
+fn Walk.add_ambiguous(self, round: Round, side: Side, edit rows: Rows) {
+  payment = @head(side, round)
+  if round == :same_reference {
+    rows.add_ambiguous(@groups, :same_reference, side, Payment {
+      ..payment,
+      is_reference_in_other_file: true,
+    })
+  } else {
+    rows.add_ambiguous(@groups, :close_in_time, side, payment)
+  }
 }

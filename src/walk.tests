@@ -1,56 +1,72 @@
+import file_changes
 import io
 import system { FakeDisk }
-import ./payment { Money, Payment }
-import ./sorter { Sorter }
+import ./batch { Batch }
+import ./payment { Money }
+import ./piles { Dealer, Writer }
+import ./sorter
+import ./splitters { Splitters }
+import ./block
 
 with Fs, Disk, FileInfo, FileControl = FakeDisk.new()
 
 // Each payment is a reference and its cents.
-fn sorted_by_reference(payments: [(Str, Int)]) -> Sorted {
-  io.make_folders("scratch")
-  var all = Block.new()
+fn sorted_by_reference(payments: [(Str, Int)]) -> Cursor {
+  var all = Buffer.new()
   for index, (reference, cents) in payments {
     money = Money { currency: ['U', 'S', 'D'], cents }
-    payment = Payment { line: index + 2, reference, merchant: "m", money, time: 0, time_text: "" }
-    all.add_with((edit out) => records.encode(payment, :by_reference, edit out))
+    payment = Payment { line: index, reference, merchant: "m", money, time: 0, time_text: "" }
+    var record = List<u8>()
+    records.encode(payment, :by_reference, edit record)
+    block.add_record(edit all, record)
   }
 
-  limits = sorter.Limits { batch_bytes: 1000, merge_bytes: 1000, buffer_bytes: 100 }
-  var sorting = Sorter.new("scratch", limits)
-  sorting.add(all.bytes)
-  sorting.finish("scratch")
+  files: List<io.File> = [file_changes.create_unnamed(".")]
+  splitters = Splitters.of(Batch.new(), 1)
+  var writer = Writer.new(files[0], 64), dealer = Dealer.new(splitters, 64)
+  dealer.deal(edit all, edit writer)
+  pile = dealer.finish(0, edit writer)
+  writer.finish()
+
+  limits = sorter.Limits { batch_bytes: each(1, 1000), merge_bytes: 1000, buffer_bytes: 100 }
+  var cursor = Cursor.new(".", limits)
+  cursor.load(files, [pile], 0, 0)
+  cursor
 }
 
-fn decisions(gateway: [(Str, Int)], settlement: [(Str, Int)]) -> List<(Step, Int, Bool)> {
-  var walk =
-    Walk.new(sorted_by_reference(gateway), sorted_by_reference(settlement), :same_reference, 0s, 0)
-  var all = List<Decision>(), passed = 0
+// Returns the first round's rows, and then whether each leftover is flagged.
+fn first_round(gateway: [(Str, Int)], settlement: [(Str, Int)]) -> List<Text> {
+  numbering = Numbering { section_bits: 8, first_lines: [2] }
+  cursors = [sorted_by_reference(gateway), sorted_by_reference(settlement)]
+  var walk = Walk.new(cursors, [numbering, numbering], 0s), rows = Rows.new()
   size = each(1, 1000)
-  while walk.next_stretch(size) is some(stretch) {
-    all.extend(stretch.decisions)
-    passed += stretch.records.count
+  while not walk.is_done() { walk.take_steps(:same_reference, size, edit rows) }
+
+  text = rows.text(:exact) + rows.text(:ambiguous)
+  var found = text.lines().map(row => row.utf8_lossy())
+  for side in Side.all {
+    var left = Batch.new()
+    left.records = walk.leftovers[Int(side)]
+    left.keep_order()
+    for position in 0..left.count() {
+      payment = records.decode(left.record(position), :by_amount)
+      found.push("{side} {payment.reference.utf8_lossy()} {payment.is_reference_in_other_file}")
+    }
   }
 
-  expect passed == gateway.size + settlement.size
-  all.map(decision => (decision.step, decision.group, decision.is_reference_in_other_file))
+  found
 }
 
 test "a reference pairs only with itself, and copies make a group" {
-  expect decisions([("b", 1), ("a", 1), ("b", 1)], [("aa", 1), ("a", 1), ("b", 1)]) == [
-    (:pair, 0, false),
-    (:alone(:settlement), 0, false),
-    (:opens_group(:gateway), 1, true),
-    (:joins_group(:gateway), 1, true),
-    (:joins_group(:settlement), 1, true),
+  expect first_round([("b", 1), ("a", 1), ("b", 1)], [("aa", 1), ("a", 1), ("b", 1)]) == [
+    "a,m,USD,1,3,,3,",
+    "1,same_reference,gateway,m,USD,1,2,,b,yes",
+    "1,same_reference,gateway,m,USD,1,4,,b,yes",
+    "1,same_reference,settlement,m,USD,1,4,,b,yes",
+    "settlement aa false",
   ]
 }
 
 test "the same reference with another amount is left over, and flagged" {
-  expect decisions([("a", 1)], [("a", 2)])
-    == [(:alone(:gateway), 0, true), (:alone(:settlement), 0, true)]
-}
-
-test "payments with no reference are left over" {
-  expect decisions([("", 1)], [("", 1)])
-    == [(:alone(:gateway), 0, false), (:alone(:settlement), 0, false)]
+  expect first_round([("a", 1)], [("a", 2)]) == ["gateway a true", "settlement a true"]
 }
