@@ -123,7 +123,7 @@ fn parse_currency(text: [u8]) -> Currency? {
 
 // Reads an amount such as 12, -0.5 or 12.3400. Returns none if it isn't a whole number of cents, or
 // doesn't fit in an Int.
-fn parse_cents(text: [u8]) -> Int? {
+pub fn parse_cents(text: [u8]) -> Int? {
   is_negative = text.first() == '-'
   unsigned = if is_negative or text.first() == '+' { text[1..] } else { text }
   (whole, fraction) = unsigned.cut('.')

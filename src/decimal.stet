@@ -1,0 +1,74 @@
+// Reads and writes numbers of up to eight digits, with all the digits in one word. The first digit
+// is the word's lowest byte. The multiplications work on several lanes at once, and are meant to
+// drop what runs off the top.
+import hint
+
+const zeros: u64 = 0x3030_3030_3030_3030
+
+// The most that `put` writes.
+pub const max_size = 20
+
+// Reads the first `count` bytes of a word, if they're all digits.
+inline fn parse_word(word: u64, count: Int) -> u32? {
+  require 1 <= count <= 8
+
+  digits = (word ^ zeros) <<% (64 - 8 * count)
+  if ((digits +% 0x7676_7676_7676_7676) | digits) & 0x8080_8080_8080_8080 != 0 { return none }
+  pairs = ((digits *% (10 * 256 + 1)) >> 8) & 0x00ff_00ff_00ff_00ff
+  fours = ((pairs *% (100 * 65_536 + 1)) >> 16) & 0x0000_ffff_0000_ffff
+  u32((fours *% ((10_000 << 32) + 1)) >> 32)
+}
+
+// Reads the amount in the first `size` bytes of `padded`, if it has the usual form: perhaps a
+// minus, up to eight digits, and up to two decimals. Others may be amounts too.
+pub inline fn parse_cents(padded: [u8], size: Size) -> Int? {
+  require size + 9 <= padded.size
+
+  sign_size = Int(padded[0] == '-')
+  var whole_end = size, tenths = 0, hundredths = 0
+  if size >= 3 and padded[size - 3] == '.' {
+    (whole_end, tenths, hundredths) =
+      (size - 3, Int(padded[size - 2] ^ '0'), Int(padded[size - 1] ^ '0'))
+  } else if size >= 2 and padded[size - 2] == '.' {
+    (whole_end, tenths) = (size - 2, Int(padded[size - 1] ^ '0'))
+  }
+
+  count = whole_end - sign_size
+  if not (1 <= count <= 8 and tenths <= 9 and hundredths <= 9) { return none }
+  cents = Int(try parse_word(padded.load_le64(sign_size), count)) * 100 + tenths * 10 + hundredths
+  if sign_size == 1 { -cents } else { cents }
+}
+
+// Writes a number at offset `at`, and returns where it ends. It may change eight bytes, even if the
+// number is shorter.
+pub inline fn put(edit out: [u8], at: Size, number: Int) -> Size {
+  if not (0 < number < 100_000_000) { return put_unusual(edit out, at, number) }
+  put_usual(edit out, at, u64(number))
+}
+
+inline fn put_usual(edit out: [u8], at: Size, number: u64) -> Size {
+  require 0 < number < 100_000_000
+
+  // Each step halves the lanes, by dividing them all with one multiplication.
+  fours = (number / 10_000) | ((number % 10_000) << 32)
+  hundreds = ((fours *% 10_486) >> 20) & 0x0000_007f_0000_007f
+  pairs = hundreds | ((fours -% (hundreds *% 100)) <<% 16)
+  tens = ((pairs *% 103) >> 10) & 0x000f_000f_000f_000f
+  digits = tens | ((pairs -% (tens *% 10)) <<% 8)
+
+  leading_zeros = (digits | (1 << 63)).trailing_zeros() / 8
+  out.store_le64(at, (digits | zeros) >> (8 * leading_zeros))
+  at + 8 - leading_zeros
+}
+
+fn put_unusual(edit out: [u8], at: Size, number: Int) -> Size {
+  hint.no_inline()
+  if -100_000_000 < number < 0 {
+    out[at] = '-'
+    return put_usual(edit out, at + 1, u64(-number))
+  }
+
+  text = "{number}"
+  out[at..at + text.size].copy_from(text)
+  at + text.size
+}

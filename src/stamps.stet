@@ -1,0 +1,109 @@
+// Reads and writes the usual forms of time, eight bytes at once. They're in the years 2000 to 2099,
+// and have a capital T, no leap second, and then Z or an offset such as +01:00.
+import ./payment { Micros }
+
+const clock_end = "2027-01-04T09:00:00".size
+
+// A usual time of this size has no fraction and ends with Z, so `put` can write its text again.
+pub const short_size = clock_end + 1
+
+const century_start = 946_684_800  // in seconds since 1970
+const day_seconds = 86_400
+
+// How many days of the century come before each of its months, and before its end.
+const month_starts: List<u16> = List.filled_by(100 * 12 + 1, index => {
+  (year, month) = (index / 12, index % 12)
+  leap_days = (year + if month < 2 { 3 } else { 4 }) / 4
+  u16(year * 365 + leap_days + [0, 31, 59, 90, 120, 151, 181, 212, 243, 273, 304, 334][month])
+})
+
+// Reads the three numbers of a word such as 27-01-04. `zeros` is 00-00-00 or 00:00:00.
+inline fn three_numbers(word: u64, zeros: u64) -> (u8, u8, u8)? {
+  digits = word ^ zeros
+
+  // The sum sets the top bit of a digit that's over 9, and of a separator that isn't 0.
+  if ((digits +% 0x7676_7f76_767f_7676) | digits) & 0x8080_8080_8080_8080 != 0 { return none }
+  pairs = (digits *% 10) +% (digits >> 8)
+  (u8.wrap(pairs), u8.wrap(pairs >> 24), u8.wrap(pairs >> 48))
+}
+
+const zero_date = "00-00-00".bytes.load_le64(0)
+const zero_clock = "00:00:00".bytes.load_le64(0)
+
+// Returns the seconds since 1970 that the date and the clock show.
+inline fn local_seconds(text: [u8]) -> Int? {
+  require text.size > clock_end
+
+  if text[0] != '2' or text[1] != '0' or text[10] != 'T' { return none }
+  (year, month, day) = try three_numbers(text.load_le64(2), zero_date)
+  (hour, minute, second) = try three_numbers(text.load_le64(11), zero_clock)
+  if not (1 <= month <= 12 and day >= 1 and hour < 24 and minute < 60 and second < 60) {
+    return none
+  }
+
+  months = Int(year) * 12 + month
+  days = Int(month_starts[months - 1]) + day - 1
+  if days >= month_starts[months] { return none }
+  century_start + days * day_seconds + Int(hour) * 3600 + Int(minute) * 60 + second
+}
+
+// Returns the microseconds that a fraction and an offset add.
+fn ending_micros(ending: [u8]) -> Int? {
+  var micros = 0, at = 0
+  if ending.first() == '.' {
+    var unit = 100_000
+    at = 1
+    while ending.get(at)?.to_digit(10) is some(digit) {
+      micros += Int(digit) * unit
+      unit /= 10
+      at += 1
+    }
+
+    if at == 1 { return none }
+  }
+
+  zone = ending[at..]
+  if zone is ['Z'] { return micros }
+  [sign, _, _, ':', _, _] = zone else return none
+  minutes = (try zone[1..3].parse_digits_max(10, 23)) * 60 + try zone[4..].parse_digits_max(10, 59)
+  match sign {
+    '+' => micros - minutes * 60_000_000
+    '-' => micros + minutes * 60_000_000
+    else => none
+  }
+}
+
+// Returns none for any other text, which `time.parse` may still accept.
+pub inline fn parse(text: [u8]) -> Micros? {
+  if text.size < short_size { return none }
+  micros = (try local_seconds(text)) * 1_000_000
+  if text.size == short_size and text[clock_end] == 'Z' { return micros }
+  micros + try ending_micros(text[clock_end..])
+}
+
+inline fn two_digits(number: Int) -> u64 { u64(number / 10) | (u64(number % 10) << 8) }
+
+// Each day of the century, as in 27-01-04.
+const dates: List<u64> = List
+  .filled_by(100 * 12, index => {
+    month = zero_date | two_digits(index / 12) | (two_digits(index % 12 + 1) << 24)
+    days = month_starts[index + 1] - month_starts[index]
+    List.filled_by(days, day => month | (two_digits(day + 1) << 48))
+  })
+  .flatten()
+
+// Each second of an hour, as in 00:59:59.
+const clocks: List<u64> = List.filled_by(3600, second => {
+  zero_clock | (two_digits(second / 60) << 24) | (two_digits(second % 60) << 48)
+})
+
+// Writes a time that was parsed from `short_size` bytes.
+pub inline fn put(edit out: [u8], micros: Micros) {
+  require out.size >= short_size
+
+  seconds = u32(u64(micros) / 1_000_000 - century_start)
+  hours = seconds / 3600
+  (out[0], out[1], out[10], out[clock_end]) = ('2', '0', 'T', 'Z')
+  out.store_le64(2, dates[hours / 24])
+  out.store_le64(11, clocks[seconds % 3600] | (clocks[hours % 24] >> 48))
+}
