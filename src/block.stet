@@ -1,21 +1,54 @@
 // A block is byte strings packed end to end, each after its size. They have the same form in memory
 // and in a scratch file, so they move between the two with one copy.
+import hint
 import ./buffer { Buffer }
 
-pub const header_size = 4
+// A header is the size in one byte, or else this mark and four more.
+pub const long_mark = 255
+pub const max_header_size = 5
 
-// Returns the record whose header is at offset `at`.
+pub inline fn header_size(size: Int) -> Size {
+  if size < long_mark { 1 } else { max_header_size }
+}
+
+// Returns the offset and the size of the record whose header is at offset `at`.
+pub inline fn span_at(bytes: [u8], at: Size) -> (Size, u32) {
+  if bytes[at] < long_mark { return (at + 1, bytes[at]) }
+  hint.cold_path()
+  (at + max_header_size, bytes.load_le32(at + 1))
+}
+
 pub inline fn record_at(bytes: [u8], at: Size) -> [u8] {
-  start = at + header_size
-  bytes[start..start + Int(bytes.load_le32(at))]
+  (start, size) = span_at(bytes, at)
+  bytes[start..start + size]
 }
 
 // Returns the size of the record whose header is at offset `at`, counting that header.
-pub inline fn size_at(bytes: [u8], at: Size) -> Size { header_size + Int(bytes.load_le32(at)) }
+pub inline fn size_at(bytes: [u8], at: Size) -> Size {
+  (start, size) = span_at(bytes, at)
+  start + size - at
+}
+
+pub inline fn has_whole_record(bytes: [u8]) -> Bool {
+  bytes.first() is some(first)
+    and header_size(first) <= bytes.size
+    and size_at(bytes, 0) <= bytes.size
+}
+
+// Adds a record that's yet to be written, and returns its offset.
+pub inline fn add_header(edit records: Buffer, size: Size) -> Size {
+  records.make_room(max_header_size + size)
+  at = records.size
+  records.bytes[at] = u8(min(size, long_mark))
+  if size >= long_mark { records.bytes.store_le32(at + 1, u32(size)) }
+  start = at + header_size(size)
+  records.size = start + size
+  start
+}
 
 pub fn add_record(edit records: Buffer, record: [u8]) {
-  records.add(u32(record.size).le_bytes())
-  records.add(record)
+  start = add_header(edit records, record.size)
+  records.bytes[start..start + record.size].copy_from(record)
 }
 
 // Returns 8 bytes from offset `at`, padded with zeros, as a number that sorts as they do.

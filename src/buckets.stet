@@ -2,6 +2,7 @@
 // yet, so their buckets are those that would suit all the payments.
 import ./batch { Batch }
 import ./budget { Budget, Dealing }
+import ./buffer { Buffer }
 import ./exports { Export }
 import ./payment { Payment }
 import ./piles { Dealer }
@@ -36,24 +37,27 @@ pub fn Buckets.dealer(self) -> Dealer { Dealer.new(@splitters, @block_bytes) }
 // Payments whose keys agree for longer than this are in the same bucket.
 const max_key_bytes = 256
 
-fn add_key(edit sample: Batch, payment: Payment, order: records.Order) {
-  block.add_record(
-    edit sample.records,
-    records.bucket_key(payment, order).first_items(max_key_bytes),
-  )
+fn add_key(edit sample: Batch, payment: Payment, order: records.Order, edit scratch: Buffer) {
+  scratch.clear()
+  records.encode(records.Fields.of(payment), order, edit scratch)
+  key = records.Record.at(scratch, 0).bucket_key(order)
+  block.add_record(edit sample.records, key.first_items(max_key_bytes))
 }
 
 pub fn Plan.of(gateway: Export, settlement: Export, budget: Budget) -> Plan {
   bytes = gateway.size() + settlement.size()
   buckets = max(bucket_count(budget.by_reference, bytes), bucket_count(budget.by_amount, bytes))
   probes = min((buckets - 1) * probes_per_bucket, budget.sample_bytes / probe_bytes)
-  var references = Batch.new(), amounts = Batch.new()
+  var references = Batch.new(), amounts = Batch.new(), scratch = Buffer.new()
   if probes > 0 {
     for side in payment.Side.all {
       export = if side == :gateway { gateway } else { settlement }
       export.sample(bytes.ceil_div(probes), probe_bytes, found => {
-        if not found.reference.is_empty() { add_key(edit references, found, :by_reference) }
-        add_key(edit amounts, found, :by_amount)
+        if not found.reference.is_empty() {
+          add_key(edit references, found, :by_reference, edit scratch)
+        }
+
+        add_key(edit amounts, found, :by_amount, edit scratch)
       })
     }
   }

@@ -37,3 +37,20 @@ pub fn Buffer.add_from(edit self, file: io.File, at: Size, count: Size) {
   if file.read_at(at, edit @bytes[@size..@size + count]) < count { fail file.error(:changed) }
   @size += count
 }
+
+// The first `size` of `bytes`. With some more after it, a short text is quicker to copy and
+// compare.
+pub data Padded { bytes: [u8], size: Size }
+
+pub inline fn Padded.of(text: [u8]) -> Padded { Padded { bytes: text, size: text.size } }
+
+pub inline fn Padded.text(self) -> [u8] { @bytes[..@size] }
+
+// This may change up to `slack` bytes after the copy.
+pub inline fn Padded.copy_to(self, edit out: [u8], at: Size) {
+  if @size <= 32 <= @bytes.size {
+    out[at..at + 32].copy_from(@bytes[..32])
+  } else {
+    out[at..at + @size].copy_from(@text())
+  }
+}

@@ -5,6 +5,7 @@ import ./batch { Batch }
 import ./block
 import ./buffer { Buffer }
 import ./piles { Pile }
+import ./records { Record }
 import ./runs { RunFile }
 import ./sorter { Sorted, Sorter, Stream }
 
@@ -103,6 +104,18 @@ pub inline fn Cursor.record(self, offset: Int) -> [u8] {
   position = @at + offset
   if 0 <= position < @batch.count() { @batch.record(position) } else { @batch.records.bytes[..0] }
 }
+
+// Like `record`, for a payment.
+pub inline fn Cursor.payment(self, offset: Int) -> Record? {
+  position = @at + offset
+  if 0 <= position < @batch.count() {
+    Record.at(@batch.records, @batch.start(position))
+  } else {
+    none
+  }
+}
+
+pub inline fn Cursor.head(self) -> Record { Record.at(@batch.records, @batch.start(@at)) }
 
 pub inline fn Cursor.advance(edit self) {
   @batch.prefetch_after(@at)

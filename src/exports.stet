@@ -13,7 +13,6 @@ import ./records
 import ./results { Results }
 import ./rows { Rows }
 import ./turns { Turns }
-import ./block
 
 pub type BadExport { side: Side, problem: Problem }
 type Problem = bad_header(lines.BadHeader) | line_too_long(Size)
@@ -225,11 +224,11 @@ const lines_at_once = 2048
 
 // Parses some lines from offset `start`, and returns where it stopped.
 fn Parsed.add_lines(edit self, piece: Buffer, start: Size, side: Side, layout: Layout) -> Size {
-  var rest = piece.filled()[start..], record = List<u8>()
+  var rest = piece.filled()[start..]
   for _ in 0..lines_at_once {
     if rest.is_empty() { break }
     (line, after) = first_line(rest)
-    @add_line(line, side, layout, edit record)
+    @add_line(line, side, layout)
     rest = after
     @place += 1
   }
@@ -237,7 +236,7 @@ fn Parsed.add_lines(edit self, piece: Buffer, start: Size, side: Side, layout: L
   piece.size - rest.size
 }
 
-fn Parsed.add_line(edit self, line: [u8], side: Side, layout: Layout, edit record: List<u8>) {
+fn Parsed.add_line(edit self, line: [u8], side: Side, layout: Layout) {
   payment = layout.read(line, @place) catch Rejection(rejection) {
     @rows.postings.count_input(side, rejection.money)
     @rows.add_rejected(side, @place - @first_place, line, rejection)
@@ -245,12 +244,9 @@ fn Parsed.add_line(edit self, line: [u8], side: Side, layout: Layout, edit recor
   }
 
   @rows.postings.count_input(side, payment.money)
-  record.clear()
   if payment.reference.is_empty() {
-    records.encode(payment, :by_amount, edit record)
-    block.add_record(edit @by_amount, record)
+    records.encode(records.Fields.of(payment), :by_amount, edit @by_amount)
   } else {
-    records.encode(payment, :by_reference, edit record)
-    block.add_record(edit @by_reference, record)
+    records.encode(records.Fields.of(payment), :by_reference, edit @by_reference)
   }
 }

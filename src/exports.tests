@@ -26,10 +26,15 @@ fn sort_export(text: Str, piece_bytes: Size, max_line_bytes: Size = 200) -> List
         0,
       )
       while not cursor.is_done() {
-        payment = records.decode(cursor.record(0), order)
+        payment = cursor.head().fields(order)
         postings.count_result(:gateway, :missing, payment.money)
-        name = if order == :by_reference { payment.reference.utf8_lossy() } else { "leftover" }
-        found.push("{name}:{dealt.numbering.line_at(payment.line)}")
+        name = if order == :by_reference {
+          payment.reference.text().utf8_lossy()
+        } else {
+          "leftover"
+        }
+
+        found.push("{name}:{dealt.numbering.line_at(payment.place)}")
         cursor.advance()
       }
     }

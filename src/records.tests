@@ -1,9 +1,12 @@
+const long_name = "a".repeat(long_mark - 5)
+
 // Some of these begin with others, which is where a key without its NULs would go wrong.
 table Name | text: Str {
   empty    | ""
   a        | "a"
   aa       | "aa"
   accented | "é"
+  long     | long_name
 }
 
 data Sample { reference: Name, merchant: Name, is_euro: Bool, cents: Int, time: Micros, line: Size }
@@ -23,11 +26,25 @@ fn Sample.payment(self, flag: Bool = false) -> Payment {
   }
 }
 
-fn encoded(payment: Payment, order: Order) -> List<u8> {
-  var record = List<u8>()
-  encode(payment, order, edit record)
-  record
+fn encoded(payment: Payment, order: Order) -> Buffer {
+  var records = Buffer.new()
+  encode(Fields.of(payment), order, edit records)
+  records
 }
+
+fn Fields.payment(self) -> Payment {
+  Payment {
+    line: @place,
+    reference: @reference.text(),
+    merchant: @merchant.text(),
+    money: @money,
+    time: @time,
+    time_text: @time_text.text(),
+    is_reference_in_other_file: @is_reference_in_other_file,
+  }
+}
+
+fn key_of(records: Buffer) -> [u8] { Record.at(records, 0).key().text() }
 
 fn Sample.key(self, order: Order) -> (Str, Str, Bool, Int) {
   (if order == :by_reference { @reference.text } else { "" }, @merchant.text, not @is_euro, @cents)
@@ -35,7 +52,7 @@ fn Sample.key(self, order: Order) -> (Str, Str, Bool, Int) {
 
 test "a record reads back" (sample: Sample, flag: Bool, order: Order) {
   record = encoded(sample.payment(flag), order)
-  expect decode(record, order) == sample.payment(flag)
+  expect Record.at(record, 0).fields(order).payment() == sample.payment(flag)
 }
 
 test "records sort by key, then time, then line" (a: Sample, other: Sample, order: Order) {
@@ -47,5 +64,7 @@ test "records sort by key, then time, then line" (a: Sample, other: Sample, orde
   first = encoded(a.payment(), order)
   second = encoded(b.payment(), order)
   expect (key_of(first) == key_of(second)) == (a.key(order) == b.key(order))
-  if (a.key(order), a.time, a.line) < (b.key(order), b.time, b.line) { expect first.less(second) }
+  if (a.key(order), a.time, a.line) < (b.key(order), b.time, b.line) {
+    expect block.record_at(first.bytes, 0).less(block.record_at(second.bytes, 0))
+  }
 }

@@ -3,6 +3,7 @@ import system { FakeDisk }
 import tasks
 import ./lines { Rejection }
 import ./payment { Money, Payment }
+import ./records
 
 with Fs, Disk, FileInfo, FileControl = FakeDisk.new()
 
@@ -65,7 +66,8 @@ test "late probable matches go after the others" {
       money = Money { currency: ['U', 'S', 'D'], cents: 1 }
       paid = Payment { line: 2, reference: "", merchant, money, time: 0, time_text: "noon" }
       var written = Rows.new()
-      written.add_probable(paid, paid)
+      line = rows.Line { fields: records.Fields.of(paid), number: 2 }
+      written.add_probable(line, line)
       results.write(written, is_late: merchant == "late")
     }
 

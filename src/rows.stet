@@ -1,7 +1,12 @@
 // Formats the rows of the result files. A line is counted in the same call that writes its row, so
 // the totals describe the files.
+import hint
+import ./buffer { Buffer, Padded }
+import ./decimal
 import ./lines { Rejection }
-import ./payment { Payment, Side }
+import ./payment { Micros, Side }
+import ./records { Fields, Record }
+import ./stamps
 import ./totals { Outcome, Postings }
 
 const exact_header =
@@ -24,13 +29,16 @@ pub table header(outcome: Outcome) -> Text {
 pub type Ambiguity = same_reference | close_in_time
 
 // Some rows for each outcome's file. Every cell is followed by a comma, until its row is ended.
-pub type Rows { texts: [List<u8>; 5], pub postings: Postings }
+pub type Rows { texts: [Buffer; 5], pub postings: Postings }
 
 pub fn Rows.new() -> Rows {
-  Rows { texts: [[], [], [], [], []], postings: Postings.new() }
+  Rows {
+    texts: [Buffer.new(), Buffer.new(), Buffer.new(), Buffer.new(), Buffer.new()],
+    postings: Postings.new(),
+  }
 }
 
-pub fn Rows.text(self, outcome: Outcome) -> [u8] { @texts[Int(outcome)] }
+pub fn Rows.text(self, outcome: Outcome) -> [u8] { @texts[Int(outcome)].filled() }
 
 pub fn Rows.size(self) -> Int { @texts.sum(text => text.size) }
 
@@ -39,55 +47,74 @@ pub fn Rows.clear(edit self) {
   @postings.clear()
 }
 
-pub fn Rows.add_exact(edit self, gateway: Payment, settlement: Payment) {
-  @postings.count_result(:gateway, :exact, gateway.money)
-  @postings.count_result(:settlement, :exact, settlement.money)
-  edit out = @texts[Int(Outcome.exact)]
-  put_cell(edit out, gateway.reference)
-  put_merchant_and_money(edit out, gateway)
-  put_line_and_time(edit out, gateway)
-  put_line_and_time(edit out, settlement)
-  end_row(edit out)
+// The most that a row has beside the texts that it copies.
+const max_row_growth = 192
+
+// `fill` writes the cells, which copy at most `text_size` bytes, and returns where they end.
+inline fn Rows.add_row(edit self, outcome: Outcome, text_size: Int, fill: fn(edit [u8]) -> Size) {
+  edit text = @texts[Int(outcome)]
+  text.make_room(text_size + max_row_growth)
+  edit out = text.bytes[text.size..]
+  size = fill(edit out)
+  out[size - 1] = '\n'
+  text.size += size
 }
 
-pub fn Rows.add_probable(edit self, gateway: Payment, settlement: Payment) {
-  @postings.count_result(:gateway, :probable, gateway.money)
-  @postings.count_result(:settlement, :probable, settlement.money)
-  edit out = @texts[Int(Outcome.probable)]
-  put_merchant_and_money(edit out, gateway)
-  put_details(edit out, gateway)
-  put_details(edit out, settlement)
-  end_row(edit out)
+// Most rows are these, so it reads straight from the records, which are in order by reference.
+pub inline fn Rows.add_exact(edit self, gateway: Record, settlement: Record, lines: (Size, Size)) {
+  money = gateway.money()
+  @postings.count_result(:gateway, :exact, money)
+  @postings.count_result(:settlement, :exact, settlement.money())
+  @add_row(:exact, Int(gateway.size) + settlement.size, (edit out) => {
+    var at = put_names(edit out, gateway)
+    at = put_number(edit out, at, money.cents)
+    at = put_number(edit out, at, lines.0)
+    at = put_time(edit out, at, gateway.time(), gateway.tail())
+    at = put_number(edit out, at, lines.1)
+    put_time(edit out, at, settlement.time(), settlement.tail())
+  })
 }
 
-pub fn Rows.add_ambiguous(edit self, group: Int, reason: Ambiguity, side: Side, payment: Payment) {
-  edit out = @texts[Int(Outcome.ambiguous)]
-  put_number(edit out, group)
-  put_word(edit out, reason.name)
-  @add_unpaired(:ambiguous, side, payment)
+// A payment, and its line's number.
+pub data Line { fields: Fields, number: Size }
+
+inline fn Line.text_size(self) -> Int {
+  @fields.reference.size + @fields.merchant.size + @fields.time_text.size
 }
 
-pub fn Rows.add_missing(edit self, side: Side, payment: Payment) {
-  @add_unpaired(:missing, side, payment)
+pub inline fn Rows.add_probable(edit self, gateway: Line, settlement: Line) {
+  @postings.count_result(:gateway, :probable, gateway.fields.money)
+  @postings.count_result(:settlement, :probable, settlement.fields.money)
+  @add_row(:probable, gateway.text_size() + settlement.text_size(), (edit out) => {
+    var at = put_merchant_and_money(edit out, 0, gateway.fields)
+    at = put_details(edit out, at, gateway)
+    put_details(edit out, at, settlement)
+  })
 }
 
-fn Rows.add_unpaired(edit self, outcome: Outcome, side: Side, payment: Payment) {
-  @postings.count_result(side, outcome, payment.money)
-  edit out = @texts[Int(outcome)]
-  put_word(edit out, side.name)
-  put_merchant_and_money(edit out, payment)
-  put_details(edit out, payment)
-  end_row(edit out)
+pub inline fn Rows.add_ambiguous(edit self, group: Int, reason: Ambiguity, side: Side, line: Line) {
+  @postings.count_result(side, :ambiguous, line.fields.money)
+  @add_row(:ambiguous, line.text_size(), (edit out) => {
+    var at = put_number(edit out, 0, group)
+    at = put_word(edit out, at, Padded.of(reason.name))
+    put_unpaired(edit out, at, side, line)
+  })
+}
+
+pub inline fn Rows.add_missing(edit self, side: Side, line: Line) {
+  @postings.count_result(side, :missing, line.fields.money)
+  @add_row(:missing, line.text_size(), (edit out) => put_unpaired(edit out, 0, side, line))
 }
 
 pub fn Rows.add_rejected(edit self, side: Side, number: Size, line: [u8], rejection: Rejection) {
   @postings.count_result(side, :rejected, rejection.money)
-  edit out = @texts[Int(Outcome.rejected)]
-  put_word(edit out, side.name)
-  put_number(edit out, number)
-  put_word(edit out, rejection.reason.name)
-  put_cell(edit out, line.replace("\"", "\"\""))
-  end_row(edit out)
+  text = line.replace("\"", "\"\"")
+  @add_row(:rejected, text.size, (edit out) => {
+    var at = put_word(edit out, 0, Padded.of(side.name))
+    at = put_number(edit out, at, number)
+    at = put_word(edit out, at, Padded.of(rejection.reason.name))
+    put_cell(edit out, at, text)
+  })
 }
 
 // Returns `rows` with `offset` added to the number that's `at` bytes into each. A lane numbers
@@ -107,41 +134,89 @@ pub fn renumbered(rows: [u8], at: Size, offset: Int) -> List<u8> {
   out
 }
 
-inline fn put_merchant_and_money(edit out: List<u8>, payment: Payment) {
-  put_cell(edit out, payment.merchant)
-  put_word(edit out, payment.money.currency)
-  put_number(edit out, payment.money.cents)
+// Each of these writes some cells at offset `start`, and returns where they end.
+
+// A record's names are already three cells, but for having NULs in place of commas.
+inline fn put_names(edit out: [u8], record: Record) -> Size {
+  names = record.names()
+  if record.needs_quotes() or names.size > buffer.slack {
+    return put_names_singly(edit out, record)
+  }
+
+  from = names.bytes[..buffer.slack]
+  edit to = out[..buffer.slack]
+  for k in 0..buffer.slack {
+    to[k] = if from[k] == 0 { ',' } else { from[k] }
+  }
+
+  end_cell(edit out, names.size)
 }
 
-inline fn put_line_and_time(edit out: List<u8>, payment: Payment) {
-  put_number(edit out, payment.line)
-  put_word(edit out, payment.time_text)
+fn put_names_singly(edit out: [u8], record: Record) -> Size {
+  hint.no_inline()
+  fields = record.fields(:by_reference)
+  var at = put_name(edit out, 0, fields.reference, fields.needs_quotes)
+  at = put_name(edit out, at, fields.merchant, fields.needs_quotes)
+  put_word(edit out, at, Padded.of(fields.money.currency))
 }
 
-fn put_details(edit out: List<u8>, payment: Payment) {
-  put_line_and_time(edit out, payment)
-  put_cell(edit out, payment.reference)
-  put_word(edit out, if payment.is_reference_in_other_file { "yes" } else { "no" })
+inline fn put_unpaired(edit out: [u8], start: Size, side: Side, line: Line) -> Size {
+  var at = put_word(edit out, start, Padded.of(side.name))
+  at = put_merchant_and_money(edit out, at, line.fields)
+  put_details(edit out, at, line)
+}
+
+inline fn put_merchant_and_money(edit out: [u8], start: Size, fields: Fields) -> Size {
+  var at = put_name(edit out, start, fields.merchant, fields.needs_quotes)
+  at = put_word(edit out, at, Padded.of(fields.money.currency))
+  put_number(edit out, at, fields.money.cents)
+}
+
+inline fn put_details(edit out: [u8], start: Size, line: Line) -> Size {
+  fields = line.fields
+  var at = put_number(edit out, start, line.number)
+  at = put_time(edit out, at, fields.time, fields.time_text)
+  at = put_name(edit out, at, fields.reference, fields.needs_quotes)
+  put_word(edit out, at, Padded.of(if fields.is_reference_in_other_file { "yes" } else { "no" }))
+}
+
+inline fn put_name(edit out: [u8], start: Size, name: Padded, may_need_quotes: Bool) -> Size {
+  if may_need_quotes {
+    put_cell(edit out, start, name.text())
+  } else {
+    put_word(edit out, start, name)
+  }
 }
 
 const needs_quotes = ascii_set(",\"\r")
 
 // Any quotes in `cell` have to be doubled already.
-inline fn put_cell(edit out: List<u8>, cell: [u8]) {
-  if cell.find_in(needs_quotes) is none { return put_word(edit out, cell) }
-  out.push('"')
-  out.extend(cell)
-  out.extend("\",")
+fn put_cell(edit out: [u8], start: Size, cell: [u8]) -> Size {
+  if cell.find_in(needs_quotes) is none { return put_word(edit out, start, Padded.of(cell)) }
+  end = start + 1 + cell.size
+  out[start] = '"'
+  out[start + 1..end].copy_from(cell)
+  out[end] = '"'
+  end_cell(edit out, end + 1)
 }
 
-inline fn put_word(edit out: List<u8>, word: [u8]) {
-  out.extend(word)
-  out.push(',')
+inline fn put_word(edit out: [u8], start: Size, word: Padded) -> Size {
+  word.copy_to(edit out, start)
+  end_cell(edit out, start + word.size)
 }
 
-inline fn put_number(edit out: List<u8>, number: Int) {
-  out.extend_number(number, 10)
-  out.push(',')
+inline fn put_number(edit out: [u8], start: Size, number: Int) -> Size {
+  end = decimal.put(edit out, start, number)
+  end_cell(edit out, end)
 }
 
-inline fn end_row(edit out: List<u8>) { out[out.size - 1] = '\n' }
+inline fn put_time(edit out: [u8], start: Size, time: Micros, text: Padded) -> Size {
+  if text.size > 0 { return put_word(edit out, start, text) }
+  stamps.put(edit out[start..start + stamps.short_size], time)
+  end_cell(edit out, start + stamps.short_size)
+}
+
+inline fn end_cell(edit out: [u8], at: Size) -> Size {
+  out[at] = ','
+  at + 1
+}

@@ -1,5 +1,5 @@
 import csv
-import ./payment { Money }
+import ./payment { Money, Payment }
 
 const first = Payment {
   line: 2,
@@ -14,12 +14,17 @@ fn second() -> Payment {
   Payment { ..first, line: 9, reference: "", time_text: "dusk", is_reference_in_other_file: true }
 }
 
+fn line_of(payment: Payment) -> Line { Line { fields: Fields.of(payment), number: payment.line } }
+
 test "each result has a cell for each column of its header" {
   var rows = Rows.new()
-  rows.add_exact(first, second())
-  rows.add_probable(first, second())
-  rows.add_ambiguous(3, :close_in_time, :settlement, second())
-  rows.add_missing(:gateway, first)
+  var ours = Buffer.new(), theirs = Buffer.new()
+  records.encode(Fields.of(first), :by_reference, edit ours)
+  records.encode(Fields.of(second()), :by_reference, edit theirs)
+  rows.add_exact(Record.at(ours, 0), Record.at(theirs, 0), (2, 9))
+  rows.add_probable(line_of(first), line_of(second()))
+  rows.add_ambiguous(3, :close_in_time, :settlement, line_of(second()))
+  rows.add_missing(:gateway, line_of(first))
   rows.add_rejected(:gateway, 4, `a"b`, Rejection { reason: :bad_quotes })
 
   expected: List<Text> = [

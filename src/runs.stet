@@ -1,7 +1,7 @@
 // Sorted runs of records in a scratch file, and the merge that reads several as one.
 import file_changes
 import io
-import ./block { header_size, word_at }
+import ./block { max_header_size, word_at }
 import ./buffer { Buffer }
 
 // A range of offsets in the file.
@@ -53,7 +53,7 @@ type RunReader {
 inline fn RunReader.record(self) -> [u8] { @buffer[@start..@end] }
 
 inline fn RunReader.has_whole_record(self) -> Bool {
-  @end + header_size <= @filled and @end + header_size + Int(@buffer.load_le32(@end)) <= @filled
+  block.has_whole_record(@buffer[@end..@filled])
 }
 
 inline fn RunReader.advance(edit self, file: io.File) {
@@ -63,8 +63,8 @@ inline fn RunReader.advance(edit self, file: io.File) {
     if @is_done { return }
   }
 
-  @start = @end + header_size
-  @end = @start + Int(@buffer.load_le32(@end))
+  (start, size) = block.span_at(@buffer, @end)
+  (@start, @end) = (start, start + size)
 }
 
 fn RunReader.refill(edit self, file: io.File) {
@@ -88,7 +88,7 @@ data Contender { high: u64, low: u64, reader: Size }
 pub type Merge { readers: List<RunReader>, nodes: List<Contender> }
 
 pub fn Merge.new(source: RunFile, runs: [Run], buffer_bytes: Size) -> Merge {
-  require buffer_bytes >= header_size + source.longest_record
+  require buffer_bytes >= max_header_size + source.longest_record
 
   var merge = Merge { readers: [], nodes: [] }
   for run in runs {

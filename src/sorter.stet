@@ -1,6 +1,6 @@
 // An external merge sort, for any number of records in a fixed amount of memory.
 import ./batch { Batch }
-import ./block { header_size, size_at }
+import ./block { max_header_size, size_at }
 import ./buffer { Buffer }
 import ./runs { Merge, RunFile }
 
@@ -61,7 +61,7 @@ pub fn Sorter.finish(take self, folder: Path) -> Sorted {
 
 // Shorter reads save a pass over the data, but below this they'd cost more than they save.
 fn smallest_buffer(file: RunFile, limits: Limits) -> Size {
-  max(limits.buffer_bytes / 4, header_size + file.longest_record)
+  max(limits.buffer_bytes / 4, max_header_size + file.longest_record)
 }
 
 fn open_merge(file: RunFile, chosen: [runs.Run], limits: Limits) -> Merge {

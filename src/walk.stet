@@ -3,10 +3,9 @@ import ./buffer { Buffer }
 import ./cursors { Cursor }
 import ./exports { Numbering }
 import ./pairing { Spot, Step, View }
-import ./payment { Payment, Side }
-import ./records
-import ./rows { Rows }
-import ./block
+import ./payment { Side }
+import ./records { Record }
+import ./rows { Line, Rows }
 
 // Each round gets only what the one before left alone.
 pub table Round   | order: records.Order {
@@ -15,17 +14,16 @@ pub table Round   | order: records.Order {
   only_one_left   | :by_amount
 }
 
-// An empty list stands for no record.
-inline fn spot(record: [u8]) -> Spot? {
-  if record.is_empty() { return none }
-  Spot { key: records.key_of(record), time: records.time_of(record) }
+inline fn spot(found: Record?) -> Spot? {
+  record = try found
+  Spot { key: record.key().text(), time: record.time() }
 }
 
 inline fn view(cursor: Cursor) -> View {
   View {
-    previous: spot(cursor.record(-1)),
-    head: spot(cursor.record(0)),
-    next: spot(cursor.record(1)),
+    previous: spot(cursor.payment(-1)),
+    head: spot(cursor.payment(0)),
+    next: spot(cursor.payment(1)),
   }
 }
 
@@ -61,14 +59,14 @@ inline fn Walk.next_step(self, round: Round) -> Step {
 // The head sorts between the other file's previous payment and its head, so if any payment there
 // has this reference, one of those two does.
 fn Walk.other_file_has_reference(self, side: Side) -> Bool {
-  head = @cursor(side).record(0)
+  reference = @cursor(side).head().bucket_key(:by_reference)
   other = @cursors[1 - Int(side)]
-  records.share_reference(head, other.record(-1)) or records.share_reference(head, other.record(0))
+  other.record(-1).starts_with(reference) or other.record(0).starts_with(reference)
 }
 
-inline fn Walk.head(self, side: Side, round: Round) -> Payment {
-  payment = records.decode(@cursor(side).record(0), round.order)
-  Payment { ..payment, line: @numberings[Int(side)].line_at(payment.line) }
+inline fn Walk.head(self, side: Side, order: records.Order) -> Line {
+  fields = @cursor(side).head().fields(order)
+  Line { fields, number: @numberings[Int(side)].line_at(fields.place) }
 }
 
 pub inline fn Walk.is_done(self) -> Bool {
@@ -106,35 +104,35 @@ inline fn Walk.pass(edit self, side: Side) -> Size {
   size
 }
 
-fn Walk.add_pair(self, round: Round, edit rows: Rows) {
-  (gateway, settlement) = (@head(:gateway, round), @head(:settlement, round))
-  match round {
-    :same_reference => rows.add_exact(gateway, settlement)
-    :closest_in_time | :only_one_left => rows.add_probable(gateway, settlement)
+simd fn Walk.add_pair(self, round: Round, edit rows: Rows) {
+  if round != :same_reference {
+    return rows.add_probable(@head(:gateway, :by_amount), @head(:settlement, :by_amount))
   }
+
+  (gateway, settlement) = (@cursor(:gateway).head(), @cursor(:settlement).head())
+  lines = (@numberings[0].line_at(gateway.place()), @numberings[1].line_at(settlement.place()))
+  rows.add_exact(gateway, settlement, lines)
 }
 
-fn Walk.add_alone(edit self, round: Round, side: Side, edit rows: Rows) {
+simd fn Walk.add_alone(edit self, round: Round, side: Side, edit rows: Rows) {
   match round {
     :same_reference => {
-      var payment = records.decode(@cursor(side).record(0), :by_reference), record = List<u8>()
-      payment.is_reference_in_other_file = @other_file_has_reference(side)
-      records.encode(payment, :by_amount, edit record)
-      block.add_record(edit @leftovers[Int(side)], record)
+      var fields = @cursors[Int(side)].head().fields(:by_reference)
+      fields.is_reference_in_other_file = @other_file_has_reference(side)
+      records.encode(fields, :by_amount, edit @leftovers[Int(side)])
     }
     :closest_in_time => @cursor(side).keep()
-    :only_one_left => rows.add_missing(side, @head(side, round))
+    :only_one_left => rows.add_missing(side, @head(side, :by_amount))
   }
 }
 
-fn Walk.add_ambiguous(self, round: Round, side: Side, edit rows: Rows) {
-  payment = @head(side, round)
-  if round == :same_reference {
-    rows.add_ambiguous(@groups, :same_reference, side, Payment {
-      ..payment,
-      is_reference_in_other_file: true,
-    })
-  } else {
-    rows.add_ambiguous(@groups, :close_in_time, side, payment)
-  }
+simd fn Walk.add_ambiguous(self, round: Round, side: Side, edit rows: Rows) {
+  var line = @head(side, round.order)
+  if round == :same_reference { line.fields.is_reference_in_other_file = true }
+  rows.add_ambiguous(
+    @groups,
+    if round == :same_reference { :same_reference } else { :close_in_time },
+    side,
+    line,
+  )
 }

@@ -2,11 +2,10 @@ import file_changes
 import io
 import system { FakeDisk }
 import ./batch { Batch }
-import ./payment { Money }
+import ./payment { Money, Payment }
 import ./piles { Dealer, Writer }
 import ./sorter
 import ./splitters { Splitters }
-import ./block
 
 with Fs, Disk, FileInfo, FileControl = FakeDisk.new()
 
@@ -15,10 +14,8 @@ fn sorted_by_reference(payments: [(Str, Int)]) -> Cursor {
   var all = Buffer.new()
   for index, (reference, cents) in payments {
     money = Money { currency: ['U', 'S', 'D'], cents }
-    payment = Payment { line: index, reference, merchant: "m", money, time: 0, time_text: "" }
-    var record = List<u8>()
-    records.encode(payment, :by_reference, edit record)
-    block.add_record(edit all, record)
+    payment = Payment { line: index, reference, merchant: "m", money, time: 0, time_text: "t" }
+    records.encode(records.Fields.of(payment), :by_reference, edit all)
   }
 
   files: List<io.File> = [file_changes.create_unnamed(".")]
@@ -49,8 +46,10 @@ fn first_round(gateway: [(Str, Int)], settlement: [(Str, Int)]) -> List<Text> {
     left.records = walk.leftovers[Int(side)]
     left.keep_order()
     for position in 0..left.count() {
-      payment = records.decode(left.record(position), :by_amount)
-      found.push("{side} {payment.reference.utf8_lossy()} {payment.is_reference_in_other_file}")
+      payment = Record.at(left.records, left.start(position)).fields(:by_amount)
+      found.push(
+        "{side} {payment.reference.text().utf8_lossy()} {payment.is_reference_in_other_file}"
+      )
     }
   }
 
@@ -59,10 +58,10 @@ fn first_round(gateway: [(Str, Int)], settlement: [(Str, Int)]) -> List<Text> {
 
 test "a reference pairs only with itself, and copies make a group" {
   expect first_round([("b", 1), ("a", 1), ("b", 1)], [("aa", 1), ("a", 1), ("b", 1)]) == [
-    "a,m,USD,1,3,,3,",
-    "1,same_reference,gateway,m,USD,1,2,,b,yes",
-    "1,same_reference,gateway,m,USD,1,4,,b,yes",
-    "1,same_reference,settlement,m,USD,1,4,,b,yes",
+    "a,m,USD,1,3,t,3,t",
+    "1,same_reference,gateway,m,USD,1,2,t,b,yes",
+    "1,same_reference,gateway,m,USD,1,4,t,b,yes",
+    "1,same_reference,settlement,m,USD,1,4,t,b,yes",
     "settlement aa false",
   ]
 }
