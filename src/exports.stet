@@ -1,6 +1,7 @@
 // Reads an export, and deals its payments into buckets. The lanes take a section of it at a time.
 import cores
 import file_changes
+import hint
 import io
 import ./buckets { Plan }
 import ./buffer { Buffer }
@@ -9,10 +10,11 @@ import ./lines { Layout, Rejection }
 import ./payment { Payment, Side }
 import ./pieces { LineTooLong, Lines, Range }
 import ./piles { Dealer, Pile, Writer }
-import ./records
+import ./records { Fields }
 import ./results { Results }
 import ./rows { Rows }
 import ./turns { Turns }
+import ./usual { QuickReader }
 
 pub type BadExport { side: Side, problem: Problem }
 type Problem = bad_header(lines.BadHeader) | line_too_long(Size)
@@ -160,7 +162,9 @@ fn Export.read_sections(
   file: io.File,
   rejected: io.File,
 ) -> LaneReport {
-  var writer = Writer.new(file, @limits.piece_bytes), piece = Buffer.new(), parsed = Parsed.new()
+  var writer = Writer.new(file, @limits.piece_bytes)
+  var piece = Buffer.new()
+  var parsed = Parsed.new(@layout)
   var by_reference = plan.by_reference.dealer(), by_amount = plan.by_amount.dealer()
   var sections = List<Section>(), rejected_bytes = 0
   while Turns.draw() is some(number) {
@@ -208,6 +212,7 @@ fn Export.read_sections(
 // `rows` has the rejected lines, and counts every line as input. `place` is the next line's, and
 // `first_place` is that of its section's first.
 data Parsed {
+  quick: QuickReader,
   by_reference: Buffer,
   by_amount: Buffer,
   rows: Rows,
@@ -215,38 +220,60 @@ data Parsed {
   place: Size = 0,
 }
 
-fn Parsed.new() -> Parsed {
-  Parsed { by_reference: Buffer.new(), by_amount: Buffer.new(), rows: Rows.new() }
+fn Parsed.new(layout: Layout) -> Parsed {
+  Parsed {
+    quick: QuickReader.new(layout),
+    by_reference: Buffer.new(),
+    by_amount: Buffer.new(),
+    rows: Rows.new(),
+  }
 }
 
 // Even a blank line takes some memory, as a rejected row.
 const lines_at_once = 2048
 
 // Parses some lines from offset `start`, and returns where it stopped.
-fn Parsed.add_lines(edit self, piece: Buffer, start: Size, side: Side, layout: Layout) -> Size {
-  var rest = piece.filled()[start..]
+simd fn Parsed.add_lines(
+  edit self,
+  piece: Buffer,
+  start: Size,
+  side: Side,
+  layout: Layout,
+) -> Size {
+  var at = start
   for _ in 0..lines_at_once {
-    if rest.is_empty() { break }
-    (line, after) = first_line(rest)
-    @add_line(line, side, layout)
-    rest = after
+    if at == piece.size { break }
+    if @quick.read(piece.bytes[at..], @place) is some(found) {
+      @add_payment(found.fields, side)
+      at += found.size
+    } else {
+      (line, rest) = first_line(piece.filled()[at..])
+      @add_unusual(line, side, layout)
+      at = piece.size - rest.size
+    }
+
     @place += 1
   }
 
-  piece.size - rest.size
+  at
 }
 
-fn Parsed.add_line(edit self, line: [u8], side: Side, layout: Layout) {
+fn Parsed.add_unusual(edit self, line: [u8], side: Side, layout: Layout) {
+  hint.no_inline()
   payment = layout.read(line, @place) catch Rejection(rejection) {
     @rows.postings.count_input(side, rejection.money)
     @rows.add_rejected(side, @place - @first_place, line, rejection)
     return
   }
 
-  @rows.postings.count_input(side, payment.money)
-  if payment.reference.is_empty() {
-    records.encode(records.Fields.of(payment), :by_amount, edit @by_amount)
+  @add_payment(Fields.of(payment), side)
+}
+
+inline fn Parsed.add_payment(edit self, fields: Fields, side: Side) {
+  @rows.postings.count_input(side, fields.money)
+  if fields.reference.size == 0 {
+    records.encode(fields, :by_amount, edit @by_amount)
   } else {
-    records.encode(records.Fields.of(payment), :by_reference, edit @by_reference)
+    records.encode(fields, :by_reference, edit @by_reference)
   }
 }

@@ -8,7 +8,7 @@ must only panic explicitly
 pub type Column = reference | merchant | currency | amount | time
 
 // Says which of a line's cells hold the columns that matter. The others are none.
-pub type Layout { columns: List<Column?> }
+pub type Layout { pub readonly columns: List<Column?> }
 
 pub type BadHeader = bad_quotes | bare_cr | lacks(Column) | repeats(Column)
 
@@ -40,7 +40,7 @@ const ends_plain_cell = ascii_set(",\"")
 
 // Returns the cell that starts at `start`, without its outer quotes, and the offset of the comma or
 // the line's end after it. Returns none if a quote is stray or unclosed.
-inline fn cell_at(line: [u8], start: Size) -> ([u8], Size)? {
+pub inline fn cell_at(line: [u8], start: Size) -> ([u8], Size)? {
   require start <= line.size
   claim if result is some((_, end)) { start <= end <= line.size }
 
