@@ -14,7 +14,7 @@ import ./results { Results }
 import ./rows { Rows }
 import ./totals { Totals }
 import ./turns { Turns }
-import ./walk { Walk }
+import ./walk { Round, Walk }
 
 // The scratch files go in `folder` too, since the system's temporary folder is often in memory.
 pub data Job { gateway: Path, settlement: Path, folder: Path, window: Duration, budget: Budget }
@@ -88,7 +88,7 @@ fn Run.match_by_reference(self, lane: Size) -> [Pile; 2] {
     }
 
     while not walk.is_done() {
-      walk.take_steps(:same_reference, piece_bytes, edit rows)
+      @take_steps(edit walk, :same_reference, edit rows)
       for side, edit dealer in dealers { dealer.deal(edit walk.leftovers[side], edit writer) }
       if rows.size() >= @job.budget.rows_bytes { @write(bucket, edit rows) }
     }
@@ -104,7 +104,7 @@ fn Run.match_by_reference(self, lane: Size) -> [Pile; 2] {
 
 // Takes buckets through the second and third rounds.
 fn Run.match_by_time(self) {
-  (piece_bytes, rows_bytes) = (@job.budget.reading.piece_bytes, @job.budget.rows_bytes / 2)
+  rows_bytes = @job.budget.rows_bytes / 2
   var walk = @new_walk(), closest = Rows.new(), others = Rows.new()
   while Turns.draw() is some(bucket) {
     depth = @plan.by_amount.splitters.shared_bytes(bucket)
@@ -113,13 +113,13 @@ fn Run.match_by_time(self) {
     }
 
     while not walk.is_done() {
-      walk.take_steps(:closest_in_time, piece_bytes, edit closest)
+      @take_steps(edit walk, :closest_in_time, edit closest)
       if closest.size() >= rows_bytes { @write(bucket, edit closest) }
     }
 
     for edit cursor in walk.cursors { cursor.rewind() }
     while not walk.is_done() {
-      walk.take_steps(:only_one_left, piece_bytes, edit others)
+      @take_steps(edit walk, :only_one_left, edit others)
       if others.size() >= rows_bytes { @write(bucket, edit others, is_late: true) }
     }
 
@@ -129,10 +129,15 @@ fn Run.match_by_time(self) {
   }
 }
 
+fn Run.take_steps(self, edit walk: Walk, round: Round, edit rows: Rows) {
+  walk.take_steps(round, @job.budget.reading.piece_bytes, edit rows)
+  Ledger.post(rows.postings)
+  rows.postings.clear()
+}
+
 // Writes and empties some of a bucket's rows, once the buckets before it have written all of
 // theirs.
 fn Run.write(self, bucket: Size, edit rows: Rows, is_late: Bool = false) {
-  Ledger.post(rows.postings)
   turns.wait_for(bucket)
   @drafts.write(rows, Ledger.groups(), is_late)
   rows.clear()

@@ -1,4 +1,5 @@
 // Counts lines and cents for each currency: once as they're read, and again as they're written.
+import hint
 import ./payment { Currency, Money, Side }
 
 pub type Outcome = exact | probable | ambiguous | missing | rejected
@@ -18,10 +19,8 @@ fn Account.is_balanced(self) -> Bool {
 // counted under number 0, with no cents.
 const currency_count = 1 + 26 * 26 * 26
 
-fn currency_number(currency: Currency) -> u16 {
-  var number = 0
-  for letter in currency { number = number * 26 + Int(letter - 'A') }
-  u16(1 + number)
+inline fn currency_number(currency: Currency) -> u16 {
+  u16(1 + (Int(currency[0]) * 26 + currency[1]) * 26 + currency[2] - Int('A') * (26 * 26 + 26 + 1))
 }
 
 fn currency_name(number: Int) -> Text {
@@ -29,26 +28,54 @@ fn currency_name(number: Int) -> Text {
   [26 * 26, 26, 1].map(place => u8('A' + (number - 1) / place % 26)).utf8_lossy()
 }
 
-// One line, to be counted as input if it has no outcome.
-data Posting { currency: u16, side: Side, outcome: Outcome?, cents: Int }
+// Names a tally by its currency's number, its side and its heading, which is an outcome or this.
+const input_heading = 5
 
-// The lines that a core has handled. Unlike totals of its own, these take the same memory however
-// many currencies there are.
-pub type Postings { items: List<Posting> }
-
-pub fn Postings.new() -> Postings { Postings { items: [] } }
-
-pub fn Postings.clear(edit self) { @items.clear() }
-
-inline fn Postings.add(edit self, side: Side, outcome: Outcome?, money: Money?) {
-  currency = money.map(each => currency_number(each.currency)) else 0
-  @items.push(Posting { currency, side, outcome, cents: money?.cents else 0 })
+inline fn tally_id(currency: u16, side: Side, heading: Int) -> u32 {
+  u32(Int(currency) * 16 + Int(side) * 8 + heading)
 }
 
-pub fn Postings.count_input(edit self, side: Side, money: Money?) { @add(side, none, money) }
+data Posting { id: u32 = 0, lines: u32 = 0, cents: Int = 0 }
 
-pub fn Postings.count_result(edit self, side: Side, outcome: Outcome, money: Money?) {
-  @add(side, outcome, money)
+const slot_count = 256
+
+// The lines that a lane has handled. Unlike totals of its own, these take the same memory however
+// many currencies there are. Each slot sums the first tally that comes to it, and lines that don't
+// fit there go in `others`.
+pub type Postings { slots: [Posting; slot_count], others: List<Posting> }
+
+pub fn Postings.new() -> Postings { Postings { slots: [Posting {}; slot_count], others: [] } }
+
+pub fn Postings.clear(edit self) {
+  @slots.fill(Posting {})
+  @others.clear()
+}
+
+inline fn Postings.add(edit self, side: Side, heading: Int, money: Money?) {
+  id = tally_id(money.map(each => currency_number(each.currency)) else 0, side, heading)
+  cents = money?.cents else 0
+  index = (id *% 0x9e37_79b1) >> 24
+  edit slot = @slots[index]
+  if slot.id == id and slot.cents.checked_add(cents) is some(sum) {
+    slot.lines += 1
+    slot.cents = sum
+  } else {
+    hint.cold_path()
+    @add_new(index, Posting { id, lines: 1, cents })
+  }
+}
+
+fn Postings.add_new(edit self, index: Int, posting: Posting) {
+  hint.no_inline()
+  if @slots[index].lines == 0 { @slots[index] = posting } else { @others.push(posting) }
+}
+
+pub inline fn Postings.count_input(edit self, side: Side, money: Money?) {
+  @add(side, input_heading, money)
+}
+
+pub inline fn Postings.count_result(edit self, side: Side, outcome: Outcome, money: Money?) {
+  @add(side, Int(outcome), money)
 }
 
 // Each currency that's been seen has an account for each side, at its number.
@@ -59,20 +86,22 @@ pub fn Totals.new() -> Totals {
 }
 
 pub fn Totals.add_all(edit self, postings: Postings) {
-  for posting in postings.items {
-    edit slot = @currencies[posting.currency]
-    if slot is none { slot = Box.of([Account {}; 2]) }
-    edit accounts = slot else panic("the slot has just been filled")
-    edit account = accounts.value[Int(posting.side)]
-    edit tally = if posting.outcome is some(outcome) {
-      account.results[Int(outcome)]
-    } else {
-      account.input
-    }
-
-    tally.lines += 1
-    tally.cents += posting.cents
+  for posting in postings.slots {
+    if posting.lines > 0 { @add(posting) }
   }
+
+  for posting in postings.others { @add(posting) }
+}
+
+fn Totals.add(edit self, posting: Posting) {
+  edit slot = @currencies[posting.id / 16]
+  if slot is none { slot = Box.of([Account {}; 2]) }
+  edit accounts = slot else panic("the slot has just been filled")
+  edit account = accounts.value[posting.id / 8 % 2]
+  heading = posting.id % 8
+  edit tally = if heading == input_heading { account.input } else { account.results[heading] }
+  tally.lines += posting.lines
+  tally.cents += posting.cents
 }
 
 // Visits the accounts in order of currency, and then of side.

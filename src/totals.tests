@@ -44,3 +44,18 @@ test "every currency has a number of its own" {
     expect currency_number([name[0], name[1], name[2]]) == number
   }
 }
+
+test "postings keep every cent, with more currencies than slots or a sum beyond 64 bits" {
+  var postings = Postings.new(), totals = Totals.new(), text = List<u8>()
+  names = List.filled_by(2 * slot_count, index => currency_name(1 + index * 31))
+  for cents in [Int.max_value(), 2, -1] {
+    for name in names {
+      postings.count_input(:settlement, Money { currency: [name[0], name[1], name[2]], cents })
+    }
+  }
+
+  totals.add_all(postings)
+  totals.write_csv(line => text.extend(line))
+  expect text.utf8_lossy().lines()[1..].filter(line => not line.ends_with(",0,0")).join(" ")
+    == names.map(name => "{name},settlement,input,3,9223372036854775808").join(" ")
+}
