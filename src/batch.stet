@@ -35,6 +35,15 @@ pub inline fn Batch.record(self, position: Size) -> [u8] {
   record_at(@records.bytes, @start(position))
 }
 
+// Whether the entries alone show that no other record begins with this one's first `size` bytes.
+// It's false for the first and last records, whose neighbors may not be in the batch.
+pub inline fn Batch.stands_out(self, position: Size, size: Size) -> Bool {
+  0 < position < @count() - 1
+    and size >= @depth + 8
+    and @entries[position] ^ @entries[position - 1] > @number_mask
+    and @entries[position] ^ @entries[position + 1] > @number_mask
+}
+
 // Asks for a later record, so that it's in the cache when its turn comes.
 pub inline fn Batch.prefetch_after(self, position: Size) {
   if position + prefetch_distance >= @count() { return }

@@ -2,6 +2,7 @@
 // no regard for where they end, and a file can be read into it without zeroing it first.
 import hint
 import io
+import masks
 
 // How far past the end it's safe to read or write.
 pub const slack = 64
@@ -53,4 +54,11 @@ pub inline fn Padded.copy_to(self, edit out: [u8], at: Size) {
   } else {
     out[at..at + @size].copy_from(@text())
   }
+}
+
+pub inline fn Padded.equals(self, other: Padded) -> Bool {
+  if @size != other.size { return false }
+  if @size >= slack or min(@bytes.size, other.bytes.size) < slack { return @text() == other.text() }
+  (ours, theirs) = (@bytes[..slack], other.bytes[..slack])
+  masks.bitmask_x64(k => ours[k] != theirs[k]).trailing_zeros() >= @size
 }

@@ -78,6 +78,11 @@ pub fn Walk.take_steps(edit self, round: Round, size: Size, edit rows: Rows) {
   for edit cursor in @cursors { cursor.refill() }
   var passed = 0
   while passed < size and not @is_done() and not @cursors.any(cursor => cursor.needs_refill()) {
+    if round == :same_reference {
+      passed += @take_plain_pairs(size - passed, edit rows)
+      if passed >= size or @cursors.any(cursor => cursor.needs_refill()) { return }
+    }
+
     step = @next_step(round)
     match step {
       :pair => {
@@ -97,6 +102,33 @@ pub fn Walk.take_steps(edit self, round: Round, size: Size, edit rows: Rows) {
   }
 }
 
+// Most steps of the first round find the same key at both heads, and neighbors that plainly differ.
+// The rule would pair those, so this does it without decoding the neighbors. It stops at any other
+// step, or after `size` bytes of records, and returns how many it passed.
+simd fn Walk.take_plain_pairs(edit self, size: Int, edit rows: Rows) -> Int {
+  var passed = 0
+  while passed < size and not @cursors[0].is_done() and not @cursors[1].is_done() {
+    (gateway, settlement) = (@cursors[0].head(), @cursors[1].head())
+    key = gateway.key()
+    is_pair = key.equals(settlement.key())
+      and @cursors[0].batch.stands_out(@cursors[0].at, key.size)
+      and @cursors[1].batch.stands_out(@cursors[1].at, key.size)
+    if not is_pair { break }
+
+    @add_exact(gateway, settlement, edit rows)
+    passed += Int(gateway.size) + settlement.size
+    @cursors[0].advance()
+    @cursors[1].advance()
+  }
+
+  passed
+}
+
+inline fn Walk.add_exact(self, gateway: Record, settlement: Record, edit rows: Rows) {
+  lines = (@numberings[0].line_at(gateway.place()), @numberings[1].line_at(settlement.place()))
+  rows.add_exact(gateway, settlement, lines)
+}
+
 // Returns the size of the record that it passed.
 inline fn Walk.pass(edit self, side: Side) -> Size {
   size = @cursor(side).record(0).size
@@ -105,13 +137,11 @@ inline fn Walk.pass(edit self, side: Side) -> Size {
 }
 
 simd fn Walk.add_pair(self, round: Round, edit rows: Rows) {
-  if round != :same_reference {
-    return rows.add_probable(@head(:gateway, :by_amount), @head(:settlement, :by_amount))
+  if round == :same_reference {
+    @add_exact(@cursor(:gateway).head(), @cursor(:settlement).head(), edit rows)
+  } else {
+    rows.add_probable(@head(:gateway, :by_amount), @head(:settlement, :by_amount))
   }
-
-  (gateway, settlement) = (@cursor(:gateway).head(), @cursor(:settlement).head())
-  lines = (@numberings[0].line_at(gateway.place()), @numberings[1].line_at(settlement.place()))
-  rows.add_exact(gateway, settlement, lines)
 }
 
 simd fn Walk.add_alone(edit self, round: Round, side: Side, edit rows: Rows) {
