@@ -3,6 +3,7 @@
 // run.
 import file_changes
 import io
+import tasks
 import ./rows { Rows }
 import ./totals { Outcome, Totals }
 
@@ -47,7 +48,7 @@ fn write_and_publish<E>(folder: Path, fill: fn(Results) -> Totals fails E | io.E
     results.drafts.push(draft)
   }
 
-  sums = fill(results)
+  sums = tasks.cancel_when(() => fill(results), () => results.keep_syncing())
   if not sums.is_balanced() { panic("the results don't add back to the input") }
   results.late.read_with(text => results.add(:probable, text))
   for draft in take results.drafts { draft.sync() }
@@ -59,6 +60,24 @@ fn write_and_publish<E>(folder: Path, fill: fn(Results) -> Totals fails E | io.E
 
   io.save_with(totals_path(folder), add => sums.write_csv(add))
   sums
+}
+
+const min_sync_bytes = 1 << 20
+
+// Keeps the disk busy while the rows are made, so that the last sync has little left to do. It runs
+// until it's canceled, but only when the task that makes the rows waits or yields.
+fn Results.keep_syncing(self) {
+  var synced = @drafts.map(_ => 0)
+  while tasks.sleep(5ms) == :woke {
+    for index, draft in @drafts {
+      size = draft.size() catch _ { return }
+      if size < synced[index] + min_sync_bytes { continue }
+      synced[index] = size
+
+      // After a sync has failed, so does every later one of that file, and the last is reported.
+      tasks.uncanceled(forever, () => draft.sync()) catch _ {}
+    }
+  }
 }
 
 pub fn Results.add(self, outcome: Outcome, text: [u8]) { @drafts[Int(outcome)].add(text) }

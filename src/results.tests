@@ -77,3 +77,15 @@ test "late probable matches go after the others" {
   text = io.read_text("out/probable.csv")
   expect text.lines().map(row => row.cut(',').0) == ["merchant", "early", "late"]
 }
+
+test "a sync that fails while rows are still being made fails the run" {
+  expect save("out", results => {
+    results.add(:exact, List.filled(min_sync_bytes, u8('\n')))
+    Fs.failing_changes = [0]
+    _ = tasks.sleep(1s)
+    Fs.failing_changes = []
+    Totals.new()
+  }) fails io.Error { .. }
+
+  expect io.list_names("out").is_empty()
+}

@@ -4,6 +4,7 @@
 import cores
 import file_changes
 import io
+import tasks
 import ./buckets { Buckets, Plan }
 import ./budget { Budget }
 import ./cursors { Cursor }
@@ -133,6 +134,7 @@ fn Run.take_steps(self, edit walk: Walk, round: Round, edit rows: Rows) {
   walk.take_steps(round, @job.budget.reading.piece_bytes, edit rows)
   Ledger.post(rows.postings)
   rows.postings.clear()
+  _ = tasks.yield_now()  // This lets the results' next sync begin.
 }
 
 // Writes and empties some of a bucket's rows, once the buckets before it have written all of
