@@ -18,8 +18,6 @@ pub type Batch {
   starts: List<u32> = [],  // where each record's header is
   entries: List<u64> = [],
   kept: List<u64> = [],
-  number_mask: u64 = 0,
-  depth: Size = 0,
 }
 
 pub fn Batch.new(room: Size = 0) -> Batch { Batch { records: Buffer.new(room) } }
@@ -27,9 +25,7 @@ pub fn Batch.new(room: Size = 0) -> Batch { Batch { records: Buffer.new(room) } 
 pub inline fn Batch.count(self) -> Size { @entries.size }
 
 // Returns the offset of the header of the record that's at `position` in the order.
-pub inline fn Batch.start(self, position: Size) -> Size {
-  @starts[Int(@entries[position] & @number_mask)]
-}
+pub inline fn Batch.start(self, position: Size) -> Size { u32.wrap(@entries[position]) }
 
 pub inline fn Batch.record(self, position: Size) -> [u8] {
   record_at(@records.bytes, @start(position))
@@ -38,10 +34,7 @@ pub inline fn Batch.record(self, position: Size) -> [u8] {
 // Whether the entries alone show that no other record begins with this one's first `size` bytes.
 // It's false for the first and last records, whose neighbors may not be in the batch.
 pub inline fn Batch.stands_out(self, position: Size, size: Size) -> Bool {
-  0 < position < @count() - 1
-    and size >= @depth + 8
-    and @entries[position] ^ @entries[position - 1] > @number_mask
-    and @entries[position] ^ @entries[position + 1] > @number_mask
+  Int(@entries[position] >> 32) <= size
 }
 
 // Asks for a later record, so that it's in the cache when its turn comes.
@@ -55,9 +48,7 @@ pub inline fn Batch.prefetch_after(self, position: Size) {
 pub inline fn Batch.keep(edit self, position: Size) { @kept.push(@entries[position]) }
 
 pub fn Batch.each_kept<E>(self, visit: fn([u8]) fails E) {
-  for entry in @kept {
-    visit(record_at(@records.bytes, @starts[Int(entry & @number_mask)]))
-  }
+  for entry in @kept { visit(record_at(@records.bytes, u32.wrap(entry))) }
 }
 
 pub fn Batch.drop_unkept(edit self) {
@@ -65,14 +56,25 @@ pub fn Batch.drop_unkept(edit self) {
   @kept.clear()
 }
 
-// For records that are in order already, and agree on their first `depth` bytes.
-pub fn Batch.keep_order(edit self, depth: Size = 0) {
+// For records that are in order already.
+pub fn Batch.keep_order(edit self) { @finish_entries(@load_entries(0), 0) }
+
+// Sorts records that agree on their first `depth` bytes.
+pub fn Batch.sort(edit self, depth: Size = 0) {
+  mask = @load_entries(depth)
+  Source { bytes: @records.bytes, starts: @starts, mask }.sort_by_words(edit @entries, depth)
+  @finish_entries(mask, depth)
+}
+
+// Gives each record an entry with its bytes from `depth` on, and returns the mask for its number.
+simd fn Batch.load_entries(edit self, depth: Size) -> u64 {
   bytes = @records.filled()
   @starts.clear()
   @entries.clear()
   @kept.clear()
   var at = 0
   while at < bytes.size {
+    bytes.prefetch(at + 2048)
     @starts.push(u32(at))
     @entries.push(word_at(record_at(bytes, at), depth))
     at += size_at(bytes, at)
@@ -80,14 +82,20 @@ pub fn Batch.keep_order(edit self, depth: Size = 0) {
 
   mask = (u64(1) << @entries.size.bit_width()) - 1
   for number, edit entry in @entries { entry = (entry & ~mask) | u64(number) }
-  (@number_mask, @depth) = (mask, depth)
+  mask
 }
 
-// Sorts records that agree on their first `depth` bytes.
-pub fn Batch.sort(edit self, depth: Size = 0) {
-  @keep_order(depth)
-  source = Source { bytes: @records.bytes, starts: @starts, mask: @number_mask }
-  source.sort_by_words(edit @entries, depth)
+// Each entry becomes its record's start, below how many bytes set it apart from its neighbors.
+fn Batch.finish_entries(edit self, mask: u64, depth: Size) {
+  (apart, unknown) = (u64(depth + 8) << 32, u64(u32.max_value()) << 32)
+  var differs_before = false
+  for position in 0..@entries.size {
+    entry = @entries[position]
+    differs_after = @entries.get(position + 1) is some(next) and entry ^ next > mask
+    bytes = if differs_before & differs_after { apart } else { unknown }
+    @entries[position] = bytes | @starts[Int(entry & mask)]
+    differs_before = differs_after
+  }
 }
 
 data Source { bytes: [u8], starts: [u32], mask: u64 }

@@ -109,7 +109,7 @@ pub inline fn Numbering.line_at(self, place: Size) -> Size {
 // start.
 pub data Dealt { by_reference: List<Pile>, by_amount: List<Pile>, numbering: Numbering }
 
-const max_sections = 1024
+const max_sections = 256
 
 // What a lane found in a section. `rejected` is where it put the rows of the lines that it
 // rejected.

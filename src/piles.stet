@@ -3,8 +3,7 @@
 // takes doesn't grow with the file.
 import hint
 import io
-import ./block { record_at, size_at }
-import ./buffer { Buffer }
+import ./buffer { Buffer, slack }
 import ./splitters { Splitters }
 
 // Where a block's records are in the file. A size of 0 ends a chain.
@@ -70,7 +69,7 @@ data Fill { bytes: u32 = 0, count: u32 = 0 }
 
 pub type Dealer {
   splitters: read Splitters,
-  block_bytes: Size,
+  block_bytes: u16,
   blocks: List<u8>,
   fills: List<Fill>,
   chains: List<Chain>,
@@ -80,40 +79,58 @@ pub fn Dealer.new(splitters: Splitters, block_bytes: Size) -> Dealer {
   buckets = splitters.buckets()
   Dealer {
     splitters,
-    block_bytes,
-    blocks: List.filled(buckets * block_bytes, u8(0)),
+    block_bytes: u16(block_bytes),
+    blocks: List.filled(buckets * (block_bytes + slack), u8(0)),
     fills: List.filled(buckets, Fill {}),
     chains: List.filled(buckets, Chain {}),
   }
 }
 
 // Deals all of `records`, and empties it.
-pub fn Dealer.deal(edit self, edit records: Buffer, edit writer: Writer) {
+pub simd fn Dealer.deal(edit self, edit records: Buffer, edit writer: Writer) {
   var at = 0
   while at < records.size {
-    size = size_at(records.bytes, at)
-    bucket = @splitters.bucket_of(record_at(records.bytes, at))
-    if @fills[bucket].bytes + size > @block_bytes { @flush(bucket, edit writer) }
-    if size > @block_bytes {
-      writer.add(records.bytes[at..at + size], 1, edit @chains[bucket])
-    } else {
-      edit fill = @fills[bucket]
-      to = bucket * @block_bytes + fill.bytes
-      @blocks[to..to + size].copy_from(records.bytes[at..at + size])
-      fill = Fill { bytes: fill.bytes + u32(size), count: fill.count + 1 }
+    group = @splitters.next_group(records.filled(), at)
+    for k in 0..group.count {
+      start = group.starts[k]
+      @add(records.bytes[start..], group.starts[k + 1] - start, group.buckets[k], edit writer)
     }
 
-    at += size
+    at = group.starts[group.count]
   }
 
   records.clear()
 }
 
+// Adds the record in the first `size` bytes of `padded`.
+inline fn Dealer.add(edit self, padded: [u8], size: u32, bucket: u32, edit writer: Writer) {
+  if Int(@fills[bucket].bytes) + size > @block_bytes {
+    hint.cold_path()
+    @flush(bucket, edit writer)
+    if size > @block_bytes { return writer.add(padded[..size], 1, edit @chains[bucket]) }
+  }
+
+  to = @block_start(bucket) + @fills[bucket].bytes
+  if size <= slack {
+    from = padded[..slack]
+    edit into = @blocks[to..to + slack]
+    for k in 0..slack { into[k] = from[k] }
+  } else {
+    @blocks[to..to + size].copy_from(padded[..size])
+  }
+
+  @blocks.prefetch(to + size + slack)  // The bucket's next record will reach this far.
+  @fills[bucket].bytes += size
+  @fills[bucket].count += 1
+}
+
+inline fn Dealer.block_start(self, bucket: Size) -> Size { bucket * (Int(@block_bytes) + slack) }
+
 fn Dealer.flush(edit self, bucket: Size, edit writer: Writer) {
   hint.no_inline()
   fill = replace(edit @fills[bucket], Fill {})
   if fill.count == 0 { return }
-  writer.add(@blocks.chunk(bucket, @block_bytes)[..fill.bytes], fill.count, edit @chains[bucket])
+  writer.add(@blocks[@block_start(bucket)..][..fill.bytes], fill.count, edit @chains[bucket])
 }
 
 // The pile can be read once the writer has finished too.

@@ -1,6 +1,7 @@
 import file_changes
 import system { FakeDisk }
 import ./batch { Batch }
+import ./block
 
 with Fs, Disk, FileInfo, FileControl = FakeDisk.new()
 

@@ -6,6 +6,12 @@ fn splitters_of(keys: [List<u8>], buckets: Size) -> Splitters {
   Splitters.of(sample, buckets)
 }
 
+fn Splitters.bucket_of(self, record: [u8]) -> Size {
+  var batch = Batch.new()
+  block.add_record(edit batch.records, record)
+  @next_group(batch.records.filled(), 0).buckets[0]
+}
+
 fn expect_divides(keys: [List<u8>], others: [List<u8>], buckets: Size) {
   splitters = splitters_of(keys, buckets)
   expect splitters.buckets() <= max(buckets, 1)

@@ -92,18 +92,17 @@ const dates: List<u64> = List
   })
   .flatten()
 
-// Each second of an hour, as in 00:59:59.
-const clocks: List<u64> = List.filled_by(3600, second => {
-  zero_clock | (two_digits(second / 60) << 24) | (two_digits(second % 60) << 48)
-})
+const sixty: List<u16> = List.filled_by(60, number => u16(two_digits(number)))
 
 // Writes a time that was parsed from `short_size` bytes.
 pub inline fn put(edit out: [u8], micros: Micros) {
   require out.size >= short_size
 
   seconds = u32(u64(micros) / 1_000_000 - century_start)
-  hours = seconds / 3600
+  (minutes, hours) = (seconds / 60, seconds / 3600)
+  clock =
+    u64(sixty[hours % 24]) | (u64(sixty[minutes % 60]) << 24) | (u64(sixty[seconds % 60]) << 48)
   (out[0], out[1], out[10], out[clock_end]) = ('2', '0', 'T', 'Z')
   out.store_le64(2, dates[hours / 24])
-  out.store_le64(11, clocks[seconds % 3600] | (clocks[hours % 24] >> 48))
+  out.store_le64(11, zero_clock | clock)
 }
