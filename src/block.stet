@@ -1,7 +1,7 @@
 // A block is byte strings packed end to end, each after its size. They have the same form in memory
 // and in a scratch file, so they move between the two with one copy.
 import hint
-import ./buffer { Buffer }
+import ./buffer { Buffer, vector_size }
 
 // A header is the size in one byte, or else this mark and four more.
 pub const long_mark = 255
@@ -35,20 +35,19 @@ pub inline fn has_whole_record(bytes: [u8]) -> Bool {
     and size_at(bytes, 0) <= bytes.size
 }
 
-// Adds a record that's yet to be written, and returns its offset.
-pub inline fn add_header(edit records: Buffer, size: Size) -> Size {
-  records.make_room(max_header_size + size)
-  at = records.size
-  records.bytes[at] = u8(min(size, long_mark))
-  if size >= long_mark { records.bytes.store_le32(at + 1, u32(size)) }
-  start = at + header_size(size)
-  records.size = start + size
-  start
+// Adds the record that `write` fills in, which may spill up to a vector past its size.
+pub inline fn add_with(edit records: Buffer, size: Size, write: fn(edit [u8])) {
+  (at, start) = (records.size, header_size(size))
+  records.make_room(start + size)
+  edit out = records.bytes[at..at + start + size + vector_size]
+  out[0] = u8(min(size, long_mark))
+  if size >= long_mark { out.store_le32(1, u32(size)) }
+  write(edit out[start..])
+  records.size = at + start + size
 }
 
 pub fn add_record(edit records: Buffer, record: [u8]) {
-  start = add_header(edit records, record.size)
-  records.bytes[start..start + record.size].copy_from(record)
+  add_with(edit records, record.size, (edit out) => out[..record.size].copy_from(record))
 }
 
 // Returns 8 bytes from offset `at`, padded with zeros, as a number that sorts as they do.

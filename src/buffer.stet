@@ -4,8 +4,11 @@ import hint
 import io
 import masks
 
-// How far past the end it's safe to read or write.
-pub const slack = 64
+pub const vector_size = 64
+
+// How far past the end it's safe to read or write. A slice of this size holds any short record and
+// a vector after it, so an offset that fits in a byte needs no other bounds check.
+pub const slack = 256 + 2 * vector_size
 
 // Only the first `size` bytes mean anything.
 pub type Buffer { pub bytes: List<u8>, pub size: Size = 0 }
@@ -47,7 +50,7 @@ pub inline fn Padded.of(text: [u8]) -> Padded { Padded { bytes: text, size: text
 
 pub inline fn Padded.text(self) -> [u8] { @bytes[..@size] }
 
-// This may change up to `slack` bytes after the copy.
+// This may change up to a vector of bytes after the copy.
 pub inline fn Padded.copy_to(self, edit out: [u8], at: Size) {
   if @size <= 32 <= @bytes.size {
     out[at..at + 32].copy_from(@bytes[..32])
@@ -58,7 +61,10 @@ pub inline fn Padded.copy_to(self, edit out: [u8], at: Size) {
 
 pub inline fn Padded.equals(self, other: Padded) -> Bool {
   if @size != other.size { return false }
-  if @size >= slack or min(@bytes.size, other.bytes.size) < slack { return @text() == other.text() }
-  (ours, theirs) = (@bytes[..slack], other.bytes[..slack])
+  if @size >= vector_size or min(@bytes.size, other.bytes.size) < vector_size {
+    return @text() == other.text()
+  }
+
+  (ours, theirs) = (@bytes[..vector_size], other.bytes[..vector_size])
   masks.bitmask_x64(k => ours[k] != theirs[k]).trailing_zeros() >= @size
 }

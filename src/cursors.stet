@@ -117,6 +117,10 @@ pub inline fn Cursor.payment(self, offset: Int) -> Record? {
 
 pub inline fn Cursor.head(self) -> Record { Record.at(@batch.records, @batch.start(@at)) }
 
+pub inline fn Cursor.usual_head(self) -> Record? {
+  if @at < @batch.count() { Record.usual_at(@batch.records, @batch.start(@at)) } else { none }
+}
+
 pub inline fn Cursor.advance(edit self) {
   @batch.prefetch_after(@at)
   @at += 1

@@ -39,14 +39,17 @@ pub inline fn parse_cents(padded: [u8], size: Size) -> Int? {
   if sign_size == 1 { -cents } else { cents }
 }
 
-// Writes a number at offset `at`, and returns where it ends. It may change eight bytes, even if the
+type Written = Int where 1 <= it <= max_size
+
+// Writes a number at offset `at`, and returns its size. It may change eight bytes, even if the
 // number is shorter.
-pub inline fn put(edit out: [u8], at: Size, number: Int) -> Size {
-  if not (0 < number < 100_000_000) { return put_unusual(edit out, at, number) }
-  put_usual(edit out, at, u64(number))
+pub inline fn put(edit out: [u8], at: Size, number: Int) -> Written {
+  if 0 < number < 100_000_000 { return put_usual(edit out, at, u64(number)) }
+  hint.cold_path()
+  put_unusual(edit out, at, number)
 }
 
-inline fn put_usual(edit out: [u8], at: Size, number: u64) -> Size {
+inline fn put_usual(edit out: [u8], at: Size, number: u64) -> Written {
   require 0 < number < 100_000_000
 
   // Each step halves the lanes, by dividing them all with one multiplication.
@@ -58,17 +61,17 @@ inline fn put_usual(edit out: [u8], at: Size, number: u64) -> Size {
 
   leading_zeros = (digits | (1 << 63)).trailing_zeros() / 8
   out.store_le64(at, (digits | zeros) >> (8 * leading_zeros))
-  at + 8 - leading_zeros
+  8 - leading_zeros
 }
 
-fn put_unusual(edit out: [u8], at: Size, number: Int) -> Size {
+fn put_unusual(edit out: [u8], at: Size, number: Int) -> Written {
   hint.no_inline()
   if -100_000_000 < number < 0 {
     out[at] = '-'
-    return put_usual(edit out, at + 1, u64(-number))
+    return 1 + put_usual(edit out, at + 1, u64(-number))
   }
 
   text = "{number}"
   out[at..at + text.size].copy_from(text)
-  at + text.size
+  text.size
 }

@@ -4,7 +4,7 @@ import ./samples
 
 fn expect_written(number: Int) {
   var out = [u8(0); 1 + max_size]
-  end = put(edit out, 1, number)
+  end = 1 + put(edit out, 1, number)
   expect out[1..end] == "{number}".bytes
 }
 

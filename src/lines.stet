@@ -1,7 +1,7 @@
 // Reads one line of an export. This doesn't use the csv library, which copies every cell, but the
 // tests compare the two.
 import time
-import ./payment { Currency, Micros, Money, Payment }
+import ./payment { Currency, Micros, Money, Payment, currency_of }
 
 must only panic explicitly
 
@@ -118,7 +118,7 @@ pub fn Layout.read(self, line: [u8], number: Size) -> Payment fails Rejection {
 fn parse_currency(text: [u8]) -> Currency? {
   [a, b, c] = text else return none
   if not (a.is_letter() and b.is_letter() and c.is_letter()) { return none }
-  [a.upper_ascii(), b.upper_ascii(), c.upper_ascii()]
+  currency_of([a.upper_ascii(), b.upper_ascii(), c.upper_ascii()])
 }
 
 // Reads an amount such as 12, -0.5 or 12.3400. Returns none if it isn't a whole number of cents, or

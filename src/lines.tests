@@ -11,7 +11,7 @@ test "columns are found by name, in any order, among others" {
     line: 7,
     reference: "r1",
     merchant: `Joe ""J"", Inc`,
-    money: Money { currency: ['E', 'U', 'R'], cents: -1230 },
+    money: Money { currency: currency_of("EUR"), cents: -1230 },
     time: 1_500_000,
     time_text: "1970-01-01T01:00:01.5+01:00",
   }
@@ -33,7 +33,7 @@ test "a file whose lines end with CR isn't taken for an empty one" {
 }
 
 test "a line that isn't a payment is rejected, with its money if that can be read" {
-  dollar = Money { currency: ['U', 'S', 'D'], cents: 100 }
+  dollar = Money { currency: currency_of("USD"), cents: 100 }
   cases: List<(Text, Rejection)> = [
     ("", Rejection { reason: :blank_line }),
     ("r,\"m,USD,1,{noon}", Rejection { reason: :bad_quotes }),

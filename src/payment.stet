@@ -2,8 +2,10 @@
 
 pub type Side = gateway | settlement
 
-// Three capital letters.
-pub type Currency = [u8; 3]
+// Three capital letters, with the first in the lowest byte.
+pub type Currency = u32 where it < 1 << 24
+
+pub fn currency_of(letters: [u8]) -> Currency { u32(letters.load_le64_padded()) }
 
 // Microseconds since 1970, in a range that covers the years 0 to 9999.
 pub type Micros = Int where -(1 << 58) <= it <= 1 << 58

@@ -3,7 +3,7 @@
 // takes doesn't grow with the file.
 import hint
 import io
-import ./buffer { Buffer, slack }
+import ./buffer { Buffer, vector_size }
 import ./splitters { Splitters }
 
 // Where a block's records are in the file. A size of 0 ends a chain.
@@ -80,7 +80,7 @@ pub fn Dealer.new(splitters: Splitters, block_bytes: Size) -> Dealer {
   Dealer {
     splitters,
     block_bytes: u16(block_bytes),
-    blocks: List.filled(buckets * (block_bytes + slack), u8(0)),
+    blocks: List.filled(buckets * (block_bytes + vector_size), u8(0)),
     fills: List.filled(buckets, Fill {}),
     chains: List.filled(buckets, Chain {}),
   }
@@ -111,20 +111,22 @@ inline fn Dealer.add(edit self, padded: [u8], size: u32, bucket: u32, edit write
   }
 
   to = @block_start(bucket) + @fills[bucket].bytes
-  if size <= slack {
-    from = padded[..slack]
-    edit into = @blocks[to..to + slack]
-    for k in 0..slack { into[k] = from[k] }
+  if size <= vector_size {
+    from = padded[..vector_size]
+    edit into = @blocks[to..to + vector_size]
+    for k in 0..vector_size { into[k] = from[k] }
   } else {
     @blocks[to..to + size].copy_from(padded[..size])
   }
 
-  @blocks.prefetch(to + size + slack)  // The bucket's next record will reach this far.
+  @blocks.prefetch(to + size + vector_size)  // The bucket's next record will reach this far.
   @fills[bucket].bytes += size
   @fills[bucket].count += 1
 }
 
-inline fn Dealer.block_start(self, bucket: Size) -> Size { bucket * (Int(@block_bytes) + slack) }
+inline fn Dealer.block_start(self, bucket: Size) -> Size {
+  bucket * (Int(@block_bytes) + vector_size)
+}
 
 fn Dealer.flush(edit self, bucket: Size, edit writer: Writer) {
   hint.no_inline()

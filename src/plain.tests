@@ -29,8 +29,10 @@ fn cell(text: [u8]) -> List<u8> {
   if text.has(',') or text.has('"') or text.has('\r') { concat(["\"", text, "\""]) } else { text }
 }
 
+fn letters(money: Money) -> Text { money.currency.le_bytes()[..3].utf8_lossy() }
+
 fn Run.count(edit self, side: Side, heading: Str, money: Money?) {
-  currency = money.map(each => each.currency.utf8_lossy()) else ""
+  currency = money.map(each => letters(each)) else ""
   edit tally = @tallies.get_or_insert((currency, "{side}", "{heading}"), (0, 0))
   tally = (tally.0 + 1, tally.1 + i128(money?.cents else 0))
 }
@@ -72,7 +74,7 @@ fn in_order(file: [Line], round: Round) -> List<Line> {
   keyed = file.map(line => {
     reference = if round == :same_reference { line.reference[..] } else { line.reference[..0] }
     cents = (u64.wrap(line.money.cents) ^ (1 << 63)).be_bytes()
-    Line { ..line, key: concat([reference, "\0", line.merchant, "\0", line.money.currency, cents]) }
+    Line { ..line, key: concat([reference, "\0", line.merchant, "\0", letters(line.money), cents]) }
   })
 
   keyed.sorted_by(line => (line.key, line.time, line.number))
@@ -100,7 +102,7 @@ fn step(round: Round, gateway: [Line], g: Int, settlement: [Line], s: Int, windo
 }
 
 fn Line.money_cells(self) -> List<u8> {
-  concat([cell(@merchant), ",", @money.currency, ",{@money.cents}"])
+  concat([cell(@merchant), ",", letters(@money), ",{@money.cents}"])
 }
 
 fn Line.place_cells(self) -> List<u8> { concat([",{@number},", @time_text]) }

@@ -7,14 +7,15 @@
 // The *names* are the part before the first bar, and the record ends with their size. The *key* is
 // the part before the second. No two records of a file tie, since their places differ.
 //
-// Every byte goes to disk and back, so the numbers take no more than they need:
-// - The cents follow a byte that grows with their sign and size.
-// - The time's eight bytes end with four bits that give the place's size.
+// Every byte goes to disk and back, so two of the numbers are narrow unless they need eight bytes:
+// - The cents follow a tag, which says if they're below, within or above the narrow range.
+// - The time's last bit is set if the place is wide.
 // - The place ends with two flags.
 // - The time's text is left out if it can be written again from the time.
+import hint
 import ./block { long_mark }
-import ./buffer { Buffer, Padded }
-import ./payment { Currency, Micros, Money, Payment }
+import ./buffer { Buffer, Padded, slack }
+import ./payment { Micros, Money, Payment }
 import ./stamps
 
 pub type Order = by_reference | by_amount
@@ -50,30 +51,45 @@ pub fn Fields.of(payment: Payment) -> Fields {
   }
 }
 
-type ByteCount = Int where 1 <= it <= 8
+const narrow_cents_size = 4
+const narrow_cents_offset = 1 << 31
+const narrow_tag = 1
+const narrow_place_size = 5
 
-inline fn bytes_needed(number: u64) -> ByteCount { ((number | 1).bit_width() + 7) / 8 }
-
-inline fn put_low_bytes(edit out: [u8], at: Size, number: u64, count: ByteCount) {
-  out.store_be64(at, number <<% (64 - 8 * count))
+inline fn has_narrow_cents(fields: Fields) -> Bool {
+  -narrow_cents_offset <= fields.money.cents < narrow_cents_offset
 }
 
-inline fn load_bytes(bytes: [u8], at: Size, count: ByteCount) -> u64 {
-  bytes.load_be64(at) >> (64 - 8 * count)
+inline fn has_narrow_place(fields: Fields) -> Bool {
+  fields.place < 1 << (8 * narrow_place_size - 2)
 }
 
 // Adds a record to a block.
 pub inline fn encode(fields: Fields, order: Order, edit records: Buffer) {
-  Fields { reference, merchant, money, time, time_text, .. } = fields
-  sign = money.cents >> 63
-  cents_size = bytes_needed(u64.wrap(money.cents ^ sign))
-  place = u64(
-    fields.place * 4
-      + Int(fields.needs_quotes) * needs_quotes_flag
-      + Int(fields.is_reference_in_other_file) * in_other_file_flag
-  )
-  place_size = bytes_needed(place)
+  // With all of this known, the compiler drops most of the work.
+  is_usual = has_narrow_cents(fields)
+    and has_narrow_place(fields)
+    and fields.reference.size <= 96
+    and fields.merchant.size <= 96
+    and fields.time_text.size <= 40
+  if is_usual {
+    return write(fields, order, narrow_cents_size, narrow_place_size, edit records)
+  }
 
+  hint.cold_path()
+  cents_size = if has_narrow_cents(fields) { narrow_cents_size } else { 8 }
+  place_size = if has_narrow_place(fields) { narrow_place_size } else { 8 }
+  write(fields, order, cents_size, place_size, edit records)
+}
+
+inline fn write(
+  fields: Fields,
+  order: Order,
+  cents_size: Int,
+  place_size: Int,
+  edit records: Buffer,
+) {
+  Fields { reference, merchant, money, time, time_text, .. } = fields
   merchant_at = if order == :by_reference { reference.size + 1 } else { 0 }
   names_size = merchant_at + merchant.size + 1 + 3
   time_at = names_size + 1 + cents_size
@@ -81,21 +97,28 @@ pub inline fn encode(fields: Fields, order: Order, edit records: Buffer) {
   text_at = if order == :by_reference { tail_at } else { tail_at + reference.size + 1 }
   trailer_at = text_at + time_text.size
   size = trailer_at + block.header_size(names_size)
+  (tag, cents) = if cents_size == 8 {
+    (u32(if money.cents < 0 { narrow_tag - 1 } else { narrow_tag + 1 }), u64.wrap(money.cents))
+  } else {
+    (u32(narrow_tag), u64(money.cents + narrow_cents_offset) << 32)
+  }
+
+  flags = Int(fields.needs_quotes) * needs_quotes_flag
+    + Int(fields.is_reference_in_other_file) * in_other_file_flag
 
   // Each part may spill over the next, so they're written in order.
-  start = block.add_header(edit records, size)
-  edit out = records.bytes[start..]
-  if order == :by_reference { put_terminated(edit out, 0, reference) }
-  put_terminated(edit out, merchant_at, merchant)
-  for index in 0..3 { out[names_size - 3 + index] = money.currency[index] }
-  out[names_size] = u8.wrap((0x7f + cents_size) ^ sign)
-  put_low_bytes(edit out, names_size + 1, u64.wrap(money.cents), cents_size)
-  out.store_be64(time_at, (u64(time + time_offset) << 4) | u64(place_size - 1))
-  put_low_bytes(edit out, time_at + 8, place, place_size)
-  if order == :by_amount { put_terminated(edit out, tail_at, reference) }
-  if time_text.size > 0 { time_text.copy_to(edit out, text_at) }
-  if names_size >= long_mark { out.store_le32(trailer_at, u32(names_size)) }
-  out[size - 1] = u8(min(names_size, long_mark))
+  block.add_with(edit records, size, (edit out) => {
+    if order == :by_reference { put_terminated(edit out, 0, reference) }
+    put_terminated(edit out, merchant_at, merchant)
+    out.store_le32(names_size - 3, money.currency | (tag << 24))
+    out.store_be64(names_size + 1, cents)
+    out.store_be64(time_at, u64((time + time_offset) * 2 + Int(place_size == 8)))
+    out.store_be64(time_at + 8, u64(fields.place * 4 + flags) << (64 - 8 * place_size))
+    if order == :by_amount { put_terminated(edit out, tail_at, reference) }
+    if time_text.size > 0 { time_text.copy_to(edit out, text_at) }
+    if names_size >= long_mark { out.store_le32(trailer_at, u32(names_size)) }
+    out[size - 1] = u8(min(names_size, long_mark))
+  })
 }
 
 inline fn put_terminated(edit out: [u8], at: Size, text: Padded) {
@@ -103,47 +126,72 @@ inline fn put_terminated(edit out: [u8], at: Size, text: Padded) {
   out[at + text.size] = 0
 }
 
-// A record in a buffer. `bytes` begins with it, and goes on to the buffer's end.
-pub type Record { bytes: [u8], pub readonly size: u32, names_size: u32 }
+// A record in a buffer. `bytes` begins with it, and has at least a vector more.
+pub type Record {
+  bytes: [u8],
+  pub readonly size: u32,
+  names_size: u32,
+  cents_size: u8,
+  place_size: u8,
+}
+
+// Returns the record whose header is at offset `at`, if it's short and its numbers are narrow.
+pub inline fn Record.usual_at(records: Buffer, at: Size) -> Record? {
+  window = records.bytes[at..at + slack]
+  (size, bytes) = (window[0], window[1..])
+  names_size = window[size]
+  is_usual = size < long_mark
+    and bytes[names_size] == narrow_tag
+    and bytes[Int(names_size) + narrow_cents_size + 8] & 1 == 0
+  if not is_usual { return none }
+  Record { bytes, size, names_size, cents_size: narrow_cents_size, place_size: narrow_place_size }
+}
 
 // Returns the record whose header is at offset `at`.
 pub inline fn Record.at(records: Buffer, at: Size) -> Record {
+  if Record.usual_at(records, at) is some(record) { return record }
+  hint.cold_path()
   (start, size) = block.span_at(records.bytes, at)
   bytes = records.bytes[start..]
   last = bytes[Int(size) - 1]
+  names_size = if last < long_mark { u32(last) } else { bytes.load_le32(Int(size) - 5) }
+  cents_size: u8 = if bytes[names_size] == narrow_tag { narrow_cents_size } else { 8 }
+  is_wide = bytes[Int(names_size) + cents_size + 8] & 1 == 1
   Record {
     bytes,
     size,
-    names_size: if last < long_mark { last } else { bytes.load_le32(Int(size) - 5) },
+    names_size,
+    cents_size,
+    place_size: if is_wide { 8 } else { narrow_place_size },
   }
 }
 
-inline fn Record.cents_sign(self) -> Int { Int(@bytes[@names_size] >> 7) - 1 }
+inline fn Record.time_at(self) -> Size { Int(@names_size) + 1 + @cents_size }
 
-inline fn Record.cents_size(self) -> ByteCount {
-  ((Int(@bytes[@names_size]) ^ @cents_sign()) & 7) + 1
+inline fn Record.place_and_flags(self) -> u64 {
+  @bytes.load_be64(@time_at() + 8) >> (64 - 8 * Int(@place_size))
 }
-
-inline fn Record.time_at(self) -> Size { Int(@names_size) + 1 + @cents_size() }
-inline fn Record.place_size(self) -> ByteCount { Int(@bytes.load_be64(@time_at()) & 7) + 1 }
-inline fn Record.place_and_flags(self) -> u64 { load_bytes(@bytes, @time_at() + 8, @place_size()) }
 
 pub inline fn Record.names(self) -> Padded { Padded { bytes: @bytes, size: @names_size } }
 pub inline fn Record.key(self) -> Padded { Padded { bytes: @bytes, size: @time_at() } }
-pub inline fn Record.time(self) -> Micros { Int(@bytes.load_be64(@time_at()) >> 4) - time_offset }
+pub inline fn Record.time(self) -> Micros { Int(@bytes.load_be64(@time_at()) >> 1) - time_offset }
 pub inline fn Record.place(self) -> Size { Int(@place_and_flags() >> 2) }
 pub inline fn Record.needs_quotes(self) -> Bool { @place_and_flags() & needs_quotes_flag != 0 }
 
 pub inline fn Record.money(self) -> Money {
-  (at, sign) = (Int(@names_size), u64.wrap(@cents_sign()))
-  currency: Currency = [@bytes[at - 3], @bytes[at - 2], @bytes[at - 1]]
-  cents = ((@bytes.load_be64(at + 1) ^ sign) >> (64 - 8 * @cents_size())) ^ sign
-  Money { currency, cents: Int.wrap(cents) }
+  bytes = @bytes[Int(@names_size) - 3..Int(@names_size) + 9]
+  cents = if @cents_size == 8 {
+    Int.wrap(bytes.load_be64(4))
+  } else {
+    Int(bytes.load_be32(4)) - narrow_cents_offset
+  }
+
+  Money { currency: bytes.load_le32(0) & 0xff_ffff, cents }
 }
 
 // Returns what's between the place and the size. In order by reference, that's the time's text.
 pub inline fn Record.tail(self) -> Padded {
-  start = @time_at() + 8 + @place_size()
+  start = @time_at() + 8 + @place_size
   Padded { bytes: @bytes[start..], size: Int(@size) - block.header_size(@names_size) - start }
 }
 

@@ -1,3 +1,5 @@
+import ./payment { currency_of }
+
 const long_name = "a".repeat(long_mark - 5)
 
 // Some of these begin with others, which is where a key without its NULs would go wrong.
@@ -17,7 +19,7 @@ fn Sample.payment(self, flag: Bool = false) -> Payment {
     reference: @reference.text,
     merchant: @merchant.text,
     money: Money {
-      currency: if @is_euro { ['E', 'U', 'R'] } else { ['U', 'S', 'D'] },
+      currency: if @is_euro { currency_of("EUR") } else { currency_of("USD") },
       cents: @cents,
     },
     time: @time,
@@ -67,4 +69,21 @@ test "records sort by key, then time, then line" (a: Sample, other: Sample, orde
   if (a.key(order), a.time, a.line) < (b.key(order), b.time, b.line) {
     expect block.record_at(first.bytes, 0).less(block.record_at(second.bytes, 0))
   }
+}
+
+test "they read back and sort where a number goes from narrow to wide" (
+  sample: Sample,
+  order: Order,
+) {
+  var all = List<List<u8>>()
+  for cents in [-(1 << 31) - 1, -(1 << 31), -1, 0, (1 << 31) - 1, 1 << 31] {
+    for line in [0, (1 << 38) - 1, 1 << 38] {
+      changed = Sample { ..sample, cents, line }
+      record = encoded(changed.payment(), order)
+      expect Record.at(record, 0).fields(order).payment() == changed.payment()
+      all.push(block.record_at(record.bytes, 0))
+    }
+  }
+
+  expect all.is_sorted()
 }

@@ -2,7 +2,7 @@ import sim
 import system { FakeDisk }
 import tasks
 import ./lines { Rejection }
-import ./payment { Money, Payment }
+import ./payment { Money, Payment, currency_of }
 import ./records
 
 with Fs, Disk, FileInfo, FileControl = FakeDisk.new()
@@ -63,7 +63,7 @@ test "a folder takes one run at a time" {
 test "late probable matches go after the others" {
   _ = save("out", results => {
     for merchant in ["late", "early"] {
-      money = Money { currency: ['U', 'S', 'D'], cents: 1 }
+      money = Money { currency: currency_of("USD"), cents: 1 }
       paid = Payment { line: 2, reference: "", merchant, money, time: 0, time_text: "noon" }
       var written = Rows.new()
       line = rows.Line { fields: records.Fields.of(paid), number: 2 }

@@ -1,10 +1,10 @@
 // Formats the rows of the result files. A line is counted in the same call that writes its row, so
 // the totals describe the files.
 import hint
-import ./buffer { Buffer, Padded }
+import ./buffer { Buffer, Padded, vector_size }
 import ./decimal
 import ./lines { Rejection }
-import ./payment { Micros, Side }
+import ./payment { Currency, Micros, Side }
 import ./records { Fields, Record }
 import ./stamps
 import ./totals { Outcome, Postings }
@@ -48,13 +48,13 @@ pub fn Rows.clear(edit self) {
 }
 
 // The most that a row has beside the texts that it copies.
-const max_row_growth = 192
+const max_row_growth = 256
 
 // `fill` writes the cells, which copy at most `text_size` bytes, and returns where they end.
 inline fn Rows.add_row(edit self, outcome: Outcome, text_size: Int, fill: fn(edit [u8]) -> Size) {
   edit text = @texts[Int(outcome)]
   text.make_room(text_size + max_row_growth)
-  edit out = text.bytes[text.size..]
+  edit out = text.bytes[text.size..text.size + text_size + max_row_growth]
   size = fill(edit out)
   out[size - 1] = '\n'
   text.size += size
@@ -139,13 +139,11 @@ pub fn renumbered(rows: [u8], at: Size, offset: Int) -> List<u8> {
 // A record's names are already three cells, but for having NULs in place of commas.
 inline fn put_names(edit out: [u8], record: Record) -> Size {
   names = record.names()
-  if record.needs_quotes() or names.size > buffer.slack {
-    return put_names_singly(edit out, record)
-  }
+  if record.needs_quotes() or names.size > vector_size { return put_names_singly(edit out, record) }
 
-  from = names.bytes[..buffer.slack]
-  edit to = out[..buffer.slack]
-  for k in 0..buffer.slack {
+  from = names.bytes[..vector_size]
+  edit to = out[..vector_size]
+  for k in 0..vector_size {
     to[k] = if from[k] == 0 { ',' } else { from[k] }
   }
 
@@ -157,7 +155,7 @@ fn put_names_singly(edit out: [u8], record: Record) -> Size {
   fields = record.fields(:by_reference)
   var at = put_name(edit out, 0, fields.reference, fields.needs_quotes)
   at = put_name(edit out, at, fields.merchant, fields.needs_quotes)
-  put_word(edit out, at, Padded.of(fields.money.currency))
+  put_currency(edit out, at, fields.money.currency)
 }
 
 inline fn put_unpaired(edit out: [u8], start: Size, side: Side, line: Line) -> Size {
@@ -168,7 +166,7 @@ inline fn put_unpaired(edit out: [u8], start: Size, side: Side, line: Line) -> S
 
 inline fn put_merchant_and_money(edit out: [u8], start: Size, fields: Fields) -> Size {
   var at = put_name(edit out, start, fields.merchant, fields.needs_quotes)
-  at = put_word(edit out, at, Padded.of(fields.money.currency))
+  at = put_currency(edit out, at, fields.money.currency)
   put_number(edit out, at, fields.money.cents)
 }
 
@@ -205,8 +203,13 @@ inline fn put_word(edit out: [u8], start: Size, word: Padded) -> Size {
   end_cell(edit out, start + word.size)
 }
 
+inline fn put_currency(edit out: [u8], start: Size, currency: Currency) -> Size {
+  out.store_le32(start, currency)
+  end_cell(edit out, start + 3)
+}
+
 inline fn put_number(edit out: [u8], start: Size, number: Int) -> Size {
-  end = decimal.put(edit out, start, number)
+  end = start + decimal.put(edit out, start, number)
   end_cell(edit out, end)
 }
 

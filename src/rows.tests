@@ -1,11 +1,11 @@
 import csv
-import ./payment { Money, Payment }
+import ./payment { Money, Payment, currency_of }
 
 const first = Payment {
   line: 2,
   reference: "r,1",
   merchant: `Joe ""J""`,
-  money: Money { currency: ['U', 'S', 'D'], cents: -5 },
+  money: Money { currency: currency_of("USD"), cents: -5 },
   time: 0,
   time_text: "noon",
 }

@@ -19,8 +19,11 @@ fn Account.is_balanced(self) -> Bool {
 // counted under number 0, with no cents.
 const currency_count = 1 + 26 * 26 * 26
 
-inline fn currency_number(currency: Currency) -> u16 {
-  u16(1 + (Int(currency[0]) * 26 + currency[1]) * 26 + currency[2] - Int('A') * (26 * 26 + 26 + 1))
+fn currency_number(currency: Currency) -> u16 {
+  if currency == 0 { return 0 }
+  var number = 0
+  for letter in currency.le_bytes()[..3] { number = number * 26 + Int(letter - 'A') }
+  u16(1 + number)
 }
 
 fn currency_name(number: Int) -> Text {
@@ -28,11 +31,11 @@ fn currency_name(number: Int) -> Text {
   [26 * 26, 26, 1].map(place => u8('A' + (number - 1) / place % 26)).utf8_lossy()
 }
 
-// Names a tally by its currency's number, its side and its heading, which is an outcome or this.
+// A tally is named by its currency, its side and its heading, which is an outcome or this.
 const input_heading = 5
 
-inline fn tally_id(currency: u16, side: Side, heading: Int) -> u32 {
-  u32(Int(currency) * 16 + Int(side) * 8 + heading)
+inline fn tally_id(currency: Currency, side: Side, heading: Int) -> u32 {
+  (currency << 4) | u32(Int(side) * 8 + heading)
 }
 
 data Posting { id: u32 = 0, lines: u32 = 0, cents: Int = 0 }
@@ -52,7 +55,7 @@ pub fn Postings.clear(edit self) {
 }
 
 inline fn Postings.add(edit self, side: Side, heading: Int, money: Money?) {
-  id = tally_id(money.map(each => currency_number(each.currency)) else 0, side, heading)
+  id = tally_id(money?.currency else 0, side, heading)
   cents = money?.cents else 0
   index = (id *% 0x9e37_79b1) >> 24
   edit slot = @slots[index]
@@ -94,7 +97,7 @@ pub fn Totals.add_all(edit self, postings: Postings) {
 }
 
 fn Totals.add(edit self, posting: Posting) {
-  edit slot = @currencies[posting.id / 16]
+  edit slot = @currencies[currency_number(posting.id / 16)]
   if slot is none { slot = Box.of([Account {}; 2]) }
   edit accounts = slot else panic("the slot has just been filled")
   edit account = accounts.value[posting.id / 8 % 2]

@@ -1,4 +1,6 @@
-fn usd(cents: Int) -> Money { Money { currency: ['U', 'S', 'D'], cents } }
+import ./payment { currency_of }
+
+fn usd(cents: Int) -> Money { Money { currency: currency_of("USD"), cents } }
 
 test "totals stay exact beyond 64 bits, and are listed by currency" {
   var part = Postings.new(), totals = Totals.new(), text = List<u8>()
@@ -20,7 +22,7 @@ test "totals stay exact beyond 64 bits, and are listed by currency" {
 }
 
 test "a line that's lost, doubled, changed or moved unbalances the totals" {
-  euro = Money { currency: ['E', 'U', 'R'], cents: 0 }
+  euro = Money { currency: currency_of("EUR"), cents: 0 }
   wrong: List<List<(Side, Money)>> = [
     [],
     [(:gateway, usd(0)), (:gateway, usd(0))],
@@ -41,7 +43,7 @@ test "every currency has a number of its own" {
   expect currency_name(1) == "AAA" and currency_name(currency_count - 1) == "ZZZ"
   for number in 1..currency_count {
     name = currency_name(number)
-    expect currency_number([name[0], name[1], name[2]]) == number
+    expect currency_number(currency_of(name)) == number
   }
 }
 
@@ -50,7 +52,7 @@ test "postings keep every cent, with more currencies than slots or a sum beyond 
   names = List.filled_by(2 * slot_count, index => currency_name(1 + index * 31))
   for cents in [Int.max_value(), 2, -1] {
     for name in names {
-      postings.count_input(:settlement, Money { currency: [name[0], name[1], name[2]], cents })
+      postings.count_input(:settlement, Money { currency: currency_of(name), cents })
     }
   }
 

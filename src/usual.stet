@@ -2,7 +2,7 @@
 // lines.stet decides, so this never has to say what's wrong with a line.
 import hint
 import masks
-import ./buffer { Padded, slack }
+import ./buffer { Padded, vector_size }
 import ./decimal
 import ./lines { Column, Layout }
 import ./payment { Currency, Money }
@@ -20,7 +20,11 @@ pub fn QuickReader.new(layout: Layout) -> QuickReader {
   }
 
   count = layout.columns.size
-  QuickReader { cell_count: u32(count), cells, starts: List.filled(count + slack + 1, u32(0)) }
+  QuickReader {
+    cell_count: u32(count),
+    cells,
+    starts: List.filled(count + vector_size + 1, u32(0)),
+  }
 }
 
 // `size` is the line's, with its ending.
@@ -54,14 +58,14 @@ pub inline fn QuickReader.read(edit self, bytes: [u8], place: Size) -> Found? {
 inline fn QuickReader.split_plain(edit self, bytes: [u8]) -> Size? {
   var at: u32 = 0, count: u32 = 1
   loop {
-    window = bytes[at..Int(at) + slack]
+    window = bytes[at..Int(at) + vector_size]
     stops = masks.bitmask_x64(k => (window[k] < ' ') | (window[k] == '"'))
     var commas = masks.bitmask_x64(k => window[k] == ',') & (stops ^ (stops -% 1))
 
     // Writing a few too many saves a branch that can't be predicted.
-    edit starts = @starts[count..Int(count) + slack]
+    edit starts = @starts[count..Int(count) + vector_size]
     count += u32(commas.count_ones())
-    for group in 0..slack / 4 {
+    for group in 0..vector_size / 4 {
       for k in 0..4 {
         starts[group * 4 + k] = at +% u32(commas.trailing_zeros() + 1)
         commas = masks.clear_first_set_bit(commas)
@@ -79,7 +83,7 @@ inline fn QuickReader.split_plain(edit self, bytes: [u8]) -> Size? {
       return line_feed + 1
     }
 
-    at += slack
+    at += vector_size
   }
 }
 
@@ -110,13 +114,10 @@ inline fn QuickReader.cell(self, bytes: [u8], column: Column, may_be_quoted: Boo
   Padded { bytes: bytes[start..], size: next - start - 1 }
 }
 
-// Each letter's capital, and 0 for any other byte.
-const capitals: List<u8> = List.filled_by(256, byte => {
-  if u8(byte).is_letter() { u8(byte).upper_ascii() } else { 0 }
-})
-
 inline fn parse_currency(cell: Padded) -> Currency? {
-  [a, b, c] = cell.text() else return none
-  if capitals[a] == 0 or capitals[b] == 0 or capitals[c] == 0 { return none }
-  [capitals[a], capitals[b], capitals[c]]
+  capitals = cell.bytes.load_le32(0) & 0xdf_dfdf
+
+  // The first sum sets the top bit of a byte from A on, and the second that of one after Z.
+  letters = (capitals + 0x3f_3f3f) & ~(capitals + 0x25_2525) & ~capitals & 0x80_8080
+  if cell.size == 3 and letters == 0x80_8080 { capitals } else { none }
 }

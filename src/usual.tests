@@ -11,7 +11,7 @@ fn encoded(fields: Fields) -> List<u8> {
 // Returns whether the quick reader took the line, which has no LF.
 fn expect_agrees(layout: Layout, line: [u8]) -> Bool {
   var quick = QuickReader.new(layout)
-  padded = concat([line, "\n", ",".repeat(slack)])
+  padded = concat([line, "\n", ",".repeat(vector_size)])
   found = quick.read(padded, 7) else return false
   payment = layout.read(line.strip_suffix("\r") else line, 7)
   expect found.size == line.size + 1 and encoded(found.fields) == encoded(Fields.of(payment))

@@ -107,8 +107,9 @@ pub fn Walk.take_steps(edit self, round: Round, size: Size, edit rows: Rows) {
 // step, or after `size` bytes of records, and returns how many it passed.
 simd fn Walk.take_plain_pairs(edit self, size: Int, edit rows: Rows) -> Int {
   var passed = 0
-  while passed < size and not @cursors[0].is_done() and not @cursors[1].is_done() {
-    (gateway, settlement) = (@cursors[0].head(), @cursors[1].head())
+  while passed < size {
+    gateway = @cursors[0].usual_head() else break
+    settlement = @cursors[1].usual_head() else break
     key = gateway.key()
     is_pair = key.equals(settlement.key())
       and @cursors[0].batch.stands_out(@cursors[0].at, key.size)

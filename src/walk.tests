@@ -2,7 +2,7 @@ import file_changes
 import io
 import system { FakeDisk }
 import ./batch { Batch }
-import ./payment { Money, Payment }
+import ./payment { Money, Payment, currency_of }
 import ./piles { Dealer, Writer }
 import ./sorter
 import ./splitters { Splitters }
@@ -13,7 +13,7 @@ with Fs, Disk, FileInfo, FileControl = FakeDisk.new()
 fn sorted_by_reference(payments: [(Str, Int)]) -> Cursor {
   var all = Buffer.new()
   for index, (reference, cents) in payments {
-    money = Money { currency: ['U', 'S', 'D'], cents }
+    money = Money { currency: currency_of("USD"), cents }
     payment = Payment { line: index, reference, merchant: "m", money, time: 0, time_text: "t" }
     records.encode(records.Fields.of(payment), :by_reference, edit all)
   }
