@@ -175,6 +175,7 @@ fn Export.read_sections(
       is_cut_short = true
       false
     }) {
+      piece.make_room(usual.reach)
       var at = 0
       while at < piece.size {
         at = parsed.add_lines(piece, at, @side, @layout)
@@ -240,33 +241,45 @@ simd fn Parsed.add_lines(
   side: Side,
   layout: Layout,
 ) -> Size {
-  var at = start
-  for _ in 0..lines_at_once {
-    if at == piece.size { break }
-    if @quick.read(piece.bytes[at..], @place) is some(found) {
+  var at = start, place = @place
+  last_place = place + lines_at_once
+  while at < piece.size and place < last_place {
+    if @quick.read_plain(piece.bytes[at..], place) is some(found) {
       @add_payment(found.fields, side)
       at += found.size
     } else {
-      (line, rest) = first_line(piece.filled()[at..])
-      @add_unusual(line, side, layout)
-      at = piece.size - rest.size
+      hint.cold_path()
+      at += @add_unusual(piece.bytes[at..], place, side, layout)
     }
 
-    @place += 1
+    place += 1
   }
 
+  @place = place
   at
 }
 
-fn Parsed.add_unusual(edit self, line: [u8], side: Side, layout: Layout) {
+// Parses the line that `bytes` begins with, and returns its size.
+simd fn Parsed.add_unusual(
+  edit self,
+  bytes: [u8],
+  place: Size,
+  side: Side,
+  layout: Layout,
+) -> Size {
   hint.no_inline()
-  payment = layout.read(line, @place) catch Rejection(rejection) {
-    @rows.postings.count_input(side, rejection.money)
-    @rows.add_rejected(side, @place - @first_place, line, rejection)
-    return
+  if @quick.read_quoted(bytes, place) is some(found) {
+    @add_payment(found.fields, side)
+    return found.size
   }
 
-  @add_payment(Fields.of(payment), side)
+  (line, rest) = first_line(bytes)
+  @add_payment(Fields.of(layout.read(line, place)), side) catch Rejection(rejection) {
+    @rows.postings.count_input(side, rejection.money)
+    @rows.add_rejected(side, place - @first_place, line, rejection)
+  }
+
+  bytes.size - rest.size
 }
 
 inline fn Parsed.add_payment(edit self, fields: Fields, side: Side) {

@@ -17,34 +17,46 @@ const month_starts: List<u16> = List.filled_by(100 * 12 + 1, index => {
   u16(year * 365 + leap_days + [0, 31, 59, 90, 120, 151, 181, 212, 243, 273, 304, 334][month])
 })
 
-// Reads the three numbers of a word such as 27-01-04. `zeros` is 00-00-00 or 00:00:00.
-inline fn three_numbers(word: u64, zeros: u64) -> (u8, u8, u8)? {
-  digits = word ^ zeros
+// The same by year and month, with 0 days for a month that doesn't exist.
+data Month { start: u16 = 0, days: u16 = 0 }
 
-  // The sum sets the top bit of a digit that's over 9, and of a separator that isn't 0.
-  if ((digits +% 0x7676_7f76_767f_7676) | digits) & 0x8080_8080_8080_8080 != 0 { return none }
-  pairs = (digits *% 10) +% (digits >> 8)
-  (u8.wrap(pairs), u8.wrap(pairs >> 24), u8.wrap(pairs >> 48))
-}
+const months: List<Month> = List.filled_by(128 * 32, index => {
+  (year, month) = (index / 32, index % 32)
+  if year >= 100 or not (1 <= month <= 12) { return Month {} }
+  start = month_starts[year * 12 + month - 1]
+  Month { start, days: month_starts[year * 12 + month] - start }
+})
 
 const zero_date = "00-00-00".bytes.load_le64(0)
 const zero_clock = "00:00:00".bytes.load_le64(0)
+const highest_date = "99-19-39".bytes.load_le64(0)
+const highest_clock = "29:59:59".bytes.load_le64(0)
+
+// Reads the three numbers of a word such as 27-01-04, if each byte is from that of `zeros` to that
+// of `highest`. Each number is left in the place of its first digit.
+inline fn three_numbers(word: u64, zeros: u64, highest: u64) -> u64? {
+  digits = word ^ zeros
+
+  // Adding this sets the top bit of a byte that's too high.
+  headroom = 0x7f7f_7f7f_7f7f_7f7f ^ highest ^ zeros
+  if ((digits +% headroom) | digits) & 0x8080_8080_8080_8080 != 0 { return none }
+  (digits *% 10) +% (digits >> 8)
+}
 
 // Returns the seconds since 1970 that the date and the clock show.
 inline fn local_seconds(text: [u8]) -> Int? {
   require text.size > clock_end
 
   if text[0] != '2' or text[1] != '0' or text[10] != 'T' { return none }
-  (year, month, day) = try three_numbers(text.load_le64(2), zero_date)
-  (hour, minute, second) = try three_numbers(text.load_le64(11), zero_clock)
-  if not (1 <= month <= 12 and day >= 1 and hour < 24 and minute < 60 and second < 60) {
-    return none
-  }
+  date = try three_numbers(text.load_le64(2), zero_date, highest_date)
+  month = months[Int(date & 127) * 32 + Int((date >> 24) & 31)]
+  day = Int(u8.wrap(date >> 48)) - 1
+  if not (0 <= day < month.days) { return none }
 
-  months = Int(year) * 12 + month
-  days = Int(month_starts[months - 1]) + day - 1
-  if days >= month_starts[months] { return none }
-  century_start + days * day_seconds + Int(hour) * 3600 + Int(minute) * 60 + second
+  clock = try three_numbers(text.load_le64(11), zero_clock, highest_clock)
+  seconds = Int(u8.wrap(clock)) * 3600 + Int(u8.wrap(clock >> 24)) * 60 + u8.wrap(clock >> 48)
+  if seconds >= day_seconds { return none }
+  century_start + (month.start + day) * day_seconds + seconds
 }
 
 // Returns the microseconds that a fraction and an offset add.
