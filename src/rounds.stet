@@ -4,15 +4,15 @@
 import cores
 import file_changes
 import io
-import tasks
 import ./buckets { Buckets, Plan }
 import ./budget { Budget }
 import ./cursors { Cursor }
 import ./exports { Dealt, Export, Opened }
 import ./ledger { Ledger }
+import ./outbox { Outbox }
 import ./piles { Pile, Writer }
+import ./records { Order }
 import ./results { Results }
-import ./rows { Rows }
 import ./totals { Totals }
 import ./turns { Turns }
 import ./walk { Round, Walk }
@@ -77,25 +77,36 @@ fn Run.new_walk(self) -> Walk {
   Walk.new(cursors, [@sides[0].numbering, @sides[1].numbering], @job.window)
 }
 
+fn Run.load(self, edit walk: Walk, order: Order, bucket: Size, edit outbox: Outbox) {
+  buckets = if order == :by_reference { @plan.by_reference } else { @plan.by_amount }
+  for side, edit cursor in walk.cursors {
+    piles = if order == :by_reference { @sides[side].by_reference } else { @sides[side].by_amount }
+    cursor.load(@files, piles, bucket, buckets.splitters.shared_bytes(bucket))
+    outbox.check_turn()
+  }
+}
+
+fn Run.take_steps(self, edit walk: Walk, round: Round, edit outbox: Outbox) {
+  size = @job.budget.reading.piece_bytes
+  outbox.add(
+    is_late: round == :only_one_left,
+    (edit rows) => walk.take_steps(round, size, edit rows),
+  )
+}
+
 // Takes buckets through the first round, and returns each side's leftovers.
 fn Run.match_by_reference(self, lane: Size) -> [Pile; 2] {
-  piece_bytes = @job.budget.reading.piece_bytes
-  var walk = @new_walk(), rows = Rows.new(), writer = Writer.new(@files[lane], piece_bytes)
+  var walk = @new_walk(), outbox = Outbox.new(@drafts, @job.budget.rows_bytes)
+  var writer = Writer.new(@files[lane], @job.budget.reading.piece_bytes)
   var dealers = [@plan.by_amount.dealer(), @plan.by_amount.dealer()]
-  while Turns.draw() is some(bucket) {
-    depth = @plan.by_reference.splitters.shared_bytes(bucket)
-    for side, edit cursor in walk.cursors {
-      cursor.load(@files, @sides[side].by_reference, bucket, depth)
-    }
-
+  while outbox.start_bucket() is some(bucket) {
+    @load(edit walk, :by_reference, bucket, edit outbox)
     while not walk.is_done() {
-      @take_steps(edit walk, :same_reference, edit rows)
+      @take_steps(edit walk, :same_reference, edit outbox)
       for side, edit dealer in dealers { dealer.deal(edit walk.leftovers[side], edit writer) }
-      if rows.size() >= @job.budget.rows_bytes { @write(bucket, edit rows) }
     }
 
-    @write(bucket, edit rows)
-    end_turn(edit walk)
+    outbox.end_bucket(replace(edit walk.groups, 0))
   }
 
   leftovers = [dealers[0].finish(lane, edit writer), dealers[1].finish(lane, edit writer)]
@@ -105,47 +116,12 @@ fn Run.match_by_reference(self, lane: Size) -> [Pile; 2] {
 
 // Takes buckets through the second and third rounds.
 fn Run.match_by_time(self) {
-  rows_bytes = @job.budget.rows_bytes / 2
-  var walk = @new_walk(), closest = Rows.new(), others = Rows.new()
-  while Turns.draw() is some(bucket) {
-    depth = @plan.by_amount.splitters.shared_bytes(bucket)
-    for side, edit cursor in walk.cursors {
-      cursor.load(@files, @sides[side].by_amount, bucket, depth)
-    }
-
-    while not walk.is_done() {
-      @take_steps(edit walk, :closest_in_time, edit closest)
-      if closest.size() >= rows_bytes { @write(bucket, edit closest) }
-    }
-
+  var walk = @new_walk(), outbox = Outbox.new(@drafts, @job.budget.rows_bytes)
+  while outbox.start_bucket() is some(bucket) {
+    @load(edit walk, :by_amount, bucket, edit outbox)
+    while not walk.is_done() { @take_steps(edit walk, :closest_in_time, edit outbox) }
     for edit cursor in walk.cursors { cursor.rewind() }
-    while not walk.is_done() {
-      @take_steps(edit walk, :only_one_left, edit others)
-      if others.size() >= rows_bytes { @write(bucket, edit others, is_late: true) }
-    }
-
-    @write(bucket, edit closest)
-    @write(bucket, edit others, is_late: true)
-    end_turn(edit walk)
+    while not walk.is_done() { @take_steps(edit walk, :only_one_left, edit outbox) }
+    outbox.end_bucket(replace(edit walk.groups, 0))
   }
-}
-
-fn Run.take_steps(self, edit walk: Walk, round: Round, edit rows: Rows) {
-  walk.take_steps(round, @job.budget.reading.piece_bytes, edit rows)
-  Ledger.post(rows.postings)
-  rows.postings.clear()
-  _ = tasks.yield_now()  // This lets the results' next sync begin.
-}
-
-// Writes and empties some of a bucket's rows, once the buckets before it have written all of
-// theirs.
-fn Run.write(self, bucket: Size, edit rows: Rows, is_late: Bool = false) {
-  turns.wait_for(bucket)
-  @drafts.write(rows, Ledger.groups(), is_late)
-  rows.clear()
-}
-
-fn end_turn(edit walk: Walk) {
-  Ledger.add_groups(replace(edit walk.groups, 0))
-  Turns.pass()
 }
