@@ -1,5 +1,6 @@
 // Chooses the buckets for each order, from a sample of both exports. The leftovers aren't known
 // yet, so their buckets are those that would suit all the payments.
+import cores
 import ./batch { Batch }
 import ./budget { Budget, Dealing }
 import ./buffer { Buffer }
@@ -37,33 +38,55 @@ pub fn Buckets.dealer(self) -> Dealer { Dealer.new(@splitters, @block_bytes) }
 // Payments whose keys agree for longer than this are in the same bucket.
 const max_key_bytes = 256
 
-fn add_key(edit sample: Batch, payment: Payment, order: records.Order, edit scratch: Buffer) {
+fn add_key(edit keys: Buffer, payment: Payment, order: records.Order, edit scratch: Buffer) {
   scratch.clear()
   records.encode(records.Fields.of(payment), order, edit scratch)
   key = records.Record.at(scratch, 0).bucket_key(order)
-  block.add_record(edit sample.records, key.first_items(max_key_bytes))
+  block.add_record(edit keys, key.first_items(max_key_bytes))
+}
+
+// Blocks of keys.
+data Sample { references: Buffer, amounts: Buffer }
+
+// Reads one of `shares` shares of the probes.
+fn sample_of(export: Export, spacing: Size, share: Size, shares: Size) -> Sample {
+  var sample = Sample { references: Buffer.new(), amounts: Buffer.new() }
+  var piece = Buffer.new(), record = Buffer.new(), start = share * spacing
+  while start < export.size() {
+    export.each_payment(start, start + min(probe_bytes, spacing), edit piece, found => {
+      if not found.reference.is_empty() {
+        add_key(edit sample.references, found, :by_reference, edit record)
+      }
+
+      add_key(edit sample.amounts, found, :by_amount, edit record)
+    })
+
+    start += shares * spacing
+  }
+
+  sample
 }
 
 pub fn Plan.of(gateway: Export, settlement: Export, budget: Budget) -> Plan {
   bytes = gateway.size() + settlement.size()
   buckets = max(bucket_count(budget.by_reference, bytes), bucket_count(budget.by_amount, bytes))
   probes = min((buckets - 1) * probes_per_bucket, budget.sample_bytes / probe_bytes)
-  var references = Batch.new(), amounts = Batch.new(), scratch = Buffer.new()
+  var references = Batch.new(), amounts = Batch.new()
   if probes > 0 {
-    for side in payment.Side.all {
-      export = if side == :gateway { gateway } else { settlement }
-      export.sample(bytes.ceil_div(probes), probe_bytes, found => {
-        if not found.reference.is_empty() {
-          add_key(edit references, found, :by_reference, edit scratch)
-        }
+    samples = cores.map(List.filled_by(2 * budget.cores, job => job), job => {
+      export = if job % 2 == 0 { gateway } else { settlement }
+      sample_of(export, bytes.ceil_div(probes), job / 2, budget.cores)
+    })
 
-        add_key(edit amounts, found, :by_amount, edit scratch)
-      })
+    references.records.make_room(samples.sum(sample => sample.references.size))
+    amounts.records.make_room(samples.sum(sample => sample.amounts.size))
+    for sample in take samples {
+      references.records.add(sample.references.filled())
+      amounts.records.add(sample.amounts.filled())
     }
   }
 
-  Plan {
-    by_reference: Buckets.of(references, budget.by_reference, bytes),
-    by_amount: Buckets.of(amounts, budget.by_amount, bytes),
-  }
+  by_reference = Buckets.of(references, budget.by_reference, bytes)
+  by_amount = Buckets.of(amounts, budget.by_amount, bytes)
+  Plan { by_reference, by_amount }
 }

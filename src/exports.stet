@@ -81,17 +81,13 @@ fn Export.part(self, start: Size, end: Size, edit scratch: Buffer) -> Lines {
   Lines { file: @file, range: @body, limits: @limits }.part(start, end, edit scratch)
 }
 
-// Visits the payments that begin in the first `probe_bytes` of every `spacing` bytes.
-pub fn Export.sample(self, spacing: Size, probe_bytes: Size, visit: fn(Payment)) {
-  var piece = Buffer.new()
-  for probe in 0..@size().ceil_div(spacing) {
-    var part = @part(probe * spacing, probe * spacing + min(probe_bytes, spacing), edit piece)
-
-    // Bad lines are reported when the whole export is read.
-    while (part.read_piece(edit piece) catch LineTooLong(_) { return }) {
-      for line in piece.filled().lines() {
-        visit(@layout.read(line, 0) catch _ { continue })
-      }
+// Visits the payments that begin from `start` up to `end` bytes into the body. Bad lines are
+// skipped, and are reported when the whole export is read.
+pub fn Export.each_payment(self, start: Size, end: Size, edit piece: Buffer, visit: fn(Payment)) {
+  var part = @part(start, end, edit piece)
+  while (part.read_piece(edit piece) catch LineTooLong(_) { return }) {
+    for line in piece.filled().lines() {
+      visit(@layout.read(line, 0) catch _ { continue })
     }
   }
 }
