@@ -20,7 +20,14 @@ pub type Batch {
   kept: List<u64> = [],
 }
 
-pub fn Batch.new(room: Size = 0) -> Batch { Batch { records: Buffer.new(room) } }
+pub fn Batch.new() -> Batch { Batch { records: Buffer.new() } }
+
+pub fn Batch.with_room(bytes: Size, count: Size) -> Batch {
+  var batch = Batch { records: Buffer.new(bytes) }
+  batch.starts.reserve_exact(count)
+  batch.entries.reserve_exact(count)
+  batch
+}
 
 pub inline fn Batch.count(self) -> Size { @entries.size }
 

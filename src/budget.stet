@@ -22,6 +22,7 @@ const max_cores = 8
 // How a lane deals records into buckets.
 pub data Dealing {
   bucket_bytes: Size,  // how much of the two exports a bucket should stand for
+  block_bytes: Size,   // for each block, if there's room
   memory_bytes: Size,  // for a block of each bucket
 }
 
@@ -43,9 +44,17 @@ pub fn Budget.of(bytes: Int) -> Budget {
   cores = min(bytes / bytes_per_core, max_cores)
   share = min(bytes / 2 / cores, 1 << 32)
   Budget {
-    reading: pieces.Limits { piece_bytes: min(max_line_bytes, 128 << 10), max_line_bytes },
-    by_reference: Dealing { bucket_bytes: min(share / 4, 3 << 20), memory_bytes: share / 4 * 3 },
-    by_amount: Dealing { bucket_bytes: min(share / 4, 6 << 20), memory_bytes: share / 8 },
+    reading: pieces.Limits { piece_bytes: min(max_line_bytes, 64 << 10), max_line_bytes },
+    by_reference: Dealing {
+      bucket_bytes: min(share / 4, 7 << 18),
+      block_bytes: 6 << 10,
+      memory_bytes: share / 4 * 3,
+    },
+    by_amount: Dealing {
+      bucket_bytes: min(share / 4, 4 << 20),
+      block_bytes: 2 << 10,
+      memory_bytes: share / 8,
+    },
     sorting: sorter.Limits {
       batch_bytes: share / 4,
       merge_bytes: share / 8,

@@ -4,7 +4,7 @@ import io
 import ./batch { Batch }
 import ./block
 import ./buffer { Buffer }
-import ./piles { Pile }
+import ./piles { Pile, link_size }
 import ./records { Record }
 import ./runs { RunFile }
 import ./sorter { Sorted, Sorter, Stream }
@@ -27,12 +27,31 @@ pub fn Cursor.new(folder: Path, limits: sorter.Limits) -> Cursor {
   Cursor { folder, limits, batch: Batch.new() }
 }
 
-// Starts on a bucket, whose records agree on their first `depth` bytes. `files` has each lane's.
-pub fn Cursor.load(edit self, files: [io.File], piles: [Pile], bucket: Size, depth: Size) {
+// Returns how many bytes and records a bucket has, or none if they don't fit in memory.
+fn Cursor.size_in_memory(self, piles: [Pile], bucket: Size) -> (Size, Size)? {
   bytes = piles.sum(pile => pile.chains[bucket].bytes)
   count = piles.sum(pile => pile.chains[bucket].count)
+  if sorter.memory_to_sort(bytes, count) > @limits.batch_bytes { return none }
+  (bytes, count)
+}
+
+// Makes room for the largest bucket at once, since a list leaves its old memory behind each time
+// that it grows. Returns how many bytes that bucket has.
+pub fn Cursor.prepare_for(edit self, piles: [Pile]) -> Size {
+  var most_bytes = 0, most_records = 0
+  for bucket in 0..piles[0].chains.size {
+    (bytes, count) = @size_in_memory(piles, bucket) else continue
+    (most_bytes, most_records) = (max(most_bytes, bytes), max(most_records, count))
+  }
+
+  @batch = Batch.with_room(most_bytes + link_size, most_records)
+  most_bytes
+}
+
+// Starts on a bucket, whose records agree on their first `depth` bytes. `files` has each lane's.
+pub fn Cursor.load(edit self, files: [io.File], piles: [Pile], bucket: Size, depth: Size) {
   @on_disk = none
-  if sorter.memory_to_sort(bytes, count) > @limits.batch_bytes {
+  (bytes, _) = @size_in_memory(piles, bucket) else {
     @batch = Batch.new()
     return @start_on_disk(@sort_on_disk(files, piles, bucket))
   }

@@ -105,6 +105,10 @@ pub inline fn Numbering.line_at(self, place: Size) -> Size {
 // start.
 pub data Dealt { by_reference: List<Pile>, by_amount: List<Pile>, numbering: Numbering }
 
+pub fn Dealt.piles(self, order: records.Order) -> [Pile] {
+  if order == :by_reference { @by_reference } else { @by_amount }
+}
+
 const max_sections = 256
 
 // What a lane found in a section. `rejected` is where it put the rows of the lines that it
@@ -159,7 +163,7 @@ fn Export.read_sections(
   rejected: io.File,
 ) -> LaneReport {
   var writer = Writer.new(file, @limits.piece_bytes)
-  var piece = Buffer.new()
+  var piece = Buffer.new(@limits.piece_bytes + usual.reach)
   var parsed = Parsed.new(@layout)
   var by_reference = plan.by_reference.dealer(), by_amount = plan.by_amount.dealer()
   var sections = List<Section>(), rejected_bytes = 0
@@ -226,8 +230,8 @@ fn Parsed.new(layout: Layout) -> Parsed {
   }
 }
 
-// Even a blank line takes some memory, as a rejected row.
-const lines_at_once = 2048
+// So few lines' records are still in the cache when they're dealt.
+const lines_at_once = 512
 
 // Parses some lines from offset `start`, and returns where it stopped.
 simd fn Parsed.add_lines(

@@ -10,7 +10,11 @@ import ./turns { Turns }
 // One bucket's rows. The probable matches in `late` go after those of all the buckets.
 type Parcel { bucket: Size = 0, rows: Rows, late: Rows, groups: Int = 0 }
 
-fn Parcel.new() -> Parcel { Parcel { rows: Rows.new(), late: Rows.new() } }
+fn Parcel.new(exact_bytes: Size) -> Parcel {
+  var rows = Rows.new()
+  rows.prepare_for(:exact, exact_bytes)
+  Parcel { rows, late: Rows.new() }
+}
 
 fn Parcel.write(edit self, drafts: Results) {
   turns.wait_for(@bucket)
@@ -34,9 +38,11 @@ pub type Outbox {
   is_behind: Bool = false,
 }
 
-// Rows are written early, whatever the wait, once a bucket has `max_bytes` of them.
-pub fn Outbox.new(drafts: Results, max_bytes: Size) -> Outbox {
-  Outbox { drafts, max_bytes, current: Parcel.new(), put_by: Parcel.new() }
+// Rows are written early, whatever the wait, once a bucket has `max_bytes` of them. It starts with
+// room for `exact_bytes` of exact matches.
+pub fn Outbox.new(drafts: Results, max_bytes: Size, exact_bytes: Size = 0) -> Outbox {
+  room = min(exact_bytes, max_bytes)
+  Outbox { drafts, max_bytes, current: Parcel.new(room), put_by: Parcel.new(room) }
 }
 
 // Returns the lane's next bucket. When there's none, all of its rows have been written.

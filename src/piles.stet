@@ -9,7 +9,7 @@ import ./splitters { Splitters }
 // Where a block's records are in the file. A size of 0 ends a chain.
 data Link { at: Size = 0, size: Size = 0 }
 
-const link_size = 16
+pub const link_size = 16
 
 // One bucket's blocks, and how many bytes and records they hold.
 pub type Chain { last: Link = Link {}, pub readonly bytes: Size = 0, pub readonly count: Size = 0 }
@@ -41,7 +41,12 @@ pub fn Chain.read<E>(
 pub type Writer { file: read io.File, written: Size, staged: Buffer, write_bytes: Size }
 
 pub fn Writer.new(file: io.File, write_bytes: Size) -> Writer {
-  Writer { file, written: file.size().round_up(write_bytes), staged: Buffer.new(), write_bytes }
+  Writer {
+    file,
+    written: file.size().round_up(write_bytes),
+    staged: Buffer.new(write_bytes + write_bytes / 4),
+    write_bytes,
+  }
 }
 
 fn Writer.add(edit self, records: [u8], count: Size, edit chain: Chain) {
@@ -64,14 +69,13 @@ pub fn Writer.finish(take self) {
   if @staged.size > 0 { @write(@staged.size) }
 }
 
-// How much of a bucket's block in memory is used.
-data Fill { bytes: u32 = 0, count: u32 = 0 }
+// A bucket's block in memory, and how many bytes and records it has so far.
+data Filling { block: List<u8>, size: u32 = 0, count: u32 = 0 }
 
 pub type Dealer {
   splitters: read Splitters,
   block_bytes: u16,
-  blocks: List<u8>,
-  fills: List<Fill>,
+  fillings: List<Filling>,
   chains: List<Chain>,
 }
 
@@ -80,8 +84,9 @@ pub fn Dealer.new(splitters: Splitters, block_bytes: Size) -> Dealer {
   Dealer {
     splitters,
     block_bytes: u16(block_bytes),
-    blocks: List.filled(buckets * (block_bytes + vector_size), u8(0)),
-    fills: List.filled(buckets, Fill {}),
+    fillings: List.filled_by(buckets, _ => Filling {
+      block: List.filled(block_bytes + vector_size, u8(0)),
+    }),
     chains: List.filled(buckets, Chain {}),
   }
 }
@@ -104,39 +109,35 @@ pub simd fn Dealer.deal(edit self, edit records: Buffer, edit writer: Writer) {
 
 // Adds the record in the first `size` bytes of `padded`.
 inline fn Dealer.add(edit self, padded: [u8], size: u32, bucket: u32, edit writer: Writer) {
-  if Int(@fills[bucket].bytes) + size > @block_bytes {
+  edit filling = @fillings[bucket]
+  if Int(filling.size) + size > @block_bytes {
     hint.cold_path()
-    @flush(bucket, edit writer)
+    filling.flush(edit @chains[bucket], edit writer)
     if size > @block_bytes { return writer.add(padded[..size], 1, edit @chains[bucket]) }
   }
 
-  to = @block_start(bucket) + @fills[bucket].bytes
+  at = Int(filling.size)
   if size <= vector_size {
     from = padded[..vector_size]
-    edit into = @blocks[to..to + vector_size]
+    edit into = filling.block[at..at + vector_size]
     for k in 0..vector_size { into[k] = from[k] }
   } else {
-    @blocks[to..to + size].copy_from(padded[..size])
+    filling.block[at..at + size].copy_from(padded[..size])
   }
 
-  @blocks.prefetch(to + size + vector_size)  // The bucket's next record will reach this far.
-  @fills[bucket].bytes += size
-  @fills[bucket].count += 1
+  filling.block.prefetch(at + size + vector_size)  // The bucket's next record will reach this far.
+  filling.size += size
+  filling.count += 1
 }
 
-inline fn Dealer.block_start(self, bucket: Size) -> Size {
-  bucket * (Int(@block_bytes) + vector_size)
-}
-
-fn Dealer.flush(edit self, bucket: Size, edit writer: Writer) {
+fn Filling.flush(edit self, edit chain: Chain, edit writer: Writer) {
   hint.no_inline()
-  fill = replace(edit @fills[bucket], Fill {})
-  if fill.count == 0 { return }
-  writer.add(@blocks[@block_start(bucket)..][..fill.bytes], fill.count, edit @chains[bucket])
+  if @count > 0 { writer.add(@block[..@size], @count, edit chain) }
+  (@size, @count) = (0, 0)
 }
 
 // The pile can be read once the writer has finished too.
 pub fn Dealer.finish(edit self, lane: Size, edit writer: Writer) -> Pile {
-  for bucket in 0..@fills.size { @flush(bucket, edit writer) }
+  for bucket, edit filling in @fillings { filling.flush(edit @chains[bucket], edit writer) }
   Pile { lane, chains: @chains.take() }
 }

@@ -13,7 +13,7 @@ import ./outbox { Outbox }
 import ./piles { Pile, Writer }
 import ./records { Order }
 import ./results { Results }
-import ./totals { Totals }
+import ./totals { Outcome, Totals }
 import ./turns { Turns }
 import ./walk { Round, Walk }
 
@@ -71,17 +71,21 @@ fn run_rounds(take gateway: Export, take settlement: Export, job: Job, drafts: R
   }
 }
 
-fn Run.new_walk(self) -> Walk {
+fn Run.start_lane(self, order: Order) -> (Walk, Outbox) {
   (folder, limits) = (@job.folder, @job.budget.sorting)
-  cursors = [Cursor.new(folder, limits), Cursor.new(folder, limits)]
-  Walk.new(cursors, [@sides[0].numbering, @sides[1].numbering], @job.window)
+  var cursors = [Cursor.new(folder, limits), Cursor.new(folder, limits)], most_bytes = 0
+  for side, edit cursor in cursors { most_bytes += cursor.prepare_for(@sides[side].piles(order)) }
+  walk = Walk.new(cursors, [@sides[0].numbering, @sides[1].numbering], @job.window)
+
+  // An exact match's row is usually a little shorter than its two records.
+  exact_bytes = if order == :by_reference { most_bytes } else { 0 }
+  (walk, Outbox.new(@drafts, @job.budget.rows_bytes, exact_bytes))
 }
 
 fn Run.load(self, edit walk: Walk, order: Order, bucket: Size, edit outbox: Outbox) {
   buckets = if order == :by_reference { @plan.by_reference } else { @plan.by_amount }
   for side, edit cursor in walk.cursors {
-    piles = if order == :by_reference { @sides[side].by_reference } else { @sides[side].by_amount }
-    cursor.load(@files, piles, bucket, buckets.splitters.shared_bytes(bucket))
+    cursor.load(@files, @sides[side].piles(order), bucket, buckets.splitters.shared_bytes(bucket))
     outbox.check_turn()
   }
 }
@@ -96,7 +100,7 @@ fn Run.take_steps(self, edit walk: Walk, round: Round, edit outbox: Outbox) {
 
 // Takes buckets through the first round, and returns each side's leftovers.
 fn Run.match_by_reference(self, lane: Size) -> [Pile; 2] {
-  var walk = @new_walk(), outbox = Outbox.new(@drafts, @job.budget.rows_bytes)
+  var (walk, outbox) = @start_lane(:by_reference)
   var writer = Writer.new(@files[lane], @job.budget.reading.piece_bytes)
   var dealers = [@plan.by_amount.dealer(), @plan.by_amount.dealer()]
   while outbox.start_bucket() is some(bucket) {
@@ -116,7 +120,7 @@ fn Run.match_by_reference(self, lane: Size) -> [Pile; 2] {
 
 // Takes buckets through the second and third rounds.
 fn Run.match_by_time(self) {
-  var walk = @new_walk(), outbox = Outbox.new(@drafts, @job.budget.rows_bytes)
+  var (walk, outbox) = @start_lane(:by_amount)
   while outbox.start_bucket() is some(bucket) {
     @load(edit walk, :by_amount, bucket, edit outbox)
     while not walk.is_done() { @take_steps(edit walk, :closest_in_time, edit outbox) }

@@ -184,8 +184,8 @@ fn groups_in_files(lines: [Line]) -> List<Group> {
 // This has a few payments in a bucket. It sorts any more on disk, and merges in several passes.
 const tiny = Budget {
   reading: pieces.Limits { piece_bytes: 64, max_line_bytes: 1000 },
-  by_reference: budget.Dealing { bucket_bytes: 200, memory_bytes: 64 << 10 },
-  by_amount: budget.Dealing { bucket_bytes: 300, memory_bytes: 64 << 10 },
+  by_reference: budget.Dealing { bucket_bytes: 200, block_bytes: 200, memory_bytes: 64 << 10 },
+  by_amount: budget.Dealing { bucket_bytes: 300, block_bytes: 200, memory_bytes: 64 << 10 },
   sorting: sorter.Limits { batch_bytes: 200, merge_bytes: 100, buffer_bytes: 64 },
   sample_bytes: 64 << 10,
   rows_bytes: 100,
@@ -273,7 +273,7 @@ fn expect_same_as_plain(gateway: [u8], settlement: [u8], window: Duration, limit
 // These sort most buckets on disk, several in memory, and just one.
 fn budget_for(seed: Int) -> Budget {
   least = Budget.of(budget.min_bytes)
-  roomy = budget.Dealing { bucket_bytes: 3000, memory_bytes: 8 << 10 }
+  roomy = budget.Dealing { bucket_bytes: 3000, block_bytes: 1000, memory_bytes: 8 << 10 }
   [tiny, Budget { ..least, by_reference: roomy, by_amount: roomy }, least][seed % 3]
 }
 

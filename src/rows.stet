@@ -40,6 +40,12 @@ pub fn Rows.new() -> Rows {
 
 pub fn Rows.text(self, outcome: Outcome) -> [u8] { @texts[Int(outcome)].filled() }
 
+pub fn Rows.prepare_for(edit self, outcome: Outcome, bytes: Size) {
+  require @text(outcome).is_empty()
+
+  @texts[Int(outcome)] = Buffer.new(bytes)
+}
+
 pub fn Rows.size(self) -> Int { @texts.sum(text => text.size) }
 
 pub fn Rows.clear(edit self) {
