@@ -1,19 +1,23 @@
 // Divides the memory budget among the parts of a run.
 //
-// Each core works in a lane of its own, and the lanes share half of the budget. A lane's peak is in
-// the first round, when its share holds:
+// Some is set aside for the program itself and the totals. Each core works in a lane of its own,
+// and the lanes share a third of the rest. A lane's peak is in the first round, when its share
+// holds:
 //
-//   2 files' records of a bucket      1/4 each
-//   2 files' leftovers being dealt    1/8 each
-//   rows that wait for their turn     1/8, and as much again for the pieces under way
+//   2 files' records of a bucket            1/4 each
+//   2 files' leftovers being dealt          1/8 each
+//   2 buckets' rows that await their turn   1/8 each
 //
-// The rest is for the program itself, the totals, the lists of buckets, and for memory that's been
-// freed and not yet reused. These are limits. Small buckets are the quickest, since they stay in
-// the processor's cache, so most runs take far less.
+// What's left is for the pieces and merges under way, the lists of buckets, and memory that's been
+// freed and not yet reused. These are limits. Larger buckets and blocks than those below are no
+// quicker, so most runs take far less.
 import ./pieces
 import ./sorter
 
 pub const min_bytes = 32 << 20
+
+// The totals take half of this if there's every currency.
+const set_aside_bytes = 16 << 20
 
 // More than eight cores would only wait for their turn to write.
 const bytes_per_core = 8 << 20
@@ -36,17 +40,17 @@ pub data Budget {
   cores: Int = 1,
 }
 
-pub fn Budget.of(bytes: Int) -> Budget {
-  require bytes >= min_bytes
+pub fn Budget.of(bytes: Int, machine_cores: Int = max_cores) -> Budget {
+  require bytes >= min_bytes, machine_cores > 0
 
   // A record has to fit its 32-bit size, and a batch its 32-bit offsets.
   max_line_bytes = min(bytes / 512, 1 << 30)
-  cores = min(bytes / bytes_per_core, max_cores)
-  share = min(bytes / 2 / cores, 1 << 32)
+  cores = min((bytes - set_aside_bytes) / bytes_per_core, min(machine_cores, max_cores))
+  share = min((bytes - set_aside_bytes) / 3 / cores, 1 << 32)
   Budget {
     reading: pieces.Limits { piece_bytes: min(max_line_bytes, 64 << 10), max_line_bytes },
     by_reference: Dealing {
-      bucket_bytes: min(share / 4, 7 << 18),
+      bucket_bytes: min(share / 4, 1792 << 10),
       block_bytes: 6 << 10,
       memory_bytes: share / 4 * 3,
     },
@@ -60,7 +64,7 @@ pub fn Budget.of(bytes: Int) -> Budget {
       merge_bytes: share / 8,
       buffer_bytes: 32 << 10,
     },
-    sample_bytes: min(bytes / 16, 1 << 30),
+    sample_bytes: min(bytes / 32, 1 << 30),
     rows_bytes: share / 8,
     cores,
   }

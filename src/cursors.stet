@@ -40,7 +40,8 @@ fn Cursor.size_in_memory(self, piles: [Pile], bucket: Size) -> (Size, Size)? {
 pub fn Cursor.prepare_for(edit self, piles: [Pile]) -> Size {
   var most_bytes = 0, most_records = 0
   for bucket in 0..piles[0].chains.size {
-    (bytes, count) = @size_in_memory(piles, bucket) else continue
+    (bytes, count) = @size_in_memory(piles, bucket)
+      else (@limits.batch_bytes, @limits.batch_bytes / batch.bytes_per_entry / 2)
     (most_bytes, most_records) = (max(most_bytes, bytes), max(most_records, count))
   }
 
@@ -51,12 +52,12 @@ pub fn Cursor.prepare_for(edit self, piles: [Pile]) -> Size {
 // Starts on a bucket, whose records agree on their first `depth` bytes. `files` has each lane's.
 pub fn Cursor.load(edit self, files: [io.File], piles: [Pile], bucket: Size, depth: Size) {
   @on_disk = none
+  @batch.records.clear()
   (bytes, _) = @size_in_memory(piles, bucket) else {
-    @batch = Batch.new()
-    return @start_on_disk(@sort_on_disk(files, piles, bucket))
+    sorted = @sort_on_disk(files, piles, bucket)
+    return @start_on_disk(sorted)
   }
 
-  @batch.records.clear()
   @batch.records.make_room(bytes)
   for pile in piles {
     pile.chains[bucket].read(files[pile.lane], edit @batch.records, _ => {})
@@ -66,16 +67,16 @@ pub fn Cursor.load(edit self, files: [io.File], piles: [Pile], bucket: Size, dep
   (@at, @refill_at) = (0, Int.max_value())
 }
 
-fn Cursor.sort_on_disk(self, files: [io.File], piles: [Pile], bucket: Size) -> Sorted {
+fn Cursor.sort_on_disk(edit self, files: [io.File], piles: [Pile], bucket: Size) -> Sorted {
   var sorting = Sorter.new(@folder, @limits), records = Buffer.new()
   for pile in piles {
     pile.chains[bucket].read(files[pile.lane], edit records, (edit more) => {
-      sorting.add(more.filled())
+      sorting.add(more.filled(), edit @batch)
       more.clear()
     })
   }
 
-  sorting.finish(@folder)
+  sorting.finish(@folder, edit @batch)
 }
 
 fn Cursor.start_on_disk(edit self, take sorted: Sorted) {
@@ -84,7 +85,8 @@ fn Cursor.start_on_disk(edit self, take sorted: Sorted) {
     kept: RunFile.create(@folder, @limits.buffer_bytes),
   }
 
-  @batch = Batch.new()
+  @batch.records.clear()
+  @batch.keep_order()
   (@at, @refill_at) = (0, 0)
   @refill()
 }

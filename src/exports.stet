@@ -151,6 +151,7 @@ fn Export.write_rejected(self, file: io.File, range: Range, first_line: Size, re
   var unwritten = Lines { file, range, limits }, piece = Buffer.new()
   while (unwritten.read_piece(edit piece) catch LineTooLong(_) { panic("a row fits its range") }) {
     results.add(:rejected, rows.renumbered(piece.filled(), @side.name.size + 1, first_line))
+    results.let_sync_begin()
   }
 }
 

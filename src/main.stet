@@ -43,7 +43,7 @@ fn job_of(options: Options) -> Job {
     settlement: options.settlement.path(),
     folder: options.out.path(),
     window: options.window,
-    budget: Budget.of(bytes),
+    budget: Budget.of(bytes, cores.count()),
   }
 
   if results.would_overwrite(job.folder, job.gateway)

@@ -1,7 +1,6 @@
 // A lane's rows, which can only be written once every earlier bucket's have been. If that turn
 // hasn't come when a bucket ends, its rows are put by, and the lane gets on with another.
 import io
-import tasks
 import ./ledger { Ledger }
 import ./results { Results }
 import ./rows { Rows }
@@ -52,6 +51,8 @@ pub fn Outbox.start_bucket(edit self) -> Size? {
     return none
   }
 
+  // Each outcome keeps the room for its largest bucket, which could add up to too much.
+  if @current.rows.room() + @current.late.room() > 3 * @max_bytes { @current = Parcel.new(0) }
   @current.bucket = bucket
   bucket
 }
@@ -86,7 +87,7 @@ pub fn Outbox.end_bucket(edit self, groups: Int) {
 // Call this often, since other lanes may be waiting for the rows that were put by.
 pub fn Outbox.check_turn(edit self) {
   if @is_behind and Turns.is_turn_of(@put_by.bucket) { @catch_up() }
-  _ = tasks.yield_now()  // This lets the results' next sync begin.
+  @drafts.let_sync_begin()
 }
 
 fn Outbox.catch_up(edit self) {

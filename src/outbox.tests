@@ -1,5 +1,6 @@
 import cores
 import system { FakeDisk }
+import tasks
 import ./lines { Rejection }
 
 with Fs, Disk, FileInfo, FileControl = FakeDisk.new()

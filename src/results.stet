@@ -80,6 +80,9 @@ fn Results.keep_syncing(self) {
   }
 }
 
+// Call this every so often while making rows.
+pub fn Results.let_sync_begin(self) { _ = tasks.yield_now() }
+
 pub fn Results.add(self, outcome: Outcome, text: [u8]) { @drafts[Int(outcome)].add(text) }
 
 // `earlier_groups` is added to the number of each row's group.

@@ -48,6 +48,9 @@ pub fn Rows.prepare_for(edit self, outcome: Outcome, bytes: Size) {
 
 pub fn Rows.size(self) -> Int { @texts.sum(text => text.size) }
 
+// This is kept after `clear`.
+pub fn Rows.room(self) -> Int { @texts.sum(text => text.bytes.size) }
+
 pub fn Rows.clear(edit self) {
   for edit text in @texts { text.clear() }
   @postings.clear()

@@ -11,11 +11,12 @@ pub data Limits {
   buffer_bytes: Size,  // for one read or write, if there's room
 }
 
-pub type Sorter { limits: Limits, batch: Batch, count: Size = 0, file: RunFile }
+// Each call has to be lent the same batch, which is empty at first and at the end.
+pub type Sorter { limits: Limits, count: Size = 0, file: RunFile }
 
 // `folder` is where the scratch files go.
 pub fn Sorter.new(folder: Path, limits: Limits) -> Sorter {
-  Sorter { limits, batch: Batch.new(), file: RunFile.create(folder, limits.buffer_bytes) }
+  Sorter { limits, file: RunFile.create(folder, limits.buffer_bytes) }
 }
 
 pub inline fn memory_to_sort(bytes: Int, count: Int) -> Int {
@@ -23,36 +24,38 @@ pub inline fn memory_to_sort(bytes: Int, count: Int) -> Int {
 }
 
 // Adds a block of records.
-pub fn Sorter.add(edit self, records: [u8]) {
+pub fn Sorter.add(edit self, records: [u8], edit held: Batch) {
   var at = 0
   while at < records.size {
     size = size_at(records, at)
-    if memory_to_sort(@batch.records.size + size, @count + 1) > @limits.batch_bytes { @spill() }
-    @batch.records.add(records[at..at + size])
+    if memory_to_sort(held.records.size + size, @count + 1) > @limits.batch_bytes {
+      @spill(edit held)
+    }
+
+    held.records.add(records[at..at + size])
     @count += 1
     at += size
   }
 }
 
 // Sorts the batch, and writes it as one run.
-fn Sorter.spill(edit self) {
-  @batch.sort()
+fn Sorter.spill(edit self, edit held: Batch) {
+  held.sort()
   for position in 0..@count {
-    @batch.prefetch_after(position)
-    @file.add(@batch.record(position))
+    held.prefetch_after(position)
+    @file.add(held.record(position))
   }
 
   @file.end_run()
-  @batch.records.clear()
+  held.records.clear()
   @count = 0
 }
 
 // Records that are all on disk, in few enough runs to merge at once. It takes almost no memory.
 pub data Sorted { limits: Limits, file: RunFile }
 
-pub fn Sorter.finish(take self, folder: Path) -> Sorted {
-  @spill()
-  @batch = Batch.new()
+pub fn Sorter.finish(take self, folder: Path, edit held: Batch) -> Sorted {
+  @spill(edit held)
   var file = take @file
   fan_in = max(2, @limits.merge_bytes / smallest_buffer(file, @limits))
   while file.runs.size > fan_in { file = merge_pass(file, fan_in, folder, @limits) }
