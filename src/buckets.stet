@@ -62,7 +62,7 @@ fn sample_of(export: Export, spacing: Size, share: Size) -> Sample {
   var sample = Sample { references: Buffer.new(), amounts: Buffer.new() }
   var piece = Buffer.new(), record = Buffer.new(), start = share * spacing
   while start < export.size() {
-    export.each_payment(start, start + min(probe_bytes, spacing), edit piece, found => {
+    export.each_payment(start, min(probe_bytes, spacing), edit piece, found => {
       if not found.reference.is_empty() {
         add_key(edit sample.references, found, :by_reference, edit record)
       }

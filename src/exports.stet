@@ -81,10 +81,11 @@ fn Export.part(self, start: Size, end: Size, edit scratch: Buffer) -> Lines {
   Lines { file: @file, range: @body, limits: @limits }.part(start, end, edit scratch)
 }
 
-// Visits the payments that begin from `start` up to `end` bytes into the body. Bad lines are
-// skipped, and are reported when the whole export is read.
-pub fn Export.each_payment(self, start: Size, end: Size, edit piece: Buffer, visit: fn(Payment)) {
-  var part = @part(start, end, edit piece)
+// Visits the payments in about `size` bytes from offset `at` into the body. That's at least one
+// line, however long. Bad lines are skipped, and are reported when the whole export is read.
+pub fn Export.each_payment(self, at: Size, size: Size, edit piece: Buffer, visit: fn(Payment)) {
+  start = @part(0, at, edit piece).range.size()
+  var part = @part(start, start + size, edit piece)
   while (part.read_piece(edit piece) catch LineTooLong(_) { return }) {
     for line in piece.filled().lines() {
       visit(@layout.read(line, 0) catch _ { continue })
@@ -128,17 +129,25 @@ pub fn Export.deal(self, plan: Plan, files: [io.File], folder: Path, results: Re
     })
   }
 
-  var first_lines = List<Size>(), next_line = 2
+  var first_lines = List<Size>(), next_line = 2, unwritten = Deque<Rejected>()
   for section in reports.flat_map(report => report.sections).sorted_by(each => each.number) {
     if section.is_cut_short {
       fail BadExport { side: @side, problem: :line_too_long(next_line + section.lines) }
     }
 
-    @write_rejected(rejected[section.lane], section.rejected, next_line, results)
+    if section.rejected.size() > 0 {
+      unwritten.push_back(Rejected {
+        lane: section.lane,
+        range: section.rejected,
+        first_line: next_line,
+      })
+    }
+
     first_lines.push(next_line)
     next_line += section.lines
   }
 
+  if not unwritten.is_empty() { @write_rejected(unwritten, rejected, results) }
   Dealt {
     by_reference: reports.map(report => report.by_reference),
     by_amount: reports.map(report => report.by_amount),
@@ -146,13 +155,36 @@ pub fn Export.deal(self, plan: Plan, files: [io.File], folder: Path, results: Re
   }
 }
 
-fn Export.write_rejected(self, file: io.File, range: Range, first_line: Size, results: Results) {
-  limits = pieces.Limits { ..@limits, max_line_bytes: max(range.size(), @limits.piece_bytes) }
-  var unwritten = Lines { file, range, limits }, piece = Buffer.new()
-  while (unwritten.read_piece(edit piece) catch LineTooLong(_) { panic("a row fits its range") }) {
-    results.add(:rejected, rows.renumbered(piece.filled(), @side.name.size + 1, first_line))
-    results.let_sync_begin()
-  }
+// Rows in a lane's file, whose lines are numbered from their section's first.
+data Rejected { lane: Size, range: Range, first_line: Size }
+
+fn Export.write_rejected(
+  self,
+  take unwritten: Deque<Rejected>,
+  files: [io.File],
+  results: Results,
+) {
+  _ = cores.fold_stream(
+    unwritten,
+    (edit left) => @next_rejected(edit left, files),
+    :in_order,
+    (),
+    ((piece, first)) => {
+      results.let_sync_begin()
+      rows.renumbered(piece.filled(), @side.name.size + 1, first)
+    },
+    (_, text) => results.add(:rejected, text),
+  )
+}
+
+// Returns a piece of the rows, and their section's first line.
+fn Export.next_rejected(self, edit left: Deque<Rejected>, files: [io.File]) -> (Buffer, Size)? {
+  next = try left.pop_front()
+  limits = pieces.Limits { ..@limits, max_line_bytes: max(next.range.size(), @limits.piece_bytes) }
+  var unread = Lines { file: files[next.lane], range: next.range, limits }, piece = Buffer.new()
+  _ = unread.read_piece(edit piece) catch LineTooLong(_) { panic("a row fits its range") }
+  if unread.range.size() > 0 { left.push_front(Rejected { ..next, range: unread.range }) }
+  (piece, next.first_line)
 }
 
 fn Export.read_sections(
