@@ -5,7 +5,11 @@ pub type Side = gateway | settlement
 // Three capital letters, with the first in the lowest byte.
 pub type Currency = u32 where it < 1 << 24
 
-pub fn currency_of(letters: [u8]) -> Currency { u32(letters.load_le64_padded()) }
+pub fn currency_of(letters: [u8]) -> Currency {
+  require letters.size == 3
+
+  u32(letters[0]) + u32(letters[1]) * 256 + u32(letters[2]) * 65_536
+}
 
 // Microseconds since 1970, in a range that covers the years 0 to 9999.
 pub type Micros = Int where -(1 << 58) <= it <= 1 << 58

@@ -56,8 +56,18 @@ const narrow_cents_offset = 1 << 31
 const narrow_tag = 1
 const narrow_place_size = 5
 
-inline fn has_narrow_cents(fields: Fields) -> Bool {
-  -narrow_cents_offset <= fields.money.cents < narrow_cents_offset
+inline fn are_narrow(cents: Int) -> Bool { -narrow_cents_offset <= cents < narrow_cents_offset }
+
+// The cents are in the word's top `size` bytes.
+inline fn cents_to_word(cents: Int, size: Int) -> u64 {
+  require size == 8 or are_narrow(cents)
+  claim cents_from_word(result, size) == cents by bits
+
+  if size == 8 { u64.wrap(cents) } else { u64(cents + narrow_cents_offset) << 32 }
+}
+
+inline fn cents_from_word(word: u64, size: Int) -> Int {
+  if size == 8 { Int.wrap(word) } else { Int(word >> 32) - narrow_cents_offset }
 }
 
 inline fn has_narrow_place(fields: Fields) -> Bool {
@@ -67,7 +77,7 @@ inline fn has_narrow_place(fields: Fields) -> Bool {
 // Adds a record to a block.
 pub inline fn encode(fields: Fields, order: Order, edit records: Buffer) {
   // With all of this known, the compiler drops most of the work.
-  is_usual = has_narrow_cents(fields)
+  is_usual = are_narrow(fields.money.cents)
     and has_narrow_place(fields)
     and fields.reference.size <= 96
     and fields.merchant.size <= 96
@@ -77,7 +87,7 @@ pub inline fn encode(fields: Fields, order: Order, edit records: Buffer) {
   }
 
   hint.cold_path()
-  cents_size = if has_narrow_cents(fields) { narrow_cents_size } else { 8 }
+  cents_size = if are_narrow(fields.money.cents) { narrow_cents_size } else { 8 }
   place_size = if has_narrow_place(fields) { narrow_place_size } else { 8 }
   write(fields, order, cents_size, place_size, edit records)
 }
@@ -97,12 +107,7 @@ inline fn write(
   text_at = if order == :by_reference { tail_at } else { tail_at + reference.size + 1 }
   trailer_at = text_at + time_text.size
   size = trailer_at + block.header_size(names_size)
-  (tag, cents) = if cents_size == 8 {
-    (u32(if money.cents < 0 { narrow_tag - 1 } else { narrow_tag + 1 }), u64.wrap(money.cents))
-  } else {
-    (u32(narrow_tag), u64(money.cents + narrow_cents_offset) << 32)
-  }
-
+  tag = u32(if cents_size == 8 { narrow_tag + money.cents.sign() } else { narrow_tag })
   flags = Int(fields.needs_quotes) * needs_quotes_flag
     + Int(fields.is_reference_in_other_file) * in_other_file_flag
 
@@ -111,7 +116,7 @@ inline fn write(
     if order == :by_reference { put_terminated(edit out, 0, reference) }
     put_terminated(edit out, merchant_at, merchant)
     out.store_le32(names_size - 3, money.currency | (tag << 24))
-    out.store_be64(names_size + 1, cents)
+    out.store_be64(names_size + 1, cents_to_word(money.cents, cents_size))
     out.store_be64(time_at, u64((time + time_offset) * 2 + Int(place_size == 8)))
     out.store_be64(time_at + 8, u64(fields.place * 4 + flags) << (64 - 8 * place_size))
     if order == :by_amount { put_terminated(edit out, tail_at, reference) }
@@ -180,12 +185,7 @@ pub inline fn Record.needs_quotes(self) -> Bool { @place_and_flags() & needs_quo
 
 pub inline fn Record.money(self) -> Money {
   bytes = @bytes[Int(@names_size) - 3..Int(@names_size) + 9]
-  cents = if @cents_size == 8 {
-    Int.wrap(bytes.load_be64(4))
-  } else {
-    Int(bytes.load_be32(4)) - narrow_cents_offset
-  }
-
+  cents = cents_from_word(bytes.load_be64(4), @cents_size)
   Money { currency: bytes.load_le32(0) & 0xff_ffff, cents }
 }
 
