@@ -29,3 +29,21 @@ test "it sorts so many records that their numbers take a third byte of each entr
 }
 
 test "it leaves sorted records in order" { expect_sorts(strings_after(3, 100).sorted()) }
+
+test "a record only stands out if no other begins as it does" {
+  strings = strings_after(3, 100)
+  var batch = Batch.new(), found = 0
+  for string in strings { block.add_record(edit batch.records, string) }
+  batch.sort(each(0, 3))
+  for position in 0..batch.count() {
+    record = batch.record(position)
+    for size in 0..=record.size {
+      if not batch.stands_out(position, size) { continue }
+      expect strings.count(string => string.starts_with(record[..size])) == 1
+      expect 0 < position < batch.count() - 1
+      found += 1
+    }
+  }
+
+  expect found > 0
+}

@@ -2,6 +2,7 @@
 // yet, so their buckets are those that would suit all the payments.
 import cores
 import ./batch { Batch }
+import ./block
 import ./budget { Budget, Dealing }
 import ./buffer { Buffer }
 import ./exports { Export }
@@ -9,7 +10,6 @@ import ./payment { Payment }
 import ./piles { Dealer }
 import ./records { Order }
 import ./splitters { Splitters }
-import ./block
 
 // With smaller blocks than this, it's better to have fewer and larger buckets.
 const min_block_bytes = 1 << 10

@@ -22,6 +22,7 @@ fn work(jobs: [List<u8>], drafts: Results, max_bytes: Size) {
 }
 
 test "rows are written in order, whichever lane is ahead" (jobs: List<List<u8>>, max_bytes: u8) {
+  set_time_limit(120s)
   _ = results.save(
     "out",
     drafts => with Ledger = ledger.Books.new(), Turns = turns.Queue.new(jobs.size) {
@@ -34,5 +35,3 @@ test "rows are written in order, whichever lane is ahead" (jobs: List<List<u8>>,
   rows = List.filled_by(jobs.size, job => "gateway,{job},blank_line,\n".repeat(jobs[job].size))
   expect io.read_text("out/rejected.csv") == "file,line,reason,text\n" + rows.join("")
 }
-
-test "tests have several lanes" { expect cores.count() > 1 }

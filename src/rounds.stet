@@ -4,7 +4,7 @@
 import cores
 import file_changes
 import io
-import ./buckets { Buckets, Plan }
+import ./buckets { Plan }
 import ./budget { Budget }
 import ./cursors { Cursor }
 import ./exports { Dealt, Export, Opened }
@@ -13,7 +13,7 @@ import ./outbox { Outbox }
 import ./piles { Pile, Writer }
 import ./records { Order }
 import ./results { Results }
-import ./totals { Outcome, Totals }
+import ./totals { Totals }
 import ./turns { Turns }
 import ./walk { Round, Walk }
 
@@ -47,7 +47,7 @@ type Run {
 fn run_rounds(take gateway: Export, take settlement: Export, job: Job, drafts: Results) {
   plan = Plan.of(gateway, settlement, job.budget)
   pieces = 1 + (gateway.size() + settlement.size()) / job.budget.reading.piece_bytes
-  lanes = List.filled_by(min(pieces, min(job.budget.cores, cores.count())), lane => lane)
+  lanes = List.filled_by(min(pieces, job.budget.cores), lane => lane)
   files = lanes.map(_ => file_changes.create_unnamed(job.folder))
   sides = [
     gateway.deal(plan, files, job.folder, drafts),

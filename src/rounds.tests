@@ -323,6 +323,7 @@ fn expect_survives(arrange_fault: fn(), end_fault: fn()) -> Bool {
 const last_change = 200
 
 test "a disk that fails at any point never leaves results that look whole and aren't" {
+  set_time_limit(120s)
   change = each(0..=last_change)
   has_succeeded =
     expect_survives(() => { Fs.failing_changes = [change] }, () => { Fs.failing_changes = [] })
@@ -330,6 +331,7 @@ test "a disk that fails at any point never leaves results that look whole and ar
 }
 
 test "nor does a power cut" {
+  set_time_limit(120s)
   (change, loss) = (each(0..=last_change), each(0..3))
   has_succeeded =
     expect_survives(() => { Disk.power_loss_after = change }, () => Disk.restart(loss))

@@ -22,7 +22,8 @@ def add(side, result, reference, case, cents, seconds):
 
 
 def merchant(case):
-    return f'Shop "{case % 1000}", Ltd'
+    # Lines with and without quotes take different paths.
+    return f'Shop "{case % 1000}", Ltd' if case % 2 == 0 else f"Shop {case % 1000}"
 
 
 def currency(case):
