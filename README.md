@@ -57,7 +57,15 @@ Where `reference_in_other_file` is `yes` on a probable or missing payment, the o
 reference with another merchant, currency or amount. That's often the explanation.
 
 totals.csv is written last, and the folder holds one whole run whenever it's there. The scratch files
-are on the same disk, so allow about four times the exports' combined size.
+are on the same disk, so allow about four times the exports' combined size. A pipe is copied there
+before it's read.
+
+## How it sorts
+A sample of both exports divides the references into ranges, called buckets. Every core parses a part
+of each export, and deals its payments into those buckets on disk. Each core then sorts and walks one
+bucket at a time, and the cores take turns to write, so the rows come out in order. The leftovers are
+dealt into buckets by merchant, currency and amount, for the other two rounds. A bucket that's too
+large for memory is merge sorted on disk. src/rounds.stet is the place to start reading.
 
 ## What's proved, and what's tested
 **Proved,** of the rules that decide each step of a walk along two sorted files of any length. They
@@ -69,15 +77,24 @@ see only three payments of each file, but their answers hold for the whole of it
 - The rule for round 3 only calls a payment missing if no partner is left for it, provided that the
   two files have been walked in step.
 
+Most exact matches don't go through the rule for round 1. A shortcut pairs two payments that agree
+when the sort has shown that neither has a copy, and that shortcut is only tested.
+
 **Checked on every run:** each currency's lines and cents in the results add back to those that were
 read. If they didn't, the program would stop before it put any result in place.
 
-**Only tested:** parsing, sorting, that the walk brings the right payments to those rules, where
-ambiguous groups begin and end, that each line lands in exactly one result, and that no round
-overrides an earlier one. Whole runs are compared with a slow model, and tried with a failing disk or
-a power cut at each write.
+**Only tested:** parsing, sorting, that the buckets and the walk bring the right payments to those
+rules, where ambiguous groups begin and end, that each line lands in exactly one result, and that no
+round overrides an earlier one. Whole runs are compared with a slow model, and byte for byte with the
+plain version in src/plain.tests. They're also tried with a failing disk or a power cut at each write.
 
-**Measured by hand,** on four cores with the default budget: two shuffled files of 10 million lines
-(660 MB each) take about 6 seconds, or 11 if no reference matches. Two of 100 million take about 90
-seconds and 128 MB. Memory stayed within a 32M budget with the longest lines, with every currency,
-and with millions of payments of one amount.
+**Measured by hand,** on four cores of a noisy machine, with the default budget:
+
+| Exports | Time | Memory |
+|-|-|-|
+| 10 million lines (760 MB) each, from `bench/month.py FOLDER` | 1.9 s, or 1.1 s at best | 40 MB |
+| 100 million lines (7 GB) each | 56 s | 92 MB |
+
+Memory stayed within a 32M budget with the longest lines, with every currency, and with millions of
+payments of one amount. Payments that share one reference, or whose references agree for over 256
+bytes, are in one bucket and get one core. So do leftovers of one merchant, currency and amount.
