@@ -1,6 +1,5 @@
 // A block is byte strings packed end to end, each after its size. They have the same form in memory
 // and in a scratch file, so they move between the two with one copy.
-import hint
 import ./buffer { Buffer, vector_size }
 
 // A header is the size in one byte, or else this mark and four more.
@@ -14,7 +13,6 @@ pub inline fn header_size(size: Int) -> Size {
 // Returns the offset and the size of the record whose header is at offset `at`.
 pub inline fn span_at(bytes: [u8], at: Size) -> (Size, u32) {
   if bytes[at] < long_mark { return (at + 1, bytes[at]) }
-  hint.cold_path()
   (at + max_header_size, bytes.load_le32(at + 1))
 }
 

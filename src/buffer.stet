@@ -1,6 +1,5 @@
 // Bytes with spare room after them. Short texts can then be copied a whole vector at a time, with
 // no regard for where they end, and a file can be read into it without zeroing it first.
-import hint
 import io
 import masks
 
@@ -24,10 +23,7 @@ pub inline fn Buffer.make_room(edit self, more: Size) {
 }
 
 // Zeroed bytes take memory whether or not they're used, so this adds few to spare.
-fn Buffer.grow(edit self, room: Int) {
-  hint.no_inline()
-  @bytes.grow_to(room + room / 16 + slack, 0)
-}
+fn Buffer.grow(edit self, room: Int) { @bytes.grow_to(room + room / 16 + slack, 0) }
 
 pub fn Buffer.add(edit self, more: [u8]) {
   @make_room(more.size)

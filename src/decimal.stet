@@ -1,7 +1,6 @@
 // Reads and writes numbers of up to eight digits, with all the digits in one word. The first digit
 // is the word's lowest byte. The multiplications work on several lanes at once, and are meant to
 // drop what runs off the top.
-import hint
 
 const zeros: u64 = 0x3030_3030_3030_3030
 
@@ -45,7 +44,6 @@ type Written = Int where 1 <= it <= max_size
 // number is shorter.
 pub inline fn put(edit out: [u8], at: Size, number: Int) -> Written {
   if 0 < number < 100_000_000 { return put_usual(edit out, at, u64(number)) }
-  hint.cold_path()
   put_unusual(edit out, at, number)
 }
 
@@ -65,7 +63,6 @@ inline fn put_usual(edit out: [u8], at: Size, number: u64) -> Written {
 }
 
 fn put_unusual(edit out: [u8], at: Size, number: Int) -> Written {
-  hint.no_inline()
   if -100_000_000 < number < 0 {
     out[at] = '-'
     return 1 + put_usual(edit out, at + 1, u64(-number))

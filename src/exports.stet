@@ -1,7 +1,6 @@
 // Reads an export, and deals its payments into buckets. The lanes take a section of it at a time.
 import cores
 import file_changes
-import hint
 import io
 import ./buckets { Plan }
 import ./buffer { Buffer }
@@ -281,7 +280,6 @@ simd fn Parsed.add_lines(
       @add_payment(found.fields, side)
       at += found.size
     } else {
-      hint.cold_path()
       at += @add_unusual(piece.bytes[at..], place, side, layout)
     }
 
@@ -300,7 +298,6 @@ simd fn Parsed.add_unusual(
   side: Side,
   layout: Layout,
 ) -> Size {
-  hint.no_inline()
   if @quick.read_quoted(bytes, place) is some(found) {
     @add_payment(found.fields, side)
     return found.size

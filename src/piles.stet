@@ -1,7 +1,6 @@
 // Deals records into buckets on disk. Each bucket fills a small block in memory, and full blocks go
 // to a scratch file. Each ends with a link to its bucket's block before, so the memory that this
 // takes doesn't grow with the file.
-import hint
 import io
 import ./buffer { Buffer, vector_size }
 import ./splitters { Splitters }
@@ -111,7 +110,6 @@ pub simd fn Dealer.deal(edit self, edit records: Buffer, edit writer: Writer) {
 inline fn Dealer.add(edit self, padded: [u8], size: u32, bucket: u32, edit writer: Writer) {
   edit filling = @fillings[bucket]
   if Int(filling.size) + size > @block_bytes {
-    hint.cold_path()
     filling.flush(edit @chains[bucket], edit writer)
     if size > @block_bytes { return writer.add(padded[..size], 1, edit @chains[bucket]) }
   }
@@ -131,7 +129,6 @@ inline fn Dealer.add(edit self, padded: [u8], size: u32, bucket: u32, edit write
 }
 
 fn Filling.flush(edit self, edit chain: Chain, edit writer: Writer) {
-  hint.no_inline()
   if @count > 0 { writer.add(@block[..@size], @count, edit chain) }
   (@size, @count) = (0, 0)
 }

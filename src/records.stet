@@ -12,7 +12,6 @@
 // - The time's last bit is set if the place is wide.
 // - The place ends with two flags.
 // - The time's text is left out if it can be written again from the time.
-import hint
 import ./block { long_mark }
 import ./buffer { Buffer, Padded, slack }
 import ./payment { Micros, Money, Payment }
@@ -86,7 +85,6 @@ pub inline fn encode(fields: Fields, order: Order, edit records: Buffer) {
     return write(fields, order, narrow_cents_size, narrow_place_size, edit records)
   }
 
-  hint.cold_path()
   cents_size = if are_narrow(fields.money.cents) { narrow_cents_size } else { 8 }
   place_size = if has_narrow_place(fields) { narrow_place_size } else { 8 }
   write(fields, order, cents_size, place_size, edit records)
@@ -155,7 +153,6 @@ pub inline fn Record.usual_at(records: Buffer, at: Size) -> Record? {
 // Returns the record whose header is at offset `at`.
 pub inline fn Record.at(records: Buffer, at: Size) -> Record {
   if Record.usual_at(records, at) is some(record) { return record }
-  hint.cold_path()
   (start, size) = block.span_at(records.bytes, at)
   bytes = records.bytes[start..]
   last = bytes[Int(size) - 1]

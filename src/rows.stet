@@ -1,6 +1,5 @@
 // Formats the rows of the result files. A line is counted in the same call that writes its row, so
 // the totals describe the files.
-import hint
 import ./buffer { Buffer, Padded, vector_size }
 import ./decimal
 import ./lines { Rejection }
@@ -160,7 +159,6 @@ inline fn put_names(edit out: [u8], record: Record) -> Size {
 }
 
 fn put_names_singly(edit out: [u8], record: Record) -> Size {
-  hint.no_inline()
   fields = record.fields(:by_reference)
   var at = put_name(edit out, 0, fields.reference, fields.needs_quotes)
   at = put_name(edit out, at, fields.merchant, fields.needs_quotes)

@@ -1,5 +1,4 @@
 // Counts lines and cents for each currency: once as they're read, and again as they're written.
-import hint
 import ./payment { Currency, Money, Side }
 
 pub type Outcome = exact | probable | ambiguous | missing | rejected
@@ -63,13 +62,11 @@ inline fn Postings.add(edit self, side: Side, heading: Int, money: Money?) {
     slot.lines += 1
     slot.cents = sum
   } else {
-    hint.cold_path()
     @add_new(index, Posting { id, lines: 1, cents })
   }
 }
 
 fn Postings.add_new(edit self, index: Int, posting: Posting) {
-  hint.no_inline()
   if @slots[index].lines == 0 { @slots[index] = posting } else { @others.push(posting) }
 }
 
