@@ -1,0 +1,103 @@
+#!/usr/bin/env python3
+"""Runs the built program on pipes, whose results have to be those of the same bytes in files."""
+import filecmp
+import itertools
+import os
+import random
+import shutil
+import subprocess
+import threading
+
+HEADER = b"reference,merchant,currency,amount,time"
+REST = b",m,USD,1,2027-01-05T12:00:00Z"
+MAX_LINE = (32 << 20) // 512
+NAMES = [f"{name}.csv" for name in "exact probable ambiguous missing rejected totals".split()]
+
+
+def export(seed, count, ending):
+    rng = random.Random(seed)
+    lines = [HEADER]
+    for _ in range(count):
+        number = rng.randrange(count)
+        stamp = b"2027-01-05T12:%02d:%02dZ" % (rng.randrange(60), rng.randrange(60))
+        line = b"r%d,m,USD,%d,%s" % (number, number % (1 + count // 9), stamp)
+        lines.append(line if rng.random() < 0.99 else rng.choice([b"", b"junk", REST]))
+    return ending.join(lines)
+
+
+def in_chunks(text, sizes):
+    at = 0
+    for size in itertools.cycle(sizes):
+        if at >= len(text):
+            return
+        yield text[at : at + size]
+        at += size
+
+
+def feed(path, chunks):
+    with open(path, "wb", buffering=0) as pipe:
+        try:
+            for chunk in chunks:
+                pipe.write(chunk)
+        except BrokenPipeError:
+            pass  # The run has refused the export.
+
+
+def run(gateway, settlement, folder):
+    shutil.rmtree(folder, ignore_errors=True)
+    command = [os.environ["PROGRAM"], gateway, settlement, "-o", folder, "-m", "32M"]
+    ended = subprocess.run(command, capture_output=True, timeout=120)
+    return ended.returncode, ended.stdout, ended.stderr, sorted(os.listdir(folder))
+
+
+def run_on_pipes(gateway, settlement):
+    feeders = [
+        threading.Thread(target=feed, args=each, daemon=True)
+        for each in [("gateway.pipe", gateway), ("settlement.pipe", settlement)]
+    ]
+    for feeder in feeders:
+        feeder.start()
+    ended = run("gateway.pipe", "settlement.pipe", "piped")
+    for feeder in feeders:
+        feeder.join()
+    return ended
+
+
+def expect_same_as_files(gateway, settlement, sizes, exit_code):
+    feed("gateway.csv", [gateway])
+    feed("settlement.csv", [settlement])
+    expected = run("gateway.csv", "settlement.csv", "filed")
+    found = run_on_pipes(in_chunks(gateway, sizes), in_chunks(settlement, sizes[::-1]))
+    assert found == expected and found[0] == exit_code, (found, expected)
+    assert found[3] == ([] if exit_code == 2 else sorted(NAMES)), found
+    for name in found[3]:
+        assert filecmp.cmp(f"piped/{name}", f"filed/{name}", shallow=False), name
+    return found
+
+
+os.mkfifo("gateway.pipe")
+os.mkfifo("settlement.pipe")
+
+# Many buckets' worth, in writes that end anywhere. The settlement's last line has no ending.
+large = export(1, 200_000, b"\n") + b"\n", export(2, 200_000, b"\r\n")
+summary = expect_same_as_files(*large, [1, 4095, 70_001, 37], 1)[1]
+counts = [row.replace(b",", b"").split()[1:] for row in summary.splitlines()[1:]]
+assert all(int(count) > 0 for row in counts for count in row), "some result has no lines"
+assert [sum(map(int, column)) for column in zip(*counts)] == [200_000, 200_000]
+
+expect_same_as_files(export(3, 300, b"\r\n"), export(4, 300, b"\n"), [1], 1)
+expect_same_as_files(HEADER, HEADER + b"\r\n", [7], 0)
+
+# The copy stops in a line that's too long, and mustn't make a shorter line of it or drop the rest.
+before = HEADER + b"\na" + REST + b"\n"
+for size, after in itertools.product([MAX_LINE, MAX_LINE + 1, 3 * MAX_LINE], [b"", b"\n"]):
+    text = before + (REST + after).rjust(size, b"r") + (b"z" + REST if after else b"")
+    for sizes in [[1000], [MAX_LINE], [len(before) + MAX_LINE, 1]]:
+        ended = expect_same_as_files(text, text, sizes, 0 if size <= MAX_LINE else 2)
+        assert size <= MAX_LINE or b"gateway file: line 3 is too long" in ended[2], ended
+
+# Nor may a line that goes on and on fill the disk.
+endless = itertools.chain([before], itertools.repeat(b"r" * 4096, 1 << 16))
+ended = run_on_pipes([before], endless)
+assert ended[0] == 2 and b"settlement file: line 3 is too long" in ended[2], ended
+assert next(endless, None), "all of the line was read"
