@@ -1,8 +1,10 @@
 import random
+import sim
+import tasks
 
 fn expect_sorts(strings: [List<u8>], depth: Size = 0) {
   var batch = Batch.new()
-  for string in strings { block.add_record(edit batch.records, string) }
+  for string in strings { batch.add_record(string) }
   batch.sort(depth)
   expect List.filled_by(batch.count(), position => copy batch.record(position)) == strings.sorted()
 }
@@ -33,7 +35,7 @@ test "it leaves sorted records in order" { expect_sorts(strings_after(3, 100).so
 test "a record only stands out if no other begins as it does" {
   strings = strings_after(3, 100)
   var batch = Batch.new(), found = 0
-  for string in strings { block.add_record(edit batch.records, string) }
+  for string in strings { batch.add_record(string) }
   batch.sort(each(0, 3))
   for position in 0..batch.count() {
     record = batch.record(position)
@@ -46,4 +48,23 @@ test "a record only stands out if no other begins as it does" {
   }
 
   expect found > 0
+}
+
+fn batch_of(strings: [Str]) -> Batch {
+  var batch = Batch.new()
+  for string in strings { batch.add_record(string) }
+  batch
+}
+
+test "it stops if records don't agree, or aren't in order, as it was told" {
+  sim.allow_panics(2)
+  expect tasks.isolated(() => {
+    var batch = batch_of(["ab", "ac", "ba"])
+    batch.sort(1)
+  }) fails tasks.StopReport { .. }
+
+  expect tasks.isolated(() => {
+    var batch = batch_of(["a", "c", "b"])
+    batch.keep_order()
+  }) fails tasks.StopReport { .. }
 }

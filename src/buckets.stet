@@ -29,7 +29,7 @@ fn bucket_count(dealing: Dealing, export_bytes: Int) -> Size {
 fn Buckets.of(samples: [Sample], order: Order, dealing: Dealing, export_bytes: Int) -> Buckets {
   bytes = samples.sum(share => share.keys(order).size)
   var sample = Batch.with_room(bytes, samples.sum(share => share.count))
-  for share in samples { sample.records.add(share.keys(order)) }
+  for share in samples { sample.add(share.keys(order)) }
   splitters = Splitters.of(sample, bucket_count(dealing, export_bytes))
   block_bytes = min(dealing.memory_bytes / splitters.buckets(), dealing.block_bytes)
   Buckets { splitters, block_bytes }

@@ -52,16 +52,18 @@ pub fn Cursor.prepare_for(edit self, piles: [Pile]) -> Size {
 // Starts on a bucket, whose records agree on their first `depth` bytes. `files` has each lane's.
 pub fn Cursor.load(edit self, files: [io.File], piles: [Pile], bucket: Size, depth: Size) {
   @on_disk = none
-  @batch.records.clear()
+  @batch.clear()
   (bytes, _) = @size_in_memory(piles, bucket) else {
     sorted = @sort_on_disk(files, piles, bucket)
     return @start_on_disk(sorted)
   }
 
-  @batch.records.make_room(bytes)
-  for pile in piles {
-    pile.chains[bucket].read(files[pile.lane], edit @batch.records, _ => {})
-  }
+  @batch.edit_records((edit records) => {
+    records.make_room(bytes)
+    for pile in piles {
+      pile.chains[bucket].read(files[pile.lane], edit records, _ => {})
+    }
+  })
 
   @batch.sort(depth)
   (@at, @refill_at) = (0, Int.max_value())
@@ -85,7 +87,7 @@ fn Cursor.start_on_disk(edit self, take sorted: Sorted) {
     kept: RunFile.create(@folder, @limits.buffer_bytes),
   }
 
-  @batch.records.clear()
+  @batch.clear()
   @batch.keep_order()
   (@at, @refill_at) = (0, 0)
   @refill()
@@ -101,15 +103,15 @@ pub fn Cursor.refill(edit self) {
   on_disk.save_kept(@batch)
   first = max(@at - 1, 0)
   staying = List.filled_by(@batch.count() - first, index => copy @batch.record(first + index))
-  edit records = @batch.records
-  records.clear()
-  for record in staying { block.add_record(edit records, record) }
-
   var count = staying.size
-  while (count < 3 or records.size < @limits.buffer_bytes)
-      and on_disk.stream.move_to(edit records) {
-    count += 1
-  }
+  @batch.edit_records((edit records) => {
+    records.clear()
+    for record in staying { block.add_record(edit records, record) }
+    while (count < 3 or records.size < @limits.buffer_bytes)
+        and on_disk.stream.move_to(edit records) {
+      count += 1
+    }
+  })
 
   @batch.keep_order()
   @at -= first

@@ -1,13 +1,12 @@
 import file_changes
 import system { FakeDisk }
 import ./batch { Batch }
-import ./block
 
 with Fs, Disk, FileInfo, FileControl = FakeDisk.new()
 
 fn batch_of(strings: [List<u8>]) -> Batch {
   var batch = Batch.new()
-  for string in strings { block.add_record(edit batch.records, string) }
+  for string in strings { batch.add_record(string) }
   batch
 }
 
@@ -20,7 +19,7 @@ fn deal(
 ) -> Pile {
   var writer = Writer.new(file, write_bytes), dealer = Dealer.new(splitters, block_bytes)
   var batch = batch_of(strings)
-  dealer.deal(edit batch.records, edit writer)
+  batch.edit_records((edit records) => dealer.deal(edit records, edit writer))
   pile = dealer.finish(0, edit writer)
   writer.finish()
   pile
@@ -40,7 +39,7 @@ test "sorting each bucket sorts them all, and piles can share a file" (
     var sorted = List<List<u8>>()
     for chain in pile.chains {
       var bucket = Batch.new()
-      chain.read(file, edit bucket.records, _ => {})
+      bucket.edit_records((edit records) => chain.read(file, edit records, _ => {}))
       bucket.sort()
       expect chain.count == bucket.count() and chain.bytes == bucket.records.size
       for position in 0..bucket.count() { sorted.push(bucket.record(position)) }

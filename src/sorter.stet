@@ -32,7 +32,7 @@ pub fn Sorter.add(edit self, records: [u8], edit held: Batch) {
       @spill(edit held)
     }
 
-    held.records.add(records[at..at + size])
+    held.add(records[at..at + size])
     @count += 1
     at += size
   }
@@ -47,7 +47,7 @@ fn Sorter.spill(edit self, edit held: Batch) {
   }
 
   @file.end_run()
-  held.records.clear()
+  held.clear()
   @count = 0
 }
 

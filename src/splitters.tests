@@ -2,13 +2,13 @@ import random
 
 fn splitters_of(keys: [List<u8>], buckets: Size) -> Splitters {
   var sample = Batch.new()
-  for key in keys { block.add_record(edit sample.records, key) }
+  for key in keys { sample.add_record(key) }
   Splitters.of(sample, buckets)
 }
 
 fn Splitters.bucket_of(self, record: [u8]) -> Size {
   var batch = Batch.new()
-  block.add_record(edit batch.records, record)
+  batch.add_record(record)
   @next_group(batch.records.filled(), 0).buckets[0]
 }
 

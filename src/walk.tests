@@ -43,7 +43,7 @@ fn first_round(gateway: [(Str, Int)], settlement: [(Str, Int)]) -> List<Text> {
   var found = text.lines().map(row => row.utf8_lossy())
   for side in Side.all {
     var left = Batch.new()
-    left.records = walk.leftovers[Int(side)]
+    left.add(walk.leftovers[Int(side)].filled())
     left.keep_order()
     for position in 0..left.count() {
       payment = Record.at(left.records, left.start(position)).fields(:by_amount)
