@@ -1,8 +1,10 @@
 // Sorts a block of records in memory, on one core. Each record has an entry of 64 bits, with a few
 // of its bytes above its number. A vector sort orders those, then each set of ties by the next few
 // bytes, and so on, so it seldom has to follow an entry to its record.
+part proofs/batch
+
 import sorted/numbers
-import ./block { record_at, size_at, word_at }
+import ./block { agree, end_at, record_at, size_at, string_at, word_at, word_of }
 import ./buffer { Buffer }
 
 // The memory that a record takes beside its bytes.
@@ -22,6 +24,13 @@ pub type Batch {
   entries: List<u64> = [],
   kept: List<u32> = [],  // positions in the order
 }
+  // The records are in order.
+  claim is_sorted(@records.bytes, @entries)
+  claim every position in 0..@entries.size { is_marked_truly(@records.bytes, @entries, position) }
+  claim every index, position in @kept { index <= position < @entries.size }
+  claim every later in 0..@kept.size {
+    every earlier in 0..later { @kept[earlier] < @kept[later] }
+  }
 
 pub fn Batch.new() -> Batch { Batch { records: Buffer.new() } }
 
@@ -48,6 +57,11 @@ pub fn Batch.add_record(edit self, record: [u8]) {
   @edit_records((edit records) => block.add_record(edit records, record))
 }
 
+// The record that's at `position` in the order, for proofs.
+pub spec fn Batch.string(self, position: Int) -> [u8] {
+  if 0 <= position < @entries.size { string_for(@records.bytes, @entries[position]) } else { [] }
+}
+
 pub inline fn Batch.count(self) -> Size { @entries.size }
 
 // Returns the offset of the header of the record that's at `position` in the order.
@@ -60,6 +74,12 @@ pub inline fn Batch.record(self, position: Size) -> [u8] {
 // Whether the entries alone show that no other record begins with this one's first `size` bytes.
 // It's false for the first and last records, whose neighbors may not be in the batch.
 pub inline fn Batch.stands_out(self, position: Size, size: Size) -> Bool {
+  claim if result and size < u32.max_value() {
+    0 < position < @count() - 1
+      and not agree(@string(position - 1), @string(position), size)
+      and not agree(@string(position), @string(position + 1), size)
+  }
+
   Int(@entries[position] >> 32) <= size
 }
 
@@ -84,13 +104,23 @@ pub fn Batch.each_kept<E>(self, visit: fn([u8]) fails E) {
 
 // The records get new neighbors, so none stands out afterward.
 pub fn Batch.drop_unkept(edit self) {
-  for index, position in @kept { @entries[index] = @entries[position] | unknown }
+  spec all = @entries
+  for index, position in @kept {
+    invariant @entries.size == all.size and every i in index..all.size { @entries[i] == all[i] }
+    invariant every i in 0..index { @entries[i] == all[@kept[i]] | unknown }
+
+    @entries[index] = @entries[position] | unknown
+  }
+
   @entries.truncate(@kept.size)
+  proof kept_are_sorted(@records.bytes, all, @kept, @entries)
   @kept.clear()
 }
 
 // For records that are in order already, which it checks.
 pub fn Batch.keep_order(edit self) {
+  claim @has_each_record_once() and identical(@records, old @records)
+
   @kept.clear()
   mask = load_entries(@records, 0, edit @starts, edit @entries)
   source = Source { bytes: @records.bytes, starts: @starts, mask }
@@ -100,10 +130,14 @@ pub fn Batch.keep_order(edit self) {
 
 // Sorts records that agree on their first `depth` bytes, which it checks.
 pub fn Batch.sort(edit self, depth: Size = 0) {
+  claim @has_each_record_once() and identical(@records, old @records)
+
   @kept.clear()
   mask = load_entries(@records, depth, edit @starts, edit @entries)
   source = Source { bytes: @records.bytes, starts: @starts, mask }
+  spec loaded = @entries
   source.sort_by_words(edit @entries, depth)
+  proof permutation_map(@entries, loaded, entry => entry & mask)
   source.finish_entries(edit @entries, depth)
 }
 
@@ -114,6 +148,11 @@ simd fn load_entries(
   edit starts: List<u32>,
   edit entries: List<u64>,
 ) -> u64 {
+  claim is_mask(result) and are_starts(records.bytes, records.size, starts)
+  claim numbers_of(entries, result) == counting(starts.size)
+  claim Source { bytes: records.bytes, starts, mask: result }.holds_words(entries, depth)
+  claim Source { bytes: records.bytes, starts, mask: result }.all_agree(entries, depth)
+
   bytes = records.filled()
   starts.clear()
   entries.clear()
@@ -121,8 +160,16 @@ simd fn load_entries(
   shared = record_at(bytes, 0)[..depth]
   var at = 0
   while at < bytes.size {
+    invariant at <= bytes.size and entries.size == starts.size
+    invariant are_starts(records.bytes, at, starts)
+    invariant every i in 0..starts.size {
+      string_at(records.bytes, starts[i]).starts_with(shared)
+        and entries[i] == word_of(string_at(records.bytes, starts[i]), depth)
+    }
+
     bytes.prefetch(at + 2048)
     record = record_at(bytes, at)
+    prove record == string_at(records.bytes, at) and end_at(bytes, at) == end_at(records.bytes, at)
     if not record.starts_with(shared) { panic("a bucket's records begin alike") }
     starts.push(u32(at))
     entries.push(word_at(record, depth))
@@ -130,28 +177,60 @@ simd fn load_entries(
   }
 
   mask = (u64(1) << entries.size.bit_width()) - 1
-  for number, edit entry in entries { entry = (entry & ~mask) | u64(number) }
+  prove is_mask(mask) and entries.size <= mask
+  spec words = entries
+  for number, edit entry in entries {
+    invariant every i in number..entries.size { entries[i] == words[i] }
+    invariant every i in 0..number {
+      entries[i] & mask == i and entries[i] & ~mask == words[i] & ~mask
+    }
+
+    proof joined_parts(entry, u64(number), mask)
+    entry = (entry & ~mask) | u64(number)
+  }
+
+  prove every i in 0..entries.size { numbers_of(entries, mask)[i] == counting(starts.size)[i] }
   mask
 }
 
 data Source { bytes: [u8], starts: [u32], mask: u64 }
 
-inline fn Source.record(self, entry: u64) -> [u8] { record_at(@bytes, @starts[Int(entry & @mask)]) }
+inline fn Source.record(self, entry: u64) -> [u8] {
+  claim result == @string(entry & @mask)
+
+  record_at(@bytes, @starts[Int(entry & @mask)])
+}
 
 // Each entry becomes its record's start, below how many bytes set it apart from its neighbors.
 fn Source.finish_entries(self, edit entries: [u64], depth: Size) {
+  proved require is_mask(@mask), @holds_words(entries, depth), @is_in_order(entries)
+  proved require is_permutation(numbers_of(entries, @mask), counting(@starts.size))
+  claim is_sorted(@bytes, entries) and is_permutation(starts_of(entries), @starts)
+  claim every position in 0..entries.size { is_marked_truly(@bytes, entries, position) }
+
+  spec sorted = entries
   (apart, mask) = (u64(depth + 8) << 32, @mask)
   var differs_before = false
   for position in 0..entries.size {
+    invariant every i in position..entries.size { entries[i] == sorted[i] }
+    invariant differs_before == differs_at(sorted, position, mask)
+    invariant every i in 0..position { @is_finished(entries[i], sorted, i, depth) }
+
     entry = entries[position]
     differs_after = entries.get(position + 1) is some(next) and entry ^ next > mask
+    prove differs_after == differs_at(sorted, position + 1, mask)
     bytes = if differs_before & differs_after { apart } else { unknown }
     entries[position] = bytes | @starts[Int(entry & mask)]
+    prove @is_finished(entries[position], sorted, position, depth)
     differs_before = differs_after
   }
+
+  proof finished_entries_are_true(self, sorted, entries, depth)
 }
 
 fn Source.check_order(self, entries: [u64]) {
+  claim @is_in_order(entries)
+
   for position in 1..entries.size {
     if @record(entries[position]).less(@record(entries[position - 1])) {
       panic("a merge gives its records in order")
@@ -161,30 +240,95 @@ fn Source.check_order(self, entries: [u64]) {
 
 // Sorts entries that hold their records' bytes from `depth` on. They still hold those afterward.
 fn Source.sort_by_words(self, edit entries: [u64], depth: Size) {
+  proved require is_mask(@mask), @holds_words(entries, depth), @all_agree(entries, depth)
+  claim is_permutation(entries, old entries) and @is_in_order(entries)
+
   numbers.sort_u64s(edit entries)
+  spec by_word = entries
+  proof words_rise(by_word, @mask)
+  proof reordering_keeps_words(self, old entries, by_word, depth)
   mask = @mask
   var end = 1
   while end < entries.size {
+    invariant is_permutation(entries, by_word) and entries.size == by_word.size
+    invariant every i in 0..entries.size { entries[i] & ~mask == by_word[i] & ~mask }
+    invariant end > entries.size or end == 1 or by_word[end - 2] & ~mask != by_word[end - 1] & ~mask
+    invariant @are_ties_in_order(entries, end - 1)
+
     start = end - 1
     word = entries[start] & ~mask
-    while end < entries.size and entries[end] & ~mask == word { end += 1 }
-    if end - start > 1 {
-      @sort_ties(edit entries[start..end], depth + mask.leading_zeros() / 8)
-      for edit entry in entries[start..end] { entry = word | (entry & mask) }
+    while end < entries.size and entries[end] & ~mask == word {
+      invariant every i in start..end { entries[i] & ~mask == word }
+
+      end += 1
     }
 
+    spec before = entries
+    proof reordering_keeps_words(self, by_word, entries, depth)
+    proof part_keeps_words(self, entries, start, end, depth)
+    if end - start > 1 { @sort_run(edit entries[start..end], word, depth) }
+    proof run_is_added(self, before, entries, start, end)
     end += 1
   }
+
+  proof reordering_keeps_words(self, by_word, entries, depth)
+  proof words_decide(self, entries, depth)
+}
+
+// Sorts entries that all hold `word`.
+inline fn Source.sort_run(self, edit entries: [u64], word: u64, depth: Size) {
+  proved require is_mask(@mask), @holds_words(entries, depth), @all_agree(entries, depth)
+  proved require every entry in entries { entry & ~@mask == word }
+  claim is_permutation(entries, old entries) and @is_in_order(entries)
+  claim every entry in entries { entry & ~@mask == word }
+
+  proof ties_agree_further(self, entries, word, depth)
+  @sort_ties(edit entries, depth + @mask.leading_zeros() / 8)
+  spec sorted = entries
+  for at, edit entry in entries {
+    invariant every i in at..entries.size { entries[i] == sorted[i] }
+    invariant every i in 0..at {
+      entries[i] & ~@mask == word and entries[i] & @mask == sorted[i] & @mask
+    }
+
+    prove word & @mask == 0
+    entry = word | (entry & @mask)
+  }
+
+  prove numbers_of(entries, @mask) == numbers_of(sorted, @mask)
+  proof same_numbers_same_entries(entries, old entries, word, @mask)
 }
 
 fn Source.sort_ties(self, edit entries: [u64], depth: Size) {
+  proved require is_mask(@mask), @all_agree(entries, depth)
+  claim is_permutation(numbers_of(entries, @mask), numbers_of(old entries, @mask))
+  claim @is_in_order(entries)
+
   if entries.size <= max_compared or depth >= max_depth_bytes {
-    return entries.sort_with((a, b) => @record(a).less(@record(b)))
+    entries.sort_with((a, b) => @record(a).less(@record(b)))
+    proof permutation_map(entries, old entries, entry => entry & @mask)
+    return
   }
 
-  for edit entry in entries {
+  for at, edit entry in entries {
+    invariant every i in at..entries.size { entries[i] == (old entries)[i] }
+    invariant every i in 0..at { entries[i] & @mask == (old entries)[i] & @mask }
+    invariant every i in 0..at {
+      entries[i] & ~@mask == word_of(@string((old entries)[i] & @mask), depth) & ~@mask
+    }
+
+    proof joined_parts(word_of(@string(entry & @mask), depth), entry & @mask, @mask)
     entry = (word_at(@record(entry), depth) & ~@mask) | (entry & @mask)
   }
 
+  spec loaded = entries
+  prove numbers_of(loaded, @mask) == numbers_of(old entries, @mask)
+  prove every i in 0..entries.size {
+    every j in 0..entries.size {
+      agree(@string(entries[i] & @mask), @string(entries[j] & @mask), depth)
+    }
+  }
+
   @sort_by_words(edit entries, depth)
+  proof permutation_map(entries, loaded, entry => entry & @mask)
 }
