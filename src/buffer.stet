@@ -46,8 +46,14 @@ pub inline fn Padded.of(text: [u8]) -> Padded { Padded { bytes: text, size: text
 
 pub inline fn Padded.text(self) -> [u8] { @bytes[..@size] }
 
+// The same, for proofs.
+pub spec fn Padded.string(self) -> [u8] { @bytes[..min(@size, @bytes.size)] }
+
 // This may change up to a vector of bytes after the copy.
 pub inline fn Padded.copy_to(self, edit out: [u8], at: Size) {
+  claim @size <= @bytes.size and at + @size <= out.size
+  claim out[..at] == (old out)[..at] and out[at..at + @size] == @string()
+
   if @size <= 32 <= @bytes.size {
     out[at..at + 32].copy_from(@bytes[..32])
   } else {
@@ -56,6 +62,8 @@ pub inline fn Padded.copy_to(self, edit out: [u8], at: Size) {
 }
 
 pub inline fn Padded.equals(self, other: Padded) -> Bool {
+  claim result == (@size == other.size and @string() == other.string())
+
   if @size != other.size { return false }
   if @size >= vector_size or min(@bytes.size, other.bytes.size) < vector_size {
     return @text() == other.text()

@@ -12,7 +12,9 @@
 // - The time's last bit is set if the place is wide.
 // - The place ends with two flags.
 // - The time's text is left out if it can be written again from the time.
-import ./block { long_mark }
+part proofs/records
+
+import ./block { byte_of, end_at, long_mark, string_at }
 import ./buffer { Buffer, Padded, slack }
 import ./payment { Micros, Money, Payment }
 import ./stamps
@@ -57,16 +59,34 @@ const narrow_place_size = 5
 
 inline fn are_narrow(cents: Int) -> Bool { -narrow_cents_offset <= cents < narrow_cents_offset }
 
-// The cents are in the word's top `size` bytes.
-inline fn cents_to_word(cents: Int, size: Int) -> u64 {
+// Returns a number of `size` bytes.
+inline fn cents_to_number(cents: Int, size: Int) -> u64 {
   require size == 8 or are_narrow(cents)
-  claim cents_from_word(result, size) == cents by bits
+  claim cents_from_number(result, size) == cents by bits
 
-  if size == 8 { u64.wrap(cents) } else { u64(cents + narrow_cents_offset) << 32 }
+  if size == 8 { u64.wrap(cents) } else { u64(cents + narrow_cents_offset) }
 }
 
-inline fn cents_from_word(word: u64, size: Int) -> Int {
-  if size == 8 { Int.wrap(word) } else { Int(word >> 32) - narrow_cents_offset }
+inline fn cents_from_number(number: u64, size: Int) -> Int {
+  if size == 8 { Int.wrap(number) } else { Int(u32.wrap(number)) - narrow_cents_offset }
+}
+
+// Writes a number of `size` bytes, and may change eight.
+inline fn put_number(edit out: [u8], at: Size, number: u64, size: Int) {
+  proved require size == 4 or size == 5 or size == 8
+  claim at + 8 <= out.size and out[..at] == (old out)[..at] and number_of(out, at, size) == number
+
+  out.store_be64(at, number << (64 - 8 * size))
+  proof top_of_word(out, at, size)
+}
+
+inline fn number_at(bytes: [u8], at: Size, size: Int) -> u64 {
+  proved require size == 4 or size == 5 or size == 8
+  claim result == number_of(bytes, at, size)
+
+  word = bytes.load_be64(at)
+  proof top_of_word(bytes, at, size)
+  word >> (64 - 8 * size)
 }
 
 inline fn has_narrow_place(fields: Fields) -> Bool {
@@ -75,6 +95,8 @@ inline fn has_narrow_place(fields: Fields) -> Bool {
 
 // Adds a record to a block.
 pub inline fn encode(fields: Fields, order: Order, edit records: Buffer) {
+  claim adds_record(old records, records, fields, order)
+
   // With all of this known, the compiler drops most of the work.
   is_usual = are_narrow(fields.money.cents)
     and has_narrow_place(fields)
@@ -97,34 +119,95 @@ inline fn write(
   place_size: Int,
   edit records: Buffer,
 ) {
-  Fields { reference, merchant, money, time, time_text, .. } = fields
+  proved require are_sizes_for(fields, cents_size, place_size)
+  claim adds_record(old records, records, fields, order)
+
+  Fields { reference, merchant, time_text, .. } = fields
   merchant_at = if order == :by_reference { reference.size + 1 } else { 0 }
   names_size = merchant_at + merchant.size + 1 + 3
-  time_at = names_size + 1 + cents_size
-  tail_at = time_at + 8 + place_size
+  tail_at = names_size + 1 + cents_size + 8 + place_size
   text_at = if order == :by_reference { tail_at } else { tail_at + reference.size + 1 }
   trailer_at = text_at + time_text.size
   size = trailer_at + block.header_size(names_size)
+
+  // Each part may spill over the next, so they're written in order.
+  spec var record: [u8] = []
+  block.add_with(edit records, size, (edit out) => {
+    put_names(edit out, fields, order)
+    spec named = out
+    put_numbers(edit out, names_size, fields, cents_size, place_size)
+    spec numbered = out
+    put_tail(edit out, tail_at, fields, order)
+    spec tailed = out
+    put_trailer(edit out, trailer_at, names_size)
+    proof parts_read_back(named, numbered, tailed, out, fields, order, cents_size, place_size)
+    spec record = out[..size]
+  })
+
+  prove string_at(records.bytes, old records.size) == record
+}
+
+inline fn put_names(edit out: [u8], fields: Fields, order: Order) {
+  claim appears_at(out, names_for(fields, order), 0)
+    and fields.merchant.size <= fields.merchant.bytes.size
+  claim order == :by_amount or fields.reference.size <= fields.reference.bytes.size
+
+  merchant_at = if order == :by_reference { fields.reference.size + 1 } else { 0 }
+  if order == :by_reference { put_terminated(edit out, 0, fields.reference) }
+  put_terminated(edit out, merchant_at, fields.merchant)
+}
+
+// Writes from the currency to the place.
+inline fn put_numbers(
+  edit out: [u8],
+  names_size: Size,
+  fields: Fields,
+  cents_size: Int,
+  place_size: Int,
+) {
+  proved require are_sizes_for(fields, cents_size, place_size)
+  claim has_numbers(out, names_size, fields, cents_size, place_size)
+  claim out[..names_size - 3] == (old out)[..names_size - 3]
+
+  Fields { money, time, place, .. } = fields
+  time_at = names_size + 1 + cents_size
   tag = u32(if cents_size == 8 { narrow_tag + money.cents.sign() } else { narrow_tag })
   flags = Int(fields.needs_quotes) * needs_quotes_flag
     + Int(fields.is_reference_in_other_file) * in_other_file_flag
+  out.store_le32(names_size - 3, money.currency | (tag << 24))
+  prove currency_at(out, names_size) == money.currency and out[names_size] == tag
+  put_number(edit out, names_size + 1, cents_to_number(money.cents, cents_size), cents_size)
+  spec with_cents = out
+  put_number(edit out, time_at, u64((time + time_offset) * 2 + Int(place_size == 8)), 8)
+  spec with_time = out
+  put_number(edit out, time_at + 8, u64(place * 4 + flags), place_size)
+  prove out[names_size + 1..time_at] == with_cents[names_size + 1..time_at]
+  prove out[time_at..time_at + 8] == with_time[time_at..time_at + 8]
+}
 
-  // Each part may spill over the next, so they're written in order.
-  block.add_with(edit records, size, (edit out) => {
-    if order == :by_reference { put_terminated(edit out, 0, reference) }
-    put_terminated(edit out, merchant_at, merchant)
-    out.store_le32(names_size - 3, money.currency | (tag << 24))
-    out.store_be64(names_size + 1, cents_to_word(money.cents, cents_size))
-    out.store_be64(time_at, u64((time + time_offset) * 2 + Int(place_size == 8)))
-    out.store_be64(time_at + 8, u64(fields.place * 4 + flags) << (64 - 8 * place_size))
-    if order == :by_amount { put_terminated(edit out, tail_at, reference) }
-    if time_text.size > 0 { time_text.copy_to(edit out, text_at) }
-    if names_size >= long_mark { out.store_le32(trailer_at, u32(names_size)) }
-    out[size - 1] = u8(min(names_size, long_mark))
-  })
+inline fn put_tail(edit out: [u8], at: Size, fields: Fields, order: Order) {
+  proved require at <= out.size
+  claim appears_at(out, tail_for(fields, order), at) and out[..at] == (old out)[..at]
+  claim fields.time_text.size <= fields.time_text.bytes.size
+  claim order == :by_reference or fields.reference.size <= fields.reference.bytes.size
+
+  text_at = if order == :by_reference { at } else { at + fields.reference.size + 1 }
+  if order == :by_amount { put_terminated(edit out, at, fields.reference) }
+  if fields.time_text.size > 0 { fields.time_text.copy_to(edit out, text_at) }
+}
+
+inline fn put_trailer(edit out: [u8], at: Size, names_size: Size) {
+  spec end = at + trailer_size(names_size)
+  claim end <= out.size and out[..at] == (old out)[..at] and names_size_of(out[..end]) == names_size
+
+  if names_size >= long_mark { out.store_le32(at, u32(names_size)) }
+  out[at + block.header_size(names_size) - 1] = u8(min(names_size, long_mark))
 }
 
 inline fn put_terminated(edit out: [u8], at: Size, text: Padded) {
+  claim text.size <= text.bytes.size and appears_at(out, text.string() + [0], at)
+  claim out[..at] == (old out)[..at]
+
   text.copy_to(edit out, at)
   out[at + text.size] = 0
 }
@@ -137,13 +220,26 @@ pub type Record {
   cents_size: u8,
   place_size: u8,
 }
+  claim @size <= @bytes.size and is_whole(@bytes[..@size])
+  claim @names_size == names_size_of(@bytes[..@size])
+  claim @cents_size == cents_size_of(@bytes[..@size])
+  claim @place_size == place_size_of(@bytes[..@size])
+
+// The record's own bytes, for proofs.
+pub spec fn Record.string(self) -> [u8] { @bytes[..@size] }
+
+// What a usual record has after its names, apart from its tail.
+const usual_numbers_size = 1 + narrow_cents_size + 8 + narrow_place_size
 
 // Returns the record whose header is at offset `at`, if it's short and its numbers are narrow.
 pub inline fn Record.usual_at(records: Buffer, at: Size) -> Record? {
+  claim if result is some(record) { record.string() == string_at(records.bytes, at) }
+
   window = records.bytes[at..at + slack]
   (size, bytes) = (window[0], window[1..])
   names_size = window[size]
   is_usual = size < long_mark
+    and Int(names_size) + usual_numbers_size < size
     and bytes[names_size] == narrow_tag
     and bytes[Int(names_size) + narrow_cents_size + 8] & 1 == 0
   if not is_usual { return none }
@@ -152,6 +248,8 @@ pub inline fn Record.usual_at(records: Buffer, at: Size) -> Record? {
 
 // Returns the record whose header is at offset `at`.
 pub inline fn Record.at(records: Buffer, at: Size) -> Record {
+  claim result.string() == string_at(records.bytes, at)
+
   if Record.usual_at(records, at) is some(record) { return record }
   (start, size) = block.span_at(records.bytes, at)
   bytes = records.bytes[start..]
@@ -159,47 +257,77 @@ pub inline fn Record.at(records: Buffer, at: Size) -> Record {
   names_size = if last < long_mark { u32(last) } else { bytes.load_le32(Int(size) - 5) }
   cents_size: u8 = if bytes[names_size] == narrow_tag { narrow_cents_size } else { 8 }
   is_wide = bytes[Int(names_size) + cents_size + 8] & 1 == 1
-  Record {
-    bytes,
-    size,
-    names_size,
-    cents_size,
-    place_size: if is_wide { 8 } else { narrow_place_size },
-  }
+  place_size: u8 = if is_wide { 8 } else { narrow_place_size }
+  numbers_end = Int(names_size) + 1 + cents_size + 8 + place_size
+  if numbers_end + block.header_size(names_size) > size { panic("a record holds all its parts") }
+  Record { bytes, size, names_size, cents_size, place_size }
 }
 
 inline fn Record.time_at(self) -> Size { Int(@names_size) + 1 + @cents_size }
 
 inline fn Record.place_and_flags(self) -> u64 {
-  @bytes.load_be64(@time_at() + 8) >> (64 - 8 * Int(@place_size))
+  claim result == place_and_flags_of(@string())
+
+  prove @bytes[@time_at() + 8..@time_at() + 8 + @place_size]
+    == @string()[@time_at() + 8..@time_at() + 8 + @place_size]
+  number_at(@bytes, @time_at() + 8, @place_size)
 }
 
 pub inline fn Record.names(self) -> Padded { Padded { bytes: @bytes, size: @names_size } }
-pub inline fn Record.key(self) -> Padded { Padded { bytes: @bytes, size: @time_at() } }
-pub inline fn Record.time(self) -> Micros { Int(@bytes.load_be64(@time_at()) >> 1) - time_offset }
-pub inline fn Record.place(self) -> Size { Int(@place_and_flags() >> 2) }
+
+pub inline fn Record.key(self) -> Padded {
+  claim result.string() == key_of(@string()) and result.size == key_of(@string()).size
+
+  Padded { bytes: @bytes, size: @time_at() }
+}
+
+pub inline fn Record.time(self) -> Micros {
+  claim result == time_of(@string())
+
+  prove @bytes[@time_at()..@time_at() + 8] == @string()[@time_at()..@time_at() + 8]
+  Int(number_at(@bytes, @time_at(), 8) >> 1) - time_offset
+}
+
+pub inline fn Record.place(self) -> Size {
+  claim result == place_and_flags_of(@string()) / 4
+
+  Int(@place_and_flags() >> 2)
+}
+
 pub inline fn Record.needs_quotes(self) -> Bool { @place_and_flags() & needs_quotes_flag != 0 }
 
 pub inline fn Record.money(self) -> Money {
+  claim result.currency == currency_at(@string(), @names_size)
+    and result.cents == cents_of(@string())
+
   bytes = @bytes[Int(@names_size) - 3..Int(@names_size) + 9]
-  cents = cents_from_word(bytes.load_be64(4), @cents_size)
+  prove bytes[4..4 + @cents_size] == @string()[@names_size + 1..@time_at()]
+  cents = cents_from_number(number_at(bytes, 4, @cents_size), @cents_size)
   Money { currency: bytes.load_le32(0) & 0xff_ffff, cents }
 }
 
 // Returns what's between the place and the size. In order by reference, that's the time's text.
 pub inline fn Record.tail(self) -> Padded {
+  claim result.string() == tail_of(@string()) and result.size <= result.bytes.size
+
   start = @time_at() + 8 + @place_size
   Padded { bytes: @bytes[start..], size: Int(@size) - block.header_size(@names_size) - start }
 }
 
 // Splits at the first NUL, and drops it.
 inline fn split_terminated(text: Padded) -> (Padded, Padded) {
+  claim result.0.string() == before_nul(text.string())
+    and result.1.string() == after_nul(text.string())
+
   end = text.bytes.find(0) else panic("a record's text ends with NUL")
   (Padded { ..text, size: end }, Padded { bytes: text.bytes[end + 1..], size: text.size - end - 1 })
 }
 
 pub inline fn Record.fields(self, order: Order) -> Fields {
+  claim reads_as(@string(), result, order)
+
   names = Padded { bytes: @bytes, size: Int(@names_size) - 4 }
+  prove names.string() == names_of(@string())
   (reference, rest) = split_terminated(if order == :by_reference { names } else { @tail() })
   Fields {
     reference,
