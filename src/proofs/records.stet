@@ -181,6 +181,125 @@ pub proof fn reads_back(record: [u8], written: Fields, found: Fields, order: Ord
     and found.is_reference_in_other_file == written.is_reference_in_other_file
 }
 
+// Two payments have the same key exactly when they have the same merchant, currency and cents, and
+// in the first round the same reference.
+pub proof fn same_key_means_same_payment(
+  a: [u8],
+  ours: Fields,
+  b: [u8],
+  theirs: Fields,
+  order: Order,
+) {
+  require is_well_formed(a, order), reads_as(a, ours, order)
+  require is_well_formed(b, order), reads_as(b, theirs, order)
+  claim (key_of(a) == key_of(b))
+    == (ours.money == theirs.money
+      and ours.merchant.string() == theirs.merchant.string()
+      and (order == :by_amount or ours.reference.string() == theirs.reference.string()))
+
+  if key_of(a) == key_of(b) {
+    key_sets_its_size(a, b, order)
+    same_key_same_parts(a, b, order)
+  } else if ours.money == theirs.money and names_of(a) == names_of(b) {
+    same_parts_same_key(a, b, order)
+  } else if order == :by_reference {
+    joins_at_nul(names_of(a))
+    joins_at_nul(names_of(b))
+  }
+}
+
+// Records whose bytes are in order are in order by key, and then by time.
+pub proof fn bytes_sort_by_key_and_time(a: [u8], b: [u8], order: Order) {
+  require is_well_formed(a, order), is_well_formed(b, order), not b.less(a)
+  claim key_of(a).less(key_of(b)) or (key_of(a) == key_of(b) and time_of(a) <= time_of(b))
+
+  spec size = min(key_size_of(a), key_size_of(b))
+  if a[..size] == b[..size] {
+    key_sets_its_size(a, b, order)
+    less_past(b, a, size)
+    spec (ours, theirs) = (a[size..size + 8], b[size..size + 8])
+    big_endian_order(theirs, ours)
+    prove a[size..][..8] == ours and b[size..][..8] == theirs
+    if ours != theirs { less_before(b[size..], a[size..], 8) }
+  } else {
+    prove key_of(a)[..size] == a[..size] and key_of(b)[..size] == b[..size]
+    less_before(b, a, size)
+    less_before(key_of(b), key_of(a), size)
+  }
+}
+
+// No key begins with another.
+pub proof fn key_sets_its_size(a: [u8], b: [u8], order: Order) {
+  spec size = min(key_size_of(a), key_size_of(b))
+
+  require is_well_formed(a, order), is_well_formed(b, order), a[..size] == b[..size]
+
+  claim names_size_of(a) == names_size_of(b) and key_size_of(a) == key_size_of(b)
+
+  prove every at in 0..size { a[at] == b[at] }
+  nuls_are_where(a, order)
+  nuls_are_where(b, order)
+}
+
+proof fn nuls_are_where(record: [u8], order: Order) {
+  spec (first, last) = (before_nul(names_of(record)).size, names_size_of(record) - 4)
+
+  require is_well_formed(record, order)
+
+  claim if order == :by_reference { first < last } else { first == last }
+  claim record[first] == 0 and record[last] == 0
+  claim every at in 0..last { at == first or record[at] != 0 }
+
+  prove every at in 0..last { at == first or record[at] != 0 } by {
+    prove names_of(record)[at] == record[at]
+    if at > first {
+      prove after_nul(names_of(record))[at - first - 1] == record[at]
+    }
+  }
+}
+
+proof fn joins_at_nul(text: [u8]) {
+  require text.has(0)
+  claim text == before_nul(text) + [0] + after_nul(text)
+}
+
+proof fn same_key_same_parts(a: [u8], b: [u8], order: Order) {
+  spec (names_size, size) = (names_size_of(a), key_size_of(a))
+
+  require is_well_formed(a, order), is_well_formed(b, order), key_of(a) == key_of(b)
+  require names_size_of(b) == names_size
+
+  claim names_of(a) == names_of(b) and cents_of(a) == cents_of(b)
+  claim currency_at(a, names_size) == currency_at(b, names_size)
+
+  prove every at in 0..size { a[at] == b[at] } by {
+    prove key_of(a)[at] == a[at] and key_of(b)[at] == b[at]
+  }
+
+  prove a[names_size + 1..size] == b[names_size + 1..size]
+}
+
+proof fn same_parts_same_key(a: [u8], b: [u8], order: Order) {
+  spec (names_size, size) = (names_size_of(a), key_size_of(a))
+
+  require is_well_formed(a, order), is_well_formed(b, order)
+  require names_of(a) == names_of(b), cents_of(a) == cents_of(b)
+  require currency_at(a, names_size) == currency_at(b, names_size_of(b))
+
+  claim key_of(a) == key_of(b)
+
+  prove names_size_of(b) == names_size and key_size_of(b) == size
+  spec (ours, theirs) = (a[names_size + 1..size], b[names_size + 1..size])
+  prove big_endian(ours) < 1 << 64 and big_endian(theirs) < 1 << 64 by {
+    cases cents_size_of(a) == 8
+  }
+
+  big_endian_order(ours, theirs)
+  prove a[names_size - 4..names_size + 1] == b[names_size - 4..names_size + 1]
+  prove key_of(a) == names_of(a) + a[names_size - 4..names_size + 1] + ours
+  prove key_of(b) == names_of(b) + b[names_size - 4..names_size + 1] + theirs
+}
+
 proof fn top_of_word(bytes: [u8], at: Int, size: Int) {
   require 0 <= at, at + 8 <= bytes.size, size == 4 or size == 5 or size == 8
   claim bytes.load_be64(at) >> (64 - 8 * size) == number_of(bytes, at, size) by { cases size }
