@@ -1,5 +1,7 @@
 // The rules that pair payments. Two sorted files are walked together, and each step is decided from
 // just three payments of each, so a million payments with one key take no more memory than two.
+part proofs/pairing
+
 import ./payment { Micros, Side }
 
 must not panic
@@ -70,13 +72,13 @@ spec fn is_before(a: Spot, b: Spot) -> Bool {
   a.key < b.key or (a.key == b.key and a.time < b.time)
 }
 
-spec fn is_in_order(file: [Spot]) -> Bool {
+pub spec fn is_in_order(file: [Spot]) -> Bool {
   every later in 0..file.size {
     every earlier in 0..later { not is_before(file[later], file[earlier]) }
   }
 }
 
-spec fn is_view_of(view: View, file: [Spot], at: Int) -> Bool {
+pub spec fn is_view_of(view: View, file: [Spot], at: Int) -> Bool {
   is_in_order(file)
     and 0 <= at <= file.size
     and view.previous == file.get(at - 1)
