@@ -57,15 +57,24 @@ pub fn Batch.add_record(edit self, record: [u8]) {
   @edit_records((edit records) => block.add_record(edit records, record))
 }
 
-// The record that's at `position` in the order, for proofs.
-pub spec fn Batch.string(self, position: Int) -> [u8] {
-  if 0 <= position < @entries.size { string_for(@records.bytes, @entries[position]) } else { [] }
+// The records in order, for proofs.
+pub spec fn Batch.strings(self) -> List<List<u8>> {
+  claim result.size == @entries.size
+  claim every later in 0..result.size {
+    every earlier in 0..later { not result[later].less(result[earlier]) }
+  }
+
+  @entries.map(entry => string_for(@records.bytes, entry))
 }
 
 pub inline fn Batch.count(self) -> Size { @entries.size }
 
 // Returns the offset of the header of the record that's at `position` in the order.
-pub inline fn Batch.start(self, position: Size) -> Size { u32.wrap(@entries[position]) }
+pub inline fn Batch.start(self, position: Size) -> Size {
+  claim position < @count() and string_at(@records.bytes, result) == @strings()[position]
+
+  u32.wrap(@entries[position])
+}
 
 pub inline fn Batch.record(self, position: Size) -> [u8] {
   record_at(@records.bytes, @start(position))
@@ -76,8 +85,8 @@ pub inline fn Batch.record(self, position: Size) -> [u8] {
 pub inline fn Batch.stands_out(self, position: Size, size: Size) -> Bool {
   claim if result and size < u32.max_value() {
     0 < position < @count() - 1
-      and not agree(@string(position - 1), @string(position), size)
-      and not agree(@string(position), @string(position + 1), size)
+      and not agree(@strings()[position - 1], @strings()[position], size)
+      and not agree(@strings()[position], @strings()[position + 1], size)
   }
 
   Int(@entries[position] >> 32) <= size
@@ -94,6 +103,7 @@ pub inline fn Batch.prefetch_after(self, position: Size) {
 // Records have to be kept in order, and once each.
 pub inline fn Batch.keep(edit self, position: Size) {
   require position < @count(), @kept.last() is not some(last) or last < position
+  claim @strings() == (old self).strings()
 
   @kept.push(u32(position))
 }
@@ -104,6 +114,8 @@ pub fn Batch.each_kept<E>(self, visit: fn([u8]) fails E) {
 
 // The records get new neighbors, so none stands out afterward.
 pub fn Batch.drop_unkept(edit self) {
+  claim @strings() == (old @kept).map(position => (old self).strings().get(position) else [])
+
   spec all = @entries
   for index, position in @kept {
     invariant @entries.size == all.size and every i in index..all.size { @entries[i] == all[i] }

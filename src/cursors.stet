@@ -27,6 +27,18 @@ pub fn Cursor.new(folder: Path, limits: sorter.Limits) -> Cursor {
   Cursor { folder, limits, batch: Batch.new() }
 }
 
+// Whether the batch is the whole bucket, and not a window on it.
+pub spec fn Cursor.is_in_memory(self) -> Bool { @on_disk is none }
+
+pub spec fn Cursor.is_at_start(self) -> Bool { @at == 0 or not @is_in_memory() }
+
+// Whether this is `earlier`, after it has passed `count` records.
+pub spec fn Cursor.is_past(self, earlier: Cursor, count: Int) -> Bool {
+  @at == earlier.at + count
+    and @batch.strings() == earlier.batch.strings()
+    and @is_in_memory() == earlier.is_in_memory()
+}
+
 // Returns how many bytes and records a bucket has, or none if they don't fit in memory.
 fn Cursor.size_in_memory(self, piles: [Pile], bucket: Size) -> (Size, Size)? {
   bytes = piles.sum(pile => pile.chains[bucket].bytes)
@@ -51,6 +63,8 @@ pub fn Cursor.prepare_for(edit self, piles: [Pile]) -> Size {
 
 // Starts on a bucket, whose records agree on their first `depth` bytes. `files` has each lane's.
 pub fn Cursor.load(edit self, files: [io.File], piles: [Pile], bucket: Size, depth: Size) {
+  claim if succeeds { @is_at_start() }
+
   @on_disk = none
   @batch.clear()
   (bytes, _) = @size_in_memory(piles, bucket) else {
@@ -82,6 +96,8 @@ fn Cursor.sort_on_disk(edit self, files: [io.File], piles: [Pile], bucket: Size)
 }
 
 fn Cursor.start_on_disk(edit self, take sorted: Sorted) {
+  claim if succeeds { not @is_in_memory() }
+
   @on_disk = OnDisk {
     stream: sorted.into_stream(),
     kept: RunFile.create(@folder, @limits.buffer_bytes),
@@ -98,6 +114,9 @@ pub inline fn Cursor.needs_refill(self) -> Bool { @at >= @refill_at }
 
 // Moves the window on, if that's needed. It keeps the record before the current one.
 pub fn Cursor.refill(edit self) {
+  claim @is_in_memory() == (old self).is_in_memory()
+  claim if @is_in_memory() { @is_past(old self, 0) }
+
   if not @needs_refill() { return }
   edit on_disk = @on_disk else panic("only a bucket on disk needs refilling")
   on_disk.save_kept(@batch)
@@ -130,6 +149,9 @@ pub inline fn Cursor.record(self, offset: Int) -> [u8] {
 
 // Like `record`, for a payment.
 pub inline fn Cursor.payment(self, offset: Int) -> Record? {
+  claim (result is not none) == (0 <= @at + offset < @batch.count())
+  claim if result is some(record) { record.string() == @batch.strings()[@at + offset] }
+
   position = @at + offset
   if 0 <= position < @batch.count() {
     Record.at(@batch.records, @batch.start(position))
@@ -138,22 +160,36 @@ pub inline fn Cursor.payment(self, offset: Int) -> Record? {
   }
 }
 
-pub inline fn Cursor.head(self) -> Record { Record.at(@batch.records, @batch.start(@at)) }
+pub inline fn Cursor.head(self) -> Record {
+  claim @batch.strings().get(@at) == result.string()
+
+  Record.at(@batch.records, @batch.start(@at))
+}
 
 pub inline fn Cursor.usual_head(self) -> Record? {
+  claim if result is some(record) { @batch.strings().get(@at) == record.string() }
+
   if @at < @batch.count() { Record.usual_at(@batch.records, @batch.start(@at)) } else { none }
 }
 
 pub inline fn Cursor.advance(edit self) {
+  claim @is_past(old self, 1)
+
   @batch.prefetch_after(@at)
   @at += 1
 }
 
 // Keeps the current record for after `rewind`.
-pub inline fn Cursor.keep(edit self) { @batch.keep(@at) }
+pub inline fn Cursor.keep(edit self) {
+  claim @is_past(old self, 0)
+
+  @batch.keep(@at)
+}
 
 // Starts again, with only the records that were kept.
 pub fn Cursor.rewind(edit self) {
+  claim if succeeds { @is_at_start() }
+
   var on_disk = @on_disk.take() else {
     @batch.drop_unkept()
     @at = 0

@@ -68,7 +68,7 @@ pub fn by_closest_partner(gateway: View, settlement: View, window: Int) -> Step 
 
 // The rest of this file proves that three payments of each file are enough to speak for all of it.
 
-spec fn is_before(a: Spot, b: Spot) -> Bool {
+pub spec fn is_before(a: Spot, b: Spot) -> Bool {
   a.key < b.key or (a.key == b.key and a.time < b.time)
 }
 

@@ -13,6 +13,7 @@ import ./outbox { Outbox }
 import ./piles { Pile, Writer }
 import ./records { Order }
 import ./results { Results }
+import ./rows
 import ./totals { Totals }
 import ./turns { Turns }
 import ./walk { Round, Walk }
@@ -21,6 +22,14 @@ import ./walk { Round, Walk }
 pub data Job { gateway: Path, settlement: Path, folder: Path, window: Duration, budget: Budget }
 
 pub fn reconcile(job: Job) -> Totals {
+  // A payment only reaches a result by a step of the walk, whose claims say which.
+  claim never uses rows.Rows.add_exact except [Walk.add_exact]
+  claim never uses Walk.add_exact except [Walk.take_step, Walk.take_plain_pairs]
+  claim never uses Cursor.advance except [Walk.take_step, Walk.take_plain_pairs]
+  claim never uses rows.Rows.add_probable except [Walk.take_step]
+  claim never uses rows.Rows.add_ambiguous except [Walk.take_step]
+  claim never uses rows.Rows.add_missing except [Walk.take_step]
+
   // Both headers are read first, so that a wrong file is reported at once and nothing is created.
   var opened: (Opened, Opened)? = (
     exports.open(job.gateway, :gateway, job.budget.reading),
@@ -83,14 +92,21 @@ fn Run.start_lane(self, order: Order) -> (Walk, Outbox) {
 }
 
 fn Run.load(self, edit walk: Walk, order: Order, bucket: Size, edit outbox: Outbox) {
+  claim if succeeds { walk.is_at_start() }
+
   buckets = if order == :by_reference { @plan.by_reference } else { @plan.by_amount }
   for side, edit cursor in walk.cursors {
+    invariant every done in 0..side { walk.cursors[done].is_at_start() }
+
     cursor.load(@files, @sides[side].piles(order), bucket, buckets.splitters.shared_bytes(bucket))
     outbox.check_turn()
   }
 }
 
 fn Run.take_steps(self, edit walk: Walk, round: Round, edit outbox: Outbox) {
+  proved require walk.is_on_course(round)
+  claim if succeeds { walk.is_on_course(round) }
+
   size = @job.budget.reading.piece_bytes
   outbox.add(
     is_late: round == :only_one_left,
@@ -106,6 +122,8 @@ fn Run.match_by_reference(self, lane: Size) -> [Pile; 2] {
   while outbox.start_bucket() is some(bucket) {
     @load(edit walk, :by_reference, bucket, edit outbox)
     while not walk.is_done() {
+      invariant walk.is_on_course(:same_reference)
+
       @take_steps(edit walk, :same_reference, edit outbox)
       for side, edit dealer in dealers { dealer.deal(edit walk.leftovers[side], edit writer) }
     }
@@ -123,9 +141,20 @@ fn Run.match_by_time(self) {
   var (walk, outbox) = @start_lane(:by_amount)
   while outbox.start_bucket() is some(bucket) {
     @load(edit walk, :by_amount, bucket, edit outbox)
-    while not walk.is_done() { @take_steps(edit walk, :closest_in_time, edit outbox) }
-    for edit cursor in walk.cursors { cursor.rewind() }
-    while not walk.is_done() { @take_steps(edit walk, :only_one_left, edit outbox) }
+    @finish_round(edit walk, :closest_in_time, edit outbox)
+    walk.cursors[0].rewind()
+    walk.cursors[1].rewind()
+    @finish_round(edit walk, :only_one_left, edit outbox)
     outbox.end_bucket(replace(edit walk.groups, 0))
+  }
+}
+
+fn Run.finish_round(self, edit walk: Walk, round: Round, edit outbox: Outbox) {
+  proved require walk.is_at_start()
+
+  while not walk.is_done() {
+    invariant walk.is_on_course(round)
+
+    @take_steps(edit walk, round, edit outbox)
   }
 }

@@ -1,8 +1,11 @@
 // Walks both files' records of a bucket together, and applies one round's rule at each step.
+part proofs/walk
+
+import ./block
 import ./buffer { Buffer }
 import ./cursors { Cursor }
 import ./exports { Numbering }
-import ./pairing { Spot, Step, View }
+import ./pairing { Files, Spot, Step, View }
 import ./payment { Side }
 import ./records { Record }
 import ./rows { Line, Rows }
@@ -20,6 +23,8 @@ inline fn spot(found: Record?) -> Spot? {
 }
 
 inline fn view(cursor: Cursor) -> View {
+  claim result == view_of(cursor)
+
   View {
     previous: spot(cursor.payment(-1)),
     head: spot(cursor.payment(0)),
@@ -48,6 +53,8 @@ pub fn Walk.new(
 inline fn Walk.cursor(self, side: Side) -> edit Cursor { @cursors[Int(side)] }
 
 inline fn Walk.next_step(self, round: Round) -> Step {
+  claim @calls_for(round, result)
+
   (gateway, settlement) = (view(@cursor(:gateway)), view(@cursor(:settlement)))
   match round {
     :same_reference => pairing.by_only_partner(gateway, settlement, Int.max_value())
@@ -75,29 +82,55 @@ pub inline fn Walk.is_done(self) -> Bool {
 
 // Takes steps until it has passed about `size` bytes of records.
 pub fn Walk.take_steps(edit self, round: Round, size: Size, edit rows: Rows) {
-  for edit cursor in @cursors { cursor.refill() }
+  proved require @is_on_course(round)
+  claim if succeeds { @is_on_course(round) }
+
+  @cursors[0].refill()
+  @cursors[1].refill()
   var passed = 0
   while passed < size and not @is_done() and not @cursors.any(cursor => cursor.needs_refill()) {
+    invariant @is_on_course(round)
+
     if round == :same_reference {
       passed += @take_plain_pairs(size - passed, edit rows)
-      if passed >= size or @cursors.any(cursor => cursor.needs_refill()) { return }
+      if passed >= size or @is_done() or @cursors.any(cursor => cursor.needs_refill()) { return }
     }
 
     step = @next_step(round)
-    match step {
-      :pair => {
-        @add_pair(round, edit rows)
-        passed += @pass(:gateway) + @pass(:settlement)
-      }
-      :alone(side) => {
-        @add_alone(round, side, edit rows)
-        passed += @pass(side)
-      }
-      :opens_group(side) | :joins_group(side) => {
-        if step is :opens_group(_) { @groups += 1 }
-        @add_ambiguous(round, side, edit rows)
-        passed += @pass(side)
-      }
+    spec before = self
+    proof rule_is_right(self, round, step)
+    passed += @take_step(round, step, edit rows)
+    proof stays_on_course(before, self, round, step)
+  }
+}
+
+// Puts one or both heads where the step says, and passes them. Returns their size.
+inline fn Walk.take_step(edit self, round: Round, step: Step, edit rows: Rows) -> Size {
+  proved require @should_take(round, step)
+  claim @is_past(old self, step.passes(:gateway), step.passes(:settlement))
+
+  // Each payment that's passed goes to just one place, and a later round only gets one that's
+  // alone.
+  claim Rows.add_exact.calls.size == Int(step is :pair and round == :same_reference)
+  claim Rows.add_probable.calls.size == Int(step is :pair and round != :same_reference)
+  claim Rows.add_ambiguous.calls.size == Int(step is :opens_group(_) | :joins_group(_))
+  claim records.encode.calls.size == Int(step is :alone(_) and round == :same_reference)
+  claim Cursor.keep.calls.size == Int(step is :alone(_) and round == :closest_in_time)
+  claim Rows.add_missing.calls.size == Int(step is :alone(_) and round == :only_one_left)
+
+  match step {
+    :pair => {
+      @add_pair(round, edit rows)
+      @pass(:gateway) + @pass(:settlement)
+    }
+    :alone(side) => {
+      @add_alone(round, side, edit rows)
+      @pass(side)
+    }
+    :opens_group(side) | :joins_group(side) => {
+      if step is :opens_group(_) { @groups += 1 }
+      @add_ambiguous(round, side, edit rows)
+      @pass(side)
     }
   }
 }
@@ -106,8 +139,15 @@ pub fn Walk.take_steps(edit self, round: Round, size: Size, edit rows: Rows) {
 // The rule would pair those, so this does it without decoding the neighbors. It stops at any other
 // step, or after `size` bytes of records, and returns how many it passed.
 simd fn Walk.take_plain_pairs(edit self, size: Int, edit rows: Rows) -> Int {
+  proved require @is_on_course(:same_reference)
+  claim @is_on_course(:same_reference)
+  claim @is_past(old self, Walk.add_exact.calls.size, Walk.add_exact.calls.size)
+
   var passed = 0
   while passed < size {
+    invariant @is_on_course(:same_reference)
+    invariant @is_past(old self, Walk.add_exact.calls.size, Walk.add_exact.calls.size)
+
     gateway = @cursors[0].usual_head() else break
     settlement = @cursors[1].usual_head() else break
     key = gateway.key()
@@ -116,28 +156,48 @@ simd fn Walk.take_plain_pairs(edit self, size: Int, edit rows: Rows) -> Int {
       and @cursors[1].batch.stands_out(@cursors[1].at, key.size)
     if not is_pair { break }
 
+    spec before = self
+    proof plain_pair_is_the_rules(self, key.string())
+    proof rule_is_right(self, :same_reference, :pair)
     @add_exact(gateway, settlement, edit rows)
     passed += Int(gateway.size) + settlement.size
     @cursors[0].advance()
     @cursors[1].advance()
+    proof stays_on_course(before, self, :same_reference, :pair)
   }
 
   passed
 }
 
+// This is the only way to an exact match, so even the shortcut has to prove that it's the rule's.
 inline fn Walk.add_exact(self, gateway: Record, settlement: Record, edit rows: Rows) {
+  proved require @should_take(:same_reference, :pair)
+  proved require gateway.string() == @head_string(:gateway)
+  proved require settlement.string() == @head_string(:settlement)
+  claim Rows.add_exact.calls.size == 1
+  claim before Rows.add_exact(_, ours, theirs, _) {
+    ours.string() == gateway.string() and theirs.string() == settlement.string()
+  }
+
   lines = (@numberings[0].line_at(gateway.place()), @numberings[1].line_at(settlement.place()))
   rows.add_exact(gateway, settlement, lines)
 }
 
 // Returns the size of the record that it passed.
 inline fn Walk.pass(edit self, side: Side) -> Size {
+  claim @is_past(old self, Int(side == :gateway), Int(side == :settlement))
+
   size = @cursor(side).record(0).size
   @cursor(side).advance()
   size
 }
 
 simd fn Walk.add_pair(self, round: Round, edit rows: Rows) {
+  proved require @should_take(round, :pair)
+  claim before Rows.add_probable(_, ours, theirs) {
+    @is_head(ours.fields, :gateway, :by_amount) and @is_head(theirs.fields, :settlement, :by_amount)
+  }
+
   if round == :same_reference {
     @add_exact(@cursor(:gateway).head(), @cursor(:settlement).head(), edit rows)
   } else {
@@ -146,6 +206,16 @@ simd fn Walk.add_pair(self, round: Round, edit rows: Rows) {
 }
 
 simd fn Walk.add_alone(edit self, round: Round, side: Side, edit rows: Rows) {
+  proved require @should_take(round, :alone(side))
+  claim @is_past(old self, 0, 0)
+  claim before records.encode(fields, order, _) {
+    order == :by_amount and (old self).is_head(fields, side, :by_reference)
+  }
+
+  claim before Rows.add_missing(_, owner, line) {
+    owner == side and (old self).is_head(line.fields, side, :by_amount)
+  }
+
   match round {
     :same_reference => {
       var fields = @cursors[Int(side)].head().fields(:by_reference)
@@ -158,6 +228,11 @@ simd fn Walk.add_alone(edit self, round: Round, side: Side, edit rows: Rows) {
 }
 
 simd fn Walk.add_ambiguous(self, round: Round, side: Side, edit rows: Rows) {
+  proved require @should_take(round, :opens_group(side)) or @should_take(round, :joins_group(side))
+  claim before Rows.add_ambiguous(_, _, _, owner, line) {
+    owner == side and @is_head(line.fields, side, round.order)
+  }
+
   var line = @head(side, round.order)
   if round == :same_reference { line.fields.is_reference_in_other_file = true }
   rows.add_ambiguous(

@@ -228,6 +228,13 @@ pub proof fn bytes_sort_by_key_and_time(a: [u8], b: [u8], order: Order) {
   }
 }
 
+pub proof fn same_keys_agree(a: [u8], b: [u8]) {
+  claim if key_of(a) == key_of(b) { block.agree(a, b, key_of(a).size) }
+
+  prove every at in 0..key_of(a).size { key_of(a)[at] == a[at] }
+  prove every at in 0..key_of(b).size { key_of(b)[at] == b[at] }
+}
+
 // No key begins with another.
 pub proof fn key_sets_its_size(a: [u8], b: [u8], order: Order) {
   spec size = min(key_size_of(a), key_size_of(b))
