@@ -313,7 +313,7 @@ simd fn Parsed.add_unusual(
 }
 
 inline fn Parsed.add_payment(edit self, fields: Fields, side: Side) {
-  @rows.postings.count_input(side, fields.money)
+  @rows.postings.count_read(side, fields.money, fields.place)
   if fields.reference.size == 0 {
     records.encode(fields, :by_amount, edit @by_amount)
   } else {

@@ -27,7 +27,7 @@ fn sort_export(text: Str, piece_bytes: Size, max_line_bytes: Size = 200) -> List
       )
       while not cursor.is_done() {
         payment = cursor.head().fields(order)
-        postings.count_result(:gateway, :missing, payment.money)
+        postings.count_written(:gateway, :missing, payment.money, payment.place)
         name = if order == :by_reference {
           payment.reference.text().utf8_lossy()
         } else {

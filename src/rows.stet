@@ -71,8 +71,8 @@ inline fn Rows.add_row(edit self, outcome: Outcome, text_size: Int, fill: fn(edi
 // Most rows are these, so it reads straight from the records, which are in order by reference.
 pub inline fn Rows.add_exact(edit self, gateway: Record, settlement: Record, lines: (Size, Size)) {
   money = gateway.money()
-  @postings.count_result(:gateway, :exact, money)
-  @postings.count_result(:settlement, :exact, settlement.money())
+  @postings.count_written(:gateway, :exact, money, gateway.place())
+  @postings.count_written(:settlement, :exact, settlement.money(), settlement.place())
   @add_row(:exact, Int(gateway.size) + settlement.size, (edit out) => {
     var at = put_names(edit out, gateway)
     at = put_number(edit out, at, money.cents)
@@ -91,8 +91,8 @@ inline fn Line.text_size(self) -> Int {
 }
 
 pub inline fn Rows.add_probable(edit self, gateway: Line, settlement: Line) {
-  @postings.count_result(:gateway, :probable, gateway.fields.money)
-  @postings.count_result(:settlement, :probable, settlement.fields.money)
+  @postings.count_written(:gateway, :probable, gateway.fields.money, gateway.fields.place)
+  @postings.count_written(:settlement, :probable, settlement.fields.money, settlement.fields.place)
   @add_row(:probable, gateway.text_size() + settlement.text_size(), (edit out) => {
     var at = put_merchant_and_money(edit out, 0, gateway.fields)
     at = put_details(edit out, at, gateway)
@@ -101,7 +101,7 @@ pub inline fn Rows.add_probable(edit self, gateway: Line, settlement: Line) {
 }
 
 pub inline fn Rows.add_ambiguous(edit self, group: Int, reason: Ambiguity, side: Side, line: Line) {
-  @postings.count_result(side, :ambiguous, line.fields.money)
+  @postings.count_written(side, :ambiguous, line.fields.money, line.fields.place)
   @add_row(:ambiguous, line.text_size(), (edit out) => {
     var at = put_number(edit out, 0, group)
     at = put_word(edit out, at, Padded.of(reason.name))
@@ -110,7 +110,7 @@ pub inline fn Rows.add_ambiguous(edit self, group: Int, reason: Ambiguity, side:
 }
 
 pub inline fn Rows.add_missing(edit self, side: Side, line: Line) {
-  @postings.count_result(side, :missing, line.fields.money)
+  @postings.count_written(side, :missing, line.fields.money, line.fields.place)
   @add_row(:missing, line.text_size(), (edit out) => put_unpaired(edit out, 0, side, line))
 }
 

@@ -41,16 +41,26 @@ data Posting { id: u32 = 0, lines: u32 = 0, cents: Int = 0 }
 
 const slot_count = 256
 
+// For each side, a payment's mark is added when it's read and subtracted when its row is written.
+// Lines and cents would still balance if one payment were lost and another of that amount doubled.
+type Marks = [u64; 2]
+
+inline fn mark_of(place: Size) -> u64 {
+  spread = u64(place + 1) *% 0x9e37_79b9_7f4a_7c15
+  (spread ^ (spread >> 32)) *% 0xd6e8_feb8_6659_fd93
+}
+
 // The lines that a lane has handled. Unlike totals of its own, these take the same memory however
 // many currencies there are. Each slot sums the first tally that comes to it, and lines that don't
 // fit there go in `others`.
-pub type Postings { slots: [Posting; slot_count], others: List<Posting> }
+pub type Postings { slots: [Posting; slot_count], others: List<Posting>, marks: Marks = [0; 2] }
 
 pub fn Postings.new() -> Postings { Postings { slots: [Posting {}; slot_count], others: [] } }
 
 pub fn Postings.clear(edit self) {
   @slots.fill(Posting {})
   @others.clear()
+  @marks = [0; 2]
 }
 
 inline fn Postings.add(edit self, side: Side, heading: Int, money: Money?) {
@@ -78,8 +88,25 @@ pub inline fn Postings.count_result(edit self, side: Side, outcome: Outcome, mon
   @add(side, Int(outcome), money)
 }
 
+// Counts a payment as input. A line that's rejected has no mark, since it's never sorted.
+pub inline fn Postings.count_read(edit self, side: Side, money: Money, place: Size) {
+  @count_input(side, money)
+  @marks[Int(side)] +%= mark_of(place)
+}
+
+pub inline fn Postings.count_written(
+  edit self,
+  side: Side,
+  outcome: Outcome,
+  money: Money,
+  place: Size,
+) {
+  @count_result(side, outcome, money)
+  @marks[Int(side)] -%= mark_of(place)
+}
+
 // Each currency that's been seen has an account for each side, at its number.
-pub type Totals { currencies: List<Box<[Account; 2]>?> }
+pub type Totals { currencies: List<Box<[Account; 2]>?>, marks: Marks = [0; 2] }
 
 pub fn Totals.new() -> Totals {
   Totals { currencies: List.filled_by(currency_count, _ => none) }
@@ -91,6 +118,7 @@ pub fn Totals.add_all(edit self, postings: Postings) {
   }
 
   for posting in postings.others { @add(posting) }
+  for side, mark in postings.marks { @marks[side] +%= mark }
 }
 
 fn Totals.add(edit self, posting: Posting) {
@@ -112,11 +140,13 @@ fn Totals.each_account<E>(self, visit: fn(Int, Side, Account) fails E) {
   }
 }
 
-// Whether each currency's results add back to its input, in both files.
+// Whether each currency's results add back to its input, in both files, and each payment that was
+// read has been written once.
 pub fn Totals.is_balanced(self) -> Bool {
-  @currencies.all(
-    slot => slot is not some(accounts) or accounts.value.all(account => account.is_balanced())
-  )
+  @marks == [0; 2]
+    and @currencies.all(
+      slot => slot is not some(accounts) or accounts.value.all(account => account.is_balanced())
+    )
 }
 
 pub fn Totals.lines(self, side: Side, outcome: Outcome) -> Int {

@@ -39,6 +39,21 @@ test "a line that's lost, doubled, changed or moved unbalances the totals" {
   }
 }
 
+fn is_balanced_by(written: [Size]) -> Bool {
+  var postings = Postings.new(), totals = Totals.new()
+  for place in 0..4 { postings.count_read(:gateway, usd(5), place) }
+  totals.add_all(postings)
+  postings.clear()
+  for place in written { postings.count_written(:gateway, :exact, usd(5), place) }
+  totals.add_all(postings)
+  totals.is_balanced()
+}
+
+test "so does one that's written in place of another with the same amount" {
+  written: List<Size> = List.filled_by(4, _ => each(0..4))
+  expect is_balanced_by(written) == (written.sorted() == [0, 1, 2, 3])
+}
+
 test "every currency has a number of its own" {
   expect currency_name(1) == "AAA" and currency_name(currency_count - 1) == "ZZZ"
   for number in 1..currency_count {
