@@ -22,6 +22,10 @@ pub type Buckets { pub readonly splitters: Splitters, block_bytes: Size }
 
 pub data Plan { by_reference: Buckets, by_amount: Buckets }
 
+pub fn Plan.splitters(self, order: Order) -> read Splitters {
+  if order == :by_reference { @by_reference.splitters } else { @by_amount.splitters }
+}
+
 fn bucket_count(dealing: Dealing, export_bytes: Int) -> Size {
   min(export_bytes.ceil_div(dealing.bucket_bytes), dealing.memory_bytes / min_block_bytes)
 }

@@ -5,9 +5,10 @@ import ./batch { Batch }
 import ./block
 import ./buffer { Buffer }
 import ./piles { Pile, link_size }
-import ./records { Record }
+import ./records { Order, Record }
 import ./runs { RunFile }
 import ./sorter { Sorted, Sorter, Stream }
+import ./splitters { Splitters }
 
 // `kept` has the records of earlier windows that are wanted again.
 type OnDisk { stream: Stream, kept: RunFile }
@@ -138,6 +139,13 @@ pub fn Cursor.refill(edit self) {
 }
 
 fn OnDisk.save_kept(edit self, window: Batch) { window.each_kept(record => @kept.add(record)) }
+
+// Whether all the batch's payments belong in a bucket. It's sorted, so its ends speak for the rest.
+pub fn Cursor.is_within(self, splitters: Splitters, bucket: Size, order: Order) -> Bool {
+  @batch.count() == 0 or [0, @batch.count() - 1].all(position => {
+    splitters.is_in(bucket, Record.at(@batch.records, @batch.start(position)).bucket_key(order))
+  })
+}
 
 pub inline fn Cursor.is_done(self) -> Bool { @at == @batch.count() }
 

@@ -1,7 +1,6 @@
 import file_changes
 import system { FakeDisk }
 import ./piles { Dealer, Writer }
-import ./splitters { Splitters }
 
 with Fs, Disk, FileInfo, FileControl = FakeDisk.new()
 

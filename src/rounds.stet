@@ -94,16 +94,20 @@ fn Run.start_lane(self, order: Order) -> (Walk, Outbox) {
 fn Run.load(self, edit walk: Walk, order: Order, bucket: Size, edit outbox: Outbox) {
   claim if succeeds { walk.is_at_start() }
 
-  buckets = if order == :by_reference { @plan.by_reference } else { @plan.by_amount }
   for side, edit cursor in walk.cursors {
     invariant every done in 0..side { walk.cursors[done].is_at_start() }
 
-    cursor.load(@files, @sides[side].piles(order), bucket, buckets.splitters.shared_bytes(bucket))
+    cursor.load(
+      @files,
+      @sides[side].piles(order),
+      bucket,
+      @plan.splitters(order).shared_bytes(bucket),
+    )
     outbox.check_turn()
   }
 }
 
-fn Run.take_steps(self, edit walk: Walk, round: Round, edit outbox: Outbox) {
+fn Run.take_steps(self, edit walk: Walk, round: Round, bucket: Size, edit outbox: Outbox) {
   proved require walk.is_on_course(round)
   claim if succeeds { walk.is_on_course(round) }
 
@@ -112,6 +116,13 @@ fn Run.take_steps(self, edit walk: Walk, round: Round, edit outbox: Outbox) {
     is_late: round == :only_one_left,
     (edit rows) => walk.take_steps(round, size, edit rows),
   )
+
+  // A payment in the wrong bucket would miss its partners, and the totals would still balance.
+  for cursor in walk.cursors {
+    if not cursor.is_within(@plan.splitters(round.order), bucket, round.order) {
+      panic("a bucket only has keys in its range")
+    }
+  }
 }
 
 // Takes buckets through the first round, and returns each side's leftovers.
@@ -124,7 +135,7 @@ fn Run.match_by_reference(self, lane: Size) -> [Pile; 2] {
     while not walk.is_done() {
       invariant walk.is_on_course(:same_reference)
 
-      @take_steps(edit walk, :same_reference, edit outbox)
+      @take_steps(edit walk, :same_reference, bucket, edit outbox)
       for side, edit dealer in dealers { dealer.deal(edit walk.leftovers[side], edit writer) }
     }
 
@@ -141,20 +152,20 @@ fn Run.match_by_time(self) {
   var (walk, outbox) = @start_lane(:by_amount)
   while outbox.start_bucket() is some(bucket) {
     @load(edit walk, :by_amount, bucket, edit outbox)
-    @finish_round(edit walk, :closest_in_time, edit outbox)
+    @finish_round(edit walk, :closest_in_time, bucket, edit outbox)
     walk.cursors[0].rewind()
     walk.cursors[1].rewind()
-    @finish_round(edit walk, :only_one_left, edit outbox)
+    @finish_round(edit walk, :only_one_left, bucket, edit outbox)
     outbox.end_bucket(replace(edit walk.groups, 0))
   }
 }
 
-fn Run.finish_round(self, edit walk: Walk, round: Round, edit outbox: Outbox) {
+fn Run.finish_round(self, edit walk: Walk, round: Round, bucket: Size, edit outbox: Outbox) {
   proved require walk.is_at_start()
 
   while not walk.is_done() {
     invariant walk.is_on_course(round)
 
-    @take_steps(edit walk, round, edit outbox)
+    @take_steps(edit walk, round, bucket, edit outbox)
   }
 }

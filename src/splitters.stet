@@ -32,6 +32,12 @@ pub fn Splitters.of(take sample: Batch, buckets: Size) -> Splitters {
 
 pub fn Splitters.buckets(self) -> Size { @keys.size + 1 }
 
+// Whether a key is in a bucket's range. This doesn't share the search that deals the records.
+pub fn Splitters.is_in(self, bucket: Size, key: [u8]) -> Bool {
+  (bucket == 0 or not key.less(@keys[bucket - 1]))
+    and (bucket == @keys.size or key.less(@keys[bucket]))
+}
+
 // How many bytes all of a bucket's records are sure to agree on.
 pub fn Splitters.shared_bytes(self, bucket: Size) -> Size {
   if 0 < bucket < @keys.size { @keys[bucket - 1].common_prefix(@keys[bucket]).size } else { 0 }

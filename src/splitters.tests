@@ -19,6 +19,10 @@ fn expect_divides(keys: [List<u8>], others: [List<u8>], buckets: Size) {
   for index, record in records {
     bucket = splitters.bucket_of(record)
     expect bucket == splitters.keys.count(key => key <= record)
+    for other in 0..splitters.buckets() {
+      expect splitters.is_in(other, record) == (other == bucket)
+    }
+
     if index > 0 and splitters.bucket_of(records[index - 1]) == bucket {
       expect record.common_prefix(records[index - 1]).size >= splitters.shared_bytes(bucket)
     }

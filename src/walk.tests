@@ -69,3 +69,12 @@ test "a reference pairs only with itself, and copies make a group" {
 test "the same reference with another amount is left over, and flagged" {
   expect first_round([("a", 1)], [("a", 2)]) == ["gateway a true", "settlement a true"]
 }
+
+test "a payment that's outside its bucket's range is noticed, at either end" {
+  var sample = Batch.new()
+  for key in ["a\0", "c\0", "e\0"] { sample.add_record(key) }
+  splitters = Splitters.of(sample, 3)
+  (first, last) = (each("b", "c"), each("dd", "e"))
+  cursor = sorted_by_reference([(last, 1), ("d", 1), (first, 1)])
+  expect cursor.is_within(splitters, 1, :by_reference) == (first == "c" and last == "dd")
+}
