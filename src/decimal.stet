@@ -1,6 +1,9 @@
 // Reads and writes numbers of up to eight digits, with all the digits in one word. The first digit
 // is the word's lowest byte. The multiplications work on several lanes at once, and are meant to
 // drop what runs off the top.
+part proofs/decimal
+
+import ./lines
 
 const zeros: u64 = 0x3030_3030_3030_3030
 
@@ -10,6 +13,8 @@ pub const max_size = 20
 // Reads the first `count` bytes of a word, if they're all digits.
 inline fn parse_word(word: u64, count: Int) -> u32? {
   require 1 <= count <= 8
+  claim (result is not none) == every k in 0..8 { k >= count or '0' <= byte_in(word, k) <= '9' }
+  claim if result is some(number) { number == value_in(word, count) }
 
   digits = (word ^ zeros) <<% (64 - 8 * count)
   if ((digits +% 0x7676_7676_7676_7676) | digits) & 0x8080_8080_8080_8080 != 0 { return none }
@@ -22,6 +27,7 @@ inline fn parse_word(word: u64, count: Int) -> u32? {
 // minus, up to eight digits, and up to two decimals. Others may be amounts too.
 pub inline fn parse_cents(padded: [u8], size: Size) -> Int? {
   require size + 9 <= padded.size
+  claim if result is some(cents) { lines.cents_in(padded[..size]) == cents }
 
   sign_size = Int(padded[0] == '-')
   var whole_end = size, tenths = 0, hundredths = 0
@@ -34,7 +40,11 @@ pub inline fn parse_cents(padded: [u8], size: Size) -> Int? {
 
   count = whole_end - sign_size
   if not (1 <= count <= 8 and tenths <= 9 and hundredths <= 9) { return none }
-  cents = Int(try parse_word(padded.load_le64(sign_size), count)) * 100 + tenths * 10 + hundredths
+  whole = try parse_word(padded.load_le64(sign_size), count)
+  proof word_has_digits(padded, sign_size, count)
+  cents = Int(whole) * 100 + tenths * 10 + hundredths
+  proof usual_amount(padded[sign_size..size], count, tenths, hundredths)
+  prove padded[..size][sign_size..] == padded[sign_size..size]
   if sign_size == 1 { -cents } else { cents }
 }
 

@@ -1,5 +1,7 @@
 // Reads one line of an export. This doesn't use the csv library, which copies every cell, but the
 // tests compare the two.
+part proofs/lines
+
 import time
 import ./payment { Currency, Micros, Money, Payment, currency_of }
 
@@ -124,6 +126,8 @@ fn parse_currency(text: [u8]) -> Currency? {
 // Reads an amount such as 12, -0.5 or 12.3400. Returns none if it isn't a whole number of cents, or
 // doesn't fit in an Int.
 pub fn parse_cents(text: [u8]) -> Int? {
+  claim result == cents_in(text)
+
   is_negative = text.first() == '-'
   unsigned = if is_negative or text.first() == '+' { text[1..] } else { text }
   (whole, fraction) = unsigned.cut('.')
