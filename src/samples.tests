@@ -45,7 +45,8 @@ pub fn any_time(edit rng: Rng) -> Text {
   year = pick(edit rng, ["2027", "2027", "2028", "2000", "2099", "2100", "1999", "0000", "9999"])
   day = pick(edit rng, ["01-05", "01-05", "01-01", "02-28", "02-29", "04-31", "12-31", "13-01"])
   clock = pick(edit rng, ["T12:05:00", "T00:00:00", "T23:59:59", "T23:59:60", " 12:05:00"])
-  fraction = pick(edit rng, ["", "", "", ".5", ".000", ".123456", ".1234567", "."])
+  fraction =
+    pick(edit rng, ["", "", "", ".5", ".000", ".123456", ".1234567", ".1234567890123", "."])
   zone = pick(edit rng, ["Z", "Z", "Z", "z", "+00:00", "-05:30", "+23:59", "+24:00", "+01", ""])
   "{year}-{day}{clock}{fraction}{zone}"
 }

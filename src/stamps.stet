@@ -1,5 +1,9 @@
 // Reads and writes the usual forms of time, eight bytes at once. They're in the years 2000 to 2099,
-// and have a capital T, no leap second, and then Z or an offset such as +01:00.
+// and have a capital T, no leap second, up to twelve decimals, and then Z or an offset such
+// as +01:00.
+part proofs/stamps
+
+import time
 import ./payment { Micros }
 
 const clock_end = "2027-01-04T09:00:00".size
@@ -20,7 +24,7 @@ const month_starts: List<u16> = List.filled_by(100 * 12 + 1, index => {
 // The same by year and month, with 0 days for a month that doesn't exist.
 data Month { start: u16 = 0, days: u16 = 0 }
 
-const months: List<Month> = List.filled_by(128 * 32, index => {
+const months: Months = List.filled_by(128 * 32, index => {
   (year, month) = (index / 32, index % 32)
   if year >= 100 or not (1 <= month <= 12) { return Month {} }
   start = month_starts[year * 12 + month - 1]
@@ -46,38 +50,52 @@ inline fn three_numbers(word: u64, zeros: u64, highest: u64) -> u64? {
 // Returns the seconds since 1970 that the date and the clock show.
 inline fn local_seconds(text: [u8]) -> Int? {
   require text.size > clock_end
+  claim if result is some(seconds) { starts_usually(text) and seconds == seconds_shown(text) }
 
   if text[0] != '2' or text[1] != '0' or text[10] != 'T' { return none }
   date = try three_numbers(text.load_le64(2), zero_date, highest_date)
+  proof date_has_numbers(text, date)
+  proof month_is_listed(pair_at(text, 2), pair_at(text, 5))
   month = months[Int(date & 127) * 32 + Int((date >> 24) & 31)]
   day = Int(u8.wrap(date >> 48)) - 1
   if not (0 <= day < month.days) { return none }
 
   clock = try three_numbers(text.load_le64(11), zero_clock, highest_clock)
+  proof clock_has_numbers(text, clock)
   seconds = Int(u8.wrap(clock)) * 3600 + Int(u8.wrap(clock >> 24)) * 60 + u8.wrap(clock >> 48)
   if seconds >= day_seconds { return none }
   century_start + (month.start + day) * day_seconds + seconds
 }
 
+const max_fraction_digits = 12
+
 // Returns the microseconds that a fraction and an offset add.
 fn ending_micros(ending: [u8]) -> Int? {
+  claim if result is some(micros) { is_usual_ending(ending) and micros == micros_added(ending) }
+
   var micros = 0, at = 0
   if ending.first() == '.' {
     var unit = 100_000
     at = 1
     while ending.get(at)?.to_digit(10) is some(digit) {
+      invariant 1 <= at <= ending.size and every i in 1..at { '0' <= ending[i] <= '9' }
+      invariant unit == unit_of(at) and micros == fraction_micros(ending, at)
+
       micros += Int(digit) * unit
       unit /= 10
       at += 1
     }
 
-    if at == 1 { return none }
+    if at == 1 or at > 1 + max_fraction_digits { return none }
   }
 
+  prove at == zone_start(ending) and micros == fraction_micros(ending, at)
   zone = ending[at..]
   if zone is ['Z'] { return micros }
   [sign, _, _, ':', _, _] = zone else return none
   minutes = (try zone[1..3].parse_digits_max(10, 23)) * 60 + try zone[4..].parse_digits_max(10, 59)
+  proof two_digits_value(zone, 1)
+  proof two_digits_value(zone, 4)
   match sign {
     '+' => micros - minutes * 60_000_000
     '-' => micros + minutes * 60_000_000
@@ -87,8 +105,12 @@ fn ending_micros(ending: [u8]) -> Int? {
 
 // Returns none for any other text, which `time.parse` may still accept.
 pub inline fn parse(text: [u8]) -> Micros? {
+  claim if result is some(micros) { means(text, micros) }
+  claim if result is some(micros) and text.size == short_size { is_short_text_of(text, micros) }
+
   if text.size < short_size { return none }
   micros = (try local_seconds(text)) * 1_000_000
+  proof std_agrees(text)
   if text.size == short_size and text[clock_end] == 'Z' { return micros }
   micros + try ending_micros(text[clock_end..])
 }
@@ -96,7 +118,7 @@ pub inline fn parse(text: [u8]) -> Micros? {
 inline fn two_digits(number: Int) -> u64 { u64(number / 10) | (u64(number % 10) << 8) }
 
 // Each day of the century, as in 27-01-04.
-const dates: List<u64> = List
+const dates: Dates = List
   .filled_by(100 * 12, index => {
     month = zero_date | two_digits(index / 12) | (two_digits(index % 12 + 1) << 24)
     days = month_starts[index + 1] - month_starts[index]
@@ -104,11 +126,14 @@ const dates: List<u64> = List
   })
   .flatten()
 
-const sixty: List<u16> = List.filled_by(60, number => u16(two_digits(number)))
+const sixty: Sixty = List.filled_by(60, number => u16(two_digits(number)))
 
 // Writes a time that was parsed from `short_size` bytes.
 pub inline fn put(edit out: [u8], micros: Micros) {
   require out.size >= short_size
+  claim every text: List<u8> {
+    if is_short_text_of(text, micros) { out[..short_size] == text }
+  }
 
   seconds = u32(u64(micros) / 1_000_000 - century_start)
   (minutes, hours) = (seconds / 60, seconds / 3600)
@@ -117,4 +142,11 @@ pub inline fn put(edit out: [u8], micros: Micros) {
   (out[0], out[1], out[10], out[clock_end]) = ('2', '0', 'T', 'Z')
   out.store_le64(2, dates[hours / 24])
   out.store_le64(11, zero_clock | clock)
+  prove zero_clock | clock == word_for(u8(hours % 24), u8(minutes % 60), u8(seconds % 60), ':')
+  prove are_words_for(micros, out.load_le64(2), out.load_le64(11))
+  prove every text: List<u8> {
+    if is_short_text_of(text, micros) { out[..short_size] == text }
+  } by {
+    short_text_is_written(text, micros, out)
+  }
 }

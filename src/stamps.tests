@@ -47,6 +47,12 @@ test "a time with any byte changed, or cut short, is read as std reads it or not
   }
 }
 
+test "a fraction of over twelve digits is left to std" {
+  digits = each(1..20)
+  text = "2027-01-14T20:50:50.{"9".repeat(digits)}Z"
+  expect expect_agrees(text) == (digits <= 12) and time.parse(text) is not none
+}
+
 test "so is a generated one" (seed: u64) {
   var rng = random.new(seed)
   for _ in 0..50 { _ = expect_agrees(samples.any_time(edit rng)) }
