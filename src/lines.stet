@@ -4,6 +4,7 @@ part proofs/lines
 
 import time
 import ./payment { Currency, Micros, Money, Payment, currency_of }
+import ./stamps
 
 must only panic explicitly
 
@@ -11,6 +12,7 @@ pub type Column = reference | merchant | currency | amount | time
 
 // Says which of a line's cells hold the columns that matter. The others are none.
 pub type Layout { pub readonly columns: List<Column?> }
+  claim every column: Column { @columns.count(each => each == column) == 1 }
 
 pub type BadHeader = bad_quotes | bare_cr | lacks(Column) | repeats(Column)
 
@@ -45,14 +47,22 @@ const ends_plain_cell = ascii_set(",\"")
 pub inline fn cell_at(line: [u8], start: Size) -> ([u8], Size)? {
   require start <= line.size
   claim if result is some((_, end)) { start <= end <= line.size }
+  claim (result is not none) == (cell_end(line, start) <= line.size)
+  claim if result is some((cell, end)) {
+    end == cell_end(line, start) and cell == text_between(line, start, end)
+  }
 
   if line.get(start) != '"' {
     end = start + line[start..].find_in_or_end(ends_plain_cell)
+    prove every at in start..end + 1 { plain_end(line, at) == plain_end(line, start) }
     return if line.get(end) == '"' { none } else { (line[start..end], end) }
   }
 
   var at = start + 1
   loop {
+    invariant start < at <= line.size and quoted_end(line, at) == cell_end(line, start)
+
+    proof no_quote_is_passed(line, at)
     quote = at + try line[at..].find('"')
     if quote + 1 == line.size or line[quote + 1] == ',' {
       return (line[start + 1..quote], quote + 1)
@@ -86,12 +96,30 @@ pub fn Layout.of(header: [u8]) -> Layout {
 // Reads a line that has no line ending.
 pub fn Layout.read(self, line: [u8], number: Size) -> Payment fails Rejection {
   from line
+  claim succeeds == @is_payment(line)
+  claim if succeeds {
+    @has_names(line, result.reference, result.merchant)
+      and @has_values(line, result.money, result.time)
+      and result.time_text == @cell(line, :time)
+      and result.line == number
+  }
 
+  proof each_column_has_a_cell(self)
+  proof blank_line_has_one_cell(self, line)
   if line.is_empty() { fail Rejection { reason: :blank_line } }
   var reference = line[..0], merchant = line[..0], time_text = line[..0]
   var currency_text = line[..0], amount_text = line[..0]
   var at = 0
-  for column in @columns {
+  for index, column in @columns {
+    invariant at == cell_start(line, index) and at <= line.size + 1
+    invariant if @index_of(:reference) < index { reference == @cell(line, :reference) }
+    invariant if @index_of(:merchant) < index { merchant == @cell(line, :merchant) }
+    invariant if @index_of(:currency) < index { currency_text == @cell(line, :currency) }
+    invariant if @index_of(:amount) < index { amount_text == @cell(line, :amount) }
+    invariant if @index_of(:time) < index { time_text == @cell(line, :time) }
+
+    proof column_has_one_cell(self, index)
+    proof cell_starts_rise(line, index + 1, @columns.size)
     if at > line.size { fail Rejection { reason: :wrong_cell_count } }
     (cell, end) = cell_at(line, at) else fail Rejection { reason: :bad_quotes }
     match column {
@@ -118,6 +146,9 @@ pub fn Layout.read(self, line: [u8], number: Size) -> Payment fails Rejection {
 }
 
 fn parse_currency(text: [u8]) -> Currency? {
+  claim (result is not none) == is_currency(text)
+  claim if result is some(currency) { currency == currency_in(text) }
+
   [a, b, c] = text else return none
   if not (a.is_letter() and b.is_letter() and c.is_letter()) { return none }
   currency_of([a.upper_ascii(), b.upper_ascii(), c.upper_ascii()])
