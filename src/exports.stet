@@ -313,6 +313,9 @@ simd fn Parsed.add_unusual(
 }
 
 inline fn Parsed.add_payment(edit self, fields: Fields, side: Side) {
+  // A record only reads back, and sorts by its key, if its names have no NUL.
+  proved require records.has_no_nul(fields)
+
   @rows.postings.count_read(side, fields.money, fields.place)
   if fields.reference.size == 0 {
     records.encode(fields, :by_amount, edit @by_amount)

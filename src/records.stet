@@ -38,6 +38,14 @@ pub data Fields {
 }
 
 pub fn Fields.of(payment: Payment) -> Fields {
+  claim result.reference.string() == payment.reference
+    and result.merchant.string() == payment.merchant
+  claim result.money == payment.money
+    and result.time == payment.time
+    and result.place == payment.line
+  claim result.time_text.string() == payment.time_text
+    or (result.time_text.size == 0 and stamps.is_short_text_of(payment.time_text, payment.time))
+
   text = payment.time_text
   is_short = text.size == stamps.short_size and stamps.parse(text) == payment.time
   Fields {
