@@ -69,3 +69,17 @@ pub fn Budget.of(bytes: Int, machine_cores: Int = max_cores) -> Budget {
     cores,
   }
 }
+
+// How many cores may go on working once a line of this size has been read. A lane's buffers come to
+// hold some thirty copies of a long line, which no share covers. This keeps those to an eighth of
+// the budget.
+pub fn cores_for(line_bytes: Size, limits: pieces.Limits) -> Int {
+  (2 * limits.max_line_bytes / max(line_bytes, 1)).clamp(1, max_cores)
+}
+
+test cores_for {
+  0, Budget.of(min_bytes).reading        => 8
+  64 << 10, Budget.of(min_bytes).reading => 2
+  40 << 10, Budget.of(80 << 20).reading  => 8
+  80 << 10, Budget.of(80 << 20).reading  => 4
+}

@@ -3,6 +3,7 @@ import cores
 import file_changes
 import io
 import ./buckets { Plan }
+import ./budget
 import ./buffer { Buffer }
 import ./ledger { Ledger }
 import ./lines { Layout, Rejection }
@@ -115,7 +116,7 @@ const max_sections = 256
 // rejected.
 data Section { number: Size, lane: Size, lines: Size, rejected: Range, is_cut_short: Bool }
 
-data LaneReport { by_reference: Pile, by_amount: Pile, sections: List<Section> }
+data LaneReport { by_reference: Pile, by_amount: Pile, sections: List<Section>, longest_line: Size }
 
 // Deals the payments to `files`, which has one for each lane. Writes the rejected lines to
 // `results`, and counts all the lines as input.
@@ -126,6 +127,10 @@ pub fn Export.deal(self, plan: Plan, files: [io.File], folder: Path, results: Re
     cores.map(List.filled_by(files.size, lane => lane), lane => {
       @read_sections(section_bits, plan, lane, files[lane], rejected[lane])
     })
+  }
+
+  for report in reports {
+    cores.at_most(budget.cores_for(report.longest_line, @limits))
   }
 
   var first_lines = List<Size>(), next_line = 2, unwritten = Deque<Rejected>()
@@ -236,6 +241,7 @@ fn Export.read_sections(
     by_reference: by_reference.finish(lane, edit writer),
     by_amount: by_amount.finish(lane, edit writer),
     sections,
+    longest_line: parsed.longest_line,
   }
 
   writer.finish()
@@ -251,6 +257,7 @@ data Parsed {
   rows: Rows,
   first_place: Size = 0,
   place: Size = 0,
+  longest_line: Size = 0,
 }
 
 fn Parsed.new(layout: Layout) -> Parsed {
@@ -273,20 +280,20 @@ simd fn Parsed.add_lines(
   side: Side,
   layout: Layout,
 ) -> Size {
-  var at = start, place = @place
+  var at = start, place = @place, longest = @longest_line
   last_place = place + lines_at_once
   while at < piece.size and place < last_place {
-    if @quick.read_plain(piece.bytes[at..], place) is some(found) {
+    size = if @quick.read_plain(piece.bytes[at..], place) is some(found) {
       @add_payment(found.fields, side)
-      at += found.size
+      found.size
     } else {
-      at += @add_unusual(piece.bytes[at..], place, side, layout)
+      @add_unusual(piece.bytes[at..], place, side, layout)
     }
 
-    place += 1
+    (at, place, longest) = (at + size, place + 1, max(longest, size))
   }
 
-  @place = place
+  (@place, @longest_line) = (place, longest)
   at
 }
 

@@ -1,5 +1,4 @@
 import system { FakeDisk }
-import ./budget { Budget }
 import ./cursors { Cursor }
 import ./totals
 
@@ -11,7 +10,7 @@ const rest = "m,USD,1,2027-01-05T12:00:00Z"
 // Returns each payment's reference and line, in sorted order.
 fn sort_export(text: Str, piece_bytes: Size, max_line_bytes: Size = 200) -> List<Text> {
   io.save("in", text)
-  limits = Budget.of(budget.min_bytes)
+  limits = budget.Budget.of(budget.min_bytes)
   var found = List<Text>()
   _ = results.save("out", drafts => with Ledger = ledger.Books.new() {
     export = open("in", :gateway, pieces.Limits { piece_bytes, max_line_bytes }).into_export("out")

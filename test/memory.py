@@ -55,6 +55,20 @@ def rejected_lines(side, rng, line_bytes):
         yield '"' * (line_bytes - 2) + "x\n"
 
 
+def long_lines_in_crowds(side, rng, line_bytes):
+    """Long lines of every size get into each lane's buffers, which are already full."""
+    yield from crowds(side, rng, line_bytes)
+    for index in range(400):
+        line = f",m,USD,{index % 23},{NOON}\n"
+        size = rng.choice([line_bytes, rng.randrange(100, line_bytes)])
+        yield f"{index % 97}_{side * (index % 2)}".ljust(size - len(line), "p") + line
+    for _ in range(100):
+        yield '"' * rng.randrange(line_bytes - 2) + "x\n"
+
+
+LOADS = [every_currency, crowds, one_payment, longest_lines, rejected_lines, long_lines_in_crowds]
+
+
 def write_exports(load, line_bytes):
     """Repeats a block of lines, with a new number for each @. Returns each export's line count."""
     counts = []
@@ -92,7 +106,7 @@ def run(budget, is_piped):
 
 
 over = []
-for load in [every_currency, crowds, one_payment, longest_lines, rejected_lines]:
+for load in LOADS:
     for budget in BUDGETS:
         # A child's peak starts at its parent's, so this process has to stay small.
         with multiprocessing.get_context("fork").Pool(1) as helper:
