@@ -103,7 +103,7 @@ pub inline fn Batch.prefetch_after(self, position: Size) {
 // Records have to be kept in order, and once each.
 pub inline fn Batch.keep(edit self, position: Size) {
   require position < @count(), @kept.last() is not some(last) or last < position
-  claim @strings() == (old self).strings()
+  claim @strings() == (old self).strings() and @kept == old @kept + [u32(position)]
 
   @kept.push(u32(position))
 }

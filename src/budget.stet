@@ -40,8 +40,21 @@ pub data Budget {
   cores: Int = 1,
 }
 
+spec fn Budget.lane_bytes(self) -> Int {
+  dealing = @by_reference.memory_bytes + @by_amount.memory_bytes
+  walking = 2 * (@sorting.batch_bytes + @by_amount.memory_bytes + @rows_bytes)
+  max(dealing, walking)
+}
+
 pub fn Budget.of(bytes: Int, machine_cores: Int = max_cores) -> Budget {
   require bytes >= min_bytes, machine_cores > 0
+  claim 1 <= result.cores <= machine_cores
+
+  // The lanes' limits fit in a third of what isn't set aside, whether they're dealing or walking.
+  claim 3 * result.cores * result.lane_bytes() <= bytes - set_aside_bytes
+
+  // Which lines are too long doesn't depend on the machine.
+  claim result.reading.max_line_bytes == min(bytes / 512, 1 << 30)
 
   // A record has to fit its 32-bit size, and a batch its 32-bit offsets.
   max_line_bytes = min(bytes / 512, 1 << 30)

@@ -53,23 +53,60 @@ type Written = Int where 1 <= it <= max_size
 // Writes a number at offset `at`, and returns its size. It may change eight bytes, even if the
 // number is shorter.
 pub inline fn put(edit out: [u8], at: Size, number: Int) -> Written {
+  claim appears_at(out, signed_decimal(number), at) and result == signed_decimal(number).size
+  claim out[..at] == (old out)[..at]
+
   if 0 < number < 100_000_000 { return put_usual(edit out, at, u64(number)) }
   put_unusual(edit out, at, number)
 }
 
 inline fn put_usual(edit out: [u8], at: Size, number: u64) -> Written {
   require 0 < number < 100_000_000
+  claim appears_at(out, signed_decimal(number), at) and result == signed_decimal(number).size
+  claim out[..at] == (old out)[..at]
 
   // Each step halves the lanes, by dividing them all with one multiplication.
   fours = (number / 10_000) | ((number % 10_000) << 32)
-  hundreds = ((fours *% 10_486) >> 20) & 0x0000_007f_0000_007f
-  pairs = hundreds | ((fours -% (hundreds *% 100)) <<% 16)
-  tens = ((pairs *% 103) >> 10) & 0x000f_000f_000f_000f
-  digits = tens | ((pairs -% (tens *% 10)) <<% 8)
+  digits = split_pairs(split_fours(fours))
+  prove fours & 0xffff_ffff == number / 10_000 and fours >> 32 == number % 10_000
+  prove value_in(digits, 8) == number
 
   leading_zeros = (digits | (1 << 63)).trailing_zeros() / 8
   out.store_le64(at, (digits | zeros) >> (8 * leading_zeros))
+  proof digits_are_written(out, at, digits, leading_zeros)
   8 - leading_zeros
+}
+
+inline fn split_fours(fours: u64) -> u64 {
+  proved require fours & 0xffff_ffff < 10_000, fours >> 32 < 10_000
+  claim every k in 0..4 { pair_in(result, k) < 100 }
+  claim 100 * pair_in(result, 0) + pair_in(result, 1) == fours & 0xffff_ffff
+  claim 100 * pair_in(result, 2) + pair_in(result, 3) == fours >> 32
+
+  spec (low, high) = (fours & 0xffff_ffff, fours >> 32)
+  proof lanes_are_divided(fours *% 10_486, low, high)
+  hundreds = ((fours *% 10_486) >> 20) & 0x0000_007f_0000_007f
+  prove fours -% (hundreds *% 100) == low % 100 + ((high % 100) << 32)
+  proof pairs_are_joined(
+    low / 100,
+    low % 100,
+    high / 100,
+    high % 100,
+    hundreds,
+    fours -% (hundreds *% 100),
+  )
+  hundreds | ((fours -% (hundreds *% 100)) <<% 16)
+}
+
+inline fn split_pairs(pairs: u64) -> u64 {
+  proved require every k in 0..4 { pair_in(pairs, k) < 100 }
+  claim every k in 0..8 { byte_in(result, k) < 10 }
+  claim every k in 0..4 {
+    10 * digit_in(result, 2 * k) + digit_in(result, 2 * k + 1) == pair_in(pairs, k)
+  }
+
+  tens = ((pairs *% 103) >> 10) & 0x000f_000f_000f_000f
+  tens | ((pairs -% (tens *% 10)) <<% 8)
 }
 
 fn put_unusual(edit out: [u8], at: Size, number: Int) -> Written {

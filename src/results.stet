@@ -41,6 +41,15 @@ fn remove_drafts(folder: Path) {
 }
 
 fn write_and_publish<E>(folder: Path, fill: fn(Results) -> Totals fails E | io.Error) -> Totals {
+  // No result is put in place unless the totals balance, all five are on disk and totals.csv is
+  // gone.
+  claim before io.rename(_, _) {
+    last Totals.is_balanced returned true and sync_drafts returned _ and remove_totals returned _
+  }
+
+  // And totals.csv only comes back once all of them are in place.
+  claim before save_totals(_, _) { io.rename.calls.size == 5 and io.rename never failed }
+
   var results = Results { drafts: [], late: file_changes.create_unnamed(folder) }
   for outcome in Outcome.all {
     draft = io.create_new(draft_path(folder, outcome), replacing: result_path(folder, outcome))
@@ -51,15 +60,29 @@ fn write_and_publish<E>(folder: Path, fill: fn(Results) -> Totals fails E | io.E
   sums = tasks.cancel_when(() => fill(results), () => results.keep_syncing())
   if not sums.is_balanced() { panic("the results don't add back to the input") }
   results.late.read_with(text => results.add(:probable, text))
-  for draft in take results.drafts { draft.sync() }
+  sync_drafts(take results.drafts)
 
-  io.remove(totals_path(folder))
+  remove_totals(folder)
   for outcome in Outcome.all {
     io.rename(draft_path(folder, outcome), result_path(folder, outcome))
   }
 
-  io.save_with(totals_path(folder), add => sums.write_csv(add))
+  save_totals(folder, sums)
   sums
+}
+
+fn sync_drafts(take drafts: List<io.File>) {
+  claim if succeeds {
+    io.File.sync.calls.size == drafts.size and io.File.sync never failed
+  }
+
+  for draft in take drafts { draft.sync() }
+}
+
+fn remove_totals(folder: Path) { io.remove(totals_path(folder)) }
+
+fn save_totals(folder: Path, sums: Totals) {
+  io.save_with(totals_path(folder), add => sums.write_csv(add))
 }
 
 const min_sync_bytes = 1 << 20

@@ -1,4 +1,4 @@
-// The terms and lemmas for the proof that a usual amount is read rightly.
+// The terms and lemmas for the proofs that numbers are read and written rightly.
 part of decimal
 
 spec fn byte_in(word: u64, k: Int) -> u8 {
@@ -6,6 +6,10 @@ spec fn byte_in(word: u64, k: Int) -> u8 {
 }
 
 spec fn digit_in(word: u64, k: Int) -> Int { Int(byte_in(word, k) & 15) }
+
+spec fn pair_in(word: u64, k: Int) -> Int {
+  if 0 <= k < 4 { Int(u16.wrap(word >> (16 * k))) } else { 0 }
+}
 
 // The number in a word's first `count` bytes.
 spec fn value_in(word: u64, count: Int) -> Int {
@@ -51,4 +55,58 @@ proof fn usual_amount(text: [u8], count: Int, tenths: Int, hundredths: Int) {
 
   prove every at in 0..count { text[at] != '.' } by { prove text[..count][at] == text[at] }
   prove (text.find('.') else text.size) == count
+}
+
+proof fn digits_are_written(out: [u8], at: Int, digits: u64, skipped: Int) {
+  spec (word, count) = ((digits | zeros) >> (8 * skipped), 8 - skipped)
+
+  require 0 <= at, at + 8 <= out.size, digits != 0, every k in 0..8 { byte_in(digits, k) < 10 }
+  require skipped == (digits | (1 << 63)).trailing_zeros() / 8, out.load_le64(at) == word
+
+  claim out[at..at + count] == signed_decimal(value_in(digits, 8))
+
+  prove every k in 0..8 { k >= count or '0' <= byte_in(word, k) <= '9' } by bits
+  zeros_are_skipped(digits, skipped)
+  prove every k in 0..8 {
+    k >= count or digit_in(word, k) == digit_in(digits, k + skipped)
+  } by {
+    cases skipped
+  }
+
+  prove value_in(word, count) == value_in(digits, 8) by { cases skipped }
+  prove byte_in(word, 0) != '0'
+  word_has_digits(out, at, count)
+  prove out[at] == byte_in(word, 0)
+  one_decimal(out[at..at + count])
+}
+
+proof fn zeros_are_skipped(digits: u64, skipped: Int) {
+  require digits != 0, skipped == (digits | (1 << 63)).trailing_zeros() / 8
+  claim 0 <= skipped < 8 and byte_in(digits, skipped) != 0 by { cases skipped }
+  claim every k in 0..8 { k >= skipped or byte_in(digits, k) == 0 } by { cases skipped }
+}
+
+proof fn lanes_are_divided(product: u64, low: u64, high: u64) {
+  require low < 10_000, high < 10_000, product == low * 10_486 + ((high * 10_486) << 32)
+  claim (product >> 20) & 0x0000_007f_0000_007f == low / 100 + ((high / 100) << 32)
+
+  prove (low * 10_486) >> 20 == low / 100 and (high * 10_486) >> 20 == high / 100
+  prove product & 0xffff_ffff == low * 10_486 and product >> 32 == high * 10_486
+
+  quotients_are_masked(product)
+}
+
+proof fn quotients_are_masked(product: u64) {
+  require product & 0xffff_ffff < 1 << 27, product >> 32 < 1 << 27
+  claim (product >> 20) & 0x0000_007f_0000_007f
+    == ((product & 0xffff_ffff) >> 20) + (((product >> 32) >> 20) << 32) by bits
+}
+
+proof fn pairs_are_joined(a: u64, b: u64, c: u64, d: u64, hundreds: u64, rest: u64) {
+  spec pairs = hundreds | (rest <<% 16)
+
+  require a < 100, b < 100, c < 100, d < 100, hundreds == a + (c << 32), rest == b + (d << 32)
+
+  claim pair_in(pairs, 0) == a and pair_in(pairs, 1) == b
+  claim pair_in(pairs, 2) == c and pair_in(pairs, 3) == d
 }
