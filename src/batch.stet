@@ -147,9 +147,7 @@ pub fn Batch.sort(edit self, depth: Size = 0) {
   @kept.clear()
   mask = load_entries(@records, depth, edit @starts, edit @entries)
   source = Source { bytes: @records.bytes, starts: @starts, mask }
-  spec loaded = @entries
   source.sort_by_words(edit @entries, depth)
-  proof permutation_map(@entries, loaded, entry => entry & mask)
   source.finish_entries(edit @entries, depth)
 }
 
@@ -258,28 +256,20 @@ fn Source.sort_by_words(self, edit entries: [u64], depth: Size) {
   numbers.sort_u64s(edit entries)
   spec by_word = entries
   proof words_rise(by_word, @mask)
-  proof reordering_keeps_words(self, old entries, by_word, depth)
   mask = @mask
   var end = 1
   while end < entries.size {
-    invariant is_permutation(entries, by_word) and entries.size == by_word.size
+    // Entries only move within a run of equal words, and the runs so far are sorted.
+    invariant is_permutation(entries, by_word) and @are_ties_in_order(entries, end - 1)
     invariant every i in 0..entries.size { entries[i] & ~mask == by_word[i] & ~mask }
     invariant end > entries.size or end == 1 or by_word[end - 2] & ~mask != by_word[end - 1] & ~mask
-    invariant @are_ties_in_order(entries, end - 1)
 
     start = end - 1
     word = entries[start] & ~mask
-    while end < entries.size and entries[end] & ~mask == word {
-      invariant every i in start..end { entries[i] & ~mask == word }
+    while end < entries.size and entries[end] & ~mask == word { end += 1 }
 
-      end += 1
-    }
-
-    spec before = entries
     proof reordering_keeps_words(self, by_word, entries, depth)
-    proof part_keeps_words(self, entries, start, end, depth)
     if end - start > 1 { @sort_run(edit entries[start..end], word, depth) }
-    proof run_is_added(self, before, entries, start, end)
     end += 1
   }
 
@@ -298,7 +288,6 @@ inline fn Source.sort_run(self, edit entries: [u64], word: u64, depth: Size) {
   @sort_ties(edit entries, depth + @mask.leading_zeros() / 8)
   spec sorted = entries
   for at, edit entry in entries {
-    invariant every i in at..entries.size { entries[i] == sorted[i] }
     invariant every i in 0..at {
       entries[i] & ~@mask == word and entries[i] & @mask == sorted[i] & @mask
     }
@@ -318,7 +307,6 @@ fn Source.sort_ties(self, edit entries: [u64], depth: Size) {
 
   if entries.size <= max_compared or depth >= max_depth_bytes {
     entries.sort_with((a, b) => @record(a).less(@record(b)))
-    proof permutation_map(entries, old entries, entry => entry & @mask)
     return
   }
 

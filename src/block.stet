@@ -103,7 +103,7 @@ pub spec fn agree(a: [u8], b: [u8], depth: Int) -> Bool {
 
 pub proof fn word_has_bytes(record: [u8], at: Int, k: Int) {
   require 0 <= k < 8
-  claim u8.wrap(word_of(record, at) >> (56 - 8 * k)) == byte_of(record, at + k) by { cases k }
+  claim u8.wrap(word_of(record, at) >> (56 - 8 * k)) == byte_of(record, at + k)
 }
 
 // Where two records agree so far, the one with the lower word comes first.

@@ -44,7 +44,6 @@ pub inline fn parse_cents(padded: [u8], size: Size) -> Int? {
   proof word_has_digits(padded, sign_size, count)
   cents = Int(whole) * 100 + tenths * 10 + hundredths
   proof usual_amount(padded[sign_size..size], count, tenths, hundredths)
-  prove padded[..size][sign_size..] == padded[sign_size..size]
   if sign_size == 1 { -cents } else { cents }
 }
 
@@ -68,7 +67,6 @@ inline fn put_usual(edit out: [u8], at: Size, number: u64) -> Written {
   // Each step halves the lanes, by dividing them all with one multiplication.
   fours = (number / 10_000) | ((number % 10_000) << 32)
   digits = split_pairs(split_fours(fours))
-  prove fours & 0xffff_ffff == number / 10_000 and fours >> 32 == number % 10_000
   prove value_in(digits, 8) == number
 
   leading_zeros = (digits | (1 << 63)).trailing_zeros() / 8
@@ -86,7 +84,6 @@ inline fn split_fours(fours: u64) -> u64 {
   spec (low, high) = (fours & 0xffff_ffff, fours >> 32)
   proof lanes_are_divided(fours *% 10_486, low, high)
   hundreds = ((fours *% 10_486) >> 20) & 0x0000_007f_0000_007f
-  prove fours -% (hundreds *% 100) == low % 100 + ((high % 100) << 32)
   proof pairs_are_joined(
     low / 100,
     low % 100,

@@ -54,7 +54,6 @@ pub inline fn cell_at(line: [u8], start: Size) -> ([u8], Size)? {
 
   if line.get(start) != '"' {
     end = start + line[start..].find_in_or_end(ends_plain_cell)
-    prove every at in start..end + 1 { plain_end(line, at) == plain_end(line, start) }
     return if line.get(end) == '"' { none } else { (line[start..end], end) }
   }
 
@@ -105,7 +104,6 @@ pub fn Layout.read(self, line: [u8], number: Size) -> Payment fails Rejection {
   }
 
   proof each_column_has_a_cell(self)
-  proof blank_line_has_one_cell(self, line)
   if line.is_empty() { fail Rejection { reason: :blank_line } }
   var reference = line[..0], merchant = line[..0], time_text = line[..0]
   var currency_text = line[..0], amount_text = line[..0]

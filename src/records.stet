@@ -93,7 +93,6 @@ inline fn number_at(bytes: [u8], at: Size, size: Int) -> u64 {
   claim result == number_of(bytes, at, size)
 
   word = bytes.load_be64(at)
-  proof top_of_word(bytes, at, size)
   word >> (64 - 8 * size)
 }
 
@@ -276,8 +275,6 @@ inline fn Record.time_at(self) -> Size { Int(@names_size) + 1 + @cents_size }
 inline fn Record.place_and_flags(self) -> u64 {
   claim result == place_and_flags_of(@string())
 
-  prove @bytes[@time_at() + 8..@time_at() + 8 + @place_size]
-    == @string()[@time_at() + 8..@time_at() + 8 + @place_size]
   number_at(@bytes, @time_at() + 8, @place_size)
 }
 
@@ -292,7 +289,6 @@ pub inline fn Record.key(self) -> Padded {
 pub inline fn Record.time(self) -> Micros {
   claim result == time_of(@string())
 
-  prove @bytes[@time_at()..@time_at() + 8] == @string()[@time_at()..@time_at() + 8]
   Int(number_at(@bytes, @time_at(), 8) >> 1) - time_offset
 }
 
@@ -309,7 +305,6 @@ pub inline fn Record.money(self) -> Money {
     and result.cents == cents_of(@string())
 
   bytes = @bytes[Int(@names_size) - 3..Int(@names_size) + 9]
-  prove bytes[4..4 + @cents_size] == @string()[@names_size + 1..@time_at()]
   cents = cents_from_number(number_at(bytes, 4, @cents_size), @cents_size)
   Money { currency: bytes.load_le32(0) & 0xff_ffff, cents }
 }
@@ -335,7 +330,6 @@ pub inline fn Record.fields(self, order: Order) -> Fields {
   claim reads_as(@string(), result, order)
 
   names = Padded { bytes: @bytes, size: Int(@names_size) - 4 }
-  prove names.string() == names_of(@string())
   (reference, rest) = split_terminated(if order == :by_reference { names } else { @tail() })
   Fields {
     reference,

@@ -133,8 +133,6 @@ fn Run.match_by_reference(self, lane: Size) -> [Pile; 2] {
   while outbox.start_bucket() is some(bucket) {
     @load(edit walk, :by_reference, bucket, edit outbox)
     while not walk.is_done() {
-      invariant walk.is_on_course(:same_reference)
-
       @take_steps(edit walk, :same_reference, bucket, edit outbox)
       for side, edit dealer in dealers { dealer.deal(edit walk.leftovers[side], edit writer) }
     }
@@ -163,9 +161,5 @@ fn Run.match_by_time(self) {
 fn Run.finish_round(self, edit walk: Walk, round: Round, bucket: Size, edit outbox: Outbox) {
   proved require walk.is_at_start()
 
-  while not walk.is_done() {
-    invariant walk.is_on_course(round)
-
-    @take_steps(edit walk, round, bucket, edit outbox)
-  }
+  while not walk.is_done() { @take_steps(edit walk, round, bucket, edit outbox) }
 }

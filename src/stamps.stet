@@ -1,6 +1,5 @@
 // Reads and writes the usual forms of time, eight bytes at once. They're in the years 2000 to 2099,
-// and have a capital T, no leap second, up to twelve decimals, and then Z or an offset such
-// as +01:00.
+// and have a capital T, no leap second, up to twelve decimals, and Z or an offset such as +01:00.
 part proofs/stamps
 
 import time
@@ -94,8 +93,6 @@ fn ending_micros(ending: [u8]) -> Int? {
   if zone is ['Z'] { return micros }
   [sign, _, _, ':', _, _] = zone else return none
   minutes = (try zone[1..3].parse_digits_max(10, 23)) * 60 + try zone[4..].parse_digits_max(10, 59)
-  proof two_digits_value(zone, 1)
-  proof two_digits_value(zone, 4)
   match sign {
     '+' => micros - minutes * 60_000_000
     '-' => micros + minutes * 60_000_000
@@ -143,7 +140,6 @@ pub inline fn put(edit out: [u8], micros: Micros) {
   out.store_le64(2, dates[hours / 24])
   out.store_le64(11, zero_clock | clock)
   prove zero_clock | clock == word_for(u8(hours % 24), u8(minutes % 60), u8(seconds % 60), ':')
-  prove are_words_for(micros, out.load_le64(2), out.load_le64(11))
   prove every text: List<u8> {
     if is_short_text_of(text, micros) { out[..short_size] == text }
   } by {

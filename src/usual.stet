@@ -33,13 +33,11 @@ pub fn QuickReader.new(layout: Layout) -> QuickReader {
   // No line has 0 cells, so with too many it gives up on them all.
   cell_count = u8.of(layout.columns.size) else return QuickReader { layout: proof_only(layout) }
   var cells = [u8(0); 5]
-  proof lines.each_column_has_a_cell(layout)
   for index, held in layout.columns {
     invariant every column: Column {
       layout.index_of(column) >= index or cells[Int(column)] == layout.index_of(column)
     }
 
-    proof lines.column_has_one_cell(layout, index)
     if held is some(column) { cells[Int(column)] = u8(index) }
   }
 
@@ -60,7 +58,6 @@ pub inline fn QuickReader.read_plain(edit self, bytes: [u8], place: Size) -> Fou
   }
 
   size = try @split_plain(bytes[..reach])
-  proof same_first_line(bytes, reach)
   Found { fields: try @fields(bytes[..reach], proof_only(line_in(bytes)), place, false), size }
 }
 
@@ -184,7 +181,6 @@ inline fn QuickReader.split_quoted(edit self, bytes: [u8]) -> Size? {
 
   (whole, _) = bytes.cut('\n')
   line = whole.strip_suffix("\r") else whole
-  prove whole == whole_line_in(bytes) and line == line_in(bytes)
   if line.has(0) { return none }
   var at = 0
   for cell in 1..Int(@cell_count) + 1 {
@@ -212,9 +208,7 @@ inline fn QuickReader.cell(
   claim not result.string().has(0)
 
   index = Int(@cells[Int(column)])
-  proof lines.each_column_has_a_cell(@layout)
   proof lines.cell_starts_rise(line, index + 1, @cell_count)
-  proof lines.cell_starts_rise(line, index, index + 1)
   (next, start) = (Int(@starts[index + 1]), Int(@starts[index]))
   if may_be_quoted and bytes[start] == '"' {
     return Padded { bytes: bytes[start + 1..], size: next - start - 3 }

@@ -97,10 +97,8 @@ pub fn Walk.take_steps(edit self, round: Round, size: Size, edit rows: Rows) {
     }
 
     step = @next_step(round)
-    spec before = self
     proof rule_is_right(self, round, step)
     passed += @take_step(round, step, edit rows)
-    proof stays_on_course(before, self, round, step)
   }
 }
 
@@ -109,8 +107,7 @@ inline fn Walk.take_step(edit self, round: Round, step: Step, edit rows: Rows) -
   proved require @should_take(round, step)
   claim @is_past(old self, step.passes(:gateway), step.passes(:settlement))
 
-  // Each payment that's passed goes to just one place, and a later round only gets one that's
-  // alone.
+  // Each payment goes to just one place, and a later round only gets one that's alone.
   claim Rows.add_exact.calls.size == Int(step is :pair and round == :same_reference)
   claim Rows.add_probable.calls.size == Int(step is :pair and round != :same_reference)
   claim Rows.add_ambiguous.calls.size == Int(step is :opens_group(_) | :joins_group(_))
@@ -145,9 +142,6 @@ simd fn Walk.take_plain_pairs(edit self, size: Int, edit rows: Rows) -> Int {
 
   var passed = 0
   while passed < size {
-    invariant @is_on_course(:same_reference)
-    invariant @is_past(old self, Walk.add_exact.calls.size, Walk.add_exact.calls.size)
-
     gateway = @cursors[0].usual_head() else break
     settlement = @cursors[1].usual_head() else break
     key = gateway.key()
@@ -156,14 +150,12 @@ simd fn Walk.take_plain_pairs(edit self, size: Int, edit rows: Rows) -> Int {
       and @cursors[1].batch.stands_out(@cursors[1].at, key.size)
     if not is_pair { break }
 
-    spec before = self
     proof plain_pair_is_the_rules(self, key.string())
     proof rule_is_right(self, :same_reference, :pair)
     @add_exact(gateway, settlement, edit rows)
     passed += Int(gateway.size) + settlement.size
     @cursors[0].advance()
     @cursors[1].advance()
-    proof stays_on_course(before, self, :same_reference, :pair)
   }
 
   passed

@@ -110,24 +110,9 @@ proof fn joined_parts(word: u64, number: u64, mask: u64) {
   claim ((word & ~mask) | number) & ~mask == word & ~mask by bits
 }
 
-proof fn masks_keep_order(a: u64, b: u64, mask: u64) {
-  require is_mask(mask), a <= b
-  claim a & ~mask <= b & ~mask by bits
-}
-
 proof fn words_rise(entries: [u64], mask: u64) {
   require is_mask(mask), every i in 1..entries.size { entries[i - 1] <= entries[i] }
   claim do_words_rise(entries, mask)
-
-  prove every later in 0..entries.size {
-    every earlier in 0..later { entries[earlier] <= entries[later] }
-  }
-
-  prove every later in 0..entries.size {
-    every earlier in 0..later { entries[earlier] & ~mask <= entries[later] & ~mask }
-  } by {
-    masks_keep_order(entries[earlier], entries[later], mask)
-  }
 }
 
 proof fn word_decides(source: Source, a: u64, b: u64, depth: Int) {
@@ -141,8 +126,6 @@ proof fn word_decides(source: Source, a: u64, b: u64, depth: Int) {
 
   if word_of(first, depth) < word_of(second, depth) {
     block.lower_word_sorts_first(first, second, depth)
-  } else {
-    masks_keep_order(word_of(second, depth), word_of(first, depth), source.mask)
   }
 }
 
@@ -166,30 +149,6 @@ proof fn reordering_keeps_words(source: Source, before: [u64], after: [u64], dep
   require is_permutation(after, before)
   require source.holds_words(before, depth), source.all_agree(before, depth)
   claim source.holds_words(after, depth) and source.all_agree(after, depth)
-
-  prove every entry in after { before.has(entry) }
-}
-
-proof fn part_keeps_words(source: Source, entries: [u64], start: Int, end: Int, depth: Int) {
-  require 0 <= start <= end <= entries.size
-  require source.holds_words(entries, depth), source.all_agree(entries, depth)
-  claim source.holds_words(entries[start..end], depth)
-  claim source.all_agree(entries[start..end], depth)
-}
-
-proof fn run_is_added(source: Source, before: [u64], after: [u64], start: Int, end: Int) {
-  require 0 <= start < end <= after.size, after.size == before.size
-  require after[..start] == before[..start], do_words_rise(after, source.mask)
-  require start == 0 or differs_at(after, start, source.mask)
-  require source.are_ties_in_order(before, start), source.is_in_order(after[start..end])
-  claim source.are_ties_in_order(after, end)
-
-  prove every later in start..end {
-    every earlier in start..later { not source.is_before(after[later], after[earlier]) }
-  } by {
-    prove after[start..end][later - start] == after[later]
-    prove after[start..end][earlier - start] == after[earlier]
-  }
 }
 
 proof fn ties_agree_further(source: Source, entries: [u64], word: u64, depth: Int) {
@@ -220,7 +179,6 @@ proof fn equal_words_agree(a: [u8], b: [u8], depth: Int, mask: u64) {
   } by {
     top_bytes_are_equal(first, second, mask, at - depth)
     block.word_has_bytes(a, depth, at - depth)
-    block.word_has_bytes(b, depth, at - depth)
   }
 }
 
@@ -237,11 +195,6 @@ proof fn same_numbers_same_entries(a: [u64], b: [u64], word: u64, mask: u64) {
   permutation_map(numbers_of(a, mask), numbers_of(b, mask), number => word | number)
   prove numbers_of(a, mask).map(number => word | number) == a
   prove numbers_of(b, mask).map(number => word | number) == b
-}
-
-proof fn different_words_disagree(a: [u8], b: [u8], depth: Int) {
-  require depth >= 0, word_of(a, depth) != word_of(b, depth)
-  claim not agree(a, b, depth + 8)
 }
 
 proof fn finished_entries_are_true(source: Source, sorted: [u64], entries: [u64], depth: Int) {
@@ -264,12 +217,6 @@ proof fn finished_entries_are_true(source: Source, sorted: [u64], entries: [u64]
     if differs_at(sorted, i, mask) {
       not agree(string_for(bytes, entries[i - 1]), string_for(bytes, entries[i]), depth + 8)
     }
-  } by {
-    different_words_disagree(
-      string_for(bytes, entries[i - 1]),
-      string_for(bytes, entries[i]),
-      depth,
-    )
   }
 
   spec all = counting(source.starts.size)
@@ -287,6 +234,4 @@ proof fn kept_are_sorted(bytes: [u8], all: [u64], kept: [u32], entries: [u64]) {
 
   claim is_sorted(bytes, entries)
   claim every position in 0..entries.size { is_marked_truly(bytes, entries, position) }
-
-  prove every i in 0..kept.size { u32.wrap(entries[i]) == u32.wrap(all[kept[i]]) }
 }

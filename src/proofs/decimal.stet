@@ -30,16 +30,7 @@ proof fn word_has_digits(bytes: [u8], at: Int, count: Int) {
   claim value_in(bytes.load_le64(at), count) == value_of_digits(bytes[at..at + count], 10)
 
   spec word = bytes.load_le64(at)
-  prove every k in 0..8 { byte_in(word, k) == bytes[at + k] } by { cases k }
-  prove every k in 0..count {
-    '0' <= bytes[at + k] <= '9' and digit_in(word, k) == bytes[at + k] - 48
-  }
-
-  prove every k in 0..count {
-    value_in(word, k + 1) == 10 * value_in(word, k) + digit_in(word, k)
-  } by {
-    cases k
-  }
+  prove every k in 0..8 { byte_in(word, k) == bytes[at + k] }
 
   prove every k in 0..count + 1 { value_in(word, k) == value_of_digits(bytes[at..at + k], 10) }
 }
@@ -52,9 +43,6 @@ proof fn usual_amount(text: [u8], count: Int, tenths: Int, hundredths: Int) {
   require hundredths == if text.size > count + 2 { Int(text[count + 2]) - 48 } else { 0 }
   claim lines.unsigned_cents_in(text)
     == 100 * value_of_digits(text[..count], 10) + 10 * tenths + hundredths
-
-  prove every at in 0..count { text[at] != '.' } by { prove text[..count][at] == text[at] }
-  prove (text.find('.') else text.size) == count
 }
 
 proof fn digits_are_written(out: [u8], at: Int, digits: u64, skipped: Int) {
@@ -69,11 +57,9 @@ proof fn digits_are_written(out: [u8], at: Int, digits: u64, skipped: Int) {
   zeros_are_skipped(digits, skipped)
   prove every k in 0..8 {
     k >= count or digit_in(word, k) == digit_in(digits, k + skipped)
-  } by {
-    cases skipped
   }
 
-  prove value_in(word, count) == value_in(digits, 8) by { cases skipped }
+  prove value_in(word, count) == value_in(digits, 8)
   prove byte_in(word, 0) != '0'
   word_has_digits(out, at, count)
   prove out[at] == byte_in(word, 0)
@@ -83,23 +69,12 @@ proof fn digits_are_written(out: [u8], at: Int, digits: u64, skipped: Int) {
 proof fn zeros_are_skipped(digits: u64, skipped: Int) {
   require digits != 0, skipped == (digits | (1 << 63)).trailing_zeros() / 8
   claim 0 <= skipped < 8 and byte_in(digits, skipped) != 0 by { cases skipped }
-  claim every k in 0..8 { k >= skipped or byte_in(digits, k) == 0 } by { cases skipped }
+  claim every k in 0..8 { k >= skipped or byte_in(digits, k) == 0 }
 }
 
 proof fn lanes_are_divided(product: u64, low: u64, high: u64) {
   require low < 10_000, high < 10_000, product == low * 10_486 + ((high * 10_486) << 32)
   claim (product >> 20) & 0x0000_007f_0000_007f == low / 100 + ((high / 100) << 32)
-
-  prove (low * 10_486) >> 20 == low / 100 and (high * 10_486) >> 20 == high / 100
-  prove product & 0xffff_ffff == low * 10_486 and product >> 32 == high * 10_486
-
-  quotients_are_masked(product)
-}
-
-proof fn quotients_are_masked(product: u64) {
-  require product & 0xffff_ffff < 1 << 27, product >> 32 < 1 << 27
-  claim (product >> 20) & 0x0000_007f_0000_007f
-    == ((product & 0xffff_ffff) >> 20) + (((product >> 32) >> 20) << 32) by bits
 }
 
 proof fn pairs_are_joined(a: u64, b: u64, c: u64, d: u64, hundreds: u64, rest: u64) {

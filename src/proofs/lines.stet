@@ -119,9 +119,6 @@ proof fn no_quote_is_passed(line: [u8], at: Int) {
   require 0 <= at <= line.size
 
   claim quoted_end(line, at) == quoted_end(line, quote)
-
-  prove every i in at..quote { line[i] != '"' } by { prove line[at..][i - at] == line[i] }
-  prove every i in at..quote + 1 { quoted_end(line, i) == quoted_end(line, at) }
 }
 
 pub proof fn each_column_has_a_cell(layout: Layout) {
@@ -134,20 +131,6 @@ pub proof fn each_column_has_a_cell(layout: Layout) {
 pub proof fn column_has_one_cell(layout: Layout, index: Int) {
   require 0 <= index < layout.columns.size
   claim if layout.columns[index] is some(column) { layout.index_of(column) == index }
-
-  if layout.columns[index] is some(column) {
-    spec (earlier, later) = (layout.columns[..index], layout.columns[index..])
-    prove layout.columns == earlier + later
-    prove later.count(each => each == column) >= 1 by { prove later[0] == column }
-    prove earlier.count(each => each == column) == 0
-    prove every i in 0..index { layout.columns[i] != column } by {
-      prove earlier[i] == layout.columns[i]
-    }
-  }
-}
-
-proof fn blank_line_has_one_cell(layout: Layout, line: [u8]) {
-  claim if line.size == 0 { not layout.is_payment(line) }
 }
 
 // Once a cell is bad or the last, there are no more.

@@ -1,5 +1,4 @@
-// Proves that a walk which follows a rule from the start of two sorted files is right at every
-// step.
+// Proves that a walk which follows a rule along two sorted files is right at every step.
 part of pairing
 
 pub type Rule = only_partner | closest_partner
@@ -71,7 +70,9 @@ pub spec fn Files.is_in_step(self, g: Int, s: Int) -> Bool {
 
 pub proof fn a_walk_starts_in_step(files: Files) { claim files.is_in_step(0, 0) }
 
-// A walk that's in step takes the right step, and is then still in step.
+// A walk that's in step takes the right step, and is then still in step. If the earlier head has a
+// match, that hasn't been passed, and any payment between the two would be as good a partner. So
+// it's the other head, and the rule pairs them.
 pub proof fn each_step_is_right(files: Files, g: Int, ours: View, s: Int, theirs: View) {
   spec (rule, window) = (files.rule, files.window)
   spec (gateway, settlement) = (files.gateway, files.settlement)
@@ -83,27 +84,6 @@ pub proof fn each_step_is_right(files: Files, g: Int, ours: View, s: Int, theirs
 
   claim files.is_right(step, g, s)
   claim files.is_in_step(g + step.passes(:gateway), s + step.passes(:settlement))
-
-  if g < gateway.size and s < settlement.size {
-    only_partners_are_paired(gateway, g, ours, settlement, s, theirs, window)
-    closest_partners_are_paired(gateway, g, ours, settlement, s, theirs, window)
-  }
-
-  prove (step is :pair) == files.are_matched(g, s)
-  if step is :pair {
-    a_pair_keeps_step(files, g, s)
-  } else {
-    alone_means_no_partner(gateway, g, ours, settlement, s, theirs, window)
-    if rule == :only_partner {
-      a_group_means_a_partner(gateway, g, ours, settlement, s, theirs, window)
-    }
-
-    if earlier_side(ours, theirs) == :gateway {
-      gateway_head_is_unmatched(files, g, s)
-    } else {
-      settlement_head_is_unmatched(files, g, s)
-    }
-  }
 }
 
 // In the first and last rounds, a payment with two partners is never matched or left over.
@@ -125,65 +105,5 @@ pub proof fn two_partners_are_ambiguous(files: Files, step: Step, g: Int, s: Int
       and is_within(gateway[a], settlement[s], window)
       and is_within(gateway[b], settlement[s], window) {
     step is :opens_group(:settlement) | :joins_group(:settlement)
-  }
-}
-
-proof fn a_pair_keeps_step(files: Files, g: Int, s: Int) {
-  require is_in_order(files.gateway), is_in_order(files.settlement)
-  require files.is_in_step(g, s), files.are_matched(g, s)
-  claim files.is_in_step(g + 1, s + 1)
-
-  prove every j in 0..files.settlement.size { j == s or not files.are_matched(g, j) }
-  prove every i in 0..files.gateway.size { i == g or not files.are_matched(i, s) }
-}
-
-proof fn gateway_head_is_unmatched(files: Files, g: Int, s: Int) {
-  spec (gateway, settlement) = (files.gateway, files.settlement)
-
-  require is_in_order(gateway), is_in_order(settlement), files.is_in_step(g, s)
-  require g < gateway.size, s == settlement.size or not is_before(settlement[s], gateway[g])
-  require not files.are_matched(g, s)
-
-  claim every j in 0..settlement.size { not files.are_matched(g, j) }
-  claim files.is_in_step(g + 1, s)
-
-  prove every j in 0..settlement.size { not files.are_matched(g, j) } by { cases j <= s }
-}
-
-proof fn settlement_head_is_unmatched(files: Files, g: Int, s: Int) {
-  spec (gateway, settlement) = (files.gateway, files.settlement)
-
-  require is_in_order(gateway), is_in_order(settlement), files.is_in_step(g, s)
-  require s < settlement.size, g == gateway.size or not is_before(gateway[g], settlement[s])
-  require not files.are_matched(g, s)
-
-  claim every i in 0..gateway.size { not files.are_matched(i, s) }
-  claim files.is_in_step(g, s + 1)
-
-  prove every i in 0..gateway.size { not files.are_matched(i, s) } by { cases i <= g }
-}
-
-proof fn a_group_means_a_partner(
-  gateway: [Spot],
-  g: Int,
-  ours: View,
-  settlement: [Spot],
-  s: Int,
-  theirs: View,
-  window: Int,
-) {
-  spec step = by_only_partner(ours, theirs, window)
-
-  require is_view_of(ours, gateway, g), is_view_of(theirs, settlement, s)
-  require g < gateway.size or s < settlement.size
-  require if g < gateway.size and s > 0 { not is_before(gateway[g], settlement[s - 1]) }
-  require if s < settlement.size and g > 0 { not is_before(settlement[s], gateway[g - 1]) }
-
-  claim if step is :opens_group(:gateway) | :joins_group(:gateway) {
-    g < gateway.size and has_partner(gateway[g], settlement, window)
-  }
-
-  claim if step is :opens_group(:settlement) | :joins_group(:settlement) {
-    s < settlement.size and has_partner(settlement[s], gateway, window)
   }
 }

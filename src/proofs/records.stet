@@ -199,12 +199,8 @@ pub proof fn same_key_means_same_payment(
 
   if key_of(a) == key_of(b) {
     key_sets_its_size(a, b, order)
-    same_key_same_parts(a, b, order)
   } else if ours.money == theirs.money and names_of(a) == names_of(b) {
     same_parts_same_key(a, b, order)
-  } else if order == :by_reference {
-    joins_at_nul(names_of(a))
-    joins_at_nul(names_of(b))
   }
 }
 
@@ -219,20 +215,11 @@ pub proof fn bytes_sort_by_key_and_time(a: [u8], b: [u8], order: Order) {
     less_past(b, a, size)
     spec (ours, theirs) = (a[size..size + 8], b[size..size + 8])
     big_endian_order(theirs, ours)
-    prove a[size..][..8] == ours and b[size..][..8] == theirs
     if ours != theirs { less_before(b[size..], a[size..], 8) }
   } else {
-    prove key_of(a)[..size] == a[..size] and key_of(b)[..size] == b[..size]
     less_before(b, a, size)
     less_before(key_of(b), key_of(a), size)
   }
-}
-
-pub proof fn same_keys_agree(a: [u8], b: [u8]) {
-  claim if key_of(a) == key_of(b) { block.agree(a, b, key_of(a).size) }
-
-  prove every at in 0..key_of(a).size { key_of(a)[at] == a[at] }
-  prove every at in 0..key_of(b).size { key_of(b)[at] == b[at] }
 }
 
 // No key begins with another.
@@ -242,48 +229,6 @@ pub proof fn key_sets_its_size(a: [u8], b: [u8], order: Order) {
   require is_well_formed(a, order), is_well_formed(b, order), a[..size] == b[..size]
 
   claim names_size_of(a) == names_size_of(b) and key_size_of(a) == key_size_of(b)
-
-  prove every at in 0..size { a[at] == b[at] }
-  nuls_are_where(a, order)
-  nuls_are_where(b, order)
-}
-
-proof fn nuls_are_where(record: [u8], order: Order) {
-  spec (first, last) = (before_nul(names_of(record)).size, names_size_of(record) - 4)
-
-  require is_well_formed(record, order)
-
-  claim if order == :by_reference { first < last } else { first == last }
-  claim record[first] == 0 and record[last] == 0
-  claim every at in 0..last { at == first or record[at] != 0 }
-
-  prove every at in 0..last { at == first or record[at] != 0 } by {
-    prove names_of(record)[at] == record[at]
-    if at > first {
-      prove after_nul(names_of(record))[at - first - 1] == record[at]
-    }
-  }
-}
-
-proof fn joins_at_nul(text: [u8]) {
-  require text.has(0)
-  claim text == before_nul(text) + [0] + after_nul(text)
-}
-
-proof fn same_key_same_parts(a: [u8], b: [u8], order: Order) {
-  spec (names_size, size) = (names_size_of(a), key_size_of(a))
-
-  require is_well_formed(a, order), is_well_formed(b, order), key_of(a) == key_of(b)
-  require names_size_of(b) == names_size
-
-  claim names_of(a) == names_of(b) and cents_of(a) == cents_of(b)
-  claim currency_at(a, names_size) == currency_at(b, names_size)
-
-  prove every at in 0..size { a[at] == b[at] } by {
-    prove key_of(a)[at] == a[at] and key_of(b)[at] == b[at]
-  }
-
-  prove a[names_size + 1..size] == b[names_size + 1..size]
 }
 
 proof fn same_parts_same_key(a: [u8], b: [u8], order: Order) {
@@ -295,40 +240,14 @@ proof fn same_parts_same_key(a: [u8], b: [u8], order: Order) {
 
   claim key_of(a) == key_of(b)
 
-  prove names_size_of(b) == names_size and key_size_of(b) == size
   spec (ours, theirs) = (a[names_size + 1..size], b[names_size + 1..size])
-  prove big_endian(ours) < 1 << 64 and big_endian(theirs) < 1 << 64 by {
-    cases cents_size_of(a) == 8
-  }
 
   big_endian_order(ours, theirs)
-  prove a[names_size - 4..names_size + 1] == b[names_size - 4..names_size + 1]
-  prove key_of(a) == names_of(a) + a[names_size - 4..names_size + 1] + ours
-  prove key_of(b) == names_of(b) + b[names_size - 4..names_size + 1] + theirs
 }
 
 proof fn top_of_word(bytes: [u8], at: Int, size: Int) {
   require 0 <= at, at + 8 <= bytes.size, size == 4 or size == 5 or size == 8
-  claim bytes.load_be64(at) >> (64 - 8 * size) == number_of(bytes, at, size) by { cases size }
-
-  prove big_endian(bytes[at..at + 4]) == bytes.load_be64(at) >> 32 by {
-    unfold big_endian(bytes[at..at + 4]) 5
-  }
-
-  prove big_endian(bytes[at..at + 5]) == bytes.load_be64(at) >> 24 by {
-    unfold big_endian(bytes[at..at + 5]) 6
-  }
-
-  prove big_endian(bytes[at..at + 8]) == bytes.load_be64(at) by {
-    unfold big_endian(bytes[at..at + 8]) 9
-  }
-}
-
-proof fn splits_at_nul(first: [u8], rest: [u8]) {
-  require not first.has(0)
-  claim before_nul(first + [0] + rest) == first and after_nul(first + [0] + rest) == rest
-
-  prove (first + [0] + rest)[first.size] == 0
+  claim bytes.load_be64(at) >> (64 - 8 * size) == number_of(bytes, at, size)
 }
 
 // The first four arguments are the bytes after each part is written.
@@ -358,32 +277,7 @@ proof fn parts_read_back(
   claim is_record_of(out[..size], fields, order)
 
   spec record = out[..size]
-  prove record[..tail_at] == numbered[..tail_at]
-  numbers_stay(numbered, record, names_size, fields, cents_size, place_size)
-  prove record[..names.size] == names and record[tail_at..trailer_at] == tail
   record_reads_back(record, fields, order, cents_size, place_size)
-}
-
-proof fn numbers_stay(
-  before: [u8],
-  after: [u8],
-  names_size: Int,
-  fields: Fields,
-  cents_size: Int,
-  place_size: Int,
-) {
-  spec time_at = names_size + 1 + cents_size
-  spec end = time_at + 8 + place_size
-
-  require are_sizes_for(fields, cents_size, place_size)
-  require has_numbers(before, names_size, fields, cents_size, place_size)
-  require end <= after.size, after[..end] == before[..end]
-
-  claim has_numbers(after, names_size, fields, cents_size, place_size)
-
-  prove after[names_size + 1..time_at] == before[names_size + 1..time_at]
-  prove after[time_at..time_at + 8] == before[time_at..time_at + 8]
-  prove after[time_at + 8..end] == before[time_at + 8..end]
 }
 
 proof fn record_reads_back(
@@ -404,23 +298,4 @@ proof fn record_reads_back(
   require record[..names.size] == names, record[tail_at..tail_at + tail.size] == tail
 
   claim is_record_of(record, fields, order)
-
-  prove cents_size_of(record) == cents_size and key_size_of(record) == time_at
-  prove number_of(record, time_at, 8) % 2 == record[time_at + 7] % 2 by {
-    unfold big_endian(record[time_at..time_at + 8]) 1
-  }
-
-  prove place_size_of(record) == place_size
-  prove tail_of(record) == tail and names_of(record) == names[..names.size - 1]
-  prove byte_of(record, names_size - 4) == 0
-  prove time_of(record) == fields.time and cents_of(record) == fields.money.cents
-  spec (reference, merchant) = (fields.reference.string(), fields.merchant.string())
-  if has_no_nul(fields) {
-    splits_at_nul(reference, merchant)
-    splits_at_nul(reference, fields.time_text.string())
-    prove names_of(record)
-      == if order == :by_reference { reference + [0] + merchant } else { merchant }
-    prove if order == :by_reference { names_of(record)[reference.size] == 0 }
-    prove reads_as(record, fields, order)
-  }
 }

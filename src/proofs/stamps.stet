@@ -156,8 +156,6 @@ type Sixty = List<u16>
 proof fn month_is_listed(year: Int, month: Int) {
   require 0 <= year < 100, 0 <= month < 20
   claim is_month_right(months[year * 32 + month], u8(year), u8(month))
-
-  prove (year * 32 + month) / 32 == year and (year * 32 + month) % 32 == month
 }
 
 proof fn word_is_for_pairs(text: [u8], at: Int, between: u8) {
@@ -185,13 +183,10 @@ proof fn short_text_is_written(text: [u8], micros: Int, out: [u8]) {
   claim out[..short_size] == text
 
   spec seconds = micros / 1_000_000 - century_start
-  spec (year, month, day) = (pair_at(text, 2), pair_at(text, 5), pair_at(text, 8))
   prove day_shown(text) >= 0 and seconds == seconds_shown(text) - century_start
   prove seconds / 3600 == 24 * day_shown(text) + pair_at(text, 11)
   prove seconds / 60 == 60 * (seconds / 3600) + pair_at(text, 14)
   prove seconds / 3600 / 24 == day_shown(text) and seconds / 3600 % 24 == pair_at(text, 11)
-  prove seconds / 60 % 60 == pair_at(text, 14) and seconds % 60 == pair_at(text, 17)
-  prove is_date_listed(dates, u8(year), u8(month), u8(day))
   word_is_for_pairs(text, 2, '-')
   word_is_for_pairs(text, 11, ':')
   loads_same(out, 2, text, 2)
@@ -213,11 +208,6 @@ proof fn clock_has_numbers(text: [u8], clock: u64) {
   claim u8.wrap(clock >> 48) == pair_at(text, 17)
 }
 
-proof fn two_digits_value(text: [u8], at: Int) {
-  require 0 <= at, at + 2 <= text.size, text[at..at + 2].parse_digits(10) is not none
-  claim has_pair_at(text, at) and value_of_digits(text[at..at + 2], 10) == pair_at(text, at)
-}
-
 proof fn std_agrees(text: [u8]) {
   spec ending = text[clock_end..]
 
@@ -235,16 +225,10 @@ proof fn std_agrees(text: [u8]) {
     }
 
     prove time.parsed_date(text[..10]) == date
-    prove time.epoch_day(date) == century_start / day_seconds + day_shown(text) by {
-      cases pair_at(text, 5)
-    }
+    prove time.epoch_day(date) == century_start / day_seconds + day_shown(text)
 
     spec end = zone_start(ending)
-    prove time.fraction_nanos(text[min(20, clock_end + end)..clock_end + end]) / 1000
-      == fraction_micros(ending, end)
-    prove every at in 20..clock_end + end { '0' <= text[at] <= '9' } by {
-      prove text[at] == ending[at - clock_end]
-    }
+    prove every at in 20..clock_end + end { '0' <= text[at] <= '9' }
 
     std_finds_the_parts(text, date, clock_end + end, minutes_east(ending))
   }
@@ -272,8 +256,6 @@ proof fn std_finds_the_parts(text: [u8], date: time.Date, zone: Int, east: Int) 
   }
 
   claim time.parsed_timestamp(text) is some((seconds, nanos, _))
-      and nanos == time.fraction_nanos(text[min(20, zone)..zone])
-      and seconds == time.epoch_day(date) * day_seconds + clock - 60 * east by {
-    cases zone
-  }
+    and nanos == time.fraction_nanos(text[min(20, zone)..zone])
+    and seconds == time.epoch_day(date) * day_seconds + clock - 60 * east
 }

@@ -119,12 +119,6 @@ proof fn window_is_split(
   claim are_plain(bytes, at + size)
   claim are_commas(bytes, after, count + commas.count_ones(), at + size)
 
-  prove every k in 0..size { not has_bit(stops, k) }
-  prove every i in at..at + size { bytes[i] >= ' ' and bytes[i] != '"' } by {
-    prove not has_bit(stops, i - at)
-  }
-
-  prove every i in 0..count { after[i] == before[i] }
   commas_are_noted(bytes, after, count, at, commas, 0, 0, size)
 }
 
@@ -157,7 +151,6 @@ proof fn commas_are_noted(
   prove every i in at + from..at + next { bytes[i] != ',' } by { prove not has_bit(rest, i - at) }
   if rest != 0 {
     prove has_bit(rest, rest.trailing_zeros())
-    prove starts[count + done] == at + 1 + next
     prove every k in 0..64 {
       has_bit(rest & (rest -% 1), k) == (has_bit(rest, k) and k > next)
     }
@@ -181,25 +174,4 @@ proof fn plain_line_is_split(bytes: [u8], before: [u16], after: [u16], count: In
   }
 
   prove every index in 0..count { after[index] == before[index] }
-  prove every index in 0..count {
-    after[index] <= end and lines.cell_end(line, after[index]) + 1 == after[index + 1]
-  } by {
-    plain_cell_ends(line, after[index], after[index + 1] - 1)
-  }
-
-  prove every index in 0..count + 1 { after[index] == cell_start(line, index) }
-}
-
-proof fn plain_cell_ends(line: [u8], start: Int, end: Int) {
-  require are_plain(line, line.size),
-    has_no_comma(line, start, end),
-    end == line.size or line[end] == ','
-  claim lines.cell_end(line, start) == end
-
-  prove every at in start..end + 1 { lines.plain_end(line, at) == lines.plain_end(line, start) }
-}
-
-proof fn same_first_line(bytes: [u8], size: Int) {
-  require 0 <= size <= bytes.size, whole_line_in(bytes[..size]).size < size
-  claim whole_line_in(bytes[..size]) == whole_line_in(bytes)
 }

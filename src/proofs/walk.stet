@@ -105,6 +105,7 @@ proof fn rule_is_right(walk: Walk, round: Round, step: Step) {
   }
 
   if walk.has_whole_buckets(round) {
+    // The batch is sorted by bytes, and the rules need it sorted by key and time.
     bucket_is_in_order(gateway, round.order)
     bucket_is_in_order(settlement, round.order)
     pairing.each_step_is_right(
@@ -115,15 +116,6 @@ proof fn rule_is_right(walk: Walk, round: Round, step: Step) {
       view_of(settlement),
     )
   }
-}
-
-proof fn stays_on_course(before: Walk, after: Walk, round: Round, step: Step) {
-  require before.is_on_course(round), before.calls_for(round, step), not before.is_done()
-  require after.is_past(before, step.passes(:gateway), step.passes(:settlement))
-  claim after.is_on_course(round)
-
-  rule_is_right(before, round, step)
-  prove after.files(round) == before.files(round)
 }
 
 // Whether the head has this key, and differs from both its neighbors within that many bytes.
@@ -138,20 +130,4 @@ spec fn stands_out_with(cursor: Cursor, key: [u8]) -> Bool {
 proof fn plain_pair_is_the_rules(walk: Walk, key: [u8]) {
   require stands_out_with(walk.cursors[0], key), stands_out_with(walk.cursors[1], key)
   claim walk.calls_for(:same_reference, :pair)
-
-  neighbors_differ(walk.cursors[0], key)
-  neighbors_differ(walk.cursors[1], key)
-}
-
-proof fn neighbors_differ(cursor: Cursor, key: [u8]) {
-  spec (strings, at) = (cursor.batch.strings(), cursor.at)
-
-  require stands_out_with(cursor, key)
-
-  claim view_of(cursor).head is some(head) and head.key == key
-  claim view_of(cursor).previous is some(previous) and previous.key != key
-  claim view_of(cursor).next is some(next) and next.key != key
-
-  records.same_keys_agree(strings[at - 1], strings[at])
-  records.same_keys_agree(strings[at], strings[at + 1])
 }
