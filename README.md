@@ -68,25 +68,53 @@ dealt into buckets by merchant, currency and amount, for the other two rounds. A
 large for memory is merge sorted on disk. src/rounds.stet is the place to start reading.
 
 ## What's proved, and what's tested
-**Proved,** of the rules that decide each step of a walk along two sorted files of any length. They
-see only three payments of each file, but their answers hold for the whole of it:
-- The rule for rounds 1 and 3 pairs the two current payments exactly when each is the other's only
-  candidate.
-- The rule for round 2 pairs them exactly when they're partners, and neither has another that's as
-  close.
-- The rule for round 3 only calls a payment missing if no partner is left for it, provided that the
-  two files have been walked in step.
+The proofs cover what happens in memory, between one trip to the disk and the next. They're about
+calls that return, so they don't rule out a panic. Their terms are in src/proofs.
 
-Most exact matches don't go through the rule for round 1. A shortcut pairs two payments that agree
-when the sort has shown that neither has a copy, and that shortcut is only tested.
+**Proved:**
+- **Reading a line.** The general reader accepts exactly the lines that are payments, and finds
+  their cells, cents and times. The quick readers only accept payments, and find the same in them.
+  A time means what std's parser says that it does.
+- **Records.** Every field of a payment, its time included, reads back from its record. Two records
+  have the same key exactly when their merchant, currency and amount agree, and in round 1 their
+  reference. Sorting records by their bytes sorts them by key and then by time.
+- **Sorting in memory** puts the records in order, and has each of them once.
+- **Every step of every round is the one that its rule gives,** for the payments that the walk has
+  in hand. That includes the shortcut that most exact matches take. A step sends each payment that
+  it passes to just one place, and passes no other.
+- **Those steps are right for the whole bucket,** if it fits in memory and its records came back
+  from the disk as they were written:
+  - Rounds 1 and 3 pair two payments exactly when each is the other's only candidate. Any other
+    payment that has a candidate is ambiguous, so one with two equally good partners always is.
+  - Round 1 only leaves over a payment that the other file has no copy of, so it never hands on an
+    exact match. Round 3 only calls a payment missing if no partner is left for it.
+  - Round 2 pairs two payments exactly when they're partners, and neither has another that's as
+    close. It leaves the rest for round 3.
+- **Writing.** The functions that write numbers and times give a number's decimal digits, and the
+  text that a time was read from. No result is put in place until the totals have balanced and the
+  drafts have been synced, and totals.csv comes after all five.
 
-**Checked on every run:** each currency's lines and cents in the results add back to those that were
-read. If they didn't, the program would stop before it put any result in place.
+The same is proved of the rules on sorted files of any length. But for a bucket that's too large for
+memory, it's only tested that the windows on it join up into such a file.
 
-**Only tested:** parsing, sorting, that the buckets and the walk bring the right payments to those
-rules, where ambiguous groups begin and end, that each line lands in exactly one result, and that no
-round overrides an earlier one. Whole runs are compared with a slow model, and byte for byte with the
+**Checked on every run,** which stops before it puts any result in place if one of these fails:
+- Each currency's lines and cents in the results add back to those that were read.
+- Each payment that was read was written once, as far as a 64-bit hash of their places can tell. So
+  no later round has been given a payment that an earlier one settled.
+- Every bucket's keys are in its own range, so payments that could match are walked together.
+- A bucket that's sorted on disk comes back in order.
+
+**Only tested:** reading the header, cutting an export into lines and numbering them, copying a pipe,
+the trips to disk and the merge sort, handing leftovers to the next round, where ambiguous groups
+begin and end, `reference_in_other_file`, a rejected line's reason, the layout and quoting of rows,
+and the adding up of totals. Whole runs are compared with a slow model, and byte for byte with the
 plain version in src/plain.tests. They're also tried with a failing disk or a power cut at each write.
+test/pipes.py compares runs on pipes with runs on files.
+
+**The memory budget is only tested,** and nothing enforces it during a run. It's proved that the
+limits which the lanes are given fit in a third of it, but not that the lanes keep to them.
+test/memory.py checks the real peak on six hostile loads, with two, five and eight lanes, and
+slow/memory.sh does so on exports of 1 GB.
 
 **Measured by hand,** on four cores of a noisy machine, with the default budget:
 
@@ -95,6 +123,7 @@ plain version in src/plain.tests. They're also tried with a failing disk or a po
 | 10 million lines (760 MB) each, from `bench/month.py FOLDER` | 1.9 s, or 1.1 s at best | 40 MB |
 | 100 million lines (7 GB) each | 56 s | 92 MB |
 
-Memory stayed within a 32M budget with the longest lines, with every currency, and with millions of
-payments of one amount. Payments that share one reference, or whose references agree for over 256
-bytes, are in one bucket and get one core. So do leftovers of one merchant, currency and amount.
+The closest that a hostile input has come to its budget is about nine tenths of it. Payments that
+share one reference, or whose references agree for over 256 bytes, are in one bucket and get one
+core. So do leftovers of one merchant, currency and amount. Once a line of over 1/2048 of the budget
+has been read, the rest of the run gets fewer than eight cores, and as few as two.
