@@ -90,9 +90,9 @@ calls that return, so they don't rule out a panic. Their terms are in src/proofs
     exact match. Round 3 only calls a payment missing if no partner is left for it.
   - Round 2 pairs two payments exactly when they're partners, and neither has another that's as
     close. It leaves the rest for round 3.
-- **Writing.** The functions that write numbers and times give a number's decimal digits, and the
-  text that a time was read from. No result is put in place until the totals have balanced and the
-  drafts have been synced, and totals.csv comes after all five.
+- **Writing.** A number is written as its decimal digits, and a time whose text was left out of its
+  record gets that text back. No result is put in place until the totals have balanced, the drafts
+  have been synced and the old totals.csv has gone. The new one comes after all five.
 
 The same is proved of the rules on sorted files of any length. But for a bucket that's too large for
 memory, it's only tested that the windows on it join up into such a file.
@@ -126,4 +126,4 @@ slow/memory.sh does so on exports of 1 GB.
 The closest that a hostile input has come to its budget is about nine tenths of it. Payments that
 share one reference, or whose references agree for over 256 bytes, are in one bucket and get one
 core. So do leftovers of one merchant, currency and amount. Once a line of over 1/2048 of the budget
-has been read, the rest of the run gets fewer than eight cores, and as few as two.
+has been read, the rest of the run gets fewer than eight cores, or about two at the limit.

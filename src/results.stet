@@ -79,7 +79,11 @@ fn sync_drafts(take drafts: List<io.File>) {
   for draft in take drafts { draft.sync() }
 }
 
-fn remove_totals(folder: Path) { io.remove(totals_path(folder)) }
+fn remove_totals(folder: Path) {
+  claim if succeeds { io.remove(totals_path(folder)) returned _ }
+
+  io.remove(totals_path(folder))
+}
 
 fn save_totals(folder: Path, sums: Totals) {
   io.save_with(totals_path(folder), add => sums.write_csv(add))
