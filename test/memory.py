@@ -11,7 +11,6 @@ import subprocess
 import sys
 
 MB = 1 << 20
-EXPORT_BYTES = 96 * MB * (int(sys.argv[1]) if len(sys.argv) > 1 else 1)
 
 # These are the least budgets that get two, five and eight lanes, so each lane has the least room.
 BUDGETS = [32, 56, 80]
@@ -69,12 +68,12 @@ def long_lines_in_crowds(side, rng, line_bytes):
 LOADS = [every_currency, crowds, one_payment, longest_lines, rejected_lines, long_lines_in_crowds]
 
 
-def write_exports(load, line_bytes):
+def write_exports(load, line_bytes, export_bytes):
     """Repeats a block of lines, with a new number for each @. Returns each export's line count."""
     counts = []
     for side, name in enumerate(["gateway", "settlement"]):
         block = "".join(load(side, random.Random(side), line_bytes)).encode()
-        repeats = EXPORT_BYTES // len(block) + 1
+        repeats = export_bytes // len(block) + 1
         with open(name, "wb") as file:
             file.write(HEADER.encode())
             for number in range(repeats):
@@ -105,16 +104,22 @@ def run(budget, is_piped):
     return peak, [sum(int(row[column]) for row in summary) for column in [1, 2]]
 
 
-over = []
-for load in LOADS:
-    for budget in BUDGETS:
-        # A child's peak starts at its parent's, so this process has to stay small.
-        with multiprocessing.get_context("fork").Pool(1) as helper:
-            counts = helper.apply(write_exports, [load, budget * MB // 512])
-        peak, counted = run(budget, is_piped=budget == BUDGETS[0])
-        print(f"{load.__name__}: {peak / MB:.0f}M of {budget}M", flush=True)
-        assert counted == counts, (counted, counts)
-        if peak > budget * MB:
-            over.append((load.__name__, budget))
+def fits(load, budget, line_bytes, export_bytes):
+    # A child's peak starts at its parent's, so this process has to stay small.
+    with multiprocessing.get_context("fork").Pool(1) as helper:
+        counts = helper.apply(write_exports, [load, line_bytes, export_bytes])
+    peak, counted = run(budget, is_piped=budget == BUDGETS[0])
+    print(f"{load.__name__}: {peak / MB:.1f}M of {budget}M", flush=True)
+    assert counted == counts, (counted, counts)
+    return peak <= budget * MB
 
-assert not over, f"over the budget: {over}"
+
+if __name__ == "__main__":
+    scale = int(sys.argv[1]) if len(sys.argv) > 1 else 1
+    over = [
+        (load.__name__, budget)
+        for load in LOADS
+        for budget in BUDGETS
+        if not fits(load, budget, budget * MB // 512, scale * 96 * MB)
+    ]
+    assert not over, f"over the budget: {over}"
