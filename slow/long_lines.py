@@ -7,8 +7,8 @@ import sys
 sys.path.insert(0, os.path.join(os.path.dirname(__file__), "..", "test"))
 from memory import MB, NOON, crowds, fits
 
-# Each is a budget, and how many lanes the lines should leave it. The peak varies from run to run.
-CASES = [(80, 8)] * 3
+# Each number of lanes, with the least budget that gets it. The peak varies from run to run.
+CASES = [(32 + 8 * (lanes - 2), lanes) for lanes in range(2, 9)] + [(80, 8)] * 2
 
 
 def long_cells(side, rng, line_bytes):
