@@ -114,7 +114,8 @@ test/pipes.py compares runs on pipes with runs on files.
 **The memory budget is only tested,** and nothing enforces it during a run. It's proved that the
 limits which the lanes are given fit in a third of it, but not that the lanes keep to them.
 test/memory.py checks the real peak on six hostile loads, with two, five and eight lanes, and
-slow/memory.sh does so on exports of 1 GB.
+slow/memory.sh does so on exports of 1 GB. slow/long_lines.py tries each number of lanes on the
+longest lines that don't cost it a core.
 
 **Measured by hand,** on four cores of a noisy machine, with the default budget:
 
@@ -123,6 +124,7 @@ slow/memory.sh does so on exports of 1 GB.
 | 10 million lines (760 MB) each, from `bench/month.py FOLDER` | 1.9 s, or 1.1 s at best | 40 MB |
 | 100 million lines (7 GB) each | 56 s | 92 MB |
 
+A budget of 32M gets two cores, and each further 16M another, up to eight.
 The closest that a hostile input has come to its budget is about nine tenths of it. Payments that
 share one reference, or whose references agree for over 256 bytes, are in one bucket and get one
 core. So do leftovers of one merchant, currency and amount. Once a line of over 1/2048 of the budget

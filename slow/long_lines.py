@@ -7,8 +7,11 @@ import sys
 sys.path.insert(0, os.path.join(os.path.dirname(__file__), "..", "test"))
 from memory import MB, NOON, crowds, fits
 
-# Each number of lanes, with the least budget that gets it. The peak varies from run to run.
-CASES = [(32 + 8 * (lanes - 2), lanes) for lanes in range(2, 9)] + [(80, 8)] * 2
+# Each number of lanes, with the least budget that gets it.
+CASES = [(32 + 16 * (lanes - 2), lanes) for lanes in range(2, 9)]
+
+# Lines that would allow more lanes than the budget does. The peak varies from run to run.
+CASES += [(80, 8)] * 3
 
 
 def long_cells(side, rng, line_bytes):

@@ -19,8 +19,11 @@ pub const min_bytes = 32 << 20
 // The totals take half of this if there's every currency.
 const set_aside_bytes = 16 << 20
 
+// The least budget has room for two cores. A lane's real peak can be over 9M, since much of it
+// doesn't shrink with its share, so each further one needs well more than that.
+const bytes_per_extra_core = 16 << 20
+
 // More than eight cores would only wait for their turn to write.
-const bytes_per_core = 8 << 20
 const max_cores = 8
 
 // How a lane deals records into buckets.
@@ -58,7 +61,7 @@ pub fn Budget.of(bytes: Int, machine_cores: Int = max_cores) -> Budget {
 
   // A record has to fit its 32-bit size, and a batch its 32-bit offsets.
   max_line_bytes = min(bytes / 512, 1 << 30)
-  cores = min((bytes - set_aside_bytes) / bytes_per_core, min(machine_cores, max_cores))
+  cores = min(2 + (bytes - min_bytes) / bytes_per_extra_core, min(machine_cores, max_cores))
   share = min((bytes - set_aside_bytes) / 3 / cores, 1 << 32)
   Budget {
     reading: pieces.Limits { piece_bytes: min(max_line_bytes, 64 << 10), max_line_bytes },

@@ -13,7 +13,7 @@ import sys
 MB = 1 << 20
 
 # These are the least budgets that get two, five and eight lanes, so each lane has the least room.
-BUDGETS = [32, 56, 80]
+BUDGETS = [32, 80, 128]
 
 HEADER = "reference,merchant,currency,amount,time\n"
 NOON = "2027-01-05T12:00:00Z"
@@ -120,6 +120,6 @@ if __name__ == "__main__":
         (load.__name__, budget)
         for load in LOADS
         for budget in BUDGETS
-        if not fits(load, budget, budget * MB // 512, scale * 96 * MB)
+        if not fits(load, budget, budget * MB // 512, max(scale * 96, budget) * MB)
     ]
     assert not over, f"over the budget: {over}"
