@@ -80,6 +80,16 @@ test "it exits with 0 only if every line matches exactly" with scenarios {
   })
 }
 
+test "a tie is ambiguous even if the times have nanoseconds" with scenarios {
+  with_samples(() => {
+    start = ",m,USD,1,2027-01-04T09:00"
+    write_file("g", "{header}{start}:10.0000009Z\n")
+    write_file("s", "{header}{start}:09.0000001Z\n{start}:11.0000017Z\n")
+    expect run_command("g s -o out").exit_code == 1
+    expect rows_of("probable").is_empty() and rows_of("ambiguous").size == 3
+  })
+}
+
 fn expect_refused(arguments: Str, message: Str) {
   ended = run_command(arguments)
   expect ended.exit_code == 2 and ended.stdout == ""
