@@ -107,3 +107,32 @@ pub proof fn two_partners_are_ambiguous(files: Files, step: Step, g: Int, s: Int
     step is :opens_group(:settlement) | :joins_group(:settlement)
   }
 }
+
+// Whether a time in nanoseconds is read as this spot's.
+spec fn is_read_as(nanos: Int, spot: Spot) -> Bool { 0 <= nanos - 1000 * spot.time < 1000 }
+
+// Whether `rival` is a partner that may be as close to `spot` as `chosen` is, by the times as they
+// were written.
+spec fn may_be_as_good(spot: Spot, chosen: Spot, rival: Spot, window: Int) -> Bool {
+  is_within(rival, spot, window) and any own: Int, first: Int, second: Int {
+    is_read_as(own, spot)
+      and is_read_as(first, chosen)
+      and is_read_as(second, rival)
+      and max(second - own, own - second) <= max(first - own, own - first)
+  }
+}
+
+// No round matches a payment while it has another partner that's as good.
+pub proof fn a_tie_is_never_matched(files: Files, g: Int, s: Int, rival: Int) {
+  spec (gateway, settlement) = (files.gateway, files.settlement)
+
+  require files.are_matched(g, s), rival >= 0
+
+  claim if rival != s and rival < settlement.size {
+    not may_be_as_good(gateway[g], settlement[s], settlement[rival], files.window)
+  }
+
+  claim if rival != g and rival < gateway.size {
+    not may_be_as_good(settlement[s], gateway[g], gateway[rival], files.window)
+  }
+}
