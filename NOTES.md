@@ -10,8 +10,11 @@ SPEC.md is a brief, so these were decided here. The owner may want them otherwis
   have to agree too. Otherwise both lines are leftovers, flagged as having their reference in the
   other file, and each may still become a probable match of another payment.
 - **What makes two partners equally good?** By reference, all copies are, whatever their times. Among
-  leftovers, the closer in time is better, and only a tie to the microsecond is equal. A partner
-  that has been matched with a closer payment no longer counts toward a tie.
+  leftovers, the closer in time is better. Times are cut to microseconds, so gaps that differ by just
+  one may have been equal, and are a tie.
+- **Does a tie stand once one of the partners is matched with a closer payment?** No. If a gateway
+  payment at 12:10 has partners at 12:00 and 12:20, and one at 12:21 takes the second, it's a probable
+  match of the first. If both are taken, it's missing. Read strictly, SPEC.md would have it ambiguous.
 - **What if a payment's closest partner is closer still to another?** It isn't given its second
   choice unless the two have no other partner left. If they do, they're all ambiguous.
 - **Where does a line go that isn't a payment?** Into a fifth result, rejected, so that it's still

@@ -39,7 +39,7 @@ different files, have the same merchant, currency and amount, and are at most th
    once, all the copies are **ambiguous**.
 2. **Closest in time.** The leftovers are sorted by merchant, currency, amount and time. Two partners
    are a **probable** match if each is closer to the other than to any other partner. A tie matches
-   nothing.
+   nothing, and gaps that differ by a microsecond or less are a tie.
 3. **Only one left.** Two payments with no partner left but each other are a **probable** match too.
    Any others that have partners left are **ambiguous**, in one group with those partners and theirs.
    A payment with no partner left is **missing** from the other file.
@@ -89,7 +89,8 @@ calls that return, so they don't rule out a panic. Their terms are in src/proofs
   - Round 1 only leaves over a payment that the other file has no copy of, so it never hands on an
     exact match. Round 3 only calls a payment missing if no partner is left for it.
   - Round 2 pairs two payments exactly when they're partners, and neither has another that's as
-    close. It leaves the rest for round 3.
+    close, to within a microsecond. So a tie is never matched, even between times with nanoseconds.
+    It leaves the rest for round 3.
 - **Writing.** A number is written as its decimal digits, and a time whose text was left out of its
   record gets that text back. No result is put in place until the totals have balanced, the drafts
   have been synced and the old totals.csv has gone. The new one comes after all five.

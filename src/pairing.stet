@@ -52,10 +52,13 @@ pub fn by_only_partner(gateway: View, settlement: View, window: Int) -> Step {
   }
 }
 
+// Times are cut to whole microseconds, so gaps that differ by one may have been equal.
+const tie_micros = 1
+
 // Pairs two payments if each is closer to the other than to any other partner.
 pub fn by_closest_partner(gateway: View, settlement: View, window: Int) -> Step {
   if gateway.head is some(ours) and settlement.head is some(theirs) {
-    distance = gap(ours, theirs)
+    distance = min(gap(ours, theirs) + tie_micros, window)
     has_rival = are_partners(gateway.previous, theirs, distance)
       or are_partners(gateway.next, theirs, distance)
       or are_partners(ours, settlement.previous, distance)
@@ -129,10 +132,11 @@ pub proof fn closest_partners_are_paired(
   require g < gateway.size, s < settlement.size
 
   spec distance = max(gateway[g].time - settlement[s].time, settlement[s].time - gateway[g].time)
+  spec reach = min(distance + 1, window)
   claim (by_closest_partner(ours, theirs, window) is :pair)
     == (distance <= window
-      and is_only_one_within(settlement, s, gateway[g], distance)
-      and is_only_one_within(gateway, g, settlement[s], distance))
+      and is_only_one_within(settlement, s, gateway[g], reach)
+      and is_only_one_within(gateway, g, settlement[s], reach))
 }
 
 // A payment is only left alone if it has no partner in the whole of the other file. This supposes

@@ -29,9 +29,15 @@ test "the window includes its ends, in either direction" {
 }
 
 test "the closer partner wins, and a tie pairs nothing" {
-  expect steps([5], [0, 9], by_closest_partner) == [:alone(:settlement), :pair]
+  expect steps([5], [0, 8], by_closest_partner) == [:alone(:settlement), :pair]
   expect not steps([5], [0, 10], by_closest_partner).has(:pair)
   expect not steps([5, 5], [5], by_closest_partner).has(:pair)
+}
+
+test "gaps that differ by a microsecond tie, unless one is outside the window" {
+  expect not steps([5], [0, 9], by_closest_partner).has(:pair)
+  expect not steps([1, 10], [5], by_closest_partner).has(:pair)
+  expect steps([10], [0, 21], by_closest_partner) == [:pair, :alone(:settlement)]
 }
 
 test "partners of partners make one group, which ends at a gap" {

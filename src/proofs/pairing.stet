@@ -20,11 +20,10 @@ pub spec fn Files.are_matched(self, g: Int, s: Int) -> Bool {
   distance = if @rule == :only_partner {
     @window
   } else {
-    max(ours.time - theirs.time, theirs.time - ours.time)
+    min(max(ours.time - theirs.time, theirs.time - ours.time) + 1, @window)
   }
 
-  distance <= @window
-    and is_only_one_within(@settlement, s, ours, distance)
+  is_only_one_within(@settlement, s, ours, distance)
     and is_only_one_within(@gateway, g, theirs, distance)
 }
 
