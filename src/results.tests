@@ -1,3 +1,4 @@
+import file_details
 import sim
 import system { FakeDisk }
 import tasks
@@ -27,6 +28,18 @@ test "a run replaces the last one's files, and any drafts that it left" {
   _ = save("out", results => reject_line(results, 3))
   expect io.list_names("out") == names
   expect io.read_text("out/rejected.csv") == "file,line,reason,text\ngateway,3,blank_line,\n"
+}
+
+fn permissions(name: Str) -> Int {
+  found = file_details.metadata("out/{name}", true) else panic("there's no {name}")
+  found.mode & 0o777
+}
+
+test "totals that were made private stay so" {
+  _ = save("out", results => reject_line(results, 2))
+  file_details.chmod("out/totals.csv", 0o600)
+  _ = save("out", results => reject_line(results, 3))
+  expect permissions("totals.csv") == 0o600
 }
 
 test "a run that fails leaves the last one's files" {
