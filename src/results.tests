@@ -42,6 +42,15 @@ test "totals that were made private stay so" {
   expect permissions("totals.csv") == 0o600
 }
 
+test "a run never changes who may use any of its files" (seed: u8) {
+  _ = save("out", results => reject_line(results, 2))
+  found = io.list_names("out")
+  modes = List.filled_by(found.size, index => 0o600 + (Int(seed) + index) % 0o100)
+  for index, name in found { file_details.chmod("out/{name}", modes[index]) }
+  _ = save("out", results => reject_line(results, 3))
+  expect found.map(name => permissions(name)) == modes
+}
+
 test "a run that fails leaves the last one's files" {
   _ = save("out", results => reject_line(results, 2))
   expect save("out", results => {
