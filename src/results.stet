@@ -1,5 +1,5 @@
 // The folder of results. Rows go to drafts, which replace an earlier run's files only at the end.
-// totals.csv is removed first and written last, so it's there only if the folder holds one whole
+// totals.csv is removed first and put back last, so it's there only if the folder holds one whole
 // run.
 import file_changes
 import io
@@ -13,13 +13,16 @@ pub type Results { drafts: List<io.File>, late: io.File }
 fn result_path(folder: Path, outcome: Outcome) -> Path { "{folder}/{outcome.name}.csv" }
 fn draft_path(folder: Path, outcome: Outcome) -> Path { "{folder}/{outcome.name}.csv.partial" }
 fn totals_path(folder: Path) -> Path { "{folder}/totals.csv" }
+fn totals_draft_path(folder: Path) -> Path { "{folder}/totals.csv.partial" }
 
 // Whether a run would replace or remove this file.
 pub fn would_overwrite(folder: Path, file: Path) -> Bool {
-  io.is_same_file(file, totals_path(folder)) or Outcome.all.any(outcome => {
-    io.is_same_file(file, result_path(folder, outcome))
-      or io.is_same_file(file, draft_path(folder, outcome))
-  })
+  io.is_same_file(file, totals_path(folder))
+    or io.is_same_file(file, totals_draft_path(folder))
+    or Outcome.all.any(outcome => {
+      io.is_same_file(file, result_path(folder, outcome))
+        or io.is_same_file(file, draft_path(folder, outcome))
+    })
 }
 
 pub type FolderInUse {}
@@ -38,17 +41,23 @@ pub fn save<E>(folder: Path, fill: fn(Results) -> Totals fails E | io.Error) -> 
 
 fn remove_drafts(folder: Path) {
   for outcome in Outcome.all { io.remove(draft_path(folder, outcome), durable: false) }
+  io.remove(totals_draft_path(folder), durable: false)
 }
 
 fn write_and_publish<E>(folder: Path, fill: fn(Results) -> Totals fails E | io.Error) -> Totals {
-  // No result is put in place unless the totals balance, all five are on disk and totals.csv is
+  // No result is put in place unless the totals balance, the drafts are on disk and totals.csv is
   // gone.
   claim before io.rename(_, _) {
     last Totals.is_balanced returned true and sync_drafts returned _ and remove_totals returned _
   }
 
-  // And totals.csv only comes back once all of them are in place.
-  claim before save_totals(_, _) { io.rename.calls.size == 5 and io.rename never failed }
+  // And totals.csv only comes back once each of the others has replaced its own file.
+  claim before publish_totals(_) { io.rename.calls.size == 5 and io.rename never failed }
+  claim before publish_totals(_) {
+    every outcome: Outcome {
+      io.rename(draft_path(folder, outcome), result_path(folder, outcome)) returned _
+    }
+  }
 
   var results = Results { drafts: [], late: file_changes.create_unnamed(folder) }
   for outcome in Outcome.all {
@@ -60,6 +69,7 @@ fn write_and_publish<E>(folder: Path, fill: fn(Results) -> Totals fails E | io.E
   sums = tasks.cancel_when(() => fill(results), () => results.keep_syncing())
   if not sums.is_balanced() { panic("the results don't add back to the input") }
   results.late.read_with(text => results.add(:probable, text))
+  results.drafts.push(draft_totals(folder, sums))
   sync_drafts(take results.drafts)
 
   remove_totals(folder)
@@ -67,8 +77,14 @@ fn write_and_publish<E>(folder: Path, fill: fn(Results) -> Totals fails E | io.E
     io.rename(draft_path(folder, outcome), result_path(folder, outcome))
   }
 
-  save_totals(folder, sums)
+  publish_totals(folder)
   sums
+}
+
+fn draft_totals(folder: Path, sums: Totals) -> io.File {
+  draft = io.create_new(totals_draft_path(folder), replacing: totals_path(folder))
+  sums.write_csv(line => draft.add(line))
+  draft
 }
 
 fn sync_drafts(take drafts: List<io.File>) {
@@ -85,9 +101,7 @@ fn remove_totals(folder: Path) {
   io.remove(totals_path(folder))
 }
 
-fn save_totals(folder: Path, sums: Totals) {
-  io.save_with(totals_path(folder), add => sums.write_csv(add))
-}
+fn publish_totals(folder: Path) { io.rename(totals_draft_path(folder), totals_path(folder)) }
 
 const min_sync_bytes = 1 << 20
 

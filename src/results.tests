@@ -24,10 +24,24 @@ const names: List<Text> = [
 
 test "a run replaces the last one's files, and any drafts that it left" {
   _ = save("out", results => reject_line(results, 2))
-  io.save("out/rejected.csv.partial", "left by a run that was killed")
+  for name in names {
+    io.save("out/{name}.partial", "left by a run that was killed")
+  }
+
   _ = save("out", results => reject_line(results, 3))
   expect io.list_names("out") == names
   expect io.read_text("out/rejected.csv") == "file,line,reason,text\ngateway,3,blank_line,\n"
+}
+
+test "every result and every draft counts as a file that a run would overwrite" {
+  io.make_folders("out")
+  for name in names + ["gateway.csv"] {
+    paths: List<Path> = ["out/{name}", "out/{name}.partial"]
+    for path in paths {
+      io.save(path, "an export")
+      expect would_overwrite("out", path) == (name != "gateway.csv")
+    }
+  }
 }
 
 fn permissions(name: Str) -> Int {
