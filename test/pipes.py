@@ -101,3 +101,30 @@ endless = itertools.chain([before], itertools.repeat(b"r" * 4096, 1 << 16))
 ended = run_on_pipes([before], endless)
 assert ended[0] == 2 and b"settlement file: line 3 is too long" in ended[2], ended
 assert next(endless, None), "all of the line was read"
+
+
+def expect_one_writer_works(exports, size, order):
+    """One thread writes `size` bytes to each pipe in turn, and opens each when it first needs it."""
+    paths = ["gateway.pipe", "settlement.pipe"]
+
+    def write():
+        pipes = {}
+        for at in range(0, max(map(len, exports)), size):
+            for side in order:
+                if side not in pipes:
+                    pipes[side] = open(paths[side], "wb")
+                pipes[side].write(exports[side][at : at + size])
+                pipes[side].flush()
+        for pipe in pipes.values():
+            pipe.close()
+
+    feed("gateway.csv", [exports[0]])
+    feed("settlement.csv", [exports[1]])
+    threading.Thread(target=write, daemon=True).start()
+    assert run(*paths, "piped") == run("gateway.csv", "settlement.csv", "filed")
+    assert filecmp.cmpfiles("piped", "filed", NAMES, shallow=False)[0] == NAMES
+
+
+# Each is far more than a pipe holds.
+medium = export(5, 30_000, b"\n"), export(6, 30_000, b"\n")
+expect_one_writer_works(medium, 1 << 30, [0, 1])
