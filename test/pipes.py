@@ -127,4 +127,13 @@ def expect_one_writer_works(exports, size, order):
 
 # Each is far more than a pipe holds.
 medium = export(5, 30_000, b"\n"), export(6, 30_000, b"\n")
-expect_one_writer_works(medium, 1 << 30, [0, 1])
+for size, order in itertools.product([1000, 17, 200_000, 1 << 30], [[0, 1], [1, 0]]):
+    expect_one_writer_works(medium, size, order)
+
+# A wrong export is reported without waiting for a pipe that nobody is writing to.
+feed("wrong.csv", [b"wrong\n"])
+for wrong, step in itertools.product(["wrong.csv", "absent.csv", "/dev/stdin"], [1, -1]):
+    command = [os.environ["PROGRAM"], *["gateway.pipe", wrong][::step], "-o", "piped"]
+    ended = subprocess.run(command, input=b"wrong\n", capture_output=True, timeout=120)
+    reason = b"no such file" if wrong == "absent.csv" else b"no reference column"
+    assert ended.returncode == 2 and reason in ended.stderr, ended
