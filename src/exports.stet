@@ -28,27 +28,21 @@ BadExport is Shown {
   }
 }
 
-// An export whose header has been read.
-pub type Opened {
-  side: Side,
-  file: io.File,
-  reader: io.Reader,
-  layout: Layout,
-  limits: pieces.Limits,
-}
-
-pub fn open(path: Path, side: Side, limits: pieces.Limits) -> Opened {
-  file = io.open(path)
-  var reader = file.reader()
+fn read_header(edit reader: io.Reader, side: Side, limits: pieces.Limits) -> Layout {
   header = pieces.first_line(edit reader, limits.max_line_bytes) catch LineTooLong(_) {
     fail BadExport { side, problem: :line_too_long(1) }
   }
 
-  layout = Layout.of(first_line(header).0) catch reason {
+  Layout.of(first_line(header).0) catch reason {
     fail BadExport { side, problem: :bad_header(reason) }
   }
+}
 
-  Opened { side, file, reader, layout, limits }
+// Fails if the export is missing or has a bad header. It skips a pipe, which can only be read once.
+pub fn check_header(path: Path, side: Side, limits: pieces.Limits) {
+  if io.stat(path) is some(found) and found.kind is not :file | :folder { return }
+  var reader = io.reader(path)
+  _ = read_header(edit reader, side, limits)
 }
 
 // Splits off the first line, and drops its LF or CR LF.
@@ -61,15 +55,17 @@ inline fn first_line(bytes: [u8]) -> ([u8], [u8]) {
 pub type Export { side: Side, file: io.File, body: Range, layout: Layout, limits: pieces.Limits }
 
 // A pipe is copied to a scratch file in `folder`.
-pub fn Opened.into_export(take self, folder: Path) -> Export {
-  if @reader.size() is some(end) {
-    body = Range { start: @reader.position(), end }
-    return Export { side: @side, file: take @file, body, layout: take @layout, limits: @limits }
+pub fn open(path: Path, side: Side, limits: pieces.Limits, folder: Path) -> Export {
+  file = io.open(path)
+  var reader = file.reader()
+  layout = read_header(edit reader, side, limits)
+  if reader.size() is some(end) {
+    return Export { side, file, body: Range { start: reader.position(), end }, layout, limits }
   }
 
-  file = pieces.copy_to_disk(edit @reader, folder, @limits.max_line_bytes)
-  body = Range { start: 0, end: file.size() }
-  Export { side: @side, file, body, layout: take @layout, limits: @limits }
+  copied = pieces.copy_to_disk(edit reader, folder, limits.max_line_bytes)
+  body = Range { start: 0, end: copied.size() }
+  Export { side, file: copied, body, layout, limits }
 }
 
 pub fn Export.size(self) -> Size { @body.size() }

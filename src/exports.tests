@@ -13,7 +13,7 @@ fn sort_export(text: Str, piece_bytes: Size, max_line_bytes: Size = 200) -> List
   limits = budget.Budget.of(budget.min_bytes)
   var found = List<Text>()
   _ = results.save("out", drafts => with Ledger = ledger.Books.new() {
-    export = open("in", :gateway, pieces.Limits { piece_bytes, max_line_bytes }).into_export("out")
+    export = open("in", :gateway, pieces.Limits { piece_bytes, max_line_bytes }, "out")
     files = List.filled_by(2, _ => file_changes.create_unnamed("out"))
     dealt = export.deal(Plan.of(export, export, limits), files, "out", drafts)
     var cursor = Cursor.new("out", limits.sorting), postings = totals.Postings.new()

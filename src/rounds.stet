@@ -4,10 +4,11 @@
 import cores
 import file_changes
 import io
+import tasks
 import ./buckets { Plan }
 import ./budget { Budget }
 import ./cursors { Cursor }
-import ./exports { Dealt, Export, Opened }
+import ./exports { Dealt, Export }
 import ./ledger { Ledger }
 import ./outbox { Outbox }
 import ./piles { Pile, Writer }
@@ -30,15 +31,18 @@ pub fn reconcile(job: Job) -> Totals {
   claim never uses rows.Rows.add_ambiguous except [Walk.take_step]
   claim never uses rows.Rows.add_missing except [Walk.take_step]
 
-  // Both headers are read first, so that a wrong file is reported at once and nothing is created.
-  var opened: (Opened, Opened)? = (
-    exports.open(job.gateway, :gateway, job.budget.reading),
-    exports.open(job.settlement, :settlement, job.budget.reading),
-  )
+  // The headers come first, so that a wrong file is reported at once and nothing is created.
+  exports.check_header(job.gateway, :gateway, job.budget.reading)
+  exports.check_header(job.settlement, :settlement, job.budget.reading)
 
   results.save(job.folder, drafts => with Ledger = ledger.Books.new() {
-    (gateway, settlement) = opened.take() else panic("save calls this once")
-    run_rounds(gateway.into_export(job.folder), settlement.into_export(job.folder), job, drafts)
+    // One program may be feeding two pipes, so neither can wait for the other.
+    (gateway, settlement) = tasks.all(
+      () => exports.open(job.gateway, :gateway, job.budget.reading, job.folder),
+      () => exports.open(job.settlement, :settlement, job.budget.reading, job.folder),
+    )
+
+    run_rounds(gateway, settlement, job, drafts)
     Ledger.close()
   })
 }

@@ -290,6 +290,16 @@ test "generated exports' files are the plain version's" (seed: u32, count: u8, w
   expect_same_as_plain(gateway, settlement, 1m * window, budget_for(seed))
 }
 
+test "a file that's missing or has a wrong header creates nothing" {
+  io.save("right", gateway_sample)
+  io.save("wrong", "reference,merchant\n")
+  var paths: List<Path> = ["right", "./{each("wrong", "absent")}"]
+  if each(false, true) { paths.reverse() }
+  job = Job { gateway: paths[0], settlement: paths[1], folder: "out", window: 3m, budget: tiny }
+  expect reconcile(job) fails _
+  expect not io.exists("out")
+}
+
 fn saved_files() -> List<Text?> {
   ["totals", "exact", "probable", "ambiguous", "missing", "rejected"].map(name => {
     Fs.files.get("out/{name}.csv").map(bytes => bytes.utf8_lossy())
