@@ -1,4 +1,5 @@
 import system { FakeDisk }
+import tasks
 import ./cursors { Cursor }
 import ./totals
 
@@ -72,4 +73,35 @@ test "a line that the budget can't hold stops the run" {
 test "payments with no reference are left over" {
   expect sort_export("{header}\n,{rest}\na,{rest}\n,{rest}", 50)
     == ["a:3", "leftover:2", "leftover:4"]
+}
+
+type Stage = opened | sampled
+
+// No rows are written, so a read that works has to end with a failure too.
+type WasRead {}
+
+// Reads an export that holds `text` until some stage, and then `later`.
+fn read_changing(text: Str, later: Str, stage: Stage) {
+  io.save("in", text)
+  limits = budget.Budget.of(budget.min_bytes)
+  _ = results.save("out", drafts => with Ledger = ledger.Books.new() {
+    export = open("in", :gateway, limits.reading, "out")
+    if stage == :opened { rewrite_in_place(later) }
+    plan = Plan.of(export, export, limits)
+    if stage == :sampled { rewrite_in_place(later) }
+    _ = export.deal(plan, [file_changes.create_unnamed("out")], "out", drafts)
+    fail WasRead {}
+  })
+}
+
+fn rewrite_in_place(text: Str) {
+  _ = tasks.sleep(1s)
+  file = io.open_to_write("in")
+  file.write_at(0, text)
+  file.resize(text.size)
+}
+
+test "an export that grows while it's read stops the run" {
+  text = "{header}\na,{rest}\n"
+  expect read_changing(text, "{text}b,{rest}\n", :opened) fails io.Error { reason: :changed, .. }
 }
