@@ -105,3 +105,12 @@ test "an export that grows while it's read stops the run" {
   text = "{header}\na,{rest}\n"
   expect read_changing(text, "{text}b,{rest}\n", :opened) fails io.Error { reason: :changed, .. }
 }
+
+test "so does any other change to it" (position: u8, removed: u8, added: Text, stage: Stage) {
+  text = "{header}\na,{rest}\nb,{rest}\n"
+  start = Int(position) % (text.size + 1)
+  end = min(start + each(Int(removed), added.size), text.size)
+  later = "{text[..start]}{added}{text[end..]}"
+  if later == text { return }
+  expect read_changing(text, later, stage) fails io.Error { reason: :changed, .. }
+}
