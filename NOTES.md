@@ -44,6 +44,7 @@ SPEC.md is a brief, so these were decided here. The owner may want them otherwis
   Otherwise it's counted under an empty currency, with no cents.
 - The budget is at least 32M. A line that's longer than 1/512 of it, or than 1 GiB, stops the run. It
   isn't rejected, since then the budget would change the results.
+- An export whose size or modification time changes before it has all been read stops the run.
 - Two pipes are read side by side, so one program can feed both, in any order.
 - Text and times are copied to the results as they were written. Nothing is escaped for a spreadsheet,
   so import the files as text.

@@ -51,24 +51,39 @@ inline fn first_line(bytes: [u8]) -> ([u8], [u8]) {
   (line.strip_suffix("\r") else line, rest else bytes[..0])
 }
 
-// An export that can be read at any offset. `body` is its lines after the header.
-pub type Export { side: Side, file: io.File, body: Range, layout: Layout, limits: pieces.Limits }
+// An export that can be read at any offset. `body` is its lines after the header, and `stat`
+// is from before any of it was read.
+pub type Export {
+  side: Side,
+  file: io.File,
+  stat: io.Stat,
+  body: Range,
+  layout: Layout,
+  limits: pieces.Limits,
+}
 
 // A pipe is copied to a scratch file in `folder`.
 pub fn open(path: Path, side: Side, limits: pieces.Limits, folder: Path) -> Export {
   file = io.open(path)
+  stat = file.stat()
   var reader = file.reader()
   layout = read_header(edit reader, side, limits)
   if reader.size() is some(end) {
-    return Export { side, file, body: Range { start: reader.position(), end }, layout, limits }
+    body = Range { start: reader.position(), end }
+    return Export { side, file, stat, body, layout, limits }
   }
 
   copied = pieces.copy_to_disk(edit reader, folder, limits.max_line_bytes)
   body = Range { start: 0, end: copied.size() }
-  Export { side, file: copied, body, layout, limits }
+  Export { side, stat: copied.stat(), file: copied, body, layout, limits }
 }
 
 pub fn Export.size(self) -> Size { @body.size() }
+
+// Lines from two versions of an export would still balance, and so would only some of its lines.
+fn Export.check_unchanged(self) {
+  if @file.stat() != @stat { fail @file.error(:changed) }
+}
 
 // Returns the lines that begin from `start` up to `end` bytes into the body.
 fn Export.part(self, start: Size, end: Size, edit scratch: Buffer) -> Lines {
@@ -117,6 +132,10 @@ data LaneReport { by_reference: Pile, by_amount: Pile, sections: List<Section>, 
 // Deals the payments to `files`, which has one for each lane. Writes the rejected lines to
 // `results`, and counts all the lines as input.
 pub fn Export.deal(self, plan: Plan, files: [io.File], folder: Path, results: Results) -> Dealt {
+  // The export is checked for changes after its last line has been read.
+  claim if succeeds { Export.check_unchanged returned _ }
+  claim before Export.read_sections { Export.check_unchanged never called }
+
   section_bits = (max(@size() / max_sections, @limits.piece_bytes) - 1).bit_width()
   rejected = files.map(_ => file_changes.create_unnamed(folder))
   reports = with Turns = turns.Queue.new(@size().ceil_div(1 << section_bits)) {
@@ -125,6 +144,7 @@ pub fn Export.deal(self, plan: Plan, files: [io.File], folder: Path, results: Re
     })
   }
 
+  @check_unchanged()
   for report in reports {
     cores.at_most(budget.cores_for(report.longest_line, @limits))
   }
