@@ -35,7 +35,9 @@ SPEC.md is a brief, so these were decided here. The owner may want them otherwis
   header's names ignore case.
 - Copies of a payment that only one file has are leftovers. Copies that are ambiguous by reference
   aren't, so they're nobody's partner in a later round.
-- The window includes its ends, and applies in both directions.
+- The window includes its ends, and applies in both directions, to the times as cut to microseconds.
+- A time may also have a space for its T, or an offset such as +0100 or +01. A leap second counts as
+  the second after it.
 - Lines end with LF or CR LF, and the header is line 1. A quoted cell can't span lines, so each line
   of such a row is judged by itself. A blank line is rejected, and so is a NUL byte in a reference or
   a merchant.
@@ -49,4 +51,7 @@ SPEC.md is a brief, so these were decided here. The owner may want them otherwis
 - Text and times are copied to the results as they were written. Nothing is escaped for a spreadsheet,
   so import the files as text.
 - A run replaces the results in its folder. It refuses to start if that would replace an export, or if
-  another run is using the folder. One that's killed leaves .partial files, which the next removes.
+  another run is using the folder. One that's killed leaves .partial files, which the next removes. It
+  may also leave an empty file whose name begins with tmp-, which stays. Results keep their permissions.
+- The summary is printed after the results are in place. If that fails, they stay, and the run exits
+  with 2, or with 141 for a closed pipe. A failed check of the program's own work exits with 101.

@@ -57,8 +57,8 @@ Where `reference_in_other_file` is `yes` on a probable or missing payment, the o
 reference with another merchant, currency or amount. That's often the explanation.
 
 totals.csv is written last, and the folder holds one whole run whenever it's there. The scratch files
-are on the same disk, so allow about four times the exports' combined size. A pipe is copied there
-before it's read.
+are on the same disk, so allow about four times the exports' combined size, and about 60 bytes more
+for each rejected line. A pipe is copied there before it's read.
 
 ## How it sorts
 A sample of both exports divides the references into ranges, called buckets. Every core parses a part
@@ -85,32 +85,38 @@ calls that return, so they don't rule out a panic. Their terms are in src/proofs
 - **Those steps are right for the whole bucket,** if it fits in memory and its records came back
   from the disk as they were written:
   - Rounds 1 and 3 pair two payments exactly when each is the other's only candidate. Any other
-    payment that has a candidate is ambiguous, so one with two equally good partners always is.
+    payment that has a candidate is ambiguous, so one that still has two partners always is.
   - Round 1 only leaves over a payment that the other file has no copy of, so it never hands on an
     exact match. Round 3 only calls a payment missing if no partner is left for it.
   - Round 2 pairs two payments exactly when they're partners, and neither has another that's as
     close, to within a microsecond. So a tie is never matched, even between times with nanoseconds.
     It leaves the rest for round 3.
 - **Writing.** A number is written as its decimal digits, and a time whose text was left out of its
-  record gets that text back. No result is put in place until the totals have balanced, the drafts
-  have been synced and the old totals.csv has gone. The new one comes after all five.
+  record gets that text back. No result is put in place until the totals have passed their check, the
+  drafts have been synced and the old totals.csv has gone. The new one comes after each of the other
+  five has replaced its own file.
 
 The same is proved of the rules on sorted files of any length. But for a bucket that's too large for
 memory, it's only tested that the windows on it join up into such a file.
 
 **Checked on every run,** which stops before it puts any result in place if one of these fails:
-- Each currency's lines and cents in the results add back to those that were read.
-- Each payment that was read was written once, as far as a 64-bit hash of their places can tell. So
+- Each currency's lines and cents in the rows that were made add back to those that were read.
+- Each payment that was read got just one row, as far as a 64-bit hash of their places can tell. So
   no later round has been given a payment that an earlier one settled.
 - Every bucket's keys are in its own range, so payments that could match are walked together.
 - A bucket that's sorted on disk comes back in order.
 
+The first two count a line when it's parsed, and a row when it's made. So they wouldn't notice a line
+that was never read, or a row that was lost on the way to its file.
+
 **Only tested:** reading the header, cutting an export into lines and numbering them, copying a pipe,
-the trips to disk and the merge sort, handing leftovers to the next round, where ambiguous groups
-begin and end, `reference_in_other_file`, a rejected line's reason, the layout and quoting of rows,
-and the adding up of totals. Whole runs are compared with a slow model, and byte for byte with the
-plain version in src/plain.tests. They're also tried with a failing disk or a power cut at each write.
-test/pipes.py compares runs on pipes with runs on files.
+which payments go to round 1, the trips to disk and the merge sort, that the rounds run in order and
+get the window that was asked for, handing leftovers to the next round, where ambiguous groups begin
+and end, `reference_in_other_file`, a rejected line's reason, which values go in a row's cells and how
+they're quoted, that each row reaches its file, adding up and checking the totals, and the exit code.
+Whole runs are compared with a slow model, and byte for byte with the plain version in
+src/plain.tests. They're also tried with a failing disk or a power cut at each write. test/pipes.py
+compares runs on pipes with runs on files.
 
 **The memory budget is only tested,** and nothing enforces it during a run. It's proved that the
 limits which the lanes are given fit in a third of it, but not that the lanes keep to them.
