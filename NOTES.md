@@ -51,7 +51,8 @@ SPEC.md is a brief, so these were decided here. The owner may want them otherwis
 - Text and times are copied to the results as they were written. Nothing is escaped for a spreadsheet,
   so import the files as text.
 - A run replaces the results in its folder. It refuses to start if that would replace an export, or if
-  another run is using the folder. One that's killed leaves .partial files, which the next removes. It
-  may also leave an empty file whose name begins with tmp-, which stays. Results keep their permissions.
+  another run is using the folder. One that's killed leaves .partial files, which the next removes.
+  Results keep their permissions.
+- A run that's killed, or can't open any more files, may leave empty files named tmp-…, which stay.
 - The summary is printed after the results are in place. If that fails, they stay, and the run exits
   with 2, or with 141 for a closed pipe. A failed check of the program's own work exits with 101.
