@@ -1,47 +1,46 @@
 # Notes
 
 ## Open questions
-SPEC.md is a brief, so these were decided here. The owner may want them otherwise.
-
-- **What do the exports look like?** They're taken to be CSV with a header and one payment on each
-  line. A cent is a hundredth in every currency, so a dinar amount that uses its third decimal place
-  is rejected, and never rounded.
-- **Is the same reference with another amount an exact match?** No. The merchant, currency and amount
-  have to agree too. Otherwise both lines are leftovers, flagged as having their reference in the
-  other file, and each may still become a probable match of another payment.
-- **What makes two partners equally good?** By reference, all copies are, whatever their times. Among
-  leftovers, the closer in time is better. Times are cut to microseconds, so gaps that differ by just
-  one may have been equal, and are a tie.
-- **Does a tie stand once one of the partners is matched with a closer payment?** No. If a gateway
-  payment at 12:10 has partners at 12:00 and 12:20, and one at 12:21 takes the second, it's a probable
-  match of the first. If both are taken, it's missing. Read strictly, SPEC.md would have it ambiguous.
-- **What if a payment's closest partner is closer still to another?** It isn't given its second
-  choice unless the two have no other partner left. If they do, they're all ambiguous.
-- **Where does a line go that isn't a payment?** Into a fifth result, rejected, so that it's still
-  accounted for.
+None.
 
 ## Rules that must always hold
 1. Every line of both files, apart from the headers, lands in exactly one result.
-2. Each currency's totals add back to the input, to the cent.
-3. A looser round never overrides an exact match.
-4. A payment with two equally good partners is marked ambiguous, and never guessed at.
-5. Payments are only matched if their merchant, currency and amount agree, and none is called missing
-   while a leftover within the window could still be its partner.
-6. A run stays within its memory budget, and the budget never changes the results.
+2. Each currency's seven results add back to its input, to the cent.
+3. A looser round never overrides an exact match, and no fee changes one.
+4. A payment with two equally good partners is marked ambiguous, and never guessed at. A partner
+   that's matched with a closer payment no longer counts toward a tie.
+5. A match is only exact or probable if the merchant, currency and amount agree, and no payment is
+   called missing while a leftover that's within the window and in no trail could still be its partner.
+6. A run stays within its memory budget however long a trail is, and the budget never changes the
+   results.
 7. A run that fails or is killed never leaves results that look complete and aren't.
+8. A trail is explained exactly when its difference is from zero to its allowance, to the cent.
+9. A trail's lines are never parted, or matched with a stranger.
 
 ## Other rules
+- A cent is a hundredth in every currency, so a dinar amount that uses its third decimal place is
+  rejected, and never rounded.
+- A payment whose closest partner is closer still to another isn't given its second choice, unless
+  the two have no other partner left. If they do, they're all ambiguous.
+- Both parts of `--fee` need a digit on each side of any point, and may have leading zeros. The fixed
+  part may end in extra zeros, as an amount may, but a fifth decimal of the percentage is refused even
+  if it's 0.
+- Each export's rows in a trail are in order of cents, then time, then line.
+- In ambiguous.csv, the `same_reference` and `amounts_differ` groups come first, together in the order
+  of exact.csv. A trail comes after any copies with its reference, merchant and currency, and has its
+  gateway rows first.
 - References and merchants are compared byte for byte, with their case and spaces. Currencies and the
   header's names ignore case.
 - Copies of a payment that only one file has are leftovers. Copies that are ambiguous by reference
-  aren't, so they're nobody's partner in a later round.
+  aren't, so they're in no trail, and are nobody's partner in a later round.
 - The window includes its ends, and applies in both directions, to the times as cut to microseconds.
 - A time may also have a space for its T, or an offset such as +0100 or +01. A leap second counts as
   the second after it.
 - Lines end with LF or CR LF, and the header is line 1. A quoted cell can't span lines, so each line
   of such a row is judged by itself. A blank line is rejected, and so is a NUL byte in a reference or
   a merchant.
-- An amount's cents have to fit in 64 bits. Totals have no limit.
+- An amount's cents have to fit in 64 bits, and so do those of the fee's fixed part. Totals,
+  differences and allowances have no limit.
 - A rejected line counts toward its currency's totals if its cells, currency and amount could be read.
   Otherwise it's counted under an empty currency, with no cents.
 - The budget is at least 32M. A line that's longer than 1/512 of it, or than 1 GiB, stops the run. It
