@@ -22,6 +22,8 @@ test "the sample has one of each result" with scenarios {
       stdout: """
         lines            gateway     settlement
         exact                  2              2
+        explained              0              0
+        differing              0              0
         probable               1              1
         ambiguous              1              2
         missing                1              1
@@ -51,6 +53,8 @@ test "the sample has one of each result" with scenarios {
     expect rows_of("totals").filter(row => row.starts_with("EUR,gateway")) == [
       "EUR,gateway,input,2,26250",
       "EUR,gateway,exact,0,0",
+      "EUR,gateway,explained,0,0",
+      "EUR,gateway,differing,0,0",
       "EUR,gateway,probable,1,25000",
       "EUR,gateway,ambiguous,0,0",
       "EUR,gateway,missing,0,0",

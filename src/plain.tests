@@ -173,7 +173,9 @@ fn Run.totals(self) -> List<u8> {
   var text = "currency,file,result,lines,cents\n"
   for currency in Set.of(@tallies.keys().map(key => key.0)).keys().sorted() {
     for side in Side.all {
-      for heading in ["input", "exact", "probable", "ambiguous", "missing", "rejected"] {
+      for heading in [
+        "input", "exact", "explained", "differing", "probable", "ambiguous", "missing", "rejected",
+      ] {
         (count, cents) = @tallies.get((currency, "{side}", "{heading}")) else (0, 0)
         text.add("{currency},{side},{heading},{count},{cents}\n")
       }

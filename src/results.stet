@@ -52,7 +52,7 @@ fn write_and_publish<E>(folder: Path, fill: fn(Results) -> Totals fails E | io.E
   }
 
   // And totals.csv only comes back once each of the others has replaced its own file.
-  claim before publish_totals(_) { io.rename.calls.size == 5 and io.rename never failed }
+  claim before publish_totals(_) { io.rename.calls.size == 7 and io.rename never failed }
   claim before publish_totals(_) {
     every outcome: Outcome {
       io.rename(draft_path(folder, outcome), result_path(folder, outcome)) returned _

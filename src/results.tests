@@ -19,7 +19,8 @@ fn reject_line(results: Results, number: Size) -> Totals {
 }
 
 const names: List<Text> = [
-  "ambiguous.csv", "exact.csv", "missing.csv", "probable.csv", "rejected.csv", "totals.csv",
+  "ambiguous.csv", "differing.csv", "exact.csv", "explained.csv", "missing.csv", "probable.csv",
+  "rejected.csv", "totals.csv",
 ]
 
 test "a run replaces the last one's files, and any drafts that it left" {

@@ -121,7 +121,9 @@ fn model_totals(lines: [Line], groups: [Group]) -> Text {
   for currency in ["EUR", "USD"] {
     if not lines.any(line => line.currency() == currency) { continue }
     for side in ["gateway", "settlement"] {
-      for result in ["input", "exact", "probable", "ambiguous", "missing", "rejected"] {
+      for result in [
+        "input", "exact", "explained", "differing", "probable", "ambiguous", "missing", "rejected",
+      ] {
         counted = groups
           .filter(group => {
             is_ambiguous = group.outcome == "same_reference" or group.outcome == "close_in_time"
@@ -160,7 +162,7 @@ fn line_in_row(lines: [Line], row: csv.Reader, side: Str, prefix: Str) -> Int {
 
 fn groups_in_files(lines: [Line]) -> List<Group> {
   var groups = Map<Text, Group>()
-  for name in ["exact", "probable", "ambiguous", "missing"] {
+  for name in ["exact", "explained", "differing", "probable", "ambiguous", "missing"] {
     text = io.read_text("out/{name}.csv")
     var row = csv.named_reader(text, ',')
     while row.next() {
@@ -265,7 +267,9 @@ fn expect_same_as_plain(gateway: [u8], settlement: [u8], window: Duration, limit
   io.save("s", settlement)
   _ = reconcile(Job { gateway: "g", settlement: "s", folder: "out", window, budget: limits })
   expected = plain.reconcile(gateway, settlement, window)
-  for index, name in ["exact", "probable", "ambiguous", "missing", "rejected", "totals"] {
+  for index, name in [
+    "exact", "explained", "differing", "probable", "ambiguous", "missing", "rejected", "totals",
+  ] {
     expect io.read("out/{name}.csv") == expected[index]
   }
 }
@@ -300,8 +304,12 @@ test "a file that's missing or has a wrong header creates nothing" {
   expect not io.exists("out")
 }
 
+const saved_names: List<Text> = [
+  "totals", "exact", "explained", "differing", "probable", "ambiguous", "missing", "rejected",
+]
+
 fn saved_files() -> List<Text?> {
-  ["totals", "exact", "probable", "ambiguous", "missing", "rejected"].map(name => {
+  saved_names.map(name => {
     Fs.files.get("out/{name}.csv").map(bytes => bytes.utf8_lossy())
   })
 }
@@ -313,7 +321,7 @@ fn expect_survives(arrange_fault: fn(), end_fault: fn()) -> Bool {
   before = saved_files()
   _ = run(crowd(2), 3, tiny)
   after = saved_files()
-  for index, name in ["totals", "exact", "probable", "ambiguous", "missing", "rejected"] {
+  for index, name in saved_names {
     io.save("out/{name}.csv", before[index] else panic("the run wrote every file"))
   }
 

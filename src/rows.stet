@@ -1,15 +1,21 @@
 // Formats the rows of the result files. A line is counted in the same call that writes its row, so
 // the totals describe the files.
+import arrays
 import ./buffer { Buffer, Padded, vector_size }
 import ./decimal
 import ./lines { Rejection }
 import ./payment { Currency, Micros, Side }
 import ./records { Fields, Record }
 import ./stamps
-import ./totals { Outcome, Postings }
+import ./totals { Outcome, Postings, outcome_count }
 
 const exact_header =
   "reference,merchant,currency,cents," + "gateway_line,gateway_time,settlement_line,settlement_time"
+
+const trail_header = "reference,merchant,currency,difference_cents"
+
+const differing_header = trail_header
+  + ",gateway_line,gateway_time,gateway_cents,settlement_line,settlement_time,settlement_cents"
 
 const probable_header = "merchant,currency,cents,"
   + "gateway_line,gateway_time,gateway_reference,gateway_reference_in_other_file,"
@@ -19,22 +25,21 @@ const unpaired_header = "file,merchant,currency,cents,line,time,reference,refere
 
 pub table header(outcome: Outcome) -> Text {
   :exact     => exact_header
+  :explained => "{trail_header},file,line,time,cents"
+  :differing => differing_header
   :probable  => probable_header
   :ambiguous => "group,reason,{unpaired_header}"
   :missing   => unpaired_header
   :rejected  => "file,line,reason,text"
 }
 
-pub type Ambiguity = same_reference | close_in_time
+pub type Ambiguity = same_reference | amounts_differ | close_in_time
 
 // Some rows for each outcome's file. Every cell is followed by a comma, until its row is ended.
-pub type Rows { texts: [Buffer; 5], pub postings: Postings }
+pub type Rows { texts: [Buffer; outcome_count], pub postings: Postings }
 
 pub fn Rows.new() -> Rows {
-  Rows {
-    texts: [Buffer.new(), Buffer.new(), Buffer.new(), Buffer.new(), Buffer.new()],
-    postings: Postings.new(),
-  }
+  Rows { texts: arrays.map([0; outcome_count], room => Buffer.new(room)), postings: Postings.new() }
 }
 
 pub fn Rows.text(self, outcome: Outcome) -> [u8] { @texts[Int(outcome)].filled() }
@@ -88,6 +93,25 @@ pub data Line { fields: Fields, number: Size }
 
 inline fn Line.text_size(self) -> Int {
   @fields.reference.size + @fields.merchant.size + @fields.time_text.size
+}
+
+pub inline fn Rows.add_explained(edit self, difference: i128, side: Side, line: Line) {
+  @postings.count_written(side, :explained, line.fields.money, line.fields.place)
+  @add_row(:explained, line.text_size(), (edit out) => {
+    var at = put_trail(edit out, line.fields, difference)
+    at = put_word(edit out, at, Padded.of(side.name))
+    put_part(edit out, at, line)
+  })
+}
+
+pub inline fn Rows.add_differing(edit self, difference: i128, gateway: Line, settlement: Line) {
+  @postings.count_written(:gateway, :differing, gateway.fields.money, gateway.fields.place)
+  @postings.count_written(:settlement, :differing, settlement.fields.money, settlement.fields.place)
+  @add_row(:differing, gateway.text_size() + settlement.fields.time_text.size, (edit out) => {
+    var at = put_trail(edit out, gateway.fields, difference)
+    at = put_part(edit out, at, gateway)
+    put_part(edit out, at, settlement)
+  })
 }
 
 pub inline fn Rows.add_probable(edit self, gateway: Line, settlement: Line) {
@@ -159,10 +183,26 @@ inline fn put_names(edit out: [u8], record: Record) -> Size {
 }
 
 fn put_names_singly(edit out: [u8], record: Record) -> Size {
-  fields = record.fields(:by_reference)
+  put_names_of(edit out, record.fields(:by_reference))
+}
+
+inline fn put_names_of(edit out: [u8], fields: Fields) -> Size {
   var at = put_name(edit out, 0, fields.reference, fields.needs_quotes)
   at = put_name(edit out, at, fields.merchant, fields.needs_quotes)
   put_currency(edit out, at, fields.money.currency)
+}
+
+inline fn put_trail(edit out: [u8], fields: Fields, difference: i128) -> Size {
+  at = put_names_of(edit out, fields)
+  cents = Int.of(difference) else return put_cell(edit out, at, "{difference}")
+  put_number(edit out, at, cents)
+}
+
+// What one line of a trail doesn't share with the others.
+inline fn put_part(edit out: [u8], start: Size, line: Line) -> Size {
+  var at = put_number(edit out, start, line.number)
+  at = put_time(edit out, at, line.fields.time, line.fields.time_text)
+  put_number(edit out, at, line.fields.money.cents)
 }
 
 inline fn put_unpaired(edit out: [u8], start: Size, side: Side, line: Line) -> Size {

@@ -22,6 +22,9 @@ test "each result has a cell for each column of its header" {
   records.encode(Fields.of(first), :by_reference, edit ours)
   records.encode(Fields.of(second()), :by_reference, edit theirs)
   rows.add_exact(Record.at(ours, 0), Record.at(theirs, 0), (2, 9))
+  rows.add_explained(i128(1) << 64, :gateway, line_of(first))
+  settled = Payment { ..second(), money: Money { ..first.money, cents: 7 } }
+  rows.add_differing(-12, line_of(first), line_of(settled))
   rows.add_probable(line_of(first), line_of(second()))
   rows.add_ambiguous(3, :close_in_time, :settlement, line_of(second()))
   rows.add_missing(:gateway, line_of(first))
@@ -29,6 +32,8 @@ test "each result has a cell for each column of its header" {
 
   expected: List<Text> = [
     `"r,1","Joe ""J""",USD,-5,2,noon,9,dusk`,
+    `"r,1","Joe ""J""",USD,18446744073709551616,gateway,2,noon,-5`,
+    `"r,1","Joe ""J""",USD,-12,2,noon,-5,9,dusk,7`,
     `"Joe ""J""",USD,-5,2,noon,"r,1",no,9,dusk,,yes`,
     `3,close_in_time,settlement,"Joe ""J""",USD,-5,9,dusk,,yes`,
     `gateway,"Joe ""J""",USD,-5,2,noon,"r,1",no`,

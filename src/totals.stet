@@ -1,13 +1,18 @@
 // Counts lines and cents for each currency: once as they're read, and again as they're written.
 import ./payment { Currency, Money, Side }
 
-pub type Outcome = exact | probable | ambiguous | missing | rejected
+pub type Outcome = exact | explained | differing | probable | ambiguous | missing | rejected
+
+pub const outcome_count = 7
 
 // Each amount fits in an Int, so no file is long enough to overflow their sum.
 data Tally { lines: Int = 0, cents: i128 = 0 }
 
 // One currency in one file. `results` has a tally for each outcome.
-data Account { input: Tally = Tally {}, results: [Tally; 5] = [Tally {}; 5] }
+data Account {
+  input: Tally = Tally {},
+  results: [Tally; outcome_count] = [Tally {}; outcome_count],
+}
 
 fn Account.is_balanced(self) -> Bool {
   @results.sum(tally => tally.lines) == @input.lines
@@ -31,7 +36,7 @@ fn currency_name(number: Int) -> Text {
 }
 
 // A tally is named by its currency, its side and its heading, which is an outcome or this.
-const input_heading = 5
+const input_heading = outcome_count
 
 inline fn tally_id(currency: Currency, side: Side, heading: Int) -> u32 {
   (currency << 4) | u32(Int(side) * 8 + heading)

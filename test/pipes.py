@@ -11,7 +11,8 @@ import threading
 HEADER = b"reference,merchant,currency,amount,time"
 REST = b",m,USD,1,2027-01-05T12:00:00Z"
 MAX_LINE = (32 << 20) // 512
-NAMES = [f"{name}.csv" for name in "exact probable ambiguous missing rejected totals".split()]
+RESULTS = "exact explained differing probable ambiguous missing rejected".split()
+NAMES = [f"{name}.csv" for name in RESULTS + ["totals"]]
 
 
 def export(seed, count, ending):

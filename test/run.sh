@@ -10,4 +10,4 @@ wait
 
 grep -qx 'a,m,USD,150,2,2027-01-04T09:00:00Z,2,2027-01-05T09:00:00Z' out/exact.csv
 grep -qx 'USD,settlement,exact,1,150' out/totals.csv
-test "$(ls -A out | tr '\n' ' ')" = 'ambiguous.csv exact.csv missing.csv probable.csv rejected.csv totals.csv '
+test "$(ls -A out | tr '\n' ' ')" = 'ambiguous.csv differing.csv exact.csv explained.csv missing.csv probable.csv rejected.csv totals.csv '
