@@ -22,8 +22,8 @@ test "the sample has one of each result" with scenarios {
       stdout: """
         lines            gateway     settlement
         exact                  2              2
-        explained              0              0
-        differing              0              0
+        explained              1              2
+        differing              1              1
         probable               1              1
         ambiguous              1              2
         missing                1              1
@@ -36,6 +36,13 @@ test "the sample has one of each result" with scenarios {
       "pay_001,Acme,USD,1999,2,2027-01-04T09:00:00Z,3,2027-01-05T02:00:00Z",
       "pay_005,Acme,USD,-1999,6,2027-01-04T14:00:00Z,2,2027-01-05T02:00:00Z",
     ]
+    expect rows_of("explained") == [
+      "pay_007,Acme,USD,0,gateway,8,2027-01-04T15:00:00Z,10000",
+      "pay_007,Acme,USD,0,settlement,9,2027-01-06T02:00:00Z,4000",
+      "pay_007,Acme,USD,0,settlement,8,2027-01-05T02:00:00Z,6000",
+    ]
+    expect rows_of("differing")
+      == ["pay_004,Acme,USD,150,5,2027-01-04T13:00:00Z,8000,7,2027-01-05T02:00:00Z,7850"]
     expect rows_of("probable") == [
       `"Birch, Ltd",EUR,25000,3,2027-01-04T09:05:00Z,pay_002,no,4,2027-01-04T10:20:00+01:00,PAY-002,no`,
     ]
@@ -45,8 +52,8 @@ test "the sample has one of each result" with scenarios {
       "1,close_in_time,settlement,Acme,USD,500,6,2027-01-04T12:30:00Z,,no",
     ]
     expect rows_of("missing") == [
-      "settlement,Acme,USD,7850,7,2027-01-05T02:00:00Z,pay_004,yes",
-      "gateway,Acme,USD,8000,5,2027-01-04T13:00:00Z,pay_004,yes",
+      "settlement,Acme,CAD,4200,10,2027-01-06T02:00:00Z,pay_008,yes",
+      "gateway,Acme,USD,4200,9,2027-01-04T16:00:00Z,pay_008,yes",
     ]
     expect rows_of("rejected")
       == [`gateway,7,bad_time,"pay_006,""Birch, Ltd"",EUR,12.50,yesterday"`]

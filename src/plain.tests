@@ -1,5 +1,6 @@
 // The plain version of a whole run, which the tuned one has to agree with byte for byte. It keeps
 // everything in memory, and shares only the general line reader and the pairing rules.
+import ./fees { Fee }
 import ./lines { Layout, Rejection }
 import ./pairing { Spot, Step, View }
 import ./payment { Micros, Money, Side }
@@ -169,6 +170,63 @@ fn Run.walk(edit self, round: Round, files: [List<Line>], window: Int) -> List<L
   left
 }
 
+fn Line.names(self) -> List<u8> { concat([@reference, "\0", @merchant, "\0", letters(@money)]) }
+
+fn Line.part_cells(self) -> List<u8> { concat([@place_cells(), ",{@money.cents}"]) }
+
+fn allowed_on(line: Line, fee: Fee) -> i128 {
+  share = i128(line.money.cents).abs() * fee.millionths
+  share / 1_000_000 + Int(share % 1_000_000 != 0) + fee.fixed_cents
+}
+
+fn Run.add_trail(edit self, gateway: [Line], settlement: [Line], fee: Fee) {
+  difference =
+    gateway.sum(line => i128(line.money.cents)) - settlement.sum(line => i128(line.money.cents))
+  is_explained = 0 <= difference <= gateway.sum(line => allowed_on(line, fee))
+  first = gateway[0]
+  start = concat([
+    cell(first.reference),
+    ",",
+    cell(first.merchant),
+    ",{letters(first.money)},{difference}",
+  ])
+
+  if not is_explained and gateway.size == 1 and settlement.size == 1 {
+    @count(:gateway, "differing", first.money)
+    @count(:settlement, "differing", settlement[0].money)
+    return @add_row(:differing, concat([start, first.part_cells(), settlement[0].part_cells()]))
+  }
+
+  if not is_explained { @groups += 1 }
+  for side in Side.all {
+    for line in if side == :gateway { gateway } else { settlement } {
+      if is_explained {
+        @count(side, "explained", line.money)
+        @add_row(:explained, concat([start, ",{side}", line.part_cells()]))
+      } else {
+        @add_unpaired(:ambiguous, "{@groups},amounts_differ,", side, line)
+      }
+    }
+  }
+}
+
+// Takes each reference, merchant and currency through the first round, and then sees if what's left
+// is a trail. Returns each file's other leftovers.
+fn Run.match_by_reference(edit self, files: [List<Line>], fee: Fee) -> List<List<Line>> {
+  by_names = files.map(file => file.group_by(line => line.names()))
+  var left: List<List<Line>> = [[], []]
+  for names in Set.of(by_names[0].keys() + by_names[1].keys()).keys().sorted() {
+    rest = @walk(:same_reference, by_names.map(file => file.get(names) else []), 0)
+    if rest.all(lines => lines.any(line => not line.reference.is_empty())) {
+      @add_trail(rest[0], rest[1], fee)
+    } else {
+      for side, lines in rest { left[side] += lines }
+    }
+  }
+
+  left
+}
+
 fn Run.totals(self) -> List<u8> {
   var text = "currency,file,result,lines,cents\n"
   for currency in Set.of(@tallies.keys().map(key => key.0)).keys().sorted() {
@@ -186,10 +244,12 @@ fn Run.totals(self) -> List<u8> {
 }
 
 // Returns each outcome's file, and then totals.csv.
-pub fn reconcile(gateway: [u8], settlement: [u8], window: Duration) -> List<List<u8>> {
+pub fn reconcile(gateway: [u8], settlement: [u8], window: Duration, fee: Fee) -> List<List<u8>> {
   var run = Run { files: Outcome.all.map(outcome => concat([rows.header(outcome), "\n"])) }
   var files: List<List<Line>> = [run.read(:gateway, gateway)]
   files.push(run.read(:settlement, settlement))
-  for round in Round.all { files = run.walk(round, files, window.micros()) }
+  files = run.match_by_reference(files, fee)
+  files = run.walk(:closest_in_time, files, window.micros())
+  _ = run.walk(:only_one_left, files, window.micros())
   run.files + [run.totals()]
 }

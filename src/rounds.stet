@@ -1,6 +1,6 @@
 // A whole reconciliation. It sorts by distribution: both exports are dealt into the same ranges of
-// references on disk, and each lane then sorts and walks one such bucket at a time. The leftovers
-// are dealt into ranges of amounts, for the other two rounds.
+// references on disk, and each lane then sorts and walks one such bucket at a time. That finds the
+// exact matches and the trails. The rest are dealt into ranges of amounts, for the last two rounds.
 import cores
 import file_changes
 import io
@@ -9,6 +9,7 @@ import ./buckets { Plan }
 import ./budget { Budget }
 import ./cursors { Cursor }
 import ./exports { Dealt, Export }
+import ./fees { Fee }
 import ./ledger { Ledger }
 import ./outbox { Outbox }
 import ./piles { Pile, Writer }
@@ -16,19 +17,30 @@ import ./records { Order }
 import ./results { Results }
 import ./rows
 import ./totals { Totals }
+import ./trails { Trail }
 import ./turns { Turns }
 import ./walk { Round, Walk }
 
 // The scratch files go in `folder` too, since the system's temporary folder is often in memory.
-pub data Job { gateway: Path, settlement: Path, folder: Path, window: Duration, budget: Budget }
+pub data Job {
+  gateway: Path,
+  settlement: Path,
+  folder: Path,
+  window: Duration,
+  fee: Fee = Fee {},
+  budget: Budget,
+}
 
 pub fn reconcile(job: Job) -> Totals {
-  // A payment only reaches a result by a step of the walk, whose claims say which.
+  // A payment only reaches a result by a step of the walk or with its trail, whose claims say
+  // which.
   claim never uses rows.Rows.add_exact except [Walk.add_exact]
   claim never uses Walk.add_exact except [Walk.take_step, Walk.take_plain_pairs]
   claim never uses Cursor.advance except [Walk.take_step, Walk.take_plain_pairs]
   claim never uses rows.Rows.add_probable except [Walk.take_step]
-  claim never uses rows.Rows.add_ambiguous except [Walk.take_step]
+  claim never uses rows.Rows.add_ambiguous except [Walk.take_step, Trail.hand_on]
+  claim never uses rows.Rows.add_explained except [Trail.hand_on]
+  claim never uses rows.Rows.add_differing except [Trail.hand_on]
   claim never uses rows.Rows.add_missing except [Walk.take_step]
 
   // The headers come first, so that a wrong file is reported at once and nothing is created.
@@ -88,7 +100,8 @@ fn Run.start_lane(self, order: Order) -> (Walk, Outbox) {
   (folder, limits) = (@job.folder, @job.budget.sorting)
   var cursors = [Cursor.new(folder, limits), Cursor.new(folder, limits)], most_bytes = 0
   for side, edit cursor in cursors { most_bytes += cursor.prepare_for(@sides[side].piles(order)) }
-  walk = Walk.new(cursors, [@sides[0].numbering, @sides[1].numbering], @job.window)
+  trail = Trail.new(@job.fee, folder, limits.buffer_bytes)
+  walk = Walk.new(cursors, [@sides[0].numbering, @sides[1].numbering], @job.window, trail)
 
   // An exact match's row is usually a little shorter than its two records.
   exact_bytes = if order == :by_reference { most_bytes } else { 0 }
@@ -129,14 +142,14 @@ fn Run.take_steps(self, edit walk: Walk, round: Round, bucket: Size, edit outbox
   }
 }
 
-// Takes buckets through the first round, and returns each side's leftovers.
+// Takes buckets through the first round and the trails, and returns each side's leftovers.
 fn Run.match_by_reference(self, lane: Size) -> [Pile; 2] {
   var (walk, outbox) = @start_lane(:by_reference)
   var writer = Writer.new(@files[lane], @job.budget.reading.piece_bytes)
   var dealers = [@plan.by_amount.dealer(), @plan.by_amount.dealer()]
   while outbox.start_bucket() is some(bucket) {
     @load(edit walk, :by_reference, bucket, edit outbox)
-    while not walk.is_done() {
+    while not walk.is_finished() {
       @take_steps(edit walk, :same_reference, bucket, edit outbox)
       for side, edit dealer in dealers { dealer.deal(edit walk.leftovers[side], edit writer) }
     }
@@ -149,7 +162,7 @@ fn Run.match_by_reference(self, lane: Size) -> [Pile; 2] {
   leftovers
 }
 
-// Takes buckets through the second and third rounds.
+// Takes buckets through the last two rounds.
 fn Run.match_by_time(self) {
   var (walk, outbox) = @start_lane(:by_amount)
   while outbox.start_bucket() is some(bucket) {

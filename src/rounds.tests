@@ -14,7 +14,7 @@ with Fs, Disk, FileInfo, FileControl = FakeDisk.new()
 // With so few values, payments often collide and tie.
 type Few = Int where 0 <= it <= 2
 type Minute = Int where 0 <= it <= 20
-data Line { is_gateway: Bool, reference: Few, kind: Int where 0 <= it <= 3, minute: Minute }
+data Line { is_gateway: Bool, reference: Few, kind: Int where 0 <= it <= 5, minute: Minute }
 
 fn Line.side(self) -> Str {
   if @is_gateway { "gateway" } else { "settlement" }
@@ -31,9 +31,7 @@ fn Line.currency(self) -> Str {
   if @kind == 2 { "EUR" } else { "USD" }
 }
 
-fn Line.dollars(self) -> Int {
-  if @kind == 3 { -7 } else { 7 }
-}
+fn Line.dollars(self) -> Int { [7, 7, 7, -7, 6, 1][@kind] }
 
 fn Line.time(self) -> Text { "2027-01-05T12:{@minute.zero_pad(2)}:00Z" }
 
@@ -45,8 +43,9 @@ fn line_number(lines: [Line], index: Int) -> Int {
   2 + lines[..index].count(line => line.is_gateway == lines[index].is_gateway)
 }
 
-// An outcome, and the indexes of the lines that share it, in order.
-data Group { outcome: Text, members: List<Int> }
+// An outcome, and the indexes of the lines that share it, in order. `difference` is the one that
+// their rows give.
+data Group { outcome: Text, members: List<Int>, difference: Int? = none }
 
 // Removes from `left` and returns each set of two or more that `is_linked` connects.
 fn take_connected(edit left: List<Int>, is_linked: fn(Int, Int) -> Bool) -> List<List<Int>> {
@@ -80,7 +79,32 @@ fn single_closest(lines: [Line], left: [Int], of: Int, window: Int) -> Int? {
   only
 }
 
-fn model(lines: [Line], window: Int) -> List<Group> {
+fn share_a_trail(a: Line, b: Line) -> Bool {
+  a.is_gateway != b.is_gateway
+    and a.reference > 0
+    and (a.reference, a.merchant(), a.currency()) == (b.reference, b.merchant(), b.currency())
+}
+
+fn allowed_on(line: Line, fee: Fee) -> i128 {
+  var cents = 0
+  while cents * 1_000_000 < line.dollars().abs() * 100 * fee.millionths { cents += 1 }
+  i128(cents) + fee.fixed_cents
+}
+
+fn trail_of(lines: [Line], members: [Int], fee: Fee) -> Group {
+  gateway = members.map(index => lines[index]).filter(line => line.is_gateway)
+  settlement = members.map(index => lines[index]).filter(line => not line.is_gateway)
+  difference = 100 * (gateway.sum(line => line.dollars()) - settlement.sum(line => line.dollars()))
+  if 0 <= difference <= gateway.sum(line => allowed_on(line, fee)) {
+    Group { outcome: "explained", members, difference }
+  } else if members.size == 2 {
+    Group { outcome: "differing", members, difference }
+  } else {
+    Group { outcome: "amounts_differ", members }
+  }
+}
+
+fn model(lines: [Line], window: Int, fee: Fee) -> List<Group> {
   var left = List.filled_by(lines.size, index => index), groups = List<Group>()
   for members in take_connected(edit left, (a, b) => {
     are_alike(lines[a], lines[b])
@@ -91,6 +115,10 @@ fn model(lines: [Line], window: Int) -> List<Group> {
       outcome: if members.size == 2 { "exact" } else { "same_reference" },
       members,
     })
+  }
+
+  for members in take_connected(edit left, (a, b) => share_a_trail(lines[a], lines[b])) {
+    groups.push(trail_of(lines, members, fee))
   }
 
   closest = List.filled_by(lines.size, index => if left.has(index) {
@@ -126,7 +154,7 @@ fn model_totals(lines: [Line], groups: [Group]) -> Text {
       ] {
         counted = groups
           .filter(group => {
-            is_ambiguous = group.outcome == "same_reference" or group.outcome == "close_in_time"
+            is_ambiguous = group.outcome is "same_reference" | "amounts_differ" | "close_in_time"
             result == "input" or result == group.outcome or (result == "ambiguous" and is_ambiguous)
           })
           .flat_map(group => group.members.map(index => lines[index]))
@@ -149,7 +177,8 @@ fn line_in_row(lines: [Line], row: csv.Reader, side: Str, prefix: Str) -> Int {
 
   line = lines[index]
   expect row.get("merchant") == line.merchant() and row.get("currency") == line.currency()
-  expect row.get("cents") == "{line.dollars() * 100}" and row.get("{prefix}time") == line.time()
+  expect (row.get("{prefix}cents") else row.get("cents")) == "{line.dollars() * 100}"
+  expect row.get("{prefix}time") == line.time()
   expect (row.get("{prefix}reference") else row.get("reference")) == line.reference_text()
   if row.get("{prefix}reference_in_other_file") is some(flag) {
     is_there = line.reference > 0
@@ -166,9 +195,15 @@ fn groups_in_files(lines: [Line]) -> List<Group> {
     text = io.read_text("out/{name}.csv")
     var row = csv.named_reader(text, ',')
     while row.next() {
-      id = "{name} {row.get("group") else "{row.line}"}"
-      edit group =
-        groups.get_or_insert(id, Group { outcome: row.get("reason") else name, members: [] })
+      id = if name == "explained" {
+        ["reference", "merchant", "currency"].filter_map(column => row.get(column)).join(",")
+      } else {
+        "{name} {row.get("group") else "{row.line}"}"
+      }
+
+      (outcome, difference) = (row.get("reason") else name, row.get("difference_cents")?.to_int())
+      edit group = groups.get_or_insert(id, Group { outcome, members: [], difference })
+      expect group.outcome == outcome and group.difference == difference
       if row.get("file") is some(side) {
         group.members.push(line_in_row(lines, row, side, ""))
       } else {
@@ -194,7 +229,7 @@ const tiny = Budget {
   cores: 3,
 }
 
-fn run(lines: [Line], window: Int, limits: Budget) -> List<Group> {
+fn run(lines: [Line], window: Int, limits: Budget, fee: Fee = Fee {}) -> List<Group> {
   header = "reference,merchant,currency,amount,time\n"
   io.save("g", header + lines.filter(line => line.is_gateway).map(line => line.text()).join(""))
   io.save("s", header + lines.filter(line => not line.is_gateway).map(line => line.text()).join(""))
@@ -203,20 +238,21 @@ fn run(lines: [Line], window: Int, limits: Budget) -> List<Group> {
     settlement: "s",
     folder: "out",
     window: 1m * window,
+    fee,
     budget: limits,
   })
 
   groups_in_files(lines)
 }
 
-fn expect_matches_model(lines: [Line], window: Int, limits: Budget) {
-  expected = model(lines, window)
-  expect run(lines, window, limits) == expected
+fn expect_matches_model(lines: [Line], window: Int, limits: Budget, fee: Fee = Fee {}) {
+  expected = model(lines, window, fee)
+  expect run(lines, window, limits, fee) == expected
   expect io.read_text("out/totals.csv") == model_totals(lines, expected)
 }
 
-test "a run matches the model" (lines: List<Line>, window: Minute, is_tiny: Bool) {
-  expect_matches_model(lines, window, if is_tiny { tiny } else { Budget.of(budget.min_bytes) })
+test "a run matches the model" (lines: List<Line>, window: Minute, is_tiny: Bool, fee: Fee) {
+  expect_matches_model(lines, window, if is_tiny { tiny } else { Budget.of(budget.min_bytes) }, fee)
 }
 
 // Generated lists are short and varied, so this crowds leftovers of one kind together.
@@ -235,7 +271,62 @@ test "crowded leftovers match the model" {
   expect_matches_model(crowd(seed), seed % 7, tiny)
 }
 
+// This crowds amounts under a few references instead, among strangers that have the same amounts.
+fn tangle(seed: Int) -> List<Line> {
+  var rng = random.new(u64(seed))
+  List.filled_by(4 + rng.below(20), _ => {
+    is_gateway = rng.below(2) == 0
+    usual_kind = if is_gateway { 0 } else { 4 + rng.below(2) }
+    Line {
+      is_gateway,
+      reference: rng.below(3),
+      kind: if rng.below(3) == 0 { rng.below(6) } else { usual_kind },
+      minute: rng.below(21),
+    }
+  })
+}
+
+// Most of these allow exactly $1 of $7, or a cent less.
+fn fee_for(seed: Int) -> Fee {
+  texts = ["0", "1", "0.99", "14.1429%", "14.1428%", "10%+0.30", "100%"]
+  Fee.parse(texts[seed % texts.size]) else panic("each is well formed")
+}
+
+test "tangled trails match the model" {
+  seed = each(0..100)
+  expect_matches_model(tangle(seed), seed % 5, tiny, fee_for(seed))
+}
+
+test "those have every outcome" {
+  groups = List.filled_by(100, seed => model(tangle(seed), seed % 5, fee_for(seed)))
+  expect Set.of(groups.flat_map(found => found.map(group => group.outcome))).size == 8
+}
+
 // These look only at the files, and not at the model's rules.
+test "no leftover is parted from the other file's with its reference, merchant and currency" {
+  seed = each(100..150)
+  lines = tangle(seed)
+  groups = run(lines, 20, tiny, fee_for(seed))
+    .filter(group => group.outcome != "exact" and group.outcome != "same_reference")
+  for ours in groups {
+    for theirs in groups.filter(group => group != ours) {
+      expect not ours.members.any(a => theirs.members.any(b => share_a_trail(lines[a], lines[b])))
+    }
+  }
+}
+
+test "a fee only changes which trails are explained" {
+  lines = tangle(each(150..200))
+  without = run(lines, 3, tiny)
+  generous = run(lines, 3, tiny, Fee { millionths: 1_000_000, fixed_cents: Int.max_value() })
+  expect without.map(group => group.members) == generous.map(group => group.members)
+  for index, group in without {
+    expect generous[index] == group
+      or (group.outcome is "differing" | "amounts_differ"
+        and generous[index].outcome == "explained")
+  }
+}
+
 test "no line is lost or doubled, and no missing payment has a partner that's still free" {
   seed = each(100..200)
   (lines, window) = (crowd(seed), seed % 7)
@@ -262,11 +353,17 @@ test "neither the window nor the order of the lines changes an exact match" (lin
   expect exact.sorted() == reversed.map(index => lines.size - 1 - index).sorted()
 }
 
-fn expect_same_as_plain(gateway: [u8], settlement: [u8], window: Duration, limits: Budget) {
+fn expect_same_as_plain(
+  gateway: [u8],
+  settlement: [u8],
+  window: Duration,
+  fee: Fee,
+  limits: Budget,
+) {
   io.save("g", gateway)
   io.save("s", settlement)
-  _ = reconcile(Job { gateway: "g", settlement: "s", folder: "out", window, budget: limits })
-  expected = plain.reconcile(gateway, settlement, window)
+  _ = reconcile(Job { gateway: "g", settlement: "s", folder: "out", window, fee, budget: limits })
+  expected = plain.reconcile(gateway, settlement, window, fee)
   for index, name in [
     "exact", "explained", "differing", "probable", "ambiguous", "missing", "rejected", "totals",
   ] {
@@ -285,13 +382,19 @@ const gateway_sample: [u8] = embed "../sample/gateway.csv"
 const settlement_sample: [u8] = embed "../sample/settlement.csv"
 
 test "the sample's files are the plain version's" {
-  expect_same_as_plain(gateway_sample, settlement_sample, 24h, budget_for(each(0..3)))
+  expect_same_as_plain(
+    gateway_sample,
+    settlement_sample,
+    24h,
+    fee_for(each(0, 5)),
+    budget_for(each(0..3)),
+  )
 }
 
 test "generated exports' files are the plain version's" (seed: u32, count: u8, window: Minute) {
   set_time_limit(120s)
   (gateway, settlement) = samples.exports(seed, count)
-  expect_same_as_plain(gateway, settlement, 1m * window, budget_for(seed))
+  expect_same_as_plain(gateway, settlement, 1m * window, fee_for(seed), budget_for(seed))
 }
 
 test "a file that's missing or has a wrong header creates nothing" {
@@ -319,7 +422,10 @@ fn saved_files() -> List<Text?> {
 fn expect_survives(arrange_fault: fn(), end_fault: fn()) -> Bool {
   _ = run(crowd(1), 3, tiny)
   before = saved_files()
-  _ = run(crowd(2), 3, tiny)
+
+  // The job has a trail that's long enough to go to disk.
+  parts = List.filled(6, Line { is_gateway: true, reference: 2, kind: 5, minute: 0 })
+  _ = run(crowd(2) + parts, 3, tiny)
   after = saved_files()
   for index, name in saved_names {
     io.save("out/{name}.csv", before[index] else panic("the run wrote every file"))

@@ -9,8 +9,9 @@ import ./pairing { Files, Spot, Step, View }
 import ./payment { Side }
 import ./records { Record }
 import ./rows { Line, Rows }
+import ./trails { Trail }
 
-// Each round gets only what the one before left alone.
+// Each round gets only what the one before left alone. Trails are found as the first one goes.
 pub table Round   | order: records.Order {
   same_reference  | :by_reference
   closest_in_time | :by_amount
@@ -32,12 +33,14 @@ inline fn view(cursor: Cursor) -> View {
   }
 }
 
-// Each array has an item for each side. `leftovers` has records that the first round left alone,
-// and the cursors keep those of the second. `groups` is how many have been opened in this bucket.
+// Each array has an item for each side. What the first round leaves alone goes to `trail`, and on
+// to `leftovers` if it's in none. The cursors keep what the next round leaves. `groups` is how many
+// have been opened in this bucket.
 pub data Walk {
   cursors: [Cursor; 2],
   numberings: [Numbering; 2],
   window: Duration,
+  trail: Trail,
   leftovers: [Buffer; 2],
   groups: Int = 0,
 }
@@ -46,8 +49,9 @@ pub fn Walk.new(
   take cursors: [Cursor; 2],
   take numberings: [Numbering; 2],
   window: Duration,
+  take trail: Trail,
 ) -> Walk {
-  Walk { cursors, numberings, window, leftovers: [Buffer.new(), Buffer.new()] }
+  Walk { cursors, numberings, window, trail, leftovers: [Buffer.new(), Buffer.new()] }
 }
 
 inline fn Walk.cursor(self, side: Side) -> edit Cursor { @cursors[Int(side)] }
@@ -80,6 +84,9 @@ pub inline fn Walk.is_done(self) -> Bool {
   @cursor(:gateway).is_done() and @cursor(:settlement).is_done()
 }
 
+// The last trail is still to be handed on when the cursors are done.
+pub fn Walk.is_finished(self) -> Bool { @is_done() and @trail.is_empty() }
+
 // Takes steps until it has passed about `size` bytes of records.
 pub fn Walk.take_steps(edit self, round: Round, size: Size, edit rows: Rows) {
   proved require @is_on_course(round)
@@ -88,18 +95,32 @@ pub fn Walk.take_steps(edit self, round: Round, size: Size, edit rows: Rows) {
   @cursors[0].refill()
   @cursors[1].refill()
   var passed = 0
-  while passed < size and not @is_done() and not @cursors.any(cursor => cursor.needs_refill()) {
+  while passed < size and not @cursors.any(cursor => cursor.needs_refill()) {
     invariant @is_on_course(round)
 
     if round == :same_reference {
       passed += @take_plain_pairs(size - passed, edit rows)
-      if passed >= size or @is_done() or @cursors.any(cursor => cursor.needs_refill()) { return }
+      passed += @settle_trail(size - passed, edit rows)
+      if passed >= size or @cursors.any(cursor => cursor.needs_refill()) { return }
     }
 
+    if @is_done() { return }
     step = @next_step(round)
     proof rule_is_right(self, round, step)
     passed += @take_step(round, step, edit rows)
   }
+}
+
+// Readies the trail for the next step, by handing it on if the walk has passed it. It stops after
+// about `size` bytes of records, and returns how many it handed on.
+inline fn Walk.settle_trail(edit self, size: Int, edit rows: Rows) -> Int {
+  var passed = 0
+  while passed < size and @trail.ends_before(@cursors[0].record(0), @cursors[1].record(0)) {
+    passed += @trail.hand_on(@numberings, edit @groups, edit rows, edit @leftovers)
+  }
+
+  @trail.make_room()
+  passed
 }
 
 // Puts one or both heads where the step says, and passes them. Returns their size.
@@ -210,9 +231,10 @@ simd fn Walk.add_alone(edit self, round: Round, side: Side, edit rows: Rows) {
 
   match round {
     :same_reference => {
-      var fields = @cursors[Int(side)].head().fields(:by_reference)
+      head = @cursors[Int(side)].head()
+      var fields = head.fields(:by_reference)
       fields.is_reference_in_other_file = @other_file_has_reference(side)
-      records.encode(fields, :by_amount, edit @leftovers[Int(side)])
+      @trail.add(side, head.names().text(), fields)
     }
     :closest_in_time => @cursor(side).keep()
     :only_one_left => rows.add_missing(side, @head(side, :by_amount))

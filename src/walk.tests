@@ -2,6 +2,7 @@ import file_changes
 import io
 import system { FakeDisk }
 import ./batch { Batch }
+import ./fees { Fee }
 import ./payment { Money, Payment, currency_of }
 import ./piles { Dealer, Writer }
 import ./sorter
@@ -31,15 +32,16 @@ fn sorted_by_reference(payments: [(Str, Int)]) -> Cursor {
   cursor
 }
 
-// Returns the first round's rows, and then whether each leftover is flagged.
+// Returns the rows of the first round and the trails, and then whether each leftover is flagged.
 fn first_round(gateway: [(Str, Int)], settlement: [(Str, Int)]) -> List<Text> {
   numbering = Numbering { section_bits: 8, first_lines: [2] }
   cursors = [sorted_by_reference(gateway), sorted_by_reference(settlement)]
-  var walk = Walk.new(cursors, [numbering, numbering], 0s), rows = Rows.new()
+  trail = Trail.new(Fee {}, ".", each(1, 1000))
+  var walk = Walk.new(cursors, [numbering, numbering], 0s, trail), rows = Rows.new()
   size = each(1, 1000)
-  while not walk.is_done() { walk.take_steps(:same_reference, size, edit rows) }
+  while not walk.is_finished() { walk.take_steps(:same_reference, size, edit rows) }
 
-  text = rows.text(:exact) + rows.text(:ambiguous)
+  text = rows.text(:exact) + rows.text(:explained) + rows.text(:differing) + rows.text(:ambiguous)
   var found = text.lines().map(row => row.utf8_lossy())
   for side in Side.all {
     var left = Batch.new()
@@ -66,8 +68,41 @@ test "a reference pairs only with itself, and copies make a group" {
   ]
 }
 
-test "the same reference with another amount is left over, and flagged" {
-  expect first_round([("a", 1)], [("a", 2)]) == ["gateway a true", "settlement a true"]
+test "the same reference with another amount is a trail" {
+  expect first_round([("a", 1)], [("a", 2)]) == ["a,m,USD,-1,2,t,1,2,t,2"]
+}
+
+test "it's left over, and flagged, if the other file has no leftover with it" {
+  expect first_round([("a", 1), ("a", 2)], [("a", 2)]) == ["a,m,USD,2,3,t,2,t", "gateway a true"]
+}
+
+test "a trail goes on past an exact match and past copies, and has its gateway lines first" {
+  gateway: List<(Str, Int)> = [("a", 2), ("a", 3), ("a", 3), ("a", 5)]
+  expect first_round(gateway, [("a", 4), ("a", 3), ("a", 2), ("a", 1)]) == [
+    "a,m,USD,2,2,t,4,t",
+    "a,m,USD,0,gateway,5,t,5",
+    "a,m,USD,0,settlement,5,t,1",
+    "a,m,USD,0,settlement,2,t,4",
+    "1,same_reference,gateway,m,USD,3,3,t,a,yes",
+    "1,same_reference,gateway,m,USD,3,4,t,a,yes",
+    "1,same_reference,settlement,m,USD,3,3,t,a,yes",
+  ]
+}
+
+test "an ambiguous trail is one group, after its own copies and before the next reference's" {
+  gateway: List<(Str, Int)> = [("a", 1), ("a", 1), ("a", 9), ("b", 1)]
+  expect first_round(gateway, [("a", 2), ("a", 9), ("a", 9), ("a", 3), ("b", 1), ("b", 1)]) == [
+    "1,same_reference,gateway,m,USD,9,4,t,a,yes",
+    "1,same_reference,settlement,m,USD,9,3,t,a,yes",
+    "1,same_reference,settlement,m,USD,9,4,t,a,yes",
+    "2,amounts_differ,gateway,m,USD,1,2,t,a,yes",
+    "2,amounts_differ,gateway,m,USD,1,3,t,a,yes",
+    "2,amounts_differ,settlement,m,USD,2,2,t,a,yes",
+    "2,amounts_differ,settlement,m,USD,3,5,t,a,yes",
+    "3,same_reference,gateway,m,USD,1,5,t,b,yes",
+    "3,same_reference,settlement,m,USD,1,6,t,b,yes",
+    "3,same_reference,settlement,m,USD,1,7,t,b,yes",
+  ]
 }
 
 test "a payment that's outside its bucket's range is noticed, at either end" {

@@ -1,0 +1,107 @@
+// The round that finds trails. The first round's leftovers come in order of reference, merchant and
+// currency, so this only has to hold those that share the latest, until the walk has passed them.
+import ./balances { Balance }
+import ./block
+import ./buffer { Buffer }
+import ./exports { Numbering }
+import ./fees { Fee }
+import ./payment { Side }
+import ./records { Fields, Record }
+import ./rows { Line, Rows }
+import ./spools { Spool }
+
+// Leftovers whose records by reference begin with `names`. They may turn out to be no trail, so
+// each side's spool has them as the later rounds would. It's closed once any has been handed on.
+pub type Trail {
+  names: List<u8> = [],
+  balance: Balance,
+  spools: [Spool; 2],
+  is_closed: Bool = false,
+}
+
+// A side that has more than `block_bytes` of records puts them in a scratch file in `folder`.
+pub fn Trail.new(fee: Fee, folder: Path, block_bytes: Size) -> Trail {
+  Trail {
+    balance: Balance.new(fee),
+    spools: [Spool.new(folder, block_bytes), Spool.new(folder, block_bytes)],
+  }
+}
+
+pub inline fn Trail.is_empty(self) -> Bool { @spools[0].is_empty() and @spools[1].is_empty() }
+
+// Whether it has lines to hand on, and can get no more from a walk that's at these two records.
+pub inline fn Trail.ends_before(self, gateway: [u8], settlement: [u8]) -> Bool {
+  not @is_empty() and not gateway.starts_with(@names) and not settlement.starts_with(@names)
+}
+
+// Whether a leftover may come next. The totals would still balance if a trail were parted, or two
+// were mixed.
+inline fn Trail.can_take(self, names: [u8]) -> Bool {
+  if @is_empty() { @names.less(names) } else { names == @names and not @is_closed }
+}
+
+// Call this before each `add`.
+pub inline fn Trail.make_room(edit self) {
+  for edit spool in @spools { spool.make_room() }
+}
+
+pub inline fn Trail.add(edit self, side: Side, names: [u8], fields: Fields) {
+  if not @can_take(names) { panic("a trail's lines come together") }
+  if @is_empty() {
+    @names.clear()
+    @names.extend(names)
+    (@balance, @is_closed) = (Balance.new(@balance.fee), false)
+  }
+
+  @balance.add(side, fields.money.cents)
+  records.encode(fields, :by_amount, edit @spools[Int(side)].records)
+}
+
+// Passes a block of its lines to their result, or to `leftovers` if they're no trail, and returns
+// their size. `groups` is how many ambiguous groups have been opened.
+pub simd fn Trail.hand_on(
+  edit self,
+  numberings: [Numbering; 2],
+  edit groups: Int,
+  edit rows: Rows,
+  edit leftovers: [Buffer; 2],
+) -> Size {
+  (verdict, difference) = (@balance.verdict(), @balance.difference)
+  if verdict == :amounts_differ and not @is_closed { groups += 1 }
+  @is_closed = true
+
+  side: Side = if @spools[0].is_empty() { :settlement } else { :gateway }
+  @spools[Int(side)].load_oldest()
+  if verdict == :differing { @spools[1].load_oldest() }
+
+  (held, numbering) = (@spools[Int(side)].records, numberings[Int(side)])
+  match verdict {
+    :no_trail => leftovers[Int(side)].add(held.filled())
+    :explained => each_line(held, numbering, line => rows.add_explained(difference, side, line))
+    :amounts_differ => {
+      each_line(held, numbering, line => rows.add_ambiguous(groups, :amounts_differ, side, line))
+    }
+    :differing => {
+      settled = line_at(@spools[1].records, 0, numberings[1])
+      rows.add_differing(difference, line_at(held, 0, numbering), settled)
+    }
+  }
+
+  size = replace(edit @spools[Int(side)].records.size, 0)
+  if verdict == :differing { size + replace(edit @spools[1].records.size, 0) } else { size }
+}
+
+inline fn line_at(held: Buffer, at: Size, numbering: Numbering) -> Line {
+  from held
+
+  fields = Record.at(held, at).fields(:by_amount)
+  Line { fields, number: numbering.line_at(fields.place) }
+}
+
+inline fn each_line(held: Buffer, numbering: Numbering, visit: fn(Line)) {
+  var at = 0
+  while at < held.size {
+    visit(line_at(held, at, numbering))
+    at += block.size_at(held.bytes, at)
+  }
+}

@@ -1,0 +1,46 @@
+import system { FakeDisk }
+import ./buffer { Padded }
+import ./payment { Money, currency_of }
+
+with Fs, Disk, FileInfo, FileControl = FakeDisk.new()
+
+fn names_with(reference: Str) -> Text { "{reference}\0m\0USD" }
+
+fn Trail.add_line(edit self, side: Side, reference: Str) {
+  @make_room()
+  @add(side, names_with(reference), Fields {
+    reference: Padded.of(reference),
+    merchant: Padded.of("m"),
+    money: Money { currency: currency_of("USD"), cents: 1 },
+    time: 0,
+    time_text: Padded.of("t"),
+    place: 0,
+    needs_quotes: false,
+  })
+}
+
+fn Trail.drop_block(edit self) {
+  numbering = Numbering { section_bits: 8, first_lines: [2] }
+  var groups = 0, rows = Rows.new(), leftovers = [Buffer.new(), Buffer.new()]
+  _ = @hand_on([numbering, numbering], edit groups, edit rows, edit leftovers)
+}
+
+fn trail_of_b() -> Trail {
+  var trail = Trail.new(Fee {}, ".", each(1, 1000))
+  for side in Side.all { trail.add_line(side, "b") }
+  trail
+}
+
+test "a trail takes its own lines, and no stranger" {
+  reference = each("a", "b", "bb")
+  expect trail_of_b().can_take(names_with(reference)) == (reference == "b")
+}
+
+test "once it's being handed on it takes none, and afterward only those of a later trail" {
+  var trail = trail_of_b()
+  reference = each("a", "b", "bb")
+  trail.drop_block()
+  expect not trail.can_take(names_with(reference))
+  trail.drop_block()
+  expect trail.can_take(names_with(reference)) == (reference == "bb")
+}
