@@ -5,19 +5,21 @@ import io
 import settings
 import ./budget { Budget }
 import ./exports { BadExport }
+import ./fees { Fee }
 import ./results { FolderInUse }
 import ./rounds { Job }
 import ./totals { Outcome, Totals }
 import ./turns
 
 // Matches the payments in a gateway export with those in a settlement export. Both are CSV files
-// with the columns reference, merchant, currency, amount and time. Exits with 0 if every line
-// matched exactly, with 1 if some didn't, and with 2 if the run failed.
+// with the columns reference, merchant, currency, amount and time. Exits with 0 if every line is
+// exact or explained, with 1 if some aren't, and with 2 if the run failed.
 data Options {
   gateway: cli.File,
   settlement: cli.File,
   out: cli.File,          // the folder for the results and the scratch files
   window: Window = 24h,   // how far apart in time a probable match may be
+  fee: Text = "0",        // the most kept per gateway line: 2.9%+0.30, 2.9% or 0.30
   memory: Text = "256M",  // the most memory to use, at least 32M
 }
 
@@ -28,6 +30,7 @@ Options is cli.Cli {
   settlement as "SETTLEMENT",
   out as "-o --out FOLDER",
   window as "-w --window DURATION",
+  fee as "--fee FEE",
   memory as "-m --memory SIZE"
 }
 
@@ -38,11 +41,17 @@ fn job_of(options: Options) -> Job {
     fail cli.invalid("reconcile", "--memory must be at least 32M")
   }
 
+  fee = Fee.parse(options.fee) else fail cli.invalid(
+    "reconcile",
+    "--fee must be like 2.9%+0.30, 2.9% or 0.30, and at most 100%",
+  )
+
   job = Job {
     gateway: options.gateway.path(),
     settlement: options.settlement.path(),
     folder: options.out.path(),
     window: options.window,
+    fee,
     budget: Budget.of(bytes, cores.count()),
   }
 
@@ -69,9 +78,10 @@ fn summary(sums: Totals) -> Text {
   text
 }
 
-fn is_all_exact(sums: Totals) -> Bool {
+fn is_all_settled(sums: Totals) -> Bool {
   Outcome.all.all(outcome => {
-    outcome == :exact or sums.lines(:gateway, outcome) + sums.lines(:settlement, outcome) == 0
+    outcome is :exact | :explained
+      or sums.lines(:gateway, outcome) + sums.lines(:settlement, outcome) == 0
   })
 }
 
@@ -80,7 +90,7 @@ fn run() -> u8 {
   cores.at_most(job.budget.cores)
   sums = rounds.reconcile(job)
   io.with_stdout(add => add(summary(sums)))
-  if is_all_exact(sums) { 0 } else { 1 }
+  if is_all_settled(sums) { 0 } else { 1 }
 }
 
 fn main() -> u8 {

@@ -1,5 +1,7 @@
 // These tests run the real main on a simulated machine.
-import server/scenarios { CommandResult, check_concurrent, read_file, run_command, write_file }
+import server/scenarios {
+  CommandResult, check_concurrent, main_host, read_file, run_command, write_file,
+}
 
 const gateway_sample: [u8] = embed "../sample/gateway.csv"
 const settlement_sample: [u8] = embed "../sample/settlement.csv"
@@ -79,13 +81,16 @@ test "--window sets how far apart a probable match may be" with scenarios {
 
 const header = "reference,merchant,currency,amount,time\n"
 
-test "it exits with 0 only if every line matches exactly" with scenarios {
+test "it exits with 0 only if every line is exact or explained" with scenarios {
   with_samples(() => {
     write_file("none", header)
     write_file("one", "{header}r,m,USD,1,2027-01-04T09:00:00Z\n")
+    write_file("less", "{header}r,m,USD,0.99,2027-01-04T09:00:00Z\n")
     write_file("junk", "{header}junk\n")
     expect run_command("none none -o out").exit_code == 0
     expect run_command("one one -o out").exit_code == 0
+    expect run_command("one less -o out --fee 0.01").exit_code == 0
+    expect run_command("one less -o out").exit_code == 1
     expect run_command("none one -o out").exit_code == 1
     expect run_command("junk none -o out").exit_code == 1
   })
@@ -123,6 +128,22 @@ test "a run that can't be done says why, and exits with 2" with scenarios {
   })
 }
 
+test "a fee that can't be read is refused before anything is created" with scenarios {
+  fee = each(" 100.5%", " 1.00001%", " -1", " -1%", " +1", " 1%+", " 0.301", " 1+1%", "=", "")
+  with_samples(() => {
+    expect_refused("g s -o out --fee{fee}", "--fee")
+    main_host().edit_disk(disk => { expect not disk.folders.has("out") })
+  })
+}
+
+test "the help gives the forms of a fee, and when it exits with 0" with scenarios {
+  with_samples(() => {
+    help = run_command("--help").stdout.words().list().join(" ")
+    expect help.contains("2.9%+0.30, 2.9% or 0.30")
+    expect help.contains("Exits with 0 if every line is exact or explained")
+  })
+}
+
 test "an export is never overwritten" with scenarios {
   with_samples(() => {
     write_file("missing.csv", gateway_sample)
@@ -148,5 +169,129 @@ test "damage to a line after the header loses no line" (position: u16, new_byte:
     expect ended.exit_code == 1
     expect ended.stdout.lines()[1..].sum(row => row.words().get(1)?.to_int() else panic("no count"))
       == lines
+  })
+}
+
+// Each line is a reference and an amount, such as "a 1.50", or else all the cells before the time.
+fn export_of(lines: [Str], time: Str) -> Text {
+  header + lines.map(line => "{line.replace(" ", ",Acme,USD,")},{time}\n").join("")
+}
+
+const paid_at = "2027-01-04T09:00:00Z"
+const settled_at = "2027-01-05T02:00:00Z"
+
+// `counts` has the gateway's and the settlement's lines for each result that has any.
+fn expect_summary(options: Str, gateway: [Str], settlement: [Str], exit_code: Int, counts: Str) {
+  write_file("g", export_of(gateway, paid_at))
+  write_file("s", export_of(settlement, settled_at))
+  ended = run_command("g s --out out {options}".trim())
+  rows = ended.stdout.lines()[1..].map(row => row.words().list().join(" "))
+  expect rows.filter(row => not row.ends_with(" 0 0")).join(", ") == counts
+  expect ended.exit_code == exit_code
+}
+
+test "a fee explains a difference from zero to the allowance" with scenarios {
+  with_samples(() => {
+    expect_summary(
+      "--fee 2.9%+0.30",
+      ["a 100.00", "b 100.00", "c 10.01", "d 20.00", "e 5.00"],
+      ["a 96.80", "b 96.79", "c 9.41", "d 20.01", "e 5.00"],
+      1,
+      "exact 1 1, explained 2 2, differing 2 2",
+    )
+
+    expect read_file("out/explained.csv") == """
+      reference,merchant,currency,difference_cents,file,line,time,cents
+      a,Acme,USD,320,gateway,2,2027-01-04T09:00:00Z,10000
+      a,Acme,USD,320,settlement,2,2027-01-05T02:00:00Z,9680
+      c,Acme,USD,60,gateway,4,2027-01-04T09:00:00Z,1001
+      c,Acme,USD,60,settlement,4,2027-01-05T02:00:00Z,941
+
+      """
+    expect read_file("out/differing.csv") == """
+      reference,merchant,currency,difference_cents,gateway_line,gateway_time,gateway_cents,settlement_line,settlement_time,settlement_cents
+      b,Acme,USD,321,3,2027-01-04T09:00:00Z,10000,3,2027-01-05T02:00:00Z,9679
+      d,Acme,USD,-1,5,2027-01-04T09:00:00Z,2000,5,2027-01-05T02:00:00Z,2001
+
+      """
+    expect rows_of("totals").filter(row => row.contains("explained"))
+      == ["USD,gateway,explained,2,11001", "USD,settlement,explained,2,10621"]
+  })
+}
+
+test "with no fee, only parts that add up are explained" with scenarios {
+  with_samples(
+    () => expect_summary(
+      "",
+      ["a 100.00", "b 80.00"],
+      ["a 60.00", "b 79.99", "a 40.00"],
+      1,
+      "explained 1 2, differing 1 1",
+    )
+  )
+}
+
+test "a refund has an allowance too, and a trail ignores the window" with scenarios {
+  with_samples(() => {
+    write_file("g", export_of(["a 100.00", "b -40.00", "c 80.01", "c -30.01"], paid_at))
+    late = "a,Acme,USD,50.00,2027-02-05T02:00:00Z\n"
+    write_file("s", export_of(["a 50.00", "b -41.00", "c 47.23"], settled_at) + late)
+    expect run_command("g s --out out --fee 2.5%").exit_code == 0 and rows_of("explained").size == 8
+  })
+}
+
+test "a trail that isn't explained is still never matched with a stranger" with scenarios {
+  with_samples(() => {
+    expect_summary(
+      "--fee 3%",
+      ["a 100.00", "b 50.00"],
+      ["a 97.00", "a 97.00", " 100.00", "b 10.00", " 50.00"],
+      1,
+      "differing 1 1, ambiguous 1 2, missing 0 2",
+    )
+
+    expect rows_of("ambiguous") == [
+      "1,amounts_differ,gateway,Acme,USD,10000,2,{paid_at},a,yes",
+      "1,amounts_differ,settlement,Acme,USD,9700,2,{settled_at},a,yes",
+      "1,amounts_differ,settlement,Acme,USD,9700,3,{settled_at},a,yes",
+    ]
+  })
+}
+
+test "exact matches and ambiguous copies are in no trail" with scenarios {
+  with_samples(
+    () => expect_summary(
+      "--fee 1.00",
+      ["a 60.00", "a 40.00", "b 25.00"],
+      ["a 60.00", "a 39.00", "b 25.00", "b 25.00", "b 24.00"],
+      1,
+      "exact 1 1, explained 1 1, ambiguous 1 2, missing 0 1",
+    )
+  )
+}
+
+test "another merchant, another currency or no reference makes no trail" with scenarios {
+  with_samples(
+    () => expect_summary(
+      "--fee 5%",
+      ["a 10.00", "b 20.00", " 30.00"],
+      ["a,Birch,USD,9.90", "b,Acme,EUR,19.90", " 29.90", " 10.00"],
+      1,
+      "probable 1 1, missing 2 3",
+    )
+  )
+}
+
+test "a trail's sums may pass 64 bits" with scenarios {
+  with_samples(() => {
+    expect_summary(
+      "--fee 0.01",
+      ["a 92233720368547758.07", "a 92233720368547758.07", "b -92233720368547758.08"],
+      ["a 92233720368547758.06", "a 92233720368547758.06", "b 92233720368547758.07"],
+      1,
+      "explained 2 2, differing 1 1",
+    )
+
+    expect rows_of("differing")[0].starts_with("b,Acme,USD,-18446744073709551615,")
   })
 }
