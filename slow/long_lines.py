@@ -5,7 +5,7 @@ import os
 import sys
 
 sys.path.insert(0, os.path.join(os.path.dirname(__file__), "..", "test"))
-from memory import MB, NOON, crowds, fits
+from memory import MB, NOON, crowds, fits, long_lines_in_trails
 
 # Each number of lanes, with the least budget that gets it.
 CASES = [(32 + 16 * (lanes - 2), lanes) for lanes in range(2, 9)]
@@ -34,9 +34,15 @@ def long_cells(side, rng, line_bytes):
         yield f"{reference},m,USD,{rng.randrange(16)},{stamp}\n"
 
 
+def long_cells_and_trails(side, rng, line_bytes):
+    yield from long_cells(side, rng, line_bytes)
+    yield from long_lines_in_trails(side, rng, line_bytes)
+
+
 over = [
-    budget
+    (load.__name__, budget)
+    for load in [long_cells, long_cells_and_trails]
     for budget, lanes in CASES
-    if not fits(long_cells, budget, budget * MB // 256 // lanes, 1800 * MB)
+    if not fits(load, budget, budget * MB // 256 // lanes, 1800 * MB)
 ]
 assert not over, f"over the budget: {over}"

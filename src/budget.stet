@@ -8,9 +8,9 @@
 //   2 files' leftovers being dealt          1/8 each
 //   2 buckets' rows that await their turn   1/8 each
 //
-// What's left is for the pieces and merges under way, the lists of buckets, and memory that's been
-// freed and not yet reused. These are limits. Larger buckets and blocks than those below are no
-// quicker, so most runs take far less.
+// What's left is for the pieces, merges and trail under way, the lists of buckets, and memory
+// that's been freed and not yet reused. These are limits. Larger buckets and blocks than those
+// below are no quicker, so most runs take far less.
 import ./pieces
 import ./sorter
 

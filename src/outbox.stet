@@ -68,6 +68,9 @@ pub fn Outbox.add<E>(
   Ledger.post(rows.postings)
   rows.postings.clear()
   if @current.rows.size() + @current.late.size() >= @max_bytes {
+    // A large bucket may fill one outcome's room after another.
+    @current.rows.trim()
+    @current.late.trim()
     @catch_up()
     @current.write(@drafts)
   }

@@ -126,13 +126,26 @@ pub fn Results.let_sync_begin(self) { _ = tasks.yield_now() }
 
 pub fn Results.add(self, outcome: Outcome, text: [u8]) { @drafts[Int(outcome)].add(text) }
 
+const renumbered_bytes = 32 << 10
+
+// Renumbering makes a copy, so this does a few rows at a time.
+fn Results.add_ambiguous(self, text: [u8], earlier_groups: Int) {
+  var rest = text
+  while not rest.is_empty() {
+    least = min(renumbered_bytes, rest.size - 1)
+    end = least + rest[least..].find_or_end('\n') + 1
+    @add(:ambiguous, rows.renumbered(rest[..end], 0, earlier_groups))
+    rest = rest[end..]
+  }
+}
+
 // `earlier_groups` is added to the number of each row's group.
 pub fn Results.write(self, written: Rows, earlier_groups: Int = 0, is_late: Bool = false) {
   for outcome in Outcome.all {
     text = written.text(outcome)
     if text.is_empty() { continue }
     match outcome {
-      :ambiguous => @add(outcome, rows.renumbered(text, 0, earlier_groups))
+      :ambiguous => @add_ambiguous(text, earlier_groups)
       :probable if is_late => @late.add(text)
       else => @add(outcome, text)
     }

@@ -126,3 +126,13 @@ test "a sync that fails while rows are still being made fails the run" {
 
   expect io.list_names("out").is_empty()
 }
+
+test "ambiguous rows are renumbered whole, wherever a piece of them ends" {
+  filler = "x".repeat(renumbered_bytes - each(0..12))
+  _ = save("out", results => {
+    results.add_ambiguous("1,{filler}\n1,a\n2,{filler}\n", 9)
+    Totals.new()
+  })
+
+  expect io.read_text("out/ambiguous.csv").lines()[1..].join(" ") == "10,{filler} 10,a 11,{filler}"
+}

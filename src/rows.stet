@@ -55,6 +55,16 @@ pub fn Rows.size(self) -> Int { @texts.sum(text => text.size) }
 // This is kept after `clear`.
 pub fn Rows.room(self) -> Int { @texts.sum(text => text.bytes.size) }
 
+// Frees the spare room of any outcome that's using less than half of it.
+pub fn Rows.trim(edit self) {
+  for edit text in @texts {
+    if text.bytes.size <= 2 * text.size + buffer.slack { continue }
+    var smaller = Buffer.new(text.size)
+    smaller.add(text.filled())
+    text = smaller
+  }
+}
+
 pub fn Rows.clear(edit self) {
   for edit text in @texts { text.clear() }
   @postings.clear()

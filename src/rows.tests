@@ -55,3 +55,12 @@ test "a rejected line reads back as it was" (text: Text) {
 
 expect renumbered("1,a,2\n9,b\n", 0, 91) == "92,a,2\n100,b\n".bytes
 expect renumbered("gateway,0,blank_line,\n", 8, 2) == "gateway,2,blank_line,\n".bytes
+
+test "trimming keeps the rows, and only the room that they need" {
+  var rows = Rows.new()
+  for outcome in Outcome.all { rows.prepare_for(outcome, 100_000) }
+  rows.add_missing(:gateway, line_of(first))
+  before = copy rows.text(:missing)
+  rows.trim()
+  expect rows.text(:missing) == before and rows.room() == Rows.new().room() + before.size
+}

@@ -8,11 +8,27 @@ pub const outcome_count = 7
 // Each amount fits in an Int, so no file is long enough to overflow their sum.
 data Tally { lines: Int = 0, cents: i128 = 0 }
 
-// One currency in one file. `results` has a tally for each outcome.
-data Account {
-  input: Tally = Tally {},
-  results: [Tally; outcome_count] = [Tally {}; outcome_count],
+fn Tally.plus(self, other: Tally) -> Tally {
+  Tally { lines: @lines + other.lines, cents: @cents + other.cents }
 }
+
+// A tally of fewer lines than this fits in one number. With every currency, the memory that saves
+// is needed to stay within the least budget.
+const packed_lines = 1 << 32
+
+fn Tally.pack(self) -> i128 {
+  require 0 <= @lines < packed_lines
+  claim Tally.unpack(result) == self
+
+  @cents * packed_lines + @lines
+}
+
+fn Tally.unpack(packed: i128) -> Tally {
+  Tally { lines: Int(packed.floor_mod(packed_lines)), cents: packed.floor_div(packed_lines) }
+}
+
+// One currency in one file. `results` has a tally for each outcome.
+data Account { input: Tally, results: [Tally; outcome_count] }
 
 fn Account.is_balanced(self) -> Bool {
   @results.sum(tally => tally.lines) == @input.lines
@@ -110,8 +126,13 @@ pub inline fn Postings.count_written(
   @marks[Int(side)] -%= mark_of(place)
 }
 
-// Each currency that's been seen has an account for each side, at its number.
-pub type Totals { currencies: List<Box<[Account; 2]>?>, marks: Marks = [0; 2] }
+// Each currency that's been seen has its packed tallies at its number, in order of id. One that
+// gets too many lines for that is added to `carried`, at the same two indexes, and starts again.
+pub type Totals {
+  currencies: List<Box<[i128; 16]>?>,
+  carried: Map<(Int, Int), Tally> = Map(),
+  marks: Marks = [0; 2],
+}
 
 pub fn Totals.new() -> Totals {
   Totals { currencies: List.filled_by(currency_count, _ => none) }
@@ -127,31 +148,47 @@ pub fn Totals.add_all(edit self, postings: Postings) {
 }
 
 fn Totals.add(edit self, posting: Posting) {
-  edit slot = @currencies[currency_number(posting.id / 16)]
-  if slot is none { slot = Box.of([Account {}; 2]) }
-  edit accounts = slot else panic("the slot has just been filled")
-  edit account = accounts.value[posting.id / 8 % 2]
-  heading = posting.id % 8
-  edit tally = if heading == input_heading { account.input } else { account.results[heading] }
-  tally.lines += posting.lines
-  tally.cents += posting.cents
+  (number, index) = (Int(currency_number(posting.id / 16)), Int(posting.id % 16))
+  edit slot = @currencies[number]
+  if slot is none { slot = Box.of([i128(0); 16]) }
+  edit tallies = slot else panic("the slot has just been filled")
+  edit packed = tallies.value[index]
+  sum = Tally.unpack(packed).plus(Tally { lines: posting.lines, cents: posting.cents })
+  if sum.lines < packed_lines {
+    packed = sum.pack()
+  } else {
+    packed = 0
+    @carried[(number, index)] = sum.plus(@carried.get((number, index)) else Tally {})
+  }
+}
+
+fn Totals.tally(self, number: Int, side: Side, heading: Int) -> Tally {
+  tallies = @currencies[number] else return Tally {}
+  index = Int(tally_id(0, side, heading))
+  Tally.unpack(tallies.value[index]).plus(@carried.get((number, index)) else Tally {})
 }
 
 // Visits the accounts in order of currency, and then of side.
 fn Totals.each_account<E>(self, visit: fn(Int, Side, Account) fails E) {
   for number, slot in @currencies {
-    accounts = slot else continue
-    for side in Side.all { visit(number, side, accounts.value[Int(side)]) }
+    if slot is none { continue }
+    for side in Side.all {
+      var results = [Tally {}; outcome_count]
+      for heading, edit tally in results { tally = @tally(number, side, heading) }
+      visit(number, side, Account { input: @tally(number, side, input_heading), results })
+    }
   }
 }
 
 // Whether each currency's results add back to its input, in both files, and each payment that was
 // read has been written once.
 pub fn Totals.is_balanced(self) -> Bool {
-  @marks == [0; 2]
-    and @currencies.all(
-      slot => slot is not some(accounts) or accounts.value.all(account => account.is_balanced())
-    )
+  var is_balanced = @marks == [0; 2]
+  @each_account((_, _, account) => {
+    if not account.is_balanced() { is_balanced = false }
+  })
+
+  is_balanced
 }
 
 pub fn Totals.lines(self, side: Side, outcome: Outcome) -> Int {

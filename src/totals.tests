@@ -76,3 +76,19 @@ test "postings keep every cent, with more currencies than slots or a sum beyond 
   expect text.utf8_lossy().lines()[1..].filter(line => not line.ends_with(",0,0")).join(" ")
     == names.map(name => "{name},settlement,input,3,9223372036854775808").join(" ")
 }
+
+test "a tally stays exact with more lines than can be packed" (postings: List<(u32, Int)>) {
+  var totals = Totals.new(), expected = Tally {}
+  for (lines, cents) in postings + [(u32.max_value(), Int.min_value()), (1, Int.max_value())] {
+    if lines == 0 { continue }
+    totals.add(Posting { id: tally_id(currency_of("AAA"), :settlement, 2), lines, cents })
+    expected = Tally { lines: expected.lines + lines, cents: expected.cents + cents }
+    expect totals.tally(1, :settlement, 2) == expected and totals.tally(1, :gateway, 2) == Tally {}
+  }
+}
+
+test "the largest tally that's packed fits" {
+  (lines, cents) = (packed_lines - 1, each(Int.min_value(), Int.max_value()))
+  tally = Tally { lines, cents: i128(cents) * lines }
+  expect Tally.unpack(tally.pack()) == tally
+}

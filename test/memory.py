@@ -65,7 +65,36 @@ def long_lines_in_crowds(side, rng, line_bytes):
         yield '"' * rng.randrange(line_bytes - 2) + "x\n"
 
 
+def one_trail(side, rng, line_bytes):
+    """This has millions of lines. No amount is in both exports, so none is an exact match."""
+    for _ in range(20_000):
+        yield f"r,m,USD,{2 * rng.randrange(50) + side},{NOON}\n"
+
+
+def results_in_turn(side, rng, line_bytes):
+    """Each of a lane's buckets fills its rows with one result after another, and has long trails."""
+    for index, currency in enumerate(CURRENCIES):
+        crowd = f"{index % 16:x}"
+        yield f"{crowd},exact@,{currency},1,{NOON}\n"
+        yield f"{crowd},differing@,{currency},{1 + side},{NOON}\n"
+        for sign in "+-":
+            yield f"{crowd},explained,USD,{sign}{1 + side},{NOON}\n"
+        yield f"{crowd},ambiguous,USD,{1 + side},{NOON}\n"
+        yield f"{crowd},only{side},USD,{index},{NOON}\n"
+
+
+def long_lines_in_trails(side, rng, line_bytes):
+    """Lines of every size are held, and written to each of the first rounds' results."""
+    yield from results_in_turn(side, rng, line_bytes)
+    for index in range(400):
+        amounts = [[[1], [1]], [[1], [2]], [[3], [1, 2]], [[4], [1, 2]]][index % 4][side]
+        merchant = f"{'adefz'[index % 5]}@{index}".ljust(line_bytes * min(index, 200) // 200 - 50, "m")
+        for amount in amounts:
+            yield f"{index // 4 % 16:x},{merchant},USD,{amount},{NOON}\n"
+
+
 LOADS = [every_currency, crowds, one_payment, longest_lines, rejected_lines, long_lines_in_crowds]
+LOADS += [one_trail, results_in_turn, long_lines_in_trails]
 
 
 def write_exports(load, line_bytes, export_bytes):
