@@ -278,7 +278,11 @@ inline fn Record.place_and_flags(self) -> u64 {
   number_at(@bytes, @time_at() + 8, @place_size)
 }
 
-pub inline fn Record.names(self) -> Padded { Padded { bytes: @bytes, size: @names_size } }
+pub inline fn Record.names(self) -> Padded {
+  claim result.string() == full_names_of(@string())
+
+  Padded { bytes: @bytes, size: @names_size }
+}
 
 pub inline fn Record.key(self) -> Padded {
   claim result.string() == key_of(@string()) and result.size == key_of(@string()).size

@@ -1,6 +1,6 @@
 // The round that finds trails. The first round's leftovers come in order of reference, merchant and
 // currency, so this only has to hold those that share the latest, until the walk has passed them.
-import ./balances { Balance }
+import ./balances { Amounts, Balance, Verdict }
 import ./block
 import ./buffer { Buffer }
 import ./exports { Numbering }
@@ -46,6 +46,13 @@ pub inline fn Trail.make_room(edit self) {
 }
 
 pub inline fn Trail.add(edit self, side: Side, names: [u8], fields: Fields) {
+  // The line counts toward its own trail, and nothing from the one before does.
+  spec none_yet = Amounts { gateway: [], settlement: [] }
+  spec earlier = if (old self).is_empty() { none_yet } else { old @balance.amounts }
+  claim @balance.amounts == earlier.with_line(side, fields.money.cents)
+  claim @balance.fee == old @balance.fee
+  claim (old self).is_empty() or (names == old @names and not old @is_closed)
+
   if not @can_take(names) { panic("a trail's lines come together") }
   if @is_empty() {
     @names.clear()
@@ -57,6 +64,10 @@ pub inline fn Trail.add(edit self, side: Side, names: [u8], fields: Fields) {
   records.encode(fields, :by_amount, edit @spools[Int(side)].records)
 }
 
+spec fn Trail.deserves(self, verdict: Verdict) -> Bool {
+  @balance.amounts.deserve(verdict, @balance.fee)
+}
+
 // Passes a block of its lines to their result, or to `leftovers` if they're no trail, and returns
 // their size. `groups` is how many ambiguous groups have been opened.
 pub simd fn Trail.hand_on(
@@ -66,6 +77,23 @@ pub simd fn Trail.hand_on(
   edit rows: Rows,
   edit leftovers: [Buffer; 2],
 ) -> Size {
+  // Every block goes where the rule says, by all the lines that were added.
+  claim @is_closed and identical(@balance, old @balance)
+  claim before Rows.add_explained(_, cents, _, _) {
+    (old self).deserves(:explained) and cents == (old @balance.amounts).difference()
+  }
+
+  claim before Rows.add_differing(_, cents, _, _) {
+    (old self).deserves(:differing) and cents == (old @balance.amounts).difference()
+  }
+
+  claim before Rows.add_ambiguous(_, _, reason, _, _) {
+    (old self).deserves(:amounts_differ) and reason == :amounts_differ
+  }
+
+  // No line of a trail reaches the rounds that could match it with a stranger.
+  claim (old self).deserves(:no_trail) or identical(leftovers, old leftovers)
+
   (verdict, difference) = (@balance.verdict(), @balance.difference)
   if verdict == :amounts_differ and not @is_closed { groups += 1 }
   @is_closed = true

@@ -133,6 +133,7 @@ inline fn Walk.take_step(edit self, round: Round, step: Step, edit rows: Rows) -
   claim Rows.add_probable.calls.size == Int(step is :pair and round != :same_reference)
   claim Rows.add_ambiguous.calls.size == Int(step is :opens_group(_) | :joins_group(_))
   claim records.encode.calls.size == Int(step is :alone(_) and round == :same_reference)
+  claim Trail.add.calls.size == Int(step is :alone(_) and round == :same_reference)
   claim Cursor.keep.calls.size == Int(step is :alone(_) and round == :closest_in_time)
   claim Rows.add_missing.calls.size == Int(step is :alone(_) and round == :only_one_left)
 
@@ -223,6 +224,12 @@ simd fn Walk.add_alone(edit self, round: Round, side: Side, edit rows: Rows) {
   claim @is_past(old self, 0, 0)
   claim before records.encode(fields, order, _) {
     order == :by_amount and (old self).is_head(fields, side, :by_reference)
+  }
+
+  claim before Trail.add(_, owner, names, fields) {
+    owner == side
+      and (old self).is_head(fields, side, :by_reference)
+      and names == records.full_names_of((old self).head_string(side))
   }
 
   claim before Rows.add_missing(_, owner, line) {

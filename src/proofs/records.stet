@@ -42,6 +42,8 @@ spec fn is_whole(record: [u8]) -> Bool { tail_start_of(record) <= tail_end_of(re
 // The names without their last NUL and the currency.
 spec fn names_of(record: [u8]) -> [u8] { part_of(record, 0, names_size_of(record) - 4) }
 
+pub spec fn full_names_of(record: [u8]) -> [u8] { part_of(record, 0, names_size_of(record)) }
+
 spec fn tail_of(record: [u8]) -> [u8] {
   part_of(record, tail_start_of(record), tail_end_of(record))
 }
@@ -202,6 +204,17 @@ pub proof fn same_key_means_same_payment(
   } else if ours.money == theirs.money and names_of(a) == names_of(b) {
     same_parts_same_key(a, b, order)
   }
+}
+
+// Two payments have the same names exactly when they have the same reference, merchant and
+// currency.
+pub proof fn same_names_mean_same_trail(a: [u8], ours: Fields, b: [u8], theirs: Fields) {
+  require is_well_formed(a, :by_reference), reads_as(a, ours, :by_reference)
+  require is_well_formed(b, :by_reference), reads_as(b, theirs, :by_reference)
+  claim (full_names_of(a) == full_names_of(b))
+    == (ours.reference.string() == theirs.reference.string()
+      and ours.merchant.string() == theirs.merchant.string()
+      and ours.money.currency == theirs.money.currency)
 }
 
 // Records whose bytes are in order are in order by key, and then by time.
