@@ -1,6 +1,5 @@
 // Formats the rows of the result files. A line is counted in the same call that writes its row, so
 // the totals describe the files.
-import arrays
 import ./buffer { Buffer, Padded, vector_size }
 import ./decimal
 import ./lines { Rejection }
@@ -39,7 +38,7 @@ pub type Ambiguity = same_reference | amounts_differ | close_in_time
 pub type Rows { texts: [Buffer; outcome_count], pub postings: Postings }
 
 pub fn Rows.new() -> Rows {
-  Rows { texts: arrays.map([0; outcome_count], room => Buffer.new(room)), postings: Postings.new() }
+  Rows { texts: [Buffer.new(); outcome_count], postings: Postings.new() }
 }
 
 pub fn Rows.text(self, outcome: Outcome) -> [u8] { @texts[Int(outcome)].filled() }
