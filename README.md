@@ -4,19 +4,21 @@ Matches a gateway's export with a settlement export, and explains the payments t
 sorts on disk, so the files can be far larger than memory.
 
     stet build -o tmp/reconcile
-    tmp/reconcile sample/gateway.csv sample/settlement.csv --out tmp/results --window 24h --memory 256M
+    tmp/reconcile sample/gateway.csv sample/settlement.csv --out tmp/results --window 24h --fee 0 --memory 256M
 
 prints this, and writes the details to tmp/results:
 
     lines            gateway     settlement
     exact                  2              2
+    explained              1              2
+    differing              1              1
     probable               1              1
     ambiguous              1              2
     missing                1              1
     rejected               1              0
 
-That window and memory are the defaults. It exits with 0 if every line matched exactly, with 1 if
-some didn't, and with 2 if the run failed.
+That window, fee and memory are the defaults. It exits with 0 if every line is exact or explained,
+with 1 if some aren't, and with 2 if the run failed.
 
 ## The exports
 Each is a CSV file or a pipe, with one payment on each line. Its header names these columns, in any
@@ -37,35 +39,55 @@ different files, have the same merchant, currency and amount, and are at most th
 1. **Same reference.** Payments with the same reference, merchant, currency and amount are an
    **exact** match, whatever their times. If both files have the payment and either has it more than
    once, all the copies are **ambiguous**.
-2. **Closest in time.** The leftovers are sorted by merchant, currency, amount and time. Two partners
-   are a **probable** match if each is closer to the other than to any other partner. A tie matches
-   nothing, and gaps that differ by a microsecond or less are a tie.
-3. **Only one left.** Two payments with no partner left but each other are a **probable** match too.
+2. **Trails.** Leftovers with the same reference, merchant and currency are a *trail*, whatever their
+   times, if both files have at least one and the reference isn't empty. Its *difference* is its
+   gateway cents minus its settlement cents. All its lines are **explained** if that's from zero to
+   its allowance. Otherwise they're **differing** if each file has just one, or else **ambiguous**.
+3. **Closest in time.** The other leftovers are sorted by merchant, currency, amount and time. Two
+   partners are a **probable** match if each is closer to the other than to any other partner. A tie
+   matches nothing, and gaps that differ by a microsecond or less are a tie. A partner that's matched
+   with a closer payment no longer counts toward a tie.
+4. **Only one left.** Two payments with no partner left but each other are a **probable** match too.
    Any others that have partners left are **ambiguous**, in one group with those partners and theirs.
    A payment with no partner left is **missing** from the other file.
+
+## The fee
+`--fee` is the most that may be kept from each gateway line: `2.9%+0.30`, `2.9%` or `0.30`. The
+percentage is from 0 to 100, with at most four decimals. The fixed part is written like an amount, and
+applies in every currency. Neither has a sign.
+
+A gateway line allows that percentage of its cents, ignoring their sign and rounded up to a whole
+cent, plus the fixed part. A trail's *allowance* is the sum for its gateway lines. A currency's fees
+are its explained gateway cents minus its explained settlement cents, in totals.csv.
 
 ## The results
 | File | Has a row for each |
 |-|-|
 | exact.csv, probable.csv | pair, with both line numbers |
-| ambiguous.csv | payment, with its group's number, and `same_reference` or `close_in_time` as the reason |
+| explained.csv | payment, with its trail's difference. A trail's rows are together, gateway first |
+| differing.csv | pair, with its difference and both amounts |
+| ambiguous.csv | payment, with its group's number, and `same_reference`, `amounts_differ` or `close_in_time` as the reason |
 | missing.csv | payment. `file` is the export that has it |
 | rejected.csv | line that isn't a payment, with the reason and its text |
-| totals.csv | currency, export and result, with its lines and cents. The five results add up to the `input` row |
+| totals.csv | currency, export and result, with its lines and cents. The seven results add up to the `input` row |
 
 Where `reference_in_other_file` is `yes` on a probable or missing payment, the other export has its
-reference with another merchant, currency or amount. That's often the explanation.
+reference with another merchant or currency, or on a line that round 1 settled. That's often the
+explanation.
 
 totals.csv is written last, and the folder holds one whole run whenever it's there. The scratch files
-are on the same disk, so allow about four times the exports' combined size, and about 60 bytes more
-for each rejected line. A pipe is copied there before it's read.
+are on the same disk, so allow about four times the exports' combined size, or five if most of the
+lines are in one trail, and about 60 bytes more for each rejected line. A pipe is copied there before
+it's read.
 
 ## How it sorts
 A sample of both exports divides the references into ranges, called buckets. Every core parses a part
 of each export, and deals its payments into those buckets on disk. Each core then sorts and walks one
-bucket at a time, and the cores take turns to write, so the rows come out in order. The leftovers are
-dealt into buckets by merchant, currency and amount, for the other two rounds. A bucket that's too
-large for memory is merge sorted on disk. src/rounds.stet is the place to start reading.
+bucket at a time, and the cores take turns to write, so the rows come out in order. A trail's lines
+come together in that walk, and are held until it has passed them, on disk if there are many. The
+other leftovers are dealt into buckets by merchant, currency and amount, for the last two rounds. A
+bucket that's too large for memory is merge sorted on disk. src/rounds.stet is the place to start
+reading.
 
 ## What's proved, and what's tested
 The proofs cover what happens in memory, between one trip to the disk and the next. They're about
@@ -79,22 +101,26 @@ calls that return, so they don't rule out a panic. Their terms are in src/proofs
   have the same key exactly when their merchant, currency and amount agree, and in round 1 their
   reference. Sorting records by their bytes sorts them by key and then by time.
 - **Sorting in memory** puts the records in order, and has each of them once.
-- **Every step of every round is the one that its rule gives,** for the payments that the walk has
+- **Every step of rounds 1, 3 and 4 is the one that its rule gives,** for the payments that the walk has
   in hand. That includes the shortcut that most exact matches take. A step sends each payment that
   it passes to just one place, and passes no other.
 - **Those steps are right for the whole bucket,** if it fits in memory and its records came back
   from the disk as they were written:
-  - Rounds 1 and 3 pair two payments exactly when each is the other's only candidate. Any other
+  - Rounds 1 and 4 pair two payments exactly when each is the other's only candidate. Any other
     payment that has a candidate is ambiguous, so one that still has two partners always is.
   - Round 1 only leaves over a payment that the other file has no copy of, so it never hands on an
-    exact match. Round 3 only calls a payment missing if no partner is left for it.
-  - Round 2 pairs two payments exactly when they're partners, and neither has another that's as
+    exact match. Round 4 only calls a payment missing if no partner is left for it.
+  - Round 3 pairs two payments exactly when they're partners, and neither has another that's as
     close, to within a microsecond. So a tie is never matched, even between times with nanoseconds.
-    It leaves the rest for round 3.
+    It leaves the rest for round 4.
+- **Trails,** however long. Each payment that round 1 leaves over is added to the trail in hand once,
+  and that trail's difference and allowance are exact. It only gets an explained row if the difference
+  is from zero to the allowance, and a differing or ambiguous row if it isn't. Once it has a line from
+  each file, it passes none to a later round. Holding the lines themselves is only tested.
 - **Writing.** A number is written as its decimal digits, and a time whose text was left out of its
   record gets that text back. No result is put in place until the totals have passed their check, the
   drafts have been synced and the old totals.csv has gone. The new one comes after each of the other
-  five has replaced its own file.
+  seven has replaced its own file.
 
 The same is proved of the rules on sorted files of any length. But for a bucket that's too large for
 memory, it's only tested that the windows on it join up into such a file.
@@ -105,22 +131,25 @@ memory, it's only tested that the windows on it join up into such a file.
   no later round has been given a payment that an earlier one settled.
 - Every bucket's keys are in its own range, so payments that could match are walked together.
 - A bucket that's sorted on disk comes back in order.
+- A trail's lines share their reference, merchant and currency, and none comes after the trail has
+  been judged. So a trail is never parted, and never takes in a stranger.
 
 The first two count a line when it's parsed, and a row when it's made. So they wouldn't notice a line
 that was never read, or a row that was lost on the way to its file.
 
-**Only tested:** reading the header, cutting an export into lines and numbering them, copying a pipe,
-which payments go to round 1, the trips to disk and the merge sort, that the rounds run in order and
-get the window that was asked for, handing leftovers to the next round, where ambiguous groups begin
-and end, `reference_in_other_file`, a rejected line's reason, which values go in a row's cells and how
-they're quoted, that each row reaches its file, adding up and checking the totals, and the exit code.
+**Only tested:** reading `--fee` and the header, cutting an export into lines and numbering them,
+copying a pipe, which payments go to round 1, the trips to disk and the merge sort, that the rounds
+run in order and get the window and fee that were asked for, handing leftovers to the next round,
+where ambiguous groups begin and end, `reference_in_other_file`, a rejected line's reason, which
+values go in a row's cells and how they're quoted, writing a difference of over 64 bits, that each row
+reaches its file, adding up and checking the totals, and the exit code.
 Whole runs are compared with a slow model, and byte for byte with the plain version in
 src/plain.tests. They're also tried with a failing disk or a power cut at each write. test/pipes.py
 compares runs on pipes with runs on files.
 
 **The memory budget is only tested,** and nothing enforces it during a run. It's proved that the
 limits which the lanes are given fit in a third of it, but not that the lanes keep to them.
-test/memory.py checks the real peak on six hostile loads, with two, five and eight lanes, and
+test/memory.py checks the real peak on nine hostile loads, with two, five and eight lanes, and
 slow/memory.sh does so on exports of 1 GB. slow/long_lines.py tries each number of lanes on the
 longest lines that don't cost it a core.
 
@@ -129,10 +158,12 @@ longest lines that don't cost it a core.
 | Exports | Time | Memory |
 |-|-|-|
 | 10 million lines (760 MB) each, from `bench/month.py FOLDER` | 1.9 s, or 1.1 s at best | 40 MB |
-| 100 million lines (7 GB) each | 56 s | 92 MB |
+| The same, with nearly every payment settled less a fee | 3 s | 40 MB |
+| 100 million lines (7 GB) each | 56 s, before trails were added | 92 MB |
+| One trail of 60 million lines (1.9 GB), with a budget of 32M | 35 s | 10 MB |
 
 A budget of 32M gets two cores, and each further 16M another, up to eight.
-The closest that a hostile input has come to its budget is about nine tenths of it. Payments that
+The closest that a hostile input has come to its budget is a little over nine tenths of it. Payments that
 share one reference, or whose references agree for over 256 bytes, are in one bucket and get one
 core. So do leftovers of one merchant, currency and amount. Once a line of over 1/2048 of the budget
 has been read, the rest of the run gets fewer than eight cores, or about two at the limit.
