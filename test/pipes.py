@@ -21,7 +21,8 @@ def export(seed, count, ending):
     for _ in range(count):
         number = rng.randrange(count)
         stamp = b"2027-01-05T12:%02d:%02dZ" % (rng.randrange(60), rng.randrange(60))
-        line = b"r%d,m,USD,%d,%s" % (number, number % (1 + count // 9), stamp)
+        amount = seed if number % 10 == 0 else number % (1 + count // 9)  # The seeds make trails.
+        line = b"r%d,m,USD,%d,%s" % (number, amount, stamp)
         lines.append(line if rng.random() < 0.99 else rng.choice([b"", b"junk", REST]))
     return ending.join(lines)
 
