@@ -149,9 +149,9 @@ compares runs on pipes with runs on files.
 
 **The memory budget is only tested,** and nothing enforces it during a run. It's proved that the
 limits which the lanes are given fit in a third of it, but not that the lanes keep to them.
-test/memory.py checks the real peak on nine hostile loads, with two, five and eight lanes, and
-slow/memory.sh does so on exports of 1 GB. slow/long_lines.py tries each number of lanes on the
-longest lines that don't cost it a core.
+test/memory.py and test/trail_memory.py check the real peak on nine hostile loads, with two, five and
+eight lanes, and slow/memory.sh does so on exports of 1 GB. slow/long_lines.py tries each number of
+lanes on the longest lines that don't cost it a core.
 
 **Measured by hand,** on four cores of a noisy machine, with the default budget:
 

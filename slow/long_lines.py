@@ -5,7 +5,8 @@ import os
 import sys
 
 sys.path.insert(0, os.path.join(os.path.dirname(__file__), "..", "test"))
-from memory import MB, NOON, crowds, fits, long_lines_in_trails
+from memory import MB, NOON, crowds, fits
+from trail_memory import long_lines_in_trails
 
 # Each number of lanes, with the least budget that gets it.
 CASES = [(32 + 16 * (lanes - 2), lanes) for lanes in range(2, 9)]
