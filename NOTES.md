@@ -1,11 +1,13 @@
 # Notes
 
 ## Open questions
-None.
+- Should a run that stops over `--max-rejected` keep an earlier run's other results? The ticket doesn't
+  say. For now it removes them, as any run replaces them, so that they can't be taken for its own.
+  totals.csv has to go either way, by rule 7.
 
 ## Rules that must always hold
-1. Every line of both files, apart from the headers, lands in exactly one result.
-2. Each currency's seven results add back to its input, to the cent.
+1. In a run that finishes, every line of both files, apart from the headers, lands in exactly one result.
+2. In such a run, each currency's seven results add back to its input, to the cent.
 3. A looser round never overrides an exact match, and no fee changes one.
 4. A payment with two equally good partners is marked ambiguous, and never guessed at. A partner
    that's matched with a closer payment no longer counts toward a tie.
@@ -16,6 +18,9 @@ None.
 7. A run that fails or is killed never leaves results that look complete and aren't.
 8. A trail is explained exactly when its difference is from zero to its allowance, to the cent.
 9. A trail's lines are never parted, or matched with a stranger.
+10. A run stops over `--max-rejected N` exactly when more than N lines are rejected, whatever the memory
+    budget, and its rejected.csv then lists every one.
+11. A run that's within that limit has the same results and exit code as one without it.
 
 ## Other rules
 - A cent is a hundredth in every currency, so a dinar amount that uses its third decimal place is
@@ -46,6 +51,9 @@ None.
 - The budget is at least 32M. A line that's longer than 1/512 of it, or than 1 GiB, stops the run. It
   isn't rejected, since then the budget would change the results.
 - An export whose size or modification time changes before it has all been read stops the run.
+- `--max-rejected` may have leading zeros, which count toward its 18 digits and aren't printed.
+- A run that can't read both exports to their ends, or can't write rejected.csv, reports that failure,
+  even if it's also over `--max-rejected`.
 - Two pipes are read side by side, so one program can feed both, in any order.
 - Text and times are copied to the results as they were written. Nothing is escaped for a spreadsheet,
   so import the files as text.
