@@ -6,7 +6,7 @@ import settings
 import ./budget { Budget }
 import ./exports { BadExport }
 import ./fees { Fee }
-import ./results { FolderInUse }
+import ./results { FolderInUse, TooManyRejected }
 import ./rounds { Job }
 import ./totals { Outcome, Totals }
 import ./turns
@@ -101,6 +101,7 @@ fn main() -> u8 {
       BadExport(reason) => io.report(2, "reconcile: {reason}")
       turns.Abandoned(_) => panic("a lane only gives up after another has failed")
       FolderInUse(_) => io.report(2, "reconcile: another run is writing to the --out folder")
+      TooManyRejected(reason) => io.report(2, "reconcile: {reason}; see rejected.csv")
     }
   }
 }

@@ -27,8 +27,21 @@ pub fn would_overwrite(folder: Path, file: Path) -> Bool {
 
 pub type FolderInUse {}
 
-// Has `fill` write all the rows and return their totals, and then puts the files in place.
-pub fn save<E>(folder: Path, fill: fn(Results) -> Totals fails E | io.Error) -> Totals {
+// Each export's count of rejected lines, which together are over `limit`.
+pub data TooManyRejected { gateway: Int, settlement: Int, limit: Int }
+
+TooManyRejected is Shown {
+  fn text(self) -> LogLine {
+    "rejected {@gateway} gateway and {@settlement} settlement lines, over --max-rejected {@limit}"
+  }
+}
+
+// Has `fill` write all the rows and return their totals, and then puts the files in place. If it
+// fails with TooManyRejected, the folder is left with rejected.csv as its only result.
+pub fn save<E>(
+  folder: Path,
+  fill: fn(Results) -> Totals fails E | io.Error | TooManyRejected,
+) -> Totals {
   io.make_folders(folder)
   _lock = io.lock("{folder}/", 0s) catch io.Error { reason: :busy, .. } { fail FolderInUse {} }
   remove_drafts(folder)  // A run that was killed leaves them.
@@ -44,11 +57,15 @@ fn remove_drafts(folder: Path) {
   io.remove(totals_draft_path(folder), durable: false)
 }
 
-fn write_and_publish<E>(folder: Path, fill: fn(Results) -> Totals fails E | io.Error) -> Totals {
-  // No result is put in place unless the totals balance, the drafts are on disk and totals.csv is
-  // gone.
+fn write_and_publish<E>(
+  folder: Path,
+  fill: fn(Results) -> Totals fails E | io.Error | TooManyRejected,
+) -> Totals {
+  // No result is put in place unless its draft is on disk and totals.csv is gone. And the totals
+  // have to balance, except for the rejected.csv of a run that stops.
+  claim before io.rename(_, _) { sync_drafts returned _ and remove_totals returned _ }
   claim before io.rename(_, _) {
-    last Totals.is_balanced returned true and sync_drafts returned _ and remove_totals returned _
+    last Totals.is_balanced returned true or publish_only_rejected called
   }
 
   // And totals.csv only comes back once each of the others has replaced its own file.
@@ -66,7 +83,14 @@ fn write_and_publish<E>(folder: Path, fill: fn(Results) -> Totals fails E | io.E
     results.drafts.push(draft)
   }
 
-  sums = tasks.cancel_when(() => fill(results), () => results.keep_syncing())
+  sums = tasks.cancel_when(
+    () => fill(results),
+    () => results.keep_syncing(),
+  ) catch TooManyRejected(stop) {
+    publish_only_rejected(folder, results.drafts.remove(Int(Outcome.rejected)))
+    fail stop
+  }
+
   if not sums.is_balanced() { panic("the results don't add back to the input") }
   results.late.read_with(text => results.add(:probable, text))
   results.drafts.push(draft_totals(folder, sums))
@@ -79,6 +103,17 @@ fn write_and_publish<E>(folder: Path, fill: fn(Results) -> Totals fails E | io.E
 
   publish_totals(folder)
   sums
+}
+
+// An earlier run's results go first, so that they're never found beside this one's rejected.csv.
+fn publish_only_rejected(folder: Path, take draft: io.File) {
+  sync_drafts([draft])
+  remove_totals(folder)
+  for outcome in Outcome.all {
+    if outcome != :rejected { io.remove(result_path(folder, outcome)) }
+  }
+
+  io.rename(draft_path(folder, :rejected), result_path(folder, :rejected))
 }
 
 fn draft_totals(folder: Path, sums: Totals) -> io.File {

@@ -77,6 +77,41 @@ test "a run that fails leaves the last one's files" {
   expect io.read_text("out/rejected.csv") == "file,line,reason,text\ngateway,2,blank_line,\n"
 }
 
+fn stop_at_line(results: Results, number: Size) -> Totals {
+  _ = reject_line(results, number)
+  fail TooManyRejected { gateway: 1, settlement: 0, limit: 0 }
+}
+
+test "a run with too many rejected lines leaves rejected.csv as the only result" {
+  if each(false, true) { _ = save("out", results => reject_line(results, 2)) }
+  io.make_folders("out")
+  io.save("out/notes.txt", "not a result")
+  expect save("out", results => stop_at_line(results, 3)) fails TooManyRejected { .. }
+  expect io.list_names("out") == ["notes.txt", "rejected.csv"]
+  expect io.read_text("out/rejected.csv") == "file,line,reason,text\ngateway,3,blank_line,\n"
+}
+
+test "and that keeps its permissions" {
+  _ = save("out", results => reject_line(results, 2))
+  file_details.chmod("out/rejected.csv", 0o600)
+  expect save("out", results => stop_at_line(results, 3)) fails TooManyRejected { .. }
+  expect permissions("rejected.csv") == 0o600
+}
+
+test "if its rows can't be synced, it reports that and leaves the last run's files" {
+  _ = save("out", results => reject_line(results, 2))
+  expect save("out", results => {
+    results.add(:rejected, List.filled(min_sync_bytes, u8('\n')))
+    Fs.failing_changes = [0]
+    _ = tasks.sleep(1s)
+    Fs.failing_changes = []
+    stop_at_line(results, 3)
+  }) fails io.Error { .. }
+
+  expect io.list_names("out") == names
+  expect io.read_text("out/rejected.csv") == "file,line,reason,text\ngateway,2,blank_line,\n"
+}
+
 test "results that don't add up are never published" {
   sim.allow_panics(1)
   expect tasks.isolated(
