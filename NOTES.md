@@ -61,5 +61,6 @@
   another run is using the folder. One that's killed leaves .partial files, which the next removes.
   Results keep their permissions.
 - A run that's killed, or can't open any more files, may leave empty files named tmp-…, which stay.
+  After a power cut they may not be empty.
 - The summary is printed after the results are in place. If that fails, they stay, and the run exits
   with 2, or with 141 for a closed pipe. A failed check of the program's own work exits with 101.

@@ -14,7 +14,7 @@ import ./ledger { Ledger }
 import ./outbox { Outbox }
 import ./piles { Pile, Writer }
 import ./records { Order }
-import ./results { Results }
+import ./results { Results, TooManyRejected }
 import ./rows
 import ./totals { Totals }
 import ./trails { Trail }
@@ -28,6 +28,7 @@ pub data Job {
   folder: Path,
   window: Duration,
   fee: Fee = Fee {},
+  max_rejected: Int? = none,
   budget: Budget,
 }
 
@@ -80,6 +81,11 @@ fn run_rounds(take gateway: Export, take settlement: Export, job: Job, drafts: R
   ]
 
   _ = (take gateway, take settlement)  // This frees any copies of pipes.
+  check_rejected(
+    Ledger.rejected_lines(:gateway),
+    Ledger.rejected_lines(:settlement),
+    job.max_rejected,
+  )
   var run = Run { job, drafts, plan, files, sides }
   leftovers = with Turns = turns.Queue.new(run.plan.by_reference.splitters.buckets()) {
     cores.map(lanes, lane => run.match_by_reference(lane))
@@ -93,6 +99,12 @@ fn run_rounds(take gateway: Export, take settlement: Export, job: Job, drafts: R
 
   with Turns = turns.Queue.new(run.plan.by_amount.splitters.buckets()) {
     _ = cores.map(lanes, _ => run.match_by_time())
+  }
+}
+
+fn check_rejected(gateway: Int, settlement: Int, max_rejected: Int?) {
+  if max_rejected is some(limit) and gateway + settlement > limit {
+    fail TooManyRejected { gateway, settlement, limit }
   }
 }
 

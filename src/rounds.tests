@@ -397,6 +397,42 @@ test "generated exports' files are the plain version's" (seed: u32, count: u8, w
   expect_same_as_plain(gateway, settlement, 1m * window, fee_for(seed), budget_for(seed))
 }
 
+// Runs the exports that are saved as g and s.
+fn job_with_limit(max_rejected: Int?, limits: Budget) -> Job {
+  Job { gateway: "g", settlement: "s", folder: "out", window: 3m, max_rejected, budget: limits }
+}
+
+test "a run stops exactly when the plain version rejects more than the limit" (
+  seed: u32,
+  count: u8,
+) {
+  set_time_limit(120s)
+  (gateway, settlement) = samples.exports(seed, count)
+  io.save("g", gateway)
+  io.save("s", settlement)
+  expected = plain.reconcile(gateway, settlement, 3m, Fee {})
+  rejected = expected[Int(totals.Outcome.rejected)]
+  of_gateway = rejected.lines().count(row => row.starts_with("gateway,"))
+  of_settlement = rejected.lines().count(row => row.starts_with("settlement,"))
+  total = of_gateway + of_settlement
+
+  _ = reconcile(job_with_limit(total, budget_for(seed)))
+  for index, name in saved_names[1..] + ["totals"] {
+    expect io.read("out/{name}.csv") == expected[index]
+  }
+
+  // However early the limit is passed, the counts and the rows are those of the whole exports.
+  for limit in [total - 1, 0].filter(each => 0 <= each < total) {
+    expect reconcile(job_with_limit(limit, budget_for(seed))) fails TooManyRejected {
+      gateway: of_gateway,
+      settlement: of_settlement,
+      limit: limit,
+    }
+
+    expect io.list_names("out") == ["rejected.csv"] and io.read("out/rejected.csv") == rejected
+  }
+}
+
 test "a file that's missing or has a wrong header creates nothing" {
   io.save("right", gateway_sample)
   io.save("wrong", "reference,merchant\n")
@@ -460,4 +496,55 @@ test "nor does a power cut" {
   has_succeeded =
     expect_survives(() => { Disk.power_loss_after = change }, () => Disk.restart(loss))
   if change == 0 or change == last_change { expect has_succeeded == (change > 0) }
+}
+
+// Runs a job that's over its limit on another's results, after `arrange_fault`. Whatever has
+// happened, the folder has to hold the old run whole, or some of it without totals.csv, or just the
+// new rejected.csv. Returns whether the job reported its rejected lines, which needs the last.
+fn expect_stop_survives(arrange_fault: fn(), end_fault: fn()) -> Bool {
+  _ = run(crowd(1), 3, tiny)
+  before = saved_files()
+  io.save("g", gateway_sample)
+  after = List.filled<Text?>(7, none) + [
+    "file,line,reason,text\n"
+      + `gateway,7,bad_time,"pay_006,""Birch, Ltd"",EUR,12.50,yesterday"`
+      + "\n",
+  ]
+
+  arrange_fault()
+  var has_stopped = false
+  _ = reconcile(job_with_limit(0, tiny)) catch failure {
+    has_stopped = failure is TooManyRejected(_)
+  }
+
+  end_fault()
+  left = saved_files()
+  is_part_of_before = left[0] is none and left.all(file => file is none or before.has(file))
+  expect left == after or (not has_stopped and (left == before or is_part_of_before))
+
+  expect reconcile(job_with_limit(0, tiny)) fails TooManyRejected { .. }
+  expect saved_files() == after
+
+  // As in any run, a fault can prevent or undo the removal of a scratch file's name.
+  expect io.list_names("out").filter(name => not name.starts_with("tmp-")) == ["rejected.csv"]
+  has_stopped
+}
+
+// This is more than the changes that a run makes before it stops, as the tests check.
+const last_change_of_stop = 100
+
+test "a run that stops on a failing disk never mixes its rejected.csv with older results" {
+  set_time_limit(120s)
+  change = each(0..=last_change_of_stop)
+  has_stopped =
+    expect_stop_survives(() => { Fs.failing_changes = [change] }, () => { Fs.failing_changes = [] })
+  if change == 0 or change == last_change_of_stop { expect has_stopped == (change > 0) }
+}
+
+test "nor does one that's hit by a power cut" {
+  set_time_limit(120s)
+  (change, loss) = (each(0..=last_change_of_stop), each(0..3))
+  has_stopped =
+    expect_stop_survives(() => { Disk.power_loss_after = change }, () => Disk.restart(loss))
+  if change == 0 or change == last_change_of_stop { expect has_stopped == (change > 0) }
 }
