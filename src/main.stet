@@ -13,13 +13,15 @@ import ./turns
 
 // Matches the payments in a gateway export with those in a settlement export. Both are CSV files
 // with the columns reference, merchant, currency, amount and time. Exits with 0 if every line is
-// exact or explained, with 1 if some aren't, and with 2 if the run failed.
+// exact or explained, with 1 if some aren't, and with 2 if the run failed or rejected too many
+// lines.
 data Options {
   gateway: cli.File,
   settlement: cli.File,
   out: cli.File,          // the folder for the results and the scratch files
   window: Window = 24h,   // how far apart in time a probable match may be
   fee: Text = "0",        // the most kept per gateway line: 2.9%+0.30, 2.9% or 0.30
+  max_rejected: Text?,    // stop, with only rejected.csv, if more than N lines are rejected
   memory: Text = "256M",  // the most memory to use, at least 32M
 }
 
@@ -31,7 +33,13 @@ Options is cli.Cli {
   out as "-o --out FOLDER",
   window as "-w --window DURATION",
   fee as "--fee FEE",
+  max_rejected as "--max-rejected N",
   memory as "-m --memory SIZE"
+}
+
+fn parse_max_rejected(text: Str) -> Int {
+  if text.size <= 18 and text.parse_digits(10) is some(limit) { return limit }
+  fail cli.invalid("reconcile", "--max-rejected must be 1 to 18 digits")
 }
 
 fn job_of(options: Options) -> Job {
@@ -52,6 +60,7 @@ fn job_of(options: Options) -> Job {
     folder: options.out.path(),
     window: options.window,
     fee,
+    max_rejected: if options.max_rejected is some(text) { parse_max_rejected(text) } else { none },
     budget: Budget.of(bytes, cores.count()),
   }
 

@@ -180,13 +180,17 @@ fn export_of(lines: [Str], time: Str) -> Text {
 const paid_at = "2027-01-04T09:00:00Z"
 const settled_at = "2027-01-05T02:00:00Z"
 
+fn counts_in(printed: Str) -> Text {
+  rows = printed.lines()[1..].map(row => row.words().list().join(" "))
+  rows.filter(row => not row.ends_with(" 0 0")).join(", ")
+}
+
 // `counts` has the gateway's and the settlement's lines for each result that has any.
 fn expect_summary(options: Str, gateway: [Str], settlement: [Str], exit_code: Int, counts: Str) {
   write_file("g", export_of(gateway, paid_at))
   write_file("s", export_of(settlement, settled_at))
   ended = run_command("g s --out out {options}".trim())
-  rows = ended.stdout.lines()[1..].map(row => row.words().list().join(" "))
-  expect rows.filter(row => not row.ends_with(" 0 0")).join(", ") == counts
+  expect counts_in(ended.stdout) == counts
   expect ended.exit_code == exit_code
 }
 
@@ -293,5 +297,113 @@ test "a trail's sums may pass 64 bits" with scenarios {
     )
 
     expect rows_of("differing")[0].starts_with("b,Acme,USD,-18446744073709551615,")
+  })
+}
+
+// `counts` has the gateway's and the settlement's rejected lines, in the message's words.
+fn expect_stops(options: Str, counts: Str, limit: Str) {
+  _ = run_command("g s --out unlimited")
+  expect run_command("g s --out out {options}") == CommandResult {
+    exit_code: 2,
+    stderr: "reconcile: rejected {counts} lines, over --max-rejected {limit}; see rejected.csv\n",
+  }
+
+  expect read_file("out/rejected.csv") == read_file("unlimited/rejected.csv")
+  for name in Outcome.all.map(outcome => "{outcome}") + ["totals"] {
+    expect (read_file("out/{name}.csv") is not none) == (name == "rejected")
+  }
+}
+
+test "--max-rejected counts both exports together, and allows exactly that many" with scenarios {
+  with_samples(() => {
+    write_file("g", export_of(["a 10.00", "b 20.00", "c 30.005"], paid_at))
+    no_offset = "b,Acme,USD,20.00,2027-01-05T02:00:00\nc,Acme,USD,30.00,2027-01-05T02:00:00\n"
+    write_file("s", export_of(["a 10.00"], settled_at) + no_offset)
+    expect_stops("--max-rejected 2", "1 gateway and 2 settlement", "2")
+
+    ended = run_command("g s --out out --max-rejected 3")
+    expect ended == run_command("g s --out unlimited") and ended.exit_code == 1
+    expect counts_in(ended.stdout) == "exact 1 1, missing 1 0, rejected 1 2"
+
+    // This time the folder has a whole run's results.
+    expect_stops("--max-rejected 000000000000000002", "1 gateway and 2 settlement", "2")
+  })
+}
+
+test "lines that only fail to match aren't rejected" with scenarios {
+  with_samples(() => {
+    expect_summary(
+      "--max-rejected 0 --fee 0.30",
+      ["a 10.00", "b 20.00"],
+      ["a 10.00", "b 19.70"],
+      0,
+      "exact 1 1, explained 1 1",
+    )
+
+    expect_summary(
+      "--max-rejected 0",
+      ["a 10.00", "b 20.00", "c 30.00"],
+      ["a 10.00", "a 10.00", "b 19.70"],
+      1,
+      "differing 1 1, ambiguous 1 2, missing 1 0",
+    )
+  })
+}
+
+test "a line counts whatever it's rejected for, even past the limit" with scenarios {
+  with_samples(() => {
+    write_file("g", "{export_of(["a 10.00"], paid_at)}\nb,Acme,USD,20.00,{paid_at}\n")
+    write_file("s", export_of(["a 10.00", "b 20.00"], settled_at))
+    expect_stops("--max-rejected 0", "1 gateway and 0 settlement", "0")
+
+    write_file("g", export_of(["a 10.00"], paid_at))
+    first = export_of(["a,,USD,10.00", "b,Acme,US,20.00", "a 10.00"], settled_at)
+    write_file("s", "{first}c,Acme,USD,30.00\nd,Acme,USD,ten,{settled_at}\n")
+    expect_stops("--max-rejected 1 --memory 32M", "0 gateway and 4 settlement", "1")
+  })
+}
+
+test "the counts and the limit are printed in plain digits" with scenarios {
+  with_samples(() => {
+    write_file("s", header + "\n".repeat(1000))
+    expect_stops("--max-rejected 1000", "1 gateway and 1000 settlement", "1000")
+  })
+}
+
+test "--max-rejected may have 18 digits" with scenarios {
+  with_samples(() => {
+    write_file("g", "{export_of(["a 10.00"], paid_at)}b,Acme,USD,20.00,yesterday\n")
+    write_file("s", export_of(["a 10.00"], settled_at))
+    ended = run_command("g s --out out --max-rejected 999999999999999999")
+    expect ended.exit_code == 1 and counts_in(ended.stdout) == "exact 1 1, rejected 1 0"
+  })
+}
+
+test "any other --max-rejected is refused before anything is created" with scenarios {
+  limit = each(
+    " 5%",
+    " -1",
+    " -0",
+    " +1",
+    " 1.0",
+    " 1e3",
+    " 1,000",
+    " 1_000",
+    " 0x1",
+    " ٣",
+    "=",
+    "",
+    " 1000000000000000000",
+    " 0000000000000000001",
+  )
+  with_samples(() => {
+    expect_refused("g s -o out --max-rejected{limit}", "--max-rejected")
+    main_host().edit_disk(disk => { expect not disk.folders.has("out") })
+  })
+}
+
+test "the help gives --max-rejected" with scenarios {
+  with_samples(() => {
+    expect run_command("--help").stdout.contains("--max-rejected N")
   })
 }
