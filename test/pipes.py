@@ -45,21 +45,21 @@ def feed(path, chunks):
             pass  # The run has refused the export.
 
 
-def run(gateway, settlement, folder):
+def run(gateway, settlement, folder, *options):
     shutil.rmtree(folder, ignore_errors=True)
-    command = [os.environ["PROGRAM"], gateway, settlement, "-o", folder, "-m", "32M"]
+    command = [os.environ["PROGRAM"], gateway, settlement, "-o", folder, "-m", "32M", *options]
     ended = subprocess.run(command, capture_output=True, timeout=120)
     return ended.returncode, ended.stdout, ended.stderr, sorted(os.listdir(folder))
 
 
-def run_on_pipes(gateway, settlement):
+def run_on_pipes(gateway, settlement, *options):
     feeders = [
         threading.Thread(target=feed, args=each, daemon=True)
         for each in [("gateway.pipe", gateway), ("settlement.pipe", settlement)]
     ]
     for feeder in feeders:
         feeder.start()
-    ended = run("gateway.pipe", "settlement.pipe", "piped")
+    ended = run("gateway.pipe", "settlement.pipe", "piped", *options)
     for feeder in feeders:
         feeder.join()
     return ended
@@ -86,6 +86,18 @@ summary = expect_same_as_files(*large, [1, 4095, 70_001, 37], 1)[1]
 counts = [row.replace(b",", b"").split()[1:] for row in summary.splitlines()[1:]]
 assert all(int(count) > 0 for row in counts for count in row), "some result has no lines"
 assert [sum(map(int, column)) for column in zip(*counts)] == [200_000, 200_000]
+
+# At the limit nothing changes. Past it, both pipes are still read to their ends.
+rejected = [int(count) for count in counts[-1]]
+ended = run_on_pipes([large[0]], [large[1]], "--max-rejected", str(sum(rejected)))
+assert ended == (1, summary, b"", sorted(NAMES)), ended
+assert filecmp.cmpfiles("piped", "filed", NAMES, shallow=False)[0] == NAMES
+for limit in [sum(rejected) - 1, 0]:
+    ended = run_on_pipes([large[0]], [large[1]], "--max-rejected", str(limit))
+    message = b"reconcile: rejected %d gateway and %d settlement lines, " % tuple(rejected)
+    message += b"over --max-rejected %d; see rejected.csv\n" % limit
+    assert ended == (2, b"", message, ["rejected.csv"]), ended
+    assert filecmp.cmp("piped/rejected.csv", "filed/rejected.csv", shallow=False)
 
 expect_same_as_files(export(3, 300, b"\r\n"), export(4, 300, b"\n"), [1], 1)
 expect_same_as_files(HEADER, HEADER + b"\r\n", [7], 0)
