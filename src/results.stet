@@ -61,20 +61,10 @@ fn write_and_publish<E>(
   folder: Path,
   fill: fn(Results) -> Totals fails E | io.Error | TooManyRejected,
 ) -> Totals {
-  // No result is put in place unless its draft is on disk and totals.csv is gone. And the totals
-  // have to balance, except for the rejected.csv of a run that stops.
-  claim before io.rename(_, _) { sync_drafts returned _ and remove_totals returned _ }
-  claim before io.rename(_, _) {
-    last Totals.is_balanced returned true or publish_only_rejected called
-  }
-
-  // And totals.csv only comes back once each of the others has replaced its own file.
-  claim before publish_totals(_) { io.rename.calls.size == 7 and io.rename never failed }
-  claim before publish_totals(_) {
-    every outcome: Outcome {
-      io.rename(draft_path(folder, outcome), result_path(folder, outcome)) returned _
-    }
-  }
+  // Results are put in place in one of two ways. A run that stops never goes on to get a
+  // totals.csv, so it can't look complete.
+  claim never uses io.rename except [publish_all, publish_only_rejected]
+  claim before publish_all { publish_only_rejected never called }
 
   var results = Results { drafts: [], late: file_changes.create_unnamed(folder) }
   for outcome in Outcome.all {
@@ -91,22 +81,55 @@ fn write_and_publish<E>(
     fail stop
   }
 
+  publish_all(folder, results, sums)
+  sums
+}
+
+fn publish_all(folder: Path, take results: Results, sums: Totals) {
+  // No result is put in place unless the totals balance, the drafts are on disk and totals.csv is
+  // gone.
+  claim before io.rename(_, _) {
+    last Totals.is_balanced returned true and sync_drafts returned _ and remove_totals returned _
+  }
+
+  // And totals.csv only comes back once each of the others has replaced its own file.
+  claim before publish_totals(_) { io.rename.calls.size == 7 and io.rename never failed }
+  claim before publish_totals(_) {
+    every outcome: Outcome {
+      io.rename(draft_path(folder, outcome), result_path(folder, outcome)) returned _
+    }
+  }
+
   if not sums.is_balanced() { panic("the results don't add back to the input") }
   results.late.read_with(text => results.add(:probable, text))
   results.drafts.push(draft_totals(folder, sums))
   sync_drafts(take results.drafts)
 
   remove_totals(folder)
-  for outcome in Outcome.all {
+  for index, outcome in Outcome.all {
+    invariant every done in Outcome.all[..index] {
+      io.rename(draft_path(folder, done), result_path(folder, done)) returned _
+    }
+
     io.rename(draft_path(folder, outcome), result_path(folder, outcome))
   }
 
   publish_totals(folder)
-  sums
 }
 
 // An earlier run's results go first, so that they're never found beside this one's rejected.csv.
 fn publish_only_rejected(folder: Path, take draft: io.File) {
+  claim before io.rename(_, _) { sync_drafts returned _ and remove_totals returned _ }
+  claim before io.rename(_, to) {
+    to == result_path(folder, :rejected) and every outcome: Outcome {
+      outcome == :rejected or io.remove(result_path(folder, outcome)) returned _
+    }
+  }
+
+  claim if succeeds {
+    io.rename(draft_path(folder, :rejected), result_path(folder, :rejected)) returned _
+  }
+
   sync_drafts([draft])
   remove_totals(folder)
   for outcome in Outcome.all {

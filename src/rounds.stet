@@ -71,6 +71,14 @@ type Run {
 }
 
 fn run_rounds(take gateway: Export, take settlement: Export, job: Job, drafts: Results) {
+  // The limit is only checked once both exports have been read to their ends. Nothing is matched
+  // until it has passed.
+  claim before check_rejected(_, _, limit) {
+    limit == job.max_rejected and Export.deal.calls.size == 2 and Export.deal never failed
+  }
+
+  claim before Walk.new { check_rejected returned _ }
+
   plan = Plan.of(gateway, settlement, job.budget)
   pieces = 1 + (gateway.size() + settlement.size()) / job.budget.reading.piece_bytes
   lanes = List.filled_by(min(pieces, job.budget.cores), lane => lane)
@@ -103,6 +111,8 @@ fn run_rounds(take gateway: Export, take settlement: Export, job: Job, drafts: R
 }
 
 fn check_rejected(gateway: Int, settlement: Int, max_rejected: Int?) {
+  claim fails == (max_rejected is some(most) and gateway + settlement > most)
+
   if max_rejected is some(limit) and gateway + settlement > limit {
     fail TooManyRejected { gateway, settlement, limit }
   }
