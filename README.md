@@ -18,7 +18,7 @@ prints this, and writes the details to tmp/results:
     rejected               1              0
 
 That window, fee and memory are the defaults. It exits with 0 if every line is exact or explained,
-with 1 if some aren't, and with 2 if the run failed.
+with 1 if some aren't, and with 2 if the run failed or was over `--max-rejected`.
 
 ## The exports
 Each is a CSV file or a pipe, with one payment on each line. Its header names these columns, in any
@@ -59,6 +59,19 @@ applies in every currency. Neither has a sign.
 A gateway line allows that percentage of its cents, ignoring their sign and rounded up to a whole
 cent, plus the fixed part. A trail's *allowance* is the sum for its gateway lines. A currency's fees
 are its explained gateway cents minus its explained settlement cents, in totals.csv.
+
+## Too many rejected lines
+`--max-rejected N` tells a broken export from unpaid money. N is the most lines that may be rejected,
+in both exports together and for any reason. It's one to 18 digits, and may be 0. There's no limit
+without it, and a run that's within the limit is the same as one without it.
+
+With more, the run reads both exports to their ends, and stops before it matches anything. It prints
+no summary, and exits with 2 after this line on standard error:
+
+    reconcile: rejected 1 gateway and 2 settlement lines, over --max-rejected 2; see rejected.csv
+
+It writes the same rejected.csv as it would without the option, and no other result. **An earlier
+run's results are removed from the folder,** so that they can't be taken for this one's.
 
 ## The results
 | File | Has a row for each |
@@ -118,9 +131,14 @@ calls that return, so they don't rule out a panic. Their terms are in src/proofs
   is from zero to the allowance, and a differing or ambiguous row if it isn't. Once it has a line from
   each file, it passes none to a later round. Holding the lines themselves is only tested.
 - **Writing.** A number is written as its decimal digits, and a time whose text was left out of its
-  record gets that text back. No result is put in place until the totals have passed their check, the
-  drafts have been synced and the old totals.csv has gone. The new one comes after each of the other
-  seven has replaced its own file.
+  record gets that text back. No result of a whole run is put in place until the totals have passed
+  their check, the drafts have been synced and the old totals.csv has gone. The new one comes after
+  each of the other seven has replaced its own file.
+- **`--max-rejected`.** The check refuses a run exactly when the two counts that it's given add up to
+  more than the limit. It comes after both exports have been read, and nothing is matched until it
+  has passed. A run that it stops puts only rejected.csv in place, once that has been synced and every
+  earlier result but the one that it replaces has gone. Counting the rejected lines, and that
+  rejected.csv has them all, are only tested.
 
 The same is proved of the rules on sorted files of any length. But for a bucket that's too large for
 memory, it's only tested that the windows on it join up into such a file.
@@ -135,14 +153,16 @@ memory, it's only tested that the windows on it join up into such a file.
   been judged. So a trail is never parted, and never takes in a stranger.
 
 The first two count a line when it's parsed, and a row when it's made. So they wouldn't notice a line
-that was never read, or a row that was lost on the way to its file.
+that was never read, or a row that was lost on the way to its file. A run that stops over
+`--max-rejected` matches nothing, and makes none of these checks.
 
-**Only tested:** reading `--fee` and the header, cutting an export into lines and numbering them,
-copying a pipe, which payments go to round 1, the trips to disk and the merge sort, that the rounds
-run in order and get the window and fee that were asked for, handing leftovers to the next round,
-where ambiguous groups begin and end, `reference_in_other_file`, a rejected line's reason, which
-values go in a row's cells and how they're quoted, writing a difference of over 64 bits, that each row
-reaches its file, adding up and checking the totals, and the exit code.
+**Only tested:** reading `--fee`, `--max-rejected` and the header, that a limit which isn't passed
+changes nothing, cutting an export into lines and numbering them, copying a pipe, which payments go to
+round 1, the trips to disk and the merge sort, that the rounds run in order and get the window and fee
+that were asked for, handing leftovers to the next round, where ambiguous groups begin and end,
+`reference_in_other_file`, a rejected line's reason, which values go in a row's cells and how they're
+quoted, writing a difference of over 64 bits, that each row reaches its file, adding up and checking
+the totals, and the exit code.
 Whole runs are compared with a slow model, and byte for byte with the plain version in
 src/plain.tests. They're also tried with a failing disk or a power cut at each write. test/pipes.py
 compares runs on pipes with runs on files.
