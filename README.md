@@ -134,11 +134,11 @@ calls that return, so they don't rule out a panic. Their terms are in src/proofs
   record gets that text back. No result of a whole run is put in place until the totals have passed
   their check, the drafts have been synced and the old totals.csv has gone. The new one comes after
   each of the other seven has replaced its own file.
-- **`--max-rejected`.** The check refuses a run exactly when the two counts that it's given add up to
-  more than the limit. It comes after both exports have been read, and nothing is matched until it
-  has passed. A run that it stops puts only rejected.csv in place, once that has been synced and every
-  earlier result but the one that it replaces has gone. Counting the rejected lines, and that
-  rejected.csv has them all, are only tested.
+- **`--max-rejected`.** The check refuses exactly when the two counts that it's given add up to more
+  than the limit, and nothing is matched until it has passed. When rejected.csv is put in place by
+  itself, it has been synced, the seven other files of any earlier run have gone, and no totals.csv
+  follows. Counting the rejected lines, and that a refusal leaves a rejected.csv with all of them, are
+  only tested.
 
 The same is proved of the rules on sorted files of any length. But for a bucket that's too large for
 memory, it's only tested that the windows on it join up into such a file.
