@@ -103,51 +103,51 @@ bucket that's too large for memory is merge sorted on disk. src/rounds.stet is t
 reading.
 
 ## What's proved, and what's tested
-The proofs cover what happens in memory, between one trip to the disk and the next. They're about
-calls that return, so they don't rule out a panic. Their terms are in src/proofs.
+The proofs cover what happens in memory, between one trip to the disk and the next, and the order in
+which the results are put in place. They don't rule out a panic. Their terms are in src/proofs.
 
 **Proved:**
-- **Reading a line.** The general reader accepts exactly the lines that are payments, and finds
-  their cells, cents and times. The quick readers only accept payments, and find the same in them.
-  A time means what std's parser says that it does.
-- **Records.** Every field of a payment, its time included, reads back from its record. Two records
-  have the same key exactly when their merchant, currency and amount agree, and in round 1 their
-  reference. Sorting records by their bytes sorts them by key and then by time.
-- **Sorting in memory** puts the records in order, and has each of them once.
-- **Every step of rounds 1, 3 and 4 is the one that its rule gives,** for the payments that the walk has
-  in hand. That includes the shortcut that most exact matches take. A step sends each payment that
-  it passes to just one place, and passes no other.
-- **Those steps are right for the whole bucket,** if it fits in memory and its records came back
-  from the disk as they were written:
-  - Rounds 1 and 4 pair two payments exactly when each is the other's only candidate. Any other
-    payment that has a candidate is ambiguous, so one that still has two partners always is.
-  - Round 1 only leaves over a payment that the other file has no copy of, so it never hands on an
-    exact match. Round 4 only calls a payment missing if no partner is left for it.
-  - Round 3 pairs two payments exactly when they're partners, and neither has another that's as
-    close, to within a microsecond. So a tie is never matched, even between times with nanoseconds.
-    It leaves the rest for round 4.
-- **Trails,** however long. Each payment that round 1 leaves over is added to the trail in hand once,
-  and that trail's difference and allowance are exact. It only gets an explained row if the difference
-  is from zero to the allowance, and a differing or ambiguous row if it isn't. Once it has a line from
-  each file, it passes none to a later round. Holding the lines themselves is only tested.
-- **Writing.** A number is written as its decimal digits, and a time whose text was left out of its
-  record gets that text back. No result of a whole run is put in place until the totals have passed
-  their check, the drafts have been synced and the old totals.csv has gone. The new one comes after
-  each of the other seven has replaced its own file.
+- **Reading a line.** A line is accepted exactly when it's a payment, and its cells, cents and time are
+  read correctly. A time means what Stet's standard library says that it does.
+- **Sorting in memory** loses no payment, repeats none and changes none. It brings together those with
+  the same merchant, currency and amount, and in round 1 the same reference, in order of time.
+- **Round 1** pairs two payments exactly when each is the other's only copy in the other file. Any
+  other payment with a copy there is ambiguous. So no exact match is left over for a looser round.
+- **Round 2.** A trail's difference and allowance are exact, however long it is. It's only called
+  explained if the difference is from zero to the allowance, and only differing or ambiguous if it
+  isn't. None of its lines goes on to a later round. That it has the right lines is checked on every
+  run.
+- **Round 3** pairs two partners exactly when neither has another that's as close, to within a
+  microsecond. So it never breaks a tie, even between times with nanoseconds. It leaves the rest for
+  round 4.
+- **Round 4** pairs two payments exactly when each is the other's only partner left. Any other payment
+  with a partner left is ambiguous, and one with none is missing.
+- **One place each.** Rounds 1, 3 and 4 send each payment that they pass to just one result, or on to
+  the next round.
+- **Writing.** A number is written as its decimal digits, and a time that was stored as a number gets
+  its own text back.
+- **Replacing the results.** A run that finishes first checks its totals, syncs its new files and
+  removes the old totals.csv. It then replaces the seven results, and puts totals.csv in place last.
 - **`--max-rejected`.** The check refuses exactly when the two counts that it's given add up to more
-  than the limit, and nothing is matched until it has passed. When rejected.csv is put in place by
-  itself, it has been synced, the seven other files of any earlier run have gone, and no totals.csv
-  follows. Counting the rejected lines, and that a refusal leaves a rejected.csv with all of them, are
-  only tested.
+  than the limit, and nothing is matched until it has passed. A rejected.csv that's put in place by
+  itself has been synced, the seven other files of any earlier run have gone, and no totals.csv
+  follows. The counts, and that a run which stops leaves every rejected line in that file, are only
+  tested.
 
-The same is proved of the rules on sorted files of any length. But for a bucket that's too large for
-memory, it's only tested that the windows on it join up into such a file.
+Those proofs leave two gaps:
+- Rounds 1, 3 and 4 are proved for a bucket that fits in memory, and that came back from the disk as it
+  was written. A larger bucket goes through the same rules a piece at a time, and it's only tested that
+  the pieces join up.
+- The last two proofs are about the files' names, and not about whose files they are. It's only tested
+  that a second run is kept out of the folder. **Don't move the `--out` folder, or change a link to it,
+  during a run.** If another run then starts under the same name, the first can delete that one's
+  results, or put totals.csv beside unfinished ones. REVIEWS.md has this bug.
 
 **Checked on every run,** which stops before it puts any result in place if one of these fails:
 - Each currency's lines and cents in the rows that were made add back to those that were read.
-- Each payment that was read got just one row, as far as a 64-bit hash of their places can tell. So
-  no later round has been given a payment that an earlier one settled.
-- Every bucket's keys are in its own range, so payments that could match are walked together.
+- Each payment that was read got just one row, as far as a 64-bit checksum can tell. So no later round
+  has been given a payment that an earlier one settled.
+- Every payment is in the right bucket, so those that could match are compared.
 - A bucket that's sorted on disk comes back in order.
 - A trail's lines share their reference, merchant and currency, and none comes after the trail has
   been judged. So a trail is never parted, and never takes in a stranger.
@@ -156,22 +156,26 @@ The first two count a line when it's parsed, and a row when it's made. So they w
 that was never read, or a row that was lost on the way to its file. A run that stops over
 `--max-rejected` matches nothing, and makes none of these checks.
 
-**Only tested:** reading `--fee`, `--max-rejected` and the header, that a limit which isn't passed
-changes nothing, cutting an export into lines and numbering them, copying a pipe, which payments go to
-round 1, the trips to disk and the merge sort, that the rounds run in order and get the window and fee
-that were asked for, handing leftovers to the next round, where ambiguous groups begin and end,
-`reference_in_other_file`, a rejected line's reason, which values go in a row's cells and how they're
-quoted, writing a difference of over 64 bits, that each row reaches its file, adding up and checking
-the totals, and the exit code.
+**Only tested:**
+- **Input:** reading the options and the header, copying a pipe, cutting an export into lines and
+  numbering them, and the reason that's given for rejecting one.
+- **Between the rounds:** which payments go to round 1, that the rounds run in order and get the window
+  and fee that were asked for, handing leftovers on, holding a trail's lines, and the trips to disk,
+  with the merge sort.
+- **Output:** which values go in a row's cells and how they're quoted, where ambiguous groups begin and
+  end and how they're numbered, `reference_in_other_file`, writing a difference of over 64 bits, that
+  each row reaches its file, adding up, checking and writing the totals, the summary and the exit code.
+- That the budget, and a `--max-rejected` that isn't passed, don't change the results.
+
 Whole runs are compared with a slow model, and byte for byte with the plain version in
 src/plain.tests. They're also tried with a failing disk or a power cut at each write. test/pipes.py
 compares runs on pipes with runs on files.
 
 **The memory budget is only tested,** and nothing enforces it during a run. It's proved that the
-limits which the lanes are given fit in a third of it, but not that the lanes keep to them.
-test/memory.py and test/trail_memory.py check the real peak on nine hostile loads, with two, five and
-eight lanes, and slow/memory.sh does so on exports of 1 GB. slow/long_lines.py tries each number of
-lanes on the longest lines that don't cost it a core.
+cores' shares fit in a third of it, but not that the cores keep to them. test/memory.py and
+test/trail_memory.py check the real peak on nine hostile loads, with the work shared two, five and
+eight ways, and slow/memory.sh does so on exports of 1 GB. slow/long_lines.py tries each number of
+shares on the longest lines that don't cost the run a core.
 
 **Measured by hand,** on four cores of a noisy machine, with the default budget:
 
