@@ -132,6 +132,28 @@ test "a folder takes one run at a time" {
   })
 }
 
+fn move_and_run_again() {
+  io.rename("out", "old")
+  _ = save("out", other => reject_line(other, 3)) catch FolderInUse(_) {
+    panic("it's a new folder")
+  }
+}
+
+test "a run whose folder is moved ends there, and leaves the next run's results alone" {
+  is_stopped = each(false, true)
+  _ = save("out", results => {
+    move_and_run_again()
+    if is_stopped { stop_at_line(results, 2) } else { reject_line(results, 2) }
+  }) catch TooManyRejected(_) {
+    Totals.new()
+  }
+
+  expect io.list_names("out") == names
+  expect io.read_text("out/rejected.csv") == "file,line,reason,text\ngateway,3,blank_line,\n"
+  expect io.read_text("old/rejected.csv") == "file,line,reason,text\ngateway,2,blank_line,\n"
+  expect io.exists("old/totals.csv") == not is_stopped
+}
+
 test "late probable matches go after the others" {
   _ = save("out", results => {
     for merchant in ["late", "early"] {
