@@ -44,6 +44,15 @@ pub fn reconcile(job: Job) -> Totals {
   claim never uses rows.Rows.add_differing except [Trail.hand_on]
   claim never uses rows.Rows.add_missing except [Walk.take_step]
 
+  // A path may lead elsewhere the next time. So the run opens one folder, and only changes files
+  // through that.
+  claim never uses files except [
+    files.read, io.Folder.open_or_create, io.Folder.lock, io.Folder.create_new, io.Folder.rename,
+    io.Folder.remove, io.File.add, io.File.write_at, io.File.sync,
+  ]
+
+  claim io.Folder.open_or_create.calls.size <= 1
+
   // The headers come first, so that a wrong file is reported at once and nothing is created.
   exports.check_header(job.gateway, :gateway, job.budget.reading)
   exports.check_header(job.settlement, :settlement, job.budget.reading)
