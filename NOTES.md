@@ -21,6 +21,8 @@
 10. A run stops over `--max-rejected N` exactly when more than N lines are rejected, whatever the memory
     budget, and its rejected.csv then lists every one.
 11. A run that's within that limit has the same results and exit code as one without it.
+12. A folder with a totals.csv holds one whole run, and no run changes anything in a folder other than
+    the one that it began in.
 
 ## Other rules
 - A cent is a hundredth in every currency, so a dinar amount that uses its third decimal place is

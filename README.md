@@ -88,10 +88,12 @@ Where `reference_in_other_file` is `yes` on a probable or missing payment, the o
 reference with another merchant or currency, or on a line that round 1 settled. That's often the
 explanation.
 
-totals.csv is written last, and the folder holds one whole run whenever it's there. The scratch files
-are on the same disk, so allow about four times the exports' combined size, or five if most of the
-lines are in one trail, and about 60 bytes more for each rejected line. A pipe is copied there before
-it's read.
+totals.csv is written last, and the folder holds one whole run whenever it's there. A run stays in the
+folder that it began in, even if that's moved or a link to it is repointed.
+
+The scratch files are on the same disk, so allow about four times the exports' combined size, or five
+if most of the lines are in one trail, and about 60 bytes more for each rejected line. A pipe is copied
+there before it's read.
 
 ## How it sorts
 A sample of both exports divides the references into ranges, called buckets. Every core parses a part
@@ -133,15 +135,14 @@ which the results are put in place. They don't rule out a panic. Their terms are
   itself has been synced, the seven other files of any earlier run have gone, and no totals.csv
   follows. The counts, and that a run which stops leaves every rejected line in that file, are only
   tested.
+- **One folder.** A run opens just one folder to change, and creates, renames and removes files only
+  through that, and never by a path.
 
 Those proofs leave two gaps:
 - Rounds 1, 3 and 4 are proved for a bucket that fits in memory, and that came back from the disk as it
   was written. A larger bucket goes through the same rules a piece at a time, and it's only tested that
   the pieces join up.
-- The last two proofs are about the files' names, and not about whose files they are. It's only tested
-  that a second run is kept out of the folder. **Don't move the `--out` folder, or change a link to it,
-  during a run.** If another run then starts under the same name, the first can delete that one's
-  results, or put totals.csv beside unfinished ones. REVIEWS.md has this bug.
+- The last three proofs are about one run. It's only tested that a second is kept out of its folder.
 
 **Checked on every run,** which stops before it puts any result in place if one of these fails:
 - Each currency's lines and cents in the rows that were made add back to those that were read.

@@ -15,7 +15,7 @@ type OnDisk { stream: Stream, kept: RunFile }
 
 // `at` is the current record's position in the batch.
 pub type Cursor {
-  folder: Path,
+  folder: read io.Folder,
   limits: sorter.Limits,
   pub readonly batch: Batch,
   pub readonly at: Size = 0,
@@ -24,7 +24,7 @@ pub type Cursor {
 }
 
 // `folder` is where any scratch files go.
-pub fn Cursor.new(folder: Path, limits: sorter.Limits) -> Cursor {
+pub fn Cursor.new(folder: io.Folder, limits: sorter.Limits) -> Cursor {
   Cursor { folder, limits, batch: Batch.new() }
 }
 

@@ -38,7 +38,8 @@ test "it sees each record's neighbors, and then those that it kept, in memory or
     buffer_bytes,
   }
 
-  var cursor = Cursor.new(".", limits)
+  folder = io.Folder.open_to_edit(".")
+  var cursor = Cursor.new(folder, limits)
   cursor.load(files, [pile], 0, 0)
   expect_steps_through(edit cursor, strings.sorted())
   cursor.rewind()

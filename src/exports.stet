@@ -1,6 +1,5 @@
 // Reads an export, and deals its payments into buckets. The lanes take a section of it at a time.
 import cores
-import file_changes
 import io
 import ./buckets { Plan }
 import ./budget
@@ -13,6 +12,7 @@ import ./piles { Dealer, Pile, Writer }
 import ./records { Fields }
 import ./results { Results }
 import ./rows { Rows }
+import ./scratch
 import ./turns { Turns }
 import ./usual { QuickReader }
 
@@ -63,7 +63,7 @@ pub type Export {
 }
 
 // A pipe is copied to a scratch file in `folder`.
-pub fn open(path: Path, side: Side, limits: pieces.Limits, folder: Path) -> Export {
+pub fn open(path: Path, side: Side, limits: pieces.Limits, folder: io.Folder) -> Export {
   file = io.open(path)
   stat = file.stat()
   var reader = file.reader()
@@ -131,13 +131,13 @@ data LaneReport { by_reference: Pile, by_amount: Pile, sections: List<Section>, 
 
 // Deals the payments to `files`, which has one for each lane. Writes the rejected lines to
 // `results`, and counts all the lines as input.
-pub fn Export.deal(self, plan: Plan, files: [io.File], folder: Path, results: Results) -> Dealt {
+pub fn Export.deal(self, plan: Plan, files: [io.File], results: Results) -> Dealt {
   // The export is checked for changes after its last line has been read.
   claim if succeeds { Export.check_unchanged returned _ }
   claim before Export.read_sections { Export.check_unchanged never called }
 
   section_bits = (max(@size() / max_sections, @limits.piece_bytes) - 1).bit_width()
-  rejected = files.map(_ => file_changes.create_unnamed(folder))
+  rejected = files.map(_ => scratch.create(results.folder))
   reports = with Turns = turns.Queue.new(@size().ceil_div(1 << section_bits)) {
     cores.map(List.filled_by(files.size, lane => lane), lane => {
       @read_sections(section_bits, plan, lane, files[lane], rejected[lane])

@@ -1,7 +1,7 @@
 // Reads any part of a file in pieces of whole lines, so that each core can read a part of its own.
-import file_changes
 import io
 import ./buffer { Buffer }
+import ./scratch
 
 pub type LineTooLong {}
 
@@ -91,8 +91,8 @@ pub fn first_line(edit reader: io.Reader, max_bytes: Size) -> List<u8> {
 
 // Copies the rest of a pipe to a scratch file. It stops in a line that's too long, which may never
 // end, and leaves that to fail when the copy is read.
-pub fn copy_to_disk(edit reader: io.Reader, folder: Path, max_line_bytes: Size) -> io.File {
-  file = file_changes.create_unnamed(folder)
+pub fn copy_to_disk(edit reader: io.Reader, folder: io.Folder, max_line_bytes: Size) -> io.File {
+  file = scratch.create(folder)
   var size = 0, line_start = 0
   while size - line_start <= max_line_bytes and reader.fill(1) > 0 {
     count = reader.buffered().size

@@ -30,7 +30,8 @@ test "the parts have each line once, up to the first that's too long" (
   text = sizes.map(size => "x".repeat(size)).join("\n")
   io.save("in", text)
   var reader = io.reader("in")
-  file = if is_copied { copy_to_disk(edit reader, ".", max_line_bytes) } else { io.open("in") }
+  folder = io.Folder.open_to_edit(".")
+  file = if is_copied { copy_to_disk(edit reader, folder, max_line_bytes) } else { io.open("in") }
 
   lines = text.bytes.split_inclusive('\n')
   too_long = lines.find_where(line => line.size > max_line_bytes)

@@ -1,28 +1,29 @@
 // The folder of results. Rows go to drafts, which replace an earlier run's files only at the end.
 // totals.csv is removed first and put back last, so it's there only if the folder holds one whole
 // run.
-import file_changes
 import io
 import tasks
 import ./rows { Rows }
+import ./scratch
 import ./totals { Outcome, Totals }
 
 // `late` has the probable matches that go after all the others.
-pub type Results { drafts: List<io.File>, late: io.File }
+pub type Results { pub readonly folder: read io.Folder, drafts: List<io.File>, late: io.File }
 
-fn result_path(folder: Path, outcome: Outcome) -> Path { "{folder}/{outcome.name}.csv" }
-fn draft_path(folder: Path, outcome: Outcome) -> Path { "{folder}/{outcome.name}.csv.partial" }
-fn totals_path(folder: Path) -> Path { "{folder}/totals.csv" }
-fn totals_draft_path(folder: Path) -> Path { "{folder}/totals.csv.partial" }
+fn result_name(outcome: Outcome) -> Text { "{outcome.name}.csv" }
+fn draft_name(result: Str) -> Text { "{result}.partial" }
+
+const totals_name = "totals.csv"
+
+fn result_names() -> List<Text> {
+  Outcome.all.map(outcome => result_name(outcome)) + [totals_name]
+}
 
 // Whether a run would replace or remove this file.
 pub fn would_overwrite(folder: Path, file: Path) -> Bool {
-  io.is_same_file(file, totals_path(folder))
-    or io.is_same_file(file, totals_draft_path(folder))
-    or Outcome.all.any(outcome => {
-      io.is_same_file(file, result_path(folder, outcome))
-        or io.is_same_file(file, draft_path(folder, outcome))
-    })
+  result_names()
+    .flat_map(name => [name, draft_name(name)])
+    .any(name => io.is_same_file(file, "{folder}/{name}"))
 }
 
 pub type FolderInUse {}
@@ -39,11 +40,11 @@ TooManyRejected is Shown {
 // Has `fill` write all the rows and return their totals, and then puts the files in place. If it
 // fails with TooManyRejected, the folder is left with rejected.csv as its only result.
 pub fn save<E>(
-  folder: Path,
+  path: Path,
   fill: fn(Results) -> Totals fails E | io.Error | TooManyRejected,
 ) -> Totals {
-  io.make_folders(folder)
-  _lock = io.lock("{folder}/", 0s) catch io.Error { reason: :busy, .. } { fail FolderInUse {} }
+  folder = io.Folder.open_or_create(path)  // The run stays here, wherever `path` comes to lead.
+  _lock = folder.lock(0s) catch io.Error { reason: :busy, .. } { fail FolderInUse {} }
   remove_drafts(folder)  // A run that was killed leaves them.
   write_and_publish(folder, fill) catch failure {
     // The first failure is the one to report, and the next run removes any drafts that stay.
@@ -52,23 +53,22 @@ pub fn save<E>(
   }
 }
 
-fn remove_drafts(folder: Path) {
-  for outcome in Outcome.all { io.remove(draft_path(folder, outcome), durable: false) }
-  io.remove(totals_draft_path(folder), durable: false)
+fn remove_drafts(folder: io.Folder) {
+  for name in result_names() { folder.remove(draft_name(name), durable: false) }
 }
 
 fn write_and_publish<E>(
-  folder: Path,
+  folder: io.Folder,
   fill: fn(Results) -> Totals fails E | io.Error | TooManyRejected,
 ) -> Totals {
   // Results are put in place in one of two ways. A run that stops never goes on to get a
   // totals.csv, so it can't look complete.
-  claim never uses io.rename except [publish_all, publish_only_rejected]
+  claim never uses io.Folder.rename except [publish_all, publish_only_rejected]
   claim before publish_all { publish_only_rejected never called }
 
-  var results = Results { drafts: [], late: file_changes.create_unnamed(folder) }
+  var results = Results { folder, drafts: [], late: scratch.create(folder) }
   for outcome in Outcome.all {
-    draft = io.create_new(draft_path(folder, outcome), replacing: result_path(folder, outcome))
+    draft = folder.create_new(draft_name(result_name(outcome)), replacing: result_name(outcome))
     draft.add("{rows.header(outcome)}\n")
     results.drafts.push(draft)
   }
@@ -85,18 +85,21 @@ fn write_and_publish<E>(
   sums
 }
 
-fn publish_all(folder: Path, take results: Results, sums: Totals) {
+fn publish_all(folder: io.Folder, take results: Results, sums: Totals) {
   // No result is put in place unless the totals balance, the drafts are on disk and totals.csv is
   // gone.
-  claim before io.rename(_, _) {
+  claim before io.Folder.rename(_, _, _) {
     last Totals.is_balanced returned true and sync_drafts returned _ and remove_totals returned _
   }
 
   // And totals.csv only comes back once each of the others has replaced its own file.
-  claim before publish_totals(_) { io.rename.calls.size == 7 and io.rename never failed }
+  claim before publish_totals(_) {
+    io.Folder.rename.calls.size == 7 and io.Folder.rename never failed
+  }
+
   claim before publish_totals(_) {
     every outcome: Outcome {
-      io.rename(draft_path(folder, outcome), result_path(folder, outcome)) returned _
+      io.Folder.rename(_, draft_name(result_name(outcome)), result_name(outcome)) returned _
     }
   }
 
@@ -108,39 +111,39 @@ fn publish_all(folder: Path, take results: Results, sums: Totals) {
   remove_totals(folder)
   for index, outcome in Outcome.all {
     invariant every done in Outcome.all[..index] {
-      io.rename(draft_path(folder, done), result_path(folder, done)) returned _
+      io.Folder.rename(_, draft_name(result_name(done)), result_name(done)) returned _
     }
 
-    io.rename(draft_path(folder, outcome), result_path(folder, outcome))
+    folder.rename(draft_name(result_name(outcome)), result_name(outcome))
   }
 
   publish_totals(folder)
 }
 
 // An earlier run's results go first, so that they're never found beside this one's rejected.csv.
-fn publish_only_rejected(folder: Path, take draft: io.File) {
-  claim before io.rename(_, _) { sync_drafts returned _ and remove_totals returned _ }
-  claim before io.rename(_, to) {
-    to == result_path(folder, :rejected) and every outcome: Outcome {
-      outcome == :rejected or io.remove(result_path(folder, outcome)) returned _
+fn publish_only_rejected(folder: io.Folder, take draft: io.File) {
+  claim before io.Folder.rename(_, _, _) { sync_drafts returned _ and remove_totals returned _ }
+  claim before io.Folder.rename(_, _, to) {
+    to == result_name(:rejected) and every outcome: Outcome {
+      outcome == :rejected or io.Folder.remove(_, result_name(outcome)) returned _
     }
   }
 
   claim if succeeds {
-    io.rename(draft_path(folder, :rejected), result_path(folder, :rejected)) returned _
+    io.Folder.rename(_, draft_name(result_name(:rejected)), result_name(:rejected)) returned _
   }
 
   sync_drafts([draft])
   remove_totals(folder)
   for outcome in Outcome.all {
-    if outcome != :rejected { io.remove(result_path(folder, outcome)) }
+    if outcome != :rejected { folder.remove(result_name(outcome)) }
   }
 
-  io.rename(draft_path(folder, :rejected), result_path(folder, :rejected))
+  folder.rename(draft_name(result_name(:rejected)), result_name(:rejected))
 }
 
-fn draft_totals(folder: Path, sums: Totals) -> io.File {
-  draft = io.create_new(totals_draft_path(folder), replacing: totals_path(folder))
+fn draft_totals(folder: io.Folder, sums: Totals) -> io.File {
+  draft = folder.create_new(draft_name(totals_name), replacing: totals_name)
   sums.write_csv(line => draft.add(line))
   draft
 }
@@ -153,13 +156,13 @@ fn sync_drafts(take drafts: List<io.File>) {
   for draft in take drafts { draft.sync() }
 }
 
-fn remove_totals(folder: Path) {
-  claim if succeeds { io.remove(totals_path(folder)) returned _ }
+fn remove_totals(folder: io.Folder) {
+  claim if succeeds { io.Folder.remove(_, totals_name) returned _ }
 
-  io.remove(totals_path(folder))
+  folder.remove(totals_name)
 }
 
-fn publish_totals(folder: Path) { io.rename(totals_draft_path(folder), totals_path(folder)) }
+fn publish_totals(folder: io.Folder) { folder.rename(draft_name(totals_name), totals_name) }
 
 const min_sync_bytes = 1 << 20
 

@@ -2,7 +2,6 @@
 // references on disk, and each lane then sorts and walks one such bucket at a time. That finds the
 // exact matches and the trails. The rest are dealt into ranges of amounts, for the last two rounds.
 import cores
-import file_changes
 import io
 import tasks
 import ./buckets { Plan }
@@ -16,12 +15,12 @@ import ./piles { Pile, Writer }
 import ./records { Order }
 import ./results { Results, TooManyRejected }
 import ./rows
+import ./scratch
 import ./totals { Totals }
 import ./trails { Trail }
 import ./turns { Turns }
 import ./walk { Round, Walk }
 
-// The scratch files go in `folder` too, since the system's temporary folder is often in memory.
 pub data Job {
   gateway: Path,
   settlement: Path,
@@ -47,8 +46,15 @@ pub fn reconcile(job: Job) -> Totals {
   // A path may lead elsewhere the next time. So the run opens one folder, and only changes files
   // through that.
   claim never uses files except [
-    files.read, io.Folder.open_or_create, io.Folder.lock, io.Folder.create_new, io.Folder.rename,
-    io.Folder.remove, io.File.add, io.File.write_at, io.File.sync,
+    files.read,
+    io.Folder.open_or_create,
+    io.Folder.lock,
+    io.Folder.create_new,
+    io.Folder.rename,
+    io.Folder.remove,
+    io.File.add,
+    io.File.write_at,
+    io.File.sync,
   ]
 
   claim io.Folder.open_or_create.calls.size <= 1
@@ -60,8 +66,8 @@ pub fn reconcile(job: Job) -> Totals {
   results.save(job.folder, drafts => with Ledger = ledger.Books.new() {
     // One program may be feeding two pipes, so neither can wait for the other.
     (gateway, settlement) = tasks.all(
-      () => exports.open(job.gateway, :gateway, job.budget.reading, job.folder),
-      () => exports.open(job.settlement, :settlement, job.budget.reading, job.folder),
+      () => exports.open(job.gateway, :gateway, job.budget.reading, drafts.folder),
+      () => exports.open(job.settlement, :settlement, job.budget.reading, drafts.folder),
     )
 
     run_rounds(gateway, settlement, job, drafts)
@@ -91,11 +97,8 @@ fn run_rounds(take gateway: Export, take settlement: Export, job: Job, drafts: R
   plan = Plan.of(gateway, settlement, job.budget)
   pieces = 1 + (gateway.size() + settlement.size()) / job.budget.reading.piece_bytes
   lanes = List.filled_by(min(pieces, job.budget.cores), lane => lane)
-  files = lanes.map(_ => file_changes.create_unnamed(job.folder))
-  sides = [
-    gateway.deal(plan, files, job.folder, drafts),
-    settlement.deal(plan, files, job.folder, drafts),
-  ]
+  files = lanes.map(_ => scratch.create(drafts.folder))
+  sides = [gateway.deal(plan, files, drafts), settlement.deal(plan, files, drafts)]
 
   _ = (take gateway, take settlement)  // This frees any copies of pipes.
   check_rejected(
@@ -128,7 +131,7 @@ fn check_rejected(gateway: Int, settlement: Int, max_rejected: Int?) {
 }
 
 fn Run.start_lane(self, order: Order) -> (Walk, Outbox) {
-  (folder, limits) = (@job.folder, @job.budget.sorting)
+  (folder, limits) = (@drafts.folder, @job.budget.sorting)
   var cursors = [Cursor.new(folder, limits), Cursor.new(folder, limits)], most_bytes = 0
   for side, edit cursor in cursors { most_bytes += cursor.prepare_for(@sides[side].piles(order)) }
   trail = Trail.new(@job.fee, folder, limits.buffer_bytes)

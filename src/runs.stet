@@ -1,8 +1,8 @@
 // Sorted runs of records in a scratch file, and the merge that reads several as one.
-import file_changes
 import io
 import ./block { max_header_size, word_at }
 import ./buffer { Buffer }
+import ./scratch
 
 // A range of offsets in the file.
 pub data Run { start: Size, end: Size }
@@ -17,8 +17,8 @@ pub type RunFile {
   pub readonly longest_record: Size = 0,
 }
 
-pub fn RunFile.create(folder: Path, write_bytes: Size) -> RunFile {
-  RunFile { file: file_changes.create_unnamed(folder), unwritten: Buffer.new(), write_bytes }
+pub fn RunFile.create(folder: io.Folder, write_bytes: Size) -> RunFile {
+  RunFile { file: scratch.create(folder), unwritten: Buffer.new(), write_bytes }
 }
 
 // Adds a record to the run that's being written.

@@ -1,4 +1,5 @@
 // An external merge sort, for any number of records in a fixed amount of memory.
+import io
 import ./batch { Batch }
 import ./block { max_header_size, size_at }
 import ./buffer { Buffer }
@@ -15,7 +16,7 @@ pub data Limits {
 pub type Sorter { limits: Limits, count: Size = 0, file: RunFile }
 
 // `folder` is where the scratch files go.
-pub fn Sorter.new(folder: Path, limits: Limits) -> Sorter {
+pub fn Sorter.new(folder: io.Folder, limits: Limits) -> Sorter {
   Sorter { limits, file: RunFile.create(folder, limits.buffer_bytes) }
 }
 
@@ -54,7 +55,7 @@ fn Sorter.spill(edit self, edit held: Batch) {
 // Records that are all on disk, in few enough runs to merge at once. It takes almost no memory.
 pub data Sorted { limits: Limits, file: RunFile }
 
-pub fn Sorter.finish(take self, folder: Path, edit held: Batch) -> Sorted {
+pub fn Sorter.finish(take self, folder: io.Folder, edit held: Batch) -> Sorted {
   @spill(edit held)
   var file = take @file
   fan_in = max(2, @limits.merge_bytes / smallest_buffer(file, @limits))
@@ -73,7 +74,7 @@ fn open_merge(file: RunFile, chosen: [runs.Run], limits: Limits) -> Merge {
 }
 
 // Merges each `fan_in` runs into one, in a new file.
-fn merge_pass(source: RunFile, fan_in: Size, folder: Path, limits: Limits) -> RunFile {
+fn merge_pass(source: RunFile, fan_in: Size, folder: io.Folder, limits: Limits) -> RunFile {
   var target = RunFile.create(folder, limits.buffer_bytes)
   for chosen in source.runs.chunks(fan_in) {
     var merge = open_merge(source, chosen, limits)

@@ -5,15 +5,15 @@ import system { FakeDisk }
 with Fs, Disk, FileInfo, FileControl = FakeDisk.new()
 
 fn sort_on_disk(strings: [List<u8>], limits: Limits) -> List<List<u8>> {
-  io.make_folders("scratch")
-  var sorter = Sorter.new("scratch", limits), held = Batch.new()
+  folder = io.Folder.open_or_create("scratch")
+  var sorter = Sorter.new(folder, limits), held = Batch.new()
   for string in strings {
     var records = Buffer.new()
     block.add_record(edit records, string)
     sorter.add(records.filled(), edit held)
   }
 
-  var stream = sorter.finish("scratch", edit held).into_stream()
+  var stream = sorter.finish(folder, edit held).into_stream()
   var next = Buffer.new(), sorted = List<List<u8>>()
   while stream.move_to(edit next) {
     sorted.push(block.record_at(next.bytes, 0))

@@ -1,8 +1,8 @@
 // Holds any number of records in a fixed amount of memory, and gives them back in the same order, a
 // block at a time. Most spools never get enough to need the disk.
-import file_changes
 import io
 import ./buffer { Buffer }
+import ./scratch
 
 // Each block in the file comes after its size. Those from `start` up to `end` are yet to be read.
 type OnDisk { file: io.File, start: Size = 0, end: Size = 0 }
@@ -10,10 +10,15 @@ type OnDisk { file: io.File, start: Size = 0, end: Size = 0 }
 const size_bytes = 8
 
 // Add to `records`, and call `make_room` before each addition.
-pub type Spool { folder: Path, block_bytes: Size, pub records: Buffer, on_disk: OnDisk? = none }
+pub type Spool {
+  folder: read io.Folder,
+  block_bytes: Size,
+  pub records: Buffer,
+  on_disk: OnDisk? = none,
+}
 
 // `folder` is where any scratch file goes.
-pub fn Spool.new(folder: Path, block_bytes: Size) -> Spool {
+pub fn Spool.new(folder: io.Folder, block_bytes: Size) -> Spool {
   Spool { folder, block_bytes, records: Buffer.new() }
 }
 
@@ -24,9 +29,7 @@ pub inline fn Spool.make_room(edit self) {
 }
 
 fn Spool.spill(edit self) {
-  if @on_disk is none {
-    @on_disk = OnDisk { file: file_changes.create_unnamed(@folder) }
-  }
+  if @on_disk is none { @on_disk = OnDisk { file: scratch.create(@folder) } }
 
   edit on_disk = @on_disk else panic("the file has just been made")
   on_disk.file.write_at(on_disk.end, u64(@records.size).le_bytes())

@@ -6,7 +6,8 @@ test "it gives back all that it was given, in order and in small blocks, each ti
   fillings: List<List<List<u8>>>,
   block_bytes: u8,
 ) {
-  var spool = Spool.new(".", block_bytes)
+  folder = io.Folder.open_to_edit(".")
+  var spool = Spool.new(folder, block_bytes)
   for records in fillings {
     most_bytes = block_bytes + (records.map(record => record.size).max() else 0)
     for record in records {
@@ -29,7 +30,8 @@ test "it gives back all that it was given, in order and in small blocks, each ti
 
 test "a spool that's never full leaves the disk alone" {
   Fs.failing_changes = [0]
-  var spool = Spool.new(".", 4)
+  folder = io.Folder.open_to_edit(".")
+  var spool = Spool.new(folder, 4)
   for record in ["ab", "cd", "ef"] {
     spool.make_room()
     spool.records.add(record)

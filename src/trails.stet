@@ -1,5 +1,6 @@
 // The round that finds trails. The first round's leftovers come in order of reference, merchant and
 // currency, so this only has to hold those that share the latest, until the walk has passed them.
+import io
 import ./balances { Amounts, Balance, Verdict }
 import ./block
 import ./buffer { Buffer }
@@ -20,7 +21,7 @@ pub type Trail {
 }
 
 // A side that has more than `block_bytes` of records puts them in a scratch file in `folder`.
-pub fn Trail.new(fee: Fee, folder: Path, block_bytes: Size) -> Trail {
+pub fn Trail.new(fee: Fee, folder: io.Folder, block_bytes: Size) -> Trail {
   Trail {
     balance: Balance.new(fee),
     spools: [Spool.new(folder, block_bytes), Spool.new(folder, block_bytes)],

@@ -25,19 +25,21 @@ fn Trail.drop_block(edit self) {
   _ = @hand_on([numbering, numbering], edit groups, edit rows, edit leftovers)
 }
 
-fn trail_of_b() -> Trail {
-  var trail = Trail.new(Fee {}, ".", each(1, 1000))
+fn trail_of_b(folder: io.Folder) -> Trail {
+  var trail = Trail.new(Fee {}, folder, each(1, 1000))
   for side in Side.all { trail.add_line(side, "b") }
   trail
 }
 
 test "a trail takes its own lines, and no stranger" {
+  folder = io.Folder.open_to_edit(".")
   reference = each("a", "b", "bb")
-  expect trail_of_b().can_take(names_with(reference)) == (reference == "b")
+  expect trail_of_b(folder).can_take(names_with(reference)) == (reference == "b")
 }
 
 test "once it's being handed on it takes none, and afterward only those of a later trail" {
-  var trail = trail_of_b()
+  folder = io.Folder.open_to_edit(".")
+  var trail = trail_of_b(folder)
   reference = each("a", "b", "bb")
   trail.drop_block()
   expect not trail.can_take(names_with(reference))

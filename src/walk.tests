@@ -11,7 +11,7 @@ import ./splitters { Splitters }
 with Fs, Disk, FileInfo, FileControl = FakeDisk.new()
 
 // Each payment is a reference and its cents.
-fn sorted_by_reference(payments: [(Str, Int)]) -> Cursor {
+fn sorted_by_reference(payments: [(Str, Int)], folder: io.Folder) -> Cursor {
   var all = Buffer.new()
   for index, (reference, cents) in payments {
     money = Money { currency: currency_of("USD"), cents }
@@ -27,7 +27,7 @@ fn sorted_by_reference(payments: [(Str, Int)]) -> Cursor {
   writer.finish()
 
   limits = sorter.Limits { batch_bytes: each(1, 1000), merge_bytes: 1000, buffer_bytes: 100 }
-  var cursor = Cursor.new(".", limits)
+  var cursor = Cursor.new(folder, limits)
   cursor.load(files, [pile], 0, 0)
   cursor
 }
@@ -35,8 +35,9 @@ fn sorted_by_reference(payments: [(Str, Int)]) -> Cursor {
 // Returns the rows of the first round and the trails, and then whether each leftover is flagged.
 fn first_round(gateway: [(Str, Int)], settlement: [(Str, Int)]) -> List<Text> {
   numbering = Numbering { section_bits: 8, first_lines: [2] }
-  cursors = [sorted_by_reference(gateway), sorted_by_reference(settlement)]
-  trail = Trail.new(Fee {}, ".", each(1, 1000))
+  folder = io.Folder.open_to_edit(".")
+  cursors = [sorted_by_reference(gateway, folder), sorted_by_reference(settlement, folder)]
+  trail = Trail.new(Fee {}, folder, each(1, 1000))
   var walk = Walk.new(cursors, [numbering, numbering], 0s, trail), rows = Rows.new()
   size = each(1, 1000)
   while not walk.is_finished() { walk.take_steps(:same_reference, size, edit rows) }
@@ -110,6 +111,7 @@ test "a payment that's outside its bucket's range is noticed, at either end" {
   for key in ["a\0", "c\0", "e\0"] { sample.add_record(key) }
   splitters = Splitters.of(sample, 3)
   (first, last) = (each("b", "c"), each("dd", "e"))
-  cursor = sorted_by_reference([(last, 1), ("d", 1), (first, 1)])
+  folder = io.Folder.open_to_edit(".")
+  cursor = sorted_by_reference([(last, 1), ("d", 1), (first, 1)], folder)
   expect cursor.is_within(splitters, 1, :by_reference) == (first == "c" and last == "dd")
 }
