@@ -98,6 +98,15 @@ test "and that keeps its permissions" {
   expect permissions("rejected.csv") == 0o600
 }
 
+test "the results that it removed come back as private as they were" {
+  _ = save("out", results => reject_line(results, 2))
+  for name in names { file_details.chmod("out/{name}", 0o600) }
+  expect save("out", results => stop_at_line(results, 3)) fails TooManyRejected { .. }
+  _ = save("out", results => reject_line(results, 4))
+  expect io.list_names("out") == names
+  expect names.map(name => permissions(name)) == List.filled(names.size, 0o600)
+}
+
 test "if its rows can't be synced, it reports that and leaves the last run's files" {
   _ = save("out", results => reject_line(results, 2))
   expect save("out", results => {
