@@ -121,6 +121,99 @@ test "if its rows can't be synced, it reports that and leaves the last run's fil
   expect io.read_text("out/rejected.csv") == "file,line,reason,text\ngateway,2,blank_line,\n"
 }
 
+// This is more than the changes that a run makes, as a test checks.
+const last_change = 120
+
+type Change = Int where 0 <= it <= last_change
+type Fault = fails_at(Change) | killed_at(Change) | power_cut_at(Change, loss: u8)
+type Mode = Int where 0 <= it <= 0o777
+data Chmod { result: Int where 0 <= it <= 7, mode: Mode }
+
+// A run, and how the user changes the results before it and while it's making its rows.
+data Night { before: List<Chmod>, during: Chmod?, is_stopped: Bool, fault: Fault? }
+
+fn Chmod.apply(self, edit last_modes: List<Int>) {
+  path: Path = "out/{names[@result]}"
+  if not io.exists(path) { return }
+  file_details.chmod(path, 0o600)
+  file = io.open(path)
+  file_details.chmod(path, @mode)
+  file.sync()
+  io.sync("out")
+  last_modes[@result] = @mode
+}
+
+// Returns whether the run got to its end. The fault is counted from when the rows are made.
+fn Night.pass(self, edit last_modes: List<Int>) -> Bool {
+  for chmod in @before { chmod.apply(edit last_modes) }
+  var has_ended = true
+  _ = save("out", results => {
+    if @during is some(chmod) { chmod.apply(edit last_modes) }
+    match @fault {
+      some(:fails_at(change)) => Fs.failing_changes = [change]
+      some(:killed_at(change)) => Fs.failing_changes = [change] + List.filled(last_change, 0)
+      some(:power_cut_at(change, _)) => Disk.power_loss_after = change
+      none => {}
+    }
+
+    if @is_stopped { stop_at_line(results, 2) } else { reject_line(results, 2) }
+  }) catch failure {
+    has_ended = failure is TooManyRejected(_)
+    Totals.new()
+  }
+
+  Fs.failing_changes = []
+  if @fault is some(:power_cut_at(_, loss)) { Disk.restart(loss) }
+  has_ended
+}
+
+fn expect_permissions_outlast(nights: [Night]) {
+  _ = save("out", results => reject_line(results, 2))
+  var last_modes = List.filled(names.size, 0)
+  for result in 0..names.size {
+    Chmod { result, mode: 0o600 + result }.apply(edit last_modes)
+  }
+
+  for night in nights {
+    has_ended = night.pass(edit last_modes)
+    if night.fault is none or night.fault == :killed_at(last_change) { expect has_ended }
+    for entry in io.list("out") {
+      if names.find(entry.name) is some(index) {
+        expect permissions(entry.name) == last_modes[index] and entry.stat.size > 0
+      } else {
+        expect entry.stat.size == 0 or entry.name.ends_with(".partial") or is_scratch(entry.name)
+      }
+    }
+  }
+
+  _ = save("out", results => reject_line(results, 2))
+  expect io.list_names("out").filter(name => not is_scratch(name)) == names
+  expect names.map(name => permissions(name)) == last_modes
+}
+
+fn is_scratch(name: Str) -> Bool { name.starts_with("tmp-") }
+
+test "a result has the permissions that it last had, whatever became of the runs" (
+  nights: List<Night>,
+) {
+  set_time_limit(120s)
+  expect_permissions_outlast(nights)
+}
+
+test "that holds wherever a run ends, after a whole run or one that stopped" {
+  set_time_limit(120s)
+  change = each(0..=last_change)
+  faults: List<Fault> = [
+    :fails_at(change),
+    :killed_at(change),
+    :power_cut_at(change, 0),
+    :power_cut_at(change, 1),
+  ]
+  earlier = Night { before: [], during: none, is_stopped: each(false, true), fault: none }
+  night = Night { ..earlier, is_stopped: each(false, true), fault: each(faults) }
+  expect_permissions_outlast([earlier, night])
+}
+
 test "results that don't add up are never published" {
   sim.allow_panics(1)
   expect tasks.isolated(
