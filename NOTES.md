@@ -23,6 +23,7 @@
 11. A run that's within that limit has the same results and exit code as one without it.
 12. A folder with a totals.csv holds one whole run, and no run changes anything in a folder other than
     the one that it began in.
+13. A result has the permissions that it last had, whatever became of the runs in between.
 
 ## Other rules
 - A cent is a hundredth in every currency, so a dinar amount that uses its third decimal place is
@@ -61,7 +62,10 @@
   so import the files as text.
 - A run replaces the results in its folder. It refuses to start if that would replace an export, or if
   another run is using the folder. One that's killed leaves .partial files, which the next removes.
-  Results keep their permissions.
+  One that fails or is killed as it replaces them may leave empty .permissions files, as one that stops
+  does.
+- A change to a result's mode, owner or group counts even if it's made during a run. A user who may not
+  read a result, or give a file its group, may narrow its permissions, but never widens them.
 - A run that's killed, or can't open any more files, may leave empty files named tmp-…, which stay.
   After a power cut they may not be empty.
 - The summary is printed after the results are in place. If that fails, they stay, and the run exits

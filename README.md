@@ -71,7 +71,9 @@ no summary, and exits with 2 after this line on standard error:
     reconcile: rejected 1 gateway and 2 settlement lines, over --max-rejected 2; see rejected.csv
 
 It writes the same rejected.csv as it would without the option, and no other result. **An earlier
-run's results are removed from the folder,** so that they can't be taken for this one's.
+run's results are removed from the folder,** so that they can't be taken for this one's. Each leaves an
+empty file, such as exact.csv.permissions, from which the next whole run takes its permissions. That
+run removes them.
 
 ## The results
 | File | Has a row for each |
@@ -166,6 +168,7 @@ that was never read, or a row that was lost on the way to its file. A run that s
 - **Output:** which values go in a row's cells and how they're quoted, where ambiguous groups begin and
   end and how they're numbered, `reference_in_other_file`, writing a difference of over 64 bits, that
   each row reaches its file, adding up, checking and writing the totals, the summary and the exit code.
+- That results keep their permissions.
 - That the budget, and a `--max-rejected` that isn't passed, don't change the results.
 
 Whole runs are compared with a slow model, and byte for byte with the plain version in

@@ -3,6 +3,7 @@
 // run.
 import io
 import tasks
+import ./permissions
 import ./rows { Rows }
 import ./scratch
 import ./totals { Outcome, Totals }
@@ -22,7 +23,7 @@ fn result_names() -> List<Text> {
 // Whether a run would replace or remove this file.
 pub fn would_overwrite(folder: Path, file: Path) -> Bool {
   result_names()
-    .flat_map(name => [name, draft_name(name)])
+    .flat_map(name => [name, draft_name(name), permissions.stand_in_name(name)])
     .any(name => io.is_same_file(file, "{folder}/{name}"))
 }
 
@@ -57,6 +58,10 @@ fn remove_drafts(folder: io.Folder) {
   for name in result_names() { folder.remove(draft_name(name), durable: false) }
 }
 
+fn create_draft(folder: io.Folder, result: Str) -> io.File {
+  folder.create_new(draft_name(result), replacing: permissions.holder(folder, result))
+}
+
 fn write_and_publish<E>(
   folder: io.Folder,
   fill: fn(Results) -> Totals fails E | io.Error | TooManyRejected,
@@ -68,7 +73,7 @@ fn write_and_publish<E>(
 
   var results = Results { folder, drafts: [], late: scratch.create(folder) }
   for outcome in Outcome.all {
-    draft = folder.create_new(draft_name(result_name(outcome)), replacing: result_name(outcome))
+    draft = create_draft(folder, result_name(outcome))
     draft.add("{rows.header(outcome)}\n")
     results.drafts.push(draft)
   }
@@ -106,6 +111,7 @@ fn publish_all(folder: io.Folder, take results: Results, sums: Totals) {
   if not sums.is_balanced() { panic("the results don't add back to the input") }
   results.late.read_with(text => results.add(:probable, text))
   results.drafts.push(draft_totals(folder, sums))
+  for index, name in result_names() { permissions.update(folder, name, results.drafts[index]) }
   sync_drafts(take results.drafts)
 
   remove_totals(folder)
@@ -118,6 +124,7 @@ fn publish_all(folder: io.Folder, take results: Results, sums: Totals) {
   }
 
   publish_totals(folder)
+  for name in result_names() { permissions.remove_stand_in(folder, name) }
 }
 
 // An earlier run's results go first, so that they're never found beside this one's rejected.csv.
@@ -133,17 +140,18 @@ fn publish_only_rejected(folder: io.Folder, take draft: io.File) {
     io.Folder.rename(_, draft_name(result_name(:rejected)), result_name(:rejected)) returned _
   }
 
+  permissions.update(folder, result_name(:rejected), draft)
   sync_drafts([draft])
   remove_totals(folder)
   for outcome in Outcome.all {
-    if outcome != :rejected { folder.remove(result_name(outcome)) }
+    if outcome != :rejected { permissions.remove_result(folder, result_name(outcome)) }
   }
 
   folder.rename(draft_name(result_name(:rejected)), result_name(:rejected))
 }
 
 fn draft_totals(folder: io.Folder, sums: Totals) -> io.File {
-  draft = folder.create_new(draft_name(totals_name), replacing: totals_name)
+  draft = create_draft(folder, totals_name)
   sums.write_csv(line => draft.add(line))
   draft
 }
@@ -159,7 +167,7 @@ fn sync_drafts(take drafts: List<io.File>) {
 fn remove_totals(folder: io.Folder) {
   claim if succeeds { io.Folder.remove(_, totals_name) returned _ }
 
-  folder.remove(totals_name)
+  permissions.remove_result(folder, totals_name)
 }
 
 fn publish_totals(folder: io.Folder) { folder.rename(draft_name(totals_name), totals_name) }

@@ -34,10 +34,10 @@ test "a run replaces the last one's files, and any drafts that it left" {
   expect io.read_text("out/rejected.csv") == "file,line,reason,text\ngateway,3,blank_line,\n"
 }
 
-test "every result and every draft counts as a file that a run would overwrite" {
+test "every result, draft and stand-in counts as a file that a run would overwrite" {
   io.make_folders("out")
   for name in names + ["gateway.csv"] {
-    paths: List<Path> = ["out/{name}", "out/{name}.partial"]
+    paths: List<Path> = ["out/{name}", "out/{name}.partial", "out/{name}.permissions"]
     for path in paths {
       io.save(path, "an export")
       expect would_overwrite("out", path) == (name != "gateway.csv")
@@ -48,6 +48,10 @@ test "every result and every draft counts as a file that a run would overwrite" 
 fn permissions(name: Str) -> Int {
   found = file_details.metadata("out/{name}", true) else panic("there's no {name}")
   found.mode & 0o777
+}
+
+fn chmod_all(mode: Mode) {
+  for name in names { file_details.chmod("out/{name}", mode) }
 }
 
 test "totals that were made private stay so" {
@@ -83,11 +87,14 @@ fn stop_at_line(results: Results, number: Size) -> Totals {
 }
 
 test "a run with too many rejected lines leaves rejected.csv as the only result" {
-  if each(false, true) { _ = save("out", results => reject_line(results, 2)) }
+  has_run = each(false, true)
+  if has_run { _ = save("out", results => reject_line(results, 2)) }
   io.make_folders("out")
   io.save("out/notes.txt", "not a result")
   expect save("out", results => stop_at_line(results, 3)) fails TooManyRejected { .. }
-  expect io.list_names("out") == ["notes.txt", "rejected.csv"]
+  removed = names.filter(name => has_run and name != "rejected.csv")
+  expect io.list_names("out")
+    == (removed.map(name => "{name}.permissions") + ["notes.txt", "rejected.csv"]).sorted()
   expect io.read_text("out/rejected.csv") == "file,line,reason,text\ngateway,3,blank_line,\n"
 }
 
@@ -100,7 +107,7 @@ test "and that keeps its permissions" {
 
 test "the results that it removed come back as private as they were" {
   _ = save("out", results => reject_line(results, 2))
-  for name in names { file_details.chmod("out/{name}", 0o600) }
+  chmod_all(0o600)
   expect save("out", results => stop_at_line(results, 3)) fails TooManyRejected { .. }
   _ = save("out", results => reject_line(results, 4))
   expect io.list_names("out") == names
@@ -168,6 +175,7 @@ fn Night.pass(self, edit last_modes: List<Int>) -> Bool {
 }
 
 fn expect_permissions_outlast(nights: [Night]) {
+  Fs.ignores_modes = true  // As root, who can read any result. A test below has other users.
   _ = save("out", results => reject_line(results, 2))
   var last_modes = List.filled(names.size, 0)
   for result in 0..names.size {
@@ -212,6 +220,49 @@ test "that holds wherever a run ends, after a whole run or one that stopped" {
   earlier = Night { before: [], during: none, is_stopped: each(false, true), fault: none }
   night = Night { ..earlier, is_stopped: each(false, true), fault: each(faults) }
   expect_permissions_outlast([earlier, night])
+}
+
+test "a power cut doesn't lose them if it also undoes a killed run's last rename" {
+  set_time_limit(120s)
+  _ = save("out", results => reject_line(results, 2))
+  chmod_all(0o600)
+  expect save("out", results => stop_at_line(results, 3)) fails TooManyRejected { .. }
+  io.save_private("out/totals.csv.partial", "totals")
+  io.rename("out/totals.csv.partial", "out/totals.csv", durable: false)
+
+  Disk.power_loss_after = each(0..60)
+  _ = save("out", results => stop_at_line(results, 3)) catch _ { Totals.new() }
+  Disk.restart(each(0..24))
+  _ = save("out", results => reject_line(results, 4))
+  expect permissions("totals.csv") == 0o600
+}
+
+test "a result that this user may not read, or whose group isn't theirs, is never opened up" {
+  _ = save("out", results => reject_line(results, 2))
+  (mode, group, expected) = each(
+    (0o000, 0, 0o000),
+    (0o200, 0, 0o200),
+    (0o040, 0, 0o000),
+    (0o600, 9, 0o600),
+    (0o640, 9, 0o600),
+    (0o664, 9, 0o644),
+  )
+
+  is_during = each(false, true)
+  for name in names { file_details.chown("out/{name}", 7, group) }
+  file_details.chown("out", 7, 0)
+  Fs.user = 7
+  if not is_during { chmod_all(mode) }
+  is_stopped = each(false, true)
+  _ = save("out", results => {
+    if is_during { chmod_all(mode) }
+    if is_stopped { stop_at_line(results, 3) } else { reject_line(results, 3) }
+  }) catch TooManyRejected(_) {
+    Totals.new()
+  }
+
+  _ = save("out", results => reject_line(results, 4))
+  expect names.map(name => permissions(name)) == List.filled(names.size, expected)
 }
 
 test "results that don't add up are never published" {

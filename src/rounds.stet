@@ -2,6 +2,7 @@
 // references on disk, and each lane then sorts and walks one such bucket at a time. That finds the
 // exact matches and the trails. The rest are dealt into ranges of amounts, for the last two rounds.
 import cores
+import file_details
 import io
 import tasks
 import ./buckets { Plan }
@@ -52,9 +53,12 @@ pub fn reconcile(job: Job) -> Totals {
     io.Folder.create_new,
     io.Folder.rename,
     io.Folder.remove,
+    io.Folder.sync,
     io.File.add,
     io.File.write_at,
     io.File.sync,
+    file_details.copy_permissions,
+    file_details.set_metadata,
   ]
 
   claim io.Folder.open_or_create.calls.size <= 1

@@ -429,7 +429,7 @@ test "a run stops exactly when the plain version rejects more than the limit" (
       limit: limit,
     }
 
-    expect io.list_names("out") == ["rejected.csv"] and io.read("out/rejected.csv") == rejected
+    expect io.list_names("out") == names_after_stop() and io.read("out/rejected.csv") == rejected
   }
 }
 
@@ -446,6 +446,13 @@ test "a file that's missing or has a wrong header creates nothing" {
 const saved_names: List<Text> = [
   "totals", "exact", "explained", "differing", "probable", "ambiguous", "missing", "rejected",
 ]
+
+// What a run that stops leaves of a whole run's folder.
+fn names_after_stop() -> List<Text> {
+  saved_names
+    .map(name => if name == "rejected" { "rejected.csv" } else { "{name}.csv.permissions" })
+    .sorted()
+}
 
 fn saved_files() -> List<Text?> {
   saved_names.map(name => {
@@ -526,12 +533,12 @@ fn expect_stop_survives(arrange_fault: fn(), end_fault: fn()) -> Bool {
   expect saved_files() == after
 
   // As in any run, a fault can prevent or undo the removal of a scratch file's name.
-  expect io.list_names("out").filter(name => not name.starts_with("tmp-")) == ["rejected.csv"]
+  expect io.list_names("out").filter(name => not name.starts_with("tmp-")) == names_after_stop()
   has_stopped
 }
 
 // This is more than the changes that a run makes before it stops, as the tests check.
-const last_change_of_stop = 100
+const last_change_of_stop = 150
 
 test "a run that stops on a failing disk never mixes its rejected.csv with older results" {
   set_time_limit(120s)

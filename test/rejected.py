@@ -40,5 +40,7 @@ for memory in ["32M", "1G"]:
             f"over --max-rejected {limit}; see rejected.csv\n"
         )
         assert run("out", "-m", memory, "--max-rejected", str(limit)) == (2, "", message)
-        assert os.listdir("out") == ["rejected.csv"]
+        stand_ins = [f"{name}.permissions" for name in names if name != "rejected.csv"]
+        assert sorted(os.listdir("out")) == sorted(stand_ins + ["rejected.csv"])
+        assert all(os.path.getsize(f"out/{name}") == 0 for name in stand_ins)
         assert filecmp.cmp("out/rejected.csv", "unlimited/rejected.csv", shallow=False)
