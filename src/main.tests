@@ -300,6 +300,60 @@ test "a trail's sums may pass 64 bits" with scenarios {
   })
 }
 
+test "a reference that's on a rejected line is in the other file" with scenarios {
+  with_samples(() => {
+    write_file("g", export_of(["a 10.00", "b 20.00", "c 30.00", "d 40.00"], paid_at))
+    rejected = "a,Acme,USD,10.00,2027-01-05T02:00:00\nb,Acme,USD,20.00\n"
+    write_file(
+      "s",
+      export_of([`"c" 30.005`, "d,,USD,40.00", "z 40.00"], settled_at)
+        .replace(header, header + rejected),
+    )
+    ended = run_command("g s --out out")
+    expect ended.exit_code == 1
+      and counts_in(ended.stdout) == "probable 1 1, missing 3 0, rejected 0 4"
+    expect rows_of("probable") == ["Acme,USD,4000,5,{paid_at},d,yes,6,{settled_at},z,no"]
+    expect rows_of("missing") == [
+      "gateway,Acme,USD,1000,2,{paid_at},a,yes",
+      "gateway,Acme,USD,2000,3,{paid_at},b,no",
+      "gateway,Acme,USD,3000,4,{paid_at},c,yes",
+    ]
+  })
+}
+
+test "that holds in ambiguous.csv too, but not for an empty reference" with scenarios {
+  with_samples(() => {
+    day = "2027-01-04T"
+    write_file(
+      "g",
+      "{header}k,Acme,US,5.00,{day}11:29:00Z\n,Acme,USD,5.00,{day}12:00:00Z\n,Acme,USD,7.00,yesterday\n",
+    )
+    write_file("s", "{header}k,Acme,USD,5.00,{day}11:30:00Z\n,Acme,USD,5.00,{day}12:30:00Z\n")
+    ended = run_command("g s --out out --memory 32M")
+    expect ended.exit_code == 1 and counts_in(ended.stdout) == "ambiguous 1 2, rejected 2 0"
+    expect rows_of("ambiguous") == [
+      "1,close_in_time,settlement,Acme,USD,500,2,{day}11:30:00Z,k,yes",
+      "1,close_in_time,gateway,Acme,USD,500,3,{day}12:00:00Z,,no",
+      "1,close_in_time,settlement,Acme,USD,500,3,{day}12:30:00Z,,no",
+    ]
+  })
+}
+
+test "a rejected line is no copy of a payment, and no part of a trail" with scenarios {
+  with_samples(() => {
+    write_file("g", export_of(["a 10.00", "b 100.00"], paid_at))
+    no_offset = "2027-01-05T02:00:00"
+    write_file(
+      "s",
+      "{header}a,Acme,USD,10.00,{settled_at}\na,Acme,USD,10.00,{no_offset}\n"
+        + "b,Acme,USD,60.00,{settled_at}\nb,Acme,USD,40.00,{no_offset}\n",
+    )
+    ended = run_command("g s --out out")
+    expect ended.exit_code == 1
+      and counts_in(ended.stdout) == "exact 1 1, differing 1 1, rejected 0 2"
+  })
+}
+
 // `counts` has the gateway's and the settlement's rejected lines, in the message's words.
 fn expect_stops(options: Str, counts: Str, limit: Str) {
   _ = run_command("g s --out unlimited")
