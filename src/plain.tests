@@ -42,6 +42,17 @@ fn Run.add_row(edit self, outcome: Outcome, row: [u8]) {
   @files[Int(outcome)] += concat([row, "\n"])
 }
 
+fn reference_in(text: [u8], layout: Layout) -> List<u8> {
+  var at = 0
+  for column in layout.columns {
+    (found, end) = lines.cell_at(text, at) else break
+    if column == :reference { return found }
+    at = end + 1
+  }
+
+  panic("the line has a cell for each column")
+}
+
 fn Run.read(edit self, side: Side, export: [u8]) -> List<Line> {
   texts = (export.strip_suffix("\n") else export).split('\n').list()
   layout = Layout.of(texts[0].strip_suffix("\r") else texts[0])
@@ -53,6 +64,10 @@ fn Run.read(edit self, side: Side, export: [u8]) -> List<Line> {
       @count(side, "rejected", rejection.money)
       quoted = cell(text.replace("\"", "\"\""))
       @add_row(:rejected, concat(["{side},{index + 1},{rejection.reason},", quoted]))
+      if rejection.reason is not :blank_line | :bad_quotes | :wrong_cell_count {
+        _ = @references.add(("{side}", reference_in(text, layout)))
+      }
+
       continue
     }
 
