@@ -24,6 +24,8 @@
 12. A folder with a totals.csv holds one whole run, and no run changes anything in a folder other than
     the one that it began in.
 13. A result has the permissions that it last had, whatever became of the runs in between.
+14. `reference_in_other_file` is `yes` exactly when the other export has that reference, on a payment or
+    on a rejected line that counts, whatever the memory budget. A rejected line changes no match.
 
 ## Other rules
 - A cent is a hundredth in every currency, so a dinar amount that uses its third decimal place is

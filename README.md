@@ -86,9 +86,11 @@ run removes them.
 | rejected.csv | line that isn't a payment, with the reason and its text |
 | totals.csv | currency, export and result, with its lines and cents. The seven results add up to the `input` row |
 
-Where `reference_in_other_file` is `yes` on a probable or missing payment, the other export has its
-reference with another merchant or currency, or on a line that round 1 settled. That's often the
-explanation.
+`reference_in_other_file` is `yes` exactly when the other export has the payment's reference, on a
+payment or on a rejected line. An empty reference doesn't count, and nor does a line that's rejected as
+`blank_line`, `bad_quotes` or `wrong_cell_count`. So on a probable or missing payment, `yes` means that
+the reference is there with another merchant or currency, on a line that round 1 settled, or in
+rejected.csv. That's often the explanation.
 
 totals.csv is written last, and the folder holds one whole run whenever it's there. A run stays in the
 folder that it began in, even if that's moved or a link to it is repointed.
@@ -102,9 +104,10 @@ A sample of both exports divides the references into ranges, called buckets. Eve
 of each export, and deals its payments into those buckets on disk. Each core then sorts and walks one
 bucket at a time, and the cores take turns to write, so the rows come out in order. A trail's lines
 come together in that walk, and are held until it has passed them, on disk if there are many. The
-other leftovers are dealt into buckets by merchant, currency and amount, for the last two rounds. A
-bucket that's too large for memory is merge sorted on disk. src/rounds.stet is the place to start
-reading.
+references of rejected lines are dealt into the same buckets, and the other leftovers are checked
+against those. They're then dealt into buckets by merchant, currency and amount, for the last two
+rounds. A bucket that's too large for memory is merge sorted on disk. src/rounds.stet is the place to
+start reading.
 
 ## What's proved, and what's tested
 The proofs cover what happens in memory, between one trip to the disk and the next, and the order in
@@ -176,10 +179,10 @@ src/plain.tests. They're also tried with a failing disk or a power cut at each w
 compares runs on pipes with runs on files.
 
 **The memory budget is only tested,** and nothing enforces it during a run. It's proved that the
-cores' shares fit in a third of it, but not that the cores keep to them. test/memory.py and
-test/trail_memory.py check the real peak on nine hostile loads, with the work shared two, five and
-eight ways, and slow/memory.sh does so on exports of 1 GB. slow/long_lines.py tries each number of
-shares on the longest lines that don't cost the run a core.
+cores' shares fit in a third of it, but not that the cores keep to them. test/memory.py,
+test/trail_memory.py and test/mention_memory.py check the real peak on eleven hostile loads, with the
+work shared two, five and eight ways, and slow/memory.sh does so on exports of 1 GB. slow/long_lines.py
+tries each number of shares on the longest lines that don't cost the run a core.
 
 **Measured by hand,** on four cores of a noisy machine, with the default budget:
 

@@ -6,6 +6,7 @@ import sys
 
 sys.path.insert(0, os.path.join(os.path.dirname(__file__), "..", "test"))
 from memory import MB, NOON, crowds, fits
+from mention_memory import long_mentions, short_mentions
 from trail_memory import long_lines_in_trails
 
 # Each number of lanes, with the least budget that gets it.
@@ -40,9 +41,15 @@ def long_cells_and_trails(side, rng, line_bytes):
     yield from long_lines_in_trails(side, rng, line_bytes)
 
 
+def long_cells_and_mentions(side, rng, line_bytes):
+    yield from long_cells_and_trails(side, rng, line_bytes)
+    yield from short_mentions(side, rng, line_bytes)
+    yield from long_mentions(side, rng, line_bytes)
+
+
 over = [
     (load.__name__, budget)
-    for load in [long_cells, long_cells_and_trails]
+    for load in [long_cells, long_cells_and_trails, long_cells_and_mentions]
     for budget, lanes in CASES
     if not fits(load, budget, budget * MB // 256 // lanes, 1800 * MB)
 ]

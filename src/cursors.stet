@@ -48,14 +48,16 @@ fn Cursor.size_in_memory(self, piles: [Pile], bucket: Size) -> (Size, Size)? {
   (bytes, count)
 }
 
-// Makes room for the largest bucket at once, since a list leaves its old memory behind each time
-// that it grows. Returns how many bytes that bucket has.
-pub fn Cursor.prepare_for(edit self, piles: [Pile]) -> Size {
+// Makes room at once for the largest bucket of either kind, since a list leaves its old memory
+// behind each time that it grows. Returns how many bytes that bucket has.
+pub fn Cursor.prepare_for(edit self, payments: [Pile], mentions: [Pile]) -> Size {
   var most_bytes = 0, most_records = 0
-  for bucket in 0..piles[0].chains.size {
-    (bytes, count) = @size_in_memory(piles, bucket)
-      else (@limits.batch_bytes, @limits.batch_bytes / batch.bytes_per_entry / 2)
-    (most_bytes, most_records) = (max(most_bytes, bytes), max(most_records, count))
+  for bucket in 0..payments[0].chains.size {
+    for piles in [payments, mentions] {
+      (bytes, count) = @size_in_memory(piles, bucket)
+        else (@limits.batch_bytes, @limits.batch_bytes / batch.bytes_per_entry)
+      (most_bytes, most_records) = (max(most_bytes, bytes), max(most_records, count))
+    }
   }
 
   @batch = Batch.with_room(most_bytes + link_size, most_records)

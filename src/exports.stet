@@ -6,6 +6,7 @@ import ./budget
 import ./buffer { Buffer }
 import ./ledger { Ledger }
 import ./lines { Layout, Rejection }
+import ./mentions
 import ./payment { Payment, Side }
 import ./pieces { LineTooLong, Lines, Range }
 import ./piles { Dealer, Pile, Writer }
@@ -13,6 +14,7 @@ import ./records { Fields }
 import ./results { Results }
 import ./rows { Rows }
 import ./scratch
+import ./spools { Spool }
 import ./turns { Turns }
 import ./usual { QuickReader }
 
@@ -114,11 +116,20 @@ pub inline fn Numbering.line_at(self, place: Size) -> Size {
 }
 
 // An export's payments. Those with no reference can't match by it, and are leftovers from the
-// start.
-pub data Dealt { by_reference: List<Pile>, by_amount: List<Pile>, numbering: Numbering }
+// start. The mentions are in the buckets by reference.
+pub data Dealt {
+  by_reference: List<Pile>,
+  by_amount: List<Pile>,
+  mentions: List<Pile>,
+  numbering: Numbering,
+}
 
 pub fn Dealt.piles(self, order: records.Order) -> [Pile] {
   if order == :by_reference { @by_reference } else { @by_amount }
+}
+
+pub fn Dealt.has_mentions(self, bucket: Size) -> Bool {
+  @mentions.any(pile => pile.chains[bucket].count > 0)
 }
 
 const max_sections = 256
@@ -127,7 +138,13 @@ const max_sections = 256
 // rejected.
 data Section { number: Size, lane: Size, lines: Size, rejected: Range, is_cut_short: Bool }
 
-data LaneReport { by_reference: Pile, by_amount: Pile, sections: List<Section>, longest_line: Size }
+data LaneReport {
+  by_reference: Pile,
+  by_amount: Pile,
+  mentions: Pile,
+  sections: List<Section>,
+  longest_line: Size,
+}
 
 // Deals the payments to `files`, which has one for each lane. Writes the rejected lines to
 // `results`, and counts all the lines as input.
@@ -140,7 +157,7 @@ pub fn Export.deal(self, plan: Plan, files: [io.File], results: Results) -> Deal
   rejected = files.map(_ => scratch.create(results.folder))
   reports = with Turns = turns.Queue.new(@size().ceil_div(1 << section_bits)) {
     cores.map(List.filled_by(files.size, lane => lane), lane => {
-      @read_sections(section_bits, plan, lane, files[lane], rejected[lane])
+      @read_sections(section_bits, plan, lane, files[lane], rejected[lane], results.folder)
     })
   }
 
@@ -171,6 +188,7 @@ pub fn Export.deal(self, plan: Plan, files: [io.File], results: Results) -> Deal
   Dealt {
     by_reference: reports.map(report => report.by_reference),
     by_amount: reports.map(report => report.by_amount),
+    mentions: reports.map(report => report.mentions),
     numbering: Numbering { section_bits, first_lines },
   }
 }
@@ -214,10 +232,11 @@ fn Export.read_sections(
   lane: Size,
   file: io.File,
   rejected: io.File,
+  folder: io.Folder,
 ) -> LaneReport {
   var writer = Writer.new(file, @limits.piece_bytes)
   var piece = Buffer.new(@limits.piece_bytes + usual.reach)
-  var parsed = Parsed.new(@layout)
+  var parsed = Parsed.new(@layout, Spool.new(folder, @limits.piece_bytes))
   var by_reference = plan.by_reference.dealer(), by_amount = plan.by_amount.dealer()
   var sections = List<Section>(), rejected_bytes = 0
   while Turns.draw() is some(number) {
@@ -234,6 +253,7 @@ fn Export.read_sections(
         at = parsed.add_lines(piece, at, @side, @layout)
         by_reference.deal(edit parsed.by_reference, edit writer)
         by_amount.deal(edit parsed.by_amount, edit writer)
+        parsed.mentions.make_room()
         text = parsed.rows.text(:rejected)
         if not text.is_empty() { rejected.write_at(rejected_bytes, text) }
         rejected_bytes += text.size
@@ -253,9 +273,17 @@ fn Export.read_sections(
     })
   }
 
+  // The mentions have waited for this dealer, since there's no room for another.
+  payments = by_reference.finish(lane, edit writer)
+  while not parsed.mentions.is_empty() {
+    parsed.mentions.load_oldest()
+    by_reference.deal(edit parsed.mentions.records, edit writer)
+  }
+
   report = LaneReport {
-    by_reference: by_reference.finish(lane, edit writer),
+    by_reference: payments,
     by_amount: by_amount.finish(lane, edit writer),
+    mentions: by_reference.finish(lane, edit writer),
     sections,
     longest_line: parsed.longest_line,
   }
@@ -270,17 +298,19 @@ data Parsed {
   quick: QuickReader,
   by_reference: Buffer,
   by_amount: Buffer,
+  mentions: Spool,
   rows: Rows,
   first_place: Size = 0,
   place: Size = 0,
   longest_line: Size = 0,
 }
 
-fn Parsed.new(layout: Layout) -> Parsed {
+fn Parsed.new(layout: Layout, take spool: Spool) -> Parsed {
   Parsed {
     quick: QuickReader.new(layout),
     by_reference: Buffer.new(),
     by_amount: Buffer.new(),
+    mentions: spool,
     rows: Rows.new(),
   }
 }
@@ -330,6 +360,9 @@ simd fn Parsed.add_unusual(
   @add_payment(Fields.of(layout.read(line, place)), side) catch Rejection(rejection) {
     @rows.postings.count_input(side, rejection.money)
     @rows.add_rejected(side, place - @first_place, line, rejection)
+    if mentions.can_match(rejection.reference) {
+      mentions.encode(rejection.reference, place, edit @mentions.records)
+    }
   }
 
   bytes.size - rest.size

@@ -37,8 +37,9 @@ pub type Reason =
   | no_merchant
   | nul_byte
 
-// If a rejected line's money could be read, it still counts toward its currency's totals.
-pub data Rejection { reason: Reason, money: Money? = none }
+// If a rejected line's money could be read, it still counts toward its currency's totals. Its
+// reference is empty unless its cells could be told apart.
+pub data Rejection { reason: Reason, money: Money? = none, reference: List<u8> = [] }
 
 const ends_plain_cell = ascii_set(",\"")
 
@@ -133,13 +134,13 @@ pub fn Layout.read(self, line: [u8], number: Size) -> Payment fails Rejection {
   }
 
   if at <= line.size { fail Rejection { reason: :wrong_cell_count } }
-  currency = parse_currency(currency_text) else fail Rejection { reason: :bad_currency }
-  cents = parse_cents(amount_text) else fail Rejection { reason: :bad_amount }
+  currency = parse_currency(currency_text) else fail Rejection { reason: :bad_currency, reference }
+  cents = parse_cents(amount_text) else fail Rejection { reason: :bad_amount, reference }
   money = Money { currency, cents }
-  moment = time.parse(time_text) else fail Rejection { reason: :bad_time, money }
+  moment = time.parse(time_text) else fail Rejection { reason: :bad_time, money, reference }
   micros = Micros.of(moment.micros()) else panic("a parsed time is in the years 0 to 9999")
-  if merchant.is_empty() { fail Rejection { reason: :no_merchant, money } }
-  if reference.has(0) or merchant.has(0) { fail Rejection { reason: :nul_byte, money } }
+  if merchant.is_empty() { fail Rejection { reason: :no_merchant, money, reference } }
+  if reference.has(0) or merchant.has(0) { fail Rejection { reason: :nul_byte, money, reference } }
   Payment { line: number, reference, merchant, money, time: micros, time_text }
 }
 

@@ -32,7 +32,7 @@ test "a file whose lines end with CR isn't taken for an empty one" {
   ) fails BadHeader.bare_cr
 }
 
-test "a line that isn't a payment is rejected, with its money if that can be read" {
+test "a line that isn't a payment is rejected, with its money and reference if those can be read" {
   dollar = Money { currency: currency_of("USD"), cents: 100 }
   cases: List<(Text, Rejection)> = [
     ("", Rejection { reason: :blank_line }),
@@ -41,14 +41,20 @@ test "a line that isn't a payment is rejected, with its money if that can be rea
     ("r,\"m\"m,USD,1,{noon}", Rejection { reason: :bad_quotes }),
     ("r,m,USD,1", Rejection { reason: :wrong_cell_count }),
     ("r,m,USD,1,{noon},", Rejection { reason: :wrong_cell_count }),
-    ("r,m,US,1,{noon}", Rejection { reason: :bad_currency }),
-    ("r,m,U$D,1,{noon}", Rejection { reason: :bad_currency }),
-    ("r,m,USD,1.005,{noon}", Rejection { reason: :bad_amount }),
-    ("r,m,USD,1,2027-02-30T12:00:00Z", Rejection { reason: :bad_time, money: dollar }),
-    ("r,m,USD,1,2027-01-05T12:00:00", Rejection { reason: :bad_time, money: dollar }),
-    ("r,,USD,1,{noon}", Rejection { reason: :no_merchant, money: dollar }),
-    ("r\0,m,USD,1,{noon}", Rejection { reason: :nul_byte, money: dollar }),
-    ("r,m\0,USD,1,{noon}", Rejection { reason: :nul_byte, money: dollar }),
+    ("r,m,US,1,{noon}", Rejection { reason: :bad_currency, reference: "r" }),
+    ("r,m,U$D,1,{noon}", Rejection { reason: :bad_currency, reference: "r" }),
+    ("r,m,USD,1.005,{noon}", Rejection { reason: :bad_amount, reference: "r" }),
+    (
+      "r,m,USD,1,2027-02-30T12:00:00Z",
+      Rejection { reason: :bad_time, money: dollar, reference: "r" },
+    ),
+    (
+      "r,m,USD,1,2027-01-05T12:00:00",
+      Rejection { reason: :bad_time, money: dollar, reference: "r" },
+    ),
+    ("r,,USD,1,{noon}", Rejection { reason: :no_merchant, money: dollar, reference: "r" }),
+    ("r\0,m,USD,1,{noon}", Rejection { reason: :nul_byte, money: dollar, reference: "r\0" }),
+    ("r,m\0,USD,1,{noon}", Rejection { reason: :nul_byte, money: dollar, reference: "r" }),
   ]
   for (line, expected) in cases {
     _ = usual_layout().read(line, 2) catch Rejection(rejection) {

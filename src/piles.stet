@@ -133,8 +133,8 @@ fn Filling.flush(edit self, edit chain: Chain, edit writer: Writer) {
   (@size, @count) = (0, 0)
 }
 
-// The pile can be read once the writer has finished too.
+// The pile can be read once the writer has finished too. The dealer then starts on another.
 pub fn Dealer.finish(edit self, lane: Size, edit writer: Writer) -> Pile {
   for bucket, edit filling in @fillings { filling.flush(edit @chains[bucket], edit writer) }
-  Pile { lane, chains: @chains.take() }
+  Pile { lane, chains: replace(edit @chains, List.filled(@fillings.size, Chain {})) }
 }

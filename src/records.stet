@@ -304,6 +304,13 @@ pub inline fn Record.place(self) -> Size {
 
 pub inline fn Record.needs_quotes(self) -> Bool { @place_and_flags() & needs_quotes_flag != 0 }
 
+// Sets `is_reference_in_other_file` in the record whose header is at offset `at`.
+pub fn flag_in_other_file(edit records: Buffer, at: Size) {
+  record = Record.at(records, at)
+  flags_at = block.span_at(records.bytes, at).0 + record.time_at() + 8 + record.place_size - 1
+  records.bytes[flags_at] |= in_other_file_flag
+}
+
 pub inline fn Record.money(self) -> Money {
   claim result.currency == currency_at(@string(), @names_size)
     and result.cents == cents_of(@string())

@@ -57,6 +57,20 @@ test "a record reads back" (sample: Sample, flag: Bool, order: Order) {
   expect Record.at(record, 0).fields(order).payment() == sample.payment(flag)
 }
 
+test "flagging a record changes nothing else" (
+  first: Sample,
+  second: Sample,
+  flag: Bool,
+  order: Order,
+) {
+  var both = encoded(first.payment(), order)
+  at = both.size
+  both.add(encoded(second.payment(flag), order).filled())
+  flag_in_other_file(edit both, at)
+  expect both.filled()
+    == encoded(first.payment(), order).filled() + encoded(second.payment(true), order).filled()
+}
+
 test "records sort by key, then time, then line" (a: Sample, other: Sample, order: Order) {
   b = each(
     other,

@@ -11,12 +11,14 @@ import ./cursors { Cursor }
 import ./exports { Dealt, Export }
 import ./fees { Fee }
 import ./ledger { Ledger }
+import ./mentions
 import ./outbox { Outbox }
 import ./piles { Pile, Writer }
 import ./records { Order }
 import ./results { Results, TooManyRejected }
 import ./rows
 import ./scratch
+import ./spools { Spool }
 import ./totals { Totals }
 import ./trails { Trail }
 import ./turns { Turns }
@@ -37,7 +39,7 @@ pub fn reconcile(job: Job) -> Totals {
   // which.
   claim never uses rows.Rows.add_exact except [Walk.add_exact]
   claim never uses Walk.add_exact except [Walk.take_step, Walk.take_plain_pairs]
-  claim never uses Cursor.advance except [Walk.take_step, Walk.take_plain_pairs]
+  claim never uses Cursor.advance except [Walk.take_step, Walk.take_plain_pairs, mentions.flag]
   claim never uses rows.Rows.add_probable except [Walk.take_step]
   claim never uses rows.Rows.add_ambiguous except [Walk.take_step, Trail.hand_on]
   claim never uses rows.Rows.add_explained except [Trail.hand_on]
@@ -117,7 +119,7 @@ fn run_rounds(take gateway: Export, take settlement: Export, job: Job, drafts: R
 
   // The later rounds are given nothing but leftovers, so they can't override an exact match.
   for side, edit dealt in run.sides {
-    dealt.by_reference = []
+    (dealt.by_reference, dealt.mentions) = ([], [])
     for piles in leftovers { dealt.by_amount.push(piles[side]) }
   }
 
@@ -137,9 +139,14 @@ fn check_rejected(gateway: Int, settlement: Int, max_rejected: Int?) {
 fn Run.start_lane(self, order: Order) -> (Walk, Outbox) {
   (folder, limits) = (@drafts.folder, @job.budget.sorting)
   var cursors = [Cursor.new(folder, limits), Cursor.new(folder, limits)], most_bytes = 0
-  for side, edit cursor in cursors { most_bytes += cursor.prepare_for(@sides[side].piles(order)) }
+  for side, edit cursor in cursors {
+    most_bytes += cursor.prepare_for(@sides[side].piles(order), @sides[side].mentions)
+  }
+
   trail = Trail.new(@job.fee, folder, limits.buffer_bytes)
-  walk = Walk.new(cursors, [@sides[0].numbering, @sides[1].numbering], @job.window, trail)
+  leftovers = [Spool.new(folder, limits.buffer_bytes), Spool.new(folder, limits.buffer_bytes)]
+  numberings = [@sides[0].numbering, @sides[1].numbering]
+  walk = Walk.new(cursors, numberings, @job.window, trail, leftovers)
 
   // An exact match's row is usually a little shorter than its two records.
   exact_bytes = if order == :by_reference { most_bytes } else { 0 }
@@ -180,8 +187,11 @@ fn Run.take_steps(self, edit walk: Walk, round: Round, bucket: Size, edit outbox
   }
 }
 
-// Takes buckets through the first round and the trails, and returns each side's leftovers.
+// Takes buckets through the first round and the trails, and returns each side's leftovers. If the
+// other side has mentions in a bucket, they're held until the walk can spare a cursor for those.
 fn Run.match_by_reference(self, lane: Size) -> [Pile; 2] {
+  claim before mentions.flag { last Walk.is_finished returned true }
+
   var (walk, outbox) = @start_lane(:by_reference)
   var writer = Writer.new(@files[lane], @job.budget.reading.piece_bytes)
   var dealers = [@plan.by_amount.dealer(), @plan.by_amount.dealer()]
@@ -189,10 +199,28 @@ fn Run.match_by_reference(self, lane: Size) -> [Pile; 2] {
     @load(edit walk, :by_reference, bucket, edit outbox)
     while not walk.is_finished() {
       @take_steps(edit walk, :same_reference, bucket, edit outbox)
-      for side, edit dealer in dealers { dealer.deal(edit walk.leftovers[side], edit writer) }
+      for side, edit left in walk.leftovers {
+        if @sides[1 - side].has_mentions(bucket) {
+          left.make_room()
+        } else {
+          dealers[side].deal(edit left.records, edit writer)
+        }
+      }
     }
 
     outbox.end_bucket(replace(edit walk.groups, 0))
+    for side, edit left in walk.leftovers {
+      if left.is_empty() { continue }
+      edit cursor = walk.cursors[1 - side]
+      depth = @plan.by_reference.splitters.shared_bytes(bucket)
+      cursor.load(@files, @sides[1 - side].mentions, bucket, depth)
+      while not left.is_empty() {
+        left.load_oldest()
+        mentions.flag(edit left.records, edit cursor)
+        dealers[side].deal(edit left.records, edit writer)
+        outbox.check_turn()
+      }
+    }
   }
 
   leftovers = [dealers[0].finish(lane, edit writer), dealers[1].finish(lane, edit writer)]

@@ -76,8 +76,10 @@ pub simd fn Trail.hand_on(
   numberings: [Numbering; 2],
   edit groups: Int,
   edit rows: Rows,
-  edit leftovers: [Buffer; 2],
+  edit leftovers: [Spool; 2],
 ) -> Size {
+  from constants
+
   // Every block goes where the rule says, by all the lines that were added.
   claim @is_closed and identical(@balance, old @balance)
   claim before Rows.add_explained(_, cents, _, _) {
@@ -105,7 +107,7 @@ pub simd fn Trail.hand_on(
 
   (held, numbering) = (@spools[Int(side)].records, numberings[Int(side)])
   match verdict {
-    :no_trail => leftovers[Int(side)].add(held.filled())
+    :no_trail => leftovers[Int(side)].records.add(held.filled())
     :explained => each_line(held, numbering, line => rows.add_explained(difference, side, line))
     :amounts_differ => {
       each_line(held, numbering, line => rows.add_ambiguous(groups, :amounts_differ, side, line))

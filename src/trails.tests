@@ -19,9 +19,9 @@ fn Trail.add_line(edit self, side: Side, reference: Str) {
   })
 }
 
-fn Trail.drop_block(edit self) {
+fn Trail.drop_block(edit self, folder: io.Folder) {
   numbering = Numbering { section_bits: 8, first_lines: [2] }
-  var groups = 0, rows = Rows.new(), leftovers = [Buffer.new(), Buffer.new()]
+  var groups = 0, rows = Rows.new(), leftovers = [Spool.new(folder, 1000), Spool.new(folder, 1000)]
   _ = @hand_on([numbering, numbering], edit groups, edit rows, edit leftovers)
 }
 
@@ -41,8 +41,8 @@ test "once it's being handed on it takes none, and afterward only those of a lat
   folder = io.Folder.open_to_edit(".")
   var trail = trail_of_b(folder)
   reference = each("a", "b", "bb")
-  trail.drop_block()
+  trail.drop_block(folder)
   expect not trail.can_take(names_with(reference))
-  trail.drop_block()
+  trail.drop_block(folder)
   expect trail.can_take(names_with(reference)) == (reference == "bb")
 }

@@ -2,13 +2,13 @@
 part proofs/walk
 
 import ./block
-import ./buffer { Buffer }
 import ./cursors { Cursor }
 import ./exports { Numbering }
 import ./pairing { Files, Spot, Step, View }
 import ./payment { Side }
 import ./records { Record }
 import ./rows { Line, Rows }
+import ./spools { Spool }
 import ./trails { Trail }
 
 // Each round gets only what the one before left alone. Trails are found as the first one goes.
@@ -41,7 +41,7 @@ pub data Walk {
   numberings: [Numbering; 2],
   window: Duration,
   trail: Trail,
-  leftovers: [Buffer; 2],
+  leftovers: [Spool; 2],
   groups: Int = 0,
 }
 
@@ -50,8 +50,9 @@ pub fn Walk.new(
   take numberings: [Numbering; 2],
   window: Duration,
   take trail: Trail,
+  take leftovers: [Spool; 2],
 ) -> Walk {
-  Walk { cursors, numberings, window, trail, leftovers: [Buffer.new(), Buffer.new()] }
+  Walk { cursors, numberings, window, trail, leftovers }
 }
 
 inline fn Walk.cursor(self, side: Side) -> edit Cursor { @cursors[Int(side)] }

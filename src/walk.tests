@@ -2,6 +2,7 @@ import file_changes
 import io
 import system { FakeDisk }
 import ./batch { Batch }
+import ./buffer { Buffer }
 import ./fees { Fee }
 import ./payment { Money, Payment, currency_of }
 import ./piles { Dealer, Writer }
@@ -38,7 +39,8 @@ fn first_round(gateway: [(Str, Int)], settlement: [(Str, Int)]) -> List<Text> {
   folder = io.Folder.open_to_edit(".")
   cursors = [sorted_by_reference(gateway, folder), sorted_by_reference(settlement, folder)]
   trail = Trail.new(Fee {}, folder, each(1, 1000))
-  var walk = Walk.new(cursors, [numbering, numbering], 0s, trail), rows = Rows.new()
+  leftovers = [Spool.new(folder, 1000), Spool.new(folder, 1000)]
+  var walk = Walk.new(cursors, [numbering, numbering], 0s, trail, leftovers), rows = Rows.new()
   size = each(1, 1000)
   while not walk.is_finished() { walk.take_steps(:same_reference, size, edit rows) }
 
@@ -46,7 +48,7 @@ fn first_round(gateway: [(Str, Int)], settlement: [(Str, Int)]) -> List<Text> {
   var found = text.lines().map(row => row.utf8_lossy())
   for side in Side.all {
     var left = Batch.new()
-    left.add(walk.leftovers[Int(side)].filled())
+    left.add(walk.leftovers[Int(side)].records.filled())
     left.keep_order()
     for position in 0..left.count() {
       payment = Record.at(left.records, left.start(position)).fields(:by_amount)

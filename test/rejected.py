@@ -29,6 +29,10 @@ assert unlimited[0] == 1 and len(names) == 8, unlimited
 with open("unlimited/rejected.csv") as file:
     assert sum(1 for _ in file) == 1 + REJECTED
 
+# Every payment's settlement is on a rejected line.
+with open("unlimited/missing.csv") as file:
+    assert sum(row.endswith(",yes\n") for row in file) == LINES - LINES // EVERY
+
 for memory in ["32M", "1G"]:
     assert run("out", "-m", memory, "--max-rejected", str(REJECTED)) == unlimited
     assert filecmp.cmpfiles("out", "unlimited", names, shallow=False)[0] == names
