@@ -153,6 +153,22 @@ test "an export is never overwritten" with scenarios {
   })
 }
 
+test "one file isn't both exports, under any names, and nothing is created" with scenarios {
+  with_samples(() => {
+    write_file("exports/g", gateway_sample)
+    expect_refused(each("g g -o out", "exports/g ./exports/../exports/g -o out"), "same file")
+    main_host().edit_disk(disk => { expect not disk.folders.has("out") })
+  })
+}
+
+test "two files with the same bytes are compared" with scenarios {
+  with_samples(() => {
+    for name in ["g", "s"] { write_file(name, export_of(["a 10.00", "b 20.00"], paid_at)) }
+    ended = run_command("g s -o out")
+    expect ended.exit_code == 0 and counts_in(ended.stdout) == "exact 2 2"
+  })
+}
+
 test "two runs into one folder never mix their results" with scenarios {
   with_samples(() => check_concurrent("g s -o out", "s g -o out", busy: ["another run is writing"]))
 }
