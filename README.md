@@ -22,7 +22,8 @@ with 1 if some aren't, and with 2 if the run failed or was over `--max-rejected`
 
 ## The exports
 Each is a CSV file or a pipe, with one payment on each line. Its header names these columns, in any
-order and among any others.
+order and among any others. One file or pipe can't be both, under any names or links: that exits with
+2, and changes nothing.
 
 | Column | Holds |
 |-|-|

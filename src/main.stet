@@ -64,6 +64,10 @@ fn job_of(options: Options) -> Job {
     budget: Budget.of(bytes, cores.count()),
   }
 
+  if io.is_same_file(job.gateway, job.settlement) {
+    fail cli.invalid("reconcile", "the gateway and settlement exports are the same file")
+  }
+
   if results.would_overwrite(job.folder, job.gateway)
       or results.would_overwrite(job.folder, job.settlement) {
     fail cli.invalid("reconcile", "the results in --out would replace one of the exports")

@@ -83,12 +83,12 @@ const header = "reference,merchant,currency,amount,time\n"
 
 test "it exits with 0 only if every line is exact or explained" with scenarios {
   with_samples(() => {
-    write_file("none", header)
-    write_file("one", "{header}r,m,USD,1,2027-01-04T09:00:00Z\n")
+    for name in ["none", "none2"] { write_file(name, header) }
+    for name in ["one", "one2"] { write_file(name, "{header}r,m,USD,1,2027-01-04T09:00:00Z\n") }
     write_file("less", "{header}r,m,USD,0.99,2027-01-04T09:00:00Z\n")
     write_file("junk", "{header}junk\n")
-    expect run_command("none none -o out").exit_code == 0
-    expect run_command("one one -o out").exit_code == 0
+    expect run_command("none none2 -o out").exit_code == 0
+    expect run_command("one one2 -o out").exit_code == 0
     expect run_command("one less -o out --fee 0.01").exit_code == 0
     expect run_command("one less -o out").exit_code == 1
     expect run_command("none one -o out").exit_code == 1
