@@ -337,6 +337,16 @@ test "a sync that fails while rows are still being made fails the run" {
   expect io.list_names("out").is_empty()
 }
 
+test "the rows go on being made if the disk once fails to give a draft's size" {
+  _ = save("out", results => {
+    Disk.size.answer_next(:failed(:other))
+    expect tasks.sleep(1s) == :woke
+    reject_line(results, 2)
+  })
+
+  expect io.read_text("out/rejected.csv") == "file,line,reason,text\ngateway,2,blank_line,\n"
+}
+
 test "ambiguous rows are renumbered whole, wherever a piece of them ends" {
   filler = "x".repeat(renumbered_bytes - each(0..12))
   _ = save("out", results => {

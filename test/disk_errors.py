@@ -1,0 +1,41 @@
+#!/usr/bin/env python3
+"""Has strace fail calls on an unfinished result, while the cores are at work. The run has to finish
+with the right results, or else report that error and that file, and leave the earlier results."""
+import filecmp
+import os
+import shutil
+import subprocess
+import sys
+
+if not shutil.which("strace") or subprocess.run(["strace", "-o", os.devnull, "true"]).returncode:
+    with open(os.environ["SKIP_FILE"], "w") as file:
+        file.write("it needs strace")
+    sys.exit()
+
+for name in ["g.csv", "s.csv"]:
+    with open(name, "w") as file:
+        file.write("reference,merchant,currency,amount,time\n")
+        for index in range(1_000_000):
+            file.write(f"{'N/A' if index % 2 else f'p{index}'},m,USD,{index},2027-01-04T09:00:00Z\n")
+
+
+def run(folder, *tracer):
+    command = [*tracer, os.environ["PROGRAM"], "g.csv", "s.csv", "--out", folder]
+    ended = subprocess.run(command, capture_output=True, text=True, timeout=120)
+
+    # After a failed sync, the runtime adds a note of its own.
+    lines = [line for line in ended.stderr.splitlines() if not line.startswith("A file failed to close")]
+    return ended.returncode, ended.stdout, lines
+
+
+finished = run("right")
+assert finished[0] == 0 and run("out") == finished, finished
+reported = (2, "", ['reconcile: "out/exact.csv.partial": the system reported an error'])
+names = os.listdir("right")
+
+faults = [("newfstatat", count) for count in [10, 20, 40, 60, 80]] + [("pwrite64", 5), ("fsync", 1)]
+for call, count in faults:
+    tracer = ["strace", "-f", "-o", os.devnull, "-P", os.path.abspath("out/exact.csv.partial")]
+    ended = run("out", *tracer, "-e", f"inject={call}:error=EIO:when={count}")
+    assert ended == reported or (call == "newfstatat" and ended == finished), (call, count, ended)
+    assert filecmp.cmpfiles("out", "right", names, shallow=False)[0] == names
