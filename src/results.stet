@@ -177,8 +177,12 @@ const min_sync_bytes = 1 << 20
 // Keeps the disk busy while the rows are made, so that the last sync has little left to do. It runs
 // until it's canceled, but only when the task that makes the rows waits or yields.
 fn Results.keep_syncing(self) {
+  // If it ended for any other reason, that would cancel the rows, and the run would blame whatever
+  // they were waiting for.
+  claim last pause returned false
+
   var synced = @drafts.map(_ => 0)
-  while tasks.sleep(5ms) == :woke {
+  while pause() {
     for index, draft in @drafts {
       size = draft.size() catch _ { return }
       if size < synced[index] + min_sync_bytes { continue }
@@ -189,6 +193,9 @@ fn Results.keep_syncing(self) {
     }
   }
 }
+
+// Returns false if the task is canceled.
+fn pause() -> Bool { tasks.sleep(5ms) == :woke }
 
 // Call this every so often while making rows.
 pub fn Results.let_sync_begin(self) { _ = tasks.yield_now() }

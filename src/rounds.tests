@@ -569,6 +569,31 @@ test "nor does a power cut" {
   if change == 0 or change == last_change { expect has_succeeded == (change > 0) }
 }
 
+// This is more than the calls that a run on the samples makes, as the test checks.
+const last_call = 600
+
+test "whichever call the disk fails, the run is right, or reports that error and its file" {
+  set_time_limit(120s)
+  io.save("g", gateway_sample)
+  io.save("s", settlement_sample)
+  job = job_with_limit(none, tiny)
+  _ = reconcile(job)
+  expected = saved_files()
+  io.remove("out/exact.csv")
+
+  call = each(0..=last_call)
+  Fs.failing_calls = [call]
+  _ = reconcile(job) catch failure {
+    expect failure is io.Error(error)
+      and error.reason == :other
+      and error.path.cut('/').0 is "g" | "s" | "out"
+    expect call < last_call
+    return
+  }
+
+  expect saved_files() == expected and (call < last_call or not Fs.failing_calls.is_empty())
+}
+
 // Runs a job that's over its limit on another's results, after `arrange_fault`. Whatever has
 // happened, the folder has to hold the old run whole, or some of it without totals.csv, or just the
 // new rejected.csv. Returns whether the job reported its rejected lines, which needs the last.
