@@ -70,5 +70,7 @@
   read a result, or give a file its group, may narrow its permissions, but never widens them.
 - A run that's killed, or can't open any more files, may leave empty files named tmp-…, which stay.
   After a power cut they may not be empty.
+- A disk's error is reported with the file that had it, or with the folder for a scratch file. The run
+  may go on after one that can't affect its results.
 - The summary is printed after the results are in place. If that fails, they stay, and the run exits
   with 2, or with 141 for a closed pipe. A failed check of the program's own work exits with 101.

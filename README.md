@@ -177,7 +177,8 @@ that was never read, or a row that was lost on the way to its file. A run that s
 
 Whole runs are compared with a slow model, and byte for byte with the plain version in
 src/plain.tests. They're also tried with a failing disk or a power cut at each write. test/pipes.py
-compares runs on pipes with runs on files.
+compares runs on pipes with runs on files. Other scripts there move a run's folder, give one file as
+both exports, and fail a real run's system calls.
 
 **The memory budget is only tested,** and nothing enforces it during a run. It's proved that the
 cores' shares fit in a third of it, but not that the cores keep to them. test/memory.py,

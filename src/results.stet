@@ -184,7 +184,7 @@ fn Results.keep_syncing(self) {
   var synced = @drafts.map(_ => 0)
   while pause() {
     for index, draft in @drafts {
-      size = draft.size() catch _ { return }
+      size = draft.size() catch _ { continue }  // That only puts off its sync.
       if size < synced[index] + min_sync_bytes { continue }
       synced[index] = size
 
