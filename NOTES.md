@@ -1,16 +1,14 @@
 # Notes
 
 ## Open questions
-- Should a run that stops over `--max-rejected` keep an earlier run's other results? The ticket doesn't
-  say. For now it removes them, as any run replaces them, so that they can't be taken for its own.
-  totals.csv has to go either way, by rule 7.
+None.
 
 ## Rules that must always hold
 1. In a run that finishes, every line of both files, apart from the headers, lands in exactly one result.
 2. In such a run, each currency's seven results add back to its input, to the cent.
 3. A looser round never overrides an exact match, and no fee changes one.
-4. A payment with two equally good partners is marked ambiguous, and never guessed at. A partner
-   that's matched with a closer payment no longer counts toward a tie.
+4. A payment with two equally good partners is marked ambiguous, and never guessed at. Round 3 is judged
+   once, among all its leftovers. A partner that it takes stops counting only in round 4.
 5. A match is only exact or probable if the merchant, currency and amount agree, and no payment is
    called missing while a leftover that's within the window and in no trail could still be its partner.
 6. A run stays within its memory budget however long a trail is, and the budget never changes the

@@ -46,11 +46,12 @@ different files, have the same merchant, currency and amount, and are at most th
    its allowance. Otherwise they're **differing** if each file has just one, or else **ambiguous**.
 3. **Closest in time.** The other leftovers are sorted by merchant, currency, amount and time. Two
    partners are a **probable** match if each is closer to the other than to any other partner. A tie
-   matches nothing, and gaps that differ by a microsecond or less are a tie. A partner that's matched
-   with a closer payment no longer counts toward a tie.
-4. **Only one left.** Two payments with no partner left but each other are a **probable** match too.
-   Any others that have partners left are **ambiguous**, in one group with those partners and theirs.
-   A payment with no partner left is **missing** from the other file.
+   matches nothing, and gaps that differ by a microsecond or less are a tie. This round is judged once,
+   among all its leftovers, so a partner counts toward a tie even if it's matched with a closer payment.
+4. **Only one left.** Only now do the partners that round 3 took stop counting. Two payments with no
+   partner left but each other are a **probable** match too. Any others that have partners left are
+   **ambiguous**, in one group with those partners and theirs. A payment with no partner left is
+   **missing** from the other file.
 
 ## The fee
 `--fee` is the most that may be kept from each gateway line: `2.9%+0.30`, `2.9%` or `0.30`. The

@@ -106,6 +106,16 @@ test "a tie is ambiguous even if the times have nanoseconds" with scenarios {
   })
 }
 
+test "a partner that round 3 takes still makes a tie in that round" with scenarios {
+  with_samples(() => {
+    start = ",Acme,USD,5.00,2027-01-04T"
+    write_file("g", "{header}{start}12:10:00Z\n{start}12:21:00Z\n")
+    write_file("s", "{header}{start}12:00:00Z\n{start}12:20:00Z\n{start}20:00:00Z\n")
+    ended = run_command("g s --out out")
+    expect ended.exit_code == 1 and counts_in(ended.stdout) == "probable 1 1, ambiguous 1 2"
+  })
+}
+
 fn expect_refused(arguments: Str, message: Str) {
   ended = run_command(arguments)
   expect ended.exit_code == 2 and ended.stdout == ""
