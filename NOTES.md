@@ -1,8 +1,5 @@
 # Notes
 
-## Open questions
-None.
-
 ## Rules that must always hold
 1. In a run that finishes, every line of both files, apart from the headers, lands in exactly one result.
 2. In such a run, each currency's seven results add back to its input, to the cent.
@@ -11,19 +8,17 @@ None.
    once, among all its leftovers. A partner that it takes stops counting only in round 4.
 5. A match is only exact or probable if the merchant, currency and amount agree, and no payment is
    called missing while a leftover that's within the window and in no trail could still be its partner.
-6. A run stays within its memory budget however long a trail is, and the budget never changes the
-   results.
-7. A run that fails or is killed never leaves results that look complete and aren't.
+6. A run stays within its memory budget however long a trail is. The budget never changes a result, or
+   whether the run stops over `--max-rejected`.
+7. A folder with a totals.csv holds one whole run, so a run that fails or is killed never leaves results
+   that look complete and aren't. No run changes any folder but the one that it began in.
 8. A trail is explained exactly when its difference is from zero to its allowance, to the cent.
 9. A trail's lines are never parted, or matched with a stranger.
-10. A run stops over `--max-rejected N` exactly when more than N lines are rejected, whatever the memory
-    budget, and its rejected.csv then lists every one.
-11. A run that's within that limit has the same results and exit code as one without it.
-12. A folder with a totals.csv holds one whole run, and no run changes anything in a folder other than
-    the one that it began in.
-13. A result has the permissions that it last had, whatever became of the runs in between.
-14. `reference_in_other_file` is `yes` exactly when the other export has that reference, on a payment or
-    on a rejected line that counts, whatever the memory budget. A rejected line changes no match.
+10. A run stops over `--max-rejected N` exactly when more than N lines are rejected, and its
+    rejected.csv then lists every one. Otherwise the option changes no result or exit code.
+11. A result has the permissions that it last had, whatever became of the runs in between.
+12. `reference_in_other_file` is `yes` exactly when the other export has that reference, on a payment or
+    on a rejected line that counts. A rejected line changes no match.
 
 ## Other rules
 - A cent is a hundredth in every currency, so a dinar amount that uses its third decimal place is
