@@ -21,10 +21,6 @@
     on a rejected line that counts. A rejected line changes no match.
 
 ## Other rules
-- A cent is a hundredth in every currency, so a dinar amount that uses its third decimal place is
-  rejected, and never rounded.
-- A payment whose closest partner is closer still to another isn't given its second choice, unless
-  the two have no other partner left. If they do, they're all ambiguous.
 - Both parts of `--fee` need a digit on each side of any point, and may have leading zeros. The fixed
   part may end in extra zeros, as an amount may, but a fifth decimal of the percentage is refused even
   if it's 0.
@@ -34,14 +30,11 @@
   gateway rows first.
 - References and merchants are compared byte for byte, with their case and spaces. Currencies and the
   header's names ignore case.
-- Copies of a payment that only one file has are leftovers. Copies that are ambiguous by reference
-  aren't, so they're in no trail, and are nobody's partner in a later round.
 - The window includes its ends, and applies in both directions, to the times as cut to microseconds.
 - A time may also have a space for its T, or an offset such as +0100 or +01. A leap second counts as
   the second after it.
-- Lines end with LF or CR LF, and the header is line 1. A quoted cell can't span lines, so each line
-  of such a row is judged by itself. A blank line is rejected, and so is a NUL byte in a reference or
-  a merchant.
+- Lines end with LF or CR LF, and the header is line 1. A blank line is rejected, and so is a NUL byte
+  in a reference or a merchant.
 - An amount's cents have to fit in 64 bits, and so do those of the fee's fixed part. Totals,
   differences and allowances have no limit.
 - A rejected line counts toward its currency's totals if its cells, currency and amount could be read.
@@ -53,8 +46,7 @@
 - A run that can't read both exports to their ends, or can't write rejected.csv, reports that failure,
   even if it's also over `--max-rejected`.
 - Two pipes are read side by side, so one program can feed both, in any order.
-- Text and times are copied to the results as they were written. Nothing is escaped for a spreadsheet,
-  so import the files as text.
+- Text and times are copied to the results as they were written.
 - A run replaces the results in its folder. It refuses to start if that would replace an export, or if
   another run is using the folder. One that's killed leaves .partial files, which the next removes.
   One that fails or is killed as it replaces them may leave empty .permissions files, as one that stops

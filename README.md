@@ -39,7 +39,7 @@ different files, have the same merchant, currency and amount, and are at most th
 
 1. **Same reference.** Payments with the same reference, merchant, currency and amount are an
    **exact** match, whatever their times. If both files have the payment and either has it more than
-   once, all the copies are **ambiguous**.
+   once, all the copies are **ambiguous**. Copies that only one file has are left over.
 2. **Trails.** Leftovers with the same reference, merchant and currency are a *trail*, whatever their
    times, if both files have at least one and the reference isn't empty. Its *difference* is its
    gateway cents minus its settlement cents. All its lines are **explained** if that's from zero to
@@ -97,9 +97,25 @@ rejected.csv. That's often the explanation.
 totals.csv is written last, and the folder holds one whole run whenever it's there. A run stays in the
 folder that it began in, even if that's moved or a link to it is repointed.
 
-The scratch files are on the same disk, so allow about four times the exports' combined size, or five
-if most of the lines are in one trail, and about 60 bytes more for each rejected line. A pipe is copied
-there before it's read.
+## Limits
+- **A placeholder counts as a reference,** even if it's `N/A` or a space. Unrelated payments that share
+  one can be matched, or explained as a trail, however far apart they are.
+- **A repeated line counts twice in a trail.** A settlement of 50.00 that was exported twice explains a
+  payment of 100.00.
+- **An export that's cut short, or has only its header, passes for a whole one.** The payments that it
+  lacks are called missing, even with `--max-rejected 0`. If it ends partway through an amount in the
+  last column, the digits that are left are taken for the amount.
+- **Each line of a quoted cell that spans lines is judged by itself.** The real payment is rejected, and
+  a line of the cell that looks like a payment can match.
+- **Nothing is escaped for a spreadsheet,** which may run a reference such as `=1+1`. Import the results
+  as text.
+- **A cent is a hundredth in every currency.** So 100 yen is 10000 cents, and 1.234 dinars is rejected,
+  and never rounded.
+- **A run that fails can leave the last whole run's results,** with their totals.csv. Nothing in the
+  folder says that they're old, so check the exit code.
+- **The disk can need five times the exports' combined size,** even with no trails, and about 60 bytes
+  more for each rejected line. The scratch files go in the `--out` folder, and a pipe is copied there
+  before it's read.
 
 ## How it sorts
 A sample of both exports divides the references into ranges, called buckets. Every core parses a part
