@@ -81,6 +81,35 @@ test "--window sets how far apart a probable match may be" with scenarios {
 
 const header = "reference,merchant,currency,amount,time\n"
 
+test "the window includes its ends, whatever the times' offsets" with scenarios {
+  with_samples(() => {
+    write_file("g", export_of(["a 10.00", "b 20.00", "c 30.00"], "2027-01-04T12:00:00Z"))
+    write_file(
+      "s",
+      "{header}x,Acme,USD,10.00,2027-01-04T14:00:00+01:00\n"
+        + "y,Acme,USD,20.00,2027-01-04T11:00:00Z\n"
+        + "z,Acme,USD,30.00,2027-01-04T13:00:00.000001Z\n",
+    )
+    expect_counts("--window 1h", 1, "probable 2 2, missing 1 1")
+  })
+}
+
+test "the same payments match exactly, however each export spells them" with scenarios {
+  with_samples(() => {
+    write_file(
+      "g",
+      "\u{feff}Time,Note,AMOUNT,currency,Merchant,reference\r\n"
+        + `2027-01-04 09:00:00+0100,"x, ""y""",19.9,usd,"Birch, Ltd","a"`
+        + "\r\n2027-01-04T09:00:00Z,,250,EUR,Acme,b",
+    )
+    write_file(
+      "s",
+      "{header}a,\"Birch, Ltd\",USD,19.900,{settled_at}\nb,Acme,EUR,250.00,{settled_at}\n",
+    )
+    expect_counts("", 0, "exact 2 2")
+  })
+}
+
 test "it exits with 0 only if every line is exact or explained" with scenarios {
   with_samples(() => {
     for name in ["none", "none2"] { write_file(name, header) }
@@ -111,8 +140,28 @@ test "a partner that round 3 takes still makes a tie in that round" with scenari
     start = ",Acme,USD,5.00,2027-01-04T"
     write_file("g", "{header}{start}12:10:00Z\n{start}12:21:00Z\n")
     write_file("s", "{header}{start}12:00:00Z\n{start}12:20:00Z\n{start}20:00:00Z\n")
-    ended = run_command("g s --out out")
-    expect ended.exit_code == 1 and counts_in(ended.stdout) == "probable 1 1, ambiguous 1 2"
+    expect_counts("", 1, "probable 1 1, ambiguous 1 2")
+  })
+}
+
+test "round 4 pairs a tied payment once round 3 has taken its other partner" with scenarios {
+  with_samples(() => {
+    start = ",Acme,USD,5.00,2027-01-04T"
+    write_file("g", "{header}{start}12:10:00Z\n{start}12:21:00Z\n")
+    write_file("s", "{header}{start}12:00:00Z\n{start}12:20:00Z\n")
+    expect_counts("", 1, "probable 2 2")
+  })
+}
+
+test "gaps that differ by one microsecond tie, and by two don't" with scenarios {
+  with_samples(() => {
+    (five, six) = (",Acme,USD,5.00,2027-01-04T", ",Acme,USD,6.00,2027-01-04T")
+    write_file("g", "{header}{five}12:00:00Z\n{six}12:00:00Z\n")
+    write_file(
+      "s",
+      "{header}{five}11:59:59Z\n{five}12:00:01.000001Z\n{six}11:59:59Z\n{six}12:00:01.000002Z\n",
+    )
+    expect_counts("", 1, "probable 1 1, ambiguous 1 2, missing 0 1")
   })
 }
 
@@ -138,6 +187,19 @@ test "a run that can't be done says why, and exits with 2" with scenarios {
   })
 }
 
+test "a header that names a column twice, in any case, is refused" with scenarios {
+  with_samples(() => {
+    write_file(
+      "s",
+      "reference,merchant,currency,amount,time,Amount\na,Acme,USD,10.00,{settled_at},9.70\n",
+    )
+    expect_refused(
+      "g s --out out",
+      "the settlement file: the header has more than one amount column",
+    )
+  })
+}
+
 test "a fee that can't be read is refused before anything is created" with scenarios {
   fee = each(" 100.5%", " 1.00001%", " -1", " -1%", " +1", " 1%+", " 0.301", " 1+1%", "=", "")
   with_samples(() => {
@@ -160,6 +222,9 @@ test "an export is never overwritten" with scenarios {
     expect_refused("missing.csv s -o .", "would replace one of the exports")
     expect_refused("g missing.csv -o .", "would replace one of the exports")
     expect read_file("missing.csv") == gateway_sample.utf8_lossy()
+
+    write_file("out/missing.csv", gateway_sample)
+    expect_refused("out/missing.csv s --out out", "would replace one of the exports")
   })
 }
 
@@ -174,8 +239,7 @@ test "one file isn't both exports, under any names, and nothing is created" with
 test "two files with the same bytes are compared" with scenarios {
   with_samples(() => {
     for name in ["g", "s"] { write_file(name, export_of(["a 10.00", "b 20.00"], paid_at)) }
-    ended = run_command("g s -o out")
-    expect ended.exit_code == 0 and counts_in(ended.stdout) == "exact 2 2"
+    expect_counts("", 0, "exact 2 2")
   })
 }
 
@@ -212,12 +276,16 @@ fn counts_in(printed: Str) -> Text {
 }
 
 // `counts` has the gateway's and the settlement's lines for each result that has any.
-fn expect_summary(options: Str, gateway: [Str], settlement: [Str], exit_code: Int, counts: Str) {
-  write_file("g", export_of(gateway, paid_at))
-  write_file("s", export_of(settlement, settled_at))
+fn expect_counts(options: Str, exit_code: Int, counts: Str) {
   ended = run_command("g s --out out {options}".trim())
   expect counts_in(ended.stdout) == counts
   expect ended.exit_code == exit_code
+}
+
+fn expect_summary(options: Str, gateway: [Str], settlement: [Str], exit_code: Int, counts: Str) {
+  write_file("g", export_of(gateway, paid_at))
+  write_file("s", export_of(settlement, settled_at))
+  expect_counts(options, exit_code, counts)
 }
 
 test "a fee explains a difference from zero to the allowance" with scenarios {
@@ -312,6 +380,16 @@ test "another merchant, another currency or no reference makes no trail" with sc
   )
 }
 
+test "a placeholder counts as a reference, and a repeated line twice in a trail" with scenarios {
+  with_samples(() => {
+    noon = "2027-01-04T12:00:00Z"
+    write_file("g", export_of(["N/A 60.00", "N/A 40.00", "b 100.00"], noon))
+    repeated = "b,Acme,USD,50.00,{noon}\n".repeat(2)
+    write_file("s", export_of(["N/A 100.00"], "2026-03-04T12:00:00Z") + repeated)
+    expect_counts("", 0, "explained 3 3")
+  })
+}
+
 test "a trail's sums may pass 64 bits" with scenarios {
   with_samples(() => {
     expect_summary(
@@ -335,9 +413,7 @@ test "a reference that's on a rejected line is in the other file" with scenarios
       export_of([`"c" 30.005`, "d,,USD,40.00", "z 40.00"], settled_at)
         .replace(header, header + rejected),
     )
-    ended = run_command("g s --out out")
-    expect ended.exit_code == 1
-      and counts_in(ended.stdout) == "probable 1 1, missing 3 0, rejected 0 4"
+    expect_counts("", 1, "probable 1 1, missing 3 0, rejected 0 4")
     expect rows_of("probable") == ["Acme,USD,4000,5,{paid_at},d,yes,6,{settled_at},z,no"]
     expect rows_of("missing") == [
       "gateway,Acme,USD,1000,2,{paid_at},a,yes",
@@ -355,8 +431,7 @@ test "that holds in ambiguous.csv too, but not for an empty reference" with scen
       "{header}k,Acme,US,5.00,{day}11:29:00Z\n,Acme,USD,5.00,{day}12:00:00Z\n,Acme,USD,7.00,yesterday\n",
     )
     write_file("s", "{header}k,Acme,USD,5.00,{day}11:30:00Z\n,Acme,USD,5.00,{day}12:30:00Z\n")
-    ended = run_command("g s --out out --memory 32M")
-    expect ended.exit_code == 1 and counts_in(ended.stdout) == "ambiguous 1 2, rejected 2 0"
+    expect_counts("--memory 32M", 1, "ambiguous 1 2, rejected 2 0")
     expect rows_of("ambiguous") == [
       "1,close_in_time,settlement,Acme,USD,500,2,{day}11:30:00Z,k,yes",
       "1,close_in_time,gateway,Acme,USD,500,3,{day}12:00:00Z,,no",
@@ -374,9 +449,7 @@ test "a rejected line is no copy of a payment, and no part of a trail" with scen
       "{header}a,Acme,USD,10.00,{settled_at}\na,Acme,USD,10.00,{no_offset}\n"
         + "b,Acme,USD,60.00,{settled_at}\nb,Acme,USD,40.00,{no_offset}\n",
     )
-    ended = run_command("g s --out out")
-    expect ended.exit_code == 1
-      and counts_in(ended.stdout) == "exact 1 1, differing 1 1, rejected 0 2"
+    expect_counts("", 1, "exact 1 1, differing 1 1, rejected 0 2")
   })
 }
 
@@ -430,6 +503,12 @@ test "lines that only fail to match aren't rejected" with scenarios {
   })
 }
 
+test "an export with only its header passes for a whole one" with scenarios {
+  with_samples(
+    () => expect_summary("--max-rejected 0", ["a 10.00", "b 20.00"], [], 1, "missing 2 0")
+  )
+}
+
 test "a line counts whatever it's rejected for, even past the limit" with scenarios {
   with_samples(() => {
     write_file("g", "{export_of(["a 10.00"], paid_at)}\nb,Acme,USD,20.00,{paid_at}\n")
@@ -454,8 +533,7 @@ test "--max-rejected may have 18 digits" with scenarios {
   with_samples(() => {
     write_file("g", "{export_of(["a 10.00"], paid_at)}b,Acme,USD,20.00,yesterday\n")
     write_file("s", export_of(["a 10.00"], settled_at))
-    ended = run_command("g s --out out --max-rejected 999999999999999999")
-    expect ended.exit_code == 1 and counts_in(ended.stdout) == "exact 1 1, rejected 1 0"
+    expect_counts("--max-rejected 999999999999999999", 1, "exact 1 1, rejected 1 0")
   })
 }
 
