@@ -10,6 +10,7 @@ import ./mentions
 import ./payment { Payment, Side }
 import ./pieces { LineTooLong, Lines, Range }
 import ./piles { Dealer, Pile, Writer }
+import ./places { Numbering }
 import ./records { Fields }
 import ./results { Results }
 import ./rows { Rows }
@@ -104,15 +105,6 @@ pub fn Export.each_payment(self, at: Size, size: Size, edit piece: Buffer, visit
       visit(@layout.read(line, 0) catch _ { continue })
     }
   }
-}
-
-// A lane doesn't know how many lines come before its section. So a payment holds its
-// line's *place*, which has the section's number above `section_bits`, and the line's within it
-// below.
-pub data Numbering { section_bits: Int where 0 <= it <= 56, first_lines: List<Size> }
-
-pub inline fn Numbering.line_at(self, place: Size) -> Size {
-  @first_lines[place >> @section_bits] + (place & ((1 << @section_bits) - 1))
 }
 
 // An export's payments. Those with no reference can't match by it, and are leftovers from the

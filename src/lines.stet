@@ -94,14 +94,14 @@ pub fn Layout.of(header: [u8]) -> Layout {
 }
 
 // Reads a line that has no line ending.
-pub fn Layout.read(self, line: [u8], number: Size) -> Payment fails Rejection {
+pub fn Layout.read(self, line: [u8], place: Size) -> Payment fails Rejection {
   from line
   claim succeeds == @is_payment(line)
   claim if succeeds {
     @has_names(line, result.reference, result.merchant)
       and @has_values(line, result.money, result.time)
       and result.time_text == @cell(line, :time)
-      and result.line == number
+      and result.place == place
   }
 
   proof each_column_has_a_cell(self)
@@ -141,7 +141,7 @@ pub fn Layout.read(self, line: [u8], number: Size) -> Payment fails Rejection {
   micros = Micros.of(moment.micros()) else panic("a parsed time is in the years 0 to 9999")
   if merchant.is_empty() { fail Rejection { reason: :no_merchant, money, reference } }
   if reference.has(0) or merchant.has(0) { fail Rejection { reason: :nul_byte, money, reference } }
-  Payment { line: number, reference, merchant, money, time: micros, time_text }
+  Payment { place, reference, merchant, money, time: micros, time_text }
 }
 
 fn parse_currency(text: [u8]) -> Currency? {

@@ -8,7 +8,7 @@ test "columns are found by name, in any order, among others" {
   layout = Layout.of("\u{feff}Time,note, AMOUNT ,\"currency\",merchant,reference")
   line = `1970-01-01T01:00:01.5+01:00,"a, b",-12.3,eur,"Joe ""J"", Inc",r1`
   expect layout.read(line, 7) == Payment {
-    line: 7,
+    place: 7,
     reference: "r1",
     merchant: `Joe ""J"", Inc`,
     money: Money { currency: currency_of("EUR"), cents: -1230 },

@@ -19,11 +19,10 @@ pub data Money { currency: Currency, cents: Int }
 // The text fields are CSV cells without their outer quotes, so a quote in one is still doubled.
 // None of them has a NUL byte.
 pub data Payment {
-  line: Size,
+  place: Size,  // which line it is, as places.stet explains
   reference: [u8],
   merchant: [u8],
   money: Money,
   time: Micros,
   time_text: [u8],
-  is_reference_in_other_file: Bool = false,
 }

@@ -74,7 +74,7 @@ fn Run.read(edit self, side: Side, export: [u8]) -> List<Line> {
     @count(side, "input", read.money)
     _ = @references.add(("{side}", copy read.reference))
     found.push(Line {
-      number: read.line,
+      number: index + 1,
       reference: read.reference,
       merchant: read.merchant,
       money: read.money,

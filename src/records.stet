@@ -42,7 +42,7 @@ pub fn Fields.of(payment: Payment) -> Fields {
     and result.merchant.string() == payment.merchant
   claim result.money == payment.money
     and result.time == payment.time
-    and result.place == payment.line
+    and result.place == payment.place
   claim result.time_text.string() == payment.time_text
     or (result.time_text.size == 0 and stamps.is_short_text_of(payment.time_text, payment.time))
 
@@ -54,9 +54,8 @@ pub fn Fields.of(payment: Payment) -> Fields {
     money: payment.money,
     time: payment.time,
     time_text: Padded.of(if is_short { text[..0] } else { text }),
-    place: payment.line,
+    place: payment.place,
     needs_quotes: true,
-    is_reference_in_other_file: payment.is_reference_in_other_file,
   }
 }
 

@@ -11,11 +11,18 @@ table Name | text: Str {
   long     | long_name
 }
 
-data Sample { reference: Name, merchant: Name, is_euro: Bool, cents: Int, time: Micros, line: Size }
+data Sample {
+  reference: Name,
+  merchant: Name,
+  is_euro: Bool,
+  cents: Int,
+  time: Micros,
+  place: Size,
+}
 
-fn Sample.payment(self, flag: Bool = false) -> Payment {
+fn Sample.payment(self) -> Payment {
   Payment {
-    line: @line,
+    place: @place,
     reference: @reference.text,
     merchant: @merchant.text,
     money: Money {
@@ -24,25 +31,23 @@ fn Sample.payment(self, flag: Bool = false) -> Payment {
     },
     time: @time,
     time_text: "noon",
-    is_reference_in_other_file: flag,
   }
 }
 
-fn encoded(payment: Payment, order: Order) -> Buffer {
+fn encoded(payment: Payment, order: Order, flag: Bool = false) -> Buffer {
   var records = Buffer.new()
-  encode(Fields.of(payment), order, edit records)
+  encode(Fields { ..Fields.of(payment), is_reference_in_other_file: flag }, order, edit records)
   records
 }
 
 fn Fields.payment(self) -> Payment {
   Payment {
-    line: @place,
+    place: @place,
     reference: @reference.text(),
     merchant: @merchant.text(),
     money: @money,
     time: @time,
     time_text: @time_text.text(),
-    is_reference_in_other_file: @is_reference_in_other_file,
   }
 }
 
@@ -53,8 +58,9 @@ fn Sample.key(self, order: Order) -> (Str, Str, Bool, Int) {
 }
 
 test "a record reads back" (sample: Sample, flag: Bool, order: Order) {
-  record = encoded(sample.payment(flag), order)
-  expect Record.at(record, 0).fields(order).payment() == sample.payment(flag)
+  record = encoded(sample.payment(), order, flag)
+  fields = Record.at(record, 0).fields(order)
+  expect fields.payment() == sample.payment() and fields.is_reference_in_other_file == flag
 }
 
 test "flagging a record changes nothing else" (
@@ -65,22 +71,22 @@ test "flagging a record changes nothing else" (
 ) {
   var both = encoded(first.payment(), order)
   at = both.size
-  both.add(encoded(second.payment(flag), order).filled())
+  both.add(encoded(second.payment(), order, flag).filled())
   flag_in_other_file(edit both, at)
   expect both.filled()
-    == encoded(first.payment(), order).filled() + encoded(second.payment(true), order).filled()
+    == encoded(first.payment(), order).filled() + encoded(second.payment(), order, true).filled()
 }
 
-test "records sort by key, then time, then line" (a: Sample, other: Sample, order: Order) {
+test "records sort by key, then time, then place" (a: Sample, other: Sample, order: Order) {
   b = each(
     other,
     Sample { ..a, cents: other.cents },
-    Sample { ..a, time: other.time, line: other.line },
+    Sample { ..a, time: other.time, place: other.place },
   )
   first = encoded(a.payment(), order)
   second = encoded(b.payment(), order)
   expect (key_of(first) == key_of(second)) == (a.key(order) == b.key(order))
-  if (a.key(order), a.time, a.line) < (b.key(order), b.time, b.line) {
+  if (a.key(order), a.time, a.place) < (b.key(order), b.time, b.place) {
     expect block.record_at(first.bytes, 0).less(block.record_at(second.bytes, 0))
   }
 }
@@ -91,10 +97,11 @@ test "they read back and sort where a number goes from narrow to wide" (
 ) {
   var all = List<List<u8>>()
   for cents in [-(1 << 31) - 1, -(1 << 31), -1, 0, (1 << 31) - 1, 1 << 31] {
-    for line in [0, (1 << 38) - 1, 1 << 38] {
-      changed = Sample { ..sample, cents, line }
+    for place in [0, (1 << 38) - 1, 1 << 38] {
+      changed = Sample { ..sample, cents, place }
       record = encoded(changed.payment(), order)
-      expect Record.at(record, 0).fields(order).payment() == changed.payment()
+      fields = Record.at(record, 0).fields(order)
+      expect fields.payment() == changed.payment() and not fields.is_reference_in_other_file
       all.push(block.record_at(record.bytes, 0))
     }
   }

@@ -311,7 +311,7 @@ test "late probable matches go after the others" {
   _ = save("out", results => {
     for merchant in ["late", "early"] {
       money = Money { currency: currency_of("USD"), cents: 1 }
-      paid = Payment { line: 2, reference: "", merchant, money, time: 0, time_text: "noon" }
+      paid = Payment { place: 2, reference: "", merchant, money, time: 0, time_text: "noon" }
       var written = Rows.new()
       line = rows.Line { fields: records.Fields.of(paid), number: 2 }
       written.add_probable(line, line)

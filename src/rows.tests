@@ -2,7 +2,7 @@ import csv
 import ./payment { Money, Payment, currency_of }
 
 const first = Payment {
-  line: 2,
+  place: 2,
   reference: "r,1",
   merchant: `Joe ""J""`,
   money: Money { currency: currency_of("USD"), cents: -5 },
@@ -11,10 +11,15 @@ const first = Payment {
 }
 
 fn second() -> Payment {
-  Payment { ..first, line: 9, reference: "", time_text: "dusk", is_reference_in_other_file: true }
+  Payment { ..first, place: 9, reference: "", time_text: "dusk" }
 }
 
-fn line_of(payment: Payment) -> Line { Line { fields: Fields.of(payment), number: payment.line } }
+fn line_of(payment: Payment, is_reference_in_other_file: Bool = false) -> Line {
+  Line {
+    fields: Fields { ..Fields.of(payment), is_reference_in_other_file },
+    number: payment.place,
+  }
+}
 
 test "each result has a cell for each column of its header" {
   var rows = Rows.new()
@@ -24,9 +29,9 @@ test "each result has a cell for each column of its header" {
   rows.add_exact(Record.at(ours, 0), Record.at(theirs, 0), (2, 9))
   rows.add_explained(i128(1) << 64, :gateway, line_of(first))
   settled = Payment { ..second(), money: Money { ..first.money, cents: 7 } }
-  rows.add_differing(-12, line_of(first), line_of(settled))
-  rows.add_probable(line_of(first), line_of(second()))
-  rows.add_ambiguous(3, :close_in_time, :settlement, line_of(second()))
+  rows.add_differing(-12, line_of(first), line_of(settled, true))
+  rows.add_probable(line_of(first), line_of(second(), true))
+  rows.add_ambiguous(3, :close_in_time, :settlement, line_of(second(), true))
   rows.add_missing(:gateway, line_of(first))
   rows.add_rejected(:gateway, 4, `a"b`, Rejection { reason: :bad_quotes })
 

@@ -4,9 +4,9 @@ import io
 import ./balances { Amounts, Balance, Verdict }
 import ./block
 import ./buffer { Buffer }
-import ./exports { Numbering }
 import ./fees { Fee }
 import ./payment { Side }
+import ./places { Numbering }
 import ./records { Fields, Record }
 import ./rows { Line, Rows }
 import ./spools { Spool }

@@ -3,9 +3,9 @@ part proofs/walk
 
 import ./block
 import ./cursors { Cursor }
-import ./exports { Numbering }
 import ./pairing { Files, Spot, Step, View }
 import ./payment { Side }
+import ./places { Numbering }
 import ./records { Record }
 import ./rows { Line, Rows }
 import ./spools { Spool }

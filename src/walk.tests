@@ -16,7 +16,7 @@ fn sorted_by_reference(payments: [(Str, Int)], folder: io.Folder) -> Cursor {
   var all = Buffer.new()
   for index, (reference, cents) in payments {
     money = Money { currency: currency_of("USD"), cents }
-    payment = Payment { line: index, reference, merchant: "m", money, time: 0, time_text: "t" }
+    payment = Payment { place: index, reference, merchant: "m", money, time: 0, time_text: "t" }
     records.encode(records.Fields.of(payment), :by_reference, edit all)
   }
 
