@@ -4,6 +4,7 @@ import io
 import ./buckets { Plan }
 import ./budget
 import ./buffer { Buffer }
+import ./drafts { Drafts }
 import ./ledger { Ledger }
 import ./lines { Layout, Rejection }
 import ./mentions
@@ -12,10 +13,10 @@ import ./pieces { LineTooLong, Lines, Range }
 import ./piles { Dealer, Pile, Writer }
 import ./places { Numbering }
 import ./records { Fields }
-import ./results { Results }
 import ./rows { Rows }
 import ./scratch
 import ./spools { Spool }
+import ./syncing
 import ./turns { Turns }
 import ./usual { QuickReader }
 
@@ -139,17 +140,17 @@ data LaneReport {
 }
 
 // Deals the payments to `files`, which has one for each lane. Writes the rejected lines to
-// `results`, and counts all the lines as input.
-pub fn Export.deal(self, plan: Plan, files: [io.File], results: Results) -> Dealt {
+// `drafts`, and counts all the lines as input.
+pub fn Export.deal(self, plan: Plan, files: [io.File], drafts: Drafts) -> Dealt {
   // The export is checked for changes after its last line has been read.
   claim if succeeds { Export.check_unchanged returned _ }
   claim before Export.read_sections { Export.check_unchanged never called }
 
   section_bits = (max(@size() / max_sections, @limits.piece_bytes) - 1).bit_width()
-  rejected = files.map(_ => scratch.create(results.folder))
+  rejected = files.map(_ => scratch.create(drafts.folder))
   reports = with Turns = turns.Queue.new(@size().ceil_div(1 << section_bits)) {
     cores.map(List.filled_by(files.size, lane => lane), lane => {
-      @read_sections(section_bits, plan, lane, files[lane], rejected[lane], results.folder)
+      @read_sections(section_bits, plan, lane, files[lane], rejected[lane], drafts.folder)
     })
   }
 
@@ -176,7 +177,7 @@ pub fn Export.deal(self, plan: Plan, files: [io.File], results: Results) -> Deal
     next_line += section.lines
   }
 
-  if not unwritten.is_empty() { @write_rejected(unwritten, rejected, results) }
+  if not unwritten.is_empty() { @write_rejected(unwritten, rejected, drafts) }
   Dealt {
     by_reference: reports.map(report => report.by_reference),
     by_amount: reports.map(report => report.by_amount),
@@ -188,22 +189,17 @@ pub fn Export.deal(self, plan: Plan, files: [io.File], results: Results) -> Deal
 // Rows in a lane's file, whose lines are numbered from their section's first.
 data Rejected { lane: Size, range: Range, first_line: Size }
 
-fn Export.write_rejected(
-  self,
-  take unwritten: Deque<Rejected>,
-  files: [io.File],
-  results: Results,
-) {
+fn Export.write_rejected(self, take unwritten: Deque<Rejected>, files: [io.File], drafts: Drafts) {
   _ = cores.fold_stream(
     unwritten,
     (edit left) => @next_rejected(edit left, files),
     :in_order,
     (),
     ((piece, first)) => {
-      results.let_sync_begin()
+      syncing.let_run()
       rows.renumbered(piece.filled(), @side.name.size + 1, first)
     },
-    (_, text) => results.add(:rejected, text),
+    (_, text) => drafts.add(:rejected, text),
   )
 }
 

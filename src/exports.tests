@@ -1,6 +1,7 @@
 import system { FakeDisk }
 import tasks
 import ./cursors { Cursor }
+import ./results
 import ./totals
 
 with Fs, Disk, FileInfo, FileControl = FakeDisk.new()

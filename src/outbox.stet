@@ -1,9 +1,10 @@
 // A lane's rows, which can only be written once every earlier bucket's have been. If that turn
 // hasn't come when a bucket ends, its rows are put by, and the lane gets on with another.
 import io
+import ./drafts { Drafts }
 import ./ledger { Ledger }
-import ./results { Results }
 import ./rows { Rows }
+import ./syncing
 import ./turns { Turns }
 
 // One bucket's rows. The probable matches in `late` go after those of all the buckets.
@@ -15,7 +16,7 @@ fn Parcel.new(exact_bytes: Size) -> Parcel {
   Parcel { rows, late: Rows.new() }
 }
 
-fn Parcel.write(edit self, drafts: Results) {
+fn Parcel.write(edit self, drafts: Drafts) {
   turns.wait_for(@bucket)
   drafts.write(@rows, Ledger.groups())
   drafts.write(@late, Ledger.groups(), is_late: true)
@@ -23,14 +24,14 @@ fn Parcel.write(edit self, drafts: Results) {
   @late.clear()
 }
 
-fn Parcel.finish(edit self, drafts: Results) {
+fn Parcel.finish(edit self, drafts: Drafts) {
   @write(drafts)
   Ledger.add_groups(@groups)
   Turns.pass()
 }
 
 pub type Outbox {
-  drafts: read Results,
+  drafts: read Drafts,
   max_bytes: Size,
   current: Parcel,
   put_by: Parcel,
@@ -39,7 +40,7 @@ pub type Outbox {
 
 // Rows are written early, whatever the wait, once a bucket has `max_bytes` of them. It starts with
 // room for `exact_bytes` of exact matches.
-pub fn Outbox.new(drafts: Results, max_bytes: Size, exact_bytes: Size = 0) -> Outbox {
+pub fn Outbox.new(drafts: Drafts, max_bytes: Size, exact_bytes: Size = 0) -> Outbox {
   room = min(exact_bytes, max_bytes)
   Outbox { drafts, max_bytes, current: Parcel.new(room), put_by: Parcel.new(room) }
 }
@@ -90,7 +91,7 @@ pub fn Outbox.end_bucket(edit self, groups: Int) {
 // Call this often, since other lanes may be waiting for the rows that were put by.
 pub fn Outbox.check_turn(edit self) {
   if @is_behind and Turns.is_turn_of(@put_by.bucket) { @catch_up() }
-  @drafts.let_sync_begin()
+  syncing.let_run()
 }
 
 fn Outbox.catch_up(edit self) {

@@ -2,11 +2,12 @@ import cores
 import system { FakeDisk }
 import tasks
 import ./lines { Rejection }
+import ./results
 
 with Fs, Disk, FileInfo, FileControl = FakeDisk.new()
 
 // Each job takes some steps of a few milliseconds, and each step adds a row with the job's number.
-fn work(jobs: [List<u8>], drafts: Results, max_bytes: Size) {
+fn work(jobs: [List<u8>], drafts: Drafts, max_bytes: Size) {
   var outbox = Outbox.new(drafts, max_bytes)
   while outbox.start_bucket() is some(job) {
     for delay in jobs[job] {

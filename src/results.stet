@@ -1,15 +1,12 @@
-// The folder of results. Rows go to drafts, which replace an earlier run's files only at the end.
-// totals.csv is removed first and put back last, so it's there only if the folder holds one whole
-// run.
+// Puts a run's results in place. Rows go to drafts, which replace an earlier run's files only at
+// the end. totals.csv is removed first and put back last, so it's there only if the folder holds
+// one whole run.
 import io
 import tasks
+import ./drafts { Drafts }
 import ./permissions
-import ./rows { Rows }
-import ./scratch
+import ./syncing
 import ./totals { Outcome, Totals }
-
-// `late` has the probable matches that go after all the others.
-pub type Results { pub readonly folder: read io.Folder, drafts: List<io.File>, late: io.File }
 
 fn result_name(outcome: Outcome) -> Text { "{outcome.name}.csv" }
 fn draft_name(result: Str) -> Text { "{result}.partial" }
@@ -42,7 +39,7 @@ TooManyRejected is Shown {
 // fails with TooManyRejected, the folder is left with rejected.csv as its only result.
 pub fn save<E>(
   path: Path,
-  fill: fn(Results) -> Totals fails E | io.Error | TooManyRejected,
+  fill: fn(Drafts) -> Totals fails E | io.Error | TooManyRejected,
 ) -> Totals {
   folder = io.Folder.open_or_create(path)  // The run stays here, wherever `path` comes to lead.
   _lock = folder.lock(0s) catch io.Error { reason: :busy, .. } { fail FolderInUse {} }
@@ -64,37 +61,34 @@ fn create_draft(folder: io.Folder, result: Str) -> io.File {
 
 fn write_and_publish<E>(
   folder: io.Folder,
-  fill: fn(Results) -> Totals fails E | io.Error | TooManyRejected,
+  fill: fn(Drafts) -> Totals fails E | io.Error | TooManyRejected,
 ) -> Totals {
   // Results are put in place in one of two ways. A run that stops never goes on to get a
   // totals.csv, so it can't look complete.
   claim never uses io.Folder.rename except [publish_all, publish_only_rejected]
   claim before publish_all { publish_only_rejected never called }
 
-  var results = Results { folder, drafts: [], late: scratch.create(folder) }
-  for outcome in Outcome.all {
-    draft = create_draft(folder, result_name(outcome))
-    draft.add("{rows.header(outcome)}\n")
-    results.drafts.push(draft)
-  }
-
+  drafts = Drafts.create(folder, outcome => create_draft(folder, result_name(outcome)))
   sums = tasks.cancel_when(
-    () => fill(results),
-    () => results.keep_syncing(),
+    () => fill(drafts),
+    () => syncing.run_until_canceled(drafts.files),
   ) catch TooManyRejected(stop) {
-    publish_only_rejected(folder, results.drafts.remove(Int(Outcome.rejected)))
+    publish_only_rejected(folder, drafts.into_rejected())
     fail stop
   }
 
-  publish_all(folder, results, sums)
+  publish_all(folder, drafts, sums)
   sums
 }
 
-fn publish_all(folder: io.Folder, take results: Results, sums: Totals) {
+fn publish_all(folder: io.Folder, take drafts: Drafts, sums: Totals) {
   // No result is put in place unless the totals balance, the drafts are on disk and totals.csv is
   // gone.
   claim before io.Folder.rename(_, _, _) {
-    last Totals.is_balanced returned true and sync_drafts returned _ and remove_totals returned _
+    last Totals.is_balanced returned true
+      and sync_drafts returned _
+      and sync_totals returned _
+      and remove_totals returned _
   }
 
   // And totals.csv only comes back once each of the others has replaced its own file.
@@ -109,10 +103,15 @@ fn publish_all(folder: io.Folder, take results: Results, sums: Totals) {
   }
 
   if not sums.is_balanced() { panic("the results don't add back to the input") }
-  results.late.read_with(text => results.add(:probable, text))
-  results.drafts.push(draft_totals(folder, sums))
-  for index, name in result_names() { permissions.update(folder, name, results.drafts[index]) }
-  sync_drafts(take results.drafts)
+  files = drafts.into_files()
+  totals_file = draft_totals(folder, sums)
+  for outcome in Outcome.all {
+    permissions.update(folder, result_name(outcome), files[Int(outcome)])
+  }
+
+  permissions.update(folder, totals_name, totals_file)
+  sync_drafts(files)
+  sync_totals(totals_file)
 
   remove_totals(folder)
   for index, outcome in Outcome.all {
@@ -156,12 +155,18 @@ fn draft_totals(folder: io.Folder, sums: Totals) -> io.File {
   draft
 }
 
-fn sync_drafts(take drafts: List<io.File>) {
+fn sync_drafts(take files: List<io.File>) {
   claim if succeeds {
-    io.File.sync.calls.size == drafts.size and io.File.sync never failed
+    io.File.sync.calls.size == files.size and io.File.sync never failed
   }
 
-  for draft in take drafts { draft.sync() }
+  for file in take files { file.sync() }
+}
+
+fn sync_totals(take file: io.File) {
+  claim if succeeds { io.File.sync returned _ }
+
+  file.sync()
 }
 
 fn remove_totals(folder: io.Folder) {
@@ -171,59 +176,3 @@ fn remove_totals(folder: io.Folder) {
 }
 
 fn publish_totals(folder: io.Folder) { folder.rename(draft_name(totals_name), totals_name) }
-
-const min_sync_bytes = 1 << 20
-
-// Keeps the disk busy while the rows are made, so that the last sync has little left to do. It runs
-// until it's canceled, but only when the task that makes the rows waits or yields.
-fn Results.keep_syncing(self) {
-  // If it ended for any other reason, that would cancel the rows, and the run would blame whatever
-  // they were waiting for.
-  claim last pause returned false
-
-  var synced = @drafts.map(_ => 0)
-  while pause() {
-    for index, draft in @drafts {
-      size = draft.size() catch _ { continue }  // That only puts off its sync.
-      if size < synced[index] + min_sync_bytes { continue }
-      synced[index] = size
-
-      // After a sync has failed, so does every later one of that file, and the last is reported.
-      tasks.uncanceled(forever, () => draft.sync()) catch _ {}
-    }
-  }
-}
-
-// Returns false if the task is canceled.
-fn pause() -> Bool { tasks.sleep(5ms) == :woke }
-
-// Call this every so often while making rows.
-pub fn Results.let_sync_begin(self) { _ = tasks.yield_now() }
-
-pub fn Results.add(self, outcome: Outcome, text: [u8]) { @drafts[Int(outcome)].add(text) }
-
-const renumbered_bytes = 32 << 10
-
-// Renumbering makes a copy, so this does a few rows at a time.
-fn Results.add_ambiguous(self, text: [u8], earlier_groups: Int) {
-  var rest = text
-  while not rest.is_empty() {
-    least = min(renumbered_bytes, rest.size - 1)
-    end = least + rest[least..].find_or_end('\n') + 1
-    @add(:ambiguous, rows.renumbered(rest[..end], 0, earlier_groups))
-    rest = rest[end..]
-  }
-}
-
-// `earlier_groups` is added to the number of each row's group.
-pub fn Results.write(self, written: Rows, earlier_groups: Int = 0, is_late: Bool = false) {
-  for outcome in Outcome.all {
-    text = written.text(outcome)
-    if text.is_empty() { continue }
-    match outcome {
-      :ambiguous => @add_ambiguous(text, earlier_groups)
-      :probable if is_late => @late.add(text)
-      else => @add(outcome, text)
-    }
-  }
-}

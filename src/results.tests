@@ -3,16 +3,15 @@ import sim
 import system { FakeDisk }
 import tasks
 import ./lines { Rejection }
-import ./payment { Money, Payment, currency_of }
-import ./records
+import ./rows { Rows }
 
 with Fs, Disk, FileInfo, FileControl = FakeDisk.new()
 
-fn reject_line(results: Results, number: Size) -> Totals {
+fn reject_line(drafts: Drafts, number: Size) -> Totals {
   var written = Rows.new()
   written.postings.count_input(:gateway, none)
   written.add_rejected(:gateway, number, "", Rejection { reason: :blank_line })
-  results.write(written)
+  drafts.write(written)
   var sums = Totals.new()
   sums.add_all(written.postings)
   sums
@@ -24,12 +23,12 @@ const names: List<Text> = [
 ]
 
 test "a run replaces the last one's files, and any drafts that it left" {
-  _ = save("out", results => reject_line(results, 2))
+  _ = save("out", drafts => reject_line(drafts, 2))
   for name in names {
     io.save("out/{name}.partial", "left by a run that was killed")
   }
 
-  _ = save("out", results => reject_line(results, 3))
+  _ = save("out", drafts => reject_line(drafts, 3))
   expect io.list_names("out") == names
   expect io.read_text("out/rejected.csv") == "file,line,reason,text\ngateway,3,blank_line,\n"
 }
@@ -55,43 +54,43 @@ fn chmod_all(mode: Mode) {
 }
 
 test "totals that were made private stay so" {
-  _ = save("out", results => reject_line(results, 2))
+  _ = save("out", drafts => reject_line(drafts, 2))
   file_details.chmod("out/totals.csv", 0o600)
-  _ = save("out", results => reject_line(results, 3))
+  _ = save("out", drafts => reject_line(drafts, 3))
   expect permissions("totals.csv") == 0o600
 }
 
 test "a run never changes who may use any of its files" (seed: u8) {
-  _ = save("out", results => reject_line(results, 2))
+  _ = save("out", drafts => reject_line(drafts, 2))
   found = io.list_names("out")
   modes = List.filled_by(found.size, index => 0o600 + (Int(seed) + index) % 0o100)
   for index, name in found { file_details.chmod("out/{name}", modes[index]) }
-  _ = save("out", results => reject_line(results, 3))
+  _ = save("out", drafts => reject_line(drafts, 3))
   expect found.map(name => permissions(name)) == modes
 }
 
 test "a run that fails leaves the last one's files" {
-  _ = save("out", results => reject_line(results, 2))
-  expect save("out", results => {
+  _ = save("out", drafts => reject_line(drafts, 2))
+  expect save("out", drafts => {
     Fs.free_bytes = 0
-    reject_line(results, 3)
+    reject_line(drafts, 3)
   }) fails io.Error { reason: :full, .. }
 
   expect io.list_names("out") == names
   expect io.read_text("out/rejected.csv") == "file,line,reason,text\ngateway,2,blank_line,\n"
 }
 
-fn stop_at_line(results: Results, number: Size) -> Totals {
-  _ = reject_line(results, number)
+fn stop_at_line(drafts: Drafts, number: Size) -> Totals {
+  _ = reject_line(drafts, number)
   fail TooManyRejected { gateway: 1, settlement: 0, limit: 0 }
 }
 
 test "a run with too many rejected lines leaves rejected.csv as the only result" {
   has_run = each(false, true)
-  if has_run { _ = save("out", results => reject_line(results, 2)) }
+  if has_run { _ = save("out", drafts => reject_line(drafts, 2)) }
   io.make_folders("out")
   io.save("out/notes.txt", "not a result")
-  expect save("out", results => stop_at_line(results, 3)) fails TooManyRejected { .. }
+  expect save("out", drafts => stop_at_line(drafts, 3)) fails TooManyRejected { .. }
   removed = names.filter(name => has_run and name != "rejected.csv")
   expect io.list_names("out")
     == (removed.map(name => "{name}.permissions") + ["notes.txt", "rejected.csv"]).sorted()
@@ -99,29 +98,29 @@ test "a run with too many rejected lines leaves rejected.csv as the only result"
 }
 
 test "and that keeps its permissions" {
-  _ = save("out", results => reject_line(results, 2))
+  _ = save("out", drafts => reject_line(drafts, 2))
   file_details.chmod("out/rejected.csv", 0o600)
-  expect save("out", results => stop_at_line(results, 3)) fails TooManyRejected { .. }
+  expect save("out", drafts => stop_at_line(drafts, 3)) fails TooManyRejected { .. }
   expect permissions("rejected.csv") == 0o600
 }
 
 test "the results that it removed come back as private as they were" {
-  _ = save("out", results => reject_line(results, 2))
+  _ = save("out", drafts => reject_line(drafts, 2))
   chmod_all(0o600)
-  expect save("out", results => stop_at_line(results, 3)) fails TooManyRejected { .. }
-  _ = save("out", results => reject_line(results, 4))
+  expect save("out", drafts => stop_at_line(drafts, 3)) fails TooManyRejected { .. }
+  _ = save("out", drafts => reject_line(drafts, 4))
   expect io.list_names("out") == names
   expect names.map(name => permissions(name)) == List.filled(names.size, 0o600)
 }
 
 test "if its rows can't be synced, it reports that and leaves the last run's files" {
-  _ = save("out", results => reject_line(results, 2))
-  expect save("out", results => {
-    results.add(:rejected, List.filled(min_sync_bytes, u8('\n')))
+  _ = save("out", drafts => reject_line(drafts, 2))
+  expect save("out", drafts => {
+    drafts.add(:rejected, List.filled(syncing.min_bytes, u8('\n')))
     Fs.failing_changes = [0]
     _ = tasks.sleep(1s)
     Fs.failing_changes = []
-    stop_at_line(results, 3)
+    stop_at_line(drafts, 3)
   }) fails io.Error { .. }
 
   expect io.list_names("out") == names
@@ -154,7 +153,7 @@ fn Chmod.apply(self, edit last_modes: List<Int>) {
 fn Night.pass(self, edit last_modes: List<Int>) -> Bool {
   for chmod in @before { chmod.apply(edit last_modes) }
   var has_ended = true
-  _ = save("out", results => {
+  _ = save("out", drafts => {
     if @during is some(chmod) { chmod.apply(edit last_modes) }
     match @fault {
       some(:fails_at(change)) => Fs.failing_changes = [change]
@@ -163,7 +162,7 @@ fn Night.pass(self, edit last_modes: List<Int>) -> Bool {
       none => {}
     }
 
-    if @is_stopped { stop_at_line(results, 2) } else { reject_line(results, 2) }
+    if @is_stopped { stop_at_line(drafts, 2) } else { reject_line(drafts, 2) }
   }) catch failure {
     has_ended = failure is TooManyRejected(_)
     Totals.new()
@@ -176,7 +175,7 @@ fn Night.pass(self, edit last_modes: List<Int>) -> Bool {
 
 fn expect_permissions_outlast(nights: [Night]) {
   Fs.ignores_modes = true  // As root, who can read any result. A test below has other users.
-  _ = save("out", results => reject_line(results, 2))
+  _ = save("out", drafts => reject_line(drafts, 2))
   var last_modes = List.filled(names.size, 0)
   for result in 0..names.size {
     Chmod { result, mode: 0o600 + result }.apply(edit last_modes)
@@ -194,7 +193,7 @@ fn expect_permissions_outlast(nights: [Night]) {
     }
   }
 
-  _ = save("out", results => reject_line(results, 2))
+  _ = save("out", drafts => reject_line(drafts, 2))
   expect io.list_names("out").filter(name => not is_scratch(name)) == names
   expect names.map(name => permissions(name)) == last_modes
 }
@@ -224,21 +223,21 @@ test "that holds wherever a run ends, after a whole run or one that stopped" {
 
 test "a power cut doesn't lose them if it also undoes a killed run's last rename" {
   set_time_limit(120s)
-  _ = save("out", results => reject_line(results, 2))
+  _ = save("out", drafts => reject_line(drafts, 2))
   chmod_all(0o600)
-  expect save("out", results => stop_at_line(results, 3)) fails TooManyRejected { .. }
+  expect save("out", drafts => stop_at_line(drafts, 3)) fails TooManyRejected { .. }
   io.save_private("out/totals.csv.partial", "totals")
   io.rename("out/totals.csv.partial", "out/totals.csv", durable: false)
 
   Disk.power_loss_after = each(0..60)
-  _ = save("out", results => stop_at_line(results, 3)) catch _ { Totals.new() }
+  _ = save("out", drafts => stop_at_line(drafts, 3)) catch _ { Totals.new() }
   Disk.restart(each(0..24))
-  _ = save("out", results => reject_line(results, 4))
+  _ = save("out", drafts => reject_line(drafts, 4))
   expect permissions("totals.csv") == 0o600
 }
 
 test "a result that this user may not read, or whose group isn't theirs, is never opened up" {
-  _ = save("out", results => reject_line(results, 2))
+  _ = save("out", drafts => reject_line(drafts, 2))
   (mode, group, expected) = each(
     (0o000, 0, 0o000),
     (0o200, 0, 0o200),
@@ -254,22 +253,22 @@ test "a result that this user may not read, or whose group isn't theirs, is neve
   Fs.user = 7
   if not is_during { chmod_all(mode) }
   is_stopped = each(false, true)
-  _ = save("out", results => {
+  _ = save("out", drafts => {
     if is_during { chmod_all(mode) }
-    if is_stopped { stop_at_line(results, 3) } else { reject_line(results, 3) }
+    if is_stopped { stop_at_line(drafts, 3) } else { reject_line(drafts, 3) }
   }) catch TooManyRejected(_) {
     Totals.new()
   }
 
-  _ = save("out", results => reject_line(results, 4))
+  _ = save("out", drafts => reject_line(drafts, 4))
   expect names.map(name => permissions(name)) == List.filled(names.size, expected)
 }
 
 test "results that don't add up are never published" {
   sim.allow_panics(1)
   expect tasks.isolated(
-    () => save("out", results => {
-      var sums = reject_line(results, 2), lost = totals.Postings.new()
+    () => save("out", drafts => {
+      var sums = reject_line(drafts, 2), lost = totals.Postings.new()
       lost.count_input(:gateway, none)
       sums.add_all(lost)
       sums
@@ -279,9 +278,9 @@ test "results that don't add up are never published" {
 }
 
 test "a folder takes one run at a time" {
-  _ = save("out", results => {
+  _ = save("out", drafts => {
     expect save("out", other => reject_line(other, 3)) fails FolderInUse {}
-    reject_line(results, 2)
+    reject_line(drafts, 2)
   })
 }
 
@@ -294,9 +293,9 @@ fn move_and_run_again() {
 
 test "a run whose folder is moved ends there, and leaves the next run's results alone" {
   is_stopped = each(false, true)
-  _ = save("out", results => {
+  _ = save("out", drafts => {
     move_and_run_again()
-    if is_stopped { stop_at_line(results, 2) } else { reject_line(results, 2) }
+    if is_stopped { stop_at_line(drafts, 2) } else { reject_line(drafts, 2) }
   }) catch TooManyRejected(_) {
     Totals.new()
   }
@@ -307,27 +306,9 @@ test "a run whose folder is moved ends there, and leaves the next run's results 
   expect io.exists("old/totals.csv") == not is_stopped
 }
 
-test "late probable matches go after the others" {
-  _ = save("out", results => {
-    for merchant in ["late", "early"] {
-      money = Money { currency: currency_of("USD"), cents: 1 }
-      paid = Payment { place: 2, reference: "", merchant, money, time: 0, time_text: "noon" }
-      var written = Rows.new()
-      line = rows.Line { fields: records.Fields.of(paid), number: 2 }
-      written.add_probable(line, line)
-      results.write(written, is_late: merchant == "late")
-    }
-
-    Totals.new()
-  })
-
-  text = io.read_text("out/probable.csv")
-  expect text.lines().map(row => row.cut(',').0) == ["merchant", "early", "late"]
-}
-
 test "a sync that fails while rows are still being made fails the run" {
-  expect save("out", results => {
-    results.add(:exact, List.filled(min_sync_bytes, u8('\n')))
+  expect save("out", drafts => {
+    drafts.add(:exact, List.filled(syncing.min_bytes, u8('\n')))
     Fs.failing_changes = [0]
     _ = tasks.sleep(1s)
     Fs.failing_changes = []
@@ -338,21 +319,11 @@ test "a sync that fails while rows are still being made fails the run" {
 }
 
 test "the rows go on being made if the disk once fails to give a draft's size" {
-  _ = save("out", results => {
+  _ = save("out", drafts => {
     Disk.size.answer_next(:failed(:other))
     expect tasks.sleep(1s) == :woke
-    reject_line(results, 2)
+    reject_line(drafts, 2)
   })
 
   expect io.read_text("out/rejected.csv") == "file,line,reason,text\ngateway,2,blank_line,\n"
-}
-
-test "ambiguous rows are renumbered whole, wherever a piece of them ends" {
-  filler = "x".repeat(renumbered_bytes - each(0..12))
-  _ = save("out", results => {
-    results.add_ambiguous("1,{filler}\n1,a\n2,{filler}\n", 9)
-    Totals.new()
-  })
-
-  expect io.read_text("out/ambiguous.csv").lines()[1..].join(" ") == "10,{filler} 10,a 11,{filler}"
 }

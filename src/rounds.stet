@@ -8,6 +8,7 @@ import tasks
 import ./buckets { Plan }
 import ./budget { Budget }
 import ./cursors { Cursor }
+import ./drafts { Drafts }
 import ./exports { Dealt, Export }
 import ./fees { Fee }
 import ./ledger { Ledger }
@@ -15,7 +16,7 @@ import ./mentions
 import ./outbox { Outbox }
 import ./piles { Pile, Writer }
 import ./records { Order }
-import ./results { Results, TooManyRejected }
+import ./results { TooManyRejected }
 import ./rows
 import ./scratch
 import ./spools { Spool }
@@ -83,15 +84,9 @@ pub fn reconcile(job: Job) -> Totals {
 
 // What the lanes share. `files` has a scratch file for each lane, and `sides` each export's
 // payments.
-type Run {
-  job: read Job,
-  drafts: read Results,
-  plan: Plan,
-  files: List<io.File>,
-  sides: [Dealt; 2],
-}
+type Run { job: read Job, drafts: read Drafts, plan: Plan, files: List<io.File>, sides: [Dealt; 2] }
 
-fn run_rounds(take gateway: Export, take settlement: Export, job: Job, drafts: Results) {
+fn run_rounds(take gateway: Export, take settlement: Export, job: Job, drafts: Drafts) {
   // The limit is only checked once both exports have been read to their ends. Nothing is matched
   // until it has passed.
   claim before check_rejected(_, _, limit) {
