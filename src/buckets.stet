@@ -45,10 +45,10 @@ pub fn Buckets.dealer(self) -> Dealer { Dealer.new(@splitters, @block_bytes - bu
 // Payments whose keys agree for longer than this are in the same bucket.
 const max_key_bytes = 256
 
-fn add_key(edit keys: Buffer, payment: Payment, order: Order, edit scratch: Buffer) {
-  scratch.clear()
-  records.encode(records.Fields.of(payment), order, edit scratch)
-  key = records.Record.at(scratch, 0).bucket_key(order)
+fn add_key(edit keys: Buffer, payment: Payment, order: Order, edit record: Buffer) {
+  record.clear()
+  records.encode(records.Fields.of(payment), order, edit record)
+  key = records.Record.at(record, 0).bucket_key(order)
   block.add_record(edit keys, key.first_items(max_key_bytes))
 }
 

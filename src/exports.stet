@@ -6,19 +6,19 @@ import ./budget
 import ./buffer { Buffer }
 import ./drafts { Drafts }
 import ./ledger { Ledger }
-import ./lines { Layout, Rejection }
-import ./mentions
+import ./lines { Layout }
+import ./parser { Parser }
 import ./payment { Payment, Side }
 import ./pieces { LineTooLong, Lines, Range }
 import ./piles { Dealer, Pile, Writer }
 import ./places { Numbering }
-import ./records { Fields }
-import ./rows { Rows }
+import ./records
+import ./rows
 import ./scratch
 import ./spools { Spool }
 import ./syncing
 import ./turns { Turns }
-import ./usual { QuickReader }
+import ./usual
 
 pub type BadExport { side: Side, problem: Problem }
 type Problem = bad_header(lines.BadHeader) | line_too_long(Size)
@@ -33,11 +33,11 @@ BadExport is Shown {
 }
 
 fn read_header(edit reader: io.Reader, side: Side, limits: pieces.Limits) -> Layout {
-  header = pieces.first_line(edit reader, limits.max_line_bytes) catch LineTooLong(_) {
+  header = pieces.take_line(edit reader, limits.max_line_bytes) catch LineTooLong(_) {
     fail BadExport { side, problem: :line_too_long(1) }
   }
 
-  Layout.of(first_line(header).0) catch reason {
+  Layout.of(pieces.cut_line(header).0) catch reason {
     fail BadExport { side, problem: :bad_header(reason) }
   }
 }
@@ -47,12 +47,6 @@ pub fn check_header(path: Path, side: Side, limits: pieces.Limits) {
   if io.stat(path) is some(found) and found.kind is not :file | :folder { return }
   var reader = io.reader(path)
   _ = read_header(edit reader, side, limits)
-}
-
-// Splits off the first line, and drops its LF or CR LF.
-inline fn first_line(bytes: [u8]) -> ([u8], [u8]) {
-  (line, rest) = bytes.cut('\n')
-  (line.strip_suffix("\r") else line, rest else bytes[..0])
 }
 
 // An export that can be read at any offset. `body` is its lines after the header, and `stat`
@@ -90,10 +84,10 @@ fn Export.check_unchanged(self) {
 }
 
 // Returns the lines that begin from `start` up to `end` bytes into the body.
-fn Export.part(self, start: Size, end: Size, edit scratch: Buffer) -> Lines {
+fn Export.part(self, start: Size, end: Size, edit spare: Buffer) -> Lines {
   from self
 
-  Lines { file: @file, range: @body, limits: @limits }.part(start, end, edit scratch)
+  Lines { file: @file, range: @body, limits: @limits }.part(start, end, edit spare)
 }
 
 // Visits the payments in about `size` bytes from offset `at` into the body. That's at least one
@@ -224,13 +218,13 @@ fn Export.read_sections(
 ) -> LaneReport {
   var writer = Writer.new(file, @limits.piece_bytes)
   var piece = Buffer.new(@limits.piece_bytes + usual.reach)
-  var parsed = Parsed.new(@layout, Spool.new(folder, @limits.piece_bytes))
+  var parser = Parser.new(@layout, Spool.new(folder, @limits.piece_bytes))
   var by_reference = plan.by_reference.dealer(), by_amount = plan.by_amount.dealer()
   var sections = List<Section>(), rejected_bytes = 0
   while Turns.draw() is some(number) {
     (start, first_rejected) = (number << section_bits, rejected_bytes)
     var part = @part(start, (number + 1) << section_bits, edit piece), is_cut_short = false
-    (parsed.first_place, parsed.place) = (start, start)
+    parser.start_section(start)
     while (part.read_piece(edit piece) catch LineTooLong(_) {
       is_cut_short = true
       false
@@ -238,15 +232,15 @@ fn Export.read_sections(
       piece.make_room(usual.reach)
       var at = 0
       while at < piece.size {
-        at = parsed.add_lines(piece, at, @side, @layout)
-        by_reference.deal(edit parsed.by_reference, edit writer)
-        by_amount.deal(edit parsed.by_amount, edit writer)
-        parsed.mentions.make_room()
-        text = parsed.rows.text(:rejected)
+        at = parser.add_lines(piece, at, @side, @layout)
+        by_reference.deal(edit parser.by_reference, edit writer)
+        by_amount.deal(edit parser.by_amount, edit writer)
+        parser.mentions.make_room()
+        text = parser.rows.text(:rejected)
         if not text.is_empty() { rejected.write_at(rejected_bytes, text) }
         rejected_bytes += text.size
-        Ledger.post(parsed.rows.postings)
-        parsed.rows.clear()
+        Ledger.post(parser.rows.postings)
+        parser.rows.clear()
       }
     }
 
@@ -255,7 +249,7 @@ fn Export.read_sections(
     sections.push(Section {
       number,
       lane,
-      lines: parsed.place - start,
+      lines: parser.lines_in_section(),
       rejected: range,
       is_cut_short,
     })
@@ -263,9 +257,9 @@ fn Export.read_sections(
 
   // The mentions have waited for this dealer, since there's no room for another.
   payments = by_reference.finish(lane, edit writer)
-  while not parsed.mentions.is_empty() {
-    parsed.mentions.load_oldest()
-    by_reference.deal(edit parsed.mentions.records, edit writer)
+  while not parser.mentions.is_empty() {
+    parser.mentions.load_oldest()
+    by_reference.deal(edit parser.mentions.records, edit writer)
   }
 
   report = LaneReport {
@@ -273,97 +267,9 @@ fn Export.read_sections(
     by_amount: by_amount.finish(lane, edit writer),
     mentions: by_reference.finish(lane, edit writer),
     sections,
-    longest_line: parsed.longest_line,
+    longest_line: parser.longest_line,
   }
 
   writer.finish()
   report
-}
-
-// `rows` has the rejected lines, and counts every line as input. `place` is the next line's, and
-// `first_place` is that of its section's first.
-data Parsed {
-  quick: QuickReader,
-  by_reference: Buffer,
-  by_amount: Buffer,
-  mentions: Spool,
-  rows: Rows,
-  first_place: Size = 0,
-  place: Size = 0,
-  longest_line: Size = 0,
-}
-
-fn Parsed.new(layout: Layout, take spool: Spool) -> Parsed {
-  Parsed {
-    quick: QuickReader.new(layout),
-    by_reference: Buffer.new(),
-    by_amount: Buffer.new(),
-    mentions: spool,
-    rows: Rows.new(),
-  }
-}
-
-// So few lines' records are still in the cache when they're dealt.
-const lines_at_once = 512
-
-// Parses some lines from offset `start`, and returns where it stopped.
-simd fn Parsed.add_lines(
-  edit self,
-  piece: Buffer,
-  start: Size,
-  side: Side,
-  layout: Layout,
-) -> Size {
-  var at = start, place = @place, longest = @longest_line
-  last_place = place + lines_at_once
-  while at < piece.size and place < last_place {
-    size = if @quick.read_plain(piece.bytes[at..], place) is some(found) {
-      @add_payment(found.fields, side)
-      found.size
-    } else {
-      @add_unusual(piece.bytes[at..], place, side, layout)
-    }
-
-    (at, place, longest) = (at + size, place + 1, max(longest, size))
-  }
-
-  (@place, @longest_line) = (place, longest)
-  at
-}
-
-// Parses the line that `bytes` begins with, and returns its size.
-simd fn Parsed.add_unusual(
-  edit self,
-  bytes: [u8],
-  place: Size,
-  side: Side,
-  layout: Layout,
-) -> Size {
-  if @quick.read_quoted(bytes, place) is some(found) {
-    @add_payment(found.fields, side)
-    return found.size
-  }
-
-  (line, rest) = first_line(bytes)
-  @add_payment(Fields.of(layout.read(line, place)), side) catch Rejection(rejection) {
-    @rows.postings.count_input(side, rejection.money)
-    @rows.add_rejected(side, place - @first_place, line, rejection)
-    if mentions.can_match(rejection.reference) {
-      mentions.encode(rejection.reference, place, edit @mentions.records)
-    }
-  }
-
-  bytes.size - rest.size
-}
-
-inline fn Parsed.add_payment(edit self, fields: Fields, side: Side) {
-  // A record only reads back, and sorts by its key, if its names have no NUL.
-  proved require records.has_no_nul(fields)
-
-  @rows.postings.count_read(side, fields.money, fields.place)
-  if fields.reference.size == 0 {
-    records.encode(fields, :by_amount, edit @by_amount)
-  } else {
-    records.encode(fields, :by_reference, edit @by_reference)
-  }
 }

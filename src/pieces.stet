@@ -39,19 +39,20 @@ fn read_line(file: io.File, range: Range, max_bytes: Size, edit into: Buffer) {
 pub data Lines { file: read io.File, range: Range, limits: Limits }
 
 // Returns the lines that begin from `start` up to `end` bytes into these. If a line is too long,
-// the part that it begins in will fail, and the parts after that mean nothing.
-pub fn Lines.part(self, start: Size, end: Size, edit scratch: Buffer) -> Lines {
+// the part that it begins in will fail, and the parts after that mean nothing. It overwrites
+// `spare`.
+pub fn Lines.part(self, start: Size, end: Size, edit spare: Buffer) -> Lines {
   from self
 
-  first = @line_from(start, edit scratch)
-  Lines { ..self, range: Range { start: first, end: @line_from(end, edit scratch) } }
+  first = @line_from(start, edit spare)
+  Lines { ..self, range: Range { start: first, end: @line_from(end, edit spare) } }
 }
 
-fn Lines.line_from(self, offset: Size, edit scratch: Buffer) -> Size {
+fn Lines.line_from(self, offset: Size, edit spare: Buffer) -> Size {
   if offset == 0 { return @range.start }
   before = min(@range.start + offset - 1, @range.end)
-  read_line(@file, Range { start: before, end: @range.end }, @limits.max_line_bytes, edit scratch)
-  before + scratch.size
+  read_line(@file, Range { start: before, end: @range.end }, @limits.max_line_bytes, edit spare)
+  before + spare.size
 }
 
 // Replaces `piece` with the next lines, each of which ends with LF. Returns false at the end.
@@ -71,8 +72,14 @@ pub fn Lines.read_piece(edit self, edit piece: Buffer) -> Bool {
   true
 }
 
-// Takes the first line from a file or a pipe, with its ending if it has one.
-pub fn first_line(edit reader: io.Reader, max_bytes: Size) -> List<u8> {
+// Splits off the first line, and drops its LF or CR LF.
+pub inline fn cut_line(bytes: [u8]) -> ([u8], [u8]) {
+  (line, rest) = bytes.cut('\n')
+  (line.strip_suffix("\r") else line, rest else bytes[..0])
+}
+
+// Takes the next line from a file or a pipe, with its ending if it has one.
+pub fn take_line(edit reader: io.Reader, max_bytes: Size) -> List<u8> {
   var searched = 0
   loop {
     available = reader.fill(searched + 1)

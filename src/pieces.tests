@@ -42,8 +42,8 @@ test "the parts have each line once, up to the first that's too long" (
 test "the first line may lack an ending, and can't be too long" {
   io.save("in", "abc\nde")
   var reader = io.reader("in")
-  expect first_line(edit reader, 3) fails LineTooLong {}
-  expect first_line(edit reader, 4) == "abc\n".bytes
-  expect first_line(edit reader, 2) == "de".bytes
-  expect first_line(edit reader, 2).is_empty()
+  expect take_line(edit reader, 3) fails LineTooLong {}
+  expect take_line(edit reader, 4) == "abc\n".bytes
+  expect take_line(edit reader, 2) == "de".bytes
+  expect take_line(edit reader, 2).is_empty()
 }
