@@ -9,8 +9,9 @@ import ./buckets { Plan }
 import ./budget { Budget }
 import ./cursors { Cursor }
 import ./drafts { Drafts }
-import ./exports { Dealt, Export }
+import ./exports { Export }
 import ./fees { Fee }
+import ./intake { Dealt }
 import ./ledger { Ledger }
 import ./mentions
 import ./outbox { Outbox }
@@ -90,7 +91,7 @@ fn run_rounds(take gateway: Export, take settlement: Export, job: Job, drafts: D
   // The limit is only checked once both exports have been read to their ends. Nothing is matched
   // until it has passed.
   claim before check_rejected(_, _, limit) {
-    limit == job.max_rejected and Export.deal.calls.size == 2 and Export.deal never failed
+    limit == job.max_rejected and intake.take_in.calls.size == 2 and intake.take_in never failed
   }
 
   claim before Walk.new { check_rejected returned _ }
@@ -99,7 +100,10 @@ fn run_rounds(take gateway: Export, take settlement: Export, job: Job, drafts: D
   pieces = 1 + (gateway.size() + settlement.size()) / job.budget.reading.piece_bytes
   lanes = List.filled_by(min(pieces, job.budget.cores), lane => lane)
   files = lanes.map(_ => scratch.create(drafts.folder))
-  sides = [gateway.deal(plan, files, drafts), settlement.deal(plan, files, drafts)]
+  sides = [
+    intake.take_in(gateway, plan, files, drafts),
+    intake.take_in(settlement, plan, files, drafts),
+  ]
 
   _ = (take gateway, take settlement)  // This frees any copies of pipes.
   check_rejected(

@@ -1,8 +1,10 @@
 import system { FakeDisk }
 import tasks
 import ./cursors { Cursor }
+import ./pieces
 import ./results
 import ./totals
+import ./ledger { Ledger }
 
 with Fs, Disk, FileInfo, FileControl = FakeDisk.new()
 
@@ -15,9 +17,10 @@ fn sort_export(text: Str, piece_bytes: Size, max_line_bytes: Size = 200) -> List
   limits = budget.Budget.of(budget.min_bytes)
   var found = List<Text>()
   _ = results.save("out", drafts => with Ledger = ledger.Books.new() {
-    export = open("in", :gateway, pieces.Limits { piece_bytes, max_line_bytes }, drafts.folder)
+    export =
+      exports.open("in", :gateway, pieces.Limits { piece_bytes, max_line_bytes }, drafts.folder)
     files = List.filled_by(2, _ => scratch.create(drafts.folder))
-    dealt = export.deal(Plan.of(export, export, limits), files, drafts)
+    dealt = take_in(export, Plan.of(export, export, limits), files, drafts)
     var cursor = Cursor.new(drafts.folder, limits.sorting), postings = totals.Postings.new()
     for order in records.Order.all {
       cursor.load(
@@ -86,11 +89,11 @@ fn read_changing(text: Str, later: Str, stage: Stage) {
   io.save("in", text)
   limits = budget.Budget.of(budget.min_bytes)
   _ = results.save("out", drafts => with Ledger = ledger.Books.new() {
-    export = open("in", :gateway, limits.reading, drafts.folder)
+    export = exports.open("in", :gateway, limits.reading, drafts.folder)
     if stage == :opened { rewrite_in_place(later) }
     plan = Plan.of(export, export, limits)
     if stage == :sampled { rewrite_in_place(later) }
-    _ = export.deal(plan, [scratch.create(drafts.folder)], drafts)
+    _ = take_in(export, plan, [scratch.create(drafts.folder)], drafts)
     fail WasRead {}
   })
 }
