@@ -200,7 +200,7 @@ fn Run.match_by_reference(self, lane: Size) -> [Pile; 2] {
       @take_steps(edit walk, :same_reference, bucket, edit outbox)
       for side, edit left in walk.leftovers {
         if @sides[1 - side].has_mentions(bucket) {
-          left.make_room()
+          left.spill_if_full()
         } else {
           dealers[side].deal(edit left.records, edit writer)
         }
@@ -214,9 +214,11 @@ fn Run.match_by_reference(self, lane: Size) -> [Pile; 2] {
       depth = @plan.by_reference.splitters.shared_bytes(bucket)
       cursor.load(@files, @sides[1 - side].mentions, bucket, depth)
       while not left.is_empty() {
-        left.load_oldest()
-        mentions.flag(edit left.records, edit cursor)
-        dealers[side].deal(edit left.records, edit writer)
+        _ = left.take_block((edit held) => {
+          mentions.flag(edit held, edit cursor)
+          dealers[side].deal(edit held, edit writer)
+        })
+
         outbox.check_turn()
       }
     }

@@ -94,7 +94,7 @@ fn SectionReader.deal_piece(edit self) {
     at = @parser.add_lines(@piece, at, @export.side, @export.layout)
     @by_reference.deal(edit @parser.by_reference, edit @writer)
     @by_amount.deal(edit @parser.by_amount, edit @writer)
-    @parser.mentions.make_room()
+    @parser.mentions.spill_if_full()
     @stash.add(@parser.rows.text(:rejected))
     Ledger.post(@parser.rows.postings)
     @parser.rows.clear()
@@ -119,8 +119,7 @@ pub fn SectionReader.finish(take self) -> LaneReport {
 // a third dealer, so they wait in a spool until the payments' dealer has finished its pile.
 fn SectionReader.deal_mentions(edit self) -> Pile {
   while not @parser.mentions.is_empty() {
-    @parser.mentions.load_oldest()
-    @by_reference.deal(edit @parser.mentions.records, edit @writer)
+    _ = @parser.mentions.take_block((edit held) => @by_reference.deal(edit held, edit @writer))
   }
 
   @by_reference.finish(@lane, edit @writer)

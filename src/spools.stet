@@ -9,7 +9,7 @@ type OnDisk { file: io.File, start: Size = 0, end: Size = 0 }
 
 const size_bytes = 8
 
-// Add to `records`, and call `make_room` before each addition.
+// Add to `records`, and call `spill_if_full` before each addition.
 pub type Spool {
   folder: read io.Folder,
   block_bytes: Size,
@@ -24,7 +24,7 @@ pub fn Spool.new(folder: io.Folder, block_bytes: Size) -> Spool {
 
 pub inline fn Spool.is_empty(self) -> Bool { @records.size == 0 and @on_disk is none }
 
-pub inline fn Spool.make_room(edit self) {
+pub inline fn Spool.spill_if_full(edit self) {
   if @records.size > @block_bytes { @spill() }
 }
 
@@ -38,9 +38,13 @@ fn Spool.spill(edit self) {
   @records.clear()
 }
 
-// Puts the oldest block in `records`. Clear that before the next call.
-pub inline fn Spool.load_oldest(edit self) {
+// Passes the oldest block to `visit`, and then drops it. Returns the size that it had.
+pub inline fn Spool.take_block<E>(edit self, visit: fn(edit Buffer) fails E | io.Error) -> Size {
   if @on_disk is not none { @read_block() }
+  size = @records.size
+  visit(edit @records)
+  @records.clear()
+  size
 }
 
 fn Spool.read_block(edit self) {

@@ -11,17 +11,16 @@ test "it gives back all that it was given, in order and in small blocks, each ti
   for records in fillings {
     most_bytes = block_bytes + (records.map(record => record.size).max() else 0)
     for record in records {
-      spool.make_room()
+      spool.spill_if_full()
       spool.records.add(record)
       expect spool.records.size <= most_bytes
     }
 
     var given = List<u8>()
     while not spool.is_empty() {
-      spool.load_oldest()
-      expect 0 < spool.records.size <= most_bytes
-      given.extend(spool.records.filled())
-      spool.records.clear()
+      before = given.size
+      size = spool.take_block((edit held) => given.extend(held.filled()))
+      expect 0 < size <= most_bytes and size == given.size - before
     }
 
     expect given == records.flat_map(record => record)
@@ -33,11 +32,13 @@ test "a spool that's never full leaves the disk alone" {
   folder = io.Folder.open_to_edit(".")
   var spool = Spool.new(folder, 4)
   for record in ["ab", "cd", "ef"] {
-    spool.make_room()
+    spool.spill_if_full()
     spool.records.add(record)
   }
 
-  spool.load_oldest()
-  expect spool.records.filled() == "abcdef".bytes
-  expect spool.make_room() fails _
+  var given = List<u8>()
+  _ = spool.take_block((edit held) => given.extend(held.filled()))
+  expect given == "abcdef".bytes
+  spool.records.add(given)
+  expect spool.spill_if_full() fails _
 }

@@ -42,8 +42,8 @@ inline fn Trail.can_take(self, names: [u8]) -> Bool {
 }
 
 // Call this before each `add`.
-pub inline fn Trail.make_room(edit self) {
-  for edit spool in @spools { spool.make_room() }
+pub inline fn Trail.spill_if_full(edit self) {
+  for edit spool in @spools { spool.spill_if_full() }
 }
 
 pub inline fn Trail.add(edit self, side: Side, names: [u8], fields: Fields) {
@@ -101,25 +101,53 @@ pub simd fn Trail.hand_on(
   if verdict == :amounts_differ and not @is_closed { groups += 1 }
   @is_closed = true
 
+  // The gateway's lines go first.
   side: Side = if @spools[0].is_empty() { :settlement } else { :gateway }
-  @spools[Int(side)].load_oldest()
-  if verdict == :differing { @spools[1].load_oldest() }
-
-  (held, numbering) = (@spools[Int(side)].records, numberings[Int(side)])
+  numbering = numberings[Int(side)]
   match verdict {
-    :no_trail => leftovers[Int(side)].records.add(held.filled())
-    :explained => each_line(held, numbering, line => rows.add_explained(difference, side, line))
-    :amounts_differ => {
-      each_line(held, numbering, line => rows.add_ambiguous(groups, :amounts_differ, side, line))
-    }
-    :differing => {
-      settled = line_at(@spools[1].records, 0, numberings[1])
-      rows.add_differing(difference, line_at(held, 0, numbering), settled)
-    }
+    :no_trail => @spools[Int(side)].take_block((edit held) => {
+      leftovers[Int(side)].records.add(held.filled())
+    })
+    :explained => take_lines(
+      edit @spools[Int(side)],
+      numbering,
+      line => rows.add_explained(difference, side, line),
+    )
+    :amounts_differ => take_lines(edit @spools[Int(side)], numbering, line => {
+      rows.add_ambiguous(groups, :amounts_differ, side, line)
+    })
+    :differing => take_pair(edit @spools[0], edit @spools[1], numberings, (paid, settled) => {
+      rows.add_differing(difference, paid, settled)
+    })
   }
+}
 
-  size = replace(edit @spools[Int(side)].records.size, 0)
-  if verdict == :differing { size + replace(edit @spools[1].records.size, 0) } else { size }
+// Visits and drops the lines in the oldest block, and returns their size.
+inline fn take_lines(edit spool: Spool, numbering: Numbering, visit: fn(Line)) -> Size {
+  spool.take_block((edit held) => {
+    var at = 0
+    while at < held.size {
+      visit(line_at(held, at, numbering))
+      at += block.size_at(held.bytes, at)
+    }
+  })
+}
+
+// Like `take_lines`, for a trail that has just one line on each side.
+inline fn take_pair(
+  edit gateway: Spool,
+  edit settlement: Spool,
+  numberings: [Numbering; 2],
+  visit: fn(Line, Line),
+) -> Size {
+  var settled_size = 0
+  paid_size = gateway.take_block((edit paid) => {
+    settled_size = settlement.take_block((edit settled) => {
+      visit(line_at(paid, 0, numberings[0]), line_at(settled, 0, numberings[1]))
+    })
+  })
+
+  paid_size + settled_size
 }
 
 inline fn line_at(held: Buffer, at: Size, numbering: Numbering) -> Line {
@@ -127,12 +155,4 @@ inline fn line_at(held: Buffer, at: Size, numbering: Numbering) -> Line {
 
   fields = Record.at(held, at).fields(:by_amount)
   Line { fields, number: numbering.line_at(fields.place) }
-}
-
-inline fn each_line(held: Buffer, numbering: Numbering, visit: fn(Line)) {
-  var at = 0
-  while at < held.size {
-    visit(line_at(held, at, numbering))
-    at += block.size_at(held.bytes, at)
-  }
 }

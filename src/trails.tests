@@ -7,7 +7,7 @@ with Fs, Disk, FileInfo, FileControl = FakeDisk.new()
 fn names_with(reference: Str) -> Text { "{reference}\0m\0USD" }
 
 fn Trail.add_line(edit self, side: Side, reference: Str) {
-  @make_room()
+  @spill_if_full()
   @add(side, names_with(reference), Fields {
     reference: Padded.of(reference),
     merchant: Padded.of("m"),

@@ -120,7 +120,7 @@ inline fn Walk.settle_trail(edit self, size: Int, edit rows: Rows) -> Int {
     passed += @trail.hand_on(@numberings, edit @groups, edit rows, edit @leftovers)
   }
 
-  @trail.make_room()
+  @trail.spill_if_full()
   passed
 }
 
