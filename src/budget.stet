@@ -1,7 +1,7 @@
 // Divides the memory budget among the parts of a run.
 //
 // Some is set aside for the program itself and the totals. Each core works in a lane of its own,
-// and the lanes share a third of the rest. A lane's peak is in the first round, when its share
+// and the lanes share a third of the rest. A lane's peak is in rounds 1 and 2, when its share
 // holds:
 //
 //   2 files' records of a bucket            1/4 each

@@ -17,7 +17,7 @@ data Line {
   key: List<u8> = [],
 }
 
-type Round = same_reference | closest_in_time | only_one_left
+type Sweep = same_reference | closest_in_time | only_one_left
 
 type Run {
   files: List<List<u8>>,
@@ -86,9 +86,9 @@ fn Run.read(edit self, side: Side, export: [u8]) -> List<Line> {
   found
 }
 
-fn in_order(file: [Line], round: Round) -> List<Line> {
+fn in_order(file: [Line], sweep: Sweep) -> List<Line> {
   keyed = file.map(line => {
-    reference = if round == :same_reference { line.reference[..] } else { line.reference[..0] }
+    reference = if sweep == :same_reference { line.reference[..] } else { line.reference[..0] }
     cents = (u64.wrap(line.money.cents) ^ (1 << 63)).be_bytes()
     Line { ..line, key: concat([reference, "\0", line.merchant, "\0", letters(line.money), cents]) }
   })
@@ -105,8 +105,8 @@ fn view(file: [Line], at: Int) -> View {
   View { previous: spot(file, at - 1), head: spot(file, at), next: spot(file, at + 1) }
 }
 
-fn step(round: Round, gateway: [Line], g: Int, settlement: [Line], s: Int, window: Int) -> Step {
-  match round {
+fn step(sweep: Sweep, gateway: [Line], g: Int, settlement: [Line], s: Int, window: Int) -> Step {
+  match sweep {
     :same_reference => {
       if g < gateway.size and gateway[g].reference.is_empty() { return :alone(:gateway) }
       if s < settlement.size and settlement[s].reference.is_empty() { return :alone(:settlement) }
@@ -154,14 +154,14 @@ fn Run.add_unpaired(edit self, outcome: Outcome, start: Str, side: Side, line: L
 }
 
 // Returns each file's leftovers.
-fn Run.walk(edit self, round: Round, files: [List<Line>], window: Int) -> List<List<Line>> {
-  (gateway, settlement) = (in_order(files[0], round), in_order(files[1], round))
+fn Run.walk(edit self, sweep: Sweep, files: [List<Line>], window: Int) -> List<List<Line>> {
+  (gateway, settlement) = (in_order(files[0], sweep), in_order(files[1], sweep))
   var left: List<List<Line>> = [[], []], g = 0, s = 0
   while g < gateway.size or s < settlement.size {
-    taken = step(round, gateway, g, settlement, s, window)
+    taken = step(sweep, gateway, g, settlement, s, window)
     :alone(side) | :opens_group(side) | :joins_group(side) = taken else {
       @add_pair(
-        if round == :same_reference { :exact } else { :probable },
+        if sweep == :same_reference { :exact } else { :probable },
         gateway[g],
         settlement[s],
       )
@@ -173,9 +173,9 @@ fn Run.walk(edit self, round: Round, files: [List<Line>], window: Int) -> List<L
     if side == :gateway { g += 1 } else { s += 1 }
     if taken is :opens_group(_) { @groups += 1 }
     if taken is not :alone(_) {
-      reason = if round == :same_reference { "same_reference" } else { "close_in_time" }
+      reason = if sweep == :same_reference { "same_reference" } else { "close_in_time" }
       @add_unpaired(:ambiguous, "{@groups},{reason},", side, line)
-    } else if round == :only_one_left {
+    } else if sweep == :only_one_left {
       @add_unpaired(:missing, "", side, line)
     } else {
       left[Int(side)].push(line)

@@ -1,6 +1,6 @@
 // A whole reconciliation. It sorts by distribution: both exports are dealt into the same ranges of
 // references on disk, and each lane then sorts and walks one such bucket at a time. That finds the
-// exact matches and the trails. The rest are dealt into ranges of amounts, for the last two rounds.
+// exact matches and the trails. The rest are dealt into ranges of amounts, for rounds 3 and 4.
 import cores
 import file_details
 import io
@@ -24,7 +24,7 @@ import ./spools { Spool }
 import ./totals { Totals }
 import ./trails { Trail }
 import ./turns { Turns }
-import ./walk { Round, Walk }
+import ./walk { Sweep, Walk }
 
 pub data Job {
   gateway: Path,
@@ -168,25 +168,25 @@ fn Run.load(self, edit walk: Walk, order: Order, bucket: Size, edit outbox: Outb
   }
 }
 
-fn Run.take_steps(self, edit walk: Walk, round: Round, bucket: Size, edit outbox: Outbox) {
-  proved require walk.is_on_course(round)
-  claim if succeeds { walk.is_on_course(round) }
+fn Run.take_steps(self, edit walk: Walk, sweep: Sweep, bucket: Size, edit outbox: Outbox) {
+  proved require walk.is_on_course(sweep)
+  claim if succeeds { walk.is_on_course(sweep) }
 
   size = @job.budget.reading.piece_bytes
   outbox.add(
-    is_late: round == :only_one_left,
-    (edit rows) => walk.take_steps(round, size, edit rows),
+    is_late: sweep == :only_one_left,
+    (edit rows) => walk.take_steps(sweep, size, edit rows),
   )
 
   // A payment in the wrong bucket would miss its partners, and the totals would still balance.
   for cursor in walk.cursors {
-    if not cursor.is_within(@plan.splitters(round.order), bucket, round.order) {
+    if not cursor.is_within(@plan.splitters(sweep.order), bucket, sweep.order) {
       panic("a bucket only has keys in its range")
     }
   }
 }
 
-// Takes buckets through the first round and the trails, and returns each side's leftovers. If the
+// Takes buckets through rounds 1 and 2, and returns each side's leftovers. If the
 // other side has mentions in a bucket, they're held until the walk can spare a cursor for those.
 fn Run.match_by_reference(self, lane: Size) -> [Pile; 2] {
   claim before mentions.flag { last Walk.is_finished returned true }
@@ -229,21 +229,21 @@ fn Run.match_by_reference(self, lane: Size) -> [Pile; 2] {
   leftovers
 }
 
-// Takes buckets through the last two rounds.
+// Takes buckets through rounds 3 and 4.
 fn Run.match_by_time(self) {
   var (walk, outbox) = @start_lane(:by_amount)
   while outbox.start_bucket() is some(bucket) {
     @load(edit walk, :by_amount, bucket, edit outbox)
-    @finish_round(edit walk, :closest_in_time, bucket, edit outbox)
+    @finish_sweep(edit walk, :closest_in_time, bucket, edit outbox)
     walk.cursors[0].rewind()
     walk.cursors[1].rewind()
-    @finish_round(edit walk, :only_one_left, bucket, edit outbox)
+    @finish_sweep(edit walk, :only_one_left, bucket, edit outbox)
     outbox.end_bucket(replace(edit walk.groups, 0))
   }
 }
 
-fn Run.finish_round(self, edit walk: Walk, round: Round, bucket: Size, edit outbox: Outbox) {
+fn Run.finish_sweep(self, edit walk: Walk, sweep: Sweep, bucket: Size, edit outbox: Outbox) {
   proved require walk.is_at_start()
 
-  while not walk.is_done() { @take_steps(edit walk, round, bucket, edit outbox) }
+  while not walk.is_done() { @take_steps(edit walk, sweep, bucket, edit outbox) }
 }

@@ -1,4 +1,4 @@
-// The round that finds trails. The first round's leftovers come in order of reference, merchant and
+// Round 2, which finds trails. Round 1's leftovers come in order of reference, merchant and
 // currency, so this only has to hold those that share the latest, until the walk has passed them.
 import io
 import ./balances { Amounts, Balance, Verdict }

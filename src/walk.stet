@@ -11,11 +11,12 @@ import ./rows { Line, Rows }
 import ./spools { Spool }
 import ./trails { Trail }
 
-// Each round gets only what the one before left alone. Trails are found as the first one goes.
-pub table Round   | order: records.Order {
-  same_reference  | :by_reference
-  closest_in_time | :by_amount
-  only_one_left   | :by_amount
+// A sweep is one walk along a bucket. Three of them do README.md's four rounds, since trails are
+// found as round 1 goes.
+pub table Sweep   | order: records.Order {
+  same_reference  | :by_reference  // rounds 1 and 2
+  closest_in_time | :by_amount     // round 3
+  only_one_left   | :by_amount     // round 4
 }
 
 inline fn spot(found: Record?) -> Spot? {
@@ -33,9 +34,9 @@ inline fn view(cursor: Cursor) -> View {
   }
 }
 
-// Each array has an item for each side. What the first round leaves alone goes to `trail`, and on
-// to `leftovers` if it's in none. The cursors keep what the next round leaves. `groups` is how many
-// have been opened in this bucket.
+// Each array has an item for each side. What round 1 leaves alone goes to `trail` for round 2, and
+// on to `leftovers` if it's in no trail. The cursors keep what round 3 leaves, for round 4.
+// `groups` is how many ambiguous groups have been opened in this bucket.
 pub data Walk {
   cursors: [Cursor; 2],
   numberings: [Numbering; 2],
@@ -57,11 +58,11 @@ pub fn Walk.new(
 
 inline fn Walk.cursor(self, side: Side) -> edit Cursor { @cursors[Int(side)] }
 
-inline fn Walk.next_step(self, round: Round) -> Step {
-  claim @calls_for(round, result)
+inline fn Walk.next_step(self, sweep: Sweep) -> Step {
+  claim @calls_for(sweep, result)
 
   (gateway, settlement) = (view(@cursor(:gateway)), view(@cursor(:settlement)))
-  match round {
+  match sweep {
     :same_reference => pairing.by_only_partner(gateway, settlement, Int.max_value())
     :closest_in_time => pairing.by_closest_partner(gateway, settlement, @window.micros())
     :only_one_left => pairing.by_only_partner(gateway, settlement, @window.micros())
@@ -89,26 +90,26 @@ pub inline fn Walk.is_done(self) -> Bool {
 pub fn Walk.is_finished(self) -> Bool { @is_done() and @trail.is_empty() }
 
 // Takes steps until it has passed about `size` bytes of records.
-pub fn Walk.take_steps(edit self, round: Round, size: Size, edit rows: Rows) {
-  proved require @is_on_course(round)
-  claim if succeeds { @is_on_course(round) }
+pub fn Walk.take_steps(edit self, sweep: Sweep, size: Size, edit rows: Rows) {
+  proved require @is_on_course(sweep)
+  claim if succeeds { @is_on_course(sweep) }
 
   @cursors[0].refill()
   @cursors[1].refill()
   var passed = 0
   while passed < size and not @cursors.any(cursor => cursor.needs_refill()) {
-    invariant @is_on_course(round)
+    invariant @is_on_course(sweep)
 
-    if round == :same_reference {
+    if sweep == :same_reference {
       passed += @take_plain_pairs(size - passed, edit rows)
       passed += @settle_trail(size - passed, edit rows)
       if passed >= size or @cursors.any(cursor => cursor.needs_refill()) { return }
     }
 
     if @is_done() { return }
-    step = @next_step(round)
-    proof rule_is_right(self, round, step)
-    passed += @take_step(round, step, edit rows)
+    step = @next_step(sweep)
+    proof rule_is_right(self, sweep, step)
+    passed += @take_step(sweep, step, edit rows)
   }
 }
 
@@ -125,37 +126,37 @@ inline fn Walk.settle_trail(edit self, size: Int, edit rows: Rows) -> Int {
 }
 
 // Puts one or both heads where the step says, and passes them. Returns their size.
-inline fn Walk.take_step(edit self, round: Round, step: Step, edit rows: Rows) -> Size {
-  proved require @should_take(round, step)
+inline fn Walk.take_step(edit self, sweep: Sweep, step: Step, edit rows: Rows) -> Size {
+  proved require @should_take(sweep, step)
   claim @is_past(old self, step.passes(:gateway), step.passes(:settlement))
 
   // Each payment goes to just one place, and a later round only gets one that's alone.
-  claim Rows.add_exact.calls.size == Int(step is :pair and round == :same_reference)
-  claim Rows.add_probable.calls.size == Int(step is :pair and round != :same_reference)
+  claim Rows.add_exact.calls.size == Int(step is :pair and sweep == :same_reference)
+  claim Rows.add_probable.calls.size == Int(step is :pair and sweep != :same_reference)
   claim Rows.add_ambiguous.calls.size == Int(step is :opens_group(_) | :joins_group(_))
-  claim records.encode.calls.size == Int(step is :alone(_) and round == :same_reference)
-  claim Trail.add.calls.size == Int(step is :alone(_) and round == :same_reference)
-  claim Cursor.keep.calls.size == Int(step is :alone(_) and round == :closest_in_time)
-  claim Rows.add_missing.calls.size == Int(step is :alone(_) and round == :only_one_left)
+  claim records.encode.calls.size == Int(step is :alone(_) and sweep == :same_reference)
+  claim Trail.add.calls.size == Int(step is :alone(_) and sweep == :same_reference)
+  claim Cursor.keep.calls.size == Int(step is :alone(_) and sweep == :closest_in_time)
+  claim Rows.add_missing.calls.size == Int(step is :alone(_) and sweep == :only_one_left)
 
   match step {
     :pair => {
-      @add_pair(round, edit rows)
+      @add_pair(sweep, edit rows)
       @pass(:gateway) + @pass(:settlement)
     }
     :alone(side) => {
-      @add_alone(round, side, edit rows)
+      @add_alone(sweep, side, edit rows)
       @pass(side)
     }
     :opens_group(side) | :joins_group(side) => {
       if step is :opens_group(_) { @groups += 1 }
-      @add_ambiguous(round, side, edit rows)
+      @add_ambiguous(sweep, side, edit rows)
       @pass(side)
     }
   }
 }
 
-// Most steps of the first round find the same key at both heads, and neighbors that plainly differ.
+// Most steps of round 1 find the same key at both heads, and neighbors that plainly differ.
 // The rule would pair those, so this does it without decoding the neighbors. It stops at any other
 // step, or after `size` bytes of records, and returns how many it passed.
 simd fn Walk.take_plain_pairs(edit self, size: Int, edit rows: Rows) -> Int {
@@ -207,21 +208,21 @@ inline fn Walk.pass(edit self, side: Side) -> Size {
   size
 }
 
-simd fn Walk.add_pair(self, round: Round, edit rows: Rows) {
-  proved require @should_take(round, :pair)
+simd fn Walk.add_pair(self, sweep: Sweep, edit rows: Rows) {
+  proved require @should_take(sweep, :pair)
   claim before Rows.add_probable(_, ours, theirs) {
     @is_head(ours.fields, :gateway, :by_amount) and @is_head(theirs.fields, :settlement, :by_amount)
   }
 
-  if round == :same_reference {
+  if sweep == :same_reference {
     @add_exact(@cursor(:gateway).head(), @cursor(:settlement).head(), edit rows)
   } else {
     rows.add_probable(@head(:gateway, :by_amount), @head(:settlement, :by_amount))
   }
 }
 
-simd fn Walk.add_alone(edit self, round: Round, side: Side, edit rows: Rows) {
-  proved require @should_take(round, :alone(side))
+simd fn Walk.add_alone(edit self, sweep: Sweep, side: Side, edit rows: Rows) {
+  proved require @should_take(sweep, :alone(side))
   claim @is_past(old self, 0, 0)
   claim before records.encode(fields, order, _) {
     order == :by_amount and (old self).is_head(fields, side, :by_reference)
@@ -237,7 +238,7 @@ simd fn Walk.add_alone(edit self, round: Round, side: Side, edit rows: Rows) {
     owner == side and (old self).is_head(line.fields, side, :by_amount)
   }
 
-  match round {
+  match sweep {
     :same_reference => {
       head = @cursors[Int(side)].head()
       var fields = head.fields(:by_reference)
@@ -249,17 +250,17 @@ simd fn Walk.add_alone(edit self, round: Round, side: Side, edit rows: Rows) {
   }
 }
 
-simd fn Walk.add_ambiguous(self, round: Round, side: Side, edit rows: Rows) {
-  proved require @should_take(round, :opens_group(side)) or @should_take(round, :joins_group(side))
+simd fn Walk.add_ambiguous(self, sweep: Sweep, side: Side, edit rows: Rows) {
+  proved require @should_take(sweep, :opens_group(side)) or @should_take(sweep, :joins_group(side))
   claim before Rows.add_ambiguous(_, _, _, owner, line) {
-    owner == side and @is_head(line.fields, side, round.order)
+    owner == side and @is_head(line.fields, side, sweep.order)
   }
 
-  var line = @head(side, round.order)
-  if round == :same_reference { line.fields.is_reference_in_other_file = true }
+  var line = @head(side, sweep.order)
+  if sweep == :same_reference { line.fields.is_reference_in_other_file = true }
   rows.add_ambiguous(
     @groups,
-    if round == :same_reference { :same_reference } else { :close_in_time },
+    if sweep == :same_reference { :same_reference } else { :close_in_time },
     side,
     line,
   )

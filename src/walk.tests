@@ -33,8 +33,8 @@ fn sorted_by_reference(payments: [(Str, Int)], folder: io.Folder) -> Cursor {
   cursor
 }
 
-// Returns the rows of the first round and the trails, and then whether each leftover is flagged.
-fn first_round(gateway: [(Str, Int)], settlement: [(Str, Int)]) -> List<Text> {
+// Returns the rows of rounds 1 and 2, and then whether each leftover is flagged.
+fn first_sweep(gateway: [(Str, Int)], settlement: [(Str, Int)]) -> List<Text> {
   numbering = Numbering { section_bits: 8, first_lines: [2] }
   folder = io.Folder.open_to_edit(".")
   cursors = [sorted_by_reference(gateway, folder), sorted_by_reference(settlement, folder)]
@@ -62,7 +62,7 @@ fn first_round(gateway: [(Str, Int)], settlement: [(Str, Int)]) -> List<Text> {
 }
 
 test "a reference pairs only with itself, and copies make a group" {
-  expect first_round([("b", 1), ("a", 1), ("b", 1)], [("aa", 1), ("a", 1), ("b", 1)]) == [
+  expect first_sweep([("b", 1), ("a", 1), ("b", 1)], [("aa", 1), ("a", 1), ("b", 1)]) == [
     "a,m,USD,1,3,t,3,t",
     "1,same_reference,gateway,m,USD,1,2,t,b,yes",
     "1,same_reference,gateway,m,USD,1,4,t,b,yes",
@@ -72,16 +72,16 @@ test "a reference pairs only with itself, and copies make a group" {
 }
 
 test "the same reference with another amount is a trail" {
-  expect first_round([("a", 1)], [("a", 2)]) == ["a,m,USD,-1,2,t,1,2,t,2"]
+  expect first_sweep([("a", 1)], [("a", 2)]) == ["a,m,USD,-1,2,t,1,2,t,2"]
 }
 
 test "it's left over, and flagged, if the other file has no leftover with it" {
-  expect first_round([("a", 1), ("a", 2)], [("a", 2)]) == ["a,m,USD,2,3,t,2,t", "gateway a true"]
+  expect first_sweep([("a", 1), ("a", 2)], [("a", 2)]) == ["a,m,USD,2,3,t,2,t", "gateway a true"]
 }
 
 test "a trail goes on past an exact match and past copies, and has its gateway lines first" {
   gateway: List<(Str, Int)> = [("a", 2), ("a", 3), ("a", 3), ("a", 5)]
-  expect first_round(gateway, [("a", 4), ("a", 3), ("a", 2), ("a", 1)]) == [
+  expect first_sweep(gateway, [("a", 4), ("a", 3), ("a", 2), ("a", 1)]) == [
     "a,m,USD,2,2,t,4,t",
     "a,m,USD,0,gateway,5,t,5",
     "a,m,USD,0,settlement,5,t,1",
@@ -94,7 +94,7 @@ test "a trail goes on past an exact match and past copies, and has its gateway l
 
 test "an ambiguous trail is one group, after its own copies and before the next reference's" {
   gateway: List<(Str, Int)> = [("a", 1), ("a", 1), ("a", 9), ("b", 1)]
-  expect first_round(gateway, [("a", 2), ("a", 9), ("a", 9), ("a", 3), ("b", 1), ("b", 1)]) == [
+  expect first_sweep(gateway, [("a", 2), ("a", 9), ("a", 9), ("a", 3), ("b", 1), ("b", 1)]) == [
     "1,same_reference,gateway,m,USD,9,4,t,a,yes",
     "1,same_reference,settlement,m,USD,9,3,t,a,yes",
     "1,same_reference,settlement,m,USD,9,4,t,a,yes",

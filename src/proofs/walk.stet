@@ -14,19 +14,19 @@ spec fn view_of(cursor: Cursor) -> View {
   View { previous: spots.get(at - 1), head: spots.get(at), next: spots.get(at + 1) }
 }
 
-// The first round takes no account of time.
-spec fn Walk.files(self, round: Round) -> Files {
+// Round 1 takes no account of time.
+spec fn Walk.files(self, sweep: Sweep) -> Files {
   Files {
-    rule: if round == :closest_in_time { :closest_partner } else { :only_partner },
-    window: if round == :same_reference { Int.max_value() } else { @window.micros() },
+    rule: if sweep == :closest_in_time { :closest_partner } else { :only_partner },
+    window: if sweep == :same_reference { Int.max_value() } else { @window.micros() },
     gateway: spots_of(@cursors[0]),
     settlement: spots_of(@cursors[1]),
   }
 }
 
-// Whether the round's rule gives this step.
-spec fn Walk.calls_for(self, round: Round, step: Step) -> Bool {
-  files = @files(round)
+// Whether the sweep's rule gives this step.
+spec fn Walk.calls_for(self, sweep: Sweep, step: Step) -> Bool {
+  files = @files(sweep)
   step == files.rule.step(view_of(@cursors[0]), view_of(@cursors[1]), files.window)
 }
 
@@ -36,23 +36,23 @@ spec fn has_whole_bucket(cursor: Cursor, order: records.Order) -> Bool {
     and every record in cursor.batch.strings() { records.is_well_formed(record, order) }
 }
 
-spec fn Walk.has_whole_buckets(self, round: Round) -> Bool {
-  has_whole_bucket(@cursors[0], round.order) and has_whole_bucket(@cursors[1], round.order)
+spec fn Walk.has_whole_buckets(self, sweep: Sweep) -> Bool {
+  has_whole_bucket(@cursors[0], sweep.order) and has_whole_bucket(@cursors[1], sweep.order)
 }
 
 pub spec fn Walk.is_at_start(self) -> Bool {
   @cursors[0].is_at_start() and @cursors[1].is_at_start()
 }
 
-pub spec fn Walk.is_on_course(self, round: Round) -> Bool {
-  not @has_whole_buckets(round) or @files(round).is_in_step(@cursors[0].at, @cursors[1].at)
+pub spec fn Walk.is_on_course(self, sweep: Sweep) -> Bool {
+  not @has_whole_buckets(sweep) or @files(sweep).is_in_step(@cursors[0].at, @cursors[1].at)
 }
 
 // The step is the rule's. With whole buckets, it's also right by all the payments in them.
-spec fn Walk.should_take(self, round: Round, step: Step) -> Bool {
-  @calls_for(round, step)
-    and (not @has_whole_buckets(round)
-      or @files(round).is_right(step, @cursors[0].at, @cursors[1].at))
+spec fn Walk.should_take(self, sweep: Sweep, step: Step) -> Bool {
+  @calls_for(sweep, step)
+    and (not @has_whole_buckets(sweep)
+      or @files(sweep).is_right(step, @cursors[0].at, @cursors[1].at))
 }
 
 spec fn Walk.is_past(self, earlier: Walk, gateway: Int, settlement: Int) -> Bool {
@@ -93,21 +93,21 @@ proof fn bucket_is_in_order(cursor: Cursor, order: records.Order) {
   }
 }
 
-proof fn rule_is_right(walk: Walk, round: Round, step: Step) {
+proof fn rule_is_right(walk: Walk, sweep: Sweep, step: Step) {
   spec (gateway, settlement) = (walk.cursors[0], walk.cursors[1])
-  spec files = walk.files(round)
+  spec files = walk.files(sweep)
 
-  require walk.is_on_course(round), walk.calls_for(round, step), not walk.is_done()
+  require walk.is_on_course(sweep), walk.calls_for(sweep, step), not walk.is_done()
 
-  claim walk.should_take(round, step)
-  claim if walk.has_whole_buckets(round) {
+  claim walk.should_take(sweep, step)
+  claim if walk.has_whole_buckets(sweep) {
     files.is_in_step(gateway.at + step.passes(:gateway), settlement.at + step.passes(:settlement))
   }
 
-  if walk.has_whole_buckets(round) {
+  if walk.has_whole_buckets(sweep) {
     // The batch is sorted by bytes, and the rules need it sorted by key and time.
-    bucket_is_in_order(gateway, round.order)
-    bucket_is_in_order(settlement, round.order)
+    bucket_is_in_order(gateway, sweep.order)
+    bucket_is_in_order(settlement, sweep.order)
     pairing.each_step_is_right(
       files,
       gateway.at,
