@@ -3,7 +3,7 @@ import ./payment { Currency, Money, Side }
 
 pub type Outcome = exact | explained | differing | probable | ambiguous | missing | rejected
 
-pub const outcome_count = 7
+pub const outcome_count = Outcome.all.size
 
 // Each amount fits in an Int, so no file is long enough to overflow their sum.
 data Tally { lines: Int = 0, cents: i128 = 0 }
@@ -54,8 +54,13 @@ fn currency_name(number: Int) -> Text {
 // A tally is named by its currency, its side and its heading, which is an outcome or this.
 const input_heading = outcome_count
 
+const heading_count = outcome_count + 1
+const tallies_per_currency = Side.all.size * heading_count
+
+inline fn tally_index(side: Side, heading: Int) -> Int { Int(side) * heading_count + heading }
+
 inline fn tally_id(currency: Currency, side: Side, heading: Int) -> u32 {
-  (currency << 4) | u32(Int(side) * 8 + heading)
+  u32(currency) * tallies_per_currency + u32(tally_index(side, heading))
 }
 
 data Posting { id: u32 = 0, lines: u32 = 0, cents: Int = 0 }
@@ -126,10 +131,10 @@ pub inline fn Postings.count_written(
   @marks[Int(side)] -%= mark_of(place)
 }
 
-// Each currency that's been seen has its packed tallies at its number, in order of id. One that
+// Each currency that's been seen has its packed tallies at its number, by `tally_index`. One that
 // gets too many lines for that is added to `carried`, at the same two indexes, and starts again.
 pub type Totals {
-  currencies: List<Box<[i128; 16]>?>,
+  currencies: List<Box<[i128; tallies_per_currency]>?>,
   carried: Map<(Int, Int), Tally> = Map(),
   marks: Marks = [0; 2],
 }
@@ -148,9 +153,10 @@ pub fn Totals.add_all(edit self, postings: Postings) {
 }
 
 fn Totals.add(edit self, posting: Posting) {
-  (number, index) = (Int(currency_number(posting.id / 16)), Int(posting.id % 16))
+  number = Int(currency_number(posting.id / tallies_per_currency))
+  index = Int(posting.id % tallies_per_currency)
   edit slot = @currencies[number]
-  if slot is none { slot = Box.of([i128(0); 16]) }
+  if slot is none { slot = Box.of([i128(0); tallies_per_currency]) }
   edit tallies = slot else panic("the slot has just been filled")
   edit packed = tallies.value[index]
   sum = Tally.unpack(packed).plus(Tally { lines: posting.lines, cents: posting.cents })
@@ -164,7 +170,7 @@ fn Totals.add(edit self, posting: Posting) {
 
 fn Totals.tally(self, number: Int, side: Side, heading: Int) -> Tally {
   tallies = @currencies[number] else return Tally {}
-  index = Int(tally_id(0, side, heading))
+  index = tally_index(side, heading)
   Tally.unpack(tallies.value[index]).plus(@carried.get((number, index)) else Tally {})
 }
 
