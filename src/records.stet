@@ -34,7 +34,7 @@ pub data Fields {
   time_text: Padded,
   place: Size,
   needs_quotes: Bool,
-  is_reference_in_other_file: Bool = false,
+  is_reference_in_other_file: Bool = false,  // other_file.stet has the rule
 }
 
 pub fn Fields.of(payment: Payment) -> Fields {

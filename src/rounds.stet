@@ -11,11 +11,12 @@ import ./cursors { Cursor }
 import ./drafts { Drafts }
 import ./exports { Export }
 import ./fees { Fee }
+import ./handover { Handover }
 import ./intake { Dealt }
 import ./ledger { Ledger }
-import ./mentions
+import ./other_file
 import ./outbox { Outbox }
-import ./piles { Pile, Writer }
+import ./piles { Pile }
 import ./records { Order }
 import ./results { TooManyRejected }
 import ./rows
@@ -41,7 +42,11 @@ pub fn reconcile(job: Job) -> Totals {
   // which.
   claim never uses rows.Rows.add_exact except [Walk.add_exact]
   claim never uses Walk.add_exact except [Walk.take_step, Walk.take_plain_pairs]
-  claim never uses Cursor.advance except [Walk.take_step, Walk.take_plain_pairs, mentions.flag]
+  claim never uses Cursor.advance except [
+    Walk.take_step,
+    Walk.take_plain_pairs,
+    other_file.flag_mentioned,
+  ]
   claim never uses rows.Rows.add_probable except [Walk.take_step]
   claim never uses rows.Rows.add_ambiguous except [Walk.take_step, Trail.hand_on]
   claim never uses rows.Rows.add_explained except [Trail.hand_on]
@@ -186,47 +191,24 @@ fn Run.take_steps(self, edit walk: Walk, sweep: Sweep, bucket: Size, edit outbox
   }
 }
 
-// Takes buckets through rounds 1 and 2, and returns each side's leftovers. If the
-// other side has mentions in a bucket, they're held until the walk can spare a cursor for those.
+// Takes buckets through rounds 1 and 2, and returns each side's leftovers.
 fn Run.match_by_reference(self, lane: Size) -> [Pile; 2] {
-  claim before mentions.flag { last Walk.is_finished returned true }
+  claim before other_file.flag_mentioned { last Walk.is_finished returned true }
 
   var (walk, outbox) = @start_lane(:by_reference)
-  var writer = Writer.new(@files[lane], @job.budget.reading.piece_bytes)
-  var dealers = [@plan.by_amount.dealer(), @plan.by_amount.dealer()]
+  var handover = Handover.new(@plan, @sides, @files, lane, @job.budget.reading.piece_bytes)
   while outbox.start_bucket() is some(bucket) {
     @load(edit walk, :by_reference, bucket, edit outbox)
     while not walk.is_finished() {
       @take_steps(edit walk, :same_reference, bucket, edit outbox)
-      for side, edit left in walk.leftovers {
-        if @sides[1 - side].has_mentions(bucket) {
-          left.spill_if_full()
-        } else {
-          dealers[side].deal(edit left.records, edit writer)
-        }
-      }
+      handover.deal_or_hold(bucket, edit walk.leftovers)
     }
 
     outbox.end_bucket(replace(edit walk.groups, 0))
-    for side, edit left in walk.leftovers {
-      if left.is_empty() { continue }
-      edit cursor = walk.cursors[1 - side]
-      depth = @plan.by_reference.splitters.shared_bytes(bucket)
-      cursor.load(@files, @sides[1 - side].mentions, bucket, depth)
-      while not left.is_empty() {
-        _ = left.take_block((edit held) => {
-          mentions.flag(edit held, edit cursor)
-          dealers[side].deal(edit held, edit writer)
-        })
-
-        outbox.check_turn()
-      }
-    }
+    handover.deal_held(bucket, edit walk.leftovers, edit walk.cursors, edit outbox)
   }
 
-  leftovers = [dealers[0].finish(lane, edit writer), dealers[1].finish(lane, edit writer)]
-  writer.finish()
-  leftovers
+  handover.finish()
 }
 
 // Takes buckets through rounds 3 and 4.

@@ -3,10 +3,11 @@ part proofs/walk
 
 import ./block
 import ./cursors { Cursor }
+import ./other_file
 import ./pairing { Files, Spot, Step, View }
 import ./payment { Side }
 import ./places { Numbering }
-import ./records { Record }
+import ./records { Fields, Record }
 import ./rows { Line, Rows }
 import ./spools { Spool }
 import ./trails { Trail }
@@ -69,17 +70,15 @@ inline fn Walk.next_step(self, sweep: Sweep) -> Step {
   }
 }
 
-// The head sorts between the other file's previous payment and its head, so if any payment there
-// has this reference, one of those two does.
-fn Walk.other_file_has_reference(self, side: Side) -> Bool {
-  reference = @cursor(side).head().bucket_key(:by_reference)
-  other = @cursors[1 - Int(side)]
-  other.record(-1).starts_with(reference) or other.record(0).starts_with(reference)
+inline fn Walk.line(self, side: Side, fields: Fields) -> Line {
+  from fields
+
+  Line { fields, number: @numberings[Int(side)].line_at(fields.place) }
 }
 
-inline fn Walk.head(self, side: Side, order: records.Order) -> Line {
-  fields = @cursor(side).head().fields(order)
-  Line { fields, number: @numberings[Int(side)].line_at(fields.place) }
+// A head in round 3 or 4.
+inline fn Walk.leftover(self, side: Side) -> Line {
+  @line(side, @cursor(side).head().fields(:by_amount))
 }
 
 pub inline fn Walk.is_done(self) -> Bool {
@@ -217,7 +216,7 @@ simd fn Walk.add_pair(self, sweep: Sweep, edit rows: Rows) {
   if sweep == :same_reference {
     @add_exact(@cursor(:gateway).head(), @cursor(:settlement).head(), edit rows)
   } else {
-    rows.add_probable(@head(:gateway, :by_amount), @head(:settlement, :by_amount))
+    rows.add_probable(@leftover(:gateway), @leftover(:settlement))
   }
 }
 
@@ -241,12 +240,11 @@ simd fn Walk.add_alone(edit self, sweep: Sweep, side: Side, edit rows: Rows) {
   match sweep {
     :same_reference => {
       head = @cursors[Int(side)].head()
-      var fields = head.fields(:by_reference)
-      fields.is_reference_in_other_file = @other_file_has_reference(side)
+      fields = other_file.flagged_fields(head, @cursors[1 - Int(side)], has_copy: false)
       @trail.add(side, head.names().text(), fields)
     }
     :closest_in_time => @cursor(side).keep()
-    :only_one_left => rows.add_missing(side, @head(side, :by_amount))
+    :only_one_left => rows.add_missing(side, @leftover(side))
   }
 }
 
@@ -256,12 +254,11 @@ simd fn Walk.add_ambiguous(self, sweep: Sweep, side: Side, edit rows: Rows) {
     owner == side and @is_head(line.fields, side, sweep.order)
   }
 
-  var line = @head(side, sweep.order)
-  if sweep == :same_reference { line.fields.is_reference_in_other_file = true }
-  rows.add_ambiguous(
-    @groups,
-    if sweep == :same_reference { :same_reference } else { :close_in_time },
-    side,
-    line,
-  )
+  if sweep == :same_reference {
+    fields =
+      other_file.flagged_fields(@cursor(side).head(), @cursors[1 - Int(side)], has_copy: true)
+    rows.add_ambiguous(@groups, :same_reference, side, @line(side, fields))
+  } else {
+    rows.add_ambiguous(@groups, :close_in_time, side, @leftover(side))
+  }
 }

@@ -65,7 +65,7 @@ spec fn Walk.head_string(self, side: Side) -> [u8] {
   @cursors[Int(side)].batch.strings().get(@cursors[Int(side)].at) else []
 }
 
-// Whether these are the head's fields, but for the flag that the walk sets.
+// Whether these are the head's fields, but for the flag that other_file.stet sets.
 spec fn Walk.is_head(self, fields: records.Fields, side: Side, order: records.Order) -> Bool {
   records.reads_as(
     @head_string(side),
