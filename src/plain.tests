@@ -258,13 +258,20 @@ fn Run.totals(self) -> List<u8> {
   text.into_bytes()
 }
 
-// Returns each outcome's file, and then totals.csv.
-pub fn reconcile(gateway: [u8], settlement: [u8], window: Duration, fee: Fee) -> List<List<u8>> {
+// Returns each result's bytes, by its name.
+pub fn reconcile(
+  gateway: [u8],
+  settlement: [u8],
+  window: Duration,
+  fee: Fee,
+) -> Map<Text, List<u8>> {
   var run = Run { files: Outcome.all.map(outcome => concat([rows.header(outcome), "\n"])) }
   var files: List<List<Line>> = [run.read(:gateway, gateway)]
   files.push(run.read(:settlement, settlement))
   files = run.match_by_reference(files, fee)
   files = run.walk(:closest_in_time, files, window.micros())
   _ = run.walk(:only_one_left, files, window.micros())
-  run.files + [run.totals()]
+  var results = Map.of(Outcome.all, outcome => ("{outcome}.csv", run.files[Int(outcome)]))
+  results["totals.csv"] = run.totals()
+  results
 }

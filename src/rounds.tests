@@ -4,10 +4,9 @@ import csv
 import io
 import random
 import system { FakeDisk }
-import ./pieces
-import ./plain
-import ./samples
-import ./sorter
+import ./jobs {
+  fee_for, gateway_sample, job, names_after_stop, saved_files, settlement_sample, tiny,
+}
 
 with Fs, Disk, FileInfo, FileControl = FakeDisk.new()
 
@@ -218,30 +217,13 @@ fn groups_in_files(lines: [Line]) -> List<Group> {
   groups.values().sorted_by(group => group.members[0])
 }
 
-// This has a few payments in a bucket. It sorts any more on disk, and merges in several passes.
-const tiny = Budget {
-  reading: pieces.Limits { piece_bytes: 64, max_line_bytes: 1000 },
-  by_reference: budget.Dealing { bucket_bytes: 200, block_bytes: 200, memory_bytes: 64 << 10 },
-  by_amount: budget.Dealing { bucket_bytes: 300, block_bytes: 200, memory_bytes: 64 << 10 },
-  sorting: sorter.Limits { batch_bytes: 200, merge_bytes: 100, buffer_bytes: 64 },
-  sample_bytes: 64 << 10,
-  rows_bytes: 100,
-  cores: 3,
-}
-
 fn run(lines: [Line], window: Int, limits: Budget, fee: Fee = Fee {}) -> List<Group> {
-  header = "reference,merchant,currency,amount,time\n"
-  io.save("g", header + lines.filter(line => line.is_gateway).map(line => line.text()).join(""))
-  io.save("s", header + lines.filter(line => not line.is_gateway).map(line => line.text()).join(""))
-  _ = reconcile(Job {
-    gateway: "g",
-    settlement: "s",
-    folder: "out",
-    window: 1m * window,
-    fee,
-    budget: limits,
-  })
+  jobs.save_exports(
+    jobs.header + lines.filter(line => line.is_gateway).map(line => line.text()).join(""),
+    jobs.header + lines.filter(line => not line.is_gateway).map(line => line.text()).join(""),
+  )
 
+  _ = reconcile(job(limits, 1m * window, fee))
   groups_in_files(lines)
 }
 
@@ -284,12 +266,6 @@ fn tangle(seed: Int) -> List<Line> {
       minute: rng.below(21),
     }
   })
-}
-
-// Most of these allow exactly $1 of $7, or a cent less.
-fn fee_for(seed: Int) -> Fee {
-  texts = ["0", "1", "0.99", "14.1429%", "14.1428%", "10%+0.30", "100%"]
-  Fee.parse(texts[seed % texts.size]) else panic("each is well formed")
 }
 
 test "tangled trails match the model" {
@@ -353,175 +329,13 @@ test "neither the window nor the order of the lines changes an exact match" (lin
   expect exact.sorted() == reversed.map(index => lines.size - 1 - index).sorted()
 }
 
-fn expect_same_as_plain(
-  gateway: [u8],
-  settlement: [u8],
-  window: Duration,
-  fee: Fee,
-  limits: Budget,
-) {
-  io.save("g", gateway)
-  io.save("s", settlement)
-  _ = reconcile(Job { gateway: "g", settlement: "s", folder: "out", window, fee, budget: limits })
-  expected = plain.reconcile(gateway, settlement, window, fee)
-  for index, name in [
-    "exact", "explained", "differing", "probable", "ambiguous", "missing", "rejected", "totals",
-  ] {
-    expect io.read("out/{name}.csv") == expected[index]
-  }
-}
-
-// These sort most buckets on disk, several in memory, and just one.
-fn budget_for(seed: Int) -> Budget {
-  least = Budget.of(budget.min_bytes)
-  roomy = budget.Dealing { bucket_bytes: 3000, block_bytes: 1000, memory_bytes: 8 << 10 }
-  [tiny, Budget { ..least, by_reference: roomy, by_amount: roomy }, least][seed % 3]
-}
-
-const gateway_sample: [u8] = embed "../sample/gateway.csv"
-const settlement_sample: [u8] = embed "../sample/settlement.csv"
-
-test "the sample's files are the plain version's" {
-  expect_same_as_plain(
-    gateway_sample,
-    settlement_sample,
-    24h,
-    fee_for(each(0, 5)),
-    budget_for(each(0..3)),
-  )
-}
-
-test "generated exports' files are the plain version's" (seed: u32, count: u8, window: Minute) {
-  set_time_limit(120s)
-  (gateway, settlement) = samples.exports(seed, count)
-  expect_same_as_plain(gateway, settlement, 1m * window, fee_for(seed), budget_for(seed))
-}
-
-// What follows a line's reference, and whether that reference is then in its export.
-table Ending     | text: Str                           | counts: Bool {
-  payment        | ",m,USD,1,2027-01-05T12:00:00Z"     | true
-  other_payment  | ",n,USD,1,2027-01-05T12:00:00Z"     | true
-  bad_currency   | ",m,US,1,2027-01-05T12:00:00Z"      | true
-  bad_amount     | ",m,USD,1.005,2027-01-05T12:00:00Z" | true
-  bad_time       | ",m,USD,1,2027-01-05T12:00:00"      | true
-  no_merchant    | ",,USD,1,2027-01-05T12:00:00Z"      | true
-  nul_byte       | ",m\0,USD,1,2027-01-05T12:00:00Z"   | true
-  bad_quotes     | ",m\",USD,1,2027-01-05T12:00:00Z"   | false
-  too_few_cells  | ",m,USD,1"                          | false
-  too_many_cells | ",m,USD,1,2027-01-05T12:00:00Z,"    | false
-}
-
-data DrawnLine { reference: Text, is_quoted: Bool, ending: Ending }
-
-fn DrawnLine.text(self) -> Text {
-  cell = if @is_quoted { "\"{@reference.replace("\"", "\"\"")}\"" } else { @reference }
-  "{cell}{@ending.text}\n"
-}
-
-// The references often recur, or begin with one another.
-fn draw_lines(edit rng: random.Rng, prefix: Str) -> List<DrawnLine> {
-  (variety, payments_in_ten) = (1 + rng.below(40), rng.below(10))
-  List.filled_by(rng.below(60), _ => {
-    suffix = ["", "", "", "", "0", "\0", "\0m", ",", "\""][rng.below(9)]
-    DrawnLine {
-      reference: if rng.below(10) == 0 { "" } else { "{prefix}{rng.below(variety)}{suffix}" },
-      is_quoted: suffix is "," | "\"" or rng.below(4) == 0,
-      ending: Ending.all[
-        rng.below(if rng.below(10) < payments_in_ten { 2 } else { Ending.all.size })
-      ],
-    }
-  })
-}
-
-test "reference_in_other_file is yes exactly when the other export has it on a line that counts" {
-  set_time_limit(120s)
-  seed = each(0..300)
-  var rng = random.new(u64(seed))
-  prefix = "p".repeat([0, 10, 300][rng.below(3)])
-  drawn = List.filled_by(2, _ => draw_lines(edit rng, prefix))
-  for side, name in ["g", "s"] {
-    text = drawn[side].map(line => line.text()).join("")
-    io.save("./{name}", "reference,merchant,currency,amount,time\n{text}")
-  }
-
-  _ = reconcile(job_with_limit(none, budget_for(seed)))
-  for name in ["probable", "ambiguous", "missing"] {
-    text = io.read_text("out/{name}.csv")
-    var row = csv.named_reader(text, ',')
-    while row.next() {
-      for side, file in ["gateway", "settlement"] {
-        start = if row.get("file") == file { "" } else { "{file}_" }
-        number = row.get("{start}line")?.to_int() else continue
-        reference = drawn[side][number - 2].reference
-        is_there = not reference.is_empty()
-          and drawn[1 - side].any(other => other.reference == reference and other.ending.counts)
-        expect row.get("{start}reference_in_other_file") == if is_there { "yes" } else { "no" }
-      }
-    }
-  }
-}
-
-// Runs the exports that are saved as g and s.
-fn job_with_limit(max_rejected: Int?, limits: Budget) -> Job {
-  Job { gateway: "g", settlement: "s", folder: "out", window: 3m, max_rejected, budget: limits }
-}
-
-test "a run stops exactly when the plain version rejects more than the limit" (
-  seed: u32,
-  count: u8,
-) {
-  set_time_limit(120s)
-  (gateway, settlement) = samples.exports(seed, count)
-  io.save("g", gateway)
-  io.save("s", settlement)
-  expected = plain.reconcile(gateway, settlement, 3m, Fee {})
-  rejected = expected[Int(totals.Outcome.rejected)]
-  of_gateway = rejected.lines().count(row => row.starts_with("gateway,"))
-  of_settlement = rejected.lines().count(row => row.starts_with("settlement,"))
-  total = of_gateway + of_settlement
-
-  _ = reconcile(job_with_limit(total, budget_for(seed)))
-  for index, name in saved_names[1..] + ["totals"] {
-    expect io.read("out/{name}.csv") == expected[index]
-  }
-
-  // However early the limit is passed, the counts and the rows are those of the whole exports.
-  for limit in [total - 1, 0].filter(each => 0 <= each < total) {
-    expect reconcile(job_with_limit(limit, budget_for(seed))) fails TooManyRejected {
-      gateway: of_gateway,
-      settlement: of_settlement,
-      limit: limit,
-    }
-
-    expect io.list_names("out") == names_after_stop() and io.read("out/rejected.csv") == rejected
-  }
-}
-
 test "a file that's missing or has a wrong header creates nothing" {
   io.save("right", gateway_sample)
   io.save("wrong", "reference,merchant\n")
   var paths: List<Path> = ["right", "./{each("wrong", "absent")}"]
   if each(false, true) { paths.reverse() }
-  job = Job { gateway: paths[0], settlement: paths[1], folder: "out", window: 3m, budget: tiny }
-  expect reconcile(job) fails _
+  expect reconcile(Job { ..job(), gateway: paths[0], settlement: paths[1] }) fails _
   expect not io.exists("out")
-}
-
-const saved_names: List<Text> = [
-  "totals", "exact", "explained", "differing", "probable", "ambiguous", "missing", "rejected",
-]
-
-// What a run that stops leaves of a whole run's folder.
-fn names_after_stop() -> List<Text> {
-  saved_names
-    .map(name => if name == "rejected" { "rejected.csv" } else { "{name}.csv.permissions" })
-    .sorted()
-}
-
-fn saved_files() -> List<Text?> {
-  saved_names.map(name => {
-    Fs.files.get("out/{name}.csv").map(bytes => bytes.utf8_lossy())
-  })
 }
 
 // Runs one job over another's results, after `arrange_fault`. Then, whatever has happened, a folder
@@ -534,18 +348,15 @@ fn expect_survives(arrange_fault: fn(), end_fault: fn()) -> Bool {
   parts = List.filled(6, Line { is_gateway: true, reference: 2, kind: 5, minute: 0 })
   _ = run(crowd(2) + parts, 3, tiny)
   after = saved_files()
-  for index, name in saved_names {
-    io.save("out/{name}.csv", before[index] else panic("the run wrote every file"))
-  }
+  for name, bytes in before { io.save("out/{name}", bytes) }
 
-  job = Job { gateway: "g", settlement: "s", folder: "out", window: 3m, budget: tiny }
   arrange_fault()
-  has_succeeded = reconcile(job).is_balanced() catch _ { false }
+  has_succeeded = reconcile(job()).is_balanced() catch _ { false }
   end_fault()
   left = saved_files()
-  expect left == after or (not has_succeeded and (left == before or left[0] is none))
+  expect left == after or (not has_succeeded and (left == before or not left.has("totals.csv")))
 
-  _ = reconcile(job)
+  _ = reconcile(job())
   expect saved_files() == after
   has_succeeded
 }
@@ -574,16 +385,14 @@ const last_call = 600
 
 test "whichever call the disk fails, the run is right, or reports that error and its file" {
   set_time_limit(120s)
-  io.save("g", gateway_sample)
-  io.save("s", settlement_sample)
-  job = job_with_limit(none, tiny)
-  _ = reconcile(job)
+  jobs.save_exports(gateway_sample, settlement_sample)
+  _ = reconcile(job())
   expected = saved_files()
   io.remove("out/exact.csv")
 
   call = each(0..=last_call)
   Fs.failing_calls = [call]
-  _ = reconcile(job) catch failure {
+  _ = reconcile(job()) catch failure {
     expect failure is io.Error(error)
       and error.reason == :other
       and error.path.cut('/').0 is "g" | "s" | "out"
@@ -591,7 +400,9 @@ test "whichever call the disk fails, the run is right, or reports that error and
     return
   }
 
-  expect saved_files() == expected and (call < last_call or not Fs.failing_calls.is_empty())
+  expect call < last_call or not Fs.failing_calls.is_empty()
+  Fs.failing_calls = []  // The run may have ended before the fault.
+  expect saved_files() == expected
 }
 
 // Runs a job that's over its limit on another's results, after `arrange_fault`. Whatever has
@@ -601,24 +412,21 @@ fn expect_stop_survives(arrange_fault: fn(), end_fault: fn()) -> Bool {
   _ = run(crowd(1), 3, tiny)
   before = saved_files()
   io.save("g", gateway_sample)
-  after = List.filled<Text?>(7, none) + [
-    "file,line,reason,text\n"
-      + `gateway,7,bad_time,"pay_006,""Birch, Ltd"",EUR,12.50,yesterday"`
-      + "\n",
-  ]
+  row = `gateway,7,bad_time,"pay_006,""Birch, Ltd"",EUR,12.50,yesterday"`
+  var after = jobs.Files()
+  after["rejected.csv"] = concat(["file,line,reason,text\n{row}\n"])
 
   arrange_fault()
   var has_stopped = false
-  _ = reconcile(job_with_limit(0, tiny)) catch failure {
-    has_stopped = failure is TooManyRejected(_)
-  }
+  _ = reconcile(job(max_rejected: 0)) catch failure { has_stopped = failure is TooManyRejected(_) }
 
   end_fault()
   left = saved_files()
-  is_part_of_before = left[0] is none and left.all(file => file is none or before.has(file))
+  is_part_of_before =
+    not left.has("totals.csv") and left.all((name, bytes) => before.get(name) == bytes)
   expect left == after or (not has_stopped and (left == before or is_part_of_before))
 
-  expect reconcile(job_with_limit(0, tiny)) fails TooManyRejected { .. }
+  expect reconcile(job(max_rejected: 0)) fails TooManyRejected { .. }
   expect saved_files() == after
 
   // As in any run, a fault can prevent or undo the removal of a scratch file's name.
