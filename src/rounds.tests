@@ -1,271 +1,27 @@
-// Compares whole runs with a slow model, which follows README.md's words and shares no code with
-// the program.
-import csv
+// Compares whole runs with the slow model.
 import io
-import random
 import system { FakeDisk }
 import ./jobs {
   fee_for, gateway_sample, job, names_after_stop, saved_files, settlement_sample, tiny,
 }
+import ./model { Line, Minute, are_alike, minutes_apart, share_a_trail }
+import ./model_runs { crowd, run, tangle }
 
 with Fs, Disk, FileInfo, FileControl = FakeDisk.new()
 
-// With so few values, payments often collide and tie.
-type Few = Int where 0 <= it <= 2
-type Minute = Int where 0 <= it <= 20
-data Line { is_gateway: Bool, reference: Few, kind: Int where 0 <= it <= 5, minute: Minute }
-
-fn Line.side(self) -> Str {
-  if @is_gateway { "gateway" } else { "settlement" }
-}
-
-fn Line.reference_text(self) -> Text { "r".repeat(@reference) }
-
-// Each later kind differs from the first in one way.
-fn Line.merchant(self) -> Str {
-  if @kind == 1 { "mm" } else { "m" }
-}
-
-fn Line.currency(self) -> Str {
-  if @kind == 2 { "EUR" } else { "USD" }
-}
-
-fn Line.dollars(self) -> Int { [7, 7, 7, -7, 6, 1][@kind] }
-
-fn Line.time(self) -> Text { "2027-01-05T12:{@minute.zero_pad(2)}:00Z" }
-
-fn Line.text(self) -> Text {
-  "{@reference_text()},{@merchant()},{@currency()},{@dollars()},{@time()}\n"
-}
-
-fn line_number(lines: [Line], index: Int) -> Int {
-  2 + lines[..index].count(line => line.is_gateway == lines[index].is_gateway)
-}
-
-// An outcome, and the indexes of the lines that share it, in order. `difference` is the one that
-// their rows give.
-data Group { outcome: Text, members: List<Int>, difference: Int? = none }
-
-// Removes from `left` and returns each set of two or more that `is_linked` connects.
-fn take_connected(edit left: List<Int>, is_linked: fn(Int, Int) -> Bool) -> List<List<Int>> {
-  var sets = List<List<Int>>()
-  for start in copy left {
-    var members: List<Int> = [start]
-    while left.first_where(a => not members.has(a) and members.any(b => is_linked(a, b)))
-        is some(more) {
-      members.push(more)
-    }
-
-    if members.size > 1 {
-      left.retain(index => not members.has(index))
-      sets.push(members.sorted())
-    }
-  }
-
-  sets
-}
-
-fn are_alike(a: Line, b: Line) -> Bool { a.is_gateway != b.is_gateway and a.kind == b.kind }
-fn minutes_apart(a: Line, b: Line) -> Int { (a.minute - b.minute).abs() }
-
-fn single_closest(lines: [Line], left: [Int], of: Int, window: Int) -> Int? {
-  partners = left.filter(other => {
-    are_alike(lines[of], lines[other]) and minutes_apart(lines[of], lines[other]) <= window
-  })
-
-  best = try partners.map(other => minutes_apart(lines[of], lines[other])).min()
-  [only] = partners.filter(other => minutes_apart(lines[of], lines[other]) == best) else return none
-  only
-}
-
-fn share_a_trail(a: Line, b: Line) -> Bool {
-  a.is_gateway != b.is_gateway
-    and a.reference > 0
-    and (a.reference, a.merchant(), a.currency()) == (b.reference, b.merchant(), b.currency())
-}
-
-fn allowed_on(line: Line, fee: Fee) -> i128 {
-  var cents = 0
-  while cents * 1_000_000 < line.dollars().abs() * 100 * fee.millionths { cents += 1 }
-  i128(cents) + fee.fixed_cents
-}
-
-fn trail_of(lines: [Line], members: [Int], fee: Fee) -> Group {
-  gateway = members.map(index => lines[index]).filter(line => line.is_gateway)
-  settlement = members.map(index => lines[index]).filter(line => not line.is_gateway)
-  difference = 100 * (gateway.sum(line => line.dollars()) - settlement.sum(line => line.dollars()))
-  if 0 <= difference <= gateway.sum(line => allowed_on(line, fee)) {
-    Group { outcome: "explained", members, difference }
-  } else if members.size == 2 {
-    Group { outcome: "differing", members, difference }
-  } else {
-    Group { outcome: "amounts_differ", members }
-  }
-}
-
-fn model(lines: [Line], window: Int, fee: Fee) -> List<Group> {
-  var left = List.filled_by(lines.size, index => index), groups = List<Group>()
-  for members in take_connected(edit left, (a, b) => {
-    are_alike(lines[a], lines[b])
-      and lines[a].reference == lines[b].reference
-      and lines[a].reference > 0
-  }) {
-    groups.push(Group {
-      outcome: if members.size == 2 { "exact" } else { "same_reference" },
-      members,
-    })
-  }
-
-  for members in take_connected(edit left, (a, b) => share_a_trail(lines[a], lines[b])) {
-    groups.push(trail_of(lines, members, fee))
-  }
-
-  closest = List.filled_by(lines.size, index => if left.has(index) {
-    single_closest(lines, left, index, window)
-  } else {
-    none
-  })
-
-  for members in take_connected(edit left, (a, b) => closest[a] == b and closest[b] == a) {
-    groups.push(Group { outcome: "probable", members })
-  }
-
-  for members in take_connected(edit left, (a, b) => {
-    are_alike(lines[a], lines[b]) and minutes_apart(lines[a], lines[b]) <= window
-  }) {
-    groups.push(Group {
-      outcome: if members.size == 2 { "probable" } else { "close_in_time" },
-      members,
-    })
-  }
-
-  for index in left { groups.push(Group { outcome: "missing", members: [index] }) }
-  groups.sorted_by(group => group.members[0])
-}
-
-fn model_totals(lines: [Line], groups: [Group]) -> Text {
-  var text = "currency,file,result,lines,cents\n"
-  for currency in ["EUR", "USD"] {
-    if not lines.any(line => line.currency() == currency) { continue }
-    for side in ["gateway", "settlement"] {
-      for result in [
-        "input", "exact", "explained", "differing", "probable", "ambiguous", "missing", "rejected",
-      ] {
-        counted = groups
-          .filter(group => {
-            is_ambiguous = group.outcome is "same_reference" | "amounts_differ" | "close_in_time"
-            result == "input" or result == group.outcome or (result == "ambiguous" and is_ambiguous)
-          })
-          .flat_map(group => group.members.map(index => lines[index]))
-          .filter(line => line.currency() == currency and line.side() == side)
-        text.add(
-          "{currency},{side},{result},{counted.size},{counted.sum(line => line.dollars() * 100)}\n"
-        )
-      }
-    }
-  }
-
-  text
-}
-
-// Finds the line that a row names in the columns that begin with `prefix`, and checks its cells.
-fn line_in_row(lines: [Line], row: csv.Reader, side: Str, prefix: Str) -> Int {
-  [index] = List.filled_by(lines.size, i => i).filter(i => {
-    lines[i].side() == side and row.get("{prefix}line") == "{line_number(lines, i)}"
-  }) else panic("no such line")
-
-  line = lines[index]
-  expect row.get("merchant") == line.merchant() and row.get("currency") == line.currency()
-  expect (row.get("{prefix}cents") else row.get("cents")) == "{line.dollars() * 100}"
-  expect row.get("{prefix}time") == line.time()
-  expect (row.get("{prefix}reference") else row.get("reference")) == line.reference_text()
-  if row.get("{prefix}reference_in_other_file") is some(flag) {
-    is_there = line.reference > 0
-      and lines.any(other => other.side() != side and other.reference == line.reference)
-    expect flag == if is_there { "yes" } else { "no" }
-  }
-
-  index
-}
-
-fn groups_in_files(lines: [Line]) -> List<Group> {
-  var groups = Map<Text, Group>()
-  for name in ["exact", "explained", "differing", "probable", "ambiguous", "missing"] {
-    text = io.read_text("out/{name}.csv")
-    var row = csv.named_reader(text, ',')
-    while row.next() {
-      id = if name == "explained" {
-        ["reference", "merchant", "currency"].filter_map(column => row.get(column)).join(",")
-      } else {
-        "{name} {row.get("group") else "{row.line}"}"
-      }
-
-      (outcome, difference) = (row.get("reason") else name, row.get("difference_cents")?.to_int())
-      edit group = groups.get_or_insert(id, Group { outcome, members: [], difference })
-      expect group.outcome == outcome and group.difference == difference
-      if row.get("file") is some(side) {
-        group.members.push(line_in_row(lines, row, side, ""))
-      } else {
-        group.members.push(line_in_row(lines, row, "gateway", "gateway_"))
-        group.members.push(line_in_row(lines, row, "settlement", "settlement_"))
-      }
-
-      group.members.sort()
-    }
-  }
-
-  groups.values().sorted_by(group => group.members[0])
-}
-
-fn run(lines: [Line], window: Int, limits: Budget, fee: Fee = Fee {}) -> List<Group> {
-  jobs.save_exports(
-    jobs.header + lines.filter(line => line.is_gateway).map(line => line.text()).join(""),
-    jobs.header + lines.filter(line => not line.is_gateway).map(line => line.text()).join(""),
-  )
-
-  _ = reconcile(job(limits, 1m * window, fee))
-  groups_in_files(lines)
-}
-
 fn expect_matches_model(lines: [Line], window: Int, limits: Budget, fee: Fee = Fee {}) {
-  expected = model(lines, window, fee)
+  expected = model.groups(lines, window, fee)
   expect run(lines, window, limits, fee) == expected
-  expect io.read_text("out/totals.csv") == model_totals(lines, expected)
+  expect io.read_text("out/totals.csv") == model.totals(lines, expected)
 }
 
 test "a run matches the model" (lines: List<Line>, window: Minute, is_tiny: Bool, fee: Fee) {
   expect_matches_model(lines, window, if is_tiny { tiny } else { Budget.of(budget.min_bytes) }, fee)
 }
 
-// Generated lists are short and varied, so this crowds leftovers of one kind together.
-fn crowd(seed: Int) -> List<Line> {
-  var rng = random.new(u64(seed))
-  List.filled_by(4 + rng.below(20), _ => Line {
-    is_gateway: rng.below(2) == 0,
-    reference: if rng.below(4) == 0 { rng.below(3) } else { 0 },
-    kind: if rng.below(6) == 0 { rng.below(4) } else { 0 },
-    minute: rng.below(21),
-  })
-}
-
 test "crowded leftovers match the model" {
   seed = each(0..100)
   expect_matches_model(crowd(seed), seed % 7, tiny)
-}
-
-// This crowds amounts under a few references instead, among strangers that have the same amounts.
-fn tangle(seed: Int) -> List<Line> {
-  var rng = random.new(u64(seed))
-  List.filled_by(4 + rng.below(20), _ => {
-    is_gateway = rng.below(2) == 0
-    usual_kind = if is_gateway { 0 } else { 4 + rng.below(2) }
-    Line {
-      is_gateway,
-      reference: rng.below(3),
-      kind: if rng.below(3) == 0 { rng.below(6) } else { usual_kind },
-      minute: rng.below(21),
-    }
-  })
 }
 
 test "tangled trails match the model" {
@@ -274,7 +30,7 @@ test "tangled trails match the model" {
 }
 
 test "those have every outcome" {
-  groups = List.filled_by(100, seed => model(tangle(seed), seed % 5, fee_for(seed)))
+  groups = List.filled_by(100, seed => model.groups(tangle(seed), seed % 5, fee_for(seed)))
   expect Set.of(groups.flat_map(found => found.map(group => group.outcome))).size == 8
 }
 
