@@ -2,6 +2,7 @@ import file_details
 import sim
 import system { FakeDisk }
 import tasks
+import ./faults { Fault }
 import ./lines { Rejection }
 import ./rows { Rows }
 
@@ -131,12 +132,12 @@ test "if its rows can't be synced, it reports that and leaves the last run's fil
 const last_change = 120
 
 type Change = Int where 0 <= it <= last_change
-type Fault = fails_at(Change) | killed_at(Change) | power_cut_at(Change, loss: u8)
 type Mode = Int where 0 <= it <= 0o777
 data Chmod { result: Int where 0 <= it <= 7, mode: Mode }
 
-// A run, and how the user changes the results before it and while it's making its rows.
-data Night { before: List<Chmod>, during: Chmod?, is_stopped: Bool, fault: Fault? }
+// A run, and how the user changes the results before it and while it's making its rows. Any fault
+// comes at `change`.
+data Night { before: List<Chmod>, during: Chmod?, is_stopped: Bool, fault: Fault?, change: Change }
 
 fn Chmod.apply(self, edit last_modes: List<Int>) {
   path: Path = "out/{names[@result]}"
@@ -155,21 +156,14 @@ fn Night.pass(self, edit last_modes: List<Int>) -> Bool {
   var has_ended = true
   _ = save("out", drafts => {
     if @during is some(chmod) { chmod.apply(edit last_modes) }
-    match @fault {
-      some(:fails_at(change)) => Fs.failing_changes = [change]
-      some(:killed_at(change)) => Fs.failing_changes = [change] + List.filled(last_change, 0)
-      some(:power_cut_at(change, _)) => Disk.power_loss_after = change
-      none => {}
-    }
-
+    if @fault is some(fault) { fault.arrange(@change) }
     if @is_stopped { stop_at_line(drafts, 2) } else { reject_line(drafts, 2) }
   }) catch failure {
     has_ended = failure is TooManyRejected(_)
     Totals.new()
   }
 
-  Fs.failing_changes = []
-  if @fault is some(:power_cut_at(_, loss)) { Disk.restart(loss) }
+  if @fault is some(fault) { fault.recover() }
   has_ended
 }
 
@@ -183,7 +177,10 @@ fn expect_permissions_outlast(nights: [Night]) {
 
   for night in nights {
     has_ended = night.pass(edit last_modes)
-    if night.fault is none or night.fault == :killed_at(last_change) { expect has_ended }
+    if night.fault is none or (night.fault == :kill and night.change == last_change) {
+      expect has_ended
+    }
+
     for entry in io.list("out") {
       if names.find(entry.name) is some(index) {
         expect permissions(entry.name) == last_modes[index] and entry.stat.size > 0
@@ -210,14 +207,9 @@ test "a result has the permissions that it last had, whatever became of the runs
 test "that holds wherever a run ends, after a whole run or one that stopped" {
   set_time_limit(120s)
   change = each(0..=last_change)
-  faults: List<Fault> = [
-    :fails_at(change),
-    :killed_at(change),
-    :power_cut_at(change, 0),
-    :power_cut_at(change, 1),
-  ]
-  earlier = Night { before: [], during: none, is_stopped: each(false, true), fault: none }
-  night = Night { ..earlier, is_stopped: each(false, true), fault: each(faults) }
+  fault: Fault = each(:failed_change, :kill, :power_cut(0), :power_cut(1))
+  earlier = Night { before: [], during: none, is_stopped: each(false, true), fault: none, change }
+  night = Night { ..earlier, is_stopped: each(false, true), fault }
   expect_permissions_outlast([earlier, night])
 }
 
