@@ -9,7 +9,7 @@ fn expect_sorts(strings: [List<u8>], depth: Size = 0) {
   expect List.filled_by(batch.count(), position => copy batch.record(position)) == strings.sorted()
 }
 
-test "it sorts as std does" (strings: List<List<u8>>) { expect_sorts(strings) }
+test "a batch sorts as std does" (strings: List<List<u8>>) { expect_sorts(strings) }
 
 // A NUL byte looks like the padding of a short word, and 255 has the top bit.
 fn strings_after(prefix_size: Size, count: Size) -> List<List<u8>> {
@@ -20,17 +20,17 @@ fn strings_after(prefix_size: Size, count: Size) -> List<List<u8>> {
   })
 }
 
-test "it sorts records that agree for a long way, whether or not it's told so" {
+test "a batch sorts records that agree for a long way, whether or not it's told so" {
   prefix_size = each(0, 7, 8, 250, 300, max_depth_bytes - 6, max_depth_bytes + 44)
   expect_sorts(strings_after(prefix_size, each(25, 300)), each(0, prefix_size))
 }
 
-test "it sorts so many records that their numbers take a third byte of each entry" {
+test "a batch sorts so many records that their numbers take a third byte of each entry" {
   set_time_limit(120s)
   expect_sorts(strings_after(each(0, 9), 1 << 16))
 }
 
-test "it leaves sorted records in order" { expect_sorts(strings_after(3, 100).sorted()) }
+test "a batch leaves sorted records in order" { expect_sorts(strings_after(3, 100).sorted()) }
 
 test "a record only stands out if no other begins as it does" {
   strings = strings_after(3, 100)
@@ -56,7 +56,7 @@ fn batch_of(strings: [Str]) -> Batch {
   batch
 }
 
-test "it stops if records don't agree, or aren't in order, as it was told" {
+test "a batch panics if records don't agree, or aren't in order, as it was told" {
   sim.allow_panics(2)
   expect tasks.isolated(() => {
     var batch = batch_of(["ab", "ac", "ba"])

@@ -19,7 +19,7 @@ fn expect_steps_through(edit cursor: Cursor, expected: [List<u8>]) {
   }
 }
 
-test "it sees each record's neighbors, and then those that it kept, in memory or on disk" (
+test "a cursor sees each record's neighbors, and then those that it kept, in memory or on disk" (
   strings: List<List<u8>>,
   batch_bytes: u8,
   buffer_bytes: u8,

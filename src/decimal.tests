@@ -12,7 +12,7 @@ test "any number is written as std writes it" (number: Int, shift: u8) {
   expect_written(number >> (shift % 64))
 }
 
-test "so is every group of four digits, in each place" {
+test "every group of four digits is written as std writes it, in each place" {
   for group in 0..=10_000 {
     for number in [group, group * 10_000, group * 10_001, -group * 10_000] {
       expect_written(number)
@@ -42,7 +42,7 @@ test "an amount with any byte changed, or cut short, is read as any other is or 
   }
 }
 
-test "so is a generated one" (seed: u64) {
+test "a generated amount is read as the general reader would or not at all" (seed: u64) {
   var rng = random.new(seed)
   for _ in 0..50 { _ = expect_agrees(samples.any_amount(edit rng)) }
 }

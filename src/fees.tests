@@ -13,7 +13,7 @@ test "every fee can be written" (fee: Fee) {
   expect Fee.parse("{percentage}%+{fixed}") == fee
 }
 
-test "anything else is refused" {
+test "a fee that's malformed or out of range is refused" {
   wrong: List<Str> = [
     "", "%", "+", "free", " 1", "1 ", "1 %", "1% + 1", "1%+", "1%1", "1%%", "1%+1%", "1+1%", "1+1",
     "100.0001%", "101%", "99999999999999999999%", "1.00001%", "1.00000%", ".5%", "5.%", "1.2.3%",

@@ -110,7 +110,12 @@ test "an export that grows while it's read stops the run" {
   expect read_changing(text, "{text}b,{rest}\n", :opened) fails io.Error { reason: :changed, .. }
 }
 
-test "so does any other change to it" (position: u8, removed: u8, added: Text, stage: Stage) {
+test "any change to an export while it's read stops the run" (
+  position: u8,
+  removed: u8,
+  added: Text,
+  stage: Stage,
+) {
   text = "{header}\na,{rest}\nb,{rest}\n"
   start = Int(position) % (text.size + 1)
   end = min(start + each(Int(removed), added.size), text.size)

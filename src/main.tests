@@ -110,7 +110,7 @@ test "the same payments match exactly, however each export spells them" with sce
   })
 }
 
-test "it exits with 0 only if every line is exact or explained" with scenarios {
+test "a run exits with 0 only if every line is exact or explained" with scenarios {
   with_samples(() => {
     for name in ["none", "none2"] { write_file(name, header) }
     for name in ["one", "one2"] { write_file(name, "{header}r,m,USD,1,2027-01-04T09:00:00Z\n") }
@@ -208,7 +208,7 @@ test "a fee that can't be read is refused before anything is created" with scena
   })
 }
 
-test "the help gives the forms of a fee, and when it exits with 0" with scenarios {
+test "the help gives the forms of a fee, and when a run exits with 0" with scenarios {
   with_samples(() => {
     help = run_command("--help").stdout.words().list().join(" ")
     expect help.contains("2.9%+0.30, 2.9% or 0.30")
@@ -423,7 +423,7 @@ test "a reference that's on a rejected line is in the other file" with scenarios
   })
 }
 
-test "that holds in ambiguous.csv too, but not for an empty reference" with scenarios {
+test "ambiguous.csv counts a rejected line's reference, unless it's empty" with scenarios {
   with_samples(() => {
     day = "2027-01-04T"
     write_file(
@@ -509,7 +509,7 @@ test "an export with only its header passes for a whole one" with scenarios {
   )
 }
 
-test "a line counts whatever it's rejected for, even past the limit" with scenarios {
+test "--max-rejected counts a line whatever it's rejected for, even past the limit" with scenarios {
   with_samples(() => {
     write_file("g", "{export_of(["a 10.00"], paid_at)}\nb,Acme,USD,20.00,{paid_at}\n")
     write_file("s", export_of(["a 10.00", "b 20.00"], settled_at))
@@ -522,7 +522,7 @@ test "a line counts whatever it's rejected for, even past the limit" with scenar
   })
 }
 
-test "the counts and the limit are printed in plain digits" with scenarios {
+test "a run that stops prints its counts and its limit in plain digits" with scenarios {
   with_samples(() => {
     write_file("s", header + "\n".repeat(1000))
     expect_stops("--max-rejected 1000", "1 gateway and 1000 settlement", "1000")
@@ -537,7 +537,8 @@ test "--max-rejected may have 18 digits" with scenarios {
   })
 }
 
-test "any other --max-rejected is refused before anything is created" with scenarios {
+test "a --max-rejected that isn't 1 to 18 digits is refused, and nothing is created"
+    with scenarios {
   limit = each(
     " 5%",
     " -1",

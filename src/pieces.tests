@@ -21,7 +21,7 @@ fn read_in_parts(file: io.File, part_bytes: Size, piece_bytes: Size) -> (Text, B
   (text, false)
 }
 
-test "the parts have each line once, up to the first that's too long" (
+test "a file's parts have each line once, up to the first that's too long" (
   sizes: List<u8>,
   part: Few,
   piece: Few,

@@ -91,7 +91,7 @@ test "records sort by key, then time, then place" (a: Sample, other: Sample, ord
   }
 }
 
-test "they read back and sort where a number goes from narrow to wide" (
+test "records read back and sort where a number goes from narrow to wide" (
   sample: Sample,
   order: Order,
 ) {

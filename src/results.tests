@@ -98,14 +98,14 @@ test "a run with too many rejected lines leaves rejected.csv as the only result"
   expect io.read_text("out/rejected.csv") == "file,line,reason,text\ngateway,3,blank_line,\n"
 }
 
-test "and that keeps its permissions" {
+test "a stopped run's rejected.csv keeps its permissions" {
   _ = save("out", drafts => reject_line(drafts, 2))
   file_details.chmod("out/rejected.csv", 0o600)
   expect save("out", drafts => stop_at_line(drafts, 3)) fails TooManyRejected { .. }
   expect permissions("rejected.csv") == 0o600
 }
 
-test "the results that it removed come back as private as they were" {
+test "the results that a stopped run removed come back as private as they were" {
   _ = save("out", drafts => reject_line(drafts, 2))
   chmod_all(0o600)
   expect save("out", drafts => stop_at_line(drafts, 3)) fails TooManyRejected { .. }
@@ -114,7 +114,7 @@ test "the results that it removed come back as private as they were" {
   expect names.map(name => permissions(name)) == List.filled(names.size, 0o600)
 }
 
-test "if its rows can't be synced, it reports that and leaves the last run's files" {
+test "a stopped run whose rows can't be synced reports that, and leaves the last run's files" {
   _ = save("out", drafts => reject_line(drafts, 2))
   expect save("out", drafts => {
     drafts.add(:rejected, List.filled(syncing.min_bytes, u8('\n')))
@@ -204,7 +204,7 @@ test "a result has the permissions that it last had, whatever became of the runs
   expect_permissions_outlast(nights)
 }
 
-test "that holds wherever a run ends, after a whole run or one that stopped" {
+test "results keep their permissions wherever a run ends, after a whole run or one that stopped" {
   set_time_limit(120s)
   change = each(0..=last_change)
   fault: Fault = each(:failed_change, :kill, :power_cut(0), :power_cut(1))
@@ -213,7 +213,7 @@ test "that holds wherever a run ends, after a whole run or one that stopped" {
   expect_permissions_outlast([earlier, night])
 }
 
-test "a power cut doesn't lose them if it also undoes a killed run's last rename" {
+test "results keep their permissions if a power cut undoes a killed run's last rename" {
   set_time_limit(120s)
   _ = save("out", drafts => reject_line(drafts, 2))
   chmod_all(0o600)

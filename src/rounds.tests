@@ -27,12 +27,12 @@ test "tangled trails match the model" {
   expect_matches_model(tangle(seed), seed % 5, tiny, fee_for(seed))
 }
 
-test "those have every outcome" {
+test "the tangled trails have every outcome" {
   groups = List.filled_by(100, seed => model.groups(tangle(seed), seed % 5, fee_for(seed)))
   expect Set.of(groups.flat_map(found => found.map(group => group.outcome))).size == 8
 }
 
-// These look only at the files, and not at the model's rules.
+// The tests from here on look only at the files, and not at the model's rules.
 test "no leftover is parted from the other file's with its reference, merchant and currency" {
   seed = each(100..150)
   lines = tangle(seed)

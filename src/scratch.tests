@@ -12,7 +12,7 @@ test "a scratch file is private and has no name, and its failures name the folde
   expect file.add("more") fails io.Error { path: "out", reason: :full, .. }
 }
 
-test "a name that's taken is passed over, and its file is left alone" {
+test "a scratch file's name that's taken is passed over, and its file is left alone" {
   folder = io.Folder.open_or_create("out")
   for name in ["tmp-1", "tmp-2"] { folder.save(name, "left by a power cut") }
   Random.below.answer_next(1)

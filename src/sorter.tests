@@ -23,7 +23,7 @@ fn sort_on_disk(strings: [List<u8>], limits: Limits) -> List<List<u8>> {
   sorted
 }
 
-test "it sorts as std does, whatever the limits" (
+test "the merge sort sorts as std does, whatever the limits" (
   strings: List<List<u8>>,
   batch_bytes: u8,
   merge_bytes: u8,

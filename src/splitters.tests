@@ -34,7 +34,7 @@ test "any record has a bucket" (keys: List<List<u8>>, others: List<List<u8>>, bu
 }
 
 // A NUL byte looks like the padding of a short word, and 255 like that of the list of words.
-test "keys may agree for a long way" {
+test "buckets are right when their keys agree for a long way" {
   var rng = random.new(each(0..4))
   (alphabet, prefix_size) = ([u8(0), 'a', 255], each(0, 3, 8, 9, 40))
   strings = List.filled_by(200, index => {

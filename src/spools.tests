@@ -2,7 +2,7 @@ import system { FakeDisk }
 
 with Fs, Disk, FileInfo, FileControl = FakeDisk.new()
 
-test "it gives back all that it was given, in order and in small blocks, each time it's used" (
+test "a spool gives back all it was given, in order and in small blocks, each time it's used" (
   fillings: List<List<List<u8>>>,
   block_bytes: u8,
 ) {

@@ -53,7 +53,7 @@ test "a fraction of over twelve digits is left to std" {
   expect expect_agrees(text) == (digits <= 12) and time.parse(text) is not none
 }
 
-test "so is a generated one" (seed: u64) {
+test "a generated time is read as std reads it or not at all" (seed: u64) {
   var rng = random.new(seed)
   for _ in 0..50 { _ = expect_agrees(samples.any_time(edit rng)) }
 }

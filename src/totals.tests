@@ -49,7 +49,7 @@ fn is_balanced_by(written: [Size]) -> Bool {
   totals.is_balanced()
 }
 
-test "so does one that's written in place of another with the same amount" {
+test "a payment that's written in place of another with the same amount unbalances the totals" {
   written: List<Size> = List.filled_by(4, _ => each(0..4))
   expect is_balanced_by(written) == (written.sorted() == [0, 1, 2, 3])
 }

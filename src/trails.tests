@@ -37,7 +37,7 @@ test "a trail takes its own lines, and no stranger" {
   expect trail_of_b(folder).can_take(names_with(reference)) == (reference == "b")
 }
 
-test "once it's being handed on it takes none, and afterward only those of a later trail" {
+test "a trail takes no lines while it's handed on, and afterward only those of a later trail" {
   folder = io.Folder.open_to_edit(".")
   var trail = trail_of_b(folder)
   reference = each("a", "b", "bb")

@@ -43,7 +43,7 @@ test "a line with a byte changed, or cut short, is read as the general reader wo
   }
 }
 
-test "a line can have up to 255 cells, but only as many as the header" {
+test "the quick reader takes up to 255 cells, but only as many as the header" {
   unused = ",".repeat(each(0..=250))
   layout = Layout.of("{unused}reference,merchant,currency,amount,time")
   line = "{unused}r,m,USD,1,2027-01-04T09:00:00Z"
@@ -57,7 +57,7 @@ test "generated lines are read as the general reader would or not at all" (seed:
   for line in export.split('\n') { _ = expect_agrees(layout, line) }
 }
 
-test "it gives up on more cells than that, or a line of about 64 KB" {
+test "the quick reader gives up on more than 255 cells, or a line of about 64 KB" {
   rest = "r,m,USD,1,2027-01-04T09:00:00Z"
   unused = ",".repeat(each(251, 252, 300))
   expect not expect_agrees(

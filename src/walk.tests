@@ -75,7 +75,7 @@ test "the same reference with another amount is a trail" {
   expect first_sweep([("a", 1)], [("a", 2)]) == ["a,m,USD,-1,2,t,1,2,t,2"]
 }
 
-test "it's left over, and flagged, if the other file has no leftover with it" {
+test "a payment is left over, and flagged, if its reference is only on an exact match" {
   expect first_sweep([("a", 1), ("a", 2)], [("a", 2)]) == ["a,m,USD,2,3,t,2,t", "gateway a true"]
 }
 
