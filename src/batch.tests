@@ -1,10 +1,10 @@
 import random
 import sim
 import tasks
+import ./fixtures { batch_of }
 
 fn expect_sorts(strings: [List<u8>], depth: Size = 0) {
-  var batch = Batch.new()
-  for string in strings { batch.add_record(string) }
+  var batch = batch_of(strings)
   batch.sort(depth)
   expect List.filled_by(batch.count(), position => copy batch.record(position)) == strings.sorted()
 }
@@ -34,8 +34,7 @@ test "a batch leaves sorted records in order" { expect_sorts(strings_after(3, 10
 
 test "a record only stands out if no other begins as it does" {
   strings = strings_after(3, 100)
-  var batch = Batch.new(), found = 0
-  for string in strings { batch.add_record(string) }
+  var batch = batch_of(strings), found = 0
   batch.sort(each(0, 3))
   for position in 0..batch.count() {
     record = batch.record(position)
@@ -48,12 +47,6 @@ test "a record only stands out if no other begins as it does" {
   }
 
   expect found > 0
-}
-
-fn batch_of(strings: [Str]) -> Batch {
-  var batch = Batch.new()
-  for string in strings { batch.add_record(string) }
-  batch
 }
 
 test "a batch panics if records don't agree, or aren't in order, as it was told" {

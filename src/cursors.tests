@@ -1,6 +1,5 @@
-import file_changes
 import system { FakeDisk }
-import ./piles { Dealer, Writer }
+import ./fixtures
 
 with Fs, Disk, FileInfo, FileControl = FakeDisk.new()
 
@@ -24,14 +23,6 @@ test "a cursor sees each record's neighbors, and then those that it kept, in mem
   batch_bytes: u8,
   buffer_bytes: u8,
 ) {
-  files: List<io.File> = [file_changes.create_unnamed(".")]
-  splitters = Splitters.of(Batch.new(), 1)
-  var writer = Writer.new(files[0], 64), dealer = Dealer.new(splitters, 32), records = Buffer.new()
-  for string in strings { block.add_record(edit records, string) }
-  dealer.deal(edit records, edit writer)
-  pile = dealer.finish(0, edit writer)
-  writer.finish()
-
   limits = sorter.Limits {
     batch_bytes: each(Int(batch_bytes), 1 << 20),
     merge_bytes: 100,
@@ -39,8 +30,7 @@ test "a cursor sees each record's neighbors, and then those that it kept, in mem
   }
 
   folder = io.Folder.open_to_edit(".")
-  var cursor = Cursor.new(folder, limits)
-  cursor.load(files, [pile], 0, 0)
+  var cursor = fixtures.cursor_on(strings, folder, limits, block_bytes: 32)
   expect_steps_through(edit cursor, strings.sorted())
   cursor.rewind()
   expect_steps_through(edit cursor, strings.filter(string => string.size % 2 == 0).sorted())

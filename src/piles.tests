@@ -1,29 +1,9 @@
 import file_changes
 import system { FakeDisk }
 import ./batch { Batch }
+import ./fixtures { batch_of, pile_of }
 
 with Fs, Disk, FileInfo, FileControl = FakeDisk.new()
-
-fn batch_of(strings: [List<u8>]) -> Batch {
-  var batch = Batch.new()
-  for string in strings { batch.add_record(string) }
-  batch
-}
-
-fn deal(
-  strings: [List<u8>],
-  splitters: Splitters,
-  file: io.File,
-  block_bytes: Size,
-  write_bytes: Size,
-) -> Pile {
-  var writer = Writer.new(file, write_bytes), dealer = Dealer.new(splitters, block_bytes)
-  var batch = batch_of(strings)
-  batch.edit_records((edit records) => dealer.deal(edit records, edit writer))
-  pile = dealer.finish(0, edit writer)
-  writer.finish()
-  pile
-}
 
 type WriteSize = Int where 1 <= it <= 300
 
@@ -35,7 +15,7 @@ test "sorting each bucket sorts them all, and piles can share a file" (
   io.make_folders("scratch")
   file = file_changes.create_unnamed("scratch")
   splitters = Splitters.of(batch_of(strings), 4)
-  for pile in List.filled_by(2, _ => deal(strings, splitters, file, block_bytes, write_bytes)) {
+  for pile in List.filled_by(2, _ => pile_of(strings, splitters, file, block_bytes, write_bytes)) {
     var sorted = List<List<u8>>()
     for chain in pile.chains {
       var bucket = Batch.new()

@@ -1,9 +1,8 @@
 import random
+import ./fixtures { batch_of }
 
 fn splitters_of(keys: [List<u8>], buckets: Size) -> Splitters {
-  var sample = Batch.new()
-  for key in keys { sample.add_record(key) }
-  Splitters.of(sample, buckets)
+  Splitters.of(batch_of(keys), buckets)
 }
 
 fn Splitters.bucket_of(self, record: [u8]) -> Size {

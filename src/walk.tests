@@ -1,11 +1,10 @@
-import file_changes
 import io
 import system { FakeDisk }
 import ./batch { Batch }
 import ./buffer { Buffer }
+import ./fixtures
 import ./fees { Fee }
 import ./payment { Money, Payment, currency_of }
-import ./piles { Dealer, Writer }
 import ./sorter
 import ./splitters { Splitters }
 
@@ -13,24 +12,17 @@ with Fs, Disk, FileInfo, FileControl = FakeDisk.new()
 
 // Each payment is a reference and its cents.
 fn sorted_by_reference(payments: [(Str, Int)], folder: io.Folder) -> Cursor {
-  var all = Buffer.new()
+  var strings = List<List<u8>>()
   for index, (reference, cents) in payments {
     money = Money { currency: currency_of("USD"), cents }
     payment = Payment { place: index, reference, merchant: "m", money, time: 0, time_text: "t" }
-    records.encode(records.Fields.of(payment), :by_reference, edit all)
+    var encoded = Buffer.new()
+    records.encode(records.Fields.of(payment), :by_reference, edit encoded)
+    strings.push(block.record_at(encoded.bytes, 0))
   }
 
-  files: List<io.File> = [file_changes.create_unnamed(".")]
-  splitters = Splitters.of(Batch.new(), 1)
-  var writer = Writer.new(files[0], 64), dealer = Dealer.new(splitters, 64)
-  dealer.deal(edit all, edit writer)
-  pile = dealer.finish(0, edit writer)
-  writer.finish()
-
   limits = sorter.Limits { batch_bytes: each(1, 1000), merge_bytes: 1000, buffer_bytes: 100 }
-  var cursor = Cursor.new(folder, limits)
-  cursor.load(files, [pile], 0, 0)
-  cursor
+  fixtures.cursor_on(strings, folder, limits, block_bytes: 64)
 }
 
 // Returns the rows of rounds 1 and 2, and then whether each leftover is flagged.
