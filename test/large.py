@@ -3,11 +3,11 @@
 right results are known from how they were made."""
 import collections
 import csv
-import filecmp
 import os
 import random
-import subprocess
 import time
+
+from support.program import COLUMNS, FILES, run, same_files
 
 CASES = 360_000
 CROWD = 100_000  # This many more lines of each file share one merchant, amount and time.
@@ -88,19 +88,17 @@ for side, lines in files.items():
     rng.shuffle(lines)
     with open(f"{side}.csv", "w", newline="") as file:
         writer = csv.writer(file)
-        writer.writerow(["reference", "merchant", "currency", "amount", "time"])
+        writer.writerow(COLUMNS)
         for _, reference, case, cents, seconds in lines:
             amount = f"{'-' if cents < 0 else ''}{abs(cents) // 100}.{abs(cents) % 100:02}"
             stamp = time.strftime("%Y-%m-%dT%H:%M:%SZ", time.gmtime(seconds))
             writer.writerow([reference, merchant(case), currency(case), amount, stamp])
 
 for memory in ["32M", "1G"]:
-    command = [os.environ["PROGRAM"], "gateway.csv", "settlement.csv", "-o", memory, "-m", memory]
-    command += ["--fee", "2.9%+0.30"]
-    assert subprocess.run(command, stdout=subprocess.DEVNULL).returncode == 1
+    ended = run("gateway.csv", "settlement.csv", memory, "-m", memory, "--fee", "2.9%+0.30")
+    assert ended.exit_code == 1, ended
 
-for name in os.listdir("1G"):
-    assert filecmp.cmp(f"1G/{name}", f"32M/{name}", shallow=False), f"the budget changed {name}"
+assert sorted(os.listdir("1G")) == same_files("1G", "32M") == FILES, "the budget changed a result"
 
 
 def rows(name):

@@ -7,16 +7,16 @@ import subprocess
 import tempfile
 import time
 
-HEADER = "reference,merchant,currency,amount,time\n"
+from support.program import HEADER, TIMEOUT, command
+
 REST = ",m,USD,1,2027-01-05T12:00:00Z\n"
 FIRST, SECOND = f"{HEADER}a{REST}b{REST}junk\n", f"{HEADER}a{REST}c{REST}"
 
 
 def start(folder, *options):
-    command = [os.environ["PROGRAM"], "/dev/stdin", "settlement", "-o", folder, *options]
     pipes = dict.fromkeys(["stdin", "stdout", "stderr"], subprocess.PIPE)
-    run = subprocess.Popen(command, text=True, **pipes)
-    last_draft, deadline = f"{folder}/rejected.csv.partial", time.monotonic() + 120
+    run = subprocess.Popen(command("/dev/stdin", "settlement", folder, *options), text=True, **pipes)
+    last_draft, deadline = f"{folder}/rejected.csv.partial", time.monotonic() + TIMEOUT
     while not (os.path.exists(last_draft) and os.path.getsize(last_draft)):
         assert run.poll() is None and time.monotonic() < deadline, "the run didn't begin"
         time.sleep(0.01)
@@ -24,7 +24,7 @@ def start(folder, *options):
 
 
 def finish(run, gateway):
-    return run.communicate(gateway, timeout=120), run.returncode
+    return run.communicate(gateway, timeout=TIMEOUT), run.returncode
 
 
 def files_in(folder):

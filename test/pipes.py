@@ -1,18 +1,17 @@
 #!/usr/bin/env python3
 """Runs the built program on pipes, whose results have to be those of the same bytes in files."""
-import filecmp
 import itertools
 import os
 import random
 import shutil
-import subprocess
 import threading
 
-HEADER = b"reference,merchant,currency,amount,time"
+from support import program
+from support.program import FILES, counts_in, lines_in, same_files, stop_message
+
+HEADER = program.HEADER.rstrip().encode()  # The exports here choose their own line endings.
 REST = b",m,USD,1,2027-01-05T12:00:00Z"
 MAX_LINE = (32 << 20) // 512
-RESULTS = "exact explained differing probable ambiguous missing rejected".split()
-NAMES = [f"{name}.csv" for name in RESULTS + ["totals"]]
 
 
 def export(seed, count, ending):
@@ -46,10 +45,10 @@ def feed(path, chunks):
 
 
 def run(gateway, settlement, folder, *options):
+    """Returns the exit code, the output, the errors and the names in the folder."""
     shutil.rmtree(folder, ignore_errors=True)
-    command = [os.environ["PROGRAM"], gateway, settlement, "-o", folder, "-m", "32M", *options]
-    ended = subprocess.run(command, capture_output=True, timeout=120)
-    return ended.returncode, ended.stdout, ended.stderr, sorted(os.listdir(folder))
+    ended = program.run(gateway, settlement, folder, "-m", "32M", *options)
+    return *ended, sorted(os.listdir(folder))
 
 
 def run_on_pipes(gateway, settlement, *options):
@@ -71,33 +70,41 @@ def expect_same_as_files(gateway, settlement, sizes, exit_code):
     expected = run("gateway.csv", "settlement.csv", "filed")
     found = run_on_pipes(in_chunks(gateway, sizes), in_chunks(settlement, sizes[::-1]))
     assert found == expected and found[0] == exit_code, (found, expected)
-    assert found[3] == ([] if exit_code == 2 else sorted(NAMES)), found
-    for name in found[3]:
-        assert filecmp.cmp(f"piped/{name}", f"filed/{name}", shallow=False), name
+    assert found[3] == ([] if exit_code == 2 else FILES), found
+    assert same_files("piped", "filed") == found[3]
     return found
 
 
 os.mkfifo("gateway.pipe")
 os.mkfifo("settlement.pipe")
 
+# One export comes by a named pipe, and the other by standard input.
+paid = HEADER + b"\na,m,USD,1.50,2027-01-04T09:00:00Z\n"
+settled = HEADER + b"\r\na,m,usd,1.5,2027-01-05T09:00:00Z\r\n"
+threading.Thread(target=feed, args=["gateway.pipe", [paid]], daemon=True).start()
+ended = program.run("gateway.pipe", "/dev/stdin", "out", input=settled)
+assert ended.exit_code == 0 and sorted(os.listdir("out")) == FILES, ended
+with open("out/exact.csv", "rb") as file:
+    assert b"a,m,USD,150,2,2027-01-04T09:00:00Z,2,2027-01-05T09:00:00Z\n" in file
+with open("out/totals.csv", "rb") as file:
+    assert b"USD,settlement,exact,1,150\n" in file
+
 # Many buckets' worth, in writes that end anywhere. The settlement's last line has no ending.
 large = export(1, 200_000, b"\n") + b"\n", export(2, 200_000, b"\r\n")
 summary = expect_same_as_files(*large, [1, 4095, 70_001, 37], 1)[1]
-counts = [row.replace(b",", b"").split()[1:] for row in summary.splitlines()[1:]]
-assert all(int(count) > 0 for row in counts for count in row), "some result has no lines"
-assert [sum(map(int, column)) for column in zip(*counts)] == [200_000, 200_000]
+counts = counts_in(summary)
+assert all(count > 0 for row in counts.values() for count in row), "some result has no lines"
+assert lines_in(summary) == [200_000, 200_000]
 
 # At the limit nothing changes. Past it, both pipes are still read to their ends.
-rejected = [int(count) for count in counts[-1]]
+rejected = counts["rejected"]
 ended = run_on_pipes([large[0]], [large[1]], "--max-rejected", str(sum(rejected)))
-assert ended == (1, summary, b"", sorted(NAMES)), ended
-assert filecmp.cmpfiles("piped", "filed", NAMES, shallow=False)[0] == NAMES
+assert ended == (1, summary, "", FILES), ended
+assert same_files("piped", "filed") == FILES
 for limit in [sum(rejected) - 1, 0]:
     ended = run_on_pipes([large[0]], [large[1]], "--max-rejected", str(limit))
-    message = b"reconcile: rejected %d gateway and %d settlement lines, " % tuple(rejected)
-    message += b"over --max-rejected %d; see rejected.csv\n" % limit
-    assert ended == (2, b"", message, ["rejected.csv"]), ended
-    assert filecmp.cmp("piped/rejected.csv", "filed/rejected.csv", shallow=False)
+    assert ended == (2, "", stop_message(*rejected, limit), ["rejected.csv"]), ended
+    assert same_files("piped", "filed") == ["rejected.csv"]
 
 expect_same_as_files(export(3, 300, b"\r\n"), export(4, 300, b"\n"), [1], 1)
 expect_same_as_files(HEADER, HEADER + b"\r\n", [7], 0)
@@ -108,12 +115,12 @@ for size, after in itertools.product([MAX_LINE, MAX_LINE + 1, 3 * MAX_LINE], [b"
     text = before + (REST + after).rjust(size, b"r") + (b"z" + REST if after else b"")
     for sizes in [[1000], [MAX_LINE], [len(before) + MAX_LINE, 1]]:
         ended = expect_same_as_files(text, text, sizes, 0 if size <= MAX_LINE else 2)
-        assert size <= MAX_LINE or b"gateway file: line 3 is too long" in ended[2], ended
+        assert size <= MAX_LINE or "gateway file: line 3 is too long" in ended[2], ended
 
 # Nor may a line that goes on and on fill the disk.
 endless = itertools.chain([before], itertools.repeat(b"r" * 4096, 1 << 16))
 ended = run_on_pipes([before], endless)
-assert ended[0] == 2 and b"settlement file: line 3 is too long" in ended[2], ended
+assert ended[0] == 2 and "settlement file: line 3 is too long" in ended[2], ended
 assert next(endless, None), "all of the line was read"
 
 
@@ -136,7 +143,7 @@ def expect_one_writer_works(exports, size, order):
     feed("settlement.csv", [exports[1]])
     threading.Thread(target=write, daemon=True).start()
     assert run(*paths, "piped") == run("gateway.csv", "settlement.csv", "filed")
-    assert filecmp.cmpfiles("piped", "filed", NAMES, shallow=False)[0] == NAMES
+    assert same_files("piped", "filed") == FILES
 
 
 # Each is far more than a pipe holds.
@@ -147,7 +154,6 @@ for size, order in itertools.product([1000, 17, 200_000, 1 << 30], [[0, 1], [1, 
 # A wrong export is reported without waiting for a pipe that nobody is writing to.
 feed("wrong.csv", [b"wrong\n"])
 for wrong, step in itertools.product(["wrong.csv", "absent.csv", "/dev/stdin"], [1, -1]):
-    command = [os.environ["PROGRAM"], *["gateway.pipe", wrong][::step], "-o", "piped"]
-    ended = subprocess.run(command, input=b"wrong\n", capture_output=True, timeout=120)
-    reason = b"no such file" if wrong == "absent.csv" else b"no reference column"
-    assert ended.returncode == 2 and reason in ended.stderr, ended
+    ended = program.run(*["gateway.pipe", wrong][::step], "piped", input=b"wrong\n")
+    reason = "no such file" if wrong == "absent.csv" else "no reference column"
+    assert ended.exit_code == 2 and reason in ended.stderr, ended

@@ -2,17 +2,15 @@
 """Gives the built program one file or pipe as both exports, by each pair of its names."""
 import itertools
 import os
-import subprocess
 
-EXPORT = b"reference,merchant,currency,amount,time\na,m,USD,1,2027-01-05T12:00:00Z\n"
+from support.program import HEADER, run
 
 
 def expect_refused(names, **options):
     before = sorted(os.listdir("."))
     for pair in itertools.product(names, repeat=2):
-        command = [os.environ["PROGRAM"], *pair, "-o", "out"]
-        ended = subprocess.run(command, capture_output=True, timeout=120, **options)
-        assert (ended.returncode, ended.stdout) == (2, b"") and b"same file" in ended.stderr, ended
+        ended = run(*pair, "out", **options)
+        assert (ended.exit_code, ended.stdout) == (2, "") and "same file" in ended.stderr, ended
         assert sorted(os.listdir(".")) == before
 
 
@@ -22,8 +20,8 @@ def with_links(name):
     return [name, os.path.abspath(name), f"hard_{name}", f"soft_{name}"]
 
 
-with open("file", "wb") as file:
-    file.write(EXPORT)
+with open("file", "w") as file:
+    file.write(HEADER + "a,m,USD,1,2027-01-05T12:00:00Z\n")
 with open("file", "rb") as file:
     expect_refused(with_links("file") + ["/dev/stdin"], stdin=file)
 
