@@ -184,7 +184,7 @@ pub proof fn reads_back(record: [u8], written: Fields, found: Fields, order: Ord
 }
 
 // Two payments have the same key exactly when they have the same merchant, currency and cents, and
-// in the first round the same reference.
+// in round 1 the same reference.
 pub proof fn same_key_means_same_payment(
   a: [u8],
   ours: Fields,
