@@ -39,8 +39,8 @@
   differences and allowances have no limit.
 - A rejected line counts toward its currency's totals if its cells, currency and amount could be read.
   Otherwise it's counted under an empty currency, with no cents.
-- The budget is at least 32M. A line that's longer than 1/512 of it, or than 1 GiB, stops the run. It
-  isn't rejected, since then the budget would change the results.
+- A line that's longer than 1/512 of the budget, or than 1 GiB, stops the run. It isn't rejected, since
+  then the budget would change the results.
 - An export whose size or modification time changes before it has all been read stops the run.
 - `--max-rejected` may have leading zeros, which count toward its 18 digits and aren't printed.
 - A run that can't read both exports to their ends, or can't write rejected.csv, reports that failure,

@@ -1,12 +1,16 @@
 # Payment Trail Reconciler
 
-Matches a gateway's export with a settlement export, and explains the payments that don't match. It
-sorts on disk, so the files can be far larger than memory.
+This command is for support engineers at a payment gateway who have two exports that ought to describe
+the same payments: the gateway's own, and a settlement export. It matches the two, and explains the
+payments that don't match. It sorts on disk, so the exports can be far larger than memory.
+
+## Running it
+From the project's top folder, build the program and run it on the samples:
 
     stet build -o tmp/reconcile
-    tmp/reconcile sample/gateway.csv sample/settlement.csv --out tmp/results --window 24h --fee 0 --memory 256M
+    tmp/reconcile sample/gateway.csv sample/settlement.csv --out tmp/results
 
-prints this, and writes the details to tmp/results:
+It prints how many of each export's lines went to each result:
 
     lines            gateway     settlement
     exact                  2              2
@@ -17,11 +21,32 @@ prints this, and writes the details to tmp/results:
     missing                1              1
     rejected               1              0
 
-That window, fee and memory are the defaults. It exits with 0 if every line is exact or explained,
-with 1 if some aren't, and with 2 if the run failed or was over `--max-rejected`.
+Each result is a CSV file in tmp/results. **Open missing.csv first,** since it lists the payments that
+only one export has:
+
+    file,merchant,currency,cents,line,time,reference,reference_in_other_file
+    settlement,Acme,CAD,4200,10,2027-01-06T02:00:00Z,pay_008,yes
+    gateway,Acme,USD,4200,9,2027-01-04T16:00:00Z,pay_008,yes
+
+Here the `yes` says that both exports have pay_008, and the rows show that they disagree on its
+currency. If any lines were rejected, look at rejected.csv next, because a line that couldn't be read
+makes its partner look missing. Then go through differing.csv, ambiguous.csv and probable.csv. The
+payments in exact.csv and explained.csv are accounted for.
+
+The run exits with 0 if every line is exact or explained. It exits with 1 if some aren't, as in the
+samples, and with 2 if it failed or was over `--max-rejected`. Read the [limits](#limits) before you
+rely on a result.
+
+| Option | Default | What it sets |
+|-|-|-|
+| `--out FOLDER` | It's required | The folder for the results and the scratch files |
+| `--window DURATION` | `24h` | How far apart in time a probable match may be |
+| `--fee FEE` | `0` | The most that may be kept from each gateway line |
+| `--max-rejected N` | No limit | How many lines may be rejected before the run stops |
+| `--memory SIZE` | `256M` | The memory budget, which is at least `32M` |
 
 ## The exports
-Each is a CSV file or a pipe, with one payment on each line. Its header names these columns, in any
+Each export is a CSV file or a pipe, with one payment on each line. Its header names these columns, in any
 order and among any others. One file or pipe can't be both, under any names or links: that exits with
 2, and changes nothing.
 
@@ -34,8 +59,9 @@ order and among any others. One file or pipe can't be both, under any names or l
 | `time` | An RFC 3339 time with its offset, such as `2027-01-04T09:00:00Z` |
 
 ## The rounds
-Each round gets only what the one before left over. Two payments are *partners* if they're in
-different files, have the same merchant, currency and amount, and are at most the window apart.
+Payments are matched in four rounds, and each round gets only what the one before left over. Two
+payments are *partners* if they're in different files, have the same merchant, currency and amount, and
+are at most the window apart.
 
 1. **Same reference.** Payments with the same reference, merchant, currency and amount are an
    **exact** match, whatever their times. If both files have the payment and either has it more than
@@ -117,21 +143,11 @@ folder that it began in, even if that's moved or a link to it is repointed.
   more for each rejected line. The scratch files go in the `--out` folder, and a pipe is copied there
   before it's read.
 
-## How it sorts
-A sample of both exports divides the references into ranges, called buckets. Every core parses a part
-of each export, and deals its payments into those buckets on disk. Each core then sorts and walks one
-bucket at a time, and the cores take turns to write, so the rows come out in order. A trail's lines
-come together in that walk, and are held until it has passed them, on disk if there are many. The
-references of rejected lines are dealt into the same buckets, and the other leftovers are checked
-against those. They're then dealt into buckets by merchant, currency and amount, for the last two
-rounds. A bucket that's too large for memory is merge sorted on disk. src/rounds.stet is the place to
-start reading.
+## What's proved, and what's only tested
+The compiler proves some rules for every input. The proofs cover what happens in memory, and the order
+in which the results are put in place. They don't cover the trips to the disk, or rule out a crash.
 
-## What's proved, and what's tested
-The proofs cover what happens in memory, between one trip to the disk and the next, and the order in
-which the results are put in place. They don't rule out a panic. Their terms are in src/proofs.
-
-**Proved:**
+**These are proved:**
 - **Reading a line.** A line is accepted exactly when it's a payment, and its cells, cents and time are
   read correctly. A time means what Stet's standard library says that it does.
 - **Sorting in memory** loses no payment, repeats none and changes none. It brings together those with
@@ -147,8 +163,8 @@ which the results are put in place. They don't rule out a panic. Their terms are
   round 4.
 - **Round 4** pairs two payments exactly when each is the other's only partner left. Any other payment
   with a partner left is ambiguous, and one with none is missing.
-- **One place each.** Rounds 1, 3 and 4 send each payment that they pass to just one result, or on to
-  the next round.
+- **One place each.** Rounds 1, 3 and 4 send each payment that they're given to just one result, or on
+  to the next round.
 - **Writing.** A number is written as its decimal digits, and a time that was stored as a number gets
   its own text back.
 - **Replacing the results.** A run that finishes first checks its totals, syncs its new files and
@@ -162,17 +178,18 @@ which the results are put in place. They don't rule out a panic. Their terms are
   through that, and never by a path.
 
 Those proofs leave two gaps:
-- Rounds 1, 3 and 4 are proved for a bucket that fits in memory, and that came back from the disk as it
-  was written. A larger bucket goes through the same rules a piece at a time, and it's only tested that
-  the pieces join up.
+- The program divides the payments into portions, keeping together those that could match. Rounds 1, 3
+  and 4 are proved for a portion that fits in memory, and that came back from the disk as it was
+  written. A larger one, as when millions of payments share a reference, goes through the same rules a
+  piece at a time. It's only tested that the pieces join up.
 - The last three proofs are about one run. It's only tested that a second is kept out of its folder.
 
-**Checked on every run,** which stops before it puts any result in place if one of these fails:
+**These are checked on every run,** which stops before it puts any result in place if one fails:
 - Each currency's lines and cents in the rows that were made add back to those that were read.
 - Each payment that was read got just one row, as far as a 64-bit checksum can tell. So no later round
   has been given a payment that an earlier one settled.
-- Every payment is in the right bucket, so those that could match are compared.
-- A bucket that's sorted on disk comes back in order.
+- Payments that could match are in the same portion, so they're compared.
+- Payments that are sorted on disk come back in order.
 - A trail's lines share their reference, merchant and currency, and none comes after the trail has
   been judged. So a trail is never parted, and never takes in a stranger.
 
@@ -180,40 +197,64 @@ The first two count a line when it's parsed, and a row when it's made. So they w
 that was never read, or a row that was lost on the way to its file. A run that stops over
 `--max-rejected` matches nothing, and makes none of these checks.
 
-**Only tested:**
-- **Input:** reading the options and the header, copying a pipe, cutting an export into lines and
-  numbering them, and the reason that's given for rejecting one.
-- **Between the rounds:** which payments go to round 1, that the rounds run in order and get the window
-  and fee that were asked for, handing leftovers on, holding a trail's lines, and the trips to disk,
-  with the merge sort.
-- **Output:** which values go in a row's cells and how they're quoted, where ambiguous groups begin and
-  end and how they're numbered, `reference_in_other_file`, writing a difference of over 64 bits, that
-  each row reaches its file, adding up, checking and writing the totals, the summary and the exit code.
-- That results keep their permissions.
-- That the budget, and a `--max-rejected` that isn't passed, don't change the results.
+**These are only tested:**
+- **The input.** Tests cover reading the options and the header, copying a pipe, cutting an export
+  into lines and numbering them, and the reason that's given for rejecting one.
+- **The steps between the rounds.** Tests cover which payments go to round 1, that the rounds run in
+  order and get the window and fee that were asked for, handing leftovers on, holding a trail's lines,
+  and storing and sorting payments on disk.
+- **The output.** Tests cover which values go in a row's cells and how they're quoted, where ambiguous
+  groups begin and end and how they're numbered, `reference_in_other_file`, writing a difference of
+  over 64 bits, and that each row reaches its file. They also cover adding up, checking and writing
+  the totals, the summary and the exit code.
+- Results keep their permissions.
+- The memory budget doesn't change the results, and nor does a `--max-rejected` that isn't exceeded.
+- **A run stays within its memory budget.** Nothing enforces that during a run. It's proved that the
+  cores' shares fit in a third of the budget, but not that the cores keep to them. The real peak is
+  measured on eleven hostile kinds of export, with the work shared two, five and eight ways.
 
-Whole runs are compared with a slow model, and byte for byte with the plain version in
-src/plain.tests. They're also tried with a failing disk or a power cut at each write. test/pipes.py
-compares runs on pipes with runs on files. Other scripts there move a run's folder, give one file as
-both exports, and fail a real run's system calls.
+Whole runs are compared with a slow model of the rounds, and byte for byte with a plain version of the
+program. They're also tried with a failing disk or a power cut at each write. Scripts run the built
+program on large exports and on pipes, move its folder, give it one file as both exports, and fail its
+system calls.
 
-**The memory budget is only tested,** and nothing enforces it during a run. It's proved that the
-cores' shares fit in a third of it, but not that the cores keep to them. test/memory.py,
-test/trail_memory.py and test/mention_memory.py check the real peak on eleven hostile loads, with the
-work shared two, five and eight ways, and slow/memory.sh does so on exports of 1 GB. slow/long_lines.py
-tries each number of shares on the longest lines that don't cost the run a core.
-
-**Measured by hand,** on four cores of a noisy machine, with the default budget:
+## Speed and memory
+These were measured by hand, on four cores of a noisy machine. All but the last had the default budget.
 
 | Exports | Time | Memory |
 |-|-|-|
-| 10 million lines (760 MB) each, from `bench/month.py FOLDER` | 1.9 s, or 1.1 s at best | 40 MB |
-| The same, with nearly every payment settled less a fee | 3 s | 40 MB |
-| 100 million lines (7 GB) each | 56 s, before trails were added | 92 MB |
-| One trail of 60 million lines (1.9 GB), with a budget of 32M | 35 s | 10 MB |
+| 10 million lines (760 MB) each, from `bench/month.py FOLDER` | 2.3 s | 35 MB |
+| The same, with nearly every payment settled less a fee | 4 s | 46 MB |
+| 100 million lines (7.6 GB) each, made of ten copies of the first with new references | 53 s | 97 MB |
+| One trail of 60 million lines (1.9 GB), with a budget of 32M | 50 s | 13 MB |
 
-A budget of 32M gets two cores, and each further 16M another, up to eight.
-The closest that a hostile input has come to its budget is a little over nine tenths of it. Payments that
-share one reference, or whose references agree for over 256 bytes, are in one bucket and get one
-core. So do leftovers of one merchant, currency and amount. Once a line of over 1/2048 of the budget
-has been read, the rest of the run gets fewer than eight cores, or about two at the limit.
+A budget of 32M gets two cores, and each further 16M gets another, up to eight. The closest that a
+hostile input has come to its budget is a little over nine tenths of it. Payments that share one
+reference, or whose references agree for over 256 bytes, get only one core. So do leftovers of one
+merchant, currency and amount. Once a line of over 1/2048 of the budget has been read, the rest of the
+run gets fewer than eight cores, or about two at the limit.
+
+## For programmers
+A sample of both exports divides the references into ranges, which the code calls *buckets*. Every core
+parses a part of each export, and deals its payments into those buckets on disk. Each core then sorts
+one bucket at a time, and *walks* along both exports' payments in it for rounds 1 and 2. The leftovers
+are dealt into buckets by merchant, currency and amount, which are walked for rounds 3 and 4. A core's
+share of the work is a *lane*, and the lanes take turns to write, so the rows come out in order. A
+bucket that's too large for memory is merge sorted on disk.
+
+| To follow | Start in src/ with |
+|-|-|
+| A whole run | rounds.stet |
+| Reading the exports | intake.stet |
+| Rounds 1, 3 and 4 | pairing.stet and walk.stet |
+| Round 2 | balances.stet and trails.stet |
+| `reference_in_other_file` | other_file.stet |
+| Putting the results in place | results.stet |
+
+NOTES.md has the rules that must always hold. The proofs' spec functions, most of which are in
+src/proofs, the slow model in src/model.tests and the plain version in src/plain.tests look like the
+code that they check on purpose. Keep them apart from it, and from each other.
+
+Run `stet test` after an edit. A change has to pass `stet prove --thorough`, and then
+`stet test --thorough --scripts`. The scripts in slow/ are run by hand, and check the memory budget on
+exports of 1 GB and more, and on the longest lines that don't cost the run a core.
